@@ -1,0 +1,93 @@
+// The simulated host. It maps and protects whole 16 KiB pages, and knows nothing of small ones.
+
+import hint
+import ./protection { Access, Protection, no_access }
+import ./sizes { host_page_size }
+
+// The number of a page of physical memory.
+type Frame = u32
+
+// This frame is never written. It stands in for every page of zeros until that page's first store.
+const zero_frame: Frame = 0
+
+// How a page holds its frame. A borrowed frame is copied before the page's first store.
+type Tenure = unmapped | borrowed | owned
+
+data Entry {
+  frame: Frame = zero_frame,
+  tenure: Tenure = :unmapped,
+  protection: Protection = no_access,
+}
+
+pub type Host { entries: List<Entry>, ram: List<u8>, free_frames: List<Frame> = [] }
+
+pub fn Host.new(page_count: Size) -> Host {
+  Host { entries: List.filled(page_count, Entry {}), ram: List.filled(host_page_size, u8(0)) }
+}
+
+// Replaces a page with zeros, which allow no access until `protect` is called.
+pub fn Host.map_zeros(edit self, page: Int) { @replace_entry(page, Entry { tenure: :borrowed }) }
+
+pub fn Host.unmap(edit self, page: Int) { @replace_entry(page, Entry {}) }
+
+pub fn Host.protect(edit self, page: Int, protection: Protection) {
+  @entries[page].protection = protection
+}
+
+// Whether a page is mapped so that its stores are seen nowhere else.
+pub fn Host.is_private(self, page: Int) -> Bool { @entries[page].tenure is :borrowed | :owned }
+
+// The test that the host's hardware makes on every access.
+pub inline fn Host.allows(self, address: Int, access: Access) -> Bool {
+  page = address / host_page_size
+  address >= 0 and page < @entries.size and @entries[page].protection.allows(access)
+}
+
+// Returns bytes that lie in one page, whatever its protection.
+pub inline fn Host.bytes(self, address: Int, size: Int) -> [u8] {
+  start = frame_start(@entries[address / host_page_size].frame) + address % host_page_size
+  @ram[start..start + size]
+}
+
+// Stores bytes that lie in one page, whatever its protection.
+pub inline fn Host.store(edit self, address: Int, bytes: [u8]) {
+  page = address / host_page_size
+  if @entries[page].tenure is :unmapped | :borrowed { @copy_frame(page) }
+  start = frame_start(@entries[page].frame) + address % host_page_size
+  @ram[start..start + bytes.size].copy_from(bytes)
+}
+
+// Zeroes bytes that lie in one page. A page that was never written still takes no memory.
+pub fn Host.clear(edit self, address: Int, size: Int) {
+  if @entries[address / host_page_size].frame != zero_frame { @store(address, zeros[..size]) }
+}
+
+const zeros = [u8(0); host_page_size]
+
+pub fn Host.frames_in_use(self) -> Int { @ram.size / host_page_size - 1 - @free_frames.size }
+
+fn frame_start(frame: Frame) -> Int { Int(frame) * host_page_size }
+
+fn Host.replace_entry(edit self, page: Int, entry: Entry) {
+  if @entries[page].tenure is :owned { @free_frames.push(@entries[page].frame) }
+  @entries[page] = entry
+}
+
+// Gives a page its own copy of the frame that it has borrowed.
+fn Host.copy_frame(edit self, page: Int) {
+  hint.no_inline()
+  if @entries[page].tenure is :unmapped { panic("a store to an unmapped host page") }
+  frame = @new_frame(@entries[page].frame)
+  @entries[page].frame = frame
+  @entries[page].tenure = :owned
+}
+
+fn Host.new_frame(edit self, original: Frame) -> Frame {
+  frame = @free_frames.pop() else {
+    @ram.grow_by(host_page_size, 0)
+    u32(@ram.size / host_page_size - 1)
+  }
+
+  @ram.copy_items(frame_start(original), frame_start(frame), host_page_size)
+  frame
+}

@@ -1,0 +1,32 @@
+import ./protection { read_only }
+
+test "a protection covers one whole host page" {
+  var host = Host.new(3)
+  host.map_zeros(1)
+  host.protect(1, read_only)
+  expect host.allows(0x4000, :load) and host.allows(0x7fff, :load)
+  expect not host.allows(0x4000, :store)
+  expect not host.allows(each(-1, 0x3fff, 0x8000, 0xc000), :load)
+}
+
+test "a page of zeros takes memory only once it's written" {
+  var host = Host.new(2)
+  host.map_zeros(0)
+  host.map_zeros(1)
+  host.clear(0, 100)
+  expect host.frames_in_use() == 0
+  host.store(1, [7])
+  expect host.frames_in_use() == 1
+  expect host.bytes(0, 2) == [0, 7] and host.bytes(0x4000, 2) == [0, 0]
+}
+
+test "a frame is reused without its old bytes" {
+  var host = Host.new(2)
+  host.map_zeros(0)
+  host.store(0, [1, 2])
+  host.unmap(0)
+  host.map_zeros(1)
+  host.store(0x4000, [9])
+  expect host.bytes(0x4000, 2) == [9, 0]
+  expect host.ram.size == 2 * host_page_size
+}

@@ -1,0 +1,27 @@
+// The two page sizes, and how a range is cut at their boundaries.
+
+pub const small_page_size = 4096
+pub const parts_per_host_page = 4
+pub const host_page_size = small_page_size * parts_per_host_page
+
+// The part of a range that lies in one small page. `done` counts the range's bytes before it.
+pub data Piece { start: Int, size: Int, done: Int }
+
+pub type Pieces { start: Int, size: Int, done: Int = 0 }
+
+// Cuts a range of memory or of a file wherever a small page ends.
+pub fn pieces(start: Int, size: Int) -> Pieces { Pieces { start, size } }
+
+pub Pieces is Iterator {
+  fn next(edit self) -> Piece? {
+    if @done >= @size { return none }
+    start = @start + @done
+    size = min(@size - @done, small_page_size - start.floor_mod(small_page_size))
+    piece = Piece { start, size, done: @done }
+    @done += size
+    piece
+  }
+}
+
+expect pieces(4090, 4200).map(piece => piece.size) == [6, 4096, 98]
+expect pieces(4090, 0).count() == 0
