@@ -4,6 +4,13 @@ pub const small_page_size = 4096
 pub const parts_per_host_page = 4
 pub const host_page_size = small_page_size * parts_per_host_page
 
+// A run of small pages, by their numbers. It stops just before `end`.
+pub data Pages { first: Int, end: Int }
+
+// These two give the run of host pages that the small ones touch.
+pub fn Pages.first_host_page(self) -> Int { @first / parts_per_host_page }
+pub fn Pages.end_host_page(self) -> Int { @end.ceil_div(parts_per_host_page) }
+
 // The part of a range that lies in one small page. `done` counts the range's bytes before it.
 pub data Piece { start: Int, size: Int, done: Int }
 

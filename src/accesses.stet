@@ -1,0 +1,41 @@
+// The program's reads and writes. The host tries each one first, and only one that it refuses is
+// checked against the small pages.
+
+part of memory
+
+// Whether the host lets this access through with no check.
+pub fn Memory.is_fast(self, address: Int, access: Access) -> Bool { @host.allows(address, access) }
+
+// Fills a buffer from memory. If any byte faults, the buffer is left as it was.
+pub fn Memory.read(self, address: Int, edit buffer: [u8]) fails Fault {
+  @read_as(:load, address, edit buffer)
+}
+
+// Like `read`, but for instructions, so the pages have to be executable.
+pub fn Memory.fetch(self, address: Int, edit buffer: [u8]) fails Fault {
+  @read_as(:fetch, address, edit buffer)
+}
+
+// Copies bytes into memory. If any byte faults, none is written.
+pub fn Memory.write(edit self, address: Int, bytes: [u8]) fails Fault {
+  @check_range(:store, address, bytes.size)
+  for piece in pieces(address, bytes.size) {
+    @host.store(piece.start, bytes[piece.done..piece.done + piece.size])
+  }
+}
+
+fn Memory.read_as(self, access: Access, address: Int, edit buffer: [u8]) {
+  @check_range(access, address, buffer.size)
+  for piece in pieces(address, buffer.size) {
+    buffer[piece.done..piece.done + piece.size].copy_from(@host.bytes(piece.start, piece.size))
+  }
+}
+
+fn Memory.check_range(self, access: Access, address: Int, size: Int) {
+  for piece in pieces(address, size) {
+    if @is_fast(piece.start, access) { continue }
+    if fault_cause(@table.get(piece.start.floor_div(small_page_size)), access) is some(cause) {
+      fail Fault { address: piece.start, access, cause }
+    }
+  }
+}

@@ -1,0 +1,33 @@
+// The two ways that a call can fail.
+
+import ./protection { Access }
+import ./small_page { Cause }
+
+// An access that a small-page machine would answer with a signal. The address is that of the first
+// byte that couldn't be reached.
+pub data Fault { address: Int, access: Access, cause: Cause }
+
+Fault is Shown {
+  fn text(self) -> Text {
+    why = match @cause {
+      :unmapped => "nothing is mapped there"
+      :protected => "the page's protection forbids it"
+    }
+
+    "can't {@access.name} at 0x{u64.wrap(@address).hex(8)}: {why}"
+  }
+}
+
+// A request that a small-page machine would answer with an error number.
+pub type Refusal = misaligned | bad_size | out_of_range | not_mapped
+
+Refusal is Shown {
+  fn text(self) -> Text {
+    match self {
+      :misaligned => "the address or offset isn't a multiple of 4096"
+      :bad_size => "the size is too small"
+      :out_of_range => "the range is outside the address space"
+      :not_mapped => "part of the range isn't mapped"
+    }
+  }
+}
