@@ -1,5 +1,7 @@
 // The simulated host. It maps and protects whole 16 KiB pages, and knows nothing of small ones.
 
+part host_files
+
 import hint
 import ./protection { Access, Protection, no_access }
 import ./sizes { host_page_size }
@@ -10,8 +12,12 @@ type Frame = u32
 // This frame is never written. It stands in for every page of zeros until that page's first store.
 const zero_frame: Frame = 0
 
-// How a page holds its frame. A borrowed frame is copied before the page's first store.
-type Tenure = unmapped | borrowed | owned
+// How a page holds its frame. A borrowed frame is copied before the page's first store, and a
+// shared one belongs to a file.
+type Tenure = unmapped | borrowed | owned | shared
+
+// Whether the stores to a mapped file reach the file.
+pub type Sharing = private | shared
 
 data Entry {
   frame: Frame = zero_frame,
@@ -19,7 +25,12 @@ data Entry {
   protection: Protection = no_access,
 }
 
-pub type Host { entries: List<Entry>, ram: List<u8>, free_frames: List<Frame> = [] }
+pub type Host {
+  entries: List<Entry>,
+  ram: List<u8>,
+  free_frames: List<Frame> = [],
+  files: List<File> = [],
+}
 
 pub fn Host.new(page_count: Size) -> Host {
   Host { entries: List.filled(page_count, Entry {}), ram: List.filled(host_page_size, u8(0)) }
@@ -51,9 +62,7 @@ pub inline fn Host.bytes(self, address: Int, size: Int) -> [u8] {
 
 // Stores bytes that lie in one page, whatever its protection.
 pub inline fn Host.store(edit self, address: Int, bytes: [u8]) {
-  page = address / host_page_size
-  if @entries[page].tenure is :unmapped | :borrowed { @copy_frame(page) }
-  start = frame_start(@entries[page].frame) + address % host_page_size
+  start = @locate_for_store(address)
   @ram[start..start + bytes.size].copy_from(bytes)
 }
 
@@ -67,6 +76,12 @@ const zeros = [u8(0); host_page_size]
 pub fn Host.frames_in_use(self) -> Int { @ram.size / host_page_size - 1 - @free_frames.size }
 
 fn frame_start(frame: Frame) -> Int { Int(frame) * host_page_size }
+
+inline fn Host.locate_for_store(edit self, address: Int) -> Int {
+  page = address / host_page_size
+  if @entries[page].tenure is :unmapped | :borrowed { @copy_frame(page) }
+  frame_start(@entries[page].frame) + address % host_page_size
+}
 
 fn Host.replace_entry(edit self, page: Int, entry: Entry) {
   if @entries[page].tenure is :owned { @free_frames.push(@entries[page].frame) }

@@ -30,3 +30,26 @@ test "a frame is reused without its old bytes" {
   expect host.bytes(0x4000, 2) == [9, 0]
   expect host.ram.size == 2 * host_page_size
 }
+
+test "a shared page is the file, and a private one is until its first store" {
+  var host = Host.new(2)
+  file = host.add_file("abc", :writable)
+  host.map_file(0, file, 0, :shared)
+  host.map_file(1, file, 0, :private)
+  host.store(0, "x")
+  expect host.bytes(0x4000, 3) == "xbc".bytes and host.frames_in_use() == 1
+  host.store(0x4001, "y")
+  host.store_in_file(file, 2, "z")
+  expect host.bytes(0x4000, 3) == "xyc".bytes
+  expect host.bytes(0, 3) == "xbz".bytes and host.file_bytes(file, 0, 3) == "xbz".bytes
+}
+
+test "a file that shrinks and grows again has zeros, which take no memory" {
+  var host = Host.new(0)
+  file = host.add_file([7; 0x9000], :writable)
+  host.resize_file(file, 1)
+  host.resize_file(file, 1 << 50)
+  expect host.file_bytes(file, 0, 2) == [7, 0]
+  expect host.file_bytes(file, each(0x3fff, 0x4000, 0x8000), 1) == [0]
+  expect host.frames_in_use() == 1
+}

@@ -1,0 +1,87 @@
+// The host's files. They're kept in memory, in blocks of one host page.
+
+part of host
+
+// Refers to a file. It only has a meaning in the address space that returned it.
+pub type FileId = distinct u32
+
+// A sealed file never changes, as with a running program's own executable.
+pub type FileMode = writable | sealed
+
+// A block that was never written or mapped has no frame, and reads as zeros.
+type File { mode: FileMode, size: Size = 0, frames: Map<Int, Frame> = Map() }
+
+pub fn Host.add_file(edit self, contents: [u8], mode: FileMode) -> FileId {
+  file = FileId(u32(@files.size))
+  @files.push(File { mode, size: contents.size })
+  for offset in 0..contents.size by host_page_size {
+    @store_in_file(file, offset, contents[offset..].first_items(host_page_size))
+  }
+
+  file
+}
+
+pub fn Host.file_size(self, file: FileId) -> Size { @file(file).size }
+
+pub fn Host.is_sealed(self, file: FileId) -> Bool { @file(file).mode is :sealed }
+
+// Replaces a page with a block of a file, which allows no access until `protect` is called.
+pub fn Host.map_file(edit self, page: Int, file: FileId, block: Int, sharing: Sharing) {
+  frame = @block_frame(file, block)
+  @replace_entry(page, Entry {
+    frame,
+    tenure: if sharing is :shared { :shared } else { :borrowed },
+  })
+}
+
+// Returns bytes that lie in one block.
+pub fn Host.file_bytes(self, file: FileId, offset: Int, size: Int) -> [u8] {
+  start = @locate_in_file(file, offset)
+  @ram[start..start + size]
+}
+
+// Stores bytes that lie in one block. It doesn't change the file's size.
+pub fn Host.store_in_file(edit self, file: FileId, offset: Int, bytes: [u8]) {
+  start = frame_start(@block_frame(file, offset / host_page_size)) + offset % host_page_size
+  @ram[start..start + bytes.size].copy_from(bytes)
+}
+
+// Copies bytes from one block of a file to one page, whatever its protection.
+pub fn Host.copy_from_file(edit self, file: FileId, offset: Int, address: Int, size: Int) {
+  destination = @locate_for_store(address)
+  @ram.copy_items(@locate_in_file(file, offset), destination, size)
+}
+
+// Changes a file's size, and zeroes all that follows the shorter of its two ends. The caller has to
+// remap any page whose block is cut off.
+pub fn Host.resize_file(edit self, file: FileId, size: Size) {
+  kept = min(size, @file_size(file))
+  if size < @file_size(file) {
+    block_count = size.ceil_div(host_page_size)
+    for block, frame in @files[u32(file)].frames {
+      if block >= block_count { @free_frames.push(frame) }
+    }
+
+    @file(file).frames.retain((block, _) => block < block_count)
+  }
+
+  if @file(file).frames.has(kept / host_page_size) {
+    @store_in_file(file, kept, zeros[kept % host_page_size..])
+  }
+
+  @file(file).size = size
+}
+
+fn Host.file(self, file: FileId) -> edit File { @files[u32(file)] }
+
+fn Host.locate_in_file(self, file: FileId, offset: Int) -> Int {
+  frame = @file(file).frames.get(offset / host_page_size) else zero_frame
+  frame_start(frame) + offset % host_page_size
+}
+
+fn Host.block_frame(edit self, file: FileId, block: Int) -> Frame {
+  if @file(file).frames.get(block) is some(frame) { return frame }
+  frame = @new_frame(zero_frame)
+  @file(file).frames[block] = frame
+  frame
+}
