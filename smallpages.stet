@@ -3,6 +3,8 @@
 pub module
 
 import ./src/failures
+import ./src/host
+import ./src/source
 import ./src/memory
 import ./src/protection
 import ./src/sizes
@@ -12,6 +14,9 @@ pub const small_page_size = sizes.small_page_size
 pub const host_page_size = sizes.host_page_size
 
 pub type Memory = memory.Memory
+pub type Source = source.Source
+pub type FileId = host.FileId
+pub type FileMode = host.FileMode
 
 pub type Access = protection.Access
 pub type Protection = protection.Protection

@@ -6,6 +6,12 @@ part of memory
 // Whether the host lets this access through with no check.
 pub fn Memory.is_fast(self, address: Int, access: Access) -> Bool { @host.allows(address, access) }
 
+// Whether the host shows a file's own memory at this address, and not a copy.
+pub fn Memory.is_straight_through(self, address: Int) -> Bool {
+  page = @table.get(page_of(address)) else return false
+  page.contents is not :past_end and @host.shows_file(address / host_page_size)
+}
+
 // Fills a buffer from memory. If any byte faults, the buffer is left as it was.
 pub fn Memory.read(self, address: Int, edit buffer: [u8]) fails Fault {
   @read_as(:load, address, edit buffer)
@@ -20,8 +26,18 @@ pub fn Memory.fetch(self, address: Int, edit buffer: [u8]) fails Fault {
 pub fn Memory.write(edit self, address: Int, bytes: [u8]) fails Fault {
   @check_range(:store, address, bytes.size)
   for piece in pieces(address, bytes.size) {
-    @host.store(piece.start, bytes[piece.done..piece.done + piece.size])
+    @write_piece(piece.start, bytes[piece.done..piece.done + piece.size])
   }
+}
+
+// Writes bytes that lie in one small page, which is known to allow it.
+fn Memory.write_piece(edit self, address: Int, bytes: [u8]) {
+  page = page_of(address)
+  if not @is_fast(address, :store) and @table.get(page)?.contents is some(:file(_, _)) {
+    @detach_from_file(Pages { first: page, end: page + 1 })
+  }
+
+  @host.store(address, bytes)
 }
 
 fn Memory.read_as(self, access: Access, address: Int, edit buffer: [u8]) {
@@ -34,7 +50,7 @@ fn Memory.read_as(self, access: Access, address: Int, edit buffer: [u8]) {
 fn Memory.check_range(self, access: Access, address: Int, size: Int) {
   for piece in pieces(address, size) {
     if @is_fast(piece.start, access) { continue }
-    if fault_cause(@table.get(piece.start.floor_div(small_page_size)), access) is some(cause) {
+    if fault_cause(@table.get(page_of(piece.start)), access) is some(cause) {
       fail Fault { address: piece.start, access, cause }
     }
   }

@@ -12,6 +12,7 @@ Fault is Shown {
     why = match @cause {
       :unmapped => "nothing is mapped there"
       :protected => "the page's protection forbids it"
+      :past_end_of_file => "the page is past the end of its file"
     }
 
     "can't {@access.name} at 0x{u64.wrap(@address).hex(8)}: {why}"

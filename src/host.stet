@@ -48,6 +48,10 @@ pub fn Host.protect(edit self, page: Int, protection: Protection) {
 // Whether a page is mapped so that its stores are seen nowhere else.
 pub fn Host.is_private(self, page: Int) -> Bool { @entries[page].tenure is :borrowed | :owned }
 
+pub fn Host.shows_file(self, page: Int) -> Bool {
+  @entries[page].tenure is not :owned and @entries[page].frame != zero_frame
+}
+
 // The test that the host's hardware makes on every access.
 pub inline fn Host.allows(self, address: Int, access: Access) -> Bool {
   page = address / host_page_size

@@ -1,14 +1,15 @@
 // A small-page address space, and the calls that change its mappings.
 
-part accesses, settling
+part accesses, files, settling
 
 import ./failures { Fault, Refusal }
-import ./host { Host }
+import ./host { FileId, FileMode, Host }
 import ./page_table { PageTable }
 import ./plan { plan_for }
 import ./protection { Access, Protection }
-import ./sizes { Pages, host_page_size, pieces, small_page_size }
-import ./small_page { SmallPage, fault_cause }
+import ./sizes { Pages, host_page_size, page_of, pieces, small_page_size }
+import ./small_page { Contents, FilePage, SmallPage, fault_cause }
+import ./source { Source, file_page_of }
 
 pub type Memory { pub readonly size: Size, host: Host, table: PageTable }
 
@@ -20,14 +21,49 @@ pub fn Memory.new(size: Size = 1 << 32) -> Memory {
   Memory { size, host: Host.new(host_page_count), table: PageTable.new(host_page_count) }
 }
 
-// Maps zeros in place of whatever is at an address. The size is rounded up to whole small pages.
-pub fn Memory.map_at(edit self, address: Int, size: Int, protection: Protection) fails Refusal {
+// Maps zeros or a file in place of whatever is at an address, like mmap with MAP_FIXED. The size is
+// rounded up to whole small pages.
+pub fn Memory.map_at(
+  edit self,
+  address: Int,
+  size: Int,
+  protection: Protection,
+  source: Source = :zeros,
+) fails Refusal {
   pages = @pages_in(address, size)
-  for page in pages.first..pages.end { @table.set(page, SmallPage { protection }) }
-  @settle(pages)
+  if source.offset() % small_page_size != 0 { fail :misaligned }
+  for page in pages.first..pages.end {
+    @table.set(page, SmallPage { protection, contents: @new_contents(source, page - pages.first) })
+  }
 
-  // A host page that has stayed mapped for its other parts still holds the old bytes.
+  @settle(pages)
+  match source {
+    :zeros => @clear(pages)
+    :private(file, _) => if @host.is_sealed(file) { @detach_from_file(pages) }
+  }
+}
+
+fn Memory.new_contents(self, source: Source, pages_in: Size) -> Contents {
+  (page, sharing) = file_page_of(source, pages_in) else return :own
+  if page.offset() < @host.file_size(page.file) { :file(page, sharing) } else { :past_end }
+}
+
+// A host page that has stayed mapped still holds the bytes of its earlier parts.
+fn Memory.clear(edit self, pages: Pages) {
   for page in pages.first..pages.end { @host.clear(page * small_page_size, small_page_size) }
+}
+
+// Makes the bytes that private pages now show their own. Nothing is copied until the next store to
+// their host page, so that has to come before the file changes. A sealed file never does, which is
+// why its pages can be detached as soon as they're mapped, and need no check for a first store.
+fn Memory.detach_from_file(edit self, pages: Pages) {
+  for page in pages.first..pages.end {
+    if @table.get(page) is some(mapped) and mapped.contents is :file(_, :private) {
+      @table.set(page, SmallPage { ..mapped, contents: :own })
+    }
+  }
+
+  @settle(pages)
 }
 
 // Unmaps every small page that a range touches. It doesn't matter if some aren't mapped.
@@ -53,8 +89,8 @@ pub fn Memory.protect(edit self, address: Int, size: Int, protection: Protection
 }
 
 fn Memory.set_protection(edit self, page: Int, protection: Protection) {
-  if @table.get(page) is none { fail Refusal.not_mapped }
-  @table.set(page, SmallPage { protection })
+  mapped = @table.get(page) else fail Refusal.not_mapped
+  @table.set(page, SmallPage { ..mapped, protection })
 }
 
 fn Memory.pages_in(self, address: Int, size: Int) -> Pages {

@@ -33,6 +33,6 @@ pub fn PageTable.group(self, host_page: Int) -> Group {
 
 pub fn PageTable.set_plan(edit self, host_page: Int, plan: Plan) {
   edit slot = @groups[host_page]
-  if plan.backing is :nothing { slot = none }
+  if slot is some(group) and group.parts.all(part => part is none) { slot = none }
   if edit slot is some(group) { group.plan = plan }
 }

@@ -1,14 +1,18 @@
 // Works out what a host page must contain and allow, from its four parts.
 
+import ./host { Sharing }
+import ./sizes { parts_per_host_page }
 import ./protection { Access, Protection, no_access }
-import ./small_page { Parts, permits }
+import ./small_page { Block, FilePage, Parts, permits }
 
-pub type Backing = nothing | assembled
+// A `direct` page is the host's own mapping of a file. An `assembled` one is private memory, which
+// holds the parts' own bytes, and a copy of the file page that's listed for each of the others.
+pub type Backing = nothing | direct(Block, Sharing) | assembled([FilePage?; 4])
 
 pub data Plan { backing: Backing = :nothing, protection: Protection = no_access }
 
 // Why the host has to refuse an access to a whole page, so that each one is checked.
-pub type Reason = unmapped_neighbor | mixed_protections
+pub type Reason = unmapped_neighbor | mixed_protections | end_of_file | copy_on_write
 
 pub fn plan_for(parts: Parts) -> Plan {
   // The host never lets through an access that would fault on any of the parts.
@@ -19,12 +23,14 @@ pub fn plan_for(parts: Parts) -> Plan {
   }
 
   // Uniform pages keep the fast path.
-  claim if parts[0] is some(first) and (every part in parts { part == first }) {
+  claim if parts[0] is some(first)
+      and first.contents is :own
+      and (every part in parts { part == first }) {
     result.protection == first.protection
   }
 
   Plan {
-    backing: if parts.all(part => part is none) { :nothing } else { :assembled },
+    backing: backing_for(parts),
     protection: Protection {
       can_load: obstacle(parts, :load) is none,
       can_store: obstacle(parts, :store) is none,
@@ -33,11 +39,40 @@ pub fn plan_for(parts: Parts) -> Plan {
   }
 }
 
+// A file goes straight through if every part that has bytes is at its own place in the same block.
+pub fn backing_for(parts: Parts) -> Backing {
+  var backing = Backing.nothing, is_awkward = false
+  var copies: [FilePage?; 4] = [none; 4]
+  for place, part in parts {
+    page = part else continue
+    match page.contents {
+      :past_end => {}
+      :own => is_awkward = true
+      :file(file_page, sharing) => {
+        direct = Backing.direct(file_page.block(), sharing)
+        if file_page.index % parts_per_host_page != place { is_awkward = true }
+        if backing is not :nothing and backing != direct { is_awkward = true }
+        backing = direct
+        copies[place] = file_page
+      }
+    }
+  }
+
+  if is_awkward { :assembled(copies) } else { backing }
+}
+
 // What keeps one kind of access off the fast path, if anything does.
 pub fn obstacle(parts: Parts, access: Access) -> Reason? {
   for part in parts {
     page = part else return :unmapped_neighbor
     if not page.protection.allows(access) { return :mixed_protections }
+    match page.contents {
+      :own => {}
+      :past_end => return :end_of_file
+
+      // The host would copy all four parts, and the other three have to go on following the file.
+      :file(_, _) => if access is :store { return :copy_on_write }
+    }
   }
 
   none

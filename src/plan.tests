@@ -1,7 +1,15 @@
+import ./host { FileId }
 import ./protection { read_execute, read_only, read_write }
 import ./small_page { SmallPage }
 
-fn own(protection: Protection) -> SmallPage? { SmallPage { protection } }
+fn own(protection: Protection) -> SmallPage? { SmallPage { protection, contents: :own } }
+
+fn of_file(index: Size, sharing: Sharing) -> SmallPage? {
+  SmallPage {
+    protection: read_write,
+    contents: :file(FilePage { file: FileId(0), index }, sharing),
+  }
+}
 
 test "a uniform page gets its parts' protection" {
   expect plan_for([own(read_write); 4]).protection == read_write
@@ -21,3 +29,13 @@ test "a page with a hole stays mapped, and allows nothing" {
 }
 
 expect plan_for([none; 4]) == Plan {}
+
+test "parts at their own places in one block go straight through" {
+  parts = [none, of_file(9, :private), none, of_file(11, :private)]
+  expect backing_for(parts) == :direct(Block { file: FileId(0), index: 2 }, :private)
+}
+
+test "a part that's out of place, from another block or not from a file makes a page awkward" {
+  last = each(of_file(10, :private), of_file(15, :private), own(read_write))
+  expect backing_for([none, of_file(9, :private), none, last]) is :assembled(_)
+}

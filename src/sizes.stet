@@ -4,6 +4,8 @@ pub const small_page_size = 4096
 pub const parts_per_host_page = 4
 pub const host_page_size = small_page_size * parts_per_host_page
 
+pub fn page_of(address: Int) -> Int { address.floor_div(small_page_size) }
+
 // A run of small pages, by their numbers. It stops just before `end`.
 pub data Pages { first: Int, end: Int }
 

@@ -1,23 +1,38 @@
 // A page as the program sees it.
 
+import ./host { FileId, Sharing }
 import ./protection { Access, Protection }
+import ./sizes { parts_per_host_page, small_page_size }
 
-pub data SmallPage { protection: Protection }
+// A small page of a file, and a block of four, which is all that the host can map.
+pub data FilePage { file: FileId, index: Size }
+pub data Block { file: FileId, index: Size }
+
+pub fn FilePage.offset(self) -> Int { @index * small_page_size }
+
+pub fn FilePage.block(self) -> Block { Block { file: @file, index: @index / parts_per_host_page } }
+
+// A page's `own` bytes exist nowhere else. A `file` page shows whatever the file holds now, and a
+// private one becomes `own` at its first store. A page that's `past_end` of its file has no bytes.
+pub type Contents = own | file(FilePage, Sharing) | past_end
+
+pub data SmallPage { protection: Protection, contents: Contents }
 
 // The four small pages that share a host page. One that isn't mapped is none.
 pub type Parts = [SmallPage?; 4]
 
 // Why an access faults.
-pub type Cause = unmapped | protected
+pub type Cause = unmapped | protected | past_end_of_file
 
 // The fault that a small-page machine would raise, if any.
 pub fn fault_cause(page: SmallPage?, access: Access) -> Cause? {
   claim (result is none) == permits(page, access)
 
   mapped = page else return :unmapped
-  if mapped.protection.allows(access) { none } else { :protected }
+  if not mapped.protection.allows(access) { return :protected }
+  if mapped.contents is :past_end { :past_end_of_file } else { none }
 }
 
 pub spec fn permits(page: SmallPage?, access: Access) -> Bool {
-  page is some(mapped) and mapped.protection.allows(access)
+  page is some(mapped) and mapped.protection.allows(access) and mapped.contents is not :past_end
 }

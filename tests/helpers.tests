@@ -8,3 +8,6 @@ pub fn bytes_at(memory: Memory, address: Int, size: Size) -> List<u8> {
   memory.read(address, edit buffer)
   buffer
 }
+
+// A file's contents, in which each byte is one more than the number of its small page.
+pub fn numbered_pages(size: Size) -> List<u8> { List.filled_by(size, at => u8(at / 0x1000 + 1)) }
