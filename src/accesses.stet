@@ -33,17 +33,42 @@ pub fn Memory.write(edit self, address: Int, bytes: [u8]) fails Fault {
 // Writes bytes that lie in one small page, which is known to allow it.
 fn Memory.write_piece(edit self, address: Int, bytes: [u8]) {
   page = page_of(address)
-  if not @is_fast(address, :store) and @table.get(page)?.contents is some(:file(_, _)) {
-    @detach_from_file(Pages { first: page, end: page + 1 })
+  match @contents_to_check(address, :store) {
+    some(:file(original, :shared)) => @write_through(original, address % small_page_size, bytes)
+    some(:file(original, :private)) => {
+      // The host page's copy may be stale, so the page starts from what the file holds now.
+      @host.copy_from_file(
+        original.file,
+        original.offset(),
+        page * small_page_size,
+        small_page_size,
+      )
+      @detach_from_file(Pages { first: page, end: page + 1 })
+      @host.store(address, bytes)
+    }
+    else => @host.store(address, bytes)
   }
+}
 
-  @host.store(address, bytes)
+// Returns bytes that lie in one small page, which is known to allow it.
+fn Memory.read_piece(self, access: Access, address: Int, size: Int) -> [u8] {
+  if @contents_to_check(address, access) is some(:file(original, _)) {
+    @host.file_bytes(original.file, original.offset() + address % small_page_size, size)
+  } else {
+    @host.bytes(address, size)
+  }
+}
+
+// Returns none on the fast path, which never looks at the small pages.
+fn Memory.contents_to_check(self, address: Int, access: Access) -> Contents? {
+  if @is_fast(address, access) { none } else { @table.get(page_of(address))?.contents }
 }
 
 fn Memory.read_as(self, access: Access, address: Int, edit buffer: [u8]) {
   @check_range(access, address, buffer.size)
   for piece in pieces(address, buffer.size) {
-    buffer[piece.done..piece.done + piece.size].copy_from(@host.bytes(piece.start, piece.size))
+    bytes = @read_piece(access, piece.start, piece.size)
+    buffer[piece.done..piece.done + piece.size].copy_from(bytes)
   }
 }
 

@@ -20,7 +20,7 @@ Fault is Shown {
 }
 
 // A request that a small-page machine would answer with an error number.
-pub type Refusal = misaligned | bad_size | out_of_range | not_mapped
+pub type Refusal = misaligned | bad_size | out_of_range | not_mapped | sealed_file
 
 Refusal is Shown {
   fn text(self) -> Text {
@@ -29,6 +29,7 @@ Refusal is Shown {
       :bad_size => "the size is too small"
       :out_of_range => "the range is outside the address space"
       :not_mapped => "part of the range isn't mapped"
+      :sealed_file => "the file is sealed"
     }
   }
 }

@@ -2,6 +2,8 @@
 
 part accesses, files, settling
 
+import ./aliases { Aliases }
+import ./mappings { Mapping, Mappings }
 import ./failures { Fault, Refusal }
 import ./host { FileId, FileMode, Host }
 import ./page_table { PageTable }
@@ -11,7 +13,13 @@ import ./sizes { Pages, host_page_size, page_of, pieces, small_page_size }
 import ./small_page { Contents, FilePage, SmallPage, fault_cause }
 import ./source { Source, file_page_of }
 
-pub type Memory { pub readonly size: Size, host: Host, table: PageTable }
+pub type Memory {
+  pub readonly size: Size,
+  host: Host,
+  table: PageTable,
+  mappings: Mappings = Mappings.new(),
+  aliases: Aliases = Aliases.new(),
+}
 
 // Makes an empty address space, which by default is that of a 32-bit program.
 pub fn Memory.new(size: Size = 1 << 32) -> Memory {
@@ -32,14 +40,18 @@ pub fn Memory.map_at(
 ) fails Refusal {
   pages = @pages_in(address, size)
   if source.offset() % small_page_size != 0 { fail :misaligned }
+  @check_seal(source, protection)
+  mapping = @mappings.add(Mapping { pages, source })
   for page in pages.first..pages.end {
-    @table.set(page, SmallPage { protection, contents: @new_contents(source, page - pages.first) })
+    contents = @new_contents(source, page - pages.first)
+    @replace_page(page, SmallPage { mapping, protection, contents })
   }
 
   @settle(pages)
   match source {
     :zeros => @clear(pages)
     :private(file, _) => if @host.is_sealed(file) { @detach_from_file(pages) }
+    :shared(_, _) => {}
   }
 }
 
@@ -69,7 +81,7 @@ fn Memory.detach_from_file(edit self, pages: Pages) {
 // Unmaps every small page that a range touches. It doesn't matter if some aren't mapped.
 pub fn Memory.unmap(edit self, address: Int, size: Int) fails Refusal {
   pages = @pages_in(address, size)
-  for page in pages.first..pages.end { @table.set(page, none) }
+  for page in pages.first..pages.end { @replace_page(page, none) }
   @settle(pages)
 }
 
@@ -90,7 +102,19 @@ pub fn Memory.protect(edit self, address: Int, size: Int, protection: Protection
 
 fn Memory.set_protection(edit self, page: Int, protection: Protection) {
   mapped = @table.get(page) else fail Refusal.not_mapped
+  @check_seal(@mappings.get(mapped.mapping).source, protection)
   @table.set(page, SmallPage { ..mapped, protection })
+}
+
+fn Memory.replace_page(edit self, page: Int, replacement: SmallPage?) {
+  if @table.get(page) is some(replaced) { @mappings.release_page(replaced.mapping) }
+  @table.set(page, replacement)
+}
+
+fn Memory.check_seal(self, source: Source, protection: Protection) {
+  if source is :shared(file, _) and protection.can_store and @host.is_sealed(file) {
+    fail Refusal.sealed_file
+  }
 }
 
 fn Memory.pages_in(self, address: Int, size: Int) -> Pages {

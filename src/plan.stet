@@ -11,10 +11,26 @@ pub type Backing = nothing | direct(Block, Sharing) | assembled([FilePage?; 4])
 
 pub data Plan { backing: Backing = :nothing, protection: Protection = no_access }
 
-// Why the host has to refuse an access to a whole page, so that each one is checked.
-pub type Reason = unmapped_neighbor | mixed_protections | end_of_file | copy_on_write
+pub fn Plan.copy_at(self, place: Int) -> FilePage? {
+  if @backing is :assembled(copies) { copies[place] } else { none }
+}
 
-pub fn plan_for(parts: Parts) -> Plan {
+// The block of a file that this host page stores to without checks, if there is one.
+pub fn Plan.fast_written_block(self) -> Block? {
+  if @backing is :direct(block, :shared) and @protection.can_store { block } else { none }
+}
+
+// Why the host has to refuse an access to a whole page, so that each one is checked.
+pub type Reason =
+  | unmapped_neighbor
+  | mixed_protections
+  | end_of_file
+  | copy_on_write
+  | shared_copy
+  | stale_copy
+
+// `has_fast_writer` says whether any file page among the parts is stored to without checks.
+pub fn plan_for(parts: Parts, has_fast_writer: Bool) -> Plan {
   // The host never lets through an access that would fault on any of the parts.
   claim every access: Access {
     if result.protection.allows(access) {
@@ -32,9 +48,9 @@ pub fn plan_for(parts: Parts) -> Plan {
   Plan {
     backing: backing_for(parts),
     protection: Protection {
-      can_load: obstacle(parts, :load) is none,
-      can_store: obstacle(parts, :store) is none,
-      can_fetch: obstacle(parts, :fetch) is none,
+      can_load: obstacle(parts, has_fast_writer, :load) is none,
+      can_store: obstacle(parts, has_fast_writer, :store) is none,
+      can_fetch: obstacle(parts, has_fast_writer, :fetch) is none,
     },
   }
 }
@@ -62,7 +78,8 @@ pub fn backing_for(parts: Parts) -> Backing {
 }
 
 // What keeps one kind of access off the fast path, if anything does.
-pub fn obstacle(parts: Parts, access: Access) -> Reason? {
+pub fn obstacle(parts: Parts, has_fast_writer: Bool, access: Access) -> Reason? {
+  is_copied = backing_for(parts) is :assembled(_)
   for part in parts {
     page = part else return :unmapped_neighbor
     if not page.protection.allows(access) { return :mixed_protections }
@@ -71,7 +88,9 @@ pub fn obstacle(parts: Parts, access: Access) -> Reason? {
       :past_end => return :end_of_file
 
       // The host would copy all four parts, and the other three have to go on following the file.
-      :file(_, _) => if access is :store { return :copy_on_write }
+      :file(_, :private) if access is :store => return :copy_on_write
+      :file(_, :shared) if access is :store and is_copied => return :shared_copy
+      :file(_, _) => if is_copied and has_fast_writer { return :stale_copy }
     }
   }
 

@@ -3,11 +3,17 @@
 part of memory
 
 fn Memory.settle(edit self, pages: Pages) {
-  for host_page in pages.first_host_page()..pages.end_host_page() { @apply_plan(host_page) }
+  for host_page in pages.first_host_page()..pages.end_host_page() {
+    // This ends, because whether a host page is a fast writer depends on its own parts alone.
+    var affected = @apply_plan(host_page)
+    while affected.pop() is some(other) { affected.append(@apply_plan(other)) }
+  }
 }
 
-fn Memory.apply_plan(edit self, host_page: Int) {
-  plan = plan_for(@table.group(host_page).parts)
+// Returns the host pages whose plans this may have changed.
+fn Memory.apply_plan(edit self, host_page: Int) -> List<Int> {
+  group = @table.group(host_page)
+  plan = plan_for(group.parts, @aliases.has_fast_writer(group.parts))
   match plan.backing {
     :nothing => @host.unmap(host_page)
     :direct(block, sharing) => @host.map_file(host_page, block.file, block.index, sharing)
@@ -16,6 +22,7 @@ fn Memory.apply_plan(edit self, host_page: Int) {
 
   @host.protect(host_page, plan.protection)
   @table.set_plan(host_page, plan)
+  @aliases.record(host_page, group.plan, plan)
 }
 
 fn Memory.assemble(edit self, host_page: Int, copies: [FilePage?; 4]) {

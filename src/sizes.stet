@@ -9,6 +9,8 @@ pub fn page_of(address: Int) -> Int { address.floor_div(small_page_size) }
 // A run of small pages, by their numbers. It stops just before `end`.
 pub data Pages { first: Int, end: Int }
 
+pub fn Pages.count(self) -> Int { @end - @first }
+
 // These two give the run of host pages that the small ones touch.
 pub fn Pages.first_host_page(self) -> Int { @first / parts_per_host_page }
 pub fn Pages.end_host_page(self) -> Int { @end.ceil_div(parts_per_host_page) }

@@ -1,6 +1,7 @@
 // A page as the program sees it.
 
 import ./host { FileId, Sharing }
+import ./mappings { MappingId }
 import ./protection { Access, Protection }
 import ./sizes { parts_per_host_page, small_page_size }
 
@@ -16,7 +17,7 @@ pub fn FilePage.block(self) -> Block { Block { file: @file, index: @index / part
 // private one becomes `own` at its first store. A page that's `past_end` of its file has no bytes.
 pub type Contents = own | file(FilePage, Sharing) | past_end
 
-pub data SmallPage { protection: Protection, contents: Contents }
+pub data SmallPage { mapping: MappingId, protection: Protection, contents: Contents }
 
 // The four small pages that share a host page. One that isn't mapped is none.
 pub type Parts = [SmallPage?; 4]

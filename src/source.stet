@@ -5,12 +5,12 @@ import ./sizes { small_page_size }
 import ./small_page { FilePage }
 
 // A file comes with an offset, which has to be a multiple of the small page size.
-pub type Source = zeros | private(FileId, Size)
+pub type Source = zeros | private(FileId, Size) | shared(FileId, Size)
 
 pub fn Source.offset(self) -> Size {
   match self {
     :zeros => 0
-    :private(_, offset) => offset
+    :private(_, offset) | :shared(_, offset) => offset
   }
 }
 
@@ -20,5 +20,6 @@ pub fn file_page_of(source: Source, pages_in: Size) -> (FilePage, Sharing)? {
   match source {
     :zeros => none
     :private(file, _) => (FilePage { file, index }, :private)
+    :shared(file, _) => (FilePage { file, index }, :shared)
   }
 }

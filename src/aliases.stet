@@ -1,0 +1,69 @@
+// Tracks where the pages of files have been copied to, and which can change behind a copy's back.
+//
+// A checked store is repeated in every copy. A store on the fast path isn't seen at all, so while a
+// block has such a writer, its copies can't be trusted.
+
+import ./plan { Plan }
+import ./sizes { parts_per_host_page }
+import ./small_page { Block, FilePage, Parts }
+
+pub type Aliases {
+  copies: Map<FilePage, Set<Int>>,  // The small pages that hold a copy.
+  fast_writers: Map<Block, Int>,    // How many host pages store to a block without checks.
+}
+
+pub fn Aliases.new() -> Aliases { Aliases { copies: Map(), fast_writers: Map() } }
+
+pub fn Aliases.copies_of(self, original: FilePage) -> read Set<Int>? { @copies.get(original) }
+
+// Whether any of the parts shows a file page that's written on the fast path.
+pub fn Aliases.has_fast_writer(self, parts: Parts) -> Bool {
+  parts.any(part => part?.contents is some(:file(page, _)) and @fast_writers.has(page.block()))
+}
+
+// Records a host page's change of plan. Returns the host pages that now have to be planned again,
+// because a block that they copy has gained its first fast writer, or lost its last.
+pub fn Aliases.record(edit self, host_page: Int, before: Plan, after: Plan) -> List<Int> {
+  if before.backing != after.backing {
+    for place in 0..parts_per_host_page {
+      page = host_page * parts_per_host_page + place
+      if before.copy_at(place) is some(original) { @remove_copy(original, page) }
+      if after.copy_at(place) is some(original) { @copies.get_or_insert(original, Set()).add(page) }
+    }
+  }
+
+  var affected = List<Int>()
+  if before.fast_written_block() != after.fast_written_block() {
+    if before.fast_written_block() is some(block) { affected.append(@count_writer(block, -1)) }
+    if after.fast_written_block() is some(block) { affected.append(@count_writer(block, 1)) }
+  }
+
+  affected
+}
+
+fn Aliases.remove_copy(edit self, original: FilePage, page: Int) {
+  edit pages = @copies[original]
+  _ = pages.swap_remove(page)
+  if pages.is_empty() { _ = @copies.swap_remove(original) }
+}
+
+// Returns the host pages that are affected.
+fn Aliases.count_writer(edit self, block: Block, change: Int) -> List<Int> {
+  before = @fast_writers.get(block) else 0
+  after = before + change
+  if after == 0 { _ = @fast_writers.swap_remove(block) } else { @fast_writers[block] = after }
+  if before == 0 or after == 0 { @host_pages_copying(block) } else { [] }
+}
+
+fn Aliases.host_pages_copying(self, block: Block) -> List<Int> {
+  var host_pages = List<Int>()
+  for place in 0..parts_per_host_page {
+    original = FilePage { file: block.file, index: block.index * parts_per_host_page + place }
+    pages = @copies_of(original) else continue
+    for page in pages { host_pages.push(page / parts_per_host_page) }
+  }
+
+  host_pages.sort()
+  host_pages.dedup()
+  host_pages
+}
