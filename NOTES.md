@@ -16,3 +16,9 @@
 4. Uniform pages keep the fast path.
 5. Aligned file mappings go straight through, and only awkward ones are copied.
 6. The report names every mapping that has lost the fast path, and no other.
+
+## Other rules
+- Loading, storing and fetching are separate rights. None implies another.
+- A page that both forbids an access and is past the end of its file gives the protection fault.
+- What a shared mapping stores after a file's end, in its last small page, is seen by the file's
+  other mappings but not by `read_file`. It's zeroed when the file is resized or grows.

@@ -20,7 +20,7 @@ Fault is Shown {
 }
 
 // A request that a small-page machine would answer with an error number.
-pub type Refusal = misaligned | bad_size | out_of_range | not_mapped | sealed_file
+pub type Refusal = misaligned | bad_size | out_of_range | not_mapped | sealed_file | file_too_large
 
 Refusal is Shown {
   fn text(self) -> Text {
@@ -30,6 +30,7 @@ Refusal is Shown {
       :out_of_range => "the range is outside the address space"
       :not_mapped => "part of the range isn't mapped"
       :sealed_file => "the file is sealed"
+      :file_too_large => "the file would have more than 2^56 bytes"
     }
   }
 }

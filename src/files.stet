@@ -8,6 +8,63 @@ pub fn Memory.add_file(edit self, contents: [u8], mode: FileMode) -> FileId {
   @host.add_file(contents, mode)
 }
 
+pub fn Memory.file_size(self, file: FileId) -> Size { @host.file_size(file) }
+
+// Like pread. Returns how many bytes were read, which is fewer than asked for at the file's end.
+pub fn Memory.read_file(self, file: FileId, offset: Size, edit buffer: [u8]) -> Size {
+  size = min(buffer.size, max(0, @file_size(file) - offset))
+  for piece in pieces(offset, size) {
+    bytes = @host.file_bytes(file, piece.start, piece.size)
+    buffer[piece.done..piece.done + piece.size].copy_from(bytes)
+  }
+
+  size
+}
+
+// Like pwrite. The file grows if it has to, and its mappings show the bytes at once.
+pub fn Memory.write_file(edit self, file: FileId, offset: Size, bytes: [u8]) fails Refusal {
+  if @host.is_sealed(file) { fail :sealed_file }
+  if bytes.is_empty() { return }
+  end = Size.of(offset + bytes.size) else fail :file_too_large
+  if end > @file_size(file) { @resize_file(file, end) }
+  for piece in pieces(offset, bytes.size) {
+    page = FilePage { file, index: page_of(piece.start) }
+    @write_through(page, piece.start % small_page_size, bytes[piece.done..piece.done + piece.size])
+  }
+}
+
+// Like ftruncate. Mapped pages past the new end fault, even private ones that had been written.
+pub fn Memory.resize_file(edit self, file: FileId, size: Size) fails Refusal {
+  if @host.is_sealed(file) { fail :sealed_file }
+  old_size = @file_size(file)
+  changed = Pages {
+    first: page_of(min(size, old_size)),
+    end: max(size, old_size).ceil_div(small_page_size),
+  }
+
+  @host.resize_file(file, size)
+
+  // A host page can hold several of these mappings, so all are updated before any is settled.
+  var moved = List<Pages>()
+  for id in @mappings.of_file(file) { moved.push(@move_end_of_file(id, changed)) }
+  for pages in moved { @settle(pages) }
+}
+
+// Updates a mapping's view of the file's pages that a resize has changed, and returns where it is.
+fn Memory.move_end_of_file(edit self, id: MappingId, changed: Pages) -> Pages {
+  mapping = @mappings.get(id)
+  pages = mapping.pages_showing(changed)
+  for page in pages.first..pages.end {
+    mapped = @table.get(page) else continue
+    contents = @new_contents(mapping.source, page - mapping.pages.first)
+    if mapped.mapping == id and (contents is :past_end or mapped.contents is :past_end) {
+      @table.set(page, SmallPage { ..mapped, contents })
+    }
+  }
+
+  pages
+}
+
 // Stores bytes in one small page of a file, and in every copy of that page.
 fn Memory.write_through(edit self, original: FilePage, within_page: Int, bytes: [u8]) {
   @host.store_in_file(original.file, original.offset() + within_page, bytes)

@@ -3,7 +3,7 @@
 part accesses, files, settling
 
 import ./aliases { Aliases }
-import ./mappings { Mapping, Mappings }
+import ./mappings { Mapping, MappingId, Mappings }
 import ./failures { Fault, Refusal }
 import ./host { FileId, FileMode, Host }
 import ./page_table { PageTable }

@@ -7,6 +7,13 @@ import ./small_page { FilePage }
 // A file comes with an offset, which has to be a multiple of the small page size.
 pub type Source = zeros | private(FileId, Size) | shared(FileId, Size)
 
+pub fn Source.file(self) -> FileId? {
+  match self {
+    :zeros => none
+    :private(file, _) | :shared(file, _) => file
+  }
+}
+
 pub fn Source.offset(self) -> Size {
   match self {
     :zeros => 0
