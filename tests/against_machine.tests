@@ -1,18 +1,25 @@
 // Makes the same random calls on the package and on a plain small-page machine.
 
 import random
-import smallpages { Access, Fault, Memory, Protection, read_write }
-import ./machine { Machine }
+import smallpages { Access, Fault, FileId, Memory, Protection, Source, read_write }
+import ./machine { Machine, Origin }
 
 // There are few pages, so that calls often meet.
 const page_count = 16
+const file_page_count = 10
 
-type Trial { memory: Memory, machine: Machine = Machine {}, rng: random.Rng }
+type Trial {
+  memory: Memory,
+  machine: Machine = Machine {},
+  files: List<FileId> = [],
+  rng: random.Rng,
+}
 
 test "the program sees the bytes and faults of a small-page machine" (seed: u64) {
   set_time_limit(120s)
   var trial = Trial { memory: Memory.new(page_count * 4096), rng: random.new(seed) }
-  for _ in 0..80 {
+  for is_sealed in [false, false, true] { trial.add_file(is_sealed) }
+  for _ in 0..150 {
     trial.step()
     trial.compare_pages()
     trial.check_fast_paths()
@@ -20,11 +27,14 @@ test "the program sees the bytes and faults of a small-page machine" (seed: u64)
 }
 
 fn Trial.step(edit self) {
-  match @rng.below(12) {
+  match @rng.below(16) {
     0..=3 => @map()
     4 => @unmap()
     5..=6 => @protect()
     7 => @read()
+    8 => @resize_file()
+    9 => @write_file()
+    10 => @read_file()
     else => @write()
   }
 }
@@ -32,8 +42,10 @@ fn Trial.step(edit self) {
 fn Trial.map(edit self) {
   (first, count) = @random_pages()
   protection = @random_protection()
-  @memory.map_at(first * 4096, count * 4096 - @rng.below(4096), protection)
-  @machine.map(first, count, protection)
+  source = @random_source(first)
+  size = count * 4096 - @rng.below(4096)
+  refusal = failure_of(() => @memory.map_at(first * 4096, size, protection, source))
+  expect refusal == @machine.map(first, count, protection, source)
 }
 
 fn Trial.unmap(edit self) {
@@ -61,6 +73,37 @@ fn Trial.write(edit self) {
   fault = @machine.fault(address, size, :store)
   expect failure_of(() => @memory.write(address, bytes)) == fault
   if fault is none { @machine.write(address, bytes) }
+}
+
+fn Trial.add_file(edit self, is_sealed: Bool) {
+  contents = @rng.bytes(file_page_count * 4096 - @rng.below(10_000))
+  file = @memory.add_file(contents, if is_sealed { :sealed } else { :writable })
+  @machine.add_file(file, contents, is_sealed)
+  @files.push(file)
+}
+
+fn Trial.resize_file(edit self) {
+  size = max(@random_range(file_page_count).0, @random_range(file_page_count).0)
+  @memory.resize_file(@files[0], size)
+  @machine.resize_file(@files[0], size)
+}
+
+fn Trial.write_file(edit self) {
+  (offset, size) = @random_range(file_page_count)
+  bytes = @rng.bytes(size)
+  @memory.write_file(@files[0], offset, bytes)
+  @machine.write_file(@files[0], offset, bytes)
+}
+
+fn Trial.read_file(edit self) {
+  file = @random_file()
+  (offset, _) = @random_range(file_page_count)
+  var buffer = List.filled(file_page_count * 4096, u8(0))
+  size = @memory.read_file(file, offset, edit buffer)
+  expected = @machine.files[file]
+  expect @memory.file_size(file) == expected.size
+  expect buffer[..size]
+    == expected.bytes[min(offset, expected.size)..expected.size].first_items(buffer.size)
 }
 
 fn Trial.compare_pages(self) {
@@ -95,8 +138,51 @@ fn Trial.check_fast_paths(self) {
   for first in 0..page_count by 4 {
     for access in Access.all {
       all_parts_allow = @machine.fault(first * 4096, 4 * 4096, access) is none
-      expect @memory.is_fast(first * 4096, access) == all_parts_allow
+      is_fast = @memory.is_fast(first * 4096, access)
+      if is_fast { expect all_parts_allow }
+      if all_parts_allow and @is_uniform(first, access) { expect is_fast }
+      if all_parts_allow and @aligned_origin(first) is some(origin) and origin.is_shared {
+        expect @memory.is_straight_through(first * 4096)
+      }
     }
+  }
+}
+
+fn Trial.is_uniform(self, first: Int, access: Access) -> Bool {
+  if @aligned_origin(first) is some(origin) and (origin.is_shared or access is not :store) {
+    return true
+  }
+
+  [0, 1, 2, 3].all(place => {
+    page = @machine.pages[first + place]
+    page.own is not none
+      or (page.origin is some(from) and not from.is_shared and @machine.files[from.file].is_sealed)
+  })
+}
+
+// Where a fully mapped host page comes from, if it shows one whole block of a file.
+fn Trial.aligned_origin(self, first: Int) -> Origin? {
+  origin = try @machine.pages[first].origin
+  is_one_run = [0, 1, 2, 3].all(place => {
+    page = @machine.pages[first + place]
+    page.own is none and page.origin == Origin { ..origin, offset: origin.offset + place * 4096 }
+  })
+
+  if is_one_run and origin.offset % 16384 == 0 { origin } else { none }
+}
+
+// Most calls use the first file, so that its mappings often overlap.
+fn Trial.random_file(edit self) -> FileId {
+  @files[if @rng.chance(0.6) { 0 } else { @rng.below(3) }]
+}
+
+// More than half of the file mappings are aligned.
+fn Trial.random_source(edit self, first: Int) -> Source {
+  index = if @rng.chance(0.5) { first % 4 + 4 * @rng.below(2) } else { @rng.below(8) }
+  match @rng.below(6) {
+    0 => :zeros
+    1 | 2 => :private(@random_file(), index * 4096)
+    else => :shared(@random_file(), index * 4096)
   }
 }
 

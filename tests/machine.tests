@@ -1,16 +1,63 @@
 // A plain small-page machine, which says what the program should see. It has no host pages, and
 // shares only its types with the package.
 
-import smallpages { Access, Fault, Protection, Refusal }
+import smallpages { Access, Fault, FileId, Protection, Refusal, Source }
 
-pub data Page { protection: Protection, bytes: List<u8> }
+// The bytes are padded to a whole page.
+pub data File { size: Int, bytes: List<u8>, is_sealed: Bool }
 
-pub data Machine { pages: Map<Int, Page> = Map() }
+pub data Origin { file: FileId, offset: Int, is_shared: Bool }
 
-pub fn Machine.map(edit self, first: Int, count: Int, protection: Protection) {
-  for page in first..first + count {
-    @pages[page] = Page { protection, bytes: List.filled(4096, u8(0)) }
+// A page shows its own bytes if it has any, and otherwise its file's.
+pub data Page { protection: Protection, origin: Origin?, own: List<u8>? }
+
+pub data Machine { pages: Map<Int, Page> = Map(), files: Map<FileId, File> = Map() }
+
+pub fn Machine.add_file(edit self, file: FileId, contents: [u8], is_sealed: Bool) {
+  @files[file] = File { size: 0, bytes: [], is_sealed }
+  @write_file(file, 0, contents)
+}
+
+pub fn Machine.write_file(edit self, file: FileId, offset: Int, bytes: [u8]) {
+  if bytes.size > 0 and offset + bytes.size > @files[file].size {
+    @resize_file(file, offset + bytes.size)
   }
+
+  for i, byte in bytes { @files[file].bytes[offset + i] = byte }
+}
+
+pub fn Machine.resize_file(edit self, id: FileId, size: Int) {
+  edit file = @files[id]
+  file.bytes.truncate(min(size, file.size))
+  file.bytes.grow_to(size.round_up(4096), 0)
+  file.size = size
+  for _, edit page in @pages {
+    if page.origin is some(origin) and origin.file == id and origin.offset >= size {
+      page.own = none
+    }
+  }
+}
+
+pub fn Machine.map(
+  edit self,
+  first: Int,
+  count: Int,
+  protection: Protection,
+  source: Source,
+) -> Refusal? {
+  for i in 0..count {
+    origin: Origin? = match source {
+      :zeros => none
+      :private(file, offset) => Origin { file, offset: offset + i * 4096, is_shared: false }
+      :shared(file, offset) => Origin { file, offset: offset + i * 4096, is_shared: true }
+    }
+
+    if @breaks_seal(origin, protection) { return :sealed_file }
+    own: List<u8>? = if origin is none { List.filled(4096, u8(0)) } else { none }
+    @pages[first + i] = Page { protection, origin, own }
+  }
+
+  none
 }
 
 pub fn Machine.unmap(edit self, first: Int, count: Int) {
@@ -19,11 +66,16 @@ pub fn Machine.unmap(edit self, first: Int, count: Int) {
 
 pub fn Machine.protect(edit self, first: Int, count: Int, protection: Protection) -> Refusal? {
   for number in first..first + count {
-    edit page = @pages.get(number) else return :not_mapped
-    page.protection = protection
+    if not @pages.has(number) { return :not_mapped }
+    if @breaks_seal(@pages[number].origin, protection) { return :sealed_file }
+    @pages[number].protection = protection
   }
 
   none
+}
+
+fn Machine.breaks_seal(self, origin: Origin?, protection: Protection) -> Bool {
+  origin is some(from) and from.is_shared and @files[from.file].is_sealed and protection.can_store
 }
 
 pub fn Machine.fault(self, address: Int, size: Int, access: Access) -> Fault? {
@@ -37,13 +89,21 @@ pub fn Machine.fault(self, address: Int, size: Int, access: Access) -> Fault? {
     }
 
     if not is_allowed { return Fault { address: at, access, cause: :protected } }
+    if page.origin is some(origin) and origin.offset >= @files[origin.file].size {
+      return Fault { address: at, access, cause: :past_end_of_file }
+    }
+
     at = (at / 4096 + 1) * 4096
   }
 
   none
 }
 
-pub fn Machine.page_bytes(self, page: Int) -> [u8] { @pages[page].bytes }
+pub fn Machine.page_bytes(self, number: Int) -> [u8] {
+  if @pages[number].own is some(bytes) { return bytes }
+  origin = @pages[number].origin else panic("a page has bytes or a file")
+  @files[origin.file].bytes[origin.offset..origin.offset + 4096]
+}
 
 pub fn Machine.read(self, address: Int, size: Size) -> List<u8> {
   List.filled_by(size, i => @page_bytes((address + i) / 4096)[(address + i) % 4096])
@@ -51,6 +111,16 @@ pub fn Machine.read(self, address: Int, size: Size) -> List<u8> {
 
 pub fn Machine.write(edit self, address: Int, bytes: [u8]) {
   for i, byte in bytes {
-    @pages[(address + i) / 4096].bytes[(address + i) % 4096] = byte
+    @write_byte((address + i) / 4096, (address + i) % 4096, byte)
   }
+}
+
+fn Machine.write_byte(edit self, number: Int, at: Int, byte: u8) {
+  if @pages[number].origin is some(origin) and origin.is_shared {
+    @files[origin.file].bytes[origin.offset + at] = byte
+    return
+  }
+
+  if @pages[number].own is none { @pages[number].own = copy @page_bytes(number) }
+  if edit @pages[number].own is some(bytes) { bytes[at] = byte }
 }
