@@ -20,7 +20,14 @@ Fault is Shown {
 }
 
 // A request that a small-page machine would answer with an error number.
-pub type Refusal = misaligned | bad_size | out_of_range | not_mapped | sealed_file | file_too_large
+pub type Refusal =
+  | misaligned
+  | bad_size
+  | out_of_range
+  | no_room
+  | not_mapped
+  | sealed_file
+  | file_too_large
 
 Refusal is Shown {
   fn text(self) -> Text {
@@ -28,6 +35,7 @@ Refusal is Shown {
       :misaligned => "the address or offset isn't a multiple of 4096"
       :bad_size => "the size is too small"
       :out_of_range => "the range is outside the address space"
+      :no_room => "the address space has no gap that large"
       :not_mapped => "part of the range isn't mapped"
       :sealed_file => "the file is sealed"
       :file_too_large => "the file would have more than 2^56 bytes"

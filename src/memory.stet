@@ -5,11 +5,12 @@ part accesses, files, settling
 import ./aliases { Aliases }
 import ./mappings { Mapping, MappingId, Mappings }
 import ./failures { Fault, Refusal }
+import ./gaps { Gaps }
 import ./host { FileId, FileMode, Host }
 import ./page_table { PageTable }
 import ./plan { plan_for }
 import ./protection { Access, Protection }
-import ./sizes { Pages, host_page_size, page_of, pieces, small_page_size }
+import ./sizes { Pages, host_page_size, page_of, parts_per_host_page, pieces, small_page_size }
 import ./small_page { Contents, FilePage, SmallPage, fault_cause }
 import ./source { Source, file_page_of }
 
@@ -17,6 +18,7 @@ pub type Memory {
   pub readonly size: Size,
   host: Host,
   table: PageTable,
+  gaps: Gaps,
   mappings: Mappings = Mappings.new(),
   aliases: Aliases = Aliases.new(),
 }
@@ -26,7 +28,24 @@ pub fn Memory.new(size: Size = 1 << 32) -> Memory {
   require size % small_page_size == 0
 
   host_page_count = size.ceil_div(host_page_size)
-  Memory { size, host: Host.new(host_page_count), table: PageTable.new(host_page_count) }
+  Memory {
+    size,
+    host: Host.new(host_page_count),
+    table: PageTable.new(host_page_count),
+    gaps: Gaps.new(page_of(size)),
+  }
+}
+
+// Maps zeros or a file wherever there's room, like mmap, and returns the address. Unless the
+// address space is crowded, the mapping is aligned with its file and has its host pages to itself.
+pub fn Memory.map(edit self, size: Int, protection: Protection, source: Source = :zeros) -> Int
+    fails Refusal {
+  if size <= 0 { fail :bad_size }
+  place = page_of(source.offset()) % parts_per_host_page
+  first = @gaps.find(size.ceil_div(small_page_size), place) else fail :no_room
+  address = first * small_page_size
+  @map_at(address, size, protection, source)
+  address
 }
 
 // Maps zeros or a file in place of whatever is at an address, like mmap with MAP_FIXED. The size is
@@ -41,6 +60,7 @@ pub fn Memory.map_at(
   pages = @pages_in(address, size)
   if source.offset() % small_page_size != 0 { fail :misaligned }
   @check_seal(source, protection)
+  @gaps.occupy(pages)
   mapping = @mappings.add(Mapping { pages, source })
   for page in pages.first..pages.end {
     contents = @new_contents(source, page - pages.first)
@@ -81,6 +101,7 @@ fn Memory.detach_from_file(edit self, pages: Pages) {
 // Unmaps every small page that a range touches. It doesn't matter if some aren't mapped.
 pub fn Memory.unmap(edit self, address: Int, size: Int) fails Refusal {
   pages = @pages_in(address, size)
+  @gaps.release(pages)
   for page in pages.first..pages.end { @replace_page(page, none) }
   @settle(pages)
 }

@@ -1,0 +1,29 @@
+type PageNumber = Int where 0 <= it < 24
+data Change { from: PageNumber, to: PageNumber, is_release: Bool }
+
+test "room is found whenever there is some, in host pages of its own if possible" (
+  changes: List<Change>,
+) {
+  var gaps = Gaps.new(24), is_free = [true; 24]
+  for change in changes {
+    pages = Pages { first: min(change.from, change.to), end: max(change.from, change.to) + 1 }
+    if change.is_release { gaps.release(pages) } else { gaps.occupy(pages) }
+    is_free[pages.first..pages.end].fill(change.is_release)
+  }
+
+  is_free[0] = false
+  for count in 1..=24 {
+    for place in 0..4 {
+      starts = List.filled_by(25 - count, first => first)
+      fitting = starts.filter(first => not is_free[first..first + count].has(false))
+      ideal = fitting.filter(first => {
+        first % 4 == place and not is_free[first - place..(first + count).round_up(4)].has(false)
+      })
+
+      match gaps.find(count, place) {
+        some(found) => expect fitting.has(found) and (ideal.is_empty() or ideal.has(found))
+        none => expect fitting.is_empty()
+      }
+    }
+  }
+}
