@@ -1,7 +1,8 @@
 // A small-page address space, and the calls that change its mappings.
 
-part accesses, files, settling
+part accesses, files, settling, words
 
+import hint
 import ./aliases { Aliases }
 import ./mappings { Mapping, MappingId, Mappings }
 import ./failures { Fault, Refusal }

@@ -35,6 +35,7 @@ fn Trial.step(edit self) {
     8 => @resize_file()
     9 => @write_file()
     10 => @read_file()
+    11 | 12 => @store_and_load_word()
     else => @write()
   }
 }
@@ -73,6 +74,20 @@ fn Trial.write(edit self) {
   fault = @machine.fault(address, size, :store)
   expect failure_of(() => @memory.write(address, bytes)) == fault
   if fault is none { @machine.write(address, bytes) }
+}
+
+fn Trial.store_and_load_word(edit self) {
+  (address, _) = @random_range(page_count)
+  word = @rng.next()
+  store_fault = @machine.fault(address, 8, :store)
+  expect failure_of(() => @memory.store64(address, word)) == store_fault
+  if store_fault is none { @machine.write(address, word.le_bytes()) }
+
+  load_fault = @machine.fault(address, 8, :load)
+  expect failure_of(() => { _ = @memory.load64(address) }) == load_fault
+  if load_fault is none {
+    expect @memory.load64(address) == @machine.read(address, 8).load_le64(0)
+  }
 }
 
 fn Trial.add_file(edit self, is_sealed: Bool) {
