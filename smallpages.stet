@@ -6,6 +6,7 @@ import ./src/failures
 import ./src/host
 import ./src/source
 import ./src/memory
+import ./src/plan
 import ./src/protection
 import ./src/sizes
 import ./src/small_page
@@ -28,3 +29,7 @@ pub const read_execute: Protection = protection.read_execute
 pub type Fault = failures.Fault
 pub type Cause = small_page.Cause
 pub type Refusal = failures.Refusal
+
+pub type Report = memory.Report
+pub type Loss = memory.Loss
+pub type Reason = plan.Reason

@@ -83,6 +83,10 @@ fn time_many_mappings() {
   time("unmap every other one", () => {
     for page in 0..page_count by 2 { memory.unmap(page * small_page_size, 1) }
   })
+
+  time("report on the rest", () => {
+    if memory.report().losses.size != page_count / 2 { panic("each mapping is beside a hole") }
+  })
 }
 
 fn time_large_file() {

@@ -7,7 +7,7 @@ import ./source { Source }
 pub type MappingId = distinct Int
 
 // `pages` are those that were first mapped. Some may have been unmapped or replaced since.
-pub data Mapping { pages: Pages, source: Source }
+pub data Mapping { name: Text, pages: Pages, source: Source }
 
 // Where a run of the file's pages was mapped, as far as it was.
 pub fn Mapping.pages_showing(self, file_pages: Pages) -> Pages {

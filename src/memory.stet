@@ -1,15 +1,16 @@
 // A small-page address space, and the calls that change its mappings.
 
-part accesses, files, settling, words
+part accesses, files, report, settling, words
 
 import hint
+import unicode
 import ./aliases { Aliases }
 import ./mappings { Mapping, MappingId, Mappings }
 import ./failures { Fault, Refusal }
 import ./gaps { Gaps }
 import ./host { FileId, FileMode, Host }
 import ./page_table { PageTable }
-import ./plan { plan_for }
+import ./plan { Reason, obstacle, plan_for }
 import ./protection { Access, Protection }
 import ./sizes { Pages, host_page_size, page_of, parts_per_host_page, pieces, small_page_size }
 import ./small_page { Contents, FilePage, SmallPage, fault_cause }
@@ -39,30 +40,36 @@ pub fn Memory.new(size: Size = 1 << 32) -> Memory {
 
 // Maps zeros or a file wherever there's room, like mmap, and returns the address. Unless the
 // address space is crowded, the mapping is aligned with its file and has its host pages to itself.
-pub fn Memory.map(edit self, size: Int, protection: Protection, source: Source = :zeros) -> Int
-    fails Refusal {
+pub fn Memory.map(
+  edit self,
+  size: Int,
+  protection: Protection,
+  source: Source = :zeros,
+  name: Str = "unnamed",
+) -> Int fails Refusal {
   if size <= 0 { fail :bad_size }
   place = page_of(source.offset()) % parts_per_host_page
   first = @gaps.find(size.ceil_div(small_page_size), place) else fail :no_room
   address = first * small_page_size
-  @map_at(address, size, protection, source)
+  @map_at(address, size, protection, source, name)
   address
 }
 
 // Maps zeros or a file in place of whatever is at an address, like mmap with MAP_FIXED. The size is
-// rounded up to whole small pages.
+// rounded up to whole small pages, and the name is for the report.
 pub fn Memory.map_at(
   edit self,
   address: Int,
   size: Int,
   protection: Protection,
   source: Source = :zeros,
+  name: Str = "unnamed",
 ) fails Refusal {
   pages = @pages_in(address, size)
   if source.offset() % small_page_size != 0 { fail :misaligned }
   @check_seal(source, protection)
   @gaps.occupy(pages)
-  mapping = @mappings.add(Mapping { pages, source })
+  mapping = @mappings.add(Mapping { name, pages, source })
   for page in pages.first..pages.end {
     contents = @new_contents(source, page - pages.first)
     @replace_page(page, SmallPage { mapping, protection, contents })

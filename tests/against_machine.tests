@@ -23,6 +23,7 @@ test "the program sees the bytes and faults of a small-page machine" (seed: u64)
     trial.step()
     trial.compare_pages()
     trial.check_fast_paths()
+    trial.check_report()
   }
 }
 
@@ -44,9 +45,10 @@ fn Trial.map(edit self) {
   (first, count) = @random_pages()
   protection = @random_protection()
   source = @random_source(first)
+  name = "mapping {@rng.next()}"
   size = count * 4096 - @rng.below(4096)
-  refusal = failure_of(() => @memory.map_at(first * 4096, size, protection, source))
-  expect refusal == @machine.map(first, count, protection, source)
+  refusal = failure_of(() => @memory.map_at(first * 4096, size, protection, source, name))
+  expect refusal == @machine.map(first, count, protection, source, name)
 }
 
 fn Trial.unmap(edit self) {
@@ -161,6 +163,25 @@ fn Trial.check_fast_paths(self) {
       }
     }
   }
+}
+
+// The report names exactly the accesses that are allowed, and yet aren't fast.
+fn Trial.check_report(self) {
+  var expected = Set<(Text, Access)>(), reported = Set<(Text, Access)>()
+  for number, page in @machine.pages {
+    for access in Access.all {
+      if @machine.fault(number * 4096, 1, access) is none
+          and not @memory.is_fast(number * 4096, access) {
+        expected.add((page.name, access))
+      }
+    }
+  }
+
+  for loss in @memory.report().losses {
+    for access in loss.accesses { reported.add((loss.name, access)) }
+  }
+
+  expect reported == expected
 }
 
 fn Trial.is_uniform(self, first: Int, access: Access) -> Bool {

@@ -9,7 +9,7 @@ pub data File { size: Int, bytes: List<u8>, is_sealed: Bool }
 pub data Origin { file: FileId, offset: Int, is_shared: Bool }
 
 // A page shows its own bytes if it has any, and otherwise its file's.
-pub data Page { protection: Protection, origin: Origin?, own: List<u8>? }
+pub data Page { name: Text, protection: Protection, origin: Origin?, own: List<u8>? }
 
 pub data Machine { pages: Map<Int, Page> = Map(), files: Map<FileId, File> = Map() }
 
@@ -44,6 +44,7 @@ pub fn Machine.map(
   count: Int,
   protection: Protection,
   source: Source,
+  name: Str,
 ) -> Refusal? {
   for i in 0..count {
     origin: Origin? = match source {
@@ -54,7 +55,7 @@ pub fn Machine.map(
 
     if @breaks_seal(origin, protection) { return :sealed_file }
     own: List<u8>? = if origin is none { List.filled(4096, u8(0)) } else { none }
-    @pages[first + i] = Page { protection, origin, own }
+    @pages[first + i] = Page { name, protection, origin, own }
   }
 
   none

@@ -1,0 +1,87 @@
+// Names the mappings that have lost the fast path, and says why.
+
+part of memory
+
+// One reason why some of a mapping's pages are checked. A mapping may have several.
+pub data Loss {
+  name: Text,
+  mapped_at: Int,      // The address that the mapping was made at.
+  first_checked: Int,  // The address of the first page that's affected.
+  page_count: Int,     // How many small pages are affected.
+  accesses: List<Access>,
+  reason: Reason,
+}
+
+// The losses are in the order of their addresses.
+pub data Report { losses: List<Loss> }
+
+// A page has lost the fast path if an access that it allows has to be checked. One that would fault
+// anyway doesn't count, so a guard page isn't named, though its neighbors are.
+pub fn Memory.report(self) -> Report {
+  var losses = Map<(MappingId, Reason), Loss>()
+  for page in 0..page_of(@size) {
+    mapped = @table.get(page) else continue
+    obstacles = @obstacles_of(page)
+    for reason in Reason.all {
+      if not obstacles.any(((_, other)) => other == reason) { continue }
+      edit loss = losses.get_or_insert_by((mapped.mapping, reason), () => {
+        new_loss(@mappings.get(mapped.mapping), page, reason)
+      })
+
+      loss.page_count += 1
+      loss.accesses =
+        Access.all.filter(access => loss.accesses.has(access) or obstacles.has((access, reason)))
+    }
+  }
+
+  Report { losses: losses.values() }
+}
+
+// Each access that a small page allows and its host page doesn't, with the reason.
+fn Memory.obstacles_of(self, page: Int) -> List<(Access, Reason)> {
+  parts = @table.group(page / parts_per_host_page).parts
+  has_fast_writer = @aliases.has_fast_writer(parts)
+  Access.all.filter_map(access => {
+    if fault_cause(@table.get(page), access) is not none { return none }
+    some((access, try obstacle(parts, has_fast_writer, access)))
+  })
+}
+
+fn new_loss(mapping: Mapping, page: Int, reason: Reason) -> Loss {
+  Loss {
+    name: mapping.name,
+    mapped_at: mapping.pages.first * small_page_size,
+    first_checked: page * small_page_size,
+    page_count: 0,
+    accesses: [],
+    reason,
+  }
+}
+
+Report is Shown {
+  fn text(self) -> Text {
+    if @losses.is_empty() { return "Every mapping has the fast path." }
+    var rows: List<List<Text>> = [["mapping", "from", "pages", "checked", "because"]]
+    for loss in @losses {
+      accesses = loss.accesses.map(access => access.name).join(", ")
+      rows.push([
+        loss.name,
+        "0x{loss.first_checked.hex(8)}",
+        "{loss.page_count}",
+        accesses,
+        explain(loss.reason),
+      ])
+    }
+
+    unicode.format_table(rows, [:left, :left, :right]).trim_end()
+  }
+}
+
+table explain(reason: Reason) -> Str {
+  :unmapped_neighbor => "part of the host page isn't mapped"
+  :mixed_protections => "the host page has mixed protections"
+  :end_of_file       => "part of the host page is past the end of a file"
+  :copy_on_write     => "a private page still follows a writable file"
+  :shared_copy       => "the host page holds a copy of a shared file"
+  :stale_copy        => "an aligned mapping can write to the copied file"
+}
