@@ -24,29 +24,32 @@ pub fn Memory.fetch(self, address: Int, edit buffer: [u8]) fails Fault {
 
 // Copies bytes into memory. If any byte faults, none is written.
 pub fn Memory.write(edit self, address: Int, bytes: [u8]) fails Fault {
-  @check_range(:store, address, bytes.size)
+  // A real machine readies each page in turn before it stores anything. So a private page stops
+  // following its file even if a later page faults.
+  for piece in pieces(address, bytes.size) {
+    @check_access(piece.start, :store)
+    if @contents_to_check(piece.start, :store) is some(:file(original, :private)) {
+      @copy_on_write(page_of(piece.start), original)
+    }
+  }
+
   for piece in pieces(address, bytes.size) {
     @write_piece(piece.start, bytes[piece.done..piece.done + piece.size])
   }
 }
 
-// Writes bytes that lie in one small page, which is known to allow it.
+// The host page's copy may be stale, so the page starts from what the file holds now.
+fn Memory.copy_on_write(edit self, page: Int, original: FilePage) {
+  @host.copy_from_file(original.file, original.offset(), page * small_page_size, small_page_size)
+  @detach_from_file(Pages { first: page, end: page + 1 })
+}
+
+// Writes bytes that lie in one small page, which is ready for them.
 fn Memory.write_piece(edit self, address: Int, bytes: [u8]) {
-  page = page_of(address)
-  match @contents_to_check(address, :store) {
-    some(:file(original, :shared)) => @write_through(original, address % small_page_size, bytes)
-    some(:file(original, :private)) => {
-      // The host page's copy may be stale, so the page starts from what the file holds now.
-      @host.copy_from_file(
-        original.file,
-        original.offset(),
-        page * small_page_size,
-        small_page_size,
-      )
-      @detach_from_file(Pages { first: page, end: page + 1 })
-      @host.store(address, bytes)
-    }
-    else => @host.store(address, bytes)
+  if @contents_to_check(address, :store) is some(:file(original, :shared)) {
+    @write_through(original, address % small_page_size, bytes)
+  } else {
+    @host.store(address, bytes)
   }
 }
 
@@ -65,18 +68,16 @@ fn Memory.contents_to_check(self, address: Int, access: Access) -> Contents? {
 }
 
 fn Memory.read_as(self, access: Access, address: Int, edit buffer: [u8]) {
-  @check_range(access, address, buffer.size)
+  for piece in pieces(address, buffer.size) { @check_access(piece.start, access) }
   for piece in pieces(address, buffer.size) {
     bytes = @read_piece(access, piece.start, piece.size)
     buffer[piece.done..piece.done + piece.size].copy_from(bytes)
   }
 }
 
-fn Memory.check_range(self, access: Access, address: Int, size: Int) {
-  for piece in pieces(address, size) {
-    if @is_fast(piece.start, access) { continue }
-    if fault_cause(@table.get(page_of(piece.start)), access) is some(cause) {
-      fail Fault { address: piece.start, access, cause }
-    }
+fn Memory.check_access(self, address: Int, access: Access) {
+  if @is_fast(address, access) { return }
+  if fault_cause(@table.get(page_of(address)), access) is some(cause) {
+    fail Fault { address, access, cause }
   }
 }

@@ -73,17 +73,14 @@ fn Trial.read(edit self) {
 fn Trial.write(edit self) {
   (address, size) = @random_range(page_count)
   bytes = @rng.bytes(size)
-  fault = @machine.fault(address, size, :store)
-  expect failure_of(() => @memory.write(address, bytes)) == fault
-  if fault is none { @machine.write(address, bytes) }
+  expect failure_of(() => @memory.write(address, bytes)) == @machine.write(address, bytes)
 }
 
 fn Trial.store_and_load_word(edit self) {
   (address, _) = @random_range(page_count)
   word = @rng.next()
-  store_fault = @machine.fault(address, 8, :store)
+  store_fault = @machine.write(address, word.le_bytes())
   expect failure_of(() => @memory.store64(address, word)) == store_fault
-  if store_fault is none { @machine.write(address, word.le_bytes()) }
 
   load_fault = @machine.fault(address, 8, :load)
   expect failure_of(() => { _ = @memory.load64(address) }) == load_fault

@@ -110,10 +110,21 @@ pub fn Machine.read(self, address: Int, size: Size) -> List<u8> {
   List.filled_by(size, i => @page_bytes((address + i) / 4096)[(address + i) % 4096])
 }
 
-pub fn Machine.write(edit self, address: Int, bytes: [u8]) {
-  for i, byte in bytes {
-    @write_byte((address + i) / 4096, (address + i) % 4096, byte)
+pub fn Machine.write(edit self, address: Int, bytes: [u8]) -> Fault? {
+  fault = @fault(address, bytes.size, :store)
+  for at in address..(fault?.address else (address + bytes.size)) {
+    if @pages[at / 4096].own is none and @pages[at / 4096].origin?.is_shared == false {
+      @pages[at / 4096].own = copy @page_bytes(at / 4096)
+    }
   }
+
+  if fault is none {
+    for i, byte in bytes {
+      @write_byte((address + i) / 4096, (address + i) % 4096, byte)
+    }
+  }
+
+  fault
 }
 
 fn Machine.write_byte(edit self, number: Int, at: Int, byte: u8) {
@@ -122,6 +133,5 @@ fn Machine.write_byte(edit self, number: Int, at: Int, byte: u8) {
     return
   }
 
-  if @pages[number].own is none { @pages[number].own = copy @page_bytes(number) }
   if edit @pages[number].own is some(bytes) { bytes[at] = byte }
 }

@@ -72,3 +72,12 @@ test "a misaligned offset is refused, and the old mapping stays" {
   expect memory.map_at(0, 1, read_only, :private(file, 1)) fails :misaligned
   expect bytes_at(memory, 0, 1) == [0]
 }
+
+test "a store that faults on its second page has already made its first one private" {
+  var memory = small_memory()
+  file = memory.add_file(numbered_pages(0x1000), :writable)
+  memory.map_at(0x4000, 0x2000, read_write, :private(file, 0))
+  expect memory.store32(0x4ffe, 0) fails Fault { address: 0x5000, .. }
+  memory.write_file(file, 0xffe, [9; 4])
+  expect bytes_at(memory, 0x4ffe, 4) == [1, 1, 9, 9]
+}
