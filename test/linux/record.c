@@ -1,0 +1,121 @@
+// Makes random memory calls on the real kernel, and prints each with its outcome for replay.stet.
+#define _GNU_SOURCE
+#include <errno.h>
+#include <setjmp.h>
+#include <signal.h>
+#include <stdint.h>
+#include <stdio.h>
+#include <stdlib.h>
+#include <string.h>
+#include <sys/mman.h>
+#include <unistd.h>
+
+enum { PAGE = 4096, PAGES = 16, FILE_PAGES = 10, STEPS = 300000 };
+
+typedef volatile uint32_t __attribute__((aligned(1))) Word;
+
+// This is far from where the kernel puts its own mappings, so nothing else fills the holes.
+static char *const base = (char *)0x200000000000;
+static int file;
+static long file_size;
+static sigjmp_buf after_fault;
+static siginfo_t fault;
+
+static void on_fault(int number, siginfo_t *info, void *context) {
+  fault = *info;
+  siglongjmp(after_fault, 1);
+}
+
+static long below(long limit) { return random() % limit; }
+
+static long near_page_edge(int pages) { return labs(below(pages + 1) * PAGE - 8 + below(16)); }
+
+// Only protections that the hardware gives exactly.
+static int random_protection(void) {
+  return below(3) ? PROT_READ | PROT_WRITE : below(3) ? PROT_READ : PROT_NONE;
+}
+
+// File systems differ on whether a resize zeroes what was stored after the end, so it's done here.
+static void zero_tail(void) {
+  long used = file_size % PAGE;
+  if (used == 0) return;
+  char *last = mmap(NULL, PAGE, PROT_WRITE, MAP_SHARED, file, file_size - used);
+  if (last == MAP_FAILED) abort();
+  memset(last + used, 0, PAGE - used);
+  munmap(last, PAGE);
+}
+
+static void change_mappings(void) {
+  int is_whole = below(2);
+  long first = is_whole ? below(PAGES / 4) * 4 : below(PAGES);
+  long count = is_whole ? 4 : 1 + below(PAGES - first) % 6;
+  long address = first * PAGE, size = count * PAGE - below(PAGE);
+  int protection = random_protection(), choice = below(7);
+  if (choice == 0) {
+    if (munmap(base + address, size)) abort();
+    printf("unmap %ld %ld = ok\n", address, size);
+  } else if (choice < 3) {
+    int failed = mprotect(base + address, size, protection);
+    if (failed && errno != ENOMEM) abort();
+    printf("protect %ld %ld %d = %s\n", address, size, protection, failed ? "not_mapped" : "ok");
+  } else {
+    static const char *names[] = {"zeros", "private", "shared"};
+    static const int flags[] = {MAP_PRIVATE | MAP_ANONYMOUS, MAP_PRIVATE, MAP_SHARED};
+    int kind = below(3);
+    long offset = kind == 0 ? 0 : (below(2) ? first % 4 + 4 * below(2) : below(8)) * PAGE;
+    if (mmap(base + address, size, protection, flags[kind] | MAP_FIXED, kind ? file : -1, offset)
+        == MAP_FAILED) abort();
+    printf("map_%s %ld %ld %d %ld = ok\n", names[kind], address, size, protection, offset);
+  }
+}
+
+static void change_file(void) {
+  long offset = near_page_edge(FILE_PAGES);
+  if (below(4) == 0) {
+    zero_tail();
+    file_size = offset;
+    if (ftruncate(file, file_size)) abort();
+    printf("resize_file %ld = ok\n", file_size);
+    return;
+  }
+
+  uint32_t value = random();
+  if (offset + 4 > file_size) {
+    zero_tail();
+    file_size = offset + 4;
+  }
+
+  if (pwrite(file, &value, 4, offset) != 4) abort();
+  printf("write_file %ld %u = ok\n", offset, value);
+}
+
+static void access_word(void) {
+  long address = near_page_edge(PAGES);
+  if (sigsetjmp(after_fault, 1)) {
+    const char *cause = fault.si_signo == SIGBUS ? "past_end_of_file"
+        : fault.si_code == SEGV_MAPERR ? "unmapped" : "protected";
+    printf("%s at %ld\n", cause, (char *)fault.si_addr - base);
+  } else if (below(3)) {
+    printf("load %ld = ", address);
+    printf("%u\n", *(Word *)(base + address));
+  } else {
+    uint32_t value = random();
+    printf("store %ld %u = ", address, value);
+    *(Word *)(base + address) = value;
+    printf("ok\n");
+  }
+}
+
+int main(void) {
+  struct sigaction action = {.sa_sigaction = on_fault, .sa_flags = SA_SIGINFO};
+  sigaction(SIGSEGV, &action, NULL);
+  sigaction(SIGBUS, &action, NULL);
+  file = memfd_create("record", 0);
+  if (file < 0) abort();
+  for (int step = 0; step < STEPS; step++) {
+    int choice = below(20);
+    if (choice < 3) change_mappings();
+    else if (choice == 3) change_file();
+    else access_word();
+  }
+}
