@@ -1,8 +1,8 @@
 // Works out what a host page must contain and allow, from its four parts.
 
 import ./host { Sharing }
-import ./sizes { parts_per_host_page }
 import ./protection { Access, Protection, no_access }
+import ./sizes { parts_per_host_page }
 import ./small_page { Block, FilePage, Parts, permits }
 
 // A `direct` page is the host's own mapping of a file. An `assembled` one is private memory, which
@@ -31,18 +31,13 @@ pub type Reason =
 
 // `has_fast_writer` says whether any file page among the parts is stored to without checks.
 pub fn plan_for(parts: Parts, has_fast_writer: Bool) -> Plan {
-  // The host never lets through an access that would fault on any of the parts.
-  claim every access: Access {
-    if result.protection.allows(access) {
-      every part in parts { permits(part, access) }
-    }
-  }
+  claim suits(result.protection, parts)
+  claim result.backing == backing_for(parts)
 
-  // Uniform pages keep the fast path.
-  claim if parts[0] is some(first)
-      and first.contents is :own
-      and (every part in parts { part == first }) {
-    result.protection == first.protection
+  // A store without checks never lands in a copy of a file, or in a page that's still following
+  // one.
+  claim if result.protection.can_store and result.backing is not :direct(_, :shared) {
+    every part in parts { part?.contents == :own }
   }
 
   Plan {
@@ -57,6 +52,23 @@ pub fn plan_for(parts: Parts, has_fast_writer: Bool) -> Plan {
 
 // A file goes straight through if every part that has bytes is at its own place in the same block.
 pub fn backing_for(parts: Parts) -> Backing {
+  claim if result is :direct(block, sharing) { lines_up(parts, block, sharing) }
+  claim every part in parts {
+    if part?.contents is some(:file(page, sharing)) and lines_up(parts, page.block(), sharing) {
+      result == :direct(page.block(), sharing)
+    }
+  }
+
+  // Whatever happens to its neighbors, a part that has bytes keeps a place for them.
+  claim every place, part in parts {
+    match part?.contents {
+      some(:own) => result is :assembled(listed) and listed[place] is none
+      some(:file(page, _)) =>
+        result is :direct(_, _) or (result is :assembled(listed) and listed[place] == page)
+      else => true
+    }
+  }
+
   var backing = Backing.nothing, is_awkward = false
   var copies: [FilePage?; 4] = [none; 4]
   for place, part in parts {
@@ -95,4 +107,42 @@ pub fn obstacle(parts: Parts, has_fast_writer: Bool, access: Access) -> Reason? 
   }
 
   none
+}
+
+// A host page's protection suits its parts if it lets through nothing that would fault on any of
+// them, and, where the page is uniform, everything else.
+pub spec fn suits(protection: Protection, parts: Parts) -> Bool {
+  every access: Access {
+    if protection.allows(access) {
+      all_permit(parts, access)
+    } else {
+      not (all_permit(parts, access) and is_uniform(parts, access))
+    }
+  }
+}
+
+pub spec fn all_permit(parts: Parts, access: Access) -> Bool {
+  every part in parts { permits(part, access) }
+}
+
+// The parts are all the program's own memory, or are one block of a file in order. Stores to a file
+// only count if it's shared, since a private page's first store has to be noticed.
+pub spec fn is_uniform(parts: Parts, access: Access) -> Bool {
+  match parts[0]?.contents {
+    some(:file(page, sharing)) =>
+      lines_up(parts, page.block(), sharing) and (sharing is :shared or access is not :store)
+    else => every part in parts { part?.contents == :own }
+  }
+}
+
+// Each part that has bytes shows those that the host would put there, if it mapped this block.
+spec fn lines_up(parts: Parts, block: Block, sharing: Sharing) -> Bool {
+  every place, part in parts {
+    match part?.contents {
+      some(:own) => false
+      some(:file(page, its_sharing)) =>
+        page.file == block.file and page.index == 4 * block.index + place and its_sharing == sharing
+      else => true
+    }
+  }
 }
