@@ -46,15 +46,32 @@ pub fn Memory.resize_file(edit self, file: FileId, size: Size) fails Refusal {
 
   // A host page can hold several of these mappings, so all are updated before any is settled.
   var moved = List<Pages>()
-  for id in @mappings.of_file(file) { moved.push(@move_end_of_file(id, changed)) }
-  for pages in moved { @settle(pages) }
+  for id in @mappings.of_file(file) {
+    invariant if (old self).is_settled() { @is_settled_outside_all(moved) }
+
+    moved.push(@move_end_of_file(id, changed))
+  }
+
+  for done, pages in moved {
+    invariant if (old self).is_settled() { @is_settled_outside_all(moved[done..]) }
+
+    @settle(pages)
+  }
 }
 
 // Updates a mapping's view of the file's pages that a resize has changed, and returns where it is.
 fn Memory.move_end_of_file(edit self, id: MappingId, changed: Pages) -> Pages {
+  claim every other: Int {
+    touches(result, other) or @is_settled_at(other) == (old self).is_settled_at(other)
+  }
+
   mapping = @mappings.get(id)
   pages = mapping.pages_showing(changed)
   for page in pages.first..pages.end {
+    invariant every other: Int {
+      touches(pages, other) or @table.parts_of(other) == (old @table).parts_of(other)
+    }
+
     mapped = @table.get(page) else continue
     contents = @new_contents(mapping.source, page - mapping.pages.first)
     if mapped.mapping == id and (contents is :past_end or mapped.contents is :past_end) {

@@ -110,3 +110,7 @@ fn Host.new_frame(edit self, original: Frame) -> Frame {
   @ram.copy_items(frame_start(original), frame_start(frame), host_page_size)
   frame
 }
+
+pub spec fn Host.protection_of(self, page: Int) -> Protection {
+  @entries.get(page)?.protection else no_access
+}

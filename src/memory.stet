@@ -10,7 +10,7 @@ import ./failures { Fault, Refusal }
 import ./gaps { Gaps }
 import ./host { FileId, FileMode, Host }
 import ./page_table { PageTable }
-import ./plan { Reason, obstacle, plan_for }
+import ./plan { Reason, obstacle, plan_for, suits }
 import ./protection { Access, Protection }
 import ./sizes { Pages, host_page_size, page_of, parts_per_host_page, pieces, small_page_size }
 import ./small_page { Contents, FilePage, SmallPage, fault_cause }
@@ -24,9 +24,14 @@ pub type Memory {
   mappings: Mappings = Mappings.new(),
   aliases: Aliases = Aliases.new(),
 }
+  claim every pub method {
+    if (old self).is_settled() { @is_settled() }
+  }
 
 // Makes an empty address space, which by default is that of a 32-bit program.
 pub fn Memory.new(size: Size = 1 << 32) -> Memory {
+  claim result.is_settled()
+
   require size % small_page_size == 0
 
   host_page_count = size.ceil_div(host_page_size)
@@ -71,6 +76,8 @@ pub fn Memory.map_at(
   @gaps.occupy(pages)
   mapping = @mappings.add(Mapping { name, pages, source })
   for page in pages.first..pages.end {
+    invariant if (old self).is_settled() { @is_settled_outside(pages) }
+
     contents = @new_contents(source, page - pages.first)
     @replace_page(page, SmallPage { mapping, protection, contents })
   }
@@ -97,7 +104,11 @@ fn Memory.clear(edit self, pages: Pages) {
 // their host page, so that has to come before the file changes. A sealed file never does, which is
 // why its pages can be detached as soon as they're mapped, and need no check for a first store.
 fn Memory.detach_from_file(edit self, pages: Pages) {
+  claim if (old self).is_settled() { @is_settled() }
+
   for page in pages.first..pages.end {
+    invariant if (old self).is_settled() { @is_settled_outside(pages) }
+
     if @table.get(page) is some(mapped) and mapped.contents is :file(_, :private) {
       @table.set(page, SmallPage { ..mapped, contents: :own })
     }
@@ -110,7 +121,12 @@ fn Memory.detach_from_file(edit self, pages: Pages) {
 pub fn Memory.unmap(edit self, address: Int, size: Int) fails Refusal {
   pages = @pages_in(address, size)
   @gaps.release(pages)
-  for page in pages.first..pages.end { @replace_page(page, none) }
+  for page in pages.first..pages.end {
+    invariant if (old self).is_settled() { @is_settled_outside(pages) }
+
+    @replace_page(page, none)
+  }
+
   @settle(pages)
 }
 
@@ -120,6 +136,8 @@ pub fn Memory.protect(edit self, address: Int, size: Int, protection: Protection
   if size == 0 and address % small_page_size == 0 { return }
   pages = @pages_in(address, size)
   for page in pages.first..pages.end {
+    invariant if (old self).is_settled() { @is_settled_outside(Pages { ..pages, end: page }) }
+
     @set_protection(page, protection) catch refusal {
       @settle(Pages { first: pages.first, end: page })
       fail refusal

@@ -22,6 +22,10 @@ pub fn PageTable.get(self, page: Int) -> SmallPage? {
 }
 
 pub fn PageTable.set(edit self, page: Int, value: SmallPage?) {
+  claim every other: Int {
+    other == page / 4 or @parts_of(other) == (old self).parts_of(other)
+  }
+
   edit slot = @groups[page / parts_per_host_page]
   if slot is none and value is not none { slot = Box.of(Group {}) }
   if edit slot is some(group) { group.parts[page % parts_per_host_page] = value }
@@ -32,7 +36,17 @@ pub fn PageTable.group(self, host_page: Int) -> Group {
 }
 
 pub fn PageTable.set_plan(edit self, host_page: Int, plan: Plan) {
+  claim every other: Int { @parts_of(other) == (old self).parts_of(other) }
+
   edit slot = @groups[host_page]
   if slot is some(group) and group.parts.all(part => part is none) { slot = none }
   if edit slot is some(group) { group.plan = plan }
+}
+
+pub spec fn PageTable.parts_of(self, host_page: Int) -> Parts {
+  if 0 <= host_page < @groups.size and @groups[host_page] is some(group) {
+    group.parts
+  } else {
+    [none; 4]
+  }
 }

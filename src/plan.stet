@@ -112,6 +112,8 @@ pub fn obstacle(parts: Parts, has_fast_writer: Bool, access: Access) -> Reason? 
 // A host page's protection suits its parts if it lets through nothing that would fault on any of
 // them, and, where the page is uniform, everything else.
 pub spec fn suits(protection: Protection, parts: Parts) -> Bool {
+  opaque
+
   every access: Access {
     if protection.allows(access) {
       all_permit(parts, access)

@@ -3,15 +3,37 @@
 part of memory
 
 fn Memory.settle(edit self, pages: Pages) {
+  claim every other: Int {
+    if touches(pages, other) or (old self).is_settled_at(other) { @is_settled_at(other) }
+  }
+
   for host_page in pages.first_host_page()..pages.end_host_page() {
+    invariant every other: Int {
+      if pages.first_host_page() <= other < host_page or (old self).is_settled_at(other) {
+        @is_settled_at(other)
+      }
+    }
+
     // This ends, because whether a host page is a fast writer depends on its own parts alone.
     var affected = @apply_plan(host_page)
-    while affected.pop() is some(other) { affected.append(@apply_plan(other)) }
+    while affected.pop() is some(next) {
+      invariant every other: Int {
+        if pages.first_host_page() <= other <= host_page or (old self).is_settled_at(other) {
+          @is_settled_at(other)
+        }
+      }
+
+      affected.append(@apply_plan(next))
+    }
   }
 }
 
 // Returns the host pages whose plans this may have changed.
 fn Memory.apply_plan(edit self, host_page: Int) -> List<Int> {
+  claim every other: Int {
+    if other == host_page or (old self).is_settled_at(other) { @is_settled_at(other) }
+  }
+
   group = @table.group(host_page)
   plan = plan_for(group.parts, @aliases.has_fast_writer(group.parts))
   match plan.backing {
@@ -26,6 +48,10 @@ fn Memory.apply_plan(edit self, host_page: Int) -> List<Int> {
 }
 
 fn Memory.assemble(edit self, host_page: Int, copies: [FilePage?; 4]) {
+  claim every other: Int {
+    other == host_page or @host.protection_of(other) == (old @host).protection_of(other)
+  }
+
   // A private host page may hold bytes that exist nowhere else, so it's never mapped again.
   if not @host.is_private(host_page) { @host.map_zeros(host_page) }
   for place, wanted in copies {
@@ -33,4 +59,27 @@ fn Memory.assemble(edit self, host_page: Int, copies: [FilePage?; 4]) {
     address = host_page * host_page_size + place * small_page_size
     @host.copy_from_file(original.file, original.offset(), address, small_page_size)
   }
+}
+
+spec fn Memory.is_settled_at(self, host_page: Int) -> Bool {
+  suits(@host.protection_of(host_page), @table.parts_of(host_page))
+}
+
+// Every host page's protection suits its parts.
+spec fn Memory.is_settled(self) -> Bool {
+  every host_page: Int { @is_settled_at(host_page) }
+}
+
+spec fn Memory.is_settled_outside(self, pages: Pages) -> Bool {
+  every host_page: Int { touches(pages, host_page) or @is_settled_at(host_page) }
+}
+
+spec fn Memory.is_settled_outside_all(self, runs: [Pages]) -> Bool {
+  every host_page: Int {
+    @is_settled_at(host_page) or any pages in runs { touches(pages, host_page) }
+  }
+}
+
+spec fn touches(pages: Pages, host_page: Int) -> Bool {
+  pages.first / 4 <= host_page < pages.end.ceil_div(4)
 }
