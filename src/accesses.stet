@@ -4,7 +4,14 @@
 part of memory
 
 // Whether the host lets this access through with no check.
-pub fn Memory.is_fast(self, address: Int, access: Access) -> Bool { @host.allows(address, access) }
+pub fn Memory.is_fast(self, address: Int, access: Access) -> Bool {
+  spec parts = @table.parts_of(address.floor_div(16384))
+
+  claim if @is_settled() and result { all_permit(parts, access) }
+  claim if @is_settled() and all_permit(parts, access) and is_uniform(parts, access) { result }
+
+  @host.allows(address, access)
+}
 
 // Whether the host shows a file's own memory at this address, and not a copy.
 pub fn Memory.is_straight_through(self, address: Int) -> Bool {
@@ -76,6 +83,9 @@ fn Memory.read_as(self, access: Access, address: Int, edit buffer: [u8]) {
 }
 
 fn Memory.check_access(self, address: Int, access: Access) {
+  // Skipping the check on the fast path never hides a fault.
+  claim if @is_settled() { succeeds == permits(@table.get(page_of(address)), access) }
+
   if @is_fast(address, access) { return }
   if fault_cause(@table.get(page_of(address)), access) is some(cause) {
     fail Fault { address, access, cause }

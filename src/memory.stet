@@ -10,10 +10,10 @@ import ./failures { Fault, Refusal }
 import ./gaps { Gaps }
 import ./host { FileId, FileMode, Host }
 import ./page_table { PageTable }
-import ./plan { Reason, obstacle, plan_for, suits }
+import ./plan { Reason, all_permit, is_uniform, obstacle, plan_for, suits }
 import ./protection { Access, Protection }
 import ./sizes { Pages, host_page_size, page_of, parts_per_host_page, pieces, small_page_size }
-import ./small_page { Contents, FilePage, SmallPage, fault_cause }
+import ./small_page { Contents, FilePage, SmallPage, fault_cause, permits }
 import ./source { Source, file_page_of }
 
 pub type Memory {
@@ -119,10 +119,24 @@ fn Memory.detach_from_file(edit self, pages: Pages) {
 
 // Unmaps every small page that a range touches. It doesn't matter if some aren't mapped.
 pub fn Memory.unmap(edit self, address: Int, size: Int) fails Refusal {
+  claim succeeds == (address % 4096 == 0 and 0 <= address < address + size <= old @size)
+
+  // The range's pages are gone, and every other keeps its mapping and its protection.
+  claim every page: Int {
+    if succeeds and address <= page * 4096 < address + size {
+      @table.get(page) is none
+    } else {
+      @table.get(page) == (old @table).get(page)
+    }
+  }
+
   pages = @pages_in(address, size)
   @gaps.release(pages)
   for page in pages.first..pages.end {
     invariant if (old self).is_settled() { @is_settled_outside(pages) }
+    invariant every other: Int {
+      @table.get(other) == if pages.first <= other < page { none } else { (old @table).get(other) }
+    }
 
     @replace_page(page, none)
   }

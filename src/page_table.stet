@@ -16,6 +16,8 @@ pub fn PageTable.new(host_page_count: Size) -> PageTable {
 
 // Returns none if the page isn't mapped, or is outside the address space.
 pub fn PageTable.get(self, page: Int) -> SmallPage? {
+  claim result == @parts_of(page.floor_div(4))[page.floor_mod(4)]
+
   if not 0 <= page < @groups.size * parts_per_host_page { return none }
   group = try @groups[page / parts_per_host_page]
   group.parts[page % parts_per_host_page]
@@ -24,6 +26,12 @@ pub fn PageTable.get(self, page: Int) -> SmallPage? {
 pub fn PageTable.set(edit self, page: Int, value: SmallPage?) {
   claim every other: Int {
     other == page / 4 or @parts_of(other) == (old self).parts_of(other)
+  }
+
+  claim if page >= 0 {
+    every other: Int {
+      @get(other) == if other == page { value } else { (old self).get(other) }
+    }
   }
 
   edit slot = @groups[page / parts_per_host_page]
@@ -36,7 +44,7 @@ pub fn PageTable.group(self, host_page: Int) -> Group {
 }
 
 pub fn PageTable.set_plan(edit self, host_page: Int, plan: Plan) {
-  claim every other: Int { @parts_of(other) == (old self).parts_of(other) }
+  claim @has_pages_of(old self)
 
   edit slot = @groups[host_page]
   if slot is some(group) and group.parts.all(part => part is none) { slot = none }
@@ -49,4 +57,8 @@ pub spec fn PageTable.parts_of(self, host_page: Int) -> Parts {
   } else {
     [none; 4]
   }
+}
+
+pub spec fn PageTable.has_pages_of(self, other: PageTable) -> Bool {
+  every host_page: Int { @parts_of(host_page) == other.parts_of(host_page) }
 }

@@ -3,11 +3,14 @@
 part of memory
 
 fn Memory.settle(edit self, pages: Pages) {
+  claim @table.has_pages_of(old @table)
+
   claim every other: Int {
     if touches(pages, other) or (old self).is_settled_at(other) { @is_settled_at(other) }
   }
 
   for host_page in pages.first_host_page()..pages.end_host_page() {
+    invariant @table.has_pages_of(old @table)
     invariant every other: Int {
       if pages.first_host_page() <= other < host_page or (old self).is_settled_at(other) {
         @is_settled_at(other)
@@ -17,6 +20,7 @@ fn Memory.settle(edit self, pages: Pages) {
     // This ends, because whether a host page is a fast writer depends on its own parts alone.
     var affected = @apply_plan(host_page)
     while affected.pop() is some(next) {
+      invariant @table.has_pages_of(old @table)
       invariant every other: Int {
         if pages.first_host_page() <= other <= host_page or (old self).is_settled_at(other) {
           @is_settled_at(other)
@@ -30,6 +34,8 @@ fn Memory.settle(edit self, pages: Pages) {
 
 // Returns the host pages whose plans this may have changed.
 fn Memory.apply_plan(edit self, host_page: Int) -> List<Int> {
+  claim @table.has_pages_of(old @table)
+
   claim every other: Int {
     if other == host_page or (old self).is_settled_at(other) { @is_settled_at(other) }
   }

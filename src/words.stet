@@ -49,6 +49,10 @@ inline fn Memory.store_word<size>(edit self, address: Int, word: [u8; size]) {
 }
 
 inline fn Memory.is_fast_word(self, address: Int, size: Int, access: Access) -> Bool {
+  claim if result {
+    every at in address..address + size { @is_fast(at, access) }
+  }
+
   @host.allows(address, access) and address % host_page_size + size <= host_page_size
 }
 
