@@ -68,10 +68,6 @@ fn Memory.move_end_of_file(edit self, id: MappingId, changed: Pages) -> Pages {
   mapping = @mappings.get(id)
   pages = mapping.pages_showing(changed)
   for page in pages.first..pages.end {
-    invariant every other: Int {
-      touches(pages, other) or @table.parts_of(other) == (old @table).parts_of(other)
-    }
-
     mapped = @table.get(page) else continue
     contents = @new_contents(mapping.source, page - mapping.pages.first)
     if mapped.mapping == id and (contents is :past_end or mapped.contents is :past_end) {

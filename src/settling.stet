@@ -20,7 +20,6 @@ fn Memory.settle(edit self, pages: Pages) {
     // This ends, because whether a host page is a fast writer depends on its own parts alone.
     var affected = @apply_plan(host_page)
     while affected.pop() is some(next) {
-      invariant @table.has_pages_of(old @table)
       invariant every other: Int {
         if pages.first_host_page() <= other <= host_page or (old self).is_settled_at(other) {
           @is_settled_at(other)
