@@ -4,12 +4,12 @@ pub module
 
 import ./src/failures
 import ./src/host
-import ./src/source
 import ./src/memory
 import ./src/plan
 import ./src/protection
 import ./src/sizes
 import ./src/small_page
+import ./src/source
 
 pub const small_page_size = sizes.small_page_size
 pub const host_page_size = sizes.host_page_size

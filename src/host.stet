@@ -2,7 +2,6 @@
 
 part host_files
 
-import hint
 import ./protection { Access, Protection, no_access }
 import ./sizes { host_page_size }
 
@@ -94,7 +93,6 @@ fn Host.replace_entry(edit self, page: Int, entry: Entry) {
 
 // Gives a page its own copy of the frame that it has borrowed.
 fn Host.copy_frame(edit self, page: Int) {
-  hint.no_inline()
   if @entries[page].tenure is :unmapped { panic("a store to an unmapped host page") }
   frame = @new_frame(@entries[page].frame)
   @entries[page].frame = frame

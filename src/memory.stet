@@ -2,13 +2,12 @@
 
 part accesses, files, report, settling, words
 
-import hint
 import unicode
 import ./aliases { Aliases }
-import ./mappings { Mapping, MappingId, Mappings }
 import ./failures { Fault, Refusal }
 import ./gaps { Gaps }
 import ./host { FileId, FileMode, Host }
+import ./mappings { Mapping, MappingId, Mappings }
 import ./page_table { PageTable }
 import ./plan { Reason, all_permit, is_uniform, obstacle, plan_for, suits }
 import ./protection { Access, Protection }

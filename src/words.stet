@@ -1,5 +1,5 @@
 // Loads and stores of little-endian numbers, which needn't be aligned. These are a program's inner
-// loop, so the fast path is inlined into the caller, and everything else is kept out of line.
+// loop, so the fast path is inlined into the caller.
 
 part of memory
 
@@ -57,7 +57,6 @@ inline fn Memory.is_fast_word(self, address: Int, size: Int, access: Access) -> 
 }
 
 fn Memory.load_in_pieces<size>(self, address: Int) -> [u8; size] {
-  hint.no_inline()
   var word = [u8(0); size]
   @read(address, edit word)
   word
