@@ -8,6 +8,9 @@
   come first, so a host page is uniform when its four parts have one protection, and are either all
   the program's own memory or one aligned block of a file. Other pages keep the fast path for each
   kind of access that is safe without a check.
+- **Should a private mapping see later changes to its file?** On Linux each small page does, until
+  its own first store, so it does here. The price is that stores to a private mapping of a writable
+  file are checked until all four parts have had one, even if it's aligned. Sealed files don't pay it.
 
 ## Rules that must always hold
 1. The program sees exactly the bytes and faults that it would on a small-page machine.
@@ -18,7 +21,17 @@
 6. The report names every mapping that has lost the fast path, and no other.
 
 ## Other rules
-- Loading, storing and fetching are separate rights. None implies another.
+- Loading, storing and fetching are separate rights. None implies another, though on some
+  real processors a page that allows any access can be read.
 - A page that both forbids an access and is past the end of its file gives the protection fault.
 - What a shared mapping stores after a file's end, in its last small page, is seen by the file's
-  other mappings but not by `read_file`. It's zeroed when the file is resized or grows.
+  other mappings but not by `read_file`. It's zeroed when the file is resized or grows. Real file
+  systems differ on this.
+- A write that faults stores nothing, however long it is. The private pages before the fault still
+  stop following their file.
+- `protect` stops at the first page that it can't change, and the earlier ones stay changed. A range
+  that leaves the address space, and any other refused call, changes nothing.
+- Shrinking a file discards the private pages past its new end, even those that were written.
+- `map` never returns address 0, but `map_at` may use it. Its addresses aren't those that Linux
+  would choose.
+- The report leaves out an access that would fault anyway, so it never names a guard page.
