@@ -22,3 +22,10 @@ test "only an awkward file mapping takes memory of its own" {
   memory.map_at(0x4000, 0x8000, protection.read_only, source)
   expect memory.host.frames_in_use() == 2
 }
+
+test "an aligned file that's mapped a page at a time takes no memory of its own" {
+  var memory = Memory.new(0x8000)
+  file = memory.add_file([1; 0x8000], each(FileMode.all))
+  for at in 0..0x8000 by 0x1000 { memory.map_at(at, 0x1000, read_write, :private(file, at)) }
+  expect memory.host.frames_in_use() == 2
+}
