@@ -13,18 +13,40 @@ type Trial {
   machine: Machine = Machine {},
   files: List<FileId> = [],
   rng: random.Rng,
+
+  // The host pages that have had a store since they were last empty, or mapped over in one call.
+  stored_to: Set<Int> = Set(),
 }
 
 test "the program sees the bytes and faults of a small-page machine" (seed: u64) {
   set_time_limit(120s)
-  var trial = Trial { memory: Memory.new(page_count * 4096), rng: random.new(seed) }
-  for is_sealed in [false, false, true] { trial.add_file(is_sealed) }
+  var trial = Trial.new(seed)
   for _ in 0..150 {
     trial.step()
-    trial.compare_pages()
-    trial.check_fast_paths()
-    trial.check_report()
+    trial.check()
   }
+}
+
+test "a sealed file goes straight through however its pages were mapped" (seed: u64) {
+  set_time_limit(120s)
+  var trial = Trial.new(seed)
+  for _ in 0..100 {
+    if trial.rng.chance(0.6) { trial.map_sealed_pages() } else { trial.step() }
+    trial.check()
+  }
+}
+
+fn Trial.new(seed: u64) -> Trial {
+  var trial = Trial { memory: Memory.new(page_count * 4096), rng: random.new(seed) }
+  for is_sealed in [false, false, true] { trial.add_file(is_sealed) }
+  trial
+}
+
+fn Trial.check(self) {
+  @compare_pages()
+  @check_fast_paths()
+  @check_straight_through()
+  @check_report()
 }
 
 fn Trial.step(edit self) {
@@ -43,18 +65,35 @@ fn Trial.step(edit self) {
 
 fn Trial.map(edit self) {
   (first, count) = @random_pages()
+  @map_from(@random_source(first), first, count)
+}
+
+// Maps a few pages of the sealed file, which mostly line up with their neighbors.
+fn Trial.map_sealed_pages(edit self) {
+  first = @rng.below(page_count)
+  count = 1 + @rng.below(min(4, page_count - first))
+  index = if @rng.chance(0.85) { first % 12 } else { @rng.below(file_page_count) }
+  @map_from(:private(@files[2], index * 4096), first, count)
+}
+
+fn Trial.map_from(edit self, source: Source, first: Int, count: Int) {
   protection = @random_protection()
-  source = @random_source(first)
   name = "mapping {@rng.next()}"
   size = count * 4096 - @rng.below(4096)
   refusal = failure_of(() => @memory.map_at(first * 4096, size, protection, source, name))
   expect refusal == @machine.map(first, count, protection, source, name)
+  if refusal is none {
+    @stored_to.retain(host_page => not first <= host_page * 4 <= first + count - 4)
+  }
 }
 
 fn Trial.unmap(edit self) {
   (first, count) = @random_pages()
   @memory.unmap(first * 4096, count * 4096 - @rng.below(4096))
   @machine.unmap(first, count)
+  @stored_to.retain(
+    host_page => [0, 1, 2, 3].any(place => @machine.pages.has(host_page * 4 + place))
+  )
 }
 
 fn Trial.protect(edit self) {
@@ -73,13 +112,20 @@ fn Trial.read(edit self) {
 fn Trial.write(edit self) {
   (address, size) = @random_range(page_count)
   bytes = @rng.bytes(size)
-  expect failure_of(() => @memory.write(address, bytes)) == @machine.write(address, bytes)
+  expect failure_of(() => @memory.write(address, bytes)) == @write_to_machine(address, bytes)
+}
+
+// A store counts for each host page that it reaches before any fault.
+fn Trial.write_to_machine(edit self, address: Int, bytes: [u8]) -> Fault? {
+  fault = @machine.write(address, bytes)
+  for at in address..(fault?.address else (address + bytes.size)) { @stored_to.add(at / 16384) }
+  fault
 }
 
 fn Trial.store_and_load_word(edit self) {
   (address, _) = @random_range(page_count)
   word = @rng.next()
-  store_fault = @machine.write(address, word.le_bytes())
+  store_fault = @write_to_machine(address, word.le_bytes())
   expect failure_of(() => @memory.store64(address, word)) == store_fault
 
   load_fault = @machine.fault(address, 8, :load)
@@ -160,6 +206,36 @@ fn Trial.check_fast_paths(self) {
       }
     }
   }
+}
+
+// A host page goes straight through just if all its parts that have bytes line up with one block of
+// a file, and are all shared or all private. A private one needn't, once it has been stored to.
+fn Trial.check_straight_through(self) {
+  for first in 0..page_count by 4 {
+    places = [0, 1, 2, 3].filter(place => @has_bytes(first + place))
+    starts = places.map(place => {
+      @machine.pages[first + place].origin.map(origin => Origin {
+        ..origin,
+        offset: origin.offset - place * 4096,
+      })
+    })
+
+    straight = [0, 1, 2, 3].filter(place => @memory.is_straight_through((first + place) * 4096))
+    if starts.first() is some(some(start))
+        and start.offset % 16384 == 0
+        and starts.all(other => other == start) {
+      may_be_a_copy = not start.is_shared and @stored_to.has(first / 4)
+      expect straight == places or (may_be_a_copy and straight.is_empty())
+    } else {
+      expect straight.is_empty()
+    }
+  }
+}
+
+fn Trial.has_bytes(self, number: Int) -> Bool {
+  page = @machine.pages.get(number) else return false
+  origin = page.origin else return true
+  origin.offset < @machine.files[origin.file].size
 }
 
 // The report names exactly the accesses that are allowed, and yet aren't fast.
