@@ -6,8 +6,8 @@
 - **Is a page uniform as soon as its four protections agree?** Not always, or the program would see
   wrong bytes. A write to a copy of a shared file has to reach the file, for example. Exact bytes
   come first, so a host page is uniform when its four parts have one protection, and are either all
-  the program's own memory or one aligned block of a file. Other pages keep the fast path for each
-  kind of access that is safe without a check.
+  the program's own memory or one aligned block of a file. A private page of a sealed file counts as
+  either. Other pages keep the fast path for each kind of access that is safe without a check.
 - **Should a private mapping see later changes to its file?** On Linux each small page does, until
   its own first store, so it does here. The price is that stores to a private mapping of a writable
   file are checked until all four parts have had one, even if it's aligned. Sealed files don't pay it.
@@ -19,8 +19,13 @@
 4. Uniform pages keep the fast path.
 5. Aligned file mappings go straight through, and only awkward ones are copied.
 6. The report names every mapping that has lost the fast path, and no other.
+7. A private store never reaches the file, and is never lost when a neighbor is mapped or unmapped.
 
 ## Other rules
+- A host page goes straight through when all its parts that have bytes are private and line up with
+  one block of a sealed file, whatever calls mapped them and whatever was there before. Once the
+  program has stored to it, it may stay a copy until all of it is unmapped, or one call maps over
+  all of it. A store that faults on a later page counts.
 - Loading, storing and fetching are separate rights. None implies another, though on some
   real processors a page that allows any access can be read.
 - A page that both forbids an access and is past the end of its file gives the protection fault.

@@ -70,12 +70,15 @@ These hold for a new address space, and after any calls on it that don't panic.
 - A host page allows an access without checks only if all four of its parts allow it. The test for a
   fault, which asks the host first, always agrees with the layer's table of small pages.
 - A uniform host page has the fast path for all that its parts allow. It's uniform if the parts are
-  all the program's own memory, or one aligned block of a file. The exception is stores to a private
-  mapping that still follows its file.
+  all the program's own memory or private pages of sealed files, or are one aligned block of a file.
+  The exception is stores to a private mapping that still follows a writable file.
 - `unmap` removes just the small pages in its range from that table. Every other keeps its mapping
   and its protection.
-- A host page that shows a file is planned to go straight through exactly when every part that has
-  bytes lines up with one block of that file, and they're all shared or all private.
+- A host page that shows a file, sealed or not, is planned to go straight through exactly when every
+  part that has bytes lines up with one block of that file, and they're all shared or all private.
+  A private part that may hold a store doesn't line up. Telling which ones may is only tested.
+- While the host says that a page has had a store, planning it again doesn't replace it, so long as
+  it has a part that's the program's own memory or a private page of a sealed file.
 
 ## What's only tested
 
@@ -84,6 +87,7 @@ what the other calls put in the table, that each read and write tests all of its
 host maps what was planned, the choice of addresses, and the report. Indexes and arithmetic that the
 compiler couldn't prove are checked at run time.
 
-Random calls are compared with a plain small-page machine (tests/machine.tests), and
-test/against_linux.sh compares 300,000 calls with a real Linux kernel. That comparison leaves out
-fetches, sealed files, and the places where NOTES.md says that real machines differ.
+Random calls are compared with a plain small-page machine (tests/machine.tests), and after each one
+the test checks which host pages go straight through. test/against_linux.sh compares 300,000 calls
+with a real Linux kernel. That comparison leaves out fetches, sealed files, and the places where
+NOTES.md says that real machines differ.

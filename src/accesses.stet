@@ -47,8 +47,12 @@ pub fn Memory.write(edit self, address: Int, bytes: [u8]) fails Fault {
 
 // The host page's copy may be stale, so the page starts from what the file holds now.
 fn Memory.copy_on_write(edit self, page: Int, original: FilePage) {
-  @host.copy_from_file(original.file, original.offset(), page * small_page_size, small_page_size)
-  @detach_from_file(Pages { first: page, end: page + 1 })
+  claim if (old self).is_settled() { @is_settled() }
+
+  mapped = @table.get(page) else panic("a page that allows a store is mapped")
+  @copy_page(original, page)
+  @table.set(page, SmallPage { ..mapped, contents: :own })
+  @settle(Pages { first: page, end: page + 1 })
 }
 
 // Writes bytes that lie in one small page, which is ready for them.

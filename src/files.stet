@@ -82,5 +82,5 @@ fn Memory.move_end_of_file(edit self, id: MappingId, changed: Pages) -> Pages {
 fn Memory.write_through(edit self, original: FilePage, within_page: Int, bytes: [u8]) {
   @host.store_in_file(original.file, original.offset() + within_page, bytes)
   copies = @aliases.copies_of(original) else return
-  for page in copies { @host.store(page * small_page_size + within_page, bytes) }
+  for page in copies { @host.fill(page * small_page_size + within_page, bytes) }
 }

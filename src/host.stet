@@ -12,8 +12,8 @@ type Frame = u32
 const zero_frame: Frame = 0
 
 // How a page holds its frame. A borrowed frame is copied before the page's first store, and a
-// shared one belongs to a file.
-type Tenure = unmapped | borrowed | owned | shared
+// shared one belongs to a file. A page owns a clean or a dirty one, and a store makes it dirty.
+type Tenure = unmapped | borrowed | clean | dirty | shared
 
 // Whether the stores to a mapped file reach the file.
 pub type Sharing = private | shared
@@ -45,10 +45,19 @@ pub fn Host.protect(edit self, page: Int, protection: Protection) {
 }
 
 // Whether a page is mapped so that its stores are seen nowhere else.
-pub fn Host.is_private(self, page: Int) -> Bool { @entries[page].tenure is :borrowed | :owned }
+pub fn Host.is_private(self, page: Int) -> Bool {
+  @entries[page].tenure is :borrowed | :clean | :dirty
+}
+
+// Whether a private page has had a store since it was mapped, or last marked clean.
+pub fn Host.is_dirty(self, page: Int) -> Bool { @entries[page].tenure is :dirty }
+
+pub fn Host.mark_clean(edit self, page: Int) {
+  if @is_dirty(page) { @entries[page].tenure = :clean }
+}
 
 pub fn Host.shows_file(self, page: Int) -> Bool {
-  @entries[page].tenure is not :owned and @entries[page].frame != zero_frame
+  @entries[page].tenure is :borrowed | :shared and @entries[page].frame != zero_frame
 }
 
 // The test that the host's hardware makes on every access.
@@ -59,19 +68,27 @@ pub inline fn Host.allows(self, address: Int, access: Access) -> Bool {
 
 // Returns bytes that lie in one page, whatever its protection.
 pub inline fn Host.bytes(self, address: Int, size: Int) -> [u8] {
-  start = frame_start(@entries[address / host_page_size].frame) + address % host_page_size
+  start = @locate(address)
   @ram[start..start + size]
 }
 
-// Stores bytes that lie in one page, whatever its protection.
+// Stores the program's bytes, which lie in one page, whatever its protection.
 pub inline fn Host.store(edit self, address: Int, bytes: [u8]) {
-  start = @locate_for_store(address)
+  page = address / host_page_size
+  if @entries[page].tenure is :unmapped | :borrowed | :clean { @make_dirty(page) }
+  start = @locate(address)
+  @ram[start..start + bytes.size].copy_from(bytes)
+}
+
+// Like `store`, but for bytes that the layer puts there, so the page doesn't become dirty.
+pub fn Host.fill(edit self, address: Int, bytes: [u8]) {
+  start = @locate_for_fill(address)
   @ram[start..start + bytes.size].copy_from(bytes)
 }
 
 // Zeroes bytes that lie in one page. A page that was never written still takes no memory.
 pub fn Host.clear(edit self, address: Int, size: Int) {
-  if @entries[address / host_page_size].frame != zero_frame { @store(address, zeros[..size]) }
+  if @entries[address / host_page_size].frame != zero_frame { @fill(address, zeros[..size]) }
 }
 
 const zeros = [u8(0); host_page_size]
@@ -80,14 +97,23 @@ pub fn Host.frames_in_use(self) -> Int { @ram.size / host_page_size - 1 - @free_
 
 fn frame_start(frame: Frame) -> Int { Int(frame) * host_page_size }
 
-inline fn Host.locate_for_store(edit self, address: Int) -> Int {
+inline fn Host.locate(self, address: Int) -> Int {
+  frame_start(@entries[address / host_page_size].frame) + address % host_page_size
+}
+
+fn Host.locate_for_fill(edit self, address: Int) -> Int {
   page = address / host_page_size
   if @entries[page].tenure is :unmapped | :borrowed { @copy_frame(page) }
-  frame_start(@entries[page].frame) + address % host_page_size
+  @locate(address)
+}
+
+fn Host.make_dirty(edit self, page: Int) {
+  if @entries[page].tenure is not :clean { @copy_frame(page) }
+  @entries[page].tenure = :dirty
 }
 
 fn Host.replace_entry(edit self, page: Int, entry: Entry) {
-  if @entries[page].tenure is :owned { @free_frames.push(@entries[page].frame) }
+  if @entries[page].tenure is :clean | :dirty { @free_frames.push(@entries[page].frame) }
   @entries[page] = entry
 }
 
@@ -96,7 +122,7 @@ fn Host.copy_frame(edit self, page: Int) {
   if @entries[page].tenure is :unmapped { panic("a store to an unmapped host page") }
   frame = @new_frame(@entries[page].frame)
   @entries[page].frame = frame
-  @entries[page].tenure = :owned
+  @entries[page].tenure = :clean
 }
 
 fn Host.new_frame(edit self, original: Frame) -> Frame {

@@ -53,3 +53,24 @@ test "a file that shrinks and grows again has zeros, which take no memory" {
   expect host.file_bytes(file, each(0x3fff, 0x4000, 0x8000), 1) == [0]
   expect host.frames_in_use() == 1
 }
+
+test "only a store makes a page dirty, and only marking or replacing it makes it clean" {
+  var host = Host.new(1)
+  file = host.add_file("abc", :sealed)
+  host.map_file(0, file, 0, :private)
+  host.fill(0, "x")
+  host.clear(1, 1)
+  host.copy_from_file(file, 0, 2, 1)
+  expect not host.is_dirty(0) and not host.shows_file(0)
+
+  host.store(1, "y")
+  host.fill(0, "z")
+  expect host.is_dirty(0)
+  host.mark_clean(0)
+  expect not host.is_dirty(0) and host.bytes(0, 3) == "zya".bytes
+
+  host.store(0, "x")
+  expect host.is_dirty(0)
+  host.map_file(0, file, 0, :private)
+  expect not host.is_dirty(0) and host.frames_in_use() == 1
+}

@@ -48,7 +48,7 @@ pub fn Host.store_in_file(edit self, file: FileId, offset: Int, bytes: [u8]) {
 
 // Copies bytes from one block of a file to one page, whatever its protection.
 pub fn Host.copy_from_file(edit self, file: FileId, offset: Int, address: Int, size: Int) {
-  destination = @locate_for_store(address)
+  destination = @locate_for_fill(address)
   @ram.copy_items(@locate_in_file(file, offset), destination, size)
 }
 

@@ -9,10 +9,10 @@ import ./gaps { Gaps }
 import ./host { FileId, FileMode, Host }
 import ./mappings { Mapping, MappingId, Mappings }
 import ./page_table { PageTable }
-import ./plan { Reason, all_permit, is_uniform, obstacle, plan_for, suits }
+import ./plan { Reason, all_permit, is_detached, is_uniform, obstacle, plan_for, suits }
 import ./protection { Access, Protection }
 import ./sizes { Pages, host_page_size, page_of, parts_per_host_page, pieces, small_page_size }
-import ./small_page { Contents, FilePage, SmallPage, fault_cause, permits }
+import ./small_page { Contents, FilePage, SmallPage, fault_cause, permits, when_dirty }
 import ./source { Source, file_page_of }
 
 pub type Memory {
@@ -74,6 +74,7 @@ pub fn Memory.map_at(
   @check_seal(source, protection)
   @gaps.occupy(pages)
   mapping = @mappings.add(Mapping { name, pages, source })
+  @keep_stores(pages)
   for page in pages.first..pages.end {
     invariant if (old self).is_settled() { @is_settled_outside(pages) }
 
@@ -84,14 +85,32 @@ pub fn Memory.map_at(
   @settle(pages)
   match source {
     :zeros => @clear(pages)
-    :private(file, _) => if @host.is_sealed(file) { @detach_from_file(pages) }
+    :private(file, _) => if @host.is_sealed(file) { @copy_sealed_pages(pages) }
     :shared(_, _) => {}
   }
 }
 
 fn Memory.new_contents(self, source: Source, pages_in: Size) -> Contents {
   (page, sharing) = file_page_of(source, pages_in) else return :own
-  if page.offset() < @host.file_size(page.file) { :file(page, sharing) } else { :past_end }
+  if page.offset() >= @host.file_size(page.file) { return :past_end }
+  if sharing is :private and @host.is_sealed(page.file) {
+    :sealed(page)
+  } else {
+    :file(page, sharing)
+  }
+}
+
+// Moves what the host knows of past stores into the table, before some pages are replaced. Their
+// neighbors then keep those stores, and the new pages start clean.
+fn Memory.keep_stores(edit self, pages: Pages) {
+  for host_page in pages.first_host_page()..pages.end_host_page() {
+    if not @host.is_dirty(host_page) { continue }
+    for place, part in when_dirty(@table.group(host_page).parts) {
+      @table.set(host_page * parts_per_host_page + place, part)
+    }
+
+    @host.mark_clean(host_page)
+  }
 }
 
 // A host page that has stayed mapped still holds the bytes of its earlier parts.
@@ -99,21 +118,19 @@ fn Memory.clear(edit self, pages: Pages) {
   for page in pages.first..pages.end { @host.clear(page * small_page_size, small_page_size) }
 }
 
-// Makes the bytes that private pages now show their own. Nothing is copied until the next store to
-// their host page, so that has to come before the file changes. A sealed file never does, which is
-// why its pages can be detached as soon as they're mapped, and need no check for a first store.
-fn Memory.detach_from_file(edit self, pages: Pages) {
-  claim if (old self).is_settled() { @is_settled() }
-
+// Fills the new sealed pages that don't go straight through. Their file never changes, so this is
+// the only time that they're copied.
+fn Memory.copy_sealed_pages(edit self, pages: Pages) {
   for page in pages.first..pages.end {
-    invariant if (old self).is_settled() { @is_settled_outside(pages) }
-
-    if @table.get(page) is some(mapped) and mapped.contents is :file(_, :private) {
-      @table.set(page, SmallPage { ..mapped, contents: :own })
+    if @table.get(page)?.contents is some(:sealed(original))
+        and @table.group(page / parts_per_host_page).plan.backing is :assembled(_) {
+      @copy_page(original, page)
     }
   }
+}
 
-  @settle(pages)
+fn Memory.copy_page(edit self, original: FilePage, page: Int) {
+  @host.copy_from_file(original.file, original.offset(), page * small_page_size, small_page_size)
 }
 
 // Unmaps every small page that a range touches. It doesn't matter if some aren't mapped.

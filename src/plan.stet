@@ -3,10 +3,11 @@
 import ./host { Sharing }
 import ./protection { Access, Protection, no_access }
 import ./sizes { parts_per_host_page }
-import ./small_page { Block, FilePage, Parts, permits }
+import ./small_page { Block, FilePage, Parts, SmallPage, permits }
 
 // A `direct` page is the host's own mapping of a file. An `assembled` one is private memory, which
-// holds the parts' own bytes, and a copy of the file page that's listed for each of the others.
+// holds the bytes of its own and sealed parts, and a copy of the file page that's listed for each
+// of the others.
 pub type Backing = nothing | direct(Block, Sharing) | assembled([FilePage?; 4])
 
 pub data Plan { backing: Backing = :nothing, protection: Protection = no_access }
@@ -34,10 +35,10 @@ pub fn plan_for(parts: Parts, has_fast_writer: Bool) -> Plan {
   claim suits(result.protection, parts)
   claim result.backing == backing_for(parts)
 
-  // A store without checks never lands in a copy of a file, or in a page that's still following
-  // one.
+  // A store without checks never lands in a copy of a shared file, or in a page that's still
+  // following its file.
   claim if result.protection.can_store and result.backing is not :direct(_, :shared) {
-    every part in parts { part?.contents == :own }
+    every part in parts { is_detached(part) }
   }
 
   Plan {
@@ -59,10 +60,18 @@ pub fn backing_for(parts: Parts) -> Backing {
     }
   }
 
+  claim every part in parts {
+    if part?.contents is some(:sealed(page)) and lines_up(parts, page.block(), :private) {
+      result == :direct(page.block(), :private)
+    }
+  }
+
   // Whatever happens to its neighbors, a part that has bytes keeps a place for them.
   claim every place, part in parts {
     match part?.contents {
       some(:own) => result is :assembled(listed) and listed[place] is none
+      some(:sealed(_)) =>
+        result is :direct(_, :private) or (result is :assembled(listed) and listed[place] is none)
       some(:file(page, _)) =>
         result is :direct(_, _) or (result is :assembled(listed) and listed[place] == page)
       else => true
@@ -73,17 +82,13 @@ pub fn backing_for(parts: Parts) -> Backing {
   var copies: [FilePage?; 4] = [none; 4]
   for place, part in parts {
     page = part else continue
-    match page.contents {
-      :past_end => {}
-      :own => is_awkward = true
-      :file(file_page, sharing) => {
-        direct = Backing.direct(file_page.block(), sharing)
-        if file_page.index % parts_per_host_page != place { is_awkward = true }
-        if backing is not :nothing and backing != direct { is_awkward = true }
-        backing = direct
-        copies[place] = file_page
-      }
-    }
+    if page.contents is :own { is_awkward = true }
+    (file_page, sharing) = page.contents.origin() else continue
+    direct = Backing.direct(file_page.block(), sharing)
+    if file_page.index % parts_per_host_page != place { is_awkward = true }
+    if backing is not :nothing and backing != direct { is_awkward = true }
+    backing = direct
+    if page.contents is :file(_, _) { copies[place] = file_page }
   }
 
   if is_awkward { :assembled(copies) } else { backing }
@@ -96,7 +101,7 @@ pub fn obstacle(parts: Parts, has_fast_writer: Bool, access: Access) -> Reason? 
     page = part else return :unmapped_neighbor
     if not page.protection.allows(access) { return :mixed_protections }
     match page.contents {
-      :own => {}
+      :own | :sealed(_) => {}
       :past_end => return :end_of_file
 
       // The host would copy all four parts, and the other three have to go on following the file.
@@ -127,15 +132,19 @@ pub spec fn all_permit(parts: Parts, access: Access) -> Bool {
   every part in parts { permits(part, access) }
 }
 
-// The parts are all the program's own memory, or are one block of a file in order. Stores to a file
-// only count if it's shared, since a private page's first store has to be noticed.
+// The parts are all detached, or all follow one block of a file in order. Stores to a file only
+// count if it's shared, since a private page's first store has to be noticed.
 pub spec fn is_uniform(parts: Parts, access: Access) -> Bool {
   match parts[0]?.contents {
-    some(:file(page, sharing)) =>
-      lines_up(parts, page.block(), sharing) and (sharing is :shared or access is not :store)
-    else => every part in parts { part?.contents == :own }
+    some(:file(page, sharing)) => lines_up(parts, page.block(), sharing)
+      and (sharing is :shared or access is not :store)
+      and every part in parts { not is_detached(part) }
+    else => every part in parts { is_detached(part) }
   }
 }
+
+// The part has bytes that only the program's stores to it can change.
+pub spec fn is_detached(part: SmallPage?) -> Bool { part?.contents is some(:own | :sealed(_)) }
 
 // Each part that has bytes shows those that the host would put there, if it mapped this block.
 spec fn lines_up(parts: Parts, block: Block, sharing: Sharing) -> Bool {
@@ -144,6 +153,8 @@ spec fn lines_up(parts: Parts, block: Block, sharing: Sharing) -> Bool {
       some(:own) => false
       some(:file(page, its_sharing)) =>
         page.file == block.file and page.index == 4 * block.index + place and its_sharing == sharing
+      some(:sealed(page)) =>
+        page.file == block.file and page.index == 4 * block.index + place and sharing is :private
       else => true
     }
   }

@@ -39,8 +39,16 @@ fn Memory.apply_plan(edit self, host_page: Int) -> List<Int> {
     if other == host_page or (old self).is_settled_at(other) { @is_settled_at(other) }
   }
 
+  // A host page that may hold a private store isn't mapped again, which would make it clean.
+  claim if (old @host).is_dirty(host_page) {
+    every part in (old @table).parts_of(host_page) {
+      if is_detached(part) { @host.is_dirty(host_page) }
+    }
+  }
+
   group = @table.group(host_page)
-  plan = plan_for(group.parts, @aliases.has_fast_writer(group.parts))
+  parts = if @host.is_dirty(host_page) { when_dirty(group.parts) } else { group.parts }
+  plan = plan_for(parts, @aliases.has_fast_writer(parts))
   match plan.backing {
     :nothing => @host.unmap(host_page)
     :direct(block, sharing) => @host.map_file(host_page, block.file, block.index, sharing)
@@ -61,8 +69,7 @@ fn Memory.assemble(edit self, host_page: Int, copies: [FilePage?; 4]) {
   if not @host.is_private(host_page) { @host.map_zeros(host_page) }
   for place, wanted in copies {
     original = wanted else continue
-    address = host_page * host_page_size + place * small_page_size
-    @host.copy_from_file(original.file, original.offset(), address, small_page_size)
+    @copy_page(original, host_page * parts_per_host_page + place)
   }
 }
 

@@ -1,5 +1,6 @@
 // A page as the program sees it.
 
+import arrays
 import ./host { FileId, Sharing }
 import ./mappings { MappingId }
 import ./protection { Access, Protection }
@@ -15,12 +16,33 @@ pub fn FilePage.block(self) -> Block { Block { file: @file, index: @index / part
 
 // A page's `own` bytes exist nowhere else. A `file` page shows whatever the file holds now, and a
 // private one becomes `own` at its first store. A page that's `past_end` of its file has no bytes.
-pub type Contents = own | file(FilePage, Sharing) | past_end
+//
+// A private page of a sealed file has no changes to follow, so it's `sealed`, and its first store
+// isn't checked. Only the host sees that store, and says that the whole host page is dirty.
+pub type Contents = own | file(FilePage, Sharing) | sealed(FilePage) | past_end
+
+// The file's page that these bytes come from, and how it's mapped.
+pub fn Contents.origin(self) -> (FilePage, Sharing)? {
+  match self {
+    :file(page, sharing) => (page, sharing)
+    :sealed(page) => (page, :private)
+    :own | :past_end => none
+  }
+}
 
 pub data SmallPage { mapping: MappingId, protection: Protection, contents: Contents }
 
 // The four small pages that share a host page. One that isn't mapped is none.
 pub type Parts = [SmallPage?; 4]
+
+// What the parts of a dirty host page really are. Any sealed one may hold a store, so its bytes are
+// its own.
+pub fn when_dirty(parts: Parts) -> Parts {
+  arrays.map(parts, part => {
+    page = try part
+    some(if page.contents is :sealed(_) { SmallPage { ..page, contents: :own } } else { page })
+  })
+}
 
 // Why an access faults.
 pub type Cause = unmapped | protected | past_end_of_file

@@ -107,3 +107,47 @@ test "a copy of two blocks goes straight through once its parts are from one" {
   expect straight_count(memory) == 4
   expect memory.load8(0x6000) == 161
 }
+
+test "a store to a copy is kept when its neighbors come to line up with it" {
+  var memory = small_memory()
+  file = add_program(edit memory)
+  memory.map_at(0x4000, 0x3000, read_write, :private(file, 0))
+  memory.map_at(0x7000, 0x1000, read_write)
+  expect memory.is_fast(0x4000, :store)
+  memory.store8(0x4000, 0)
+
+  memory.unmap(0x7000, 0x1000)
+  expect memory.load8(0x4000) == 0
+  memory.map_at(0x7000, 0x1000, read_write, :private(file, 0x3000))
+  expect memory.load8(0x4000) == 0
+}
+
+test "a store stops counting once its host page is unmapped, or mapped over in one call" {
+  var memory = small_memory()
+  file = add_program(edit memory)
+  memory.map_at(0x4000, 0x4000, read_write, :private(file, 0))
+  memory.store8(0x4000, 0)
+  match each(0..3) {
+    0 => for address in 0x4000..0x8000 by 0x1000 { memory.unmap(address, 0x1000) }
+    1 => memory.map_at(0x4000, 0x4000, read_write)
+    else => memory.map_at(0x4000, 0x4000, read_write, :private(file, 0x1000))
+  }
+
+  memory.map_at(0x4000, 0x2000, read_write, :private(file, 0))
+  memory.map_at(0x6000, 0x2000, read_write, :private(file, 0x2000))
+  expect straight_count(memory) == 4
+  expect memory.load8(0x4000) == 1
+}
+
+test "a write to a neighbor's file isn't a store to the host page" {
+  var memory = small_memory()
+  file = add_program(edit memory)
+  other = memory.add_file("abc", :writable)
+  memory.map_at(0x4000, 0x3000, read_write, :private(file, 0))
+  memory.map_at(0x7000, 0x1000, read_write, :shared(other, 0))
+  memory.write_file(other, 0, "x")
+
+  // The neighbor has no bytes once its file is empty.
+  memory.resize_file(other, 0)
+  expect straight_count(memory) == 3
+}
