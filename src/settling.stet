@@ -10,7 +10,6 @@ fn Memory.settle(edit self, pages: Pages) {
   }
 
   for host_page in pages.first_host_page()..pages.end_host_page() {
-    invariant @table.has_pages_of(old @table)
     invariant every other: Int {
       if pages.first_host_page() <= other < host_page or (old self).is_settled_at(other) {
         @is_settled_at(other)
