@@ -1,6 +1,5 @@
 // A page as the program sees it.
 
-import arrays
 import ./host { FileId, Sharing }
 import ./mappings { MappingId }
 import ./protection { Access, Protection }
@@ -38,10 +37,14 @@ pub type Parts = [SmallPage?; 4]
 // What the parts of a dirty host page really are. Any sealed one may hold a store, so its bytes are
 // its own.
 pub fn when_dirty(parts: Parts) -> Parts {
-  arrays.map(parts, part => {
-    page = try part
-    some(if page.contents is :sealed(_) { SmallPage { ..page, contents: :own } } else { page })
-  })
+  var changed = parts
+  for place, part in parts {
+    if part is some(page) and page.contents is :sealed(_) {
+      changed[place] = SmallPage { ..page, contents: :own }
+    }
+  }
+
+  changed
 }
 
 // Why an access faults.
