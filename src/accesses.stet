@@ -1,7 +1,10 @@
 // The program's reads and writes. The host tries each one first, and only one that it refuses is
-// checked against the small pages.
+// checked against the small pages. These are a program's inner loop, so the fast path is inlined
+// into the caller, where the size is often a constant.
 
 part of memory
+
+import hint
 
 // Whether the host lets this access through with no check.
 pub fn Memory.is_fast(self, address: Int, access: Access) -> Bool {
@@ -20,17 +23,48 @@ pub fn Memory.is_straight_through(self, address: Int) -> Bool {
 }
 
 // Fills a buffer from memory. If any byte faults, the buffer is left as it was.
-pub fn Memory.read(self, address: Int, edit buffer: [u8]) fails Fault {
+pub inline fn Memory.read(self, address: Int, edit buffer: [u8]) fails Fault {
   @read_as(:load, address, edit buffer)
 }
 
 // Like `read`, but for instructions, so the pages have to be executable.
-pub fn Memory.fetch(self, address: Int, edit buffer: [u8]) fails Fault {
+pub inline fn Memory.fetch(self, address: Int, edit buffer: [u8]) fails Fault {
   @read_as(:fetch, address, edit buffer)
 }
 
 // Copies bytes into memory. If any byte faults, none is written.
-pub fn Memory.write(edit self, address: Int, bytes: [u8]) fails Fault {
+pub inline fn Memory.write(edit self, address: Int, bytes: [u8]) fails Fault {
+  if @is_immediate(address, bytes.size, :store) {
+    @host.bytes(address, bytes.size).copy_from(bytes)
+  } else {
+    hint.cold_path()
+    @write_in_pieces(address, bytes)
+  }
+}
+
+inline fn Memory.read_as(self, access: Access, address: Int, edit buffer: [u8]) {
+  if @is_immediate(address, buffer.size, access) {
+    buffer.copy_from(@host.bytes(address, buffer.size))
+  } else {
+    hint.cold_path()
+    @read_in_pieces(access, address, edit buffer)
+  }
+}
+
+// Whether an access can go to the host's bytes with nothing more to do.
+inline fn Memory.is_immediate(self, address: Int, size: Size, access: Access) -> Bool {
+  claim if result {
+    every at in address..address + size { @is_fast(at, access) }
+  }
+
+  @host.has_page_at(address)
+    and is_in_one_host_page(address, size)
+    and @host.is_open(address, access)
+}
+
+fn Memory.write_in_pieces(edit self, address: Int, bytes: [u8]) {
+  hint.no_inline()
+
   // A real machine readies each page in turn before it stores anything. So a private page stops
   // following its file even if a later page faults.
   for piece in pieces(address, bytes.size) {
@@ -78,7 +112,8 @@ fn Memory.contents_to_check(self, address: Int, access: Access) -> Contents? {
   if @is_fast(address, access) { none } else { @table.get(page_of(address))?.contents }
 }
 
-fn Memory.read_as(self, access: Access, address: Int, edit buffer: [u8]) {
+fn Memory.read_in_pieces(self, access: Access, address: Int, edit buffer: [u8]) {
+  hint.no_inline()
   for piece in pieces(address, buffer.size) { @check_access(piece.start, access) }
   for piece in pieces(address, buffer.size) {
     bytes = @read_piece(access, piece.start, piece.size)

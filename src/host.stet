@@ -2,8 +2,8 @@
 
 part host_files
 
-import ./protection { Access, Protection, no_access }
-import ./sizes { host_page_size }
+import ./protection { Access, Protection, Rights, protection_with, right_to }
+import ./sizes { host_page_of, host_page_size, within_host_page }
 
 // The number of a page of physical memory.
 type Frame = u32
@@ -18,10 +18,27 @@ type Tenure = unmapped | borrowed | clean | dirty | shared
 // Whether the stores to a mapped file reach the file.
 pub type Sharing = private | shared
 
+// An unmapped page's entry is all zeros, so the unused parts of the table take no real memory.
 data Entry {
   frame: Frame = zero_frame,
   tenure: Tenure = :unmapped,
-  protection: Protection = no_access,
+
+  // The low four bits are the page's protection. The high four are those of its rights that the
+  // frame is ready for, so that the fast path tests both with one bit.
+  rights: u8 = 0,
+}
+
+inline fn Entry.protection(self) -> Rights { @rights & 0xf }
+
+inline fn Entry.protect(edit self, protection: Rights) {
+  ready = if @tenure is :dirty | :shared { protection } else { protection & ~right_to(:store) }
+  @rights = protection | (ready << 4)
+}
+
+inline fn Entry.hold(edit self, frame: Frame, tenure: Tenure) {
+  @frame = frame
+  @tenure = tenure
+  @protect(@protection())
 }
 
 pub type Host {
@@ -40,9 +57,7 @@ pub fn Host.map_zeros(edit self, page: Int) { @replace_entry(page, Entry { tenur
 
 pub fn Host.unmap(edit self, page: Int) { @replace_entry(page, Entry {}) }
 
-pub fn Host.protect(edit self, page: Int, protection: Protection) {
-  @entries[page].protection = protection
-}
+pub fn Host.protect(edit self, page: Int, protection: Rights) { @entries[page].protect(protection) }
 
 // Whether a page is mapped so that its stores are seen nowhere else.
 pub fn Host.is_private(self, page: Int) -> Bool {
@@ -53,31 +68,39 @@ pub fn Host.is_private(self, page: Int) -> Bool {
 pub fn Host.is_dirty(self, page: Int) -> Bool { @entries[page].tenure is :dirty }
 
 pub fn Host.mark_clean(edit self, page: Int) {
-  if @is_dirty(page) { @entries[page].tenure = :clean }
+  if @is_dirty(page) { @entries[page].hold(@entries[page].frame, :clean) }
 }
 
 pub fn Host.shows_file(self, page: Int) -> Bool {
   @entries[page].tenure is :borrowed | :shared and @entries[page].frame != zero_frame
 }
 
-// The test that the host's hardware makes on every access.
-pub inline fn Host.allows(self, address: Int, access: Access) -> Bool {
-  page = address / host_page_size
-  address >= 0 and page < @entries.size and @entries[page].protection.allows(access)
+pub inline fn Host.has_page_at(self, address: Int) -> Bool {
+  0 <= host_page_of(address) < @entries.size
 }
 
-// Returns bytes that lie in one page, whatever its protection.
-pub inline fn Host.bytes(self, address: Int, size: Int) -> [u8] {
+// Whether a page's protection allows an access.
+pub inline fn Host.allows(self, address: Int, access: Access) -> Bool {
+  @has_page_at(address) and (@entries[host_page_of(address)].protection() & right_to(access)) != 0
+}
+
+// The test that the host's hardware makes on every access. It passes if the page's protection
+// allows the access, and its frame can be used as it is.
+pub inline fn Host.is_open(self, address: Int, access: Access) -> Bool {
+  (@entries[host_page_of(address)].rights & (right_to(access) << 4)) != 0
+}
+
+// Returns bytes that lie in one page, whatever its protection. Change them only if it's open.
+pub inline fn Host.bytes(self, address: Int, size: Size) -> edit [u8] {
   start = @locate(address)
   @ram[start..start + size]
 }
 
 // Stores the program's bytes, which lie in one page, whatever its protection.
-pub inline fn Host.store(edit self, address: Int, bytes: [u8]) {
-  page = address / host_page_size
+pub fn Host.store(edit self, address: Int, bytes: [u8]) {
+  page = host_page_of(address)
   if @entries[page].tenure is :unmapped | :borrowed | :clean { @make_dirty(page) }
-  start = @locate(address)
-  @ram[start..start + bytes.size].copy_from(bytes)
+  @bytes(address, bytes.size).copy_from(bytes)
 }
 
 // Like `store`, but for bytes that the layer puts there, so the page doesn't become dirty.
@@ -98,7 +121,7 @@ pub fn Host.frames_in_use(self) -> Int { @ram.size / host_page_size - 1 - @free_
 fn frame_start(frame: Frame) -> Int { Int(frame) * host_page_size }
 
 inline fn Host.locate(self, address: Int) -> Int {
-  frame_start(@entries[address / host_page_size].frame) + address % host_page_size
+  frame_start(@entries[host_page_of(address)].frame) + within_host_page(address)
 }
 
 fn Host.locate_for_fill(edit self, address: Int) -> Int {
@@ -109,7 +132,7 @@ fn Host.locate_for_fill(edit self, address: Int) -> Int {
 
 fn Host.make_dirty(edit self, page: Int) {
   if @entries[page].tenure is not :clean { @copy_frame(page) }
-  @entries[page].tenure = :dirty
+  @entries[page].hold(@entries[page].frame, :dirty)
 }
 
 fn Host.replace_entry(edit self, page: Int, entry: Entry) {
@@ -121,8 +144,7 @@ fn Host.replace_entry(edit self, page: Int, entry: Entry) {
 fn Host.copy_frame(edit self, page: Int) {
   if @entries[page].tenure is :unmapped { panic("a store to an unmapped host page") }
   frame = @new_frame(@entries[page].frame)
-  @entries[page].frame = frame
-  @entries[page].tenure = :clean
+  @entries[page].hold(frame, :clean)
 }
 
 fn Host.new_frame(edit self, original: Frame) -> Frame {
@@ -136,5 +158,5 @@ fn Host.new_frame(edit self, original: Frame) -> Frame {
 }
 
 pub spec fn Host.protection_of(self, page: Int) -> Protection {
-  @entries.get(page)?.protection else no_access
+  protection_with(@entries.get(page)?.protection() else 0)
 }

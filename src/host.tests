@@ -3,7 +3,7 @@ import ./protection { read_only }
 test "a protection covers one whole host page" {
   var host = Host.new(3)
   host.map_zeros(1)
-  host.protect(1, read_only)
+  host.protect(1, read_only.rights())
   expect host.allows(0x4000, :load) and host.allows(0x7fff, :load)
   expect not host.allows(0x4000, :store)
   expect not host.allows(each(-1, 0x3fff, 0x8000, 0xc000), :load)

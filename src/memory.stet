@@ -11,7 +11,9 @@ import ./mappings { Mapping, MappingId, Mappings }
 import ./page_table { PageTable }
 import ./plan { Reason, all_permit, is_detached, is_uniform, obstacle, plan_for, suits }
 import ./protection { Access, Protection }
-import ./sizes { Pages, host_page_size, page_of, parts_per_host_page, pieces, small_page_size }
+import ./sizes {
+  Pages, host_page_size, is_in_one_host_page, page_of, parts_per_host_page, pieces, small_page_size,
+}
 import ./small_page { Contents, FilePage, SmallPage, fault_cause, permits, when_dirty }
 import ./source { Source, file_page_of }
 

@@ -18,5 +18,28 @@ pub fn Protection.allows(self, access: Access) -> Bool {
   }
 }
 
+// A protection with one bit for each kind of access.
+pub type Rights = u8
+
+pub inline fn right_to(access: Access) -> Rights {
+  match access {
+    :load => 1
+    :store => 2
+    :fetch => 4
+  }
+}
+
+pub fn Protection.rights(self) -> Rights {
+  u8(Int(@can_load) + 2 * Int(@can_store) + 4 * Int(@can_fetch))
+}
+
+pub fn protection_with(rights: Rights) -> Protection {
+  Protection {
+    can_load: (rights & right_to(:load)) != 0,
+    can_store: (rights & right_to(:store)) != 0,
+    can_fetch: (rights & right_to(:fetch)) != 0,
+  }
+}
+
 expect Access.all.filter(access => read_write.allows(access)) == [:load, :store]
 expect Access.all.filter(access => read_execute.allows(access)) == [:load, :fetch]

@@ -54,7 +54,7 @@ fn Memory.apply_plan(edit self, host_page: Int) -> List<Int> {
     :assembled(copies) => @assemble(host_page, copies)
   }
 
-  @host.protect(host_page, plan.protection)
+  @host.protect(host_page, plan.protection.rights())
   @table.set_plan(host_page, plan)
   @aliases.record(host_page, group.plan, plan)
 }

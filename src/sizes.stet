@@ -4,7 +4,15 @@ pub const small_page_size = 4096
 pub const parts_per_host_page = 4
 pub const host_page_size = small_page_size * parts_per_host_page
 
-pub fn page_of(address: Int) -> Int { address.floor_div(small_page_size) }
+pub inline fn page_of(address: Int) -> Int { address >> 12 }
+pub inline fn host_page_of(address: Int) -> Int { address >> 14 }
+
+pub inline fn within_page(address: Int) -> Int { address & (small_page_size - 1) }
+pub inline fn within_host_page(address: Int) -> Int { address & (host_page_size - 1) }
+
+pub inline fn is_in_one_host_page(address: Int, size: Size) -> Bool {
+  within_host_page(address) <= host_page_size - size
+}
 
 // A run of small pages, by their numbers. It stops just before `end`.
 pub data Pages { first: Int, end: Int }
