@@ -51,15 +51,27 @@ inline fn Memory.read_as(self, access: Access, address: Int, edit buffer: [u8]) 
   }
 }
 
-// Whether an access can go to the host's bytes with nothing more to do.
+// Whether an access can go to the host's bytes with nothing more to do. That's so on the fast path,
+// and for most of those that pass their check.
 inline fn Memory.is_immediate(self, address: Int, size: Size, access: Access) -> Bool {
-  claim if result {
+  if not (@host.has_page_at(address) and is_in_one_host_page(address, size)) { return false }
+  if @is_open(address, size, access) { return true }
+  hint.cold_path()
+  is_in_one_page(address, size) and @passes_check(address, access)
+}
+
+inline fn Memory.is_open(self, address: Int, size: Size, access: Access) -> Bool {
+  claim if result and is_in_one_host_page(address, size) {
     every at in address..address + size { @is_fast(at, access) }
   }
 
-  @host.has_page_at(address)
-    and is_in_one_host_page(address, size)
-    and @host.is_open(address, access)
+  @host.is_open(address, access)
+}
+
+// Checks an access against its small page. The layer keeps the parts' rights in the host's notes,
+// which the refused access has just loaded.
+inline fn Memory.passes_check(self, address: Int, access: Access) -> Bool {
+  part_has_right(@host.notes_at(address), place_of(page_of(address)), access)
 }
 
 fn Memory.write_in_pieces(edit self, address: Int, bytes: [u8]) {
@@ -94,8 +106,18 @@ fn Memory.write_piece(edit self, address: Int, bytes: [u8]) {
   if @contents_to_check(address, :store) is some(:file(original, :shared)) {
     @write_through(original, address % small_page_size, bytes)
   } else {
-    @host.store(address, bytes)
+    @store_in_host(address, bytes)
   }
+}
+
+// A page's first store makes it ready for more.
+fn Memory.store_in_host(edit self, address: Int, bytes: [u8]) {
+  host_page = host_page_of(address)
+  before = @host.readiness(host_page)
+  @host.store(address, bytes)
+  if @host.readiness(host_page) == before { return }
+  parts = @table.group(host_page).parts
+  @note_rights(host_page, rights_in_place(parts, @aliases.has_fast_writer(parts)))
 }
 
 // Returns bytes that lie in one small page, which is known to allow it.

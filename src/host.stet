@@ -2,7 +2,7 @@
 
 part host_files
 
-import ./protection { Access, Protection, Rights, protection_with, right_to }
+import ./protection { Access, Protection, Rights, all_rights, protection_with, right_to }
 import ./sizes { host_page_of, host_page_size, within_host_page }
 
 // The number of a page of physical memory.
@@ -26,18 +26,27 @@ data Entry {
   // The low four bits are the page's protection. The high four are those of its rights that the
   // frame is ready for, so that the fast path tests both with one bit.
   rights: u8 = 0,
+
+  // Bits that are left for software, as in a real page table. The host gives them no meaning, and
+  // clears them whenever the frame or the tenure changes.
+  notes: u16 = 0,
 }
 
 inline fn Entry.protection(self) -> Rights { @rights & 0xf }
 
+// The accesses that can use the frame as it is.
+inline fn Entry.readiness(self) -> Rights {
+  if @tenure is :dirty | :shared { all_rights } else { all_rights & ~right_to(:store) }
+}
+
 inline fn Entry.protect(edit self, protection: Rights) {
-  ready = if @tenure is :dirty | :shared { protection } else { protection & ~right_to(:store) }
-  @rights = protection | (ready << 4)
+  @rights = protection | ((protection & @readiness()) << 4)
 }
 
 inline fn Entry.hold(edit self, frame: Frame, tenure: Tenure) {
   @frame = frame
   @tenure = tenure
+  @notes = 0
   @protect(@protection())
 }
 
@@ -58,6 +67,8 @@ pub fn Host.map_zeros(edit self, page: Int) { @replace_entry(page, Entry { tenur
 pub fn Host.unmap(edit self, page: Int) { @replace_entry(page, Entry {}) }
 
 pub fn Host.protect(edit self, page: Int, protection: Rights) { @entries[page].protect(protection) }
+
+pub fn Host.set_notes(edit self, page: Int, notes: u16) { @entries[page].notes = notes }
 
 // Whether a page is mapped so that its stores are seen nowhere else.
 pub fn Host.is_private(self, page: Int) -> Bool {
@@ -90,7 +101,12 @@ pub inline fn Host.is_open(self, address: Int, access: Access) -> Bool {
   (@entries[host_page_of(address)].rights & (right_to(access) << 4)) != 0
 }
 
-// Returns bytes that lie in one page, whatever its protection. Change them only if it's open.
+// The accesses that a page's frame is ready for, whatever its protection.
+pub inline fn Host.readiness(self, page: Int) -> Rights { @entries[page].readiness() }
+
+pub inline fn Host.notes_at(self, address: Int) -> u16 { @entries[host_page_of(address)].notes }
+
+// Returns bytes that lie in one page, whatever its protection. The page has to be ready.
 pub inline fn Host.bytes(self, address: Int, size: Size) -> edit [u8] {
   start = @locate(address)
   @ram[start..start + size]

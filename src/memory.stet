@@ -9,10 +9,13 @@ import ./gaps { Gaps }
 import ./host { FileId, FileMode, Host }
 import ./mappings { Mapping, MappingId, Mappings }
 import ./page_table { PageTable }
-import ./plan { Reason, all_permit, is_detached, is_uniform, obstacle, plan_for, suits }
-import ./protection { Access, Protection }
+import ./plan {
+  Reason, all_permit, is_detached, is_uniform, obstacle, plan_for, rights_in_place, suits,
+}
+import ./protection { Access, PartRights, Protection, for_every_part, part_has_right }
 import ./sizes {
-  Pages, host_page_size, is_in_one_host_page, page_of, parts_per_host_page, pieces, small_page_size,
+  Pages, host_page_of, host_page_size, is_in_one_host_page, is_in_one_page, page_of, place_of,
+  parts_per_host_page, pieces, small_page_size,
 }
 import ./small_page { Contents, FilePage, SmallPage, fault_cause, permits, when_dirty }
 import ./source { Source, file_page_of }

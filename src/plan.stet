@@ -1,7 +1,7 @@
 // Works out what a host page must contain and allow, from its four parts.
 
 import ./host { Sharing }
-import ./protection { Access, Protection, no_access }
+import ./protection { Access, PartRights, Protection, for_every_part, no_access }
 import ./sizes { parts_per_host_page }
 import ./small_page { Block, FilePage, Parts, SmallPage, permits }
 
@@ -112,6 +112,25 @@ pub fn obstacle(parts: Parts, has_fast_writer: Bool, access: Access) -> Reason? 
   }
 
   none
+}
+
+// The accesses that each part allows, and that can then use the host page's own bytes. Any other
+// either faults, or has to go to a file.
+pub fn rights_in_place(parts: Parts, has_fast_writer: Bool) -> PartRights {
+  is_stale = has_fast_writer and backing_for(parts) is :assembled(_)
+  var rights: PartRights = 0
+  for place, part in parts {
+    page = part else continue
+    allowed = match page.contents {
+      :own | :sealed(_) => page.protection
+      :file(_, _) if not is_stale => Protection { ..page.protection, can_store: false }
+      :file(_, _) | :past_end => no_access
+    }
+
+    rights |= for_every_part(allowed.rights()) & (0x111 << place)
+  }
+
+  rights
 }
 
 // A host page's protection suits its parts if it lets through nothing that would fault on any of

@@ -1,5 +1,7 @@
 // The kinds of access, and which of them a page allows.
 
+import ./sizes { Place }
+
 pub type Access = load | store | fetch
 
 // The three rights are independent, so a page that can be written needn't be readable.
@@ -21,6 +23,8 @@ pub fn Protection.allows(self, access: Access) -> Bool {
 // A protection with one bit for each kind of access.
 pub type Rights = u8
 
+pub const all_rights: Rights = 7
+
 pub inline fn right_to(access: Access) -> Rights {
   match access {
     :load => 1
@@ -39,6 +43,23 @@ pub fn protection_with(rights: Rights) -> Protection {
     can_store: (rights & right_to(:store)) != 0,
     can_fetch: (rights & right_to(:fetch)) != 0,
   }
+}
+
+// The rights of each of a host page's parts. There are four bits for each kind of access, one for
+// each place.
+pub type PartRights = u16
+
+// The places that allow an access, as four bits.
+pub inline fn places_with_right(rights: PartRights, access: Access) -> u16 {
+  (rights >> (4 * Int(access))) & 0xf
+}
+
+pub inline fn part_has_right(rights: PartRights, place: Place, access: Access) -> Bool {
+  ((Int(rights) >> (4 * Int(access) + place)) & 1) != 0
+}
+
+pub inline fn for_every_part(rights: Rights) -> PartRights {
+  u16(rights & 1) * 0xf + u16(rights & 2) * 0x78 + u16(rights & 4) * 0x3c0
 }
 
 expect Access.all.filter(access => read_write.allows(access)) == [:load, :store]

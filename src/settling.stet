@@ -47,7 +47,8 @@ fn Memory.apply_plan(edit self, host_page: Int) -> List<Int> {
 
   group = @table.group(host_page)
   parts = if @host.is_dirty(host_page) { when_dirty(group.parts) } else { group.parts }
-  plan = plan_for(parts, @aliases.has_fast_writer(parts))
+  has_fast_writer = @aliases.has_fast_writer(parts)
+  plan = plan_for(parts, has_fast_writer)
   match plan.backing {
     :nothing => @host.unmap(host_page)
     :direct(block, sharing) => @host.map_file(host_page, block.file, block.index, sharing)
@@ -55,8 +56,14 @@ fn Memory.apply_plan(edit self, host_page: Int) -> List<Int> {
   }
 
   @host.protect(host_page, plan.protection.rights())
+  @note_rights(host_page, rights_in_place(parts, has_fast_writer))
   @table.set_plan(host_page, plan)
   @aliases.record(host_page, group.plan, plan)
+}
+
+// Keeps the rights that only need a check where `passes_check` finds them.
+inline fn Memory.note_rights(edit self, host_page: Int, rights: PartRights) {
+  @host.set_notes(host_page, rights & for_every_part(@host.readiness(host_page)))
 }
 
 fn Memory.assemble(edit self, host_page: Int, copies: [FilePage?; 4]) {

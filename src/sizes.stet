@@ -7,8 +7,17 @@ pub const host_page_size = small_page_size * parts_per_host_page
 pub inline fn page_of(address: Int) -> Int { address >> 12 }
 pub inline fn host_page_of(address: Int) -> Int { address >> 14 }
 
+// Which of its host page's parts a small page is.
+pub type Place = Int where 0 <= it < parts_per_host_page
+
+pub inline fn place_of(page: Int) -> Place { page & (parts_per_host_page - 1) }
+
 pub inline fn within_page(address: Int) -> Int { address & (small_page_size - 1) }
 pub inline fn within_host_page(address: Int) -> Int { address & (host_page_size - 1) }
+
+pub inline fn is_in_one_page(address: Int, size: Size) -> Bool {
+  within_page(address) <= small_page_size - size
+}
 
 pub inline fn is_in_one_host_page(address: Int, size: Size) -> Bool {
   within_host_page(address) <= host_page_size - size

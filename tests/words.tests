@@ -31,3 +31,13 @@ test "a word outside the address space faults" {
   expect memory.load64(address) fails Fault { cause: :unmapped, .. }
   expect memory.store64(address, 1) fails Fault { cause: :unmapped, .. }
 }
+
+test "a checked word that leaves its small page is checked on the next" {
+  var memory = small_memory()
+  memory.map_at(0, 0x3000, read_write)
+  memory.write(0, [1; 0x3000])
+  memory.protect(0x2000, 0x1000, read_only)
+  expect memory.store32(0x1ffd, 0) fails Fault { address: 0x2000, cause: :protected, .. }
+  expect memory.load32(0x1ffd) == 0x0101_0101
+  expect memory.load32(0x2ffd) fails Fault { address: 0x3000, cause: :unmapped, .. }
+}
