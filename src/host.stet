@@ -3,13 +3,8 @@
 part host_files
 
 import ./protection { Access, Protection, Rights, all_rights, protection_with, right_to }
+import ./ram { Frame, Location, Ram, location_in, zero_frame, zeros }
 import ./sizes { host_page_of, host_page_size, within_host_page }
-
-// The number of a page of physical memory.
-type Frame = u32
-
-// This frame is never written. It stands in for every page of zeros until that page's first store.
-const zero_frame: Frame = 0
 
 // How a page holds its frame. A borrowed frame is copied before the page's first store, and a
 // shared one belongs to a file. A page owns a clean or a dirty one, and a store makes it dirty.
@@ -50,15 +45,10 @@ inline fn Entry.hold(edit self, frame: Frame, tenure: Tenure) {
   @protect(@protection())
 }
 
-pub type Host {
-  entries: List<Entry>,
-  ram: List<u8>,
-  free_frames: List<Frame> = [],
-  files: List<File> = [],
-}
+pub type Host { entries: List<Entry>, ram: Ram, files: List<File> = [] }
 
 pub fn Host.new(page_count: Size) -> Host {
-  Host { entries: List.filled(page_count, Entry {}), ram: List.filled(host_page_size, u8(0)) }
+  Host { entries: List.filled(page_count, Entry {}), ram: Ram.new() }
 }
 
 // Replaces a page with zeros, which allow no access until `protect` is called.
@@ -108,8 +98,7 @@ pub inline fn Host.notes_at(self, address: Int) -> u16 { @entries[host_page_of(a
 
 // Returns bytes that lie in one page, whatever its protection. The page has to be ready.
 pub inline fn Host.bytes(self, address: Int, size: Size) -> edit [u8] {
-  start = @locate(address)
-  @ram[start..start + size]
+  @ram.bytes(@locate(address), size)
 }
 
 // Stores the program's bytes, which lie in one page, whatever its protection.
@@ -121,8 +110,8 @@ pub fn Host.store(edit self, address: Int, bytes: [u8]) {
 
 // Like `store`, but for bytes that the layer puts there, so the page doesn't become dirty.
 pub fn Host.fill(edit self, address: Int, bytes: [u8]) {
-  start = @locate_for_fill(address)
-  @ram[start..start + bytes.size].copy_from(bytes)
+  location = @locate_for_fill(address)
+  @ram.bytes(location, bytes.size).copy_from(bytes)
 }
 
 // Zeroes bytes that lie in one page. A page that was never written still takes no memory.
@@ -130,17 +119,13 @@ pub fn Host.clear(edit self, address: Int, size: Int) {
   if @entries[address / host_page_size].frame != zero_frame { @fill(address, zeros[..size]) }
 }
 
-const zeros = [u8(0); host_page_size]
+pub fn Host.frames_in_use(self) -> Int { @ram.frames_in_use() }
 
-pub fn Host.frames_in_use(self) -> Int { @ram.size / host_page_size - 1 - @free_frames.size }
-
-fn frame_start(frame: Frame) -> Int { Int(frame) * host_page_size }
-
-inline fn Host.locate(self, address: Int) -> Int {
-  frame_start(@entries[host_page_of(address)].frame) + within_host_page(address)
+inline fn Host.locate(self, address: Int) -> Location {
+  location_in(@entries[host_page_of(address)].frame, address)
 }
 
-fn Host.locate_for_fill(edit self, address: Int) -> Int {
+fn Host.locate_for_fill(edit self, address: Int) -> Location {
   page = address / host_page_size
   if @entries[page].tenure is :unmapped | :borrowed { @copy_frame(page) }
   @locate(address)
@@ -152,25 +137,15 @@ fn Host.make_dirty(edit self, page: Int) {
 }
 
 fn Host.replace_entry(edit self, page: Int, entry: Entry) {
-  if @entries[page].tenure is :clean | :dirty { @free_frames.push(@entries[page].frame) }
+  if @entries[page].tenure is :clean | :dirty { @ram.release(@entries[page].frame) }
   @entries[page] = entry
 }
 
 // Gives a page its own copy of the frame that it has borrowed.
 fn Host.copy_frame(edit self, page: Int) {
   if @entries[page].tenure is :unmapped { panic("a store to an unmapped host page") }
-  frame = @new_frame(@entries[page].frame)
+  frame = @ram.allocate_copy(@entries[page].frame)
   @entries[page].hold(frame, :clean)
-}
-
-fn Host.new_frame(edit self, original: Frame) -> Frame {
-  frame = @free_frames.pop() else {
-    @ram.grow_by(host_page_size, 0)
-    u32(@ram.size / host_page_size - 1)
-  }
-
-  @ram.copy_items(frame_start(original), frame_start(frame), host_page_size)
-  frame
 }
 
 pub spec fn Host.protection_of(self, page: Int) -> Protection {

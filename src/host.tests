@@ -28,7 +28,7 @@ test "a frame is reused without its old bytes" {
   host.map_zeros(1)
   host.store(0x4000, [9])
   expect host.bytes(0x4000, 2) == [9, 0]
-  expect host.ram.size == 2 * host_page_size
+  expect host.ram.frame_count() == 2
 }
 
 test "a shared page is the file, and a private one is until its first store" {

@@ -36,20 +36,19 @@ pub fn Host.map_file(edit self, page: Int, file: FileId, block: Int, sharing: Sh
 
 // Returns bytes that lie in one block.
 pub fn Host.file_bytes(self, file: FileId, offset: Int, size: Int) -> [u8] {
-  start = @locate_in_file(file, offset)
-  @ram[start..start + size]
+  @ram.bytes(@locate_in_file(file, offset), size)
 }
 
 // Stores bytes that lie in one block. It doesn't change the file's size.
 pub fn Host.store_in_file(edit self, file: FileId, offset: Int, bytes: [u8]) {
-  start = frame_start(@block_frame(file, offset / host_page_size)) + offset % host_page_size
-  @ram[start..start + bytes.size].copy_from(bytes)
+  location = location_in(@block_frame(file, host_page_of(offset)), offset)
+  @ram.bytes(location, bytes.size).copy_from(bytes)
 }
 
 // Copies bytes from one block of a file to one page, whatever its protection.
 pub fn Host.copy_from_file(edit self, file: FileId, offset: Int, address: Int, size: Int) {
   destination = @locate_for_fill(address)
-  @ram.copy_items(@locate_in_file(file, offset), destination, size)
+  @ram.copy_bytes(@locate_in_file(file, offset), destination, size)
 }
 
 // Changes a file's size, and zeroes all that follows the shorter of its two ends. The caller has to
@@ -59,7 +58,7 @@ pub fn Host.resize_file(edit self, file: FileId, size: Size) {
   if size < @file_size(file) {
     block_count = size.ceil_div(host_page_size)
     for block, frame in @files[u32(file)].frames {
-      if block >= block_count { @free_frames.push(frame) }
+      if block >= block_count { @ram.release(frame) }
     }
 
     @file(file).frames.retain((block, _) => block < block_count)
@@ -74,14 +73,14 @@ pub fn Host.resize_file(edit self, file: FileId, size: Size) {
 
 fn Host.file(self, file: FileId) -> edit File { @files[u32(file)] }
 
-fn Host.locate_in_file(self, file: FileId, offset: Int) -> Int {
+fn Host.locate_in_file(self, file: FileId, offset: Int) -> Location {
   frame = @file(file).frames.get(offset / host_page_size) else zero_frame
-  frame_start(frame) + offset % host_page_size
+  location_in(frame, offset)
 }
 
 fn Host.block_frame(edit self, file: FileId, block: Int) -> Frame {
   if @file(file).frames.get(block) is some(frame) { return frame }
-  frame = @new_frame(zero_frame)
+  frame = @ram.allocate_copy(zero_frame)
   @file(file).frames[block] = frame
   frame
 }

@@ -1,0 +1,62 @@
+// The host's physical memory.
+
+import ./sizes { host_page_of, host_page_size, within_host_page }
+
+// The number of a page of physical memory.
+pub type Frame = u32
+
+// This frame is never written. It stands in for every page of zeros until that page's first store.
+pub const zero_frame: Frame = 0
+
+pub const zeros = [u8(0); host_page_size]
+
+// A byte of physical memory.
+pub data Location { frame: Frame = zero_frame, offset: u16 = 0 }
+
+// Where an address of memory, or an offset in a file, lies in the frame that holds it.
+pub inline fn location_in(frame: Frame, address: Int) -> Location {
+  Location { frame, offset: u16(within_host_page(address)) }
+}
+
+pub type Ram { frames: List<[u8; host_page_size]>, free: List<Frame> = [] }
+
+pub fn Ram.new() -> Ram { Ram { frames: [zeros] } }
+
+// Returns bytes that start `skipped` after a location, and lie in its frame.
+pub inline fn Ram.bytes(self, location: Location, size: Size, skipped: Size = 0) -> edit [u8] {
+  start = Int(location.offset) + skipped
+  @frames[location.frame][start..start + size]
+}
+
+// The frame may still hold its last owner's bytes.
+pub fn Ram.allocate(edit self) -> Frame {
+  @free.pop() else {
+    @frames.push(zeros)
+    u32(@frames.size - 1)
+  }
+}
+
+pub fn Ram.allocate_copy(edit self, original: Frame) -> Frame {
+  is_new = @free.is_empty()
+  frame = @allocate()
+  if original != zero_frame {
+    @copy_bytes(Location { frame: original }, Location { frame }, host_page_size)
+  } else if not is_new {
+    @frames[frame].fill(0)
+  }
+
+  frame
+}
+
+pub fn Ram.release(edit self, frame: Frame) { @free.push(frame) }
+
+// Copies bytes from one frame to another.
+pub fn Ram.copy_bytes(edit self, from: Location, to: Location, size: Size) {
+  @frames.edit_two(from.frame, to.frame, (edit source, edit target) => {
+    target[to.offset..][..size].copy_from(source[from.offset..][..size])
+  })
+}
+
+pub fn Ram.frame_count(self) -> Int { @frames.size }
+
+pub fn Ram.frames_in_use(self) -> Int { @frames.size - 1 - @free.size }
