@@ -34,12 +34,26 @@ pub inline fn Memory.fetch(self, address: Int, edit buffer: [u8]) fails Fault {
 
 // Copies bytes into memory. If any byte faults, none is written.
 pub inline fn Memory.write(edit self, address: Int, bytes: [u8]) fails Fault {
-  if @is_immediate(address, bytes.size, :store) {
-    @host.bytes(address, bytes.size).copy_from(bytes)
-  } else {
+  if not @store_at_once(address, bytes.size, (edit target) => target.copy_from(bytes)) {
     hint.cold_path()
     @write_in_pieces(address, bytes)
   }
+}
+
+// Has `store` fill each place that a store must reach, or returns false if there's more to do.
+inline fn Memory.store_at_once(edit self, address: Int, size: Size, store: fn(edit [u8])) -> Bool {
+  if @is_immediate(address, size, :store) {
+    store(edit @host.bytes(address, size))
+    return true
+  }
+
+  hint.cold_path()
+  route = @routes.slot_for(page_of(address))
+  if route.page != page_of(address) or not is_in_one_page(address, size) { return false }
+  in_file = route.place_in_file * small_page_size + within_page(address)
+  store(edit @host.frame_bytes(route.copy_frame, within_host_page(address), size))
+  store(edit @host.frame_bytes(route.file_frame, in_file, size))
+  true
 }
 
 inline fn Memory.read_as(self, access: Access, address: Int, edit buffer: [u8]) {
@@ -104,9 +118,21 @@ fn Memory.copy_on_write(edit self, page: Int, original: FilePage) {
 // Writes bytes that lie in one small page, which is ready for them.
 fn Memory.write_piece(edit self, address: Int, bytes: [u8]) {
   if @contents_to_check(address, :store) is some(:file(original, :shared)) {
-    @write_through(original, address % small_page_size, bytes)
+    @write_through(original, within_page(address), bytes)
+    @remember_route(page_of(address), original)
   } else {
     @store_in_host(address, bytes)
+  }
+}
+
+fn Memory.remember_route(edit self, page: Int, original: FilePage) {
+  copies = @aliases.copies_of(original) else return
+  if copies.size > 1 or not copies.has(page) { return }
+  @routes.slot_for(page) = Route {
+    page,
+    copy_frame: @host.locate(page * small_page_size).frame,
+    file_frame: @host.locate_in_file(original.file, original.offset()).frame,
+    place_in_file: place_of(original.index),
   }
 }
 

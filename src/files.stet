@@ -79,8 +79,8 @@ fn Memory.move_end_of_file(edit self, id: MappingId, changed: Pages) -> Pages {
 }
 
 // Stores bytes in one small page of a file, and in every copy of that page.
-fn Memory.write_through(edit self, original: FilePage, within_page: Int, bytes: [u8]) {
-  @host.store_in_file(original.file, original.offset() + within_page, bytes)
+fn Memory.write_through(edit self, original: FilePage, skipped: Int, bytes: [u8]) {
+  @host.store_in_file(original.file, original.offset() + skipped, bytes)
   copies = @aliases.copies_of(original) else return
-  for page in copies { @host.fill(page * small_page_size + within_page, bytes) }
+  for page in copies { @host.fill(page * small_page_size + skipped, bytes) }
 }

@@ -4,7 +4,7 @@ part host_files
 
 import ./protection { Access, Protection, Rights, all_rights, protection_with, right_to }
 import ./ram { Frame, Location, Ram, location_in, zero_frame, zeros }
-import ./sizes { host_page_of, host_page_size, within_host_page }
+import ./sizes { host_page_of, host_page_size }
 
 // How a page holds its frame. A borrowed frame is copied before the page's first store, and a
 // shared one belongs to a file. A page owns a clean or a dirty one, and a store makes it dirty.
@@ -121,7 +121,11 @@ pub fn Host.clear(edit self, address: Int, size: Int) {
 
 pub fn Host.frames_in_use(self) -> Int { @ram.frames_in_use() }
 
-inline fn Host.locate(self, address: Int) -> Location {
+pub inline fn Host.frame_bytes(self, frame: Frame, offset: Int, size: Size) -> edit [u8] {
+  @ram.bytes(Location { frame, offset }, size)
+}
+
+pub inline fn Host.locate(self, address: Int) -> Location {
   location_in(@entries[host_page_of(address)].frame, address)
 }
 

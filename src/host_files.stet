@@ -73,7 +73,7 @@ pub fn Host.resize_file(edit self, file: FileId, size: Size) {
 
 fn Host.file(self, file: FileId) -> edit File { @files[u32(file)] }
 
-fn Host.locate_in_file(self, file: FileId, offset: Int) -> Location {
+pub fn Host.locate_in_file(self, file: FileId, offset: Int) -> Location {
   frame = @file(file).frames.get(offset / host_page_size) else zero_frame
   location_in(frame, offset)
 }

@@ -13,9 +13,10 @@ import ./plan {
   Reason, all_permit, is_detached, is_uniform, obstacle, plan_for, rights_in_place, suits,
 }
 import ./protection { Access, PartRights, Protection, for_every_part, part_has_right }
+import ./routes { Route, Routes }
 import ./sizes {
-  Pages, host_page_of, host_page_size, is_in_one_host_page, is_in_one_page, page_of, place_of,
-  parts_per_host_page, pieces, small_page_size,
+  Pages, host_page_of, host_page_size, is_in_one_host_page, is_in_one_page, page_of,
+  parts_per_host_page, pieces, place_of, small_page_size, within_host_page, within_page,
 }
 import ./small_page { Contents, FilePage, SmallPage, fault_cause, permits, when_dirty }
 import ./source { Source, file_page_of }
@@ -27,6 +28,7 @@ pub type Memory {
   gaps: Gaps,
   mappings: Mappings = Mappings.new(),
   aliases: Aliases = Aliases.new(),
+  routes: Routes = Routes.new(),
 }
   claim every pub method {
     if (old self).is_settled() { @is_settled() }

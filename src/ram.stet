@@ -1,6 +1,6 @@
 // The host's physical memory.
 
-import ./sizes { host_page_of, host_page_size, within_host_page }
+import ./sizes { host_page_size, within_host_page }
 
 // The number of a page of physical memory.
 pub type Frame = u32
@@ -11,21 +11,20 @@ pub const zero_frame: Frame = 0
 pub const zeros = [u8(0); host_page_size]
 
 // A byte of physical memory.
-pub data Location { frame: Frame = zero_frame, offset: u16 = 0 }
+pub data Location { frame: Frame, offset: Int = 0 }
 
 // Where an address of memory, or an offset in a file, lies in the frame that holds it.
 pub inline fn location_in(frame: Frame, address: Int) -> Location {
-  Location { frame, offset: u16(within_host_page(address)) }
+  Location { frame, offset: within_host_page(address) }
 }
 
 pub type Ram { frames: List<[u8; host_page_size]>, free: List<Frame> = [] }
 
 pub fn Ram.new() -> Ram { Ram { frames: [zeros] } }
 
-// Returns bytes that start `skipped` after a location, and lie in its frame.
-pub inline fn Ram.bytes(self, location: Location, size: Size, skipped: Size = 0) -> edit [u8] {
-  start = Int(location.offset) + skipped
-  @frames[location.frame][start..start + size]
+// Returns bytes that lie in one frame.
+pub inline fn Ram.bytes(self, start: Location, size: Size) -> edit [u8] {
+  @frames[start.frame][start.offset..start.offset + size]
 }
 
 // The frame may still hold its last owner's bytes.

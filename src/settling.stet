@@ -45,6 +45,7 @@ fn Memory.apply_plan(edit self, host_page: Int) -> List<Int> {
     }
   }
 
+  @routes.forget_all()
   group = @table.group(host_page)
   parts = if @host.is_dirty(host_page) { when_dirty(group.parts) } else { group.parts }
   has_fast_writer = @aliases.has_fast_writer(parts)

@@ -48,7 +48,7 @@ inline fn Memory.store_word(
   value: u64,
   encode: fn(edit [u8]),
 ) {
-  if @is_immediate(address, size, :store) { return encode(edit @host.bytes(address, size)) }
+  if @store_at_once(address, size, encode) { return }
   hint.cold_path()
   @store_slowly(address, size, value)
 }

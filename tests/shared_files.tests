@@ -1,4 +1,4 @@
-import smallpages { read_only, read_write }
+import smallpages { Fault, read_only, read_write }
 import ./helpers { bytes_at, numbered_pages, small_memory }
 
 test "a store to a shared copy reaches the file and the other copies, which still read fast" {
@@ -53,4 +53,32 @@ test "a sealed file can't be shared for writing" {
   expect memory.map_at(0, 0x2000, read_write, :shared(file, 0)) fails :sealed_file
   memory.map_at(0, 0x2000, read_only, :shared(file, 0))
   expect memory.protect(each(0, 0x1000), 0x1000, read_write) fails :sealed_file
+}
+
+test "a run of stores to a shared copy stops when its page does" {
+  var memory = small_memory()
+  file = memory.add_file(numbered_pages(0x4000), :writable)
+  memory.map_at(0x5000, 0x1000, read_write, :shared(file, 0))
+  for at in 0..4 { memory.store8(0x5000 + at, 9) }
+
+  match each(0..3) {
+    0 => memory.protect(0x5000, 0x1000, read_only)
+    1 => memory.unmap(0x5000, 0x1000)
+    else => memory.resize_file(file, 0)
+  }
+
+  expect memory.store8(0x5004, 9) fails Fault { address: 0x5004, .. }
+}
+
+test "a run of stores to a shared copy reaches a copy that's mapped partway through" {
+  var memory = small_memory(), in_file = [u8(0); 5]
+  file = memory.add_file(numbered_pages(0x4000), :writable)
+  memory.map_at(0x5000, 0x1000, read_write, :shared(file, 0))
+  for at in 0..4 {
+    if at == 2 { memory.map_at(0xa000, 0x1000, read_only, :private(file, 0)) }
+    memory.store8(0x5000 + at, 9)
+  }
+
+  expect bytes_at(memory, each(0x5000, 0xa000), 5) == [9, 9, 9, 9, 1]
+  expect memory.read_file(file, 0, edit in_file) == 5 and in_file == [9, 9, 9, 9, 1]
 }

@@ -1,0 +1,30 @@
+// Remembers where recent stores to copies of shared files went, so that the next can skip the
+// search. A route is only made for a small page that allows stores, and that holds the only copy of
+// its file's page. It has to be forgotten when either might change.
+
+import ./ram { Frame }
+import ./sizes { Place }
+
+// No address is in this page.
+const no_page = Int.min_value()
+
+// A small page, and the two frames that its stores have to reach.
+pub data Route {
+  page: Int = no_page,
+  copy_frame: Frame = 0,
+  file_frame: Frame = 0,
+  place_in_file: Place = 0,
+}
+
+const capacity = 16
+
+pub type Routes { slots: [Route; capacity] }
+
+pub fn Routes.new() -> Routes { Routes { slots: [Route {}; capacity] } }
+
+// The only route that might be this page's.
+pub inline fn Routes.slot_for(self, page: Int) -> edit Route { @slots[page & (capacity - 1)] }
+
+pub fn Routes.forget_all(edit self) {
+  for edit route in @slots { route.page = no_page }
+}
