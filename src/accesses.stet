@@ -136,9 +136,13 @@ fn Memory.remember_route(edit self, page: Int, original: FilePage) {
   }
 }
 
-// A page's first store makes it ready for more.
+// A store that makes a page dirty also makes it ready for more, so its rights are noted again.
 fn Memory.store_in_host(edit self, address: Int, bytes: [u8]) {
   host_page = host_page_of(address)
+  if @host.store_sparsely(host_page, (edit page) => page.store(within_host_page(address), bytes)) {
+    return
+  }
+
   before = @host.readiness(host_page)
   @host.store(address, bytes)
   if @host.readiness(host_page) == before { return }
@@ -146,12 +150,13 @@ fn Memory.store_in_host(edit self, address: Int, bytes: [u8]) {
   @note_rights(host_page, rights_in_place(parts, @aliases.has_fast_writer(parts)))
 }
 
-// Returns bytes that lie in one small page, which is known to allow it.
-fn Memory.read_piece(self, access: Access, address: Int, size: Int) -> [u8] {
+// Reads bytes that lie in one small page, which is known to allow it.
+fn Memory.read_piece(self, access: Access, address: Int, edit buffer: [u8]) {
   if @contents_to_check(address, access) is some(:file(original, _)) {
-    @host.file_bytes(original.file, original.offset() + address % small_page_size, size)
+    offset = original.offset() + within_page(address)
+    buffer.copy_from(@host.file_bytes(original.file, offset, buffer.size))
   } else {
-    @host.bytes(address, size)
+    @host.read(address, edit buffer)
   }
 }
 
@@ -164,8 +169,7 @@ fn Memory.read_in_pieces(self, access: Access, address: Int, edit buffer: [u8]) 
   hint.no_inline()
   for piece in pieces(address, buffer.size) { @check_access(piece.start, access) }
   for piece in pieces(address, buffer.size) {
-    bytes = @read_piece(access, piece.start, piece.size)
-    buffer[piece.done..piece.done + piece.size].copy_from(bytes)
+    @read_piece(access, piece.start, edit buffer[piece.done..piece.done + piece.size])
   }
 }
 
@@ -173,8 +177,12 @@ fn Memory.check_access(self, address: Int, access: Access) {
   // Skipping the check on the fast path never hides a fault.
   claim if @is_settled() { succeeds == permits(@table.get(page_of(address)), access) }
 
-  if @is_fast(address, access) { return }
+  if @allows(address, access) { return }
   if fault_cause(@table.get(page_of(address)), access) is some(cause) {
     fail Fault { address, access, cause }
   }
+}
+
+inline fn Memory.allows(self, address: Int, access: Access) -> Bool {
+  @host.allows(address, access) or fault_cause(@table.get(page_of(address)), access) is none
 }

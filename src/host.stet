@@ -4,11 +4,13 @@ part host_files
 
 import ./protection { Access, Protection, Rights, all_rights, protection_with, right_to }
 import ./ram { Frame, Location, Ram, location_in, zero_frame, zeros }
-import ./sizes { host_page_of, host_page_size }
+import ./sizes { host_page_of, host_page_size, within_host_page }
+import ./sparse { SparsePage }
 
 // How a page holds its frame. A borrowed frame is copied before the page's first store, and a
 // shared one belongs to a file. A page owns a clean or a dirty one, and a store makes it dirty.
-type Tenure = unmapped | borrowed | clean | dirty | shared
+// A sparse page has no frame, and its entry has the number of a SparsePage instead.
+type Tenure = unmapped | borrowed | sparse | clean | dirty | shared
 
 // Whether the stores to a mapped file reach the file.
 pub type Sharing = private | shared
@@ -31,7 +33,11 @@ inline fn Entry.protection(self) -> Rights { @rights & 0xf }
 
 // The accesses that can use the frame as it is.
 inline fn Entry.readiness(self) -> Rights {
-  if @tenure is :dirty | :shared { all_rights } else { all_rights & ~right_to(:store) }
+  match @tenure {
+    :unmapped | :sparse => 0
+    :borrowed | :clean => all_rights & ~right_to(:store)
+    :dirty | :shared => all_rights
+  }
 }
 
 inline fn Entry.protect(edit self, protection: Rights) {
@@ -45,7 +51,13 @@ inline fn Entry.hold(edit self, frame: Frame, tenure: Tenure) {
   @protect(@protection())
 }
 
-pub type Host { entries: List<Entry>, ram: Ram, files: List<File> = [] }
+pub type Host {
+  entries: List<Entry>,
+  ram: Ram,
+  sparse_pages: List<SparsePage> = [],
+  free_sparse_pages: List<u32> = [],
+  files: List<File> = [],
+}
 
 pub fn Host.new(page_count: Size) -> Host {
   Host { entries: List.filled(page_count, Entry {}), ram: Ram.new() }
@@ -62,10 +74,10 @@ pub fn Host.set_notes(edit self, page: Int, notes: u16) { @entries[page].notes =
 
 // Whether a page is mapped so that its stores are seen nowhere else.
 pub fn Host.is_private(self, page: Int) -> Bool {
-  @entries[page].tenure is :borrowed | :clean | :dirty
+  @entries[page].tenure is :borrowed | :sparse | :clean | :dirty
 }
 
-// Whether a private page has had a store since it was mapped, or last marked clean.
+// Whether a page's own frame has had a store since it was mapped, or last marked clean.
 pub fn Host.is_dirty(self, page: Int) -> Bool { @entries[page].tenure is :dirty }
 
 pub fn Host.mark_clean(edit self, page: Int) {
@@ -101,10 +113,49 @@ pub inline fn Host.bytes(self, address: Int, size: Size) -> edit [u8] {
   @ram.bytes(@locate(address), size)
 }
 
+// Like `bytes`, but for any mapped page.
+pub fn Host.read(self, address: Int, edit buffer: [u8]) {
+  entry = @entries[host_page_of(address)]
+  if entry.tenure is :sparse {
+    buffer.fill(0)
+    @sparse_pages[entry.frame].read_over_zeros(within_host_page(address), edit buffer)
+  } else {
+    buffer.copy_from(@bytes(address, buffer.size))
+  }
+}
+
+// Like `SparsePage.load_word`, or none if the page isn't sparse.
+pub inline fn Host.load_sparse_word(self, address: Int) -> u64? {
+  entry = @entries[host_page_of(address)]
+  if entry.tenure is not :sparse { return none }
+  @sparse_pages[entry.frame].load_word(within_host_page(address))
+}
+
+// Tries a store on a page that has no frame yet. If this returns false, call `store`.
+pub inline fn Host.store_sparsely(
+  edit self,
+  page: Int,
+  store: fn(edit SparsePage) -> Bool,
+) -> Bool {
+  edit entry = @entries[page]
+  if entry.tenure is not :sparse {
+    if entry.tenure is not :borrowed or entry.frame != zero_frame { return false }
+    number = @free_sparse_pages.pop() else {
+      @sparse_pages.push(SparsePage.new())
+      u32(@sparse_pages.size - 1)
+    }
+
+    @sparse_pages[number].reset()
+    entry.hold(number, :sparse)
+  }
+
+  store(edit @sparse_pages[entry.frame])
+}
+
 // Stores the program's bytes, which lie in one page, whatever its protection.
 pub fn Host.store(edit self, address: Int, bytes: [u8]) {
   page = host_page_of(address)
-  if @entries[page].tenure is :unmapped | :borrowed | :clean { @make_dirty(page) }
+  if @entries[page].tenure is not :dirty | :shared { @make_dirty(page) }
   @bytes(address, bytes.size).copy_from(bytes)
 }
 
@@ -116,7 +167,13 @@ pub fn Host.fill(edit self, address: Int, bytes: [u8]) {
 
 // Zeroes bytes that lie in one page. A page that was never written still takes no memory.
 pub fn Host.clear(edit self, address: Int, size: Int) {
-  if @entries[address / host_page_size].frame != zero_frame { @fill(address, zeros[..size]) }
+  entry = @entries[host_page_of(address)]
+  if entry.tenure is :sparse {
+    @sparse_pages[entry.frame].clear(within_host_page(address), size)
+  } else if entry.frame != zero_frame {
+    location = @locate_for_fill(address)
+    @ram.bytes(location, size).fill(0)
+  }
 }
 
 pub fn Host.frames_in_use(self) -> Int { @ram.frames_in_use() }
@@ -131,7 +188,7 @@ pub inline fn Host.locate(self, address: Int) -> Location {
 
 fn Host.locate_for_fill(edit self, address: Int) -> Location {
   page = address / host_page_size
-  if @entries[page].tenure is :unmapped | :borrowed { @copy_frame(page) }
+  if @entries[page].tenure is :unmapped | :borrowed | :sparse { @copy_frame(page) }
   @locate(address)
 }
 
@@ -140,16 +197,31 @@ fn Host.make_dirty(edit self, page: Int) {
   @entries[page].hold(@entries[page].frame, :dirty)
 }
 
-fn Host.replace_entry(edit self, page: Int, entry: Entry) {
-  if @entries[page].tenure is :clean | :dirty { @ram.release(@entries[page].frame) }
-  @entries[page] = entry
+inline fn Host.replace_entry(edit self, page: Int, replacement: Entry) {
+  edit entry = @entries[page]
+  match entry.tenure {
+    :clean | :dirty => @ram.release(entry.frame)
+    :sparse => @free_sparse_pages.push(entry.frame)
+    :unmapped | :borrowed | :shared => {}
+  }
+
+  entry = replacement
 }
 
-// Gives a page its own copy of the frame that it has borrowed.
+// Gives a borrowed or sparse page a frame of its own, with the same bytes.
 fn Host.copy_frame(edit self, page: Int) {
-  if @entries[page].tenure is :unmapped { panic("a store to an unmapped host page") }
-  frame = @ram.allocate_copy(@entries[page].frame)
-  @entries[page].hold(frame, :clean)
+  edit entry = @entries[page]
+  if entry.tenure is :unmapped { panic("a store to an unmapped host page") }
+  frame = @ram.allocate_copy(if entry.tenure is :sparse { zero_frame } else { entry.frame })
+  if entry.tenure is :sparse {
+    @sparse_pages[entry.frame].read_over_zeros(
+      0,
+      edit @ram.bytes(Location { frame }, host_page_size),
+    )
+    @free_sparse_pages.push(entry.frame)
+  }
+
+  entry.hold(frame, :clean)
 }
 
 pub spec fn Host.protection_of(self, page: Int) -> Protection {

@@ -20,6 +20,7 @@ import ./sizes {
 }
 import ./small_page { Contents, FilePage, SmallPage, fault_cause, permits, when_dirty }
 import ./source { Source, file_page_of }
+import ./sparse { is_in_one_line }
 
 pub type Memory {
   pub readonly size: Size,

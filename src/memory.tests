@@ -3,7 +3,7 @@ import ./protection { read_write }
 test "a host page's memory is given back with its last part" {
   var memory = Memory.new(0x4000)
   memory.map_at(0, 0x4000, read_write)
-  memory.store8(0, 1)
+  memory.write(0, [1; 0x1000])
   for page in 0..4 {
     expect memory.host.frames_in_use() == 1
     memory.unmap(page * 0x1000, 0x1000)
@@ -28,4 +28,21 @@ test "an aligned file that's mapped a page at a time takes no memory of its own"
   file = memory.add_file([1; 0x8000], each(FileMode.all))
   for at in 0..0x8000 by 0x1000 { memory.map_at(at, 0x1000, read_write, :private(file, at)) }
   expect memory.host.frames_in_use() == 2
+}
+
+test "zeros take a frame only once they've had many stores, or a wide one" {
+  var memory = Memory.new(0x4000)
+  memory.map_at(0, each(0x3000, 0x4000), read_write)
+  for page in 0..3 { memory.store32(page * 0x1000 + 30, 0x0403_0201) }
+  expect memory.host.frames_in_use() == 0
+  expect memory.load16(0x1020) == 0x0403 and memory.load64(0x101c) == 0x0403_0201_0000
+
+  match each(0..3) {
+    0 => for _ in 0..40 { memory.store8(0x100, 9) }
+    1 => for line in 1..4 { memory.store8(line * 0x100, 9) }
+    else => memory.write(0x100, [9; 200])
+  }
+
+  expect memory.host.frames_in_use() == 1
+  expect memory.load8(0x100) == 9 and memory.load64(0x101c) == 0x0403_0201_0000
 }

@@ -53,7 +53,19 @@ inline fn Memory.store_word(
   @store_slowly(address, size, value)
 }
 
+// Only the result's low `size` bytes count.
 fn Memory.load_slowly(self, address: Int, size: Size) -> u64 {
+  hint.no_inline()
+  if is_in_one_line(address, size)
+      and @allows(address, :load)
+      and @host.load_sparse_word(address) is some(word) {
+    return word
+  }
+
+  @load_in_pieces(address, size)
+}
+
+fn Memory.load_in_pieces(self, address: Int, size: Size) -> u64 {
   hint.no_inline()
   var word = [u8(0); 8]
   @read_in_pieces(:load, address, edit word[..size])
@@ -62,5 +74,11 @@ fn Memory.load_slowly(self, address: Int, size: Size) -> u64 {
 
 fn Memory.store_slowly(edit self, address: Int, size: Size, value: u64) {
   hint.no_inline()
-  @write_in_pieces(address, value.le_bytes()[..size])
+  is_stored = is_in_one_line(address, size)
+    and @allows(address, :store)
+    and @host.store_sparsely(host_page_of(address), (edit page) => {
+      page.store_word(within_host_page(address), size, value)
+    })
+
+  if not is_stored { @write_in_pieces(address, value.le_bytes()[..size]) }
 }
