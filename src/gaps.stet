@@ -1,17 +1,18 @@
 // The unmapped runs of an address space, and the choice of where a new mapping goes.
 
-import sorted { SortedMap, SortedSet }
-import ./sizes { Pages, parts_per_host_page }
+import ./gap_tree { GapTree }
+import ./sizes { Measure, Pages, parts_per_host_page }
 
-// Gaps never touch each other. Each set pairs a measure of a gap with that gap's first page.
-pub type Gaps {
-  ends: SortedMap<Int, Int> = SortedMap(),
-  by_size: SortedSet<(Int, Int)> = SortedSet(),
-  by_whole_host_pages: SortedSet<(Int, Int)> = SortedSet(),
-}
+// Most programs have few gaps, and a short list is several times faster than the trees.
+const max_listed = 64
+
+// A list is in order of address, and its gaps never touch each other.
+type Store = list(List<Pages>) | tree(GapTree)
+
+pub type Gaps { store: Store }
 
 pub fn Gaps.new(page_count: Int) -> Gaps {
-  var gaps = Gaps {}
+  var gaps = Gaps { store: :list([]) }
   gaps.release(Pages { first: 0, end: page_count })
   gaps
 }
@@ -20,63 +21,73 @@ pub fn Gaps.new(page_count: Int) -> Gaps {
 // prefers host pages that nothing else uses, but returns none only if no gap is large enough.
 pub fn Gaps.find(self, count: Int, place: Int) -> Int? {
   host_pages = (place + count).ceil_div(parts_per_host_page)
-  if best_fit(@by_whole_host_pages, host_pages) is some(first) {
-    return first.round_up(parts_per_host_page) + place
+  if @best_fit(:whole_host_pages, host_pages) is some(ideal) {
+    return ideal.first.round_up(parts_per_host_page) + place
   }
 
-  roomy = best_fit(@by_size, count + parts_per_host_page - 1)
-  first = try (roomy else best_fit(@by_size, count))
-  aligned = first + (place - first).floor_mod(parts_per_host_page)
-  end = @ends.get(first) else panic("every measured gap has an end")
-  if aligned + count <= end { aligned } else { first }
+  roomy = @best_fit(:small_pages, count + parts_per_host_page - 1)
+  gap = try (roomy else @best_fit(:small_pages, count))
+  aligned = gap.first + (place - gap.first).floor_mod(parts_per_host_page)
+  if aligned + count <= gap.end { aligned } else { gap.first }
 }
 
 pub fn Gaps.occupy(edit self, pages: Pages) {
-  while @last_before(pages.end) is some(gap) and gap.end > pages.first {
-    @remove(gap)
-    @add(Pages { first: gap.first, end: pages.first })
-    @add(Pages { first: pages.end, end: gap.end })
+  match edit @store {
+    :list(gaps) => occupy_in_list(edit gaps, pages)
+    :tree(tree) => tree.occupy(pages)
   }
+
+  @outgrow_list()
 }
 
 pub fn Gaps.release(edit self, pages: Pages) {
   // The first page is never offered, since a program would take its address for a null pointer.
-  var merged = Pages { first: max(pages.first, 1), end: pages.end }
-  while @last_before(merged.end + 1) is some(gap) and gap.end >= merged.first {
-    @remove(gap)
-    merged = Pages { first: min(merged.first, gap.first), end: max(merged.end, gap.end) }
+  offered = Pages { first: max(pages.first, 1), end: pages.end }
+  if offered.count() <= 0 { return }
+  match edit @store {
+    :list(gaps) => release_in_list(edit gaps, offered)
+    :tree(tree) => tree.release(offered)
   }
 
-  @add(merged)
+  @outgrow_list()
 }
 
-fn best_fit(measures: SortedSet<(Int, Int)>, needed: Int) -> Int? {
-  for (_, first) in measures.iter().at_least((needed, 0)) { return first }
-  none
+// The smallest gap that's large enough, and the lowest if there are several.
+inline fn Gaps.best_fit(self, measure: Measure, needed: Int) -> Pages? {
+  match @store {
+    :tree(tree) => tree.best_fit(measure, needed)
+    :list(gaps) => {
+      var best: Pages? = none, smallest = Int.max_value()
+      for gap in gaps {
+        size = gap.measure(measure)
+        if needed <= size < smallest { (best, smallest) = (gap, size) }
+      }
+
+      best
+    }
+  }
 }
 
-// The last gap that starts before a page.
-fn Gaps.last_before(self, page: Int) -> Pages? {
-  for (first, end) in @ends.iter().less_than(page).descending().pairs() {
-    return Pages { first, end }
+inline fn Gaps.outgrow_list(edit self) {
+  if @store is :list(gaps) and gaps.size > max_listed { @store = :tree(GapTree.of(gaps)) }
+}
+
+fn occupy_in_list(edit gaps: List<Pages>, pages: Pages) {
+  var at = gaps.find_where(gap => gap.end > pages.first) else return
+  if gaps[at].first < pages.first {
+    end = replace(edit gaps[at].end, pages.first)
+    at += 1
+    if end > pages.end { gaps.insert(at, Pages { first: pages.end, end }) }
   }
 
-  none
+  while at < gaps.size and gaps[at].end <= pages.end { gaps.remove(at) }
+  if at < gaps.size { gaps[at].first = max(gaps[at].first, pages.end) }
 }
 
-fn Gaps.add(edit self, gap: Pages) {
-  if gap.count() <= 0 { return }
-  _ = @ends.put(gap.first, gap.end)
-  _ = @by_size.add((gap.count(), gap.first))
-  _ = @by_whole_host_pages.add((whole_host_pages(gap), gap.first))
-}
-
-fn Gaps.remove(edit self, gap: Pages) {
-  _ = @ends.remove(gap.first)
-  _ = @by_size.remove((gap.count(), gap.first))
-  _ = @by_whole_host_pages.remove((whole_host_pages(gap), gap.first))
-}
-
-fn whole_host_pages(gap: Pages) -> Int {
-  max(0, gap.end / parts_per_host_page - gap.first.ceil_div(parts_per_host_page))
+fn release_in_list(edit gaps: List<Pages>, pages: Pages) {
+  at = gaps.find_where(gap => gap.end >= pages.first) else gaps.size
+  if at == gaps.size or gaps[at].first > pages.end { return gaps.insert(at, pages) }
+  var end = max(gaps[at].end, pages.end)
+  while at + 1 < gaps.size and gaps[at + 1].first <= end { end = max(end, gaps.remove(at + 1).end) }
+  gaps[at] = Pages { first: min(gaps[at].first, pages.first), end }
 }

@@ -1,10 +1,13 @@
+import random
+
 type PageNumber = Int where 0 <= it < 24
 data Change { from: PageNumber, to: PageNumber, is_release: Bool }
 
 test "room is found whenever there is some, in host pages of its own if possible" (
   changes: List<Change>,
+  is_tree: Bool,
 ) {
-  var gaps = Gaps.new(24), is_free = [true; 24]
+  var gaps = if is_tree { gaps_in_tree(24) } else { Gaps.new(24) }, is_free = [true; 24]
   for change in changes {
     pages = Pages { first: min(change.from, change.to), end: max(change.from, change.to) + 1 }
     if change.is_release { gaps.release(pages) } else { gaps.occupy(pages) }
@@ -26,4 +29,26 @@ test "room is found whenever there is some, in host pages of its own if possible
       }
     }
   }
+}
+
+test "the list chooses what the trees do, before and after it's outgrown" (seed: u64) {
+  var rng = random.new(seed), gaps = Gaps.new(2000), plain = gaps_in_tree(2000)
+  for _ in 0..400 {
+    first = rng.below(1800)
+    pages = Pages { first, end: first + 1 + rng.below(if rng.chance(0.98) { 6 } else { 200 }) }
+    if rng.chance(0.3) {
+      gaps.release(pages)
+      plain.release(pages)
+    } else {
+      gaps.occupy(pages)
+      plain.occupy(pages)
+    }
+
+    (count, place) = (1 + rng.below(40), rng.below(4))
+    expect gaps.find(count, place) == plain.find(count, place)
+  }
+}
+
+fn gaps_in_tree(page_count: Int) -> Gaps {
+  Gaps { store: :tree(GapTree.of([Pages { first: 1, end: page_count }])) }
 }

@@ -28,6 +28,15 @@ pub data Pages { first: Int, end: Int }
 
 pub fn Pages.count(self) -> Int { @end - @first }
 
+pub type Measure = small_pages | whole_host_pages
+
+pub inline fn Pages.measure(self, measure: Measure) -> Int {
+  match measure {
+    :small_pages => @count()
+    :whole_host_pages => max(0, (@end >> 2) - ((@first + 3) >> 2))
+  }
+}
+
 // These two give the run of host pages that the small ones touch.
 pub fn Pages.first_host_page(self) -> Int { @first / parts_per_host_page }
 pub fn Pages.end_host_page(self) -> Int { @end.ceil_div(parts_per_host_page) }
