@@ -5,6 +5,7 @@ part of memory
 // Adds a file to the host. Seal one that needn't change, since that keeps the stores to its private
 // mappings on the fast path.
 pub fn Memory.add_file(edit self, contents: [u8], mode: FileMode) -> FileId {
+  @mappings.add_file(mode)
   @host.add_file(contents, mode)
 }
 
@@ -46,7 +47,7 @@ pub fn Memory.resize_file(edit self, file: FileId, size: Size) fails Refusal {
 
   // A host page can hold several of these mappings, so all are updated before any is settled.
   var moved = List<Pages>()
-  for id in @mappings.of_file(file) {
+  for id in @mappings.of_writable_file(file) {
     invariant if (old self).is_settled() { @is_settled_outside_all(moved) }
 
     moved.push(@move_end_of_file(id, changed))

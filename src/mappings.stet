@@ -1,13 +1,14 @@
 // Remembers each call that made a mapping, for as long as any of its pages is left.
 
-import ./host { FileId }
+import ./host { FileId, FileMode }
 import ./sizes { Pages, page_of }
 import ./source { Source }
 
-pub type MappingId = distinct Int
+// An id is used again once its mapping has gone.
+pub type MappingId = distinct u32
 
 // `pages` are those that were first mapped. Some may have been unmapped or replaced since.
-pub data Mapping { name: Text, pages: Pages, source: Source }
+pub data Mapping { name: Frozen<Text>, pages: Pages, source: Source, pages_left: Int }
 
 // Where a run of the file's pages was mapped, as far as it was.
 pub fn Mapping.pages_showing(self, file_pages: Pages) -> Pages {
@@ -17,34 +18,60 @@ pub fn Mapping.pages_showing(self, file_pages: Pages) -> Pages {
   if first < end { Pages { first, end } } else { Pages { first: 0, end: 0 } }
 }
 
-data Entry { mapping: Mapping, pages_left: Int }
+// A program makes most of its mappings under a few names, so those are shared.
+const max_recent_names = 4
 
 pub type Mappings {
-  entries: Map<MappingId, Entry>,
-  by_file: Map<FileId, Set<MappingId>>,
-  next_id: Int,
+  entries: List<Mapping> = [],
+  free_ids: List<MappingId> = [],
+  recent_names: List<Frozen<Text>> = [],
+
+  // Each file's mappings. A sealed file has none here, since nothing ever looks for them.
+  by_file: List<Set<MappingId>?> = [],
 }
 
-pub fn Mappings.new() -> Mappings { Mappings { entries: Map(), by_file: Map(), next_id: 0 } }
+pub fn Mappings.new() -> Mappings { Mappings {} }
 
-pub fn Mappings.add(edit self, take mapping: Mapping) -> MappingId {
-  id = MappingId(@next_id)
-  @next_id += 1
-  if mapping.source.file() is some(file) { @by_file.get_or_insert(file, Set()).add(id) }
-  @entries[id] = Entry { pages_left: mapping.pages.count(), mapping }
+// Files have to be added in the order of their ids.
+pub fn Mappings.add_file(edit self, mode: FileMode) {
+  @by_file.push(if mode is :sealed { none } else { Set<MappingId>() })
+}
+
+pub inline fn Mappings.add(edit self, name: Str, pages: Pages, source: Source) -> MappingId {
+  mapping = Mapping { name: @share_name(name), pages, source, pages_left: pages.count() }
+  id = @free_ids.pop() else MappingId(u32(@entries.size))
+  if u32(id) < @entries.size { @entries[u32(id)] = mapping } else { @entries.push(mapping) }
+  if source.file() is some(file) and edit @by_file[u32(file)] is some(ids) { ids.add(id) }
   id
 }
 
-pub fn Mappings.get(self, id: MappingId) -> read Mapping { @entries[id].mapping }
+pub fn Mappings.get(self, id: MappingId) -> read Mapping { @entries[u32(id)] }
 
-pub fn Mappings.of_file(self, file: FileId) -> List<MappingId> {
-  @by_file.get(file)?.keys() else []
+pub fn Mappings.of_writable_file(self, file: FileId) -> List<MappingId> {
+  @by_file[u32(file)]?.keys() else []
 }
 
-pub fn Mappings.release_page(edit self, id: MappingId) {
-  edit entry = @entries[id]
-  entry.pages_left -= 1
-  if entry.pages_left > 0 { return }
-  if entry.mapping.source.file() is some(file) { _ = @by_file[file].swap_remove(id) }
-  _ = @entries.swap_remove(id)
+pub inline fn Mappings.release_pages(edit self, id: MappingId, count: Int) {
+  edit mapping = @entries[u32(id)]
+  mapping.pages_left -= count
+  if mapping.pages_left == 0 { @remove(id) }
+}
+
+fn Mappings.remove(edit self, id: MappingId) {
+  if @get(id).source.file() is some(file) and edit @by_file[u32(file)] is some(ids) {
+    _ = ids.swap_remove(id)
+  }
+
+  @free_ids.push(id)
+}
+
+fn Mappings.share_name(edit self, name: Str) -> Frozen<Text> {
+  for recent in @recent_names {
+    if recent.value == name { return recent }
+  }
+
+  if @recent_names.size == max_recent_names { @recent_names.remove(0) }
+  added = Frozen.of(copy name)
+  @recent_names.push(added)
+  added
 }

@@ -81,7 +81,7 @@ pub fn Memory.map_at(
   if source.offset() % small_page_size != 0 { fail :misaligned }
   @check_seal(source, protection)
   @gaps.occupy(pages)
-  mapping = @mappings.add(Mapping { name, pages, source })
+  mapping = @mappings.add(name, pages, source)
   @keep_stores(pages)
   for page in pages.first..pages.end {
     invariant if (old self).is_settled() { @is_settled_outside(pages) }
@@ -192,7 +192,7 @@ fn Memory.set_protection(edit self, page: Int, protection: Protection) {
 }
 
 fn Memory.replace_page(edit self, page: Int, replacement: SmallPage?) {
-  if @table.get(page) is some(replaced) { @mappings.release_page(replaced.mapping) }
+  if @table.get(page) is some(replaced) { @mappings.release_pages(replaced.mapping, 1) }
   @table.set(page, replacement)
 }
 

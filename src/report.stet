@@ -49,7 +49,7 @@ fn Memory.obstacles_of(self, page: Int) -> List<(Access, Reason)> {
 
 fn new_loss(mapping: Mapping, page: Int, reason: Reason) -> Loss {
   Loss {
-    name: mapping.name,
+    name: mapping.name.value,
     mapped_at: mapping.pages.first * small_page_size,
     first_checked: page * small_page_size,
     page_count: 0,

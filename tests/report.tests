@@ -50,3 +50,15 @@ test "each mapping is named with its own reason" {
     ("awkward reader", :stale_copy),
   ]
 }
+
+test "a mapping keeps its name and address while others come and go" {
+  var memory = small_memory()
+  memory.map_at(0x4000, 0x2000, read_write, name: "first")
+  memory.unmap(0x4000, 0x1000)
+  for round in 0..20 {
+    memory.map_at(0x8000 + round % 2 * 0x1000, 1, read_write, name: "{round / 2}")
+  }
+
+  expect memory.report().losses.map(loss => (loss.name, loss.mapped_at))
+    == [("first", 0x4000), ("9", 0x8000), ("9", 0x9000)]
+}
