@@ -1,6 +1,6 @@
 // The kinds of access, and which of them a page allows.
 
-import ./sizes { Place }
+import ./sizes { Place, Places, all_places }
 
 pub type Access = load | store | fetch
 
@@ -49,10 +49,11 @@ pub fn protection_with(rights: Rights) -> Protection {
 // each place.
 pub type PartRights = u16
 
-// The places that allow an access, as four bits.
-pub inline fn places_with_right(rights: PartRights, access: Access) -> u16 {
-  (rights >> (4 * Int(access))) & 0xf
+pub inline fn places_with_right(rights: PartRights, access: Access) -> Places {
+  (Int(rights) >> (4 * Int(access))) & all_places
 }
+
+pub inline fn all_rights_at(places: Places) -> PartRights { u16(places * 0x111) }
 
 pub inline fn part_has_right(rights: PartRights, place: Place, access: Access) -> Bool {
   ((Int(rights) >> (4 * Int(access) + place)) & 1) != 0
@@ -60,6 +61,13 @@ pub inline fn part_has_right(rights: PartRights, place: Place, access: Access) -
 
 pub inline fn for_every_part(rights: Rights) -> PartRights {
   u16(rights & 1) * 0xf + u16(rights & 2) * 0x78 + u16(rights & 4) * 0x3c0
+}
+
+// The rights that all four parts have.
+pub inline fn common_rights(rights: PartRights) -> Rights {
+  pairs = rights & (rights >> 1)
+  fours = pairs & (pairs >> 2) & 0x111
+  u8((fours | (fours >> 3) | (fours >> 6)) & 7)
 }
 
 expect Access.all.filter(access => read_write.allows(access)) == [:load, :store]

@@ -12,6 +12,21 @@ pub type Place = Int where 0 <= it < parts_per_host_page
 
 pub inline fn place_of(page: Int) -> Place { page & (parts_per_host_page - 1) }
 
+// A set of places, with one bit for each.
+pub type Places = Int where 0 <= it <= all_places
+
+pub const all_places = 0xf
+
+pub inline fn only_place(place: Place) -> Places { 1 << place }
+
+pub inline fn has_place(places: Places, place: Place) -> Bool { ((places >> place) & 1) != 0 }
+
+pub inline fn first_place(places: Places) -> Place {
+  require places != 0
+
+  u32(places).trailing_zeros()
+}
+
 pub inline fn within_page(address: Int) -> Int { address & (small_page_size - 1) }
 pub inline fn within_host_page(address: Int) -> Int { address & (host_page_size - 1) }
 

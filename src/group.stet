@@ -1,0 +1,192 @@
+// A host page's four parts, packed so that one operation changes or plans all of them. plan.stet
+// has the same rules in plain words.
+
+import ./host { FileId, Sharing }
+import ./mappings { MappingId }
+import ./plan { Plan, plan_for }
+import ./protection {
+  PartRights, Protection, Rights, all_rights, all_rights_at, common_rights, for_every_part,
+  protection_with, right_to,
+}
+import ./sizes { Place, Places, all_places, first_place, has_place, parts_per_host_page, place_of }
+import ./small_page { Block, Contents, FilePage, Parts, SmallPage }
+import ./source { Source }
+
+// The first three are the part's rights. Each of the rest only counts if the one before it is set.
+type Flag =
+  | can_load
+  | can_store
+  | can_fetch
+  | is_mapped
+  | has_bytes
+  | is_from_file
+  | follows_file
+  | is_shared
+
+// Four bits for each Flag, one for each place.
+pub type Flags = u32
+
+inline fn flag_at(flag: Flag, places: Places) -> Flags { u32(places) << (4 * Int(flag)) }
+
+// The flags of a host page that's wholly in a new mapping, and not past the end of its file.
+pub inline fn flags_for(protection: Protection, source: Source, is_sealed: Bool) -> Flags {
+  own = flag_at(:is_mapped, all_places) | flag_at(:has_bytes, all_places)
+  sealed = own | flag_at(:is_from_file, all_places)
+  following = sealed | flag_at(:follows_file, all_places)
+  contents = match source {
+    :zeros => own
+    :private(_, _) => if is_sealed { sealed } else { following }
+    :shared(_, _) => following | flag_at(:is_shared, all_places)
+  }
+
+  contents | u32(for_every_part(protection.rights()))
+}
+
+// The call that mapped a part, and the file's page that it chose, if any.
+pub data Part { mapping: MappingId = MappingId(0), file: FileId = FileId(0), index: Size = 0 }
+
+pub inline fn Part.original(self) -> FilePage { FilePage { file: @file, index: @index } }
+
+pub type Group { pub readonly parts: [Part; 4], flags: Flags }
+
+pub const empty_group = Group { parts: [Part {}; 4], flags: 0 }
+
+inline fn Group.with_flag(self, flag: Flag) -> Places {
+  Int(@flags >> (4 * Int(flag))) & all_places
+}
+
+pub inline fn Group.mapped(self) -> Places { @with_flag(:is_mapped) }
+pub inline fn Group.with_bytes(self) -> Places { @mapped() & @with_flag(:has_bytes) }
+inline fn Group.from_file(self) -> Places { @with_bytes() & @with_flag(:is_from_file) }
+pub inline fn Group.own(self) -> Places { @with_bytes() & ~@with_flag(:is_from_file) }
+pub inline fn Group.sealed(self) -> Places { @from_file() & ~@with_flag(:follows_file) }
+pub inline fn Group.following(self) -> Places { @from_file() & @with_flag(:follows_file) }
+pub inline fn Group.shared(self) -> Places { @following() & @with_flag(:is_shared) }
+
+// Unlike `shared`, this includes the parts that are past the end of their file.
+pub inline fn Group.mapped_as_shared(self) -> Places { @mapped() & @with_flag(:is_shared) }
+
+// Maps some parts of one mapping. `first_index` is the file's page that would be at place 0.
+pub inline fn Group.map(
+  edit self,
+  places: Places,
+  flags: Flags,
+  mapping: MappingId,
+  file: FileId,
+  first_index: Int,
+) {
+  @set_flags(u32(places) * 0x1111_1111, flags)
+  for place in 0..parts_per_host_page {
+    if has_place(places, place) {
+      @parts[place] = Part { mapping, file, index: first_index + place }
+    }
+  }
+}
+
+pub inline fn Group.unmap(edit self, places: Places) { @flags &= ~flag_at(:is_mapped, places) }
+
+pub inline fn Group.protect(edit self, places: Places, protection: Protection) {
+  @set_flags(u32(all_rights_at(places)), u32(for_every_part(protection.rights())))
+}
+
+// Makes some parts' bytes their own.
+pub inline fn Group.detach(edit self, places: Places) { @flags &= ~flag_at(:is_from_file, places) }
+
+pub inline fn Group.put_past_end(edit self, places: Places) {
+  @flags &= ~flag_at(:has_bytes, places)
+}
+
+// Those of the parts that were past the end of their file show it again.
+pub fn Group.bring_before_end(edit self, places: Places) {
+  regained = places & ~@with_bytes()
+  @flags |= flag_at(:has_bytes, regained) | flag_at(:is_from_file, regained)
+}
+
+inline fn Group.set_flags(edit self, mask: Flags, flags: Flags) {
+  @flags = (@flags & ~mask) | (flags & mask)
+}
+
+// The accesses that don't fault.
+pub inline fn Group.permitted(self) -> PartRights {
+  u16.wrap(@flags) & all_rights_at(@with_bytes())
+}
+
+// Whether the host page goes straight through.
+pub inline fn Group.is_direct(self) -> Bool {
+  places = @with_bytes()
+  if places == 0 or @own() != 0 or (@shared() != 0 and @shared() != places) { return false }
+  first = @parts[first_place(places)]
+  start = first.index - first_place(places)
+  if place_of(start) != 0 { return false }
+  for place in 1..parts_per_host_page {
+    part = @parts[place]
+    if has_place(places, place) and (part.file != first.file or part.index != start + place) {
+      return false
+    }
+  }
+
+  true
+}
+
+// What a host page that goes straight through shows.
+pub inline fn Group.direct_block(self) -> (Block, Sharing) {
+  block = @parts[first_place(@with_bytes())].original().block()
+  (block, if @shared() != 0 { :shared } else { :private })
+}
+
+// A host page `is_stale` if it's a copy, and has a file page that's stored to without checks.
+pub inline fn Group.rights_in_place(self, is_stale: Bool) -> PartRights {
+  to_file = for_every_part(if is_stale { all_rights } else { right_to(:store) })
+  @permitted() & ~(to_file & all_rights_at(@following()))
+}
+
+pub inline fn Group.fast_rights(self, is_direct: Bool, is_stale: Bool) -> Rights {
+  common_rights(
+    if is_direct and @shared() != 0 { @permitted() } else { @rights_in_place(is_stale) }
+  )
+}
+
+pub fn Group.plan(self, has_fast_writer: Bool) -> Plan {
+  tested claim result == plan_for(@small_pages(), has_fast_writer)
+
+  is_direct = @is_direct()
+  protection = protection_with(@fast_rights(is_direct, has_fast_writer and not is_direct))
+  if @with_bytes() == 0 { return Plan { backing: :nothing, protection } }
+  if is_direct {
+    (block, sharing) = @direct_block()
+    return Plan { backing: :direct(block, sharing), protection }
+  }
+
+  Plan {
+    backing: :assembled([@followed_at(0), @followed_at(1), @followed_at(2), @followed_at(3)]),
+    protection,
+  }
+}
+
+// The file's page that a part follows, if it follows one.
+pub inline fn Group.followed_at(self, place: Place) -> FilePage? {
+  if has_place(@following(), place) { @parts[place].original() } else { none }
+}
+
+pub fn Group.small_pages(self) -> Parts {
+  [@small_page(0), @small_page(1), @small_page(2), @small_page(3)]
+}
+
+pub fn Group.small_page(self, place: Place) -> SmallPage? {
+  if not has_place(@mapped(), place) { return none }
+  protection = Protection {
+    can_load: has_place(@with_flag(:can_load), place),
+    can_store: has_place(@with_flag(:can_store), place),
+    can_fetch: has_place(@with_flag(:can_fetch), place),
+  }
+
+  SmallPage { mapping: @parts[place].mapping, protection, contents: @contents(place) }
+}
+
+fn Group.contents(self, place: Place) -> Contents {
+  if not has_place(@with_bytes(), place) { return :past_end }
+  if has_place(@own(), place) { return :own }
+  original = @parts[place].original()
+  if not has_place(@following(), place) { return :sealed(original) }
+  :file(original, if has_place(@shared(), place) { :shared } else { :private })
+}
