@@ -95,7 +95,7 @@ fn Memory.write_in_pieces(edit self, address: Int, bytes: [u8]) {
   // following its file even if a later page faults.
   for piece in pieces(address, bytes.size) {
     @check_access(piece.start, :store)
-    if @contents_to_check(piece.start, :store) is some(:file(original, :private)) {
+    if @file_to_use(piece.start, :store) is some((original, :private)) {
       @copy_on_write(page_of(piece.start), original)
     }
   }
@@ -109,15 +109,15 @@ fn Memory.write_in_pieces(edit self, address: Int, bytes: [u8]) {
 fn Memory.copy_on_write(edit self, page: Int, original: FilePage) {
   claim if (old self).is_settled() { @is_settled() }
 
-  mapped = @table.get(page) else panic("a page that allows a store is mapped")
-  @copy_page(original, page)
-  @table.set(page, SmallPage { ..mapped, contents: :own })
-  @settle(Pages { first: page, end: page + 1 })
+  @host.copy_from_file(original.file, original.offset(), page * small_page_size, small_page_size)
+  host_page = page / parts_per_host_page
+  @table.change(host_page, (edit group) => group.detach(only_place(place_of(page))))
+  @settle(host_page)
 }
 
 // Writes bytes that lie in one small page, which is ready for them.
 fn Memory.write_piece(edit self, address: Int, bytes: [u8]) {
-  if @contents_to_check(address, :store) is some(:file(original, :shared)) {
+  if @file_to_use(address, :store) is some((original, :shared)) {
     @write_through(original, within_page(address), bytes)
     @remember_route(page_of(address), original)
   } else {
@@ -146,13 +146,13 @@ fn Memory.store_in_host(edit self, address: Int, bytes: [u8]) {
   before = @host.readiness(host_page)
   @host.store(address, bytes)
   if @host.readiness(host_page) == before { return }
-  parts = @table.group(host_page).parts
-  @note_rights(host_page, rights_in_place(parts, @aliases.has_fast_writer(parts)))
+  group = @table.group(host_page)
+  note_rights(edit @host, host_page, group.rights_in_place(@aliases.has_fast_writer(group)))
 }
 
 // Reads bytes that lie in one small page, which is known to allow it.
 fn Memory.read_piece(self, access: Access, address: Int, edit buffer: [u8]) {
-  if @contents_to_check(address, access) is some(:file(original, _)) {
+  if @file_to_use(address, access) is some((original, _)) {
     offset = original.offset() + within_page(address)
     buffer.copy_from(@host.file_bytes(original.file, offset, buffer.size))
   } else {
@@ -160,9 +160,13 @@ fn Memory.read_piece(self, access: Access, address: Int, edit buffer: [u8]) {
   }
 }
 
-// Returns none on the fast path, which never looks at the small pages.
-fn Memory.contents_to_check(self, address: Int, access: Access) -> Contents? {
-  if @is_fast(address, access) { none } else { @table.get(page_of(address))?.contents }
+// The file's page that a checked access has to use, if any. The fast path never asks.
+inline fn Memory.file_to_use(self, address: Int, access: Access) -> (FilePage, Sharing)? {
+  if @is_fast(address, access) { return none }
+  group = @table.group(host_page_of(address))
+  place = place_of(page_of(address))
+  sharing: Sharing = if has_place(group.shared(), place) { :shared } else { :private }
+  (try group.followed_at(place), sharing)
 }
 
 fn Memory.read_in_pieces(self, access: Access, address: Int, edit buffer: [u8]) {
@@ -184,5 +188,10 @@ fn Memory.check_access(self, address: Int, access: Access) {
 }
 
 inline fn Memory.allows(self, address: Int, access: Access) -> Bool {
-  @host.allows(address, access) or fault_cause(@table.get(page_of(address)), access) is none
+  @host.allows(address, access)
+    or part_has_right(
+      @table.group(host_page_of(address)).permitted(),
+      place_of(page_of(address)),
+      access,
+    )
 }

@@ -3,27 +3,34 @@
 // A checked store is repeated in every copy. A store on the fast path isn't seen at all, so while a
 // block has such a writer, its copies can't be trusted.
 
+import ./group { Group }
 import ./plan { Plan }
 import ./sizes { parts_per_host_page }
-import ./small_page { Block, FilePage, Parts }
+import ./small_page { Block, FilePage }
 
 pub type Aliases {
+  plans: Map<Int, Plan>,            // The last plan of each host page, if it has aliases.
   copies: Map<FilePage, Set<Int>>,  // The small pages that hold a copy.
   fast_writers: Map<Block, Int>,    // How many host pages store to a block without checks.
 }
 
-pub fn Aliases.new() -> Aliases { Aliases { copies: Map(), fast_writers: Map() } }
+pub fn Aliases.new() -> Aliases { Aliases { plans: Map(), copies: Map(), fast_writers: Map() } }
 
 pub fn Aliases.copies_of(self, original: FilePage) -> read Set<Int>? { @copies.get(original) }
 
 // Whether any of the parts shows a file page that's written on the fast path.
-pub fn Aliases.has_fast_writer(self, parts: Parts) -> Bool {
-  parts.any(part => part?.contents is some(:file(page, _)) and @fast_writers.has(page.block()))
+pub fn Aliases.has_fast_writer(self, group: Group) -> Bool {
+  if @fast_writers.is_empty() { return false }
+  [0, 1, 2, 3].any(
+    place => group.followed_at(place) is some(page) and @fast_writers.has(page.block())
+  )
 }
 
 // Records a host page's change of plan. Returns the host pages that now have to be planned again,
 // because a block that they copy has gained its first fast writer, or lost its last.
-pub fn Aliases.record(edit self, host_page: Int, before: Plan, after: Plan) -> List<Int> {
+pub fn Aliases.record(edit self, host_page: Int, after: Plan) -> List<Int> {
+  before = @plans.swap_remove(host_page) else Plan {}
+  if after.has_aliases() { @plans[host_page] = after }
   if before.backing != after.backing {
     for place in 0..parts_per_host_page {
       page = host_page * parts_per_host_page + place

@@ -50,30 +50,31 @@ pub fn Memory.resize_file(edit self, file: FileId, size: Size) fails Refusal {
   for id in @mappings.of_writable_file(file) {
     invariant if (old self).is_settled() { @is_settled_outside_all(moved) }
 
-    moved.push(@move_end_of_file(id, changed))
+    moved.push(@move_end_of_file(id, changed, @end_page_of(file)))
   }
 
   for done, pages in moved {
     invariant if (old self).is_settled() { @is_settled_outside_all(moved[done..]) }
 
-    @settle(pages)
+    for host_page in pages.first_host_page()..pages.end_host_page() { @settle(host_page) }
   }
 }
 
 // Updates a mapping's view of the file's pages that a resize has changed, and returns where it is.
-fn Memory.move_end_of_file(edit self, id: MappingId, changed: Pages) -> Pages {
+fn Memory.move_end_of_file(edit self, id: MappingId, changed: Pages, end_page: Int) -> Pages {
   claim every other: Int {
     touches(result, other) or @is_settled_at(other) == (old self).is_settled_at(other)
   }
 
   mapping = @mappings.get(id)
   pages = mapping.pages_showing(changed)
+  end_of_bytes = mapping.pages.first + end_page - page_of(mapping.source.offset())
   for page in pages.first..pages.end {
-    mapped = @table.get(page) else continue
-    contents = @new_contents(mapping.source, page - mapping.pages.first)
-    if mapped.mapping == id and (contents is :past_end or mapped.contents is :past_end) {
-      @table.set(page, SmallPage { ..mapped, contents })
-    }
+    if @table.get(page)?.mapping != id { continue }
+    part = only_place(place_of(page))
+    @table.change(page / parts_per_host_page, (edit group) => {
+      if page < end_of_bytes { group.bring_before_end(part) } else { group.put_past_end(part) }
+    })
   }
 
   pages

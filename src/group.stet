@@ -47,7 +47,13 @@ pub data Part { mapping: MappingId = MappingId(0), file: FileId = FileId(0), ind
 
 pub inline fn Part.original(self) -> FilePage { FilePage { file: @file, index: @index } }
 
-pub type Group { pub readonly parts: [Part; 4], flags: Flags }
+pub type Group {
+  pub readonly parts: [Part; 4],
+  flags: Flags,
+
+  // Whether Aliases has a plan for this host page, which saves looking for one.
+  pub is_in_aliases: Bool = false,
+}
 
 pub const empty_group = Group { parts: [Part {}; 4], flags: 0 }
 

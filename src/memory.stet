@@ -6,20 +6,20 @@ import unicode
 import ./aliases { Aliases }
 import ./failures { Fault, Refusal }
 import ./gaps { Gaps }
-import ./host { FileId, FileMode, Host }
+import ./group { Group, flags_for }
+import ./host { FileId, FileMode, Host, Sharing }
 import ./mappings { Mapping, MappingId, Mappings }
 import ./page_table { PageTable }
-import ./plan {
-  Reason, all_permit, is_detached, is_uniform, obstacle, plan_for, rights_in_place, suits,
-}
+import ./plan { Reason, all_permit, is_uniform, obstacle, suits }
 import ./protection { Access, PartRights, Protection, for_every_part, part_has_right }
 import ./routes { Route, Routes }
 import ./sizes {
-  Pages, host_page_of, host_page_size, is_in_one_host_page, is_in_one_page, page_of,
-  parts_per_host_page, pieces, place_of, small_page_size, within_host_page, within_page,
+  Pages, Places, first_place, has_place, host_page_of, host_page_size, is_in_one_host_page,
+  is_in_one_page, only_place, page_of, parts_per_host_page, pieces, place_of, places_before,
+  small_page_size, within_host_page, within_page,
 }
-import ./small_page { Contents, FilePage, SmallPage, fault_cause, permits, when_dirty }
-import ./source { Source, file_page_of }
+import ./small_page { FilePage, fault_cause, permits }
+import ./source { Source }
 import ./sparse { is_in_one_line }
 
 pub type Memory {
@@ -82,63 +82,34 @@ pub fn Memory.map_at(
   @check_seal(source, protection)
   @gaps.occupy(pages)
   mapping = @mappings.add(name, pages, source)
-  @keep_stores(pages)
-  for page in pages.first..pages.end {
-    invariant if (old self).is_settled() { @is_settled_outside(pages) }
-
-    contents = @new_contents(source, page - pages.first)
-    @replace_page(page, SmallPage { mapping, protection, contents })
-  }
-
-  @settle(pages)
-  match source {
-    :zeros => @clear(pages)
-    :private(file, _) => if @host.is_sealed(file) { @copy_sealed_pages(pages) }
-    :shared(_, _) => {}
-  }
-}
-
-fn Memory.new_contents(self, source: Source, pages_in: Size) -> Contents {
-  (page, sharing) = file_page_of(source, pages_in) else return :own
-  if page.offset() >= @host.file_size(page.file) { return :past_end }
-  if sharing is :private and @host.is_sealed(page.file) {
-    :sealed(page)
-  } else {
-    :file(page, sharing)
-  }
-}
-
-// Moves what the host knows of past stores into the table, before some pages are replaced. Their
-// neighbors then keep those stores, and the new pages start clean.
-fn Memory.keep_stores(edit self, pages: Pages) {
+  file = source.file() else FileId(0)
+  flags = flags_for(protection, source, source is not :zeros and @host.is_sealed(file))
+  shift = page_of(source.offset()) - pages.first
+  end_of_bytes = if source is :zeros { pages.end } else { @end_page_of(file) - shift }
   for host_page in pages.first_host_page()..pages.end_host_page() {
-    if not @host.is_dirty(host_page) { continue }
-    for place, part in when_dirty(@table.group(host_page).parts) {
-      @table.set(host_page * parts_per_host_page + place, part)
-    }
+    places = pages.places_in(host_page)
+    @table.change(host_page, (edit group) => {
+      release_parts(edit @mappings, group, places)
+      group.map(places, flags, mapping, file, host_page * parts_per_host_page + shift)
+      if end_of_bytes < pages.end {
+        group.put_past_end(places & ~places_before(end_of_bytes, host_page))
+      }
+    })
 
-    @host.mark_clean(host_page)
+    @settle(host_page, fresh: places)
   }
 }
 
-// A host page that has stayed mapped still holds the bytes of its earlier parts.
-fn Memory.clear(edit self, pages: Pages) {
-  for page in pages.first..pages.end { @host.clear(page * small_page_size, small_page_size) }
-}
+// The first of a file's small pages that's past its end.
+fn Memory.end_page_of(self, file: FileId) -> Int { @host.file_size(file).ceil_div(small_page_size) }
 
-// Fills the new sealed pages that don't go straight through. Their file never changes, so this is
-// the only time that they're copied.
-fn Memory.copy_sealed_pages(edit self, pages: Pages) {
-  for page in pages.first..pages.end {
-    if @table.get(page)?.contents is some(:sealed(original))
-        and @table.group(page / parts_per_host_page).plan.backing is :assembled(_) {
-      @copy_page(original, page)
-    }
+// Counts some parts out of their mappings, before they're replaced or unmapped.
+inline fn release_parts(edit mappings: Mappings, group: Group, places: Places) {
+  var left = places & group.mapped()
+  while left != 0 {
+    mappings.release_pages(group.parts[first_place(left)].mapping, 1)
+    left &= left - 1
   }
-}
-
-fn Memory.copy_page(edit self, original: FilePage, page: Int) {
-  @host.copy_from_file(original.file, original.offset(), page * small_page_size, small_page_size)
 }
 
 // Unmaps every small page that a range touches. It doesn't matter if some aren't mapped.
@@ -156,16 +127,16 @@ pub fn Memory.unmap(edit self, address: Int, size: Int) fails Refusal {
 
   pages = @pages_in(address, size)
   @gaps.release(pages)
-  for page in pages.first..pages.end {
-    invariant if (old self).is_settled() { @is_settled_outside(pages) }
-    invariant every other: Int {
-      @table.get(other) == if pages.first <= other < page { none } else { (old @table).get(other) }
-    }
+  for host_page in pages.first_host_page()..pages.end_host_page() {
+    places = pages.places_in(host_page) & @table.group(host_page).mapped()
+    if places == 0 { continue }
+    @table.change(host_page, (edit group) => {
+      release_parts(edit @mappings, group, places)
+      group.unmap(places)
+    })
 
-    @replace_page(page, none)
+    @settle(host_page)
   }
-
-  @settle(pages)
 }
 
 // Changes the protection of every small page that a range touches. As on Linux, it fails at the
@@ -173,27 +144,38 @@ pub fn Memory.unmap(edit self, address: Int, size: Int) fails Refusal {
 pub fn Memory.protect(edit self, address: Int, size: Int, protection: Protection) fails Refusal {
   if size == 0 and address % small_page_size == 0 { return }
   pages = @pages_in(address, size)
-  for page in pages.first..pages.end {
-    invariant if (old self).is_settled() { @is_settled_outside(Pages { ..pages, end: page }) }
+  for host_page in pages.first_host_page()..pages.end_host_page() {
+    (places, refusal) = @protectable(host_page, pages.places_in(host_page), protection)
+    if places != 0 {
+      @table.change(host_page, (edit group) => group.protect(places, protection))
+      @settle(host_page)
+    }
 
-    @set_protection(page, protection) catch refusal {
-      @settle(Pages { first: pages.first, end: page })
-      fail refusal
+    if refusal is some(reason) { fail reason }
+  }
+}
+
+// Those of some places that come before the first that can't take a protection, and why it can't.
+inline fn Memory.protectable(
+  self,
+  host_page: Int,
+  places: Places,
+  protection: Protection,
+) -> (Places, Refusal?) {
+  group = @table.group(host_page)
+  var refused = places & ~group.mapped()
+  if protection.can_store and group.mapped_as_shared() != 0 {
+    for place, part in group.parts {
+      if has_place(places & group.mapped_as_shared(), place) and @host.is_sealed(part.file) {
+        refused |= only_place(place)
+      }
     }
   }
 
-  @settle(pages)
-}
-
-fn Memory.set_protection(edit self, page: Int, protection: Protection) {
-  mapped = @table.get(page) else fail Refusal.not_mapped
-  @check_seal(@mappings.get(mapped.mapping).source, protection)
-  @table.set(page, SmallPage { ..mapped, protection })
-}
-
-fn Memory.replace_page(edit self, page: Int, replacement: SmallPage?) {
-  if @table.get(page) is some(replaced) { @mappings.release_pages(replaced.mapping, 1) }
-  @table.set(page, replacement)
+  if refused == 0 { return (places, none) }
+  first = first_place(refused)
+  refusal: Refusal = if has_place(group.mapped(), first) { :sealed_file } else { :not_mapped }
+  (places & (only_place(first) - 1), refusal)
 }
 
 fn Memory.check_seal(self, source: Source, protection: Protection) {

@@ -21,6 +21,12 @@ pub fn Plan.fast_written_block(self) -> Block? {
   if @backing is :direct(block, :shared) and @protection.can_store { block } else { none }
 }
 
+// Whether the host page holds a copy that follows a file, or can make such a copy stale.
+pub fn Plan.has_aliases(self) -> Bool {
+  @fast_written_block() is not none
+    or (@backing is :assembled(copies) and copies.any(page => page is not none))
+}
+
 // Why the host has to refuse an access to a whole page, so that each one is checked.
 pub type Reason =
   | unmapped_neighbor

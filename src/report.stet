@@ -39,8 +39,9 @@ pub fn Memory.report(self) -> Report {
 
 // Each access that a small page allows and its host page doesn't, with the reason.
 fn Memory.obstacles_of(self, page: Int) -> List<(Access, Reason)> {
-  parts = @table.group(page / parts_per_host_page).parts
-  has_fast_writer = @aliases.has_fast_writer(parts)
+  group = @table.group(page / parts_per_host_page)
+  parts = group.small_pages()
+  has_fast_writer = @aliases.has_fast_writer(group)
   Access.all.filter_map(access => {
     if fault_cause(@table.get(page), access) is not none { return none }
     some((access, try obstacle(parts, has_fast_writer, access)))

@@ -2,81 +2,93 @@
 
 part of memory
 
-fn Memory.settle(edit self, pages: Pages) {
-  claim @table.has_pages_of(old @table)
-
-  claim every other: Int {
-    if touches(pages, other) or (old self).is_settled_at(other) { @is_settled_at(other) }
+// The `fresh` places have just been mapped, so the host doesn't have their bytes yet.
+fn Memory.settle(edit self, host_page: Size, fresh: Places = 0) {
+  if @host.is_dirty(host_page) { @keep_stores(host_page, fresh) }
+  if @table.group(host_page).following() == 0 and not @table.group(host_page).is_in_aliases {
+    @apply_plan(host_page, fresh, has_fast_writer: false)
+  } else {
+    @settle_with_aliases(host_page, fresh)
   }
+}
 
-  for host_page in pages.first_host_page()..pages.end_host_page() {
-    invariant every other: Int {
-      if pages.first_host_page() <= other < host_page or (old self).is_settled_at(other) {
-        @is_settled_at(other)
-      }
-    }
+// Moves what the host knows of past stores into the table. Any sealed part of a dirty page may hold
+// one, unless it's fresh, so its bytes are its own from now on.
+inline fn Memory.keep_stores(edit self, host_page: Size, fresh: Places) {
+  if @table.group(host_page).sealed() == 0 { return }
+  @table.change(host_page, (edit group) => group.detach(group.sealed() & ~fresh))
+  if fresh != 0 { @host.mark_clean(host_page) }
+}
 
-    // This ends, because whether a host page is a fast writer depends on its own parts alone.
-    var affected = @apply_plan(host_page)
-    while affected.pop() is some(next) {
-      invariant every other: Int {
-        if pages.first_host_page() <= other <= host_page or (old self).is_settled_at(other) {
-          @is_settled_at(other)
-        }
-      }
+// Settles a host page that follows a file, or did, and then those whose plans that has changed.
+fn Memory.settle_with_aliases(edit self, host_page: Size, fresh: Places) {
+  @routes.forget_all()
 
-      affected.append(@apply_plan(next))
-    }
+  // This ends, because whether a host page is a fast writer depends on its own parts alone.
+  var affected = @apply_and_record_plan(host_page, fresh)
+  while affected.pop() is some(next) {
+    if @host.is_dirty(next) { @keep_stores(next, 0) }
+    affected.append(@apply_and_record_plan(next, 0))
   }
 }
 
 // Returns the host pages whose plans this may have changed.
-fn Memory.apply_plan(edit self, host_page: Int) -> List<Int> {
-  claim @table.has_pages_of(old @table)
+fn Memory.apply_and_record_plan(edit self, host_page: Size, fresh: Places) -> List<Int> {
+  has_fast_writer = @aliases.has_fast_writer(@table.group(host_page))
+  @apply_plan(host_page, fresh, has_fast_writer)
+  plan = @table.group(host_page).plan(has_fast_writer)
+  @table.change(host_page, (edit group) => { group.is_in_aliases = plan.has_aliases() })
+  @aliases.record(host_page, plan)
+}
 
-  claim every other: Int {
-    if other == host_page or (old self).is_settled_at(other) { @is_settled_at(other) }
+inline fn Memory.apply_plan(edit self, host_page: Size, fresh: Places, has_fast_writer: Bool) {
+  apply_plan(edit @host, host_page, @table.group(host_page), fresh, has_fast_writer)
+}
+
+inline fn apply_plan(
+  edit host: Host,
+  host_page: Size,
+  group: Group,
+  fresh: Places,
+  has_fast_writer: Bool,
+) {
+  if group.with_bytes() == 0 { return host.unmap(host_page) }
+  is_direct = group.is_direct()
+  if is_direct {
+    (block, sharing) = group.direct_block()
+    host.map_file(host_page, block.file, block.index, sharing)
+  } else {
+    assemble(edit host, host_page, group, fresh)
   }
 
-  // A host page that may hold a private store isn't mapped again, which would make it clean.
-  claim if (old @host).is_dirty(host_page) {
-    every part in (old @table).parts_of(host_page) {
-      if is_detached(part) { @host.is_dirty(host_page) }
-    }
-  }
-
-  @routes.forget_all()
-  group = @table.group(host_page)
-  parts = if @host.is_dirty(host_page) { when_dirty(group.parts) } else { group.parts }
-  has_fast_writer = @aliases.has_fast_writer(parts)
-  plan = plan_for(parts, has_fast_writer)
-  match plan.backing {
-    :nothing => @host.unmap(host_page)
-    :direct(block, sharing) => @host.map_file(host_page, block.file, block.index, sharing)
-    :assembled(copies) => @assemble(host_page, copies)
-  }
-
-  @host.protect(host_page, plan.protection.rights())
-  @note_rights(host_page, rights_in_place(parts, has_fast_writer))
-  @table.set_plan(host_page, plan)
-  @aliases.record(host_page, group.plan, plan)
+  is_stale = has_fast_writer and not is_direct
+  host.protect(host_page, group.fast_rights(is_direct, is_stale))
+  note_rights(edit host, host_page, group.rights_in_place(is_stale))
 }
 
 // Keeps the rights that only need a check where `passes_check` finds them.
-inline fn Memory.note_rights(edit self, host_page: Int, rights: PartRights) {
-  @host.set_notes(host_page, rights & for_every_part(@host.readiness(host_page)))
+inline fn note_rights(edit host: Host, host_page: Int, rights: PartRights) {
+  host.set_notes(host_page, rights & for_every_part(host.readiness(host_page)))
 }
 
-fn Memory.assemble(edit self, host_page: Int, copies: [FilePage?; 4]) {
-  claim every other: Int {
-    other == host_page or @host.protection_of(other) == (old @host).protection_of(other)
-  }
+inline fn assemble(edit host: Host, host_page: Size, group: Group, fresh: Places) {
+  // A private host page may hold bytes that exist nowhere else, so it stays while any part needs
+  // it.
+  kept = if host.is_private(host_page) { (group.own() | group.sealed()) & ~fresh } else { 0 }
+  if kept == 0 { host.map_zeros(host_page) }
+  missing = group.with_bytes() & ~(if kept == 0 { group.own() } else { kept })
+  if missing != 0 { fill_parts(edit host, host_page, group, missing) }
+}
 
-  // A private host page may hold bytes that exist nowhere else, so it's never mapped again.
-  if not @host.is_private(host_page) { @host.map_zeros(host_page) }
-  for place, wanted in copies {
-    original = wanted else continue
-    @copy_page(original, host_page * parts_per_host_page + place)
+fn fill_parts(edit host: Host, host_page: Size, group: Group, places: Places) {
+  for place, part in group.parts {
+    if not has_place(places, place) { continue }
+    address = host_page * host_page_size + place * small_page_size
+    if has_place(group.own(), place) {
+      host.clear(address, small_page_size)
+    } else {
+      host.copy_from_file(part.file, part.original().offset(), address, small_page_size)
+    }
   }
 }
 
@@ -87,10 +99,6 @@ spec fn Memory.is_settled_at(self, host_page: Int) -> Bool {
 // Every host page's protection suits its parts.
 spec fn Memory.is_settled(self) -> Bool {
   every host_page: Int { @is_settled_at(host_page) }
-}
-
-spec fn Memory.is_settled_outside(self, pages: Pages) -> Bool {
-  every host_page: Int { touches(pages, host_page) or @is_settled_at(host_page) }
 }
 
 spec fn Memory.is_settled_outside_all(self, runs: [Pages]) -> Bool {

@@ -56,6 +56,16 @@ pub inline fn Pages.measure(self, measure: Measure) -> Int {
 pub fn Pages.first_host_page(self) -> Int { @first / parts_per_host_page }
 pub fn Pages.end_host_page(self) -> Int { @end.ceil_div(parts_per_host_page) }
 
+// The parts of a host page that are in the run.
+pub inline fn Pages.places_in(self, host_page: Int) -> Places {
+  places_before(@end, host_page) & ~places_before(@first, host_page)
+}
+
+// The parts of a host page that come before a small page.
+pub inline fn places_before(page: Int, host_page: Int) -> Places {
+  (1 << (page - host_page * parts_per_host_page).clamp(0, parts_per_host_page)) - 1
+}
+
 // The part of a range that lies in one small page. `done` counts the range's bytes before it.
 pub data Piece { start: Int, size: Int, done: Int }
 

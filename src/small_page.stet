@@ -34,19 +34,6 @@ pub data SmallPage { mapping: MappingId, protection: Protection, contents: Conte
 // The four small pages that share a host page. One that isn't mapped is none.
 pub type Parts = [SmallPage?; 4]
 
-// What the parts of a dirty host page really are. Any sealed one may hold a store, so its bytes are
-// its own.
-pub fn when_dirty(parts: Parts) -> Parts {
-  var changed = parts
-  for place, part in parts {
-    if part is some(page) and page.contents is :sealed(_) {
-      changed[place] = SmallPage { ..page, contents: :own }
-    }
-  }
-
-  changed
-}
-
 // Why an access faults.
 pub type Cause = unmapped | protected | past_end_of_file
 
