@@ -70,6 +70,8 @@ pub fn Host.unmap(edit self, page: Int) { @replace_entry(page, Entry {}) }
 
 pub fn Host.protect(edit self, page: Int, protection: Rights) { @entries[page].protect(protection) }
 
+pub inline fn Host.rights(self, page: Int) -> Rights { @entries[page].protection() }
+
 pub fn Host.set_notes(edit self, page: Int, notes: u16) { @entries[page].notes = notes }
 
 // Whether a page is mapped so that its stores are seen nowhere else.

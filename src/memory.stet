@@ -11,7 +11,9 @@ import ./host { FileId, FileMode, Host, Sharing }
 import ./mappings { Mapping, MappingId, Mappings }
 import ./page_table { PageTable }
 import ./plan { Reason, all_permit, is_uniform, obstacle, suits }
-import ./protection { Access, PartRights, Protection, for_every_part, part_has_right }
+import ./protection {
+  Access, PartRights, Protection, all_rights_at, for_every_part, part_has_right, right_to,
+}
 import ./routes { Route, Routes }
 import ./sizes {
   Pages, Places, first_place, has_place, host_page_of, host_page_size, is_in_one_host_page,

@@ -35,6 +35,14 @@ pub inline fn PageTable.change(edit self, host_page: Size, change: fn(edit Group
   if edit slot is some(chunk) { change(edit chunk.value[host_page % chunk_size]) }
 }
 
+// Visits every host page that may have something mapped, in order.
+pub inline fn PageTable.for_each(self, visit: fn(Int, Group)) {
+  for number, slot in @chunks {
+    chunk = slot else continue
+    for at, group in chunk.value { visit(number * chunk_size + at, group) }
+  }
+}
+
 fn new_chunk() -> Box<[Group; chunk_size]> {
   hint.no_inline()
   Box.of([empty_group; chunk_size])

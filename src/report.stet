@@ -19,33 +19,52 @@ pub data Report { losses: List<Loss> }
 // anyway doesn't count, so a guard page isn't named, though its neighbors are.
 pub fn Memory.report(self) -> Report {
   var losses = Map<(MappingId, Reason), Loss>()
-  for page in 0..page_of(@size) {
-    mapped = @table.get(page) else continue
-    obstacles = @obstacles_of(page)
-    for reason in Reason.all {
-      if not obstacles.any(((_, other)) => other == reason) { continue }
-      edit loss = losses.get_or_insert_by((mapped.mapping, reason), () => {
-        new_loss(@mappings.get(mapped.mapping), page, reason)
-      })
-
-      loss.page_count += 1
-      loss.accesses =
-        Access.all.filter(access => loss.accesses.has(access) or obstacles.has((access, reason)))
-    }
-  }
+  @table.for_each((host_page, group) => {
+    if group.mapped() == 0 { return }
+    checked = group.permitted() & ~for_every_part(@host.rights(host_page))
+    if checked != 0 { @add_losses(edit losses, host_page, group, checked) }
+  })
 
   Report { losses: losses.values() }
 }
 
-// Each access that a small page allows and its host page doesn't, with the reason.
-fn Memory.obstacles_of(self, page: Int) -> List<(Access, Reason)> {
-  group = @table.group(page / parts_per_host_page)
+fn Memory.add_losses(
+  self,
+  edit losses: Map<(MappingId, Reason), Loss>,
+  host_page: Int,
+  group: Group,
+  checked: PartRights,
+) {
   parts = group.small_pages()
   has_fast_writer = @aliases.has_fast_writer(group)
-  Access.all.filter_map(access => {
-    if fault_cause(@table.get(page), access) is not none { return none }
-    some((access, try obstacle(parts, has_fast_writer, access)))
-  })
+  var checked_by_reason = [PartRights(0); Reason.all.size]
+  for access in Access.all {
+    lost = checked & for_every_part(right_to(access))
+    if lost != 0 and obstacle(parts, has_fast_writer, access) is some(reason) {
+      checked_by_reason[Int(reason)] |= lost
+    }
+  }
+
+  for place, part in group.parts {
+    for reason in Reason.all {
+      lost = checked_by_reason[Int(reason)] & all_rights_at(only_place(place))
+      if lost == 0 { continue }
+      edit loss = losses.get_or_insert_by((part.mapping, reason), () => {
+        new_loss(@mappings.get(part.mapping), host_page * parts_per_host_page + place, reason)
+      })
+
+      loss.page_count += 1
+      for access in Access.all {
+        if part_has_right(lost, place, access) { loss.add_access(access) }
+      }
+    }
+  }
+}
+
+// Keeps the accesses in the order of their declaration.
+fn Loss.add_access(edit self, access: Access) {
+  if @accesses.has(access) { return }
+  @accesses.insert(@accesses.count(other => Int(other) < Int(access)), access)
 }
 
 fn new_loss(mapping: Mapping, page: Int, reason: Reason) -> Loss {
