@@ -11,6 +11,7 @@ import ./protection {
 import ./sizes { Place, Places, all_places, first_place, has_place, parts_per_host_page, place_of }
 import ./small_page { Block, Contents, FilePage, Parts, SmallPage }
 import ./source { Source }
+import ./spares { Labels, no_label }
 
 // The first three are the part's rights. Each of the rest only counts if the one before it is set.
 type Flag =
@@ -167,6 +168,14 @@ pub fn Group.plan(self, has_fast_writer: Bool) -> Plan {
     backing: :assembled([@followed_at(0), @followed_at(1), @followed_at(2), @followed_at(3)]),
     protection,
   }
+}
+
+// A number for each sealed part's page. A sealed file is all in memory, so its indexes are small.
+pub inline fn Group.labels(self) -> Labels { [@label(0), @label(1), @label(2), @label(3)] }
+
+inline fn Group.label(self, place: Place) -> Int {
+  part = @parts[place]
+  if has_place(@sealed(), place) { (part.index << 32) + u32(part.file) } else { no_label }
 }
 
 // The file's page that a part follows, if it follows one.

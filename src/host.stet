@@ -4,7 +4,8 @@ part host_files
 
 import ./protection { Access, Protection, Rights, all_rights, protection_with, right_to }
 import ./ram { Frame, Location, Ram, location_in, zero_frame, zeros }
-import ./sizes { host_page_of, host_page_size, within_host_page }
+import ./sizes { Places, host_page_of, host_page_size, within_host_page }
+import ./spares { Labels, Spares }
 import ./sparse { SparsePage }
 
 // How a page holds its frame. A borrowed frame is copied before the page's first store, and a
@@ -54,6 +55,7 @@ inline fn Entry.hold(edit self, frame: Frame, tenure: Tenure) {
 pub type Host {
   entries: List<Entry>,
   ram: Ram,
+  spares: Spares = Spares.new(),
   sparse_pages: List<SparsePage> = [],
   free_sparse_pages: List<u32> = [],
   files: List<File> = [],
@@ -67,6 +69,24 @@ pub fn Host.new(page_count: Size) -> Host {
 pub fn Host.map_zeros(edit self, page: Int) { @replace_entry(page, Entry { tenure: :borrowed }) }
 
 pub fn Host.unmap(edit self, page: Int) { @replace_entry(page, Entry {}) }
+
+pub inline fn Host.is_clean(self, page: Int) -> Bool { @entries[page].tenure is :clean }
+
+// Unmaps a clean page, and keeps its frame as a spare.
+pub inline fn Host.retire(edit self, page: Size, labels: Labels) {
+  require @is_clean(page)
+
+  frame = replace(edit @entries[page], Entry {}).frame
+  if @spares.put(page, frame, labels) is some(displaced) { @ram.release(displaced) }
+}
+
+// Replaces a page with a clean one, and returns those of the places that already hold what's
+// wanted. The caller has to fill the others, which may hold anything.
+pub inline fn Host.map_spare(edit self, page: Size, wanted: Labels, places: Places) -> Places {
+  (frame, found) = @spares.take_best(page, wanted, places) else (@ram.allocate(), 0)
+  @replace_entry(page, Entry { frame, tenure: :clean })
+  found
+}
 
 pub fn Host.protect(edit self, page: Int, protection: Rights) { @entries[page].protect(protection) }
 
@@ -178,7 +198,7 @@ pub fn Host.clear(edit self, address: Int, size: Int) {
   }
 }
 
-pub fn Host.frames_in_use(self) -> Int { @ram.frames_in_use() }
+pub fn Host.frames_in_use(self) -> Int { @ram.frames_in_use() - @spares.count() }
 
 pub inline fn Host.frame_bytes(self, frame: Frame, offset: Int, size: Size) -> edit [u8] {
   @ram.bytes(Location { frame, offset }, size)

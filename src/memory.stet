@@ -92,6 +92,7 @@ pub fn Memory.map_at(
     places = pages.places_in(host_page)
     @table.change(host_page, (edit group) => {
       release_parts(edit @mappings, group, places)
+      retire_copy(edit @host, host_page, group, places)
       group.map(places, flags, mapping, file, host_page * parts_per_host_page + shift)
       if end_of_bytes < pages.end {
         group.put_past_end(places & ~places_before(end_of_bytes, host_page))
@@ -111,6 +112,14 @@ inline fn release_parts(edit mappings: Mappings, group: Group, places: Places) {
   while left != 0 {
     mappings.release_pages(group.parts[first_place(left)].mapping, 1)
     left &= left - 1
+  }
+}
+
+// Saves a host page's copies of sealed pages before some of its parts go, unless the rest have
+// bytes of their own.
+inline fn retire_copy(edit host: Host, host_page: Size, group: Group, going: Places) {
+  if group.sealed() != 0 and (group.own() & ~going) == 0 and host.is_clean(host_page) {
+    host.retire(host_page, group.labels())
   }
 }
 
@@ -134,6 +143,7 @@ pub fn Memory.unmap(edit self, address: Int, size: Int) fails Refusal {
     if places == 0 { continue }
     @table.change(host_page, (edit group) => {
       release_parts(edit @mappings, group, places)
+      retire_copy(edit @host, host_page, group, places)
       group.unmap(places)
     })
 

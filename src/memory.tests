@@ -46,3 +46,14 @@ test "zeros take a frame only once they've had many stores, or a wide one" {
   expect memory.host.frames_in_use() == 1
   expect memory.load8(0x100) == 9 and memory.load64(0x101c) == 0x0403_0201_0000
 }
+
+test "spare copies don't pile up" {
+  var memory = Memory.new(0x8000)
+  file = memory.add_file([1; 0x20000], :sealed)
+  for page in 0..100 {
+    memory.map_at(0x1000, 0x6000, read_write, :private(file, page % 25 * 0x1000))
+  }
+
+  memory.unmap(0, 0x8000)
+  expect memory.host.frames_in_use() == 8
+}

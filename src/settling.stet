@@ -75,8 +75,16 @@ inline fn assemble(edit host: Host, host_page: Size, group: Group, fresh: Places
   // A private host page may hold bytes that exist nowhere else, so it stays while any part needs
   // it.
   kept = if host.is_private(host_page) { (group.own() | group.sealed()) & ~fresh } else { 0 }
-  if kept == 0 { host.map_zeros(host_page) }
-  missing = group.with_bytes() & ~(if kept == 0 { group.own() } else { kept })
+  in_place = if kept != 0 {
+    kept
+  } else if group.sealed() != 0 {
+    host.map_spare(host_page, group.labels(), group.sealed())
+  } else {
+    host.map_zeros(host_page)
+    group.own()
+  }
+
+  missing = group.with_bytes() & ~in_place
   if missing != 0 { fill_parts(edit host, host_page, group, missing) }
 }
 

@@ -151,3 +151,16 @@ test "a write to a neighbor's file isn't a store to the host page" {
   memory.resize_file(other, 0)
   expect straight_count(memory) == 3
 }
+
+test "an awkward mapping that's made again shows its own file, and no earlier store" {
+  var memory = small_memory()
+  files = [add_program(edit memory), memory.add_file([7; 0xc000], :sealed)]
+  for round in 0..40 {
+    address = 0x4000 + round % 4 * 0x1000
+    which = round / 12 % 2
+    memory.map_at(address, 0x8000, read_write, :private(files[which], 0))
+    expect memory.load8(address) == [1, 7][which]
+    expect memory.load8(address + 0x6000) == [230, 7][which]
+    if round % 5 == 0 { memory.store8(address + 0x6000, 0) }
+  }
+}

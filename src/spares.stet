@@ -1,0 +1,76 @@
+// Frames that no page uses, but that still hold copies of sealed pages. A program often maps the
+// same file at the same awkward address again, and then only the parts that differ need copying.
+
+import ./ram { Frame }
+import ./sizes { Places }
+
+// Says which sealed page each part of a frame holds.
+pub type Labels = [Int; 4]
+
+// Stands for a part that holds anything else.
+pub const no_label = -1
+
+data Spare { frame: Frame? = none, labels: Labels = [no_label; 4] }
+
+// A shelf has room for a page's three awkward alignments, and for a few mixtures of them.
+const shelf_size = 6
+
+// Together the shelves hold at most 1.5 MiB.
+const shelf_count = 16
+
+type Position = Int where 0 <= it < shelf_size
+
+// `last` is where a frame was last put or taken.
+data Shelf { spares: [Spare; shelf_size] = [Spare {}; shelf_size], last: Position = 0 }
+
+pub type Spares { shelves: Box<[Shelf; shelf_count]> }
+
+pub fn Spares.new() -> Spares { Spares { shelves: Box.of([Shelf {}; shelf_count]) } }
+
+// Keeps the frame that a host page had. Returns the one that it displaces, if any.
+pub inline fn Spares.put(edit self, host_page: Size, frame: Frame, labels: Labels) -> Frame? {
+  edit shelf = @shelves.value[host_page % shelf_count]
+  if shelf.spares[shelf.last].frame is not none { shelf.last = next(shelf.last) }
+  replace(edit shelf.spares[shelf.last], Spare { frame, labels }).frame
+}
+
+// Takes the spare that has most of what a host page wants, and says which parts it has. While the
+// shelf has room, it only gives one that has them all, so that the others aren't overwritten.
+pub inline fn Spares.take_best(
+  edit self,
+  host_page: Size,
+  wanted: Labels,
+  places: Places,
+) -> (Frame, Places)? {
+  edit shelf = @shelves.value[host_page % shelf_count]
+  var best = next(shelf.last), best_score = 0
+  for at, spare in shelf.spares {
+    found = spare.matches(wanted) & places
+    score = if spare.frame is none {
+      4
+    } else if found == places {
+      5
+    } else {
+      u8(found).count_ones()
+    }
+
+    if score > best_score { (best, best_score) = (at, score) }
+  }
+
+  shelf.last = best
+  edit chosen = shelf.spares[best]
+  (try chosen.frame.take(), chosen.matches(wanted) & places)
+}
+
+pub fn Spares.count(self) -> Int {
+  @shelves.value.sum(shelf => shelf.spares.count(spare => spare.frame is not none))
+}
+
+inline fn Spare.matches(self, wanted: Labels) -> Places {
+  Int(@labels[0] == wanted[0])
+    + 2 * Int(@labels[1] == wanted[1])
+    + 4 * Int(@labels[2] == wanted[2])
+    + 8 * Int(@labels[3] == wanted[3])
+}
+
+inline fn next(position: Position) -> Position { (position + 1) % shelf_size }
