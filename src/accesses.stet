@@ -112,7 +112,7 @@ fn Memory.copy_on_write(edit self, page: Int, original: FilePage) {
   @host.copy_from_file(original.file, original.offset(), page * small_page_size, small_page_size)
   host_page = page / parts_per_host_page
   @table.change(host_page, (edit group) => group.detach(only_place(place_of(page))))
-  @settle(host_page)
+  @settle_with_aliases(host_page, fresh: 0)
 }
 
 // Writes bytes that lie in one small page, which is ready for them.

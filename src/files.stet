@@ -56,7 +56,9 @@ pub fn Memory.resize_file(edit self, file: FileId, size: Size) fails Refusal {
   for done, pages in moved {
     invariant if (old self).is_settled() { @is_settled_outside_all(moved[done..]) }
 
-    for host_page in pages.first_host_page()..pages.end_host_page() { @settle(host_page) }
+    for host_page in pages.first_host_page()..pages.end_host_page() {
+      @settle_with_aliases(host_page, fresh: 0)
+    }
   }
 }
 

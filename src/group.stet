@@ -73,6 +73,11 @@ pub inline fn Group.shared(self) -> Places { @following() & @with_flag(:is_share
 // Unlike `shared`, this includes the parts that are past the end of their file.
 pub inline fn Group.mapped_as_shared(self) -> Places { @mapped() & @with_flag(:is_shared) }
 
+pub inline fn Group.is_one_mapping(self) -> Bool {
+  first = @parts[0].mapping
+  (@parts[1].mapping == first) & (@parts[2].mapping == first) & (@parts[3].mapping == first)
+}
+
 // Maps some parts of one mapping. `first_index` is the file's page that would be at place 0.
 pub inline fn Group.map(
   edit self,

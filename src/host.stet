@@ -221,12 +221,8 @@ fn Host.make_dirty(edit self, page: Int) {
 
 inline fn Host.replace_entry(edit self, page: Int, replacement: Entry) {
   edit entry = @entries[page]
-  match entry.tenure {
-    :clean | :dirty => @ram.release(entry.frame)
-    :sparse => @free_sparse_pages.push(entry.frame)
-    :unmapped | :borrowed | :shared => {}
-  }
-
+  if entry.tenure is :sparse { @free_sparse_pages.push(entry.frame) }
+  if entry.tenure is :clean | :dirty { @ram.release(entry.frame) }
   entry = replacement
 }
 

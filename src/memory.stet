@@ -10,15 +10,15 @@ import ./group { Group, flags_for }
 import ./host { FileId, FileMode, Host, Sharing }
 import ./mappings { Mapping, MappingId, Mappings }
 import ./page_table { PageTable }
-import ./plan { Reason, all_permit, is_uniform, obstacle, suits }
+import ./plan { Plan, Reason, all_permit, is_uniform, obstacle, suits }
 import ./protection {
   Access, PartRights, Protection, all_rights_at, for_every_part, part_has_right, right_to,
 }
 import ./routes { Route, Routes }
 import ./sizes {
-  Pages, Places, first_place, has_place, host_page_of, host_page_size, is_in_one_host_page,
-  is_in_one_page, only_place, page_of, parts_per_host_page, pieces, place_of, places_before,
-  small_page_size, within_host_page, within_page,
+  Pages, Places, all_places, first_place, has_place, host_page_of, host_page_size,
+  is_in_one_host_page, is_in_one_page, only_place, page_of, parts_per_host_page, pieces, place_of,
+  places_before, small_page_size, within_host_page, within_page,
 }
 import ./small_page { FilePage, fault_cause, permits }
 import ./source { Source }
@@ -90,38 +90,17 @@ pub fn Memory.map_at(
   end_of_bytes = if source is :zeros { pages.end } else { @end_page_of(file) - shift }
   for host_page in pages.first_host_page()..pages.end_host_page() {
     places = pages.places_in(host_page)
-    @table.change(host_page, (edit group) => {
-      release_parts(edit @mappings, group, places)
-      retire_copy(edit @host, host_page, group, places)
+    @change_group(host_page, replaced: places, change: (edit group) => {
       group.map(places, flags, mapping, file, host_page * parts_per_host_page + shift)
       if end_of_bytes < pages.end {
         group.put_past_end(places & ~places_before(end_of_bytes, host_page))
       }
     })
-
-    @settle(host_page, fresh: places)
   }
 }
 
 // The first of a file's small pages that's past its end.
 fn Memory.end_page_of(self, file: FileId) -> Int { @host.file_size(file).ceil_div(small_page_size) }
-
-// Counts some parts out of their mappings, before they're replaced or unmapped.
-inline fn release_parts(edit mappings: Mappings, group: Group, places: Places) {
-  var left = places & group.mapped()
-  while left != 0 {
-    mappings.release_pages(group.parts[first_place(left)].mapping, 1)
-    left &= left - 1
-  }
-}
-
-// Saves a host page's copies of sealed pages before some of its parts go, unless the rest have
-// bytes of their own.
-inline fn retire_copy(edit host: Host, host_page: Size, group: Group, going: Places) {
-  if group.sealed() != 0 and (group.own() & ~going) == 0 and host.is_clean(host_page) {
-    host.retire(host_page, group.labels())
-  }
-}
 
 // Unmaps every small page that a range touches. It doesn't matter if some aren't mapped.
 pub fn Memory.unmap(edit self, address: Int, size: Int) fails Refusal {
@@ -140,14 +119,9 @@ pub fn Memory.unmap(edit self, address: Int, size: Int) fails Refusal {
   @gaps.release(pages)
   for host_page in pages.first_host_page()..pages.end_host_page() {
     places = pages.places_in(host_page) & @table.group(host_page).mapped()
-    if places == 0 { continue }
-    @table.change(host_page, (edit group) => {
-      release_parts(edit @mappings, group, places)
-      retire_copy(edit @host, host_page, group, places)
-      group.unmap(places)
-    })
-
-    @settle(host_page)
+    if places != 0 {
+      @change_group(host_page, replaced: places, change: (edit group) => group.unmap(places))
+    }
   }
 }
 
@@ -159,8 +133,11 @@ pub fn Memory.protect(edit self, address: Int, size: Int, protection: Protection
   for host_page in pages.first_host_page()..pages.end_host_page() {
     (places, refusal) = @protectable(host_page, pages.places_in(host_page), protection)
     if places != 0 {
-      @table.change(host_page, (edit group) => group.protect(places, protection))
-      @settle(host_page)
+      @change_group(
+        host_page,
+        replaced: 0,
+        change: (edit group) => group.protect(places, protection),
+      )
     }
 
     if refusal is some(reason) { fail reason }

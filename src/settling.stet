@@ -2,22 +2,55 @@
 
 part of memory
 
-// The `fresh` places have just been mapped, so the host doesn't have their bytes yet.
-fn Memory.settle(edit self, host_page: Size, fresh: Places = 0) {
-  if @host.is_dirty(host_page) { @keep_stores(host_page, fresh) }
-  if @table.group(host_page).following() == 0 and not @table.group(host_page).is_in_aliases {
-    @apply_plan(host_page, fresh, has_fast_writer: false)
-  } else {
-    @settle_with_aliases(host_page, fresh)
-  }
+// Changes a host page's parts, and settles it. The `replaced` ones are mapped anew or unmapped.
+inline fn Memory.change_group(
+  edit self,
+  host_page: Size,
+  replaced: Places,
+  change: fn(edit Group),
+) {
+  var has_aliases = false
+  @table.change(host_page, (edit group) => {
+    keep_stores(edit @host, host_page, edit group)
+    if replaced != 0 { retire_copy(edit @host, host_page, group, replaced) }
+    release_parts(edit @mappings, group, replaced)
+    change(edit group)
+    has_aliases = group.following() != 0 or group.is_in_aliases
+    if not has_aliases {
+      apply_plan(edit @host, host_page, group, replaced, has_fast_writer: false)
+    }
+  })
+
+  if has_aliases { @settle_with_aliases(host_page, replaced) }
 }
 
 // Moves what the host knows of past stores into the table. Any sealed part of a dirty page may hold
-// one, unless it's fresh, so its bytes are its own from now on.
-inline fn Memory.keep_stores(edit self, host_page: Size, fresh: Places) {
-  if @table.group(host_page).sealed() == 0 { return }
-  @table.change(host_page, (edit group) => group.detach(group.sealed() & ~fresh))
-  if fresh != 0 { @host.mark_clean(host_page) }
+// one, so its bytes are its own from now on, and the parts that are mapped next start clean.
+inline fn keep_stores(edit host: Host, host_page: Size, edit group: Group) {
+  if not host.is_dirty(host_page) { return }
+  group.detach(group.sealed())
+  host.mark_clean(host_page)
+}
+
+// Counts some parts out of their mappings, before they're replaced or unmapped.
+inline fn release_parts(edit mappings: Mappings, group: Group, places: Places) {
+  var left = places & group.mapped()
+  if left == all_places and group.is_one_mapping() {
+    return mappings.release_pages(group.parts[0].mapping, parts_per_host_page)
+  }
+
+  while left != 0 {
+    mappings.release_pages(group.parts[first_place(left)].mapping, 1)
+    left &= left - 1
+  }
+}
+
+// Saves a host page's copies of sealed pages before some of its parts go, unless the rest have
+// bytes of their own.
+inline fn retire_copy(edit host: Host, host_page: Size, group: Group, going: Places) {
+  if group.sealed() != 0 and (group.own() & ~going) == 0 and host.is_clean(host_page) {
+    host.retire(host_page, group.labels())
+  }
 }
 
 // Settles a host page that follows a file, or did, and then those whose plans that has changed.
@@ -26,25 +59,24 @@ fn Memory.settle_with_aliases(edit self, host_page: Size, fresh: Places) {
 
   // This ends, because whether a host page is a fast writer depends on its own parts alone.
   var affected = @apply_and_record_plan(host_page, fresh)
-  while affected.pop() is some(next) {
-    if @host.is_dirty(next) { @keep_stores(next, 0) }
-    affected.append(@apply_and_record_plan(next, 0))
-  }
+  while affected.pop() is some(next) { affected.append(@apply_and_record_plan(next, 0)) }
 }
 
 // Returns the host pages whose plans this may have changed.
 fn Memory.apply_and_record_plan(edit self, host_page: Size, fresh: Places) -> List<Int> {
   has_fast_writer = @aliases.has_fast_writer(@table.group(host_page))
-  @apply_plan(host_page, fresh, has_fast_writer)
-  plan = @table.group(host_page).plan(has_fast_writer)
-  @table.change(host_page, (edit group) => { group.is_in_aliases = plan.has_aliases() })
+  var plan = Plan {}
+  @table.change(host_page, (edit group) => {
+    keep_stores(edit @host, host_page, edit group)
+    apply_plan(edit @host, host_page, group, fresh, has_fast_writer)
+    plan = group.plan(has_fast_writer)
+    group.is_in_aliases = plan.has_aliases()
+  })
+
   @aliases.record(host_page, plan)
 }
 
-inline fn Memory.apply_plan(edit self, host_page: Size, fresh: Places, has_fast_writer: Bool) {
-  apply_plan(edit @host, host_page, @table.group(host_page), fresh, has_fast_writer)
-}
-
+// The host doesn't have the bytes of the `fresh` parts yet.
 inline fn apply_plan(
   edit host: Host,
   host_page: Size,
@@ -80,7 +112,7 @@ inline fn assemble(edit host: Host, host_page: Size, group: Group, fresh: Places
   } else if group.sealed() != 0 {
     host.map_spare(host_page, group.labels(), group.sealed())
   } else {
-    host.map_zeros(host_page)
+    if group.own() != 0 or not host.is_clean(host_page) { host.map_zeros(host_page) }
     group.own()
   }
 

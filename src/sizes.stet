@@ -56,9 +56,11 @@ pub inline fn Pages.measure(self, measure: Measure) -> Int {
 pub fn Pages.first_host_page(self) -> Int { @first / parts_per_host_page }
 pub fn Pages.end_host_page(self) -> Int { @end.ceil_div(parts_per_host_page) }
 
-// The parts of a host page that are in the run.
+// The parts that a run has in one of the host pages that it touches.
 pub inline fn Pages.places_in(self, host_page: Int) -> Places {
-  places_before(@end, host_page) & ~places_before(@first, host_page)
+  from_first = if host_page == @first >> 2 { all_places << place_of(@first) } else { all_places }
+  to_end = if host_page == @end >> 2 { only_place(place_of(@end)) - 1 } else { all_places }
+  from_first & to_end
 }
 
 // The parts of a host page that come before a small page.

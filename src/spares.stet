@@ -43,6 +43,13 @@ pub inline fn Spares.take_best(
   places: Places,
 ) -> (Frame, Places)? {
   edit shelf = @shelves.value[host_page % shelf_count]
+  for at, edit spare in shelf.spares {
+    if spare.labels == wanted and spare.frame.take() is some(frame) {
+      shelf.last = at
+      return (frame, places)
+    }
+  }
+
   var best = next(shelf.last), best_score = 0
   for at, spare in shelf.spares {
     found = spare.matches(wanted) & places

@@ -36,7 +36,12 @@ pub inline fn SparsePage.load_word(self, offset: Size) -> u64 {
 // Like `store`, for a number of up to eight bytes that lies in one line.
 pub inline fn SparsePage.store_word(edit self, offset: Size, size: Size, value: u64) -> Bool {
   if not @count_store() { return false }
-  start = @find_or_add_line(offset) else return false
+  start = @find_line(offset) else {
+    added = @add_line(offset) else return false
+    @bytes.store_le64(added + within_line(offset), value)
+    return true
+  }
+
   at = start + within_line(offset)
   kept = @bytes.load_le64(at) & ~(u64.max_value() >> (64 - 8 * size))
   @bytes.store_le64(at, kept | value)
@@ -48,7 +53,7 @@ pub fn SparsePage.store(edit self, offset: Size, bytes: [u8]) -> Bool {
   if not @count_store() { return false }
   var done = 0
   while done < bytes.size {
-    start = @find_or_add_line(offset + done) else return false
+    start = (@find_line(offset + done) else @add_line(offset + done)) else return false
     skipped = within_line(offset + done)
     piece = bytes[done..].first_items(line_size - skipped)
     @bytes[start + skipped..][..piece.size].copy_from(piece)
@@ -103,8 +108,7 @@ inline fn SparsePage.find_line(self, offset: Size) -> Int? {
   none
 }
 
-inline fn SparsePage.find_or_add_line(edit self, offset: Size) -> Int? {
-  if @find_line(offset) is some(found) { return found }
+inline fn SparsePage.add_line(edit self, offset: Size) -> Int? {
   line = @line_count
   if line == max_lines { return none }
   @line_count = line + 1
