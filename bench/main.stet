@@ -1,4 +1,4 @@
-// Times each path, and then the calls on a whole 32-bit address space. It needs about 5 GB.
+// Times each path, and then the calls on a whole 32-bit address space. It needs about 3 GB.
 
 import smallpages { Memory, host_page_size, read_only, read_write, small_page_size }
 
@@ -10,6 +10,7 @@ fn main() {
   time_whole_space()
   time_many_mappings()
   time_large_file()
+  time_tiny_spaces()
 }
 
 fn time_accesses() {
@@ -38,6 +39,15 @@ fn time_accesses() {
   }
 
   time_region("beside a hole", edit memory)
+
+  memory.map_at(0, region_size, read_write)
+  for address in 0..region_size by small_page_size { memory.store32(address, 1) }
+  time_words("seldom stored to, load", address => memory.load32(address))
+  var record = [u8(0); 40]
+  time_words("seldom stored to, read 40 bytes", address => {
+    memory.read(address, edit record)
+    record.load_le32(0)
+  })
 }
 
 fn time_region(title: Str, edit memory: Memory) {
@@ -67,6 +77,10 @@ fn time_whole_space() {
   time("map 4 GiB", () => memory.map_at(0, size, read_write))
   time("write to every page", () => {
     for address in 0..size by small_page_size { memory.store8(address, 1) }
+  })
+
+  time("write 1 KiB to every host page of 1 GiB", () => {
+    for address in 0..1 << 30 by host_page_size { memory.write(address, [1; 1024]) }
   })
 
   time("protect 4 GiB", () => memory.protect(0, size, read_only))
@@ -103,6 +117,15 @@ fn time_large_file() {
   )
   time("make the first mapping writable", () => memory.protect(0, size, read_write))
   time("cut the file to nothing", () => memory.resize_file(file, 0))
+}
+
+fn time_tiny_spaces() {
+  time("make and use 100,000 tiny spaces", () => {
+    for _ in 0..100_000 {
+      var memory = Memory.new(4 * host_page_size)
+      memory.store8(memory.map(1, read_write), 1)
+    }
+  })
 }
 
 fn time<E>(title: Str, work: fn() fails E) fails E {

@@ -171,6 +171,11 @@ inline fn Memory.file_to_use(self, address: Int, access: Access) -> (FilePage, S
 
 fn Memory.read_in_pieces(self, access: Access, address: Int, edit buffer: [u8]) {
   hint.no_inline()
+  if not buffer.is_empty() and is_in_one_page(address, buffer.size) {
+    @check_access(address, access)
+    return @read_piece(access, address, edit buffer)
+  }
+
   for piece in pieces(address, buffer.size) { @check_access(piece.start, access) }
   for piece in pieces(address, buffer.size) {
     @read_piece(access, piece.start, edit buffer[piece.done..piece.done + piece.size])

@@ -146,11 +146,14 @@ pub fn Host.read(self, address: Int, edit buffer: [u8]) {
   }
 }
 
-// Like `SparsePage.load_word`, or none if the page isn't sparse.
-pub inline fn Host.load_sparse_word(self, address: Int) -> u64? {
-  entry = @entries[host_page_of(address)]
-  if entry.tenure is not :sparse { return none }
-  @sparse_pages[entry.frame].load_word(within_host_page(address))
+pub inline fn Host.is_sparse_at(self, address: Int) -> Bool {
+  @has_page_at(address) and @entries[host_page_of(address)].tenure is :sparse
+}
+
+pub inline fn Host.load_sparse_word(self, address: Int) -> u64 {
+  require @is_sparse_at(address)
+
+  @sparse_pages[@entries[host_page_of(address)].frame].load_word(within_host_page(address))
 }
 
 // Tries a store on a page that has no frame yet. If this returns false, call `store`.

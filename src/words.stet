@@ -56,10 +56,8 @@ inline fn Memory.store_word(
 // Only the result's low `size` bytes count.
 fn Memory.load_slowly(self, address: Int, size: Size) -> u64 {
   hint.no_inline()
-  if is_in_one_line(address, size)
-      and @allows(address, :load)
-      and @host.load_sparse_word(address) is some(word) {
-    return word
+  if @host.is_sparse_at(address) and is_in_one_line(address, size) and @allows(address, :load) {
+    return @host.load_sparse_word(address)
   }
 
   @load_in_pieces(address, size)
