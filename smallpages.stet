@@ -11,6 +11,8 @@ import ./src/sizes
 import ./src/small_page
 import ./src/source
 
+pub type Rights = protection.Rights
+
 pub const small_page_size = sizes.small_page_size
 pub const host_page_size = sizes.host_page_size
 

@@ -68,6 +68,10 @@ inline fn Memory.read_as(self, access: Access, address: Int, edit buffer: [u8]) 
 // Whether an access can go to the host's bytes with nothing more to do. That's so on the fast path,
 // and for most of those that pass their check.
 inline fn Memory.is_immediate(self, address: Int, size: Size, access: Access) -> Bool {
+  claim if @is_settled() and result {
+    every at in address..address + size { permits(@table.get(page_of(at)), access) }
+  }
+
   if not (@host.has_page_at(address) and is_in_one_host_page(address, size)) { return false }
   if @is_open(address, size, access) { return true }
   hint.cold_path()
@@ -89,6 +93,8 @@ inline fn Memory.passes_check(self, address: Int, access: Access) -> Bool {
 }
 
 fn Memory.write_in_pieces(edit self, address: Int, bytes: [u8]) {
+  claim if (old self).is_settled() { @is_settled() }
+
   hint.no_inline()
 
   // A real machine readies each page in turn before it stores anything. So a private page stops
@@ -117,6 +123,8 @@ fn Memory.copy_on_write(edit self, page: Int, original: FilePage) {
 
 // Writes bytes that lie in one small page, which is ready for them.
 fn Memory.write_piece(edit self, address: Int, bytes: [u8]) {
+  claim if (old self).is_settled() { @is_settled() }
+
   if @file_to_use(address, :store) is some((original, :shared)) {
     @write_through(original, within_page(address), bytes)
     @remember_route(page_of(address), original)
@@ -138,6 +146,8 @@ fn Memory.remember_route(edit self, page: Int, original: FilePage) {
 
 // A store that makes a page dirty also makes it ready for more, so its rights are noted again.
 fn Memory.store_in_host(edit self, address: Int, bytes: [u8]) {
+  claim if (old self).is_settled() { @is_settled() }
+
   host_page = host_page_of(address)
   if @host.store_sparsely(host_page, (edit page) => page.store(within_host_page(address), bytes)) {
     return

@@ -56,9 +56,7 @@ pub fn Memory.resize_file(edit self, file: FileId, size: Size) fails Refusal {
   for done, pages in moved {
     invariant if (old self).is_settled() { @is_settled_outside_all(moved[done..]) }
 
-    for host_page in pages.first_host_page()..pages.end_host_page() {
-      @settle_with_aliases(host_page, fresh: 0)
-    }
+    @settle_pages(pages)
   }
 }
 
@@ -84,7 +82,13 @@ fn Memory.move_end_of_file(edit self, id: MappingId, changed: Pages, end_page: I
 
 // Stores bytes in one small page of a file, and in every copy of that page.
 fn Memory.write_through(edit self, original: FilePage, skipped: Int, bytes: [u8]) {
+  claim if (old self).is_settled() { @is_settled() }
+
   @host.store_in_file(original.file, original.offset() + skipped, bytes)
   copies = @aliases.copies_of(original) else return
-  for page in copies { @host.fill(page * small_page_size + skipped, bytes) }
+  for page in copies {
+    invariant @host.keeps_rights(old @host)
+
+    @host.fill(page * small_page_size + skipped, bytes)
+  }
 }

@@ -1,15 +1,17 @@
 // A host page's four parts, packed so that one operation changes or plans all of them. plan.stet
 // has the same rules in plain words.
 
+part group_proofs
+
 import ./host { FileId, Sharing }
 import ./mappings { MappingId }
-import ./plan { Plan, plan_for }
+import ./plan { Plan, are_permitted, backing_for, is_unobstructed, lines_up, plan_for, suits }
 import ./protection {
-  PartRights, Protection, Rights, all_rights, all_rights_at, common_rights, for_every_part,
-  protection_with, right_to,
+  Access, PartRights, Protection, Rights, all_rights, all_rights_at, common_rights, for_every_part,
+  part_has_right, protection_with, right_to,
 }
 import ./sizes { Place, Places, all_places, first_place, has_place, parts_per_host_page, place_of }
-import ./small_page { Block, Contents, FilePage, Parts, SmallPage }
+import ./small_page { Block, Contents, FilePage, Parts, SmallPage, as_detached, permits }
 import ./source { Source }
 import ./spares { Labels, no_label }
 
@@ -95,14 +97,28 @@ pub inline fn Group.map(
   }
 }
 
-pub inline fn Group.unmap(edit self, places: Places) { @flags &= ~flag_at(:is_mapped, places) }
+pub inline fn Group.unmap(edit self, places: Places) {
+  claim every place: Place {
+    @small_page(place) == if has_place(places, place) { none } else { (old self).small_page(place) }
+  }
+
+  proof clears_one_flag(@flags, :is_mapped, places)
+  @flags &= ~flag_at(:is_mapped, places)
+}
 
 pub inline fn Group.protect(edit self, places: Places, protection: Protection) {
   @set_flags(u32(all_rights_at(places)), u32(for_every_part(protection.rights())))
 }
 
 // Makes some parts' bytes their own.
-pub inline fn Group.detach(edit self, places: Places) { @flags &= ~flag_at(:is_from_file, places) }
+pub inline fn Group.detach(edit self, places: Places) {
+  claim if places == (old self).sealed() { @has_pages_of(old self) }
+  claim if places == (old self).sealed() { @own() == ((old self).own() | places) }
+
+  proof clears_one_flag(@flags, :is_from_file, places)
+  proof places_describe_parts(self)
+  @flags &= ~flag_at(:is_from_file, places)
+}
 
 pub inline fn Group.put_past_end(edit self, places: Places) {
   @flags &= ~flag_at(:has_bytes, places)
@@ -120,15 +136,34 @@ inline fn Group.set_flags(edit self, mask: Flags, flags: Flags) {
 
 // The accesses that don't fault.
 pub inline fn Group.permitted(self) -> PartRights {
+  claim every place: Place, access: Access {
+    part_has_right(result, place, access) == permits(@small_page(place), access)
+  }
+
   u16.wrap(@flags) & all_rights_at(@with_bytes())
 }
 
 // Whether the host page goes straight through.
 pub inline fn Group.is_direct(self) -> Bool {
+  claim result == (backing_for(@small_pages()) is :direct(_, _))
+  claim if result { @own() == 0 }
+
+  proof {
+    places_describe_parts(self)
+    places_are_sets(@with_bytes(), 0)
+    places_are_sets(@own(), 0)
+    places_are_sets(@shared(), @with_bytes())
+  }
+
   places = @with_bytes()
   if places == 0 or @own() != 0 or (@shared() != 0 and @shared() != places) { return false }
   first = @parts[first_place(places)]
   start = first.index - first_place(places)
+  prove has_place(places, first_place(places))
+  prove if backing_for(@small_pages()) is :direct(block, _) {
+    start == 4 * block.index and first.file == block.file
+  }
+
   if place_of(start) != 0 { return false }
   for place in 1..parts_per_host_page {
     part = @parts[place]
@@ -137,6 +172,19 @@ pub inline fn Group.is_direct(self) -> Bool {
     }
   }
 
+  prove every place in 0..4 {
+    if has_place(places, place) {
+      @parts[place].file == first.file and @parts[place].index == start + place
+    }
+  }
+
+  proof places_are_sets(@shared(), 0)
+  prove start % 4 == 0 and start >= 0
+  prove lines_up(
+    @small_pages(),
+    Block { file: first.file, index: start / 4 },
+    if @shared() != 0 { :shared } else { :private },
+  )
   true
 }
 
@@ -148,19 +196,37 @@ pub inline fn Group.direct_block(self) -> (Block, Sharing) {
 
 // A host page `is_stale` if it's a copy, and has a file page that's stored to without checks.
 pub inline fn Group.rights_in_place(self, is_stale: Bool) -> PartRights {
+  claim every place: Place, access: Access {
+    part_has_right(result, place, access)
+      == (permits(@small_page(place), access) and not @goes_to_file(place, access, is_stale))
+  }
+
+  claim are_permitted(result, @small_pages())
+
+  proof masks_by_place(@permitted(), @following(), is_stale)
   to_file = for_every_part(if is_stale { all_rights } else { right_to(:store) })
   @permitted() & ~(to_file & all_rights_at(@following()))
 }
 
 pub inline fn Group.fast_rights(self, is_direct: Bool, is_stale: Bool) -> Rights {
+  claim every access: Access {
+    protection_with(result).allows(access) == every place in 0..4 {
+      permits(@small_page(place), access)
+        and ((is_direct and @shared() != 0) or not @goes_to_file(place, access, is_stale))
+    }
+  }
+
+  proof fast_rights_by_place(self, is_stale)
   common_rights(
     if is_direct and @shared() != 0 { @permitted() } else { @rights_in_place(is_stale) }
   )
 }
 
 pub fn Group.plan(self, has_fast_writer: Bool) -> Plan {
-  tested claim result == plan_for(@small_pages(), has_fast_writer)
+  claim result == plan_for(@small_pages(), has_fast_writer)
 
+  proof fast_rights_are_planned(self, has_fast_writer)
+  proof places_describe_parts(self)
   is_direct = @is_direct()
   protection = protection_with(@fast_rights(is_direct, has_fast_writer and not is_direct))
   if @with_bytes() == 0 { return Plan { backing: :nothing, protection } }
@@ -193,20 +259,34 @@ pub fn Group.small_pages(self) -> Parts {
 }
 
 pub fn Group.small_page(self, place: Place) -> SmallPage? {
-  if not has_place(@mapped(), place) { return none }
+  if not is_set(@flags, :is_mapped, place) { return none }
   protection = Protection {
-    can_load: has_place(@with_flag(:can_load), place),
-    can_store: has_place(@with_flag(:can_store), place),
-    can_fetch: has_place(@with_flag(:can_fetch), place),
+    can_load: is_set(@flags, :can_load, place),
+    can_store: is_set(@flags, :can_store, place),
+    can_fetch: is_set(@flags, :can_fetch, place),
   }
 
   SmallPage { mapping: @parts[place].mapping, protection, contents: @contents(place) }
 }
 
 fn Group.contents(self, place: Place) -> Contents {
-  if not has_place(@with_bytes(), place) { return :past_end }
-  if has_place(@own(), place) { return :own }
+  if not is_set(@flags, :has_bytes, place) { return :past_end }
+  if not is_set(@flags, :is_from_file, place) { return :own }
   original = @parts[place].original()
-  if not has_place(@following(), place) { return :sealed(original) }
-  :file(original, if has_place(@shared(), place) { :shared } else { :private })
+  if not is_set(@flags, :follows_file, place) { return :sealed(original) }
+  :file(original, if is_set(@flags, :is_shared, place) { :shared } else { :private })
+}
+
+fn is_set(flags: Flags, flag: Flag, place: Place) -> Bool {
+  ((flags >> (4 * Int(flag) + place)) & 1) != 0
+}
+
+pub spec fn Group.has_pages_of(self, other: Group) -> Bool {
+  every place: Place {
+    as_detached(@small_page(place)) == as_detached(other.small_page(place))
+  }
+}
+
+spec fn Group.goes_to_file(self, place: Place, access: Access, is_stale: Bool) -> Bool {
+  has_place(@following(), place) and (is_stale or access is :store)
 }

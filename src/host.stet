@@ -1,8 +1,8 @@
-// The simulated host. It maps and protects whole 16 KiB pages, and knows nothing of small ones.
+// The simulated host. It only maps and protects whole 16 KiB pages.
 
 part host_files
 
-import ./protection { Access, Protection, Rights, all_rights, protection_with, right_to }
+import ./protection { Access, Protection, Rights, all_rights, no_access, protection_with, right_to }
 import ./ram { Frame, Location, Ram, location_in, zero_frame, zeros }
 import ./sizes { Places, host_page_of, host_page_size, within_host_page }
 import ./spares { Labels, Spares }
@@ -17,7 +17,7 @@ type Tenure = unmapped | borrowed | sparse | clean | dirty | shared
 pub type Sharing = private | shared
 
 // An unmapped page's entry is all zeros, so the unused parts of the table take no real memory.
-data Entry {
+type Entry {
   frame: Frame = zero_frame,
   tenure: Tenure = :unmapped,
 
@@ -29,8 +29,9 @@ data Entry {
   // clears them whenever the frame or the tenure changes.
   notes: u16 = 0,
 }
+  claim ((@rights >> 4) & ~@rights) == 0
 
-inline fn Entry.protection(self) -> Rights { @rights & 0xf }
+inline fn Entry.protection(self) -> Rights { @rights & all_rights }
 
 // The accesses that can use the frame as it is.
 inline fn Entry.readiness(self) -> Rights {
@@ -66,14 +67,25 @@ pub fn Host.new(page_count: Size) -> Host {
 }
 
 // Replaces a page with zeros, which allow no access until `protect` is called.
-pub fn Host.map_zeros(edit self, page: Int) { @replace_entry(page, Entry { tenure: :borrowed }) }
+pub fn Host.map_zeros(edit self, page: Int) {
+  claim @keeps_rights_outside(old self, page)
 
-pub fn Host.unmap(edit self, page: Int) { @replace_entry(page, Entry {}) }
+  @replace_entry(page, Entry { tenure: :borrowed })
+}
+
+pub fn Host.unmap(edit self, page: Int) {
+  claim @keeps_rights_outside(old self, page)
+  claim @protection_of(page) == no_access and @notes_of(page) == 0
+
+  @replace_entry(page, Entry {})
+}
 
 pub inline fn Host.is_clean(self, page: Int) -> Bool { @entries[page].tenure is :clean }
 
 // Unmaps a clean page, and keeps its frame as a spare.
 pub inline fn Host.retire(edit self, page: Size, labels: Labels) {
+  claim @keeps_rights_outside(old self, page)
+
   require @is_clean(page)
 
   frame = replace(edit @entries[page], Entry {}).frame
@@ -83,16 +95,29 @@ pub inline fn Host.retire(edit self, page: Size, labels: Labels) {
 // Replaces a page with a clean one, and returns those of the places that already hold what's
 // wanted. The caller has to fill the others, which may hold anything.
 pub inline fn Host.map_spare(edit self, page: Size, wanted: Labels, places: Places) -> Places {
+  claim @keeps_rights_outside(old self, page)
+
   (frame, found) = @spares.take_best(page, wanted, places) else (@ram.allocate(), 0)
   @replace_entry(page, Entry { frame, tenure: :clean })
   found
 }
 
-pub fn Host.protect(edit self, page: Int, protection: Rights) { @entries[page].protect(protection) }
+pub fn Host.protect(edit self, page: Int, protection: Rights) {
+  claim @keeps_rights_outside(old self, page)
+  claim @protection_of(page) == protection_with(protection) and @keeps_frame(old self, page)
+
+  @entries[page].protect(protection)
+}
 
 pub inline fn Host.rights(self, page: Int) -> Rights { @entries[page].protection() }
 
-pub fn Host.set_notes(edit self, page: Int, notes: u16) { @entries[page].notes = notes }
+pub fn Host.set_notes(edit self, page: Int, notes: u16) {
+  claim @keeps_rights_outside(old self, page)
+  claim @protection_of(page) == (old self).protection_of(page) and @notes_of(page) == notes
+  claim @keeps_frame(old self, page)
+
+  @entries[page].notes = notes
+}
 
 // Whether a page is mapped so that its stores are seen nowhere else.
 pub fn Host.is_private(self, page: Int) -> Bool {
@@ -103,6 +128,8 @@ pub fn Host.is_private(self, page: Int) -> Bool {
 pub fn Host.is_dirty(self, page: Int) -> Bool { @entries[page].tenure is :dirty }
 
 pub fn Host.mark_clean(edit self, page: Int) {
+  claim @keeps_rights(old self)
+
   if @is_dirty(page) { @entries[page].hold(@entries[page].frame, :clean) }
 }
 
@@ -179,6 +206,8 @@ pub inline fn Host.store_sparsely(
 
 // Stores the program's bytes, which lie in one page, whatever its protection.
 pub fn Host.store(edit self, address: Int, bytes: [u8]) {
+  claim @keeps_rights(old self)
+
   page = host_page_of(address)
   if @entries[page].tenure is not :dirty | :shared { @make_dirty(page) }
   @bytes(address, bytes.size).copy_from(bytes)
@@ -186,12 +215,17 @@ pub fn Host.store(edit self, address: Int, bytes: [u8]) {
 
 // Like `store`, but for bytes that the layer puts there, so the page doesn't become dirty.
 pub fn Host.fill(edit self, address: Int, bytes: [u8]) {
+  claim @keeps_rights(old self)
+
   location = @locate_for_fill(address)
   @ram.bytes(location, bytes.size).copy_from(bytes)
 }
 
 // Zeroes bytes that lie in one page. A page that was never written still takes no memory.
 pub fn Host.clear(edit self, address: Int, size: Int) {
+  claim @keeps_rights(old self)
+  claim every page: Int { @keeps_frame(old self, page) }
+
   entry = @entries[host_page_of(address)]
   if entry.tenure is :sparse {
     @sparse_pages[entry.frame].clear(within_host_page(address), size)
@@ -231,6 +265,8 @@ inline fn Host.replace_entry(edit self, page: Int, replacement: Entry) {
 
 // Gives a borrowed or sparse page a frame of its own, with the same bytes.
 fn Host.copy_frame(edit self, page: Int) {
+  claim @keeps_rights(old self)
+
   edit entry = @entries[page]
   if entry.tenure is :unmapped { panic("a store to an unmapped host page") }
   frame = @ram.allocate_copy(if entry.tenure is :sparse { zero_frame } else { entry.frame })
@@ -247,4 +283,29 @@ fn Host.copy_frame(edit self, page: Int) {
 
 pub spec fn Host.protection_of(self, page: Int) -> Protection {
   protection_with(@entries.get(page)?.protection() else 0)
+}
+
+pub spec fn Host.notes_of(self, page: Int) -> u16 { @entries.get(page)?.notes else 0 }
+
+// A page has the protection that it had, and either the same notes or none.
+pub spec fn Host.keeps_rights_at(self, before: Host, page: Int) -> Bool {
+  @protection_of(page) == before.protection_of(page)
+    and (@notes_of(page) == 0 or @notes_of(page) == before.notes_of(page))
+}
+
+pub spec fn Host.keeps_rights(self, before: Host) -> Bool {
+  every page: Int { @keeps_rights_at(before, page) }
+}
+
+pub spec fn Host.keeps_rights_outside(self, before: Host, page: Int) -> Bool {
+  every other: Int { other == page or @keeps_rights_at(before, other) }
+}
+
+// If a page had a frame of its own, it still has that one.
+pub spec fn Host.keeps_frame(self, before: Host, page: Int) -> Bool {
+  if before.entries.get(page) is some(was) and was.tenure is :clean | :dirty {
+    @entries.get(page) is some(now) and now.tenure is :clean | :dirty and now.frame == was.frame
+  } else {
+    true
+  }
 }

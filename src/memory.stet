@@ -6,21 +6,21 @@ import unicode
 import ./aliases { Aliases }
 import ./failures { Fault, Refusal }
 import ./gaps { Gaps }
-import ./group { Group, flags_for }
+import ./group { Group, fast_rights_are_planned, flags_for }
 import ./host { FileId, FileMode, Host, Sharing }
 import ./mappings { Mapping, MappingId, Mappings }
 import ./page_table { PageTable }
-import ./plan { Plan, Reason, all_permit, is_uniform, obstacle, suits }
+import ./plan { Plan, Reason, all_permit, are_permitted, is_uniform, obstacle, suits }
 import ./protection {
   Access, PartRights, Protection, all_rights_at, for_every_part, part_has_right, right_to,
 }
 import ./routes { Route, Routes }
 import ./sizes {
-  Pages, Places, all_places, first_place, has_place, host_page_of, host_page_size,
+  Pages, Place, Places, all_places, first_place, has_place, host_page_of, host_page_size,
   is_in_one_host_page, is_in_one_page, only_place, page_of, parts_per_host_page, pieces, place_of,
   places_before, small_page_size, within_host_page, within_page,
 }
-import ./small_page { FilePage, fault_cause, permits }
+import ./small_page { FilePage, Parts, as_detached, fault_cause, permits }
 import ./source { Source }
 import ./sparse { is_in_one_line }
 
@@ -89,6 +89,8 @@ pub fn Memory.map_at(
   shift = page_of(source.offset()) - pages.first
   end_of_bytes = if source is :zeros { pages.end } else { @end_page_of(file) - shift }
   for host_page in pages.first_host_page()..pages.end_host_page() {
+    invariant if (old self).is_settled() { @is_settled() }
+
     places = pages.places_in(host_page)
     @change_group(host_page, replaced: places, change: (edit group) => {
       group.map(places, flags, mapping, file, host_page * parts_per_host_page + shift)
@@ -111,13 +113,23 @@ pub fn Memory.unmap(edit self, address: Int, size: Int) fails Refusal {
     if succeeds and address <= page * 4096 < address + size {
       @table.get(page) is none
     } else {
-      @table.get(page) == (old @table).get(page)
+      as_detached(@table.get(page)) == as_detached((old @table).get(page))
     }
   }
 
   pages = @pages_in(address, size)
   @gaps.release(pages)
   for host_page in pages.first_host_page()..pages.end_host_page() {
+    invariant if (old self).is_settled() { @is_settled() }
+    invariant every other: Int, place: Place {
+      if other < host_page and pages.first <= other * 4 + place < pages.end {
+        @table.group(other).small_page(place) is none
+      } else {
+        as_detached(@table.group(other).small_page(place))
+          == as_detached((old @table).group(other).small_page(place))
+      }
+    }
+
     places = pages.places_in(host_page) & @table.group(host_page).mapped()
     if places != 0 {
       @change_group(host_page, replaced: places, change: (edit group) => group.unmap(places))
@@ -131,6 +143,8 @@ pub fn Memory.protect(edit self, address: Int, size: Int, protection: Protection
   if size == 0 and address % small_page_size == 0 { return }
   pages = @pages_in(address, size)
   for host_page in pages.first_host_page()..pages.end_host_page() {
+    invariant if (old self).is_settled() { @is_settled() }
+
     (places, refusal) = @protectable(host_page, pages.places_in(host_page), protection)
     if places != 0 {
       @change_group(

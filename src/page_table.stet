@@ -51,5 +51,5 @@ fn new_chunk() -> Box<[Group; chunk_size]> {
 pub spec fn PageTable.parts_of(self, host_page: Int) -> Parts { @group(host_page).small_pages() }
 
 pub spec fn PageTable.has_pages_of(self, other: PageTable) -> Bool {
-  every host_page: Int { @parts_of(host_page) == other.parts_of(host_page) }
+  every host_page: Int { @group(host_page).has_pages_of(other.group(host_page)) }
 }

@@ -1,8 +1,10 @@
-// Works out what a host page must contain and allow, from its four parts.
+// Works out what a host page must contain and allow, from its four parts. These are the plain
+// rules. group.stet has the faster ones that plan each host page, which are proved to agree with
+// them.
 
 import ./host { Sharing }
-import ./protection { Access, PartRights, Protection, for_every_part, no_access }
-import ./sizes { parts_per_host_page }
+import ./protection { Access, PartRights, Protection, for_every_part, no_access, part_has_right }
+import ./sizes { Place, parts_per_host_page }
 import ./small_page { Block, FilePage, Parts, SmallPage, permits }
 
 // A `direct` page is the host's own mapping of a file. An `assembled` one is private memory, which
@@ -40,6 +42,10 @@ pub type Reason =
 pub fn plan_for(parts: Parts, has_fast_writer: Bool) -> Plan {
   claim suits(result.protection, parts)
   claim result.backing == backing_for(parts)
+  claim every access: Access {
+    result.protection.allows(access)
+      == is_unobstructed(parts, result.backing is :assembled(_), has_fast_writer, access)
+  }
 
   // A store without checks never lands in a copy of a shared file, or in a page that's still
   // following its file.
@@ -72,6 +78,11 @@ pub fn backing_for(parts: Parts) -> Backing {
     }
   }
 
+  claim (result is :nothing) == every part in parts { part?.contents is none | some(:past_end) }
+  claim if result is :assembled(listed) {
+    every place, part in parts { listed[place] is none or part?.contents is some(:file(_, _)) }
+  }
+
   // Whatever happens to its neighbors, a part that has bytes keeps a place for them.
   claim every place, part in parts {
     match part?.contents {
@@ -102,6 +113,9 @@ pub fn backing_for(parts: Parts) -> Backing {
 
 // What keeps one kind of access off the fast path, if anything does.
 pub fn obstacle(parts: Parts, has_fast_writer: Bool, access: Access) -> Reason? {
+  claim (result is none)
+    == is_unobstructed(parts, backing_for(parts) is :assembled(_), has_fast_writer, access)
+
   is_copied = backing_for(parts) is :assembled(_)
   for part in parts {
     page = part else return :unmapped_neighbor
@@ -153,6 +167,35 @@ pub spec fn suits(protection: Protection, parts: Parts) -> Bool {
   }
 }
 
+pub spec fn is_unobstructed(
+  parts: Parts,
+  is_copied: Bool,
+  has_fast_writer: Bool,
+  access: Access,
+) -> Bool {
+  every part in parts {
+    permits(part, access)
+      and if part?.contents is some(:file(_, sharing)) {
+        if access is :store {
+          sharing is :shared and not is_copied
+        } else {
+          not (is_copied and has_fast_writer)
+        }
+      } else {
+        true
+      }
+  }
+}
+
+// None of these rights is to an access that would fault.
+pub spec fn are_permitted(rights: PartRights, parts: Parts) -> Bool {
+  opaque
+
+  every place: Place, access: Access {
+    if part_has_right(rights, place, access) { permits(parts[place], access) }
+  }
+}
+
 pub spec fn all_permit(parts: Parts, access: Access) -> Bool {
   every part in parts { permits(part, access) }
 }
@@ -172,7 +215,7 @@ pub spec fn is_uniform(parts: Parts, access: Access) -> Bool {
 pub spec fn is_detached(part: SmallPage?) -> Bool { part?.contents is some(:own | :sealed(_)) }
 
 // Each part that has bytes shows those that the host would put there, if it mapped this block.
-spec fn lines_up(parts: Parts, block: Block, sharing: Sharing) -> Bool {
+pub spec fn lines_up(parts: Parts, block: Block, sharing: Sharing) -> Bool {
   every place, part in parts {
     match part?.contents {
       some(:own) => false

@@ -1,6 +1,6 @@
 // The kinds of access, and which of them a page allows.
 
-import ./sizes { Place, Places, all_places }
+import ./sizes { Place, Places }
 
 pub type Access = load | store | fetch
 
@@ -21,7 +21,7 @@ pub fn Protection.allows(self, access: Access) -> Bool {
 }
 
 // A protection with one bit for each kind of access.
-pub type Rights = u8
+pub type Rights = u8 where it <= 7
 
 pub const all_rights: Rights = 7
 
@@ -33,7 +33,7 @@ pub inline fn right_to(access: Access) -> Rights {
   }
 }
 
-pub fn Protection.rights(self) -> Rights {
+internal fn Protection.rights(self) -> Rights {
   u8(Int(@can_load) + 2 * Int(@can_store) + 4 * Int(@can_fetch))
 }
 
@@ -48,10 +48,6 @@ pub fn protection_with(rights: Rights) -> Protection {
 // The rights of each of a host page's parts. There are four bits for each kind of access, one for
 // each place.
 pub type PartRights = u16
-
-pub inline fn places_with_right(rights: PartRights, access: Access) -> Places {
-  (Int(rights) >> (4 * Int(access))) & all_places
-}
 
 pub inline fn all_rights_at(places: Places) -> PartRights { u16(places * 0x111) }
 

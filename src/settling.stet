@@ -9,6 +9,8 @@ inline fn Memory.change_group(
   replaced: Places,
   change: fn(edit Group),
 ) {
+  claim if (old self).is_settled() { @is_settled() }
+
   var has_aliases = false
   @table.change(host_page, (edit group) => {
     keep_stores(edit @host, host_page, edit group)
@@ -21,12 +23,28 @@ inline fn Memory.change_group(
     }
   })
 
+  prove every other: Int {
+    other == host_page or @table.group(other) == (old @table).group(other)
+  }
+
+  prove @host.keeps_rights_outside(old @host, host_page)
+  prove every other: Int {
+    if other != host_page and (old self).is_settled_at(other) { @is_settled_at(other) }
+  }
+
+  prove has_aliases or @is_settled_at(host_page)
   if has_aliases { @settle_with_aliases(host_page, replaced) }
 }
 
 // Moves what the host knows of past stores into the table. Any sealed part of a dirty page may hold
 // one, so its bytes are its own from now on, and the parts that are mapped next start clean.
 inline fn keep_stores(edit host: Host, host_page: Size, edit group: Group) {
+  claim host.keeps_rights(old host) and group.has_pages_of(old group)
+  claim host.keeps_frame(old host, host_page)
+  claim if (old host).is_dirty(host_page) {
+    group.own() == ((old group).own() | (old group).sealed())
+  }
+
   if not host.is_dirty(host_page) { return }
   group.detach(group.sealed())
   host.mark_clean(host_page)
@@ -48,22 +66,60 @@ inline fn release_parts(edit mappings: Mappings, group: Group, places: Places) {
 // Saves a host page's copies of sealed pages before some of its parts go, unless the rest have
 // bytes of their own.
 inline fn retire_copy(edit host: Host, host_page: Size, group: Group, going: Places) {
+  claim host.keeps_rights_outside(old host, host_page)
+  claim if (group.own() & ~going) != 0 { host.keeps_frame(old host, host_page) }
+
   if group.sealed() != 0 and (group.own() & ~going) == 0 and host.is_clean(host_page) {
     host.retire(host_page, group.labels())
   }
 }
 
+fn Memory.settle_pages(edit self, pages: Pages) {
+  claim every other: Int {
+    if touches(pages, other) or (old self).is_settled_at(other) { @is_settled_at(other) }
+  }
+
+  for host_page in pages.first_host_page()..pages.end_host_page() {
+    invariant every other: Int {
+      if pages.first_host_page() <= other < host_page or (old self).is_settled_at(other) {
+        @is_settled_at(other)
+      }
+    }
+
+    @settle_with_aliases(host_page, fresh: 0)
+  }
+}
+
 // Settles a host page that follows a file, or did, and then those whose plans that has changed.
 fn Memory.settle_with_aliases(edit self, host_page: Size, fresh: Places) {
+  claim @table.has_pages_of(old @table)
+
+  claim every other: Int {
+    if other == host_page or (old self).is_settled_at(other) { @is_settled_at(other) }
+  }
+
   @routes.forget_all()
 
   // This ends, because whether a host page is a fast writer depends on its own parts alone.
   var affected = @apply_and_record_plan(host_page, fresh)
-  while affected.pop() is some(next) { affected.append(@apply_and_record_plan(next, 0)) }
+  while affected.pop() is some(next) {
+    invariant @table.has_pages_of(old @table)
+    invariant every other: Int {
+      if other == host_page or (old self).is_settled_at(other) { @is_settled_at(other) }
+    }
+
+    affected.append(@apply_and_record_plan(next, 0))
+  }
 }
 
 // Returns the host pages whose plans this may have changed.
 fn Memory.apply_and_record_plan(edit self, host_page: Size, fresh: Places) -> List<Int> {
+  claim @table.has_pages_of(old @table)
+
+  claim every other: Int {
+    if other == host_page or (old self).is_settled_at(other) { @is_settled_at(other) }
+  }
+
   has_fast_writer = @aliases.has_fast_writer(@table.group(host_page))
   var plan = Plan {}
   @table.change(host_page, (edit group) => {
@@ -84,6 +140,10 @@ inline fn apply_plan(
   fresh: Places,
   has_fast_writer: Bool,
 ) {
+  claim serves(host, host_page, group.small_pages())
+  claim if (group.own() & ~fresh) != 0 { host.keeps_frame(old host, host_page) }
+  claim host.keeps_rights_outside(old host, host_page)
+
   if group.with_bytes() == 0 { return host.unmap(host_page) }
   is_direct = group.is_direct()
   if is_direct {
@@ -93,6 +153,7 @@ inline fn apply_plan(
     assemble(edit host, host_page, group, fresh)
   }
 
+  proof fast_rights_are_planned(group, has_fast_writer)
   is_stale = has_fast_writer and not is_direct
   host.protect(host_page, group.fast_rights(is_direct, is_stale))
   note_rights(edit host, host_page, group.rights_in_place(is_stale))
@@ -100,12 +161,23 @@ inline fn apply_plan(
 
 // Keeps the rights that only need a check where `passes_check` finds them.
 inline fn note_rights(edit host: Host, host_page: Int, rights: PartRights) {
+  claim host.keeps_rights_outside(old host, host_page)
+  claim host.protection_of(host_page) == (old host).protection_of(host_page)
+  claim host.keeps_frame(old host, host_page)
+  claim every place: Place, access: Access {
+    if part_has_right(host.notes_of(host_page), place, access) {
+      part_has_right(rights, place, access)
+    }
+  }
+
   host.set_notes(host_page, rights & for_every_part(host.readiness(host_page)))
 }
 
 inline fn assemble(edit host: Host, host_page: Size, group: Group, fresh: Places) {
-  // A private host page may hold bytes that exist nowhere else, so it stays while any part needs
-  // it.
+  claim host.keeps_rights_outside(old host, host_page)
+  claim if (group.own() & ~fresh) != 0 { host.keeps_frame(old host, host_page) }
+
+  // A private host page may hold bytes that exist nowhere else, so it stays while they're needed.
   kept = if host.is_private(host_page) { (group.own() | group.sealed()) & ~fresh } else { 0 }
   in_place = if kept != 0 {
     kept
@@ -121,6 +193,8 @@ inline fn assemble(edit host: Host, host_page: Size, group: Group, fresh: Places
 }
 
 fn fill_parts(edit host: Host, host_page: Size, group: Group, places: Places) {
+  claim host.keeps_rights(old host) and host.keeps_frame(old host, host_page)
+
   for place, part in group.parts {
     if not has_place(places, place) { continue }
     address = host_page * host_page_size + place * small_page_size
@@ -133,7 +207,13 @@ fn fill_parts(edit host: Host, host_page: Size, group: Group, places: Places) {
 }
 
 spec fn Memory.is_settled_at(self, host_page: Int) -> Bool {
-  suits(@host.protection_of(host_page), @table.parts_of(host_page))
+  serves(@host, host_page, @table.parts_of(host_page))
+}
+
+// A host page's protection suits these parts, and its notes let nothing past that would fault.
+spec fn serves(host: Host, host_page: Int, parts: Parts) -> Bool {
+  suits(host.protection_of(host_page), parts)
+    and (host.notes_of(host_page) == 0 or are_permitted(host.notes_of(host_page), parts))
 }
 
 // Every host page's protection suits its parts.

@@ -58,6 +58,12 @@ pub fn Pages.end_host_page(self) -> Int { @end.ceil_div(parts_per_host_page) }
 
 // The parts that a run has in one of the host pages that it touches.
 pub inline fn Pages.places_in(self, host_page: Int) -> Places {
+  claim if @first >= 0 and @first_host_page() <= host_page < @end_host_page() {
+    every place: Place {
+      has_place(result, place) == (@first <= host_page * 4 + place < @end)
+    }
+  }
+
   from_first = if host_page == @first >> 2 { all_places << place_of(@first) } else { all_places }
   to_end = if host_page == @end >> 2 { only_place(place_of(@end)) - 1 } else { all_places }
   from_first & to_end

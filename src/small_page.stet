@@ -34,6 +34,15 @@ pub data SmallPage { mapping: MappingId, protection: Protection, contents: Conte
 // The four small pages that share a host page. One that isn't mapped is none.
 pub type Parts = [SmallPage?; 4]
 
+// A page without the difference between sealed and own, which the table only learns of later.
+pub spec fn as_detached(page: SmallPage?) -> SmallPage? {
+  if page is some(mapped) and mapped.contents is :sealed(_) {
+    SmallPage { ..mapped, contents: :own }
+  } else {
+    page
+  }
+}
+
 // Why an access faults.
 pub type Cause = unmapped | protected | past_end_of_file
 

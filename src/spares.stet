@@ -34,6 +34,10 @@ pub inline fn Spares.put(edit self, host_page: Size, frame: Frame, labels: Label
   replace(edit shelf.spares[shelf.last], Spare { frame, labels }).frame
 }
 
+// A spare that lacks something scores one for each part that it has, which is less than these.
+const vacant_score = 4
+const complete_score = 5
+
 // Takes the spare that has most of what a host page wants, and says which parts it has. While the
 // shelf has room, it only gives one that has them all, so that the others aren't overwritten.
 pub inline fn Spares.take_best(
@@ -43,6 +47,8 @@ pub inline fn Spares.take_best(
   places: Places,
 ) -> (Frame, Places)? {
   edit shelf = @shelves.value[host_page % shelf_count]
+
+  // Usually one is exactly right, which is quicker to find than to score them all.
   for at, edit spare in shelf.spares {
     if spare.labels == wanted and spare.frame.take() is some(frame) {
       shelf.last = at
@@ -54,9 +60,9 @@ pub inline fn Spares.take_best(
   for at, spare in shelf.spares {
     found = spare.matches(wanted) & places
     score = if spare.frame is none {
-      4
+      vacant_score
     } else if found == places {
-      5
+      complete_score
     } else {
       u8(found).count_ones()
     }

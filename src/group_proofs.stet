@@ -1,0 +1,104 @@
+// Lemmas that tie a group's bits to the small pages that they stand for.
+
+part of group
+
+// What each set of places says about the small pages.
+proof fn places_describe_parts(group: Group) {
+  claim every place in 0..4 { describes(group, place) } by { describes_part(group, place) }
+}
+
+proof fn describes_part(group: Group, place: Place) {
+  claim describes(group, place)
+
+  places_nest(group.flags, place)
+}
+
+spec fn describes(group: Group, place: Place) -> Bool {
+  contents = group.small_page(place)?.contents
+  has_place(group.with_bytes(), place) == (contents is some(:own | :sealed(_) | :file(_, _)))
+    and has_place(group.own(), place) == (contents is some(:own))
+    and has_place(group.sealed(), place) == (contents is some(:sealed(_)))
+    and has_place(group.following(), place) == (contents is some(:file(_, _)))
+    and has_place(group.shared(), place) == (contents is some(:file(_, :shared)))
+}
+
+proof fn places_nest(flags: Flags, place: Place) {
+  spec group = Group { ..empty_group, flags }
+  spec has_bytes = is_set(flags, :is_mapped, place) and is_set(flags, :has_bytes, place)
+  spec is_from_file = has_bytes and is_set(flags, :is_from_file, place)
+  spec follows = is_from_file and is_set(flags, :follows_file, place)
+
+  claim has_place(group.with_bytes(), place) == has_bytes
+  claim has_place(group.own(), place) == (has_bytes and not is_from_file)
+  claim has_place(group.sealed(), place) == (is_from_file and not follows)
+  claim has_place(group.following(), place) == follows
+  claim has_place(group.shared(), place) == (follows and is_set(flags, :is_shared, place))
+}
+
+proof fn places_are_sets(a: Places, b: Places) {
+  claim (a == b) == every place in 0..4 { has_place(a, place) == has_place(b, place) } by bits
+  claim (a == 0) == every place in 0..4 { not has_place(a, place) } by bits
+}
+
+proof fn clears_one_flag(flags: Flags, cleared: Flag, places: Places) {
+  claim every flag: Flag, place: Place {
+    is_set(flags & ~flag_at(cleared, places), flag, place)
+      == (is_set(flags, flag, place) and not (flag == cleared and has_place(places, place)))
+  }
+}
+
+proof fn common_rights_by_place(rights: PartRights) {
+  claim every access: Access {
+    protection_with(common_rights(rights)).allows(access)
+      == every place in 0..4 { part_has_right(rights, place, access) }
+  }
+}
+
+proof fn masks_by_place(rights: PartRights, places: Places, is_stale: Bool) {
+  spec mask =
+    for_every_part(if is_stale { all_rights } else { right_to(:store) }) & all_rights_at(places)
+
+  claim every place: Place, access: Access {
+    part_has_right(rights & ~mask, place, access)
+      == (part_has_right(rights, place, access)
+        and not (has_place(places, place) and (is_stale or access is :store)))
+  }
+}
+
+proof fn fast_rights_by_place(group: Group, is_stale: Bool) {
+  claim every access: Access {
+    protection_with(common_rights(group.permitted())).allows(access)
+      == every place in 0..4 { permits(group.small_page(place), access) }
+  }
+
+  claim every access: Access {
+    protection_with(common_rights(group.rights_in_place(is_stale))).allows(access)
+      == every place in 0..4 {
+        permits(group.small_page(place), access) and not group.goes_to_file(place, access, is_stale)
+      }
+  }
+
+  common_rights_by_place(group.permitted())
+  common_rights_by_place(group.rights_in_place(is_stale))
+}
+
+pub proof fn fast_rights_are_planned(group: Group, has_fast_writer: Bool) {
+  spec is_direct = group.is_direct()
+  spec fast = protection_with(group.fast_rights(is_direct, has_fast_writer and not is_direct))
+
+  claim fast == plan_for(group.small_pages(), has_fast_writer).protection
+  claim suits(fast, group.small_pages())
+
+  places_describe_parts(group)
+  places_are_sets(group.shared(), 0)
+  prove every access: Access {
+    fast.allows(access)
+      == is_unobstructed(group.small_pages(), not is_direct, has_fast_writer, access)
+  }
+
+  spec planned = plan_for(group.small_pages(), has_fast_writer).protection
+  prove every access: Access { fast.allows(access) == planned.allows(access) }
+  prove fast.allows(:load) == planned.allows(:load)
+  prove fast.allows(:store) == planned.allows(:store)
+  prove fast.allows(:fetch) == planned.allows(:fetch)
+}
