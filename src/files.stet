@@ -86,9 +86,5 @@ fn Memory.write_through(edit self, original: FilePage, skipped: Int, bytes: [u8]
 
   @host.store_in_file(original.file, original.offset() + skipped, bytes)
   copies = @aliases.copies_of(original) else return
-  for page in copies {
-    invariant @host.keeps_rights(old @host)
-
-    @host.fill(page * small_page_size + skipped, bytes)
-  }
+  for page in copies { @host.fill(page * small_page_size + skipped, bytes) }
 }

@@ -159,7 +159,6 @@ pub inline fn Group.is_direct(self) -> Bool {
   if places == 0 or @own() != 0 or (@shared() != 0 and @shared() != places) { return false }
   first = @parts[first_place(places)]
   start = first.index - first_place(places)
-  prove has_place(places, first_place(places))
   prove if backing_for(@small_pages()) is :direct(block, _) {
     start == 4 * block.index and first.file == block.file
   }
@@ -178,7 +177,6 @@ pub inline fn Group.is_direct(self) -> Bool {
     }
   }
 
-  proof places_are_sets(@shared(), 0)
   prove start % 4 == 0 and start >= 0
   prove lines_up(
     @small_pages(),

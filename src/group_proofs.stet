@@ -4,13 +4,7 @@ part of group
 
 // What each set of places says about the small pages.
 proof fn places_describe_parts(group: Group) {
-  claim every place in 0..4 { describes(group, place) } by { describes_part(group, place) }
-}
-
-proof fn describes_part(group: Group, place: Place) {
-  claim describes(group, place)
-
-  places_nest(group.flags, place)
+  claim every place in 0..4 { describes(group, place) }
 }
 
 spec fn describes(group: Group, place: Place) -> Bool {
@@ -20,19 +14,6 @@ spec fn describes(group: Group, place: Place) -> Bool {
     and has_place(group.sealed(), place) == (contents is some(:sealed(_)))
     and has_place(group.following(), place) == (contents is some(:file(_, _)))
     and has_place(group.shared(), place) == (contents is some(:file(_, :shared)))
-}
-
-proof fn places_nest(flags: Flags, place: Place) {
-  spec group = Group { ..empty_group, flags }
-  spec has_bytes = is_set(flags, :is_mapped, place) and is_set(flags, :has_bytes, place)
-  spec is_from_file = has_bytes and is_set(flags, :is_from_file, place)
-  spec follows = is_from_file and is_set(flags, :follows_file, place)
-
-  claim has_place(group.with_bytes(), place) == has_bytes
-  claim has_place(group.own(), place) == (has_bytes and not is_from_file)
-  claim has_place(group.sealed(), place) == (is_from_file and not follows)
-  claim has_place(group.following(), place) == follows
-  claim has_place(group.shared(), place) == (follows and is_set(flags, :is_shared, place))
 }
 
 proof fn places_are_sets(a: Places, b: Places) {
@@ -98,7 +79,4 @@ pub proof fn fast_rights_are_planned(group: Group, has_fast_writer: Bool) {
 
   spec planned = plan_for(group.small_pages(), has_fast_writer).protection
   prove every access: Access { fast.allows(access) == planned.allows(access) }
-  prove fast.allows(:load) == planned.allows(:load)
-  prove fast.allows(:store) == planned.allows(:store)
-  prove fast.allows(:fetch) == planned.allows(:fetch)
 }

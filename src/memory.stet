@@ -89,8 +89,6 @@ pub fn Memory.map_at(
   shift = page_of(source.offset()) - pages.first
   end_of_bytes = if source is :zeros { pages.end } else { @end_page_of(file) - shift }
   for host_page in pages.first_host_page()..pages.end_host_page() {
-    invariant if (old self).is_settled() { @is_settled() }
-
     places = pages.places_in(host_page)
     @change_group(host_page, replaced: places, change: (edit group) => {
       group.map(places, flags, mapping, file, host_page * parts_per_host_page + shift)
@@ -120,7 +118,6 @@ pub fn Memory.unmap(edit self, address: Int, size: Int) fails Refusal {
   pages = @pages_in(address, size)
   @gaps.release(pages)
   for host_page in pages.first_host_page()..pages.end_host_page() {
-    invariant if (old self).is_settled() { @is_settled() }
     invariant every other: Int, place: Place {
       if other < host_page and pages.first <= other * 4 + place < pages.end {
         @table.group(other).small_page(place) is none
@@ -143,8 +140,6 @@ pub fn Memory.protect(edit self, address: Int, size: Int, protection: Protection
   if size == 0 and address % small_page_size == 0 { return }
   pages = @pages_in(address, size)
   for host_page in pages.first_host_page()..pages.end_host_page() {
-    invariant if (old self).is_settled() { @is_settled() }
-
     (places, refusal) = @protectable(host_page, pages.places_in(host_page), protection)
     if places != 0 {
       @change_group(

@@ -27,12 +27,10 @@ inline fn Memory.change_group(
     other == host_page or @table.group(other) == (old @table).group(other)
   }
 
-  prove @host.keeps_rights_outside(old @host, host_page)
   prove every other: Int {
     if other != host_page and (old self).is_settled_at(other) { @is_settled_at(other) }
   }
 
-  prove has_aliases or @is_settled_at(host_page)
   if has_aliases { @settle_with_aliases(host_page, replaced) }
 }
 
@@ -80,12 +78,6 @@ fn Memory.settle_pages(edit self, pages: Pages) {
   }
 
   for host_page in pages.first_host_page()..pages.end_host_page() {
-    invariant every other: Int {
-      if pages.first_host_page() <= other < host_page or (old self).is_settled_at(other) {
-        @is_settled_at(other)
-      }
-    }
-
     @settle_with_aliases(host_page, fresh: 0)
   }
 }
