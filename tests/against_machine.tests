@@ -2,6 +2,7 @@
 
 import random
 import smallpages { Access, Fault, FileId, Memory, Protection, Source, read_write }
+import ./helpers { failure_of }
 import ./machine { Machine, Origin }
 
 // There are few pages, so that calls often meet.
@@ -316,9 +317,4 @@ fn Trial.random_range(edit self, pages: Int) -> (Size, Size) {
   near_edge = max(0, @rng.below(pages + 1) * 4096 - 8 + @rng.below(12))
   start = if @rng.chance(0.7) { near_edge } else { @rng.below(pages * 4096) }
   (start, @rng.below(if @rng.chance(0.9) { 10 } else { 10_000 }))
-}
-
-fn failure_of<E: Owned>(call: fn() fails E) -> E? {
-  call() catch failure { return failure }
-  none
 }

@@ -11,3 +11,8 @@ pub fn bytes_at(memory: Memory, address: Int, size: Size) -> List<u8> {
 
 // A file's contents, in which each byte is one more than the number of its small page.
 pub fn numbered_pages(size: Size) -> List<u8> { List.filled_by(size, at => u8(at / 0x1000 + 1)) }
+
+pub fn failure_of<E: Owned>(call: fn() fails E) -> E? {
+  call() catch failure { return failure }
+  none
+}
