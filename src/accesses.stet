@@ -4,8 +4,6 @@
 
 part of memory
 
-import hint
-
 // Whether the host lets this access through with no check.
 pub fn Memory.is_fast(self, address: Int, access: Access) -> Bool {
   spec parts = @table.parts_of(address.floor_div(16384))
@@ -35,7 +33,6 @@ pub inline fn Memory.fetch(self, address: Int, edit buffer: [u8]) fails Fault {
 // Copies bytes into memory. If any byte faults, none is written.
 pub inline fn Memory.write(edit self, address: Int, bytes: [u8]) fails Fault {
   if not @store_at_once(address, bytes.size, (edit target) => target.copy_from(bytes)) {
-    hint.cold_path()
     @write_in_pieces(address, bytes)
   }
 }
@@ -47,7 +44,6 @@ inline fn Memory.store_at_once(edit self, address: Int, size: Size, store: fn(ed
     return true
   }
 
-  hint.cold_path()
   route = @routes.slot_for(page_of(address))
   if route.page != page_of(address) or not is_in_one_page(address, size) { return false }
   in_file = route.place_in_file * small_page_size + within_page(address)
@@ -60,7 +56,6 @@ inline fn Memory.read_as(self, access: Access, address: Int, edit buffer: [u8]) 
   if @is_immediate(address, buffer.size, access) {
     buffer.copy_from(@host.bytes(address, buffer.size))
   } else {
-    hint.cold_path()
     @read_in_pieces(access, address, edit buffer)
   }
 }
@@ -74,7 +69,6 @@ inline fn Memory.is_immediate(self, address: Int, size: Size, access: Access) ->
 
   if not (@host.has_page_at(address) and is_in_one_host_page(address, size)) { return false }
   if @is_open(address, size, access) { return true }
-  hint.cold_path()
   is_in_one_page(address, size) and @passes_check(address, access)
 }
 
@@ -94,8 +88,6 @@ inline fn Memory.passes_check(self, address: Int, access: Access) -> Bool {
 
 fn Memory.write_in_pieces(edit self, address: Int, bytes: [u8]) {
   claim if (old self).is_settled() { @is_settled() }
-
-  hint.no_inline()
 
   // A real machine readies each page in turn before it stores anything. So a private page stops
   // following its file even if a later page faults.
@@ -180,7 +172,6 @@ inline fn Memory.file_to_use(self, address: Int, access: Access) -> (FilePage, S
 }
 
 fn Memory.read_in_pieces(self, access: Access, address: Int, edit buffer: [u8]) {
-  hint.no_inline()
   if not buffer.is_empty() and is_in_one_page(address, buffer.size) {
     @check_access(address, access)
     return @read_piece(access, address, edit buffer)

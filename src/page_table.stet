@@ -1,6 +1,5 @@
 // The program's view of its address space, which is kept in groups of one host page.
 
-import hint
 import ./group { Group, empty_group }
 import ./sizes { parts_per_host_page, place_of }
 import ./small_page { Parts, SmallPage }
@@ -43,10 +42,7 @@ pub inline fn PageTable.for_each(self, visit: fn(Int, Group)) {
   }
 }
 
-fn new_chunk() -> Box<[Group; chunk_size]> {
-  hint.no_inline()
-  Box.of([empty_group; chunk_size])
-}
+fn new_chunk() -> Box<[Group; chunk_size]> { Box.of([empty_group; chunk_size]) }
 
 pub spec fn PageTable.parts_of(self, host_page: Int) -> Parts { @group(host_page).small_pages() }
 

@@ -37,7 +37,6 @@ pub inline fn Memory.store64(edit self, address: Int, value: u64) fails Fault {
 
 inline fn Memory.load_word(self, address: Int, size: Size, decode: fn([u8]) -> u64) -> u64 {
   if @is_immediate(address, size, :load) { return decode(@host.bytes(address, size)) }
-  hint.cold_path()
   @load_slowly(address, size)
 }
 
@@ -49,13 +48,11 @@ inline fn Memory.store_word(
   encode: fn(edit [u8]),
 ) {
   if @store_at_once(address, size, encode) { return }
-  hint.cold_path()
   @store_slowly(address, size, value)
 }
 
 // Only the result's low `size` bytes count.
 fn Memory.load_slowly(self, address: Int, size: Size) -> u64 {
-  hint.no_inline()
   if @host.is_sparse_at(address) and is_in_one_line(address, size) and @allows(address, :load) {
     return @host.load_sparse_word(address)
   }
@@ -64,14 +61,12 @@ fn Memory.load_slowly(self, address: Int, size: Size) -> u64 {
 }
 
 fn Memory.load_in_pieces(self, address: Int, size: Size) -> u64 {
-  hint.no_inline()
   var word = [u8(0); 8]
   @read_in_pieces(:load, address, edit word[..size])
   word.load_le64(0)
 }
 
 fn Memory.store_slowly(edit self, address: Int, size: Size, value: u64) {
-  hint.no_inline()
   is_stored = is_in_one_line(address, size)
     and @allows(address, :store)
     and @host.store_sparsely(host_page_of(address), (edit page) => {
