@@ -96,7 +96,8 @@ These hold for a new address space, and after any calls on it that don't panic.
   A private part that may hold a store doesn't line up. Telling which ones may is only tested.
 - Once the host says that a page's frame has had a store, the page's private parts of sealed files
   are counted as the program's own memory. Neither planning a host page nor saving its copies takes
-  its frame away, so long as it keeps a part that's the program's own.
+  its frame away, so long as it keeps a part that's the program's own. That the counting always comes
+  before those two is only tested.
 
 ## What's only tested
 
