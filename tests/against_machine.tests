@@ -37,6 +37,35 @@ test "a sealed file goes straight through however its pages were mapped" (seed: 
   }
 }
 
+test "a mapping that's left to find its own address goes where there's room" (seed: u64) {
+  set_time_limit(120s)
+  var trial = Trial.new(seed)
+  for _ in 0..60 {
+    match trial.rng.below(3) {
+      0 => trial.map_anywhere()
+      1 => trial.unmap()
+      else => trial.step()
+    }
+
+    trial.check()
+  }
+}
+
+// Few host pages in the other runs are all zeros, and only those do without a frame.
+test "zeros that have had only a few stores keep their bytes and their protections" (seed: u64) {
+  set_time_limit(120s)
+  var trial = Trial.new(seed)
+  for _ in 0..30 {
+    (first, count) = trial.random_pages()
+    trial.map_from(:zeros, first, count)
+    addresses = List.filled_by(4, _ => trial.random_range(page_count).0)
+    for address in addresses { trial.store_and_load_word(address) }
+    if trial.rng.chance(0.7) { trial.protect() } else { trial.unmap() }
+    for address in addresses { trial.compare_words(address) }
+    trial.check()
+  }
+}
+
 fn Trial.new(seed: u64) -> Trial {
   var trial = Trial { memory: Memory.new(page_count * 4096), rng: random.new(seed) }
   for is_sealed in [false, false, true] { trial.add_file(is_sealed) }
@@ -51,7 +80,7 @@ fn Trial.check(self) {
 }
 
 fn Trial.step(edit self) {
-  match @rng.below(16) {
+  match @rng.below(19) {
     0..=3 => @map()
     4 => @unmap()
     5..=6 => @protect()
@@ -59,7 +88,9 @@ fn Trial.step(edit self) {
     8 => @resize_file()
     9 => @write_file()
     10 => @read_file()
-    11 | 12 => @store_and_load_word()
+    11..=13 => @store_and_load_word(@random_range(page_count).0)
+    14 => @compare_words(@random_range(page_count).0)
+    15 => @map_anywhere()
     else => @write()
   }
 }
@@ -86,6 +117,38 @@ fn Trial.map_from(edit self, source: Source, first: Int, count: Int) {
   if refusal is none {
     @stored_to.retain(host_page => not first <= host_page * 4 <= first + count - 4)
   }
+}
+
+// The package chooses the address, so this checks its choice, and then maps the same pages.
+fn Trial.map_anywhere(edit self) {
+  (count, source, protection) = (1 + @rng.below(6), @random_source(0), @random_protection())
+  name = "mapping {@rng.next()}"
+  place = match source {
+    :zeros => 0
+    :private(_, offset) | :shared(_, offset) => offset / 4096 % 4
+  }
+
+  fitting = List.filled_by(page_count, page => page).filter(page => @is_free(page, page + count))
+  ideal =
+    fitting.filter(page => page % 4 == place and @is_free(page - place, (page + count).round_up(4)))
+
+  address = @memory.map(count * 4096 - @rng.below(4096), protection, source, name) catch refusal {
+    match fitting.first() {
+      some(first) => expect refusal == @machine.map(first, count, protection, source, name)
+      none => expect refusal is :no_room
+    }
+
+    return
+  }
+
+  expect address % 4096 == 0 and fitting.has(address / 4096)
+  expect ideal.is_empty() or ideal.has(address / 4096)
+  expect @machine.map(address / 4096, count, protection, source, name) is none
+}
+
+// Whether `map` may use all of these pages.
+fn Trial.is_free(self, first: Int, end: Int) -> Bool {
+  first > 0 and end <= page_count and not @machine.pages.any((page, _) => first <= page < end)
 }
 
 fn Trial.unmap(edit self) {
@@ -123,16 +186,35 @@ fn Trial.write_to_machine(edit self, address: Int, bytes: [u8]) -> Fault? {
   fault
 }
 
-fn Trial.store_and_load_word(edit self) {
-  (address, _) = @random_range(page_count)
-  word = @rng.next()
-  store_fault = @write_to_machine(address, word.le_bytes())
-  expect failure_of(() => @memory.store64(address, word)) == store_fault
+fn Trial.store_and_load_word(edit self, address: Int) {
+  (size, word) = (1 << @rng.below(4), @rng.next())
+  fault = failure_of(() => match size {
+    1 => @memory.store8(address, u8.wrap(word))
+    2 => @memory.store16(address, u16.wrap(word))
+    4 => @memory.store32(address, u32.wrap(word))
+    else => @memory.store64(address, word)
+  })
 
-  load_fault = @machine.fault(address, 8, :load)
-  expect failure_of(() => { _ = @memory.load64(address) }) == load_fault
-  if load_fault is none {
-    expect @memory.load64(address) == @machine.read(address, 8).load_le64(0)
+  expect fault == @write_to_machine(address, word.le_bytes()[..size])
+  @compare_words(address)
+}
+
+fn Trial.compare_words(self, address: Int) {
+  for size in [1, 2, 4, 8] {
+    var word: u64 = 0
+    fault = failure_of(() => {
+      word = match size {
+        1 => @memory.load8(address)
+        2 => @memory.load16(address)
+        4 => @memory.load32(address)
+        else => @memory.load64(address)
+      }
+    })
+
+    expect fault == @machine.fault(address, size, :load)
+    if fault is none {
+      expect word == @machine.read(address, size).load_le64_padded()
+    }
   }
 }
 
@@ -171,6 +253,7 @@ fn Trial.compare_pages(self) {
   for page in 0..page_count {
     @compare_read(page * 4096, 4096, :load)
     @compare_read(page * 4096, 4096, :fetch)
+    @compare_words(page * 4096)
   }
 }
 
