@@ -109,6 +109,6 @@ Indexes and arithmetic that the compiler couldn't prove are checked at run time.
 
 Random calls are compared with a plain small-page machine (tests/machine.tests), and after each one
 the test checks which host pages go straight through. A short run of the typesetter's work is
-compared with that machine too. test/against_linux.sh compares 300,000 calls with a real Linux
+compared with that machine too. test/against_linux.sh compares 400,000 calls with a real Linux
 kernel. That comparison leaves out fetches, sealed files, and the places where NOTES.md says that
 real machines differ.

@@ -10,12 +10,21 @@
 #include <sys/mman.h>
 #include <unistd.h>
 
-enum { PAGE = 4096, PAGES = 16, FILE_PAGES = 10, STEPS = 300000 };
+enum { PAGE = 4096, PAGES = 16, FILE_PAGES = 10, PLACED_PAGES = 20, STEPS = 400000 };
 
-typedef volatile uint32_t __attribute__((aligned(1))) Word;
+typedef volatile union __attribute__((packed)) {
+  uint8_t of1;
+  uint16_t of2;
+  uint32_t of4;
+  uint64_t of8;
+} Word;
 
 // This is far from where the kernel puts its own mappings, so nothing else fills the holes.
 static char *const base = (char *)0x200000000000;
+
+// The one mapping whose address the kernel chose.
+static char *placed;
+
 static int file;
 static long file_size;
 static sigjmp_buf after_fault;
@@ -89,19 +98,44 @@ static void change_file(void) {
   printf("write_file %ld %u = ok\n", offset, value);
 }
 
+// Replaces the placed mapping. It's too large for the package to put it among the fixed ones.
+static void place_mapping(void) {
+  if (placed && munmap(placed, PLACED_PAGES * PAGE)) abort();
+  int protection = random_protection(), is_shared = below(2);
+  long size = PLACED_PAGES * PAGE - below(PAGE), offset = below(8) * PAGE;
+  placed = mmap(NULL, size, protection, is_shared ? MAP_SHARED : MAP_PRIVATE, file, offset);
+  if (placed == MAP_FAILED) abort();
+  printf("place_%s %ld %d %ld = ok\n", is_shared ? "shared" : "private", size, protection, offset);
+}
+
+static uint64_t load(Word *word, int size) {
+  return size == 1 ? word->of1 : size == 2 ? word->of2 : size == 4 ? word->of4 : word->of8;
+}
+
+static void store(Word *word, int size, uint64_t value) {
+  if (size == 1) word->of1 = value;
+  else if (size == 2) word->of2 = value;
+  else if (size == 4) word->of4 = value;
+  else word->of8 = value;
+}
+
+// Addresses are printed as distances from `base`, or from the start of the placed mapping.
 static void access_word(void) {
-  long address = near_page_edge(PAGES);
+  int is_placed = placed && below(4) == 0, size = 1 << below(4);
+  char *start = is_placed ? placed : base;
+  long address = near_page_edge(is_placed ? FILE_PAGES / 2 : PAGES);
+  if (is_placed) printf("placed ");
   if (sigsetjmp(after_fault, 1)) {
     const char *cause = fault.si_signo == SIGBUS ? "past_end_of_file"
         : fault.si_code == SEGV_MAPERR ? "unmapped" : "protected";
-    printf("%s at %ld\n", cause, (char *)fault.si_addr - base);
+    printf("%s at %ld\n", cause, (char *)fault.si_addr - start);
   } else if (below(3)) {
-    printf("load %ld = ", address);
-    printf("%u\n", *(Word *)(base + address));
+    printf("load %d %ld = ", size, address);
+    printf("%lu\n", load((Word *)(start + address), size));
   } else {
-    uint32_t value = random();
-    printf("store %ld %u = ", address, value);
-    *(Word *)(base + address) = value;
+    long value = random() << 32 | random() << 1;
+    printf("store %d %ld %ld = ", size, address, value);
+    store((Word *)(start + address), size, value);
     printf("ok\n");
   }
 }
@@ -113,9 +147,10 @@ int main(void) {
   file = memfd_create("record", 0);
   if (file < 0) abort();
   for (int step = 0; step < STEPS; step++) {
-    int choice = below(20);
+    int choice = below(26);
     if (choice < 3) change_mappings();
     else if (choice == 3) change_file();
+    else if (choice == 4) place_mapping();
     else access_word();
   }
 }

@@ -1,18 +1,26 @@
 // Repeats the calls that record.c made on a real kernel, and fails at the first other outcome.
 
 import io
-import smallpages { Fault, FileId, Memory, Protection, Refusal }
+import smallpages { Fault, FileId, Memory, Protection, Refusal, Source, no_access }
+
+// The fixed mappings, and the accesses to them, are all below this.
+const fence = 0x11000
+
+// The one mapping whose address the package chose.
+data Placed { address: Int = 0, size: Int = 0 }
 
 fn main() -> u8 {
-  var memory = Memory.new()
+  var memory = Memory.new(), placed = Placed {}
+  memory.map_at(fence, 1, no_access)
   file = memory.add_file([], :writable)
   recording = io.read_stdin().utf8_lossy()
   lines = recording.lines()
   for index, line in lines {
-    (call, expected) = line.cut_text(" = ")
-    outcome = replay(edit memory, file, call) catch failure {
+    (call, expected) = line.trim_prefix("placed ").cut_text(" = ")
+    start = if line.starts_with("placed ") { placed.address } else { 0 }
+    outcome = replay(edit memory, edit placed, file, call, start) catch failure {
       match failure {
-        Fault(fault) => "{fault.cause.name} at {fault.address}"
+        Fault(fault) => "{fault.cause.name} at {fault.address - start}"
         Refusal(refusal) => "{refusal.name}"
       }
     }
@@ -27,7 +35,8 @@ fn main() -> u8 {
   0
 }
 
-fn replay(edit memory: Memory, file: FileId, call: Str) -> Text {
+// The address of a load or a store counts from `start`.
+fn replay(edit memory: Memory, edit placed: Placed, file: FileId, call: Str, start: Int) -> Text {
   words = call.words().list()
   numbers = words[1..].map(word => word.to_int() else panic("an argument is a number"))
   match (words[0], numbers[..]) {
@@ -36,16 +45,32 @@ fn replay(edit memory: Memory, file: FileId, call: Str) -> Text {
       memory.map_at(address, size, protection(bits), :private(file, offset))
     ("map_shared", [address, size, bits, offset]) =>
       memory.map_at(address, size, protection(bits), :shared(file, offset))
+    ("place_private", [size, bits, offset]) =>
+      placed.replace(edit memory, size, protection(bits), :private(file, offset))
+    ("place_shared", [size, bits, offset]) =>
+      placed.replace(edit memory, size, protection(bits), :shared(file, offset))
     ("unmap", [address, size]) => memory.unmap(address, size)
     ("protect", [address, size, bits]) => memory.protect(address, size, protection(bits))
     ("resize_file", [size]) => memory.resize_file(file, size)
     ("write_file", [offset, value]) => memory.write_file(file, offset, u32(value).le_bytes())
-    ("store", [address, value]) => memory.store32(address, u32(value))
-    ("load", [address]) => return "{memory.load32(address)}"
+    ("store", [1, at, value]) => memory.store8(start + at, u8.wrap(value))
+    ("store", [2, at, value]) => memory.store16(start + at, u16.wrap(value))
+    ("store", [4, at, value]) => memory.store32(start + at, u32.wrap(value))
+    ("store", [8, at, value]) => memory.store64(start + at, u64(value))
+    ("load", [1, at]) => return "{memory.load8(start + at)}"
+    ("load", [2, at]) => return "{memory.load16(start + at)}"
+    ("load", [4, at]) => return "{memory.load32(start + at)}"
+    ("load", [8, at]) => return "{memory.load64(start + at)}"
     else => panic("an unknown call")
   }
 
   "ok"
+}
+
+fn Placed.replace(edit self, edit memory: Memory, size: Int, allowed: Protection, source: Source) {
+  if @size > 0 { memory.unmap(@address, @size) }
+  @address = memory.map(size, allowed, source)
+  @size = size
 }
 
 fn protection(bits: Int) -> Protection {
