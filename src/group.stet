@@ -112,7 +112,12 @@ pub inline fn Group.protect(edit self, places: Places, protection: Protection) {
 
 // Makes some parts' bytes their own.
 pub inline fn Group.detach(edit self, places: Places) {
-  claim if places == (old self).sealed() { @has_pages_of(old self) }
+  claim if places == (old self).sealed() {
+    every place: Place {
+      @small_page(place) == as_detached((old self).small_page(place))
+    }
+  }
+
   claim if places == (old self).sealed() { @own() == ((old self).own() | places) }
 
   proof clears_one_flag(@flags, :is_from_file, places)
@@ -280,9 +285,7 @@ fn is_set(flags: Flags, flag: Flag, place: Place) -> Bool {
 }
 
 pub spec fn Group.has_pages_of(self, other: Group) -> Bool {
-  every place: Place {
-    as_detached(@small_page(place)) == as_detached(other.small_page(place))
-  }
+  @parts == other.parts and @flags == other.flags
 }
 
 spec fn Group.goes_to_file(self, place: Place, access: Access, is_stale: Bool) -> Bool {

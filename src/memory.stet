@@ -106,12 +106,16 @@ fn Memory.end_page_of(self, file: FileId) -> Int { @host.file_size(file).ceil_di
 pub fn Memory.unmap(edit self, address: Int, size: Int) fails Refusal {
   claim succeeds == (address % 4096 == 0 and 0 <= address < address + size <= old @size)
 
-  // The range's pages are gone, and every other keeps its mapping and its protection.
+  // The range's pages are gone, and every other is as it was, except that a sealed one may become
+  // the program's own if it shares a host page with the range.
   claim every page: Int {
+    (was, now) = ((old @table).get(page), @table.get(page))
     if succeeds and address <= page * 4096 < address + size {
-      @table.get(page) is none
+      now is none
+    } else if succeeds and address - 16384 < page.floor_div(4) * 16384 < address + size {
+      now == was or now == as_detached(was)
     } else {
-      as_detached(@table.get(page)) == as_detached((old @table).get(page))
+      now == was
     }
   }
 
@@ -119,11 +123,14 @@ pub fn Memory.unmap(edit self, address: Int, size: Int) fails Refusal {
   @gaps.release(pages)
   for host_page in pages.first_host_page()..pages.end_host_page() {
     invariant every other: Int, place: Place {
-      if other < host_page and pages.first <= other * 4 + place < pages.end {
-        @table.group(other).small_page(place) is none
+      was = (old @table).group(other).small_page(place)
+      now = @table.group(other).small_page(place)
+      if not pages.first_host_page() <= other < host_page {
+        now == was
+      } else if pages.first <= other * 4 + place < pages.end {
+        now is none
       } else {
-        as_detached(@table.group(other).small_page(place))
-          == as_detached((old @table).group(other).small_page(place))
+        now == was or now == as_detached(was)
       }
     }
 

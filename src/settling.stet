@@ -37,7 +37,12 @@ inline fn Memory.change_group(
 // Moves what the host knows of past stores into the table. Any sealed part of a dirty page may hold
 // one, so its bytes are its own from now on, and the parts that are mapped next start clean.
 inline fn keep_stores(edit host: Host, host_page: Size, edit group: Group) {
-  claim host.keeps_rights(old host) and group.has_pages_of(old group)
+  claim host.keeps_rights(old host)
+  claim every place: Place {
+    was = (old group).small_page(place)
+    group.small_page(place) == if (old host).is_dirty(host_page) { as_detached(was) } else { was }
+  }
+
   claim host.keeps_frame(old host, host_page)
   claim if (old host).is_dirty(host_page) {
     group.own() == ((old group).own() | (old group).sealed())
@@ -78,6 +83,7 @@ fn Memory.settle_pages(edit self, pages: Pages) {
   }
 
   for host_page in pages.first_host_page()..pages.end_host_page() {
+    @table.change(host_page, (edit group) => keep_stores(edit @host, host_page, edit group))
     @settle_with_aliases(host_page, fresh: 0)
   }
 }
@@ -100,7 +106,9 @@ fn Memory.settle_with_aliases(edit self, host_page: Size, fresh: Places) {
       if other == host_page or (old self).is_settled_at(other) { @is_settled_at(other) }
     }
 
-    affected.append(@apply_and_record_plan(next, 0))
+    // A resize may have lined a copy up with its file. It settles that page itself, once it has
+    // kept the page's stores.
+    if not @table.group(next).is_direct() { affected.append(@apply_and_record_plan(next, 0)) }
   }
 }
 
@@ -115,7 +123,6 @@ fn Memory.apply_and_record_plan(edit self, host_page: Size, fresh: Places) -> Li
   has_fast_writer = @aliases.has_fast_writer(@table.group(host_page))
   var plan = Plan {}
   @table.change(host_page, (edit group) => {
-    keep_stores(edit @host, host_page, edit group)
     apply_plan(edit @host, host_page, group, fresh, has_fast_writer)
     plan = group.plan(has_fast_writer)
     group.is_in_aliases = plan.has_aliases()

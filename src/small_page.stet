@@ -34,7 +34,7 @@ pub data SmallPage { mapping: MappingId, protection: Protection, contents: Conte
 // The four small pages that share a host page. One that isn't mapped is none.
 pub type Parts = [SmallPage?; 4]
 
-// A page without the difference between sealed and own, which the table only learns of later.
+// A page as the table has it once it has learned of a store to its host page.
 pub spec fn as_detached(page: SmallPage?) -> SmallPage? {
   if page is some(mapped) and mapped.contents is :sealed(_) {
     SmallPage { ..mapped, contents: :own }

@@ -164,3 +164,15 @@ test "an awkward mapping that's made again shows its own file, and no earlier st
     if round % 5 == 0 { memory.store8(address + 0x6000, 0) }
   }
 }
+
+test "a store is kept when a neighbor's file is resized, even if that neighbor has gone" {
+  var memory = small_memory()
+  file = add_program(edit memory)
+  other = memory.add_file([7; 0x4000], :writable)
+  memory.map_at(0xc000, 0x4000, read_write, :shared(other, 0))
+  memory.map_at(0x7000, 0x2000, read_write, :shared(other, 0))
+  memory.map_at(0x4000, each(0x3000, 0x4000), read_write, :private(file, 0))
+  memory.store8(0x4000, 0)
+  memory.resize_file(other, 0)
+  expect memory.load8(0x4000) == 0
+}
