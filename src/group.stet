@@ -11,7 +11,9 @@ import ./protection {
   part_has_right, protection_with, right_to,
 }
 import ./sizes { Place, Places, all_places, first_place, has_place, parts_per_host_page, place_of }
-import ./small_page { Block, Contents, FilePage, Parts, SmallPage, as_detached, permits }
+import ./small_page {
+  Block, Contents, FilePage, Parts, SmallPage, as_detached, permits, with_protection,
+}
 import ./source { Source }
 import ./spares { Labels, no_label }
 
@@ -80,24 +82,55 @@ pub inline fn Group.is_one_mapping(self) -> Bool {
   (@parts[1].mapping == first) & (@parts[2].mapping == first) & (@parts[3].mapping == first)
 }
 
-// Maps some parts of one mapping. `first_index` is the file's page that would be at place 0.
-pub inline fn Group.map(
-  edit self,
-  places: Places,
+// What a call does to some of a host page's parts.
+pub type Change = map(NewParts) | unmap | protect(Protection)
+
+// Parts of one mapping. `first_index` is the file's page that would be at place 0.
+pub data NewParts {
   flags: Flags,
   mapping: MappingId,
   file: FileId,
   first_index: Int,
-) {
-  @set_flags(u32(places) * 0x1111_1111, flags)
+  past_end: Places,
+}
+
+// Those of the changed places that are mapped anew or unmapped.
+pub inline fn Change.replaced(self, places: Places) -> Places {
+  if self is :protect(_) { 0 } else { places }
+}
+
+pub inline fn Group.apply(edit self, places: Places, change: Change) {
+  claim @is_in_aliases == old @is_in_aliases
+  claim every place: Place {
+    was = (old self).small_page(place)
+    @small_page(place) == if has_place(places, place) { change.applied_to(was, place) } else { was }
+  }
+
+  match change {
+    :map(new) => @map(places, new)
+    :unmap => @unmap(places)
+    :protect(protection) => @protect(places, protection)
+  }
+}
+
+inline fn Group.map(edit self, places: Places, new: NewParts) {
+  claim every place: Place {
+    @small_page(place)
+      == if has_place(places, place) { new.small_page(place) } else { (old self).small_page(place) }
+  }
+
+  proof sets_all_flags(@flags, places, new.flags)
+  @set_flags(u32(places) * 0x1111_1111, new.flags)
+  proof clears_one_flag(@flags, :has_bytes, places & new.past_end)
+  @put_past_end(places & new.past_end)
   for place in 0..parts_per_host_page {
     if has_place(places, place) {
-      @parts[place] = Part { mapping, file, index: first_index + place }
+      @parts[place] = Part { mapping: new.mapping, file: new.file, index: new.first_index + place }
     }
   }
 }
 
-pub inline fn Group.unmap(edit self, places: Places) {
+inline fn Group.unmap(edit self, places: Places) {
   claim every place: Place {
     @small_page(place) == if has_place(places, place) { none } else { (old self).small_page(place) }
   }
@@ -106,7 +139,15 @@ pub inline fn Group.unmap(edit self, places: Places) {
   @flags &= ~flag_at(:is_mapped, places)
 }
 
-pub inline fn Group.protect(edit self, places: Places, protection: Protection) {
+inline fn Group.protect(edit self, places: Places, protection: Protection) {
+  claim every place: Place {
+    was = (old self).small_page(place)
+    @small_page(place)
+      == if has_place(places, place) { with_protection(was, protection) } else { was }
+  }
+
+  proof sets_rights(@flags, places, protection)
+
   @set_flags(u32(all_rights_at(places)), u32(for_every_part(protection.rights())))
 }
 
@@ -261,27 +302,43 @@ pub fn Group.small_pages(self) -> Parts {
   [@small_page(0), @small_page(1), @small_page(2), @small_page(3)]
 }
 
-pub fn Group.small_page(self, place: Place) -> SmallPage? {
-  if not is_set(@flags, :is_mapped, place) { return none }
+pub fn Group.small_page(self, place: Place) -> SmallPage? { unpack(@flags, @parts[place], place) }
+
+fn unpack(flags: Flags, part: Part, place: Place) -> SmallPage? {
+  if not is_set(flags, :is_mapped, place) { return none }
   protection = Protection {
-    can_load: is_set(@flags, :can_load, place),
-    can_store: is_set(@flags, :can_store, place),
-    can_fetch: is_set(@flags, :can_fetch, place),
+    can_load: is_set(flags, :can_load, place),
+    can_store: is_set(flags, :can_store, place),
+    can_fetch: is_set(flags, :can_fetch, place),
   }
 
-  SmallPage { mapping: @parts[place].mapping, protection, contents: @contents(place) }
+  SmallPage { mapping: part.mapping, protection, contents: unpack_contents(flags, part, place) }
 }
 
-fn Group.contents(self, place: Place) -> Contents {
-  if not is_set(@flags, :has_bytes, place) { return :past_end }
-  if not is_set(@flags, :is_from_file, place) { return :own }
-  original = @parts[place].original()
-  if not is_set(@flags, :follows_file, place) { return :sealed(original) }
-  :file(original, if is_set(@flags, :is_shared, place) { :shared } else { :private })
+fn unpack_contents(flags: Flags, part: Part, place: Place) -> Contents {
+  if not is_set(flags, :has_bytes, place) { return :past_end }
+  if not is_set(flags, :is_from_file, place) { return :own }
+  if not is_set(flags, :follows_file, place) { return :sealed(part.original()) }
+  :file(part.original(), if is_set(flags, :is_shared, place) { :shared } else { :private })
 }
 
 fn is_set(flags: Flags, flag: Flag, place: Place) -> Bool {
   ((flags >> (4 * Int(flag) + place)) & 1) != 0
+}
+
+pub spec fn Change.applied_to(self, page: SmallPage?, place: Place) -> SmallPage? {
+  match self {
+    :map(new) => new.small_page(place)
+    :unmap => none
+    :protect(protection) => with_protection(page, protection)
+  }
+}
+
+pub spec fn NewParts.small_page(self, place: Place) -> SmallPage? {
+  index = Size.of(@first_index + place) else return none
+  part = Part { mapping: @mapping, file: @file, index }
+  page = unpack(@flags, part, place) else return none
+  if has_place(@past_end, place) { SmallPage { ..page, contents: :past_end } } else { page }
 }
 
 pub spec fn Group.has_pages_of(self, other: Group) -> Bool {

@@ -28,6 +28,29 @@ proof fn clears_one_flag(flags: Flags, cleared: Flag, places: Places) {
   }
 }
 
+proof fn sets_all_flags(flags: Flags, places: Places, new: Flags) {
+  spec mask = u32(places * 0x1111_1111)
+
+  claim every flag: Flag, place: Place {
+    is_set((flags & ~mask) | (new & mask), flag, place)
+      == is_set(if has_place(places, place) { new } else { flags }, flag, place)
+  }
+}
+
+proof fn sets_rights(flags: Flags, places: Places, protection: Protection) {
+  spec mask = u32(all_rights_at(places))
+  spec after = (flags & ~mask) | (u32(for_every_part(protection.rights())) & mask)
+
+  claim every flag: Flag, place: Place {
+    is_set(after, flag, place) == match flag {
+      :can_load if has_place(places, place) => protection.can_load
+      :can_store if has_place(places, place) => protection.can_store
+      :can_fetch if has_place(places, place) => protection.can_fetch
+      else => is_set(flags, flag, place)
+    }
+  }
+}
+
 proof fn common_rights_by_place(rights: PartRights) {
   claim every access: Access {
     protection_with(common_rights(rights)).allows(access)
@@ -79,4 +102,26 @@ pub proof fn fast_rights_are_planned(group: Group, has_fast_writer: Bool) {
 
   spec planned = plan_for(group.small_pages(), has_fast_writer).protection
   prove every access: Access { fast.allows(access) == planned.allows(access) }
+}
+
+pub proof fn new_parts_match_source(
+  new: NewParts,
+  place: Place,
+  protection: Protection,
+  source: Source,
+  is_sealed: Bool,
+) {
+  require new.flags == flags_for(protection, source, is_sealed)
+  require 0 <= new.first_index + place <= 1 << 56
+
+  spec original = FilePage { file: new.file, index: new.first_index + place }
+
+  claim new.small_page(place) is some(page)
+    and page.protection == protection
+    and page.contents == match source {
+      _ if has_place(new.past_end, place) => Contents.past_end
+      :zeros => :own
+      :private(_, _) => if is_sealed { :sealed(original) } else { :file(original, :private) }
+      :shared(_, _) => :file(original, :shared)
+    }
 }

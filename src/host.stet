@@ -61,6 +61,7 @@ pub type Host {
   free_sparse_pages: List<u32> = [],
   files: List<File> = [],
 }
+  claim every method except [add_file, bytes, file, frame_bytes] { @keeps_files(old self) }
 
 pub fn Host.new(page_count: Size) -> Host {
   Host { entries: List.filled(page_count, Entry {}), ram: Ram.new() }
@@ -286,6 +287,8 @@ pub spec fn Host.protection_of(self, page: Int) -> Protection {
 }
 
 pub spec fn Host.notes_of(self, page: Int) -> u16 { @entries.get(page)?.notes else 0 }
+
+pub spec fn Host.has_had_store(self, page: Int) -> Bool { @entries.get(page)?.tenure == :dirty }
 
 // A page has the protection that it had, and either the same notes or none.
 pub spec fn Host.keeps_rights_at(self, before: Host, page: Int) -> Bool {

@@ -89,3 +89,11 @@ fn Host.block_frame(edit self, file: FileId, block: Int) -> Frame {
   @file(file).frames[block] = frame
   frame
 }
+
+pub spec fn Host.has_sealed(self, file: FileId) -> Bool { @files.get(u32(file))?.mode == :sealed }
+
+pub spec fn Host.size_of(self, file: FileId) -> Int { @files.get(u32(file))?.size else 0 }
+
+pub spec fn Host.keeps_files(self, before: Host) -> Bool {
+  every file: FileId { @has_sealed(file) == before.has_sealed(file) }
+}

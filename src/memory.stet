@@ -1,12 +1,14 @@
 // A small-page address space, and the calls that change its mappings.
 
-part accesses, files, report, settling, words
+part accesses, files, report, settling, terms, words
 
 import unicode
 import ./aliases { Aliases }
 import ./failures { Fault, Refusal }
 import ./gaps { Gaps }
-import ./group { Group, fast_rights_are_planned, flags_for }
+import ./group {
+  Change, Group, NewParts, fast_rights_are_planned, flags_for, new_parts_match_source,
+}
 import ./host { FileId, FileMode, Host, Sharing }
 import ./mappings { Mapping, MappingId, Mappings }
 import ./page_table { PageTable }
@@ -18,9 +20,11 @@ import ./routes { Route, Routes }
 import ./sizes {
   Pages, Place, Places, all_places, first_place, has_place, host_page_of, host_page_size,
   is_in_one_host_page, is_in_one_page, only_place, page_of, parts_per_host_page, pieces, place_of,
-  places_before, small_page_size, within_host_page, within_page,
+  places_before, places_before_first, small_page_size, within_host_page, within_page,
 }
-import ./small_page { FilePage, Parts, as_detached, fault_cause, permits }
+import ./small_page {
+  FilePage, Parts, SmallPage, as_detached, fault_cause, is_kept, permits, with_protection,
+}
 import ./source { Source }
 import ./sparse { is_in_one_line }
 
@@ -79,6 +83,20 @@ pub fn Memory.map_at(
   source: Source = :zeros,
   name: Str = "unnamed",
 ) fails Refusal {
+  claim succeeds
+    == ((old self).has_range(address, size)
+      and source.offset() % 4096 == 0
+      and not (source is :shared(shared, _)
+        and protection.can_store
+        and (old @host).has_sealed(shared)))
+  claim if fails { identical(self, old self) }
+  claim if succeeds { @table.keeps_neighbors(old @table, address, size) }
+  claim every page: Int {
+    if succeeds and address <= page * 4096 < address + size {
+      (old self).is_new_page(@table.get(page), protection, source, page * 4096 - address)
+    }
+  }
+
   pages = @pages_in(address, size)
   if source.offset() % small_page_size != 0 { fail :misaligned }
   @check_seal(source, protection)
@@ -89,13 +107,48 @@ pub fn Memory.map_at(
   shift = page_of(source.offset()) - pages.first
   end_of_bytes = if source is :zeros { pages.end } else { @end_page_of(file) - shift }
   for host_page in pages.first_host_page()..pages.end_host_page() {
-    places = pages.places_in(host_page)
-    @change_group(host_page, replaced: places, change: (edit group) => {
-      group.map(places, flags, mapping, file, host_page * parts_per_host_page + shift)
-      if end_of_bytes < pages.end {
-        group.put_past_end(places & ~places_before(end_of_bytes, host_page))
+    invariant @table.keeps_neighbors(old @table, address, size)
+    invariant every other: Int, place: Place {
+      page = other * 4 + place
+      if other < host_page and pages.first <= page < pages.end {
+        (old self).is_new_page(
+          @table.group(other).small_page(place),
+          protection,
+          source,
+          page * 4096 - address,
+        )
       }
-    })
+    }
+
+    first_index = host_page * parts_per_host_page + shift
+    past_end = if end_of_bytes < pages.end {
+      all_places & ~places_before(end_of_bytes, host_page)
+    } else {
+      0
+    }
+
+    new = NewParts { flags, mapping, file, first_index, past_end }
+    prove every place: Place {
+      page = host_page * 4 + place
+      if pages.first <= page < pages.end { has_place(past_end, place) == (page >= end_of_bytes) }
+    }
+
+    prove every place: Place {
+      page = host_page * 4 + place
+      if pages.first <= page < pages.end {
+        (old self).is_new_page(new.small_page(place), protection, source, page * 4096 - address)
+      }
+    } by {
+      new_parts_match_source(
+        new,
+        place,
+        protection,
+        source,
+        source is not :zeros and (old @host).has_sealed(file),
+      )
+    }
+
+    @change_group(host_page, pages.places_in(host_page), :map(new))
   }
 }
 
@@ -104,58 +157,88 @@ fn Memory.end_page_of(self, file: FileId) -> Int { @host.file_size(file).ceil_di
 
 // Unmaps every small page that a range touches. It doesn't matter if some aren't mapped.
 pub fn Memory.unmap(edit self, address: Int, size: Int) fails Refusal {
-  claim succeeds == (address % 4096 == 0 and 0 <= address < address + size <= old @size)
-
-  // The range's pages are gone, and every other is as it was, except that a sealed one may become
-  // the program's own if it shares a host page with the range.
+  claim succeeds == (old self).has_range(address, size)
+  claim if fails { identical(self, old self) }
+  claim if succeeds { @table.keeps_neighbors(old @table, address, size) }
   claim every page: Int {
-    (was, now) = ((old @table).get(page), @table.get(page))
-    if succeeds and address <= page * 4096 < address + size {
-      now is none
-    } else if succeeds and address - 16384 < page.floor_div(4) * 16384 < address + size {
-      now == was or now == as_detached(was)
-    } else {
-      now == was
-    }
+    if succeeds and address <= page * 4096 < address + size { @table.get(page) is none }
   }
 
   pages = @pages_in(address, size)
   @gaps.release(pages)
   for host_page in pages.first_host_page()..pages.end_host_page() {
+    invariant @table.keeps_neighbors(old @table, address, size)
     invariant every other: Int, place: Place {
-      was = (old @table).group(other).small_page(place)
-      now = @table.group(other).small_page(place)
-      if not pages.first_host_page() <= other < host_page {
-        now == was
-      } else if pages.first <= other * 4 + place < pages.end {
-        now is none
-      } else {
-        now == was or now == as_detached(was)
+      if other < host_page and pages.first <= other * 4 + place < pages.end {
+        @table.group(other).small_page(place) is none
       }
     }
 
     places = pages.places_in(host_page) & @table.group(host_page).mapped()
-    if places != 0 {
-      @change_group(host_page, replaced: places, change: (edit group) => group.unmap(places))
-    }
+    if places != 0 { @change_group(host_page, places, :unmap) }
   }
 }
 
 // Changes the protection of every small page that a range touches. As on Linux, it fails at the
 // first page that can't be changed, and the pages before that one keep their new protection.
 pub fn Memory.protect(edit self, address: Int, size: Int, protection: Protection) fails Refusal {
+  spec is_valid = (old self).has_range(address, size)
+
+  claim if size == 0 {
+    succeeds == (address % 4096 == 0)
+  } else {
+    succeeds == (is_valid and (old self).can_protect_all(address, address + size, protection))
+  }
+
+  claim if not is_valid { identical(self, old self) }
+  claim @table.keeps_neighbors(old @table, address, size)
+  claim every page: Int {
+    was = (old @table).get(page)
+    if is_valid and address <= page * 4096 < address + size {
+      is_reached = (old self).can_protect_all(address, page * 4096 + 1, protection)
+      is_kept(if is_reached { with_protection(was, protection) } else { was }, @table.get(page))
+    }
+  }
+
   if size == 0 and address % small_page_size == 0 { return }
   pages = @pages_in(address, size)
   for host_page in pages.first_host_page()..pages.end_host_page() {
-    (places, refusal) = @protectable(host_page, pages.places_in(host_page), protection)
-    if places != 0 {
-      @change_group(
-        host_page,
-        replaced: 0,
-        change: (edit group) => group.protect(places, protection),
-      )
+    invariant @host.keeps_files(old @host)
+    invariant every other: Int {
+      other < host_page or @table.group(other).has_pages_of((old @table).group(other))
     }
 
+    invariant (old self).can_protect_all(
+      address,
+      min(host_page * 16384, address + size),
+      protection,
+    )
+    invariant every other: Int, place: Place {
+      was = (old @table).group(other).small_page(place)
+      now = @table.group(other).small_page(place)
+      if not pages.first_host_page() <= other < host_page {
+        now == was
+      } else if pages.first <= other * 4 + place < pages.end {
+        is_kept(with_protection(was, protection), now)
+      } else {
+        is_kept(was, now)
+      }
+    }
+
+    (places, refusal) = @protectable(host_page, pages.places_in(host_page), protection)
+    prove every place in 0..4 {
+      @can_protect(host_page, place, protection)
+        == (old self).can_protect(host_page, place, protection)
+    }
+
+    prove every place in 0..4 {
+      start = (host_page * 4 + place) * 4096
+      has_place(places, place)
+        == (address <= start < address + size
+          and (old self).can_protect_all(address, start + 1, protection))
+    }
+
+    if places != 0 { @change_group(host_page, places, :protect(protection)) }
     if refusal is some(reason) { fail reason }
   }
 }
@@ -167,17 +250,46 @@ inline fn Memory.protectable(
   places: Places,
   protection: Protection,
 ) -> (Places, Refusal?) {
+  claim every place: Place {
+    has_place(result.0, place)
+      == (has_place(places, place) and every earlier in 0..4 {
+        if earlier <= place and has_place(places, earlier) {
+          @can_protect(host_page, earlier, protection)
+        }
+      })
+  }
+
+  claim (result.1 is none) == every place in 0..4 {
+    if has_place(places, place) { @can_protect(host_page, place, protection) }
+  }
+
   group = @table.group(host_page)
   var refused = places & ~group.mapped()
   if protection.can_store and group.mapped_as_shared() != 0 {
     for place, part in group.parts {
+      invariant 0 <= refused <= all_places
+      invariant every other in 0..4 {
+        has_place(refused, other)
+          == (has_place(places, other)
+            and (not has_place(group.mapped(), other)
+              or (other < place
+                and has_place(group.mapped_as_shared(), other)
+                and @host.has_sealed(group.parts[other].file))))
+      }
+
       if has_place(places & group.mapped_as_shared(), place) and @host.is_sealed(part.file) {
         refused |= only_place(place)
       }
     }
   }
 
+  prove every place in 0..4 {
+    has_place(refused, place)
+      == (has_place(places, place) and not @can_protect(host_page, place, protection))
+  }
+
   if refused == 0 { return (places, none) }
+  proof places_before_first(places, refused)
   first = first_place(refused)
   refusal: Refusal = if has_place(group.mapped(), first) { :sealed_file } else { :not_mapped }
   (places & (only_place(first) - 1), refusal)

@@ -1,8 +1,8 @@
 // The program's view of its address space, which is kept in groups of one host page.
 
 import ./group { Group, empty_group }
-import ./sizes { parts_per_host_page, place_of }
-import ./small_page { Parts, SmallPage }
+import ./sizes { Place, parts_per_host_page, place_of }
+import ./small_page { Parts, SmallPage, is_kept }
 
 // Most of an address space is never used, so the groups are allocated a chunk at a time.
 const chunk_size = 64
@@ -29,6 +29,10 @@ pub inline fn PageTable.group(self, host_page: Int) -> read Group {
 }
 
 pub inline fn PageTable.change(edit self, host_page: Size, change: fn(edit Group)) {
+  claim every other: Int {
+    other == host_page or @group(other) == (old self).group(other)
+  }
+
   edit slot = @chunks[host_page / chunk_size]
   if slot is none { slot = new_chunk() }
   if edit slot is some(chunk) { change(edit chunk.value[host_page % chunk_size]) }
@@ -48,4 +52,15 @@ pub spec fn PageTable.parts_of(self, host_page: Int) -> Parts { @group(host_page
 
 pub spec fn PageTable.has_pages_of(self, other: PageTable) -> Bool {
   every host_page: Int { @group(host_page).has_pages_of(other.group(host_page)) }
+}
+
+// Each page outside a range is as it was, except that a sealed one may have become the program's
+// own if it shares a host page with the range.
+pub spec fn PageTable.keeps_neighbors(self, before: PageTable, address: Int, size: Int) -> Bool {
+  every host_page: Int, place: Place {
+    (was, now) = (before.group(host_page).small_page(place), @group(host_page).small_page(place))
+    now == was
+      or address <= (host_page * 4 + place) * 4096 < address + size
+      or (address - 16384 < host_page * 16384 < address + size and is_kept(was, now))
+  }
 }

@@ -2,21 +2,27 @@
 
 part of memory
 
-// Changes a host page's parts, and settles it. The `replaced` ones are mapped anew or unmapped.
-inline fn Memory.change_group(
-  edit self,
-  host_page: Size,
-  replaced: Places,
-  change: fn(edit Group),
-) {
+// Changes some of a host page's parts, and settles it.
+inline fn Memory.change_group(edit self, host_page: Size, places: Places, change: Change) {
+  claim @host.keeps_files(old @host)
   claim if (old self).is_settled() { @is_settled() }
+  claim every other: Int {
+    other == host_page or @table.group(other).has_pages_of((old @table).group(other))
+  }
 
+  claim every place: Place {
+    was = (old self).known_page(host_page, place)
+    @table.group(host_page).small_page(place)
+      == if has_place(places, place) { change.applied_to(was, place) } else { was }
+  }
+
+  replaced = change.replaced(places)
   var has_aliases = false
   @table.change(host_page, (edit group) => {
     keep_stores(edit @host, host_page, edit group)
     if replaced != 0 { retire_copy(edit @host, host_page, group, replaced) }
     release_parts(edit @mappings, group, replaced)
-    change(edit group)
+    group.apply(places, change)
     has_aliases = group.following() != 0 or group.is_in_aliases
     if not has_aliases {
       apply_plan(edit @host, host_page, group, replaced, has_fast_writer: false)
@@ -83,6 +89,12 @@ fn Memory.settle_pages(edit self, pages: Pages) {
   }
 
   for host_page in pages.first_host_page()..pages.end_host_page() {
+    invariant every other: Int {
+      if pages.first_host_page() <= other < host_page or (old self).is_settled_at(other) {
+        @is_settled_at(other)
+      }
+    }
+
     @table.change(host_page, (edit group) => keep_stores(edit @host, host_page, edit group))
     @settle_with_aliases(host_page, fresh: 0)
   }
@@ -90,6 +102,7 @@ fn Memory.settle_pages(edit self, pages: Pages) {
 
 // Settles a host page that follows a file, or did, and then those whose plans that has changed.
 fn Memory.settle_with_aliases(edit self, host_page: Size, fresh: Places) {
+  claim @host.keeps_files(old @host)
   claim @table.has_pages_of(old @table)
 
   claim every other: Int {
@@ -114,6 +127,7 @@ fn Memory.settle_with_aliases(edit self, host_page: Size, fresh: Places) {
 
 // Returns the host pages whose plans this may have changed.
 fn Memory.apply_and_record_plan(edit self, host_page: Size, fresh: Places) -> List<Int> {
+  claim @host.keeps_files(old @host)
   claim @table.has_pages_of(old @table)
 
   claim every other: Int {
@@ -203,6 +217,12 @@ fn fill_parts(edit host: Host, host_page: Size, group: Group, places: Places) {
       host.copy_from_file(part.file, part.original().offset(), address, small_page_size)
     }
   }
+}
+
+// A part as the table would have it, if it knew of all the stores that the host does.
+spec fn Memory.known_page(self, host_page: Int, place: Place) -> SmallPage? {
+  page = @table.group(host_page).small_page(place)
+  if @host.has_had_store(host_page) { as_detached(page) } else { page }
 }
 
 spec fn Memory.is_settled_at(self, host_page: Int) -> Bool {

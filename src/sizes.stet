@@ -71,6 +71,8 @@ pub inline fn Pages.places_in(self, host_page: Int) -> Places {
 
 // The parts of a host page that come before a small page.
 pub inline fn places_before(page: Int, host_page: Int) -> Places {
+  claim every place: Place { has_place(result, place) == (host_page * 4 + place < page) }
+
   (1 << (page - host_page * parts_per_host_page).clamp(0, parts_per_host_page)) - 1
 }
 
@@ -95,3 +97,14 @@ pub Pieces is Iterator {
 
 expect pieces(4090, 4200).map(piece => piece.size) == [6, 4096, 98]
 expect pieces(4090, 0).count() == 0
+
+pub proof fn places_before_first(places: Places, stops: Places) {
+  require stops != 0
+
+  claim any place in 0..4 { has_place(stops, place) }
+  claim every place in 0..4 {
+    has_place(places & (only_place(first_place(stops)) - 1), place)
+      == (has_place(places, place)
+        and every other in 0..4 { other > place or not has_place(stops, other) })
+  }
+}

@@ -43,6 +43,15 @@ pub spec fn as_detached(page: SmallPage?) -> SmallPage? {
   }
 }
 
+// A page is as it was, unless it was sealed and has become the program's own.
+pub spec fn is_kept(was: SmallPage?, now: SmallPage?) -> Bool {
+  now == was or now == as_detached(was)
+}
+
+pub spec fn with_protection(page: SmallPage?, protection: Protection) -> SmallPage? {
+  if page is some(mapped) { SmallPage { ..mapped, protection } } else { none }
+}
+
 // Why an access faults.
 pub type Cause = unmapped | protected | past_end_of_file
 

@@ -1,0 +1,51 @@
+// The terms that the claims on the program's calls are written in.
+
+part of memory
+
+spec fn Memory.has_range(self, address: Int, size: Int) -> Bool {
+  address % 4096 == 0 and 0 <= address < address + size <= @size
+}
+
+// Whether a page is the one that a new mapping has at some distance from its start.
+spec fn Memory.is_new_page(
+  self,
+  page: SmallPage?,
+  protection: Protection,
+  source: Source,
+  distance: Int,
+) -> Bool {
+  opaque
+
+  mapped = page else return false
+  offset = source.offset() + distance
+  mapped.protection == protection and match (source, mapped.contents) {
+    (:zeros, :own) => true
+    (:private(file, _) | :shared(file, _), :past_end) => offset >= @host.size_of(file)
+    (:private(file, _), :sealed(shown)) =>
+      @host.has_sealed(file) and @is_page_at(shown, file, offset)
+    (:private(file, _), :file(shown, :private)) =>
+      not @host.has_sealed(file) and @is_page_at(shown, file, offset)
+    (:shared(file, _), :file(shown, :shared)) => @is_page_at(shown, file, offset)
+    else => false
+  }
+}
+
+spec fn Memory.is_page_at(self, page: FilePage, file: FileId, offset: Int) -> Bool {
+  page.file == file and page.index * 4096 == offset and offset < @host.size_of(file)
+}
+
+// A part is mapped, and this protection wouldn't let it store to a sealed file.
+spec fn Memory.can_protect(self, host_page: Int, place: Place, protection: Protection) -> Bool {
+  opaque
+
+  group = @table.group(host_page)
+  is_shared = has_place(group.mapped_as_shared(), place)
+  group.small_page(place) is not none
+    and not (protection.can_store and is_shared and @host.has_sealed(group.parts[place].file))
+}
+
+spec fn Memory.can_protect_all(self, start: Int, end: Int, protection: Protection) -> Bool {
+  every host_page: Int, place: Place {
+    if start <= (host_page * 4 + place) * 4096 < end { @can_protect(host_page, place, protection) }
+  }
+}
