@@ -92,6 +92,11 @@ fn Memory.write_in_pieces(edit self, address: Int, bytes: [u8]) {
   // A real machine readies each page in turn before it stores anything. So a private page stops
   // following its file even if a later page faults.
   for piece in pieces(address, bytes.size) {
+    invariant @table.has_faults_of(old @table)
+    invariant if (old self).is_settled() {
+      @is_settled() and (old self).permits_all(address, _rest.done, :store)
+    }
+
     @check_access(piece.start, :store)
     if @file_to_use(piece.start, :store) is some((original, :private)) {
       @copy_on_write(page_of(piece.start), original)
@@ -99,23 +104,33 @@ fn Memory.write_in_pieces(edit self, address: Int, bytes: [u8]) {
   }
 
   for piece in pieces(address, bytes.size) {
+    invariant if (old self).is_settled() { @is_settled() }
+
     @write_piece(piece.start, bytes[piece.done..piece.done + piece.size])
   }
 }
 
 // The host page's copy may be stale, so the page starts from what the file holds now.
 fn Memory.copy_on_write(edit self, page: Int, original: FilePage) {
+  claim @table.has_faults_of(old @table)
   claim if (old self).is_settled() { @is_settled() }
 
   @host.copy_from_file(original.file, original.offset(), page * small_page_size, small_page_size)
   host_page = page / parts_per_host_page
   @table.change(host_page, (edit group) => group.detach(only_place(place_of(page))))
   @settle_with_aliases(host_page, fresh: 0)
+  prove every other: Int, place: Place {
+    was = (old @table).group(other).small_page(place)
+    @table.group(other).small_page(place)
+      == if other == host_page and place == place_of(page) { as_own(was) } else { was }
+  }
 }
 
 // Writes bytes that lie in one small page, which is ready for them.
 fn Memory.write_piece(edit self, address: Int, bytes: [u8]) {
-  claim if (old self).is_settled() { @is_settled() }
+  claim if (old self).is_settled() and permits((old @table).get(page_of(address)), :store) {
+    @is_settled()
+  }
 
   if @file_to_use(address, :store) is some((original, :shared)) {
     @write_through(original, within_page(address), bytes)
@@ -126,14 +141,17 @@ fn Memory.write_piece(edit self, address: Int, bytes: [u8]) {
 }
 
 fn Memory.remember_route(edit self, page: Int, original: FilePage) {
+  claim if (old self).is_settled() and may_store_to_file((old @table).get(page)) { @is_settled() }
+
   copies = @aliases.copies_of(original) else return
   if copies.size > 1 or not copies.has(page) { return }
-  @routes.slot_for(page) = Route {
+  prove if @is_settled() { @table.group(page >> 2).is_in_aliases }
+  @routes.remember(Route {
     page,
     copy_frame: @host.locate(page * small_page_size).frame,
     file_frame: @host.locate_in_file(original.file, original.offset()).frame,
     place_in_file: place_of(original.index),
-  }
+  })
 }
 
 // A store that makes a page dirty also makes it ready for more, so its rights are noted again.
@@ -164,6 +182,14 @@ fn Memory.read_piece(self, access: Access, address: Int, edit buffer: [u8]) {
 
 // The file's page that a checked access has to use, if any. The fast path never asks.
 inline fn Memory.file_to_use(self, address: Int, access: Access) -> (FilePage, Sharing)? {
+  claim match result {
+    some((original, sharing)) => @table.get(page_of(address))?.contents == :file(original, sharing)
+    none =>
+      @is_fast(address, access) or @table.get(page_of(address))?.contents is not some(:file(_, _))
+  }
+
+  proof places_describe_parts(@table.group(host_page_of(address)))
+
   if @is_fast(address, access) { return none }
   group = @table.group(host_page_of(address))
   place = place_of(page_of(address))

@@ -43,6 +43,7 @@ pub fn Memory.resize_file(edit self, file: FileId, size: Size) fails Refusal {
     end: max(size, old_size).ceil_div(small_page_size),
   }
 
+  @routes.forget_all()
   @host.resize_file(file, size)
 
   // A host page can hold several of these mappings, so all are updated before any is settled.

@@ -5,14 +5,17 @@ part group_proofs
 
 import ./host { FileId, Sharing }
 import ./mappings { MappingId }
-import ./plan { Plan, are_permitted, backing_for, is_unobstructed, lines_up, plan_for, suits }
+import ./plan {
+  Plan, are_permitted, backing_for, copy_in, goes_straight_through, is_unobstructed, lines_up,
+  plan_for, suits,
+}
 import ./protection {
   Access, PartRights, Protection, Rights, all_rights, all_rights_at, common_rights, for_every_part,
   part_has_right, protection_with, right_to,
 }
 import ./sizes { Place, Places, all_places, first_place, has_place, parts_per_host_page, place_of }
 import ./small_page {
-  Block, Contents, FilePage, Parts, SmallPage, as_detached, permits, with_protection,
+  Block, Contents, FilePage, Parts, SmallPage, as_detached, as_own, permits, with_protection,
 }
 import ./source { Source }
 import ./spares { Labels, no_label }
@@ -159,6 +162,11 @@ pub inline fn Group.detach(edit self, places: Places) {
     }
   }
 
+  claim every place: Place {
+    was = (old self).small_page(place)
+    @small_page(place) == if has_place(places, place) { as_own(was) } else { was }
+  }
+
   claim if places == (old self).sealed() { @own() == ((old self).own() | places) }
 
   proof clears_one_flag(@flags, :is_from_file, places)
@@ -192,6 +200,7 @@ pub inline fn Group.permitted(self) -> PartRights {
 // Whether the host page goes straight through.
 pub inline fn Group.is_direct(self) -> Bool {
   claim result == (backing_for(@small_pages()) is :direct(_, _))
+  claim result == goes_straight_through(@small_pages())
   claim if result { @own() == 0 }
 
   proof {
@@ -268,6 +277,7 @@ pub inline fn Group.fast_rights(self, is_direct: Bool, is_stale: Bool) -> Rights
 
 pub fn Group.plan(self, has_fast_writer: Bool) -> Plan {
   claim result == plan_for(@small_pages(), has_fast_writer)
+  claim every place: Place { result.copy_at(place) == copy_in(@small_pages(), place) }
 
   proof fast_rights_are_planned(self, has_fast_writer)
   proof places_describe_parts(self)

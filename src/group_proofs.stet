@@ -3,11 +3,11 @@
 part of group
 
 // What each set of places says about the small pages.
-proof fn places_describe_parts(group: Group) {
+pub proof fn places_describe_parts(group: Group) {
   claim every place in 0..4 { describes(group, place) }
 }
 
-spec fn describes(group: Group, place: Place) -> Bool {
+pub spec fn describes(group: Group, place: Place) -> Bool {
   contents = group.small_page(place)?.contents
   has_place(group.with_bytes(), place) == (contents is some(:own | :sealed(_) | :file(_, _)))
     and has_place(group.own(), place) == (contents is some(:own))

@@ -17,7 +17,7 @@ type Tenure = unmapped | borrowed | sparse | clean | dirty | shared
 pub type Sharing = private | shared
 
 // An unmapped page's entry is all zeros, so the unused parts of the table take no real memory.
-type Entry {
+pub type Entry {
   frame: Frame = zero_frame,
   tenure: Tenure = :unmapped,
 
@@ -27,7 +27,7 @@ type Entry {
 
   // Bits that are left for software, as in a real page table. The host gives them no meaning, and
   // clears them whenever the frame or the tenure changes.
-  notes: u16 = 0,
+  pub readonly notes: u16 = 0,
 }
   claim ((@rights >> 4) & ~@rights) == 0
 
@@ -69,13 +69,13 @@ pub fn Host.new(page_count: Size) -> Host {
 
 // Replaces a page with zeros, which allow no access until `protect` is called.
 pub fn Host.map_zeros(edit self, page: Int) {
-  claim @keeps_rights_outside(old self, page)
+  claim @keeps_other_pages(old self, page)
 
   @replace_entry(page, Entry { tenure: :borrowed })
 }
 
 pub fn Host.unmap(edit self, page: Int) {
-  claim @keeps_rights_outside(old self, page)
+  claim @keeps_other_pages(old self, page)
   claim @protection_of(page) == no_access and @notes_of(page) == 0
 
   @replace_entry(page, Entry {})
@@ -85,7 +85,7 @@ pub inline fn Host.is_clean(self, page: Int) -> Bool { @entries[page].tenure is 
 
 // Unmaps a clean page, and keeps its frame as a spare.
 pub inline fn Host.retire(edit self, page: Size, labels: Labels) {
-  claim @keeps_rights_outside(old self, page)
+  claim @keeps_other_pages(old self, page)
 
   require @is_clean(page)
 
@@ -96,7 +96,7 @@ pub inline fn Host.retire(edit self, page: Size, labels: Labels) {
 // Replaces a page with a clean one, and returns those of the places that already hold what's
 // wanted. The caller has to fill the others, which may hold anything.
 pub inline fn Host.map_spare(edit self, page: Size, wanted: Labels, places: Places) -> Places {
-  claim @keeps_rights_outside(old self, page)
+  claim @keeps_other_pages(old self, page)
 
   (frame, found) = @spares.take_best(page, wanted, places) else (@ram.allocate(), 0)
   @replace_entry(page, Entry { frame, tenure: :clean })
@@ -104,7 +104,7 @@ pub inline fn Host.map_spare(edit self, page: Size, wanted: Labels, places: Plac
 }
 
 pub fn Host.protect(edit self, page: Int, protection: Rights) {
-  claim @keeps_rights_outside(old self, page)
+  claim @keeps_other_pages(old self, page)
   claim @protection_of(page) == protection_with(protection) and @keeps_frame(old self, page)
 
   @entries[page].protect(protection)
@@ -113,7 +113,7 @@ pub fn Host.protect(edit self, page: Int, protection: Rights) {
 pub inline fn Host.rights(self, page: Int) -> Rights { @entries[page].protection() }
 
 pub fn Host.set_notes(edit self, page: Int, notes: u16) {
-  claim @keeps_rights_outside(old self, page)
+  claim @keeps_other_pages(old self, page)
   claim @protection_of(page) == (old self).protection_of(page) and @notes_of(page) == notes
   claim @keeps_frame(old self, page)
 
@@ -129,6 +129,7 @@ pub fn Host.is_private(self, page: Int) -> Bool {
 pub fn Host.is_dirty(self, page: Int) -> Bool { @entries[page].tenure is :dirty }
 
 pub fn Host.mark_clean(edit self, page: Int) {
+  claim @keeps_other_pages(old self, page)
   claim @keeps_rights(old self)
 
   if @is_dirty(page) { @entries[page].hold(@entries[page].frame, :clean) }
@@ -207,6 +208,7 @@ pub inline fn Host.store_sparsely(
 
 // Stores the program's bytes, which lie in one page, whatever its protection.
 pub fn Host.store(edit self, address: Int, bytes: [u8]) {
+  claim @keeps_other_pages(old self, host_page_of(address))
   claim @keeps_rights(old self)
 
   page = host_page_of(address)
@@ -216,6 +218,7 @@ pub fn Host.store(edit self, address: Int, bytes: [u8]) {
 
 // Like `store`, but for bytes that the layer puts there, so the page doesn't become dirty.
 pub fn Host.fill(edit self, address: Int, bytes: [u8]) {
+  claim @keeps_other_pages(old self, host_page_of(address))
   claim @keeps_rights(old self)
 
   location = @locate_for_fill(address)
@@ -224,6 +227,7 @@ pub fn Host.fill(edit self, address: Int, bytes: [u8]) {
 
 // Zeroes bytes that lie in one page. A page that was never written still takes no memory.
 pub fn Host.clear(edit self, address: Int, size: Int) {
+  claim @keeps_other_pages(old self, host_page_of(address))
   claim @keeps_rights(old self)
   claim every page: Int { @keeps_frame(old self, page) }
 
@@ -266,6 +270,7 @@ inline fn Host.replace_entry(edit self, page: Int, replacement: Entry) {
 
 // Gives a borrowed or sparse page a frame of its own, with the same bytes.
 fn Host.copy_frame(edit self, page: Int) {
+  claim @keeps_other_pages(old self, page)
   claim @keeps_rights(old self)
 
   edit entry = @entries[page]
@@ -282,13 +287,15 @@ fn Host.copy_frame(edit self, page: Int) {
   entry.hold(frame, :clean)
 }
 
-pub spec fn Host.protection_of(self, page: Int) -> Protection {
-  protection_with(@entries.get(page)?.protection() else 0)
-}
+pub spec fn Host.entry(self, page: Int) -> Entry { @entries.get(page) else Entry {} }
 
-pub spec fn Host.notes_of(self, page: Int) -> u16 { @entries.get(page)?.notes else 0 }
+pub spec fn Entry.allowed(self) -> Protection { protection_with(@protection()) }
 
-pub spec fn Host.has_had_store(self, page: Int) -> Bool { @entries.get(page)?.tenure == :dirty }
+pub spec fn Host.protection_of(self, page: Int) -> Protection { @entry(page).allowed() }
+
+pub spec fn Host.notes_of(self, page: Int) -> u16 { @entry(page).notes }
+
+pub spec fn Host.has_had_store(self, page: Int) -> Bool { @entry(page).tenure is :dirty }
 
 // A page has the protection that it had, and either the same notes or none.
 pub spec fn Host.keeps_rights_at(self, before: Host, page: Int) -> Bool {
@@ -300,8 +307,8 @@ pub spec fn Host.keeps_rights(self, before: Host) -> Bool {
   every page: Int { @keeps_rights_at(before, page) }
 }
 
-pub spec fn Host.keeps_rights_outside(self, before: Host, page: Int) -> Bool {
-  every other: Int { other == page or @keeps_rights_at(before, other) }
+pub spec fn Host.keeps_other_pages(self, before: Host, page: Int) -> Bool {
+  every other: Int { other == page or @entry(other) == before.entry(other) }
 }
 
 // If a page had a frame of its own, it still has that one.

@@ -27,7 +27,7 @@ pub fn Host.is_sealed(self, file: FileId) -> Bool { @file(file).mode is :sealed 
 
 // Replaces a page with a block of a file, which allows no access until `protect` is called.
 pub fn Host.map_file(edit self, page: Int, file: FileId, block: Int, sharing: Sharing) {
-  claim @keeps_rights_outside(old self, page)
+  claim @keeps_other_pages(old self, page)
 
   frame = @block_frame(file, block)
   @replace_entry(page, Entry {
@@ -49,6 +49,7 @@ pub fn Host.store_in_file(edit self, file: FileId, offset: Int, bytes: [u8]) {
 
 // Copies bytes from one block of a file to one page, whatever its protection.
 pub fn Host.copy_from_file(edit self, file: FileId, offset: Int, address: Int, size: Int) {
+  claim @keeps_other_pages(old self, host_page_of(address))
   claim @keeps_rights(old self)
   claim every page: Int { @keeps_frame(old self, page) }
 

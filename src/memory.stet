@@ -1,6 +1,6 @@
 // A small-page address space, and the calls that change its mappings.
 
-part accesses, files, report, settling, terms, words
+part accesses, files, report, settled, settling, terms, words
 
 import unicode
 import ./aliases { Aliases }
@@ -8,11 +8,12 @@ import ./failures { Fault, Refusal }
 import ./gaps { Gaps }
 import ./group {
   Change, Group, NewParts, fast_rights_are_planned, flags_for, new_parts_match_source,
+  places_describe_parts,
 }
-import ./host { FileId, FileMode, Host, Sharing }
+import ./host { Entry, FileId, FileMode, Host, Sharing }
 import ./mappings { Mapping, MappingId, Mappings }
 import ./page_table { PageTable }
-import ./plan { Plan, Reason, all_permit, are_permitted, is_uniform, obstacle, suits }
+import ./plan { Plan, Reason, all_permit, are_permitted, copy_in, is_uniform, obstacle, suits }
 import ./protection {
   Access, PartRights, Protection, all_rights_at, for_every_part, part_has_right, right_to,
 }
@@ -23,7 +24,7 @@ import ./sizes {
   places_before, places_before_first, small_page_size, within_host_page, within_page,
 }
 import ./small_page {
-  FilePage, Parts, SmallPage, as_detached, fault_cause, is_kept, permits, with_protection,
+  FilePage, Parts, SmallPage, as_detached, as_own, fault_cause, is_kept, permits, with_protection,
 }
 import ./source { Source }
 import ./sparse { is_in_one_line }

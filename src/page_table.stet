@@ -1,8 +1,9 @@
 // The program's view of its address space, which is kept in groups of one host page.
 
 import ./group { Group, empty_group }
+import ./protection { Access }
 import ./sizes { Place, parts_per_host_page, place_of }
-import ./small_page { Parts, SmallPage, is_kept }
+import ./small_page { Parts, SmallPage, fault_cause, is_kept }
 
 // Most of an address space is never used, so the groups are allocated a chunk at a time.
 const chunk_size = 64
@@ -15,6 +16,7 @@ pub fn PageTable.new(host_page_count: Size) -> PageTable {
 
 // Returns none if the page isn't mapped, or is outside the address space.
 pub fn PageTable.get(self, page: Int) -> SmallPage? {
+  claim result == @group(page >> 2).small_page(place_of(page))
   claim result == @parts_of(page.floor_div(4))[page.floor_mod(4)]
 
   @group(page.floor_div(parts_per_host_page)).small_page(place_of(page))
@@ -62,5 +64,11 @@ pub spec fn PageTable.keeps_neighbors(self, before: PageTable, address: Int, siz
     now == was
       or address <= (host_page * 4 + place) * 4096 < address + size
       or (address - 16384 < host_page * 16384 < address + size and is_kept(was, now))
+  }
+}
+
+pub spec fn PageTable.has_faults_of(self, other: PageTable) -> Bool {
+  every page: Int, access: Access {
+    fault_cause(@get(page), access) == fault_cause(other.get(page), access)
   }
 }

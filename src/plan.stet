@@ -14,7 +14,7 @@ pub type Backing = nothing | direct(Block, Sharing) | assembled([FilePage?; 4])
 
 pub data Plan { backing: Backing = :nothing, protection: Protection = no_access }
 
-pub fn Plan.copy_at(self, place: Int) -> FilePage? {
+pub fn Plan.copy_at(self, place: Place) -> FilePage? {
   if @backing is :assembled(copies) { copies[place] } else { none }
 }
 
@@ -209,6 +209,21 @@ pub spec fn is_uniform(parts: Parts, access: Access) -> Bool {
       and every part in parts { not is_detached(part) }
     else => every part in parts { is_detached(part) }
   }
+}
+
+// The file's page that a part follows by way of a copy, if any.
+pub spec fn copy_in(parts: Parts, place: Place) -> FilePage? {
+  if parts[place]?.contents is some(:file(page, _)) and not goes_straight_through(parts) {
+    page
+  } else {
+    none
+  }
+}
+
+pub spec fn goes_straight_through(parts: Parts) -> Bool {
+  opaque
+
+  backing_for(parts) is :direct(_, _)
 }
 
 // The part has bytes that only the program's stores to it can change.

@@ -23,8 +23,32 @@ pub type Routes { slots: [Route; capacity] }
 pub fn Routes.new() -> Routes { Routes { slots: [Route {}; capacity] } }
 
 // The only route that might be this page's.
-pub inline fn Routes.slot_for(self, page: Int) -> edit Route { @slots[page & (capacity - 1)] }
+pub inline fn Routes.slot_for(self, page: Int) -> read Route { @slots[page & (capacity - 1)] }
+
+pub inline fn Routes.remember(edit self, route: Route) {
+  claim every host_page: Int, place: Place {
+    if @has(host_page, place) {
+      (old self).has(host_page, place) or route.page == host_page * 4 + place
+    }
+  }
+
+  @slots[route.page & (capacity - 1)] = route
+}
 
 pub fn Routes.forget_all(edit self) {
+  claim @is_empty()
+
   for edit route in @slots { route.page = no_page }
+}
+
+pub spec fn Routes.has(self, host_page: Int, place: Place) -> Bool {
+  opaque
+
+  any route in @slots {
+    route.page != no_page and route.page == host_page * 4 + place
+  }
+}
+
+pub spec fn Routes.is_empty(self) -> Bool {
+  every host_page: Int, place: Place { not @has(host_page, place) }
 }

@@ -37,12 +37,27 @@ inline fn Memory.change_group(edit self, host_page: Size, places: Places, change
     if other != host_page and (old self).is_settled_at(other) { @is_settled_at(other) }
   }
 
+  prove every place: Place {
+    was = (old self).known_page(host_page, place)
+    @table.group(host_page).small_page(place)
+      == if has_place(places, place) { change.applied_to(was, place) } else { was }
+  }
+
+  proof places_describe_parts(@table.group(host_page))
+  prove @table.group(host_page).is_in_aliases == (old @table).group(host_page).is_in_aliases
+  prove if not has_aliases {
+    every place: Place { copy_in(@table.parts_of(host_page), place) is none }
+  }
+
+  prove if not has_aliases and (old self).is_settled_at(host_page) { @is_settled_at(host_page) }
+  prove if not has_aliases and (old self).has_sound_routes() { @has_sound_routes() }
   if has_aliases { @settle_with_aliases(host_page, replaced) }
 }
 
 // Moves what the host knows of past stores into the table. Any sealed part of a dirty page may hold
 // one, so its bytes are its own from now on, and the parts that are mapped next start clean.
 inline fn keep_stores(edit host: Host, host_page: Size, edit group: Group) {
+  claim host.keeps_other_pages(old host, host_page)
   claim host.keeps_rights(old host)
   claim every place: Place {
     was = (old group).small_page(place)
@@ -75,7 +90,7 @@ inline fn release_parts(edit mappings: Mappings, group: Group, places: Places) {
 // Saves a host page's copies of sealed pages before some of its parts go, unless the rest have
 // bytes of their own.
 inline fn retire_copy(edit host: Host, host_page: Size, group: Group, going: Places) {
-  claim host.keeps_rights_outside(old host, host_page)
+  claim host.keeps_other_pages(old host, host_page)
   claim if (group.own() & ~going) != 0 { host.keeps_frame(old host, host_page) }
 
   if group.sealed() != 0 and (group.own() & ~going) == 0 and host.is_clean(host_page) {
@@ -84,6 +99,7 @@ inline fn retire_copy(edit host: Host, host_page: Size, group: Group, going: Pla
 }
 
 fn Memory.settle_pages(edit self, pages: Pages) {
+  claim if (old @routes).is_empty() { @routes.is_empty() }
   claim every other: Int {
     if touches(pages, other) or (old self).is_settled_at(other) { @is_settled_at(other) }
   }
@@ -102,6 +118,7 @@ fn Memory.settle_pages(edit self, pages: Pages) {
 
 // Settles a host page that follows a file, or did, and then those whose plans that has changed.
 fn Memory.settle_with_aliases(edit self, host_page: Size, fresh: Places) {
+  claim @routes.is_empty()
   claim @host.keeps_files(old @host)
   claim @table.has_pages_of(old @table)
 
@@ -153,9 +170,9 @@ inline fn apply_plan(
   fresh: Places,
   has_fast_writer: Bool,
 ) {
-  claim serves(host, host_page, group.small_pages())
+  claim serves(host.entry(host_page), group.small_pages())
   claim if (group.own() & ~fresh) != 0 { host.keeps_frame(old host, host_page) }
-  claim host.keeps_rights_outside(old host, host_page)
+  claim host.keeps_other_pages(old host, host_page)
 
   if group.with_bytes() == 0 { return host.unmap(host_page) }
   is_direct = group.is_direct()
@@ -174,7 +191,7 @@ inline fn apply_plan(
 
 // Keeps the rights that only need a check where `passes_check` finds them.
 inline fn note_rights(edit host: Host, host_page: Int, rights: PartRights) {
-  claim host.keeps_rights_outside(old host, host_page)
+  claim host.keeps_other_pages(old host, host_page)
   claim host.protection_of(host_page) == (old host).protection_of(host_page)
   claim host.keeps_frame(old host, host_page)
   claim every place: Place, access: Access {
@@ -187,7 +204,7 @@ inline fn note_rights(edit host: Host, host_page: Int, rights: PartRights) {
 }
 
 inline fn assemble(edit host: Host, host_page: Size, group: Group, fresh: Places) {
-  claim host.keeps_rights_outside(old host, host_page)
+  claim host.keeps_other_pages(old host, host_page)
   claim if (group.own() & ~fresh) != 0 { host.keeps_frame(old host, host_page) }
 
   // A private host page may hold bytes that exist nowhere else, so it stays while they're needed.
@@ -206,6 +223,7 @@ inline fn assemble(edit host: Host, host_page: Size, group: Group, fresh: Places
 }
 
 fn fill_parts(edit host: Host, host_page: Size, group: Group, places: Places) {
+  claim host.keeps_other_pages(old host, host_page)
   claim host.keeps_rights(old host) and host.keeps_frame(old host, host_page)
 
   for place, part in group.parts {
@@ -217,35 +235,4 @@ fn fill_parts(edit host: Host, host_page: Size, group: Group, places: Places) {
       host.copy_from_file(part.file, part.original().offset(), address, small_page_size)
     }
   }
-}
-
-// A part as the table would have it, if it knew of all the stores that the host does.
-spec fn Memory.known_page(self, host_page: Int, place: Place) -> SmallPage? {
-  page = @table.group(host_page).small_page(place)
-  if @host.has_had_store(host_page) { as_detached(page) } else { page }
-}
-
-spec fn Memory.is_settled_at(self, host_page: Int) -> Bool {
-  serves(@host, host_page, @table.parts_of(host_page))
-}
-
-// A host page's protection suits these parts, and its notes let nothing past that would fault.
-spec fn serves(host: Host, host_page: Int, parts: Parts) -> Bool {
-  suits(host.protection_of(host_page), parts)
-    and (host.notes_of(host_page) == 0 or are_permitted(host.notes_of(host_page), parts))
-}
-
-// Every host page's protection suits its parts.
-spec fn Memory.is_settled(self) -> Bool {
-  every host_page: Int { @is_settled_at(host_page) }
-}
-
-spec fn Memory.is_settled_outside_all(self, runs: [Pages]) -> Bool {
-  every host_page: Int {
-    @is_settled_at(host_page) or any pages in runs { touches(pages, host_page) }
-  }
-}
-
-spec fn touches(pages: Pages, host_page: Int) -> Bool {
-  pages.first / 4 <= host_page < pages.end.ceil_div(4)
 }

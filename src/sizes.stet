@@ -79,7 +79,7 @@ pub inline fn places_before(page: Int, host_page: Int) -> Places {
 // The part of a range that lies in one small page. `done` counts the range's bytes before it.
 pub data Piece { start: Int, size: Int, done: Int }
 
-pub type Pieces { start: Int, size: Int, done: Int = 0 }
+pub type Pieces { start: Int, size: Int, pub readonly done: Int = 0 }
 
 // Cuts a range of memory or of a file wherever a small page ends.
 pub fn pieces(start: Int, size: Int) -> Pieces { Pieces { start, size } }

@@ -43,6 +43,14 @@ pub spec fn as_detached(page: SmallPage?) -> SmallPage? {
   }
 }
 
+pub spec fn as_own(page: SmallPage?) -> SmallPage? {
+  if page is some(mapped) and mapped.contents is not :past_end {
+    SmallPage { ..mapped, contents: :own }
+  } else {
+    page
+  }
+}
+
 // A page is as it was, unless it was sealed and has become the program's own.
 pub spec fn is_kept(was: SmallPage?, now: SmallPage?) -> Bool {
   now == was or now == as_detached(was)

@@ -49,3 +49,18 @@ spec fn Memory.can_protect_all(self, start: Int, end: Int, protection: Protectio
     if start <= (host_page * 4 + place) * 4096 < end { @can_protect(host_page, place, protection) }
   }
 }
+
+// Every small page that a range touches permits an access.
+spec fn Memory.permits_all(self, address: Int, size: Int, access: Access) -> Bool {
+  every page: Int {
+    if size > 0 and address - 4096 < page * 4096 < address + size {
+      permits(@table.get(page), access)
+    }
+  }
+}
+
+// A part as the table would have it, if it knew of all the stores that the host does.
+spec fn Memory.known_page(self, host_page: Int, place: Place) -> SmallPage? {
+  page = @table.group(host_page).small_page(place)
+  if @host.has_had_store(host_page) { as_detached(page) } else { page }
+}
