@@ -22,16 +22,40 @@ pub fn Memory.is_straight_through(self, address: Int) -> Bool {
 
 // Fills a buffer from memory. If any byte faults, the buffer is left as it was.
 pub inline fn Memory.read(self, address: Int, edit buffer: [u8]) fails Fault {
+  claim if @is_settled() {
+    if fails fault {
+      @is_first_fault(fault, address, buffer.size, :load)
+    } else {
+      @permits_all(address, buffer.size, :load)
+    }
+  }
+
   @read_as(:load, address, edit buffer)
 }
 
 // Like `read`, but for instructions, so the pages have to be executable.
 pub inline fn Memory.fetch(self, address: Int, edit buffer: [u8]) fails Fault {
+  claim if @is_settled() {
+    if fails fault {
+      @is_first_fault(fault, address, buffer.size, :fetch)
+    } else {
+      @permits_all(address, buffer.size, :fetch)
+    }
+  }
+
   @read_as(:fetch, address, edit buffer)
 }
 
 // Copies bytes into memory. If any byte faults, none is written.
 pub inline fn Memory.write(edit self, address: Int, bytes: [u8]) fails Fault {
+  claim if (old self).is_settled() {
+    if fails fault {
+      (old self).is_first_fault(fault, address, bytes.size, :store)
+    } else {
+      (old self).permits_all(address, bytes.size, :store)
+    }
+  }
+
   if not @store_at_once(address, bytes.size, (edit target) => target.copy_from(bytes)) {
     @write_in_pieces(address, bytes)
   }
@@ -39,6 +63,8 @@ pub inline fn Memory.write(edit self, address: Int, bytes: [u8]) fails Fault {
 
 // Has `store` fill each place that a store must reach, or returns false if there's more to do.
 inline fn Memory.store_at_once(edit self, address: Int, size: Size, store: fn(edit [u8])) -> Bool {
+  claim if (old self).is_settled() and result { (old self).permits_all(address, size, :store) }
+
   if @is_immediate(address, size, :store) {
     store(edit @host.bytes(address, size))
     return true
@@ -67,6 +93,8 @@ inline fn Memory.is_immediate(self, address: Int, size: Size, access: Access) ->
     every at in address..address + size { permits(@table.get(page_of(at)), access) }
   }
 
+  claim if @is_settled() and result { @permits_all(address, size, access) }
+
   if not (@host.has_page_at(address) and is_in_one_host_page(address, size)) { return false }
   if @is_open(address, size, access) { return true }
   is_in_one_page(address, size) and @passes_check(address, access)
@@ -87,6 +115,14 @@ inline fn Memory.passes_check(self, address: Int, access: Access) -> Bool {
 }
 
 fn Memory.write_in_pieces(edit self, address: Int, bytes: [u8]) {
+  claim if (old self).is_settled() {
+    if fails fault {
+      (old self).is_first_fault(fault, address, bytes.size, :store)
+    } else {
+      (old self).permits_all(address, bytes.size, :store)
+    }
+  }
+
   claim if (old self).is_settled() { @is_settled() }
 
   // A real machine readies each page in turn before it stores anything. So a private page stops
@@ -198,12 +234,25 @@ inline fn Memory.file_to_use(self, address: Int, access: Access) -> (FilePage, S
 }
 
 fn Memory.read_in_pieces(self, access: Access, address: Int, edit buffer: [u8]) {
+  claim if @is_settled() {
+    if fails fault {
+      @is_first_fault(fault, address, buffer.size, access)
+    } else {
+      @permits_all(address, buffer.size, access)
+    }
+  }
+
   if not buffer.is_empty() and is_in_one_page(address, buffer.size) {
     @check_access(address, access)
     return @read_piece(access, address, edit buffer)
   }
 
-  for piece in pieces(address, buffer.size) { @check_access(piece.start, access) }
+  for piece in pieces(address, buffer.size) {
+    invariant if @is_settled() { @permits_all(address, _rest.done, access) }
+
+    @check_access(piece.start, access)
+  }
+
   for piece in pieces(address, buffer.size) {
     @read_piece(access, piece.start, edit buffer[piece.done..piece.done + piece.size])
   }

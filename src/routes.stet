@@ -3,7 +3,7 @@
 // its file's page. It has to be forgotten when either might change.
 
 import ./ram { Frame }
-import ./sizes { Place }
+import ./sizes { Place, place_of }
 
 // No address is in this page.
 const no_page = Int.min_value()
@@ -23,7 +23,11 @@ pub type Routes { slots: [Route; capacity] }
 pub fn Routes.new() -> Routes { Routes { slots: [Route {}; capacity] } }
 
 // The only route that might be this page's.
-pub inline fn Routes.slot_for(self, page: Int) -> read Route { @slots[page & (capacity - 1)] }
+pub inline fn Routes.slot_for(self, page: Int) -> read Route {
+  claim if result.page == page and page != no_page { @has(page >> 2, place_of(page)) }
+
+  @slots[page & (capacity - 1)]
+}
 
 pub inline fn Routes.remember(edit self, route: Route) {
   claim every host_page: Int, place: Place {

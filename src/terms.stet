@@ -59,6 +59,14 @@ spec fn Memory.permits_all(self, address: Int, size: Int, access: Access) -> Boo
   }
 }
 
+// A fault is at the first byte of a range that can't be reached, and has that byte's cause.
+spec fn Memory.is_first_fault(self, fault: Fault, address: Int, size: Int, access: Access) -> Bool {
+  address <= fault.address < address + size
+    and @permits_all(address, fault.address - address, access)
+    and fault.access == access
+    and fault_cause(@table.get(page_of(fault.address)), access) == fault.cause
+}
+
 // A part as the table would have it, if it knew of all the stores that the host does.
 spec fn Memory.known_page(self, host_page: Int, place: Place) -> SmallPage? {
   page = @table.group(host_page).small_page(place)

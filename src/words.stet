@@ -4,34 +4,98 @@
 part of memory
 
 pub inline fn Memory.load8(self, address: Int) -> u8 fails Fault {
+  claim if @is_settled() {
+    if fails fault {
+      @is_first_fault(fault, address, 1, :load)
+    } else {
+      @permits_all(address, 1, :load)
+    }
+  }
+
   u8.wrap(@load_word(address, 1, bytes => bytes[0]))
 }
 
 pub inline fn Memory.load16(self, address: Int) -> u16 fails Fault {
+  claim if @is_settled() {
+    if fails fault {
+      @is_first_fault(fault, address, 2, :load)
+    } else {
+      @permits_all(address, 2, :load)
+    }
+  }
+
   u16.wrap(@load_word(address, 2, bytes => bytes.load_le16(0)))
 }
 
 pub inline fn Memory.load32(self, address: Int) -> u32 fails Fault {
+  claim if @is_settled() {
+    if fails fault {
+      @is_first_fault(fault, address, 4, :load)
+    } else {
+      @permits_all(address, 4, :load)
+    }
+  }
+
   u32.wrap(@load_word(address, 4, bytes => bytes.load_le32(0)))
 }
 
 pub inline fn Memory.load64(self, address: Int) -> u64 fails Fault {
+  claim if @is_settled() {
+    if fails fault {
+      @is_first_fault(fault, address, 8, :load)
+    } else {
+      @permits_all(address, 8, :load)
+    }
+  }
+
   @load_word(address, 8, bytes => bytes.load_le64(0))
 }
 
 pub inline fn Memory.store8(edit self, address: Int, value: u8) fails Fault {
+  claim if (old self).is_settled() {
+    if fails fault {
+      (old self).is_first_fault(fault, address, 1, :store)
+    } else {
+      (old self).permits_all(address, 1, :store)
+    }
+  }
+
   @store_word(address, 1, value, (edit bytes) => { bytes[0] = value })
 }
 
 pub inline fn Memory.store16(edit self, address: Int, value: u16) fails Fault {
+  claim if (old self).is_settled() {
+    if fails fault {
+      (old self).is_first_fault(fault, address, 2, :store)
+    } else {
+      (old self).permits_all(address, 2, :store)
+    }
+  }
+
   @store_word(address, 2, value, (edit bytes) => bytes.store_le16(0, value))
 }
 
 pub inline fn Memory.store32(edit self, address: Int, value: u32) fails Fault {
+  claim if (old self).is_settled() {
+    if fails fault {
+      (old self).is_first_fault(fault, address, 4, :store)
+    } else {
+      (old self).permits_all(address, 4, :store)
+    }
+  }
+
   @store_word(address, 4, value, (edit bytes) => bytes.store_le32(0, value))
 }
 
 pub inline fn Memory.store64(edit self, address: Int, value: u64) fails Fault {
+  claim if (old self).is_settled() {
+    if fails fault {
+      (old self).is_first_fault(fault, address, 8, :store)
+    } else {
+      (old self).permits_all(address, 8, :store)
+    }
+  }
+
   @store_word(address, 8, value, (edit bytes) => bytes.store_le64(0, value))
 }
 
@@ -53,6 +117,15 @@ inline fn Memory.store_word(
 
 // Only the result's low `size` bytes count.
 fn Memory.load_slowly(self, address: Int, size: Size) -> u64 {
+  proved require size > 0
+  claim if @is_settled() {
+    if fails fault {
+      @is_first_fault(fault, address, size, :load)
+    } else {
+      @permits_all(address, size, :load)
+    }
+  }
+
   if @host.is_sparse_at(address) and is_in_one_line(address, size) and @allows(address, :load) {
     return @host.load_sparse_word(address)
   }
@@ -67,6 +140,16 @@ fn Memory.load_in_pieces(self, address: Int, size: Size) -> u64 {
 }
 
 fn Memory.store_slowly(edit self, address: Int, size: Size, value: u64) {
+  proved require size > 0
+  claim if (old self).is_settled() { @is_settled() }
+  claim if (old self).is_settled() {
+    if fails fault {
+      (old self).is_first_fault(fault, address, size, :store)
+    } else {
+      (old self).permits_all(address, size, :store)
+    }
+  }
+
   is_stored = is_in_one_line(address, size)
     and @allows(address, :store)
     and @host.store_sparsely(host_page_of(address), (edit page) => {
