@@ -195,10 +195,7 @@ fn Memory.store_in_host(edit self, address: Int, bytes: [u8]) {
   claim if (old self).is_settled() { @is_settled() }
 
   host_page = host_page_of(address)
-  if @host.store_sparsely(host_page, (edit page) => page.store(within_host_page(address), bytes)) {
-    return
-  }
-
+  if @host.store_sparsely(address, bytes) { return }
   before = @host.readiness(host_page)
   @host.store(address, bytes)
   if @host.readiness(host_page) == before { return }

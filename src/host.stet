@@ -1,11 +1,11 @@
 // The simulated host. It only maps and protects whole 16 KiB pages.
 
-part host_files
+part host_files, host_terms
 
 import ./protection { Access, Protection, Rights, all_rights, no_access, protection_with, right_to }
 import ./ram { Frame, Location, Ram, location_in, zero_frame, zeros }
 import ./sizes { Places, host_page_of, host_page_size, within_host_page }
-import ./spares { Labels, Spares }
+import ./spares { Labels, Slot, Spares }
 import ./sparse { SparsePage }
 
 // How a page holds its frame. A borrowed frame is copied before the page's first store, and a
@@ -61,6 +61,30 @@ pub type Host {
   free_sparse_pages: List<u32> = [],
   files: List<File> = [],
 }
+  // No frame has two owners, or is free while it has one.
+  claim every owner: Owner {
+    if @frame_of(owner) is some(frame) { @ram.is_in_use(frame) }
+  }
+  claim every a: Owner, b: Owner {
+    a == b or @frame_of(a) is none or @frame_of(a) != @frame_of(b)
+  }
+  // The same goes for sparse pages.
+  claim every number in @free_sparse_pages { number < @sparse_pages.size }
+  claim every j in 0..@free_sparse_pages.size {
+    every i in 0..j { @free_sparse_pages[i] != @free_sparse_pages[j] }
+  }
+  claim every entry in @entries {
+    if entry.tenure is :sparse {
+      entry.frame < @sparse_pages.size and not @free_sparse_pages.has(entry.frame)
+    }
+  }
+  claim every j in 0..@entries.size {
+    every i in 0..j {
+      if @entries[i].tenure is :sparse and @entries[j].tenure is :sparse {
+        @entries[i].frame != @entries[j].frame
+      }
+    }
+  }
   claim every method except [add_file, bytes, file, frame_bytes] { @keeps_files(old self) }
 
 pub fn Host.new(page_count: Size) -> Host {
@@ -90,7 +114,20 @@ pub inline fn Host.retire(edit self, page: Size, labels: Labels) {
   require @is_clean(page)
 
   frame = replace(edit @entries[page], Entry {}).frame
-  if @spares.put(page, frame, labels) is some(displaced) { @ram.release(displaced) }
+  displaced = @spares.put(page, frame, labels)
+  spec spare = Owner.spare(@spares.last_slot(page))
+  prove (old self).frame_of(spare) == displaced and (old self).frame_of(:page(page)) == frame
+  if displaced is some(unwanted) { @ram.release(unwanted) }
+  prove every owner: Owner {
+    @frame_of(owner)
+      == if owner == :page(page) {
+        none
+      } else if owner == spare {
+        frame
+      } else {
+        (old self).frame_of(owner)
+      }
+  }
 }
 
 // Replaces a page with a clean one, and returns those of the places that already hold what's
@@ -99,6 +136,14 @@ pub inline fn Host.map_spare(edit self, page: Size, wanted: Labels, places: Plac
   claim @keeps_other_pages(old self, page)
 
   (frame, found) = @spares.take_best(page, wanted, places) else (@ram.allocate(), 0)
+  spec spare = Owner.spare(@spares.last_slot(page))
+  prove @keeps_other_frames(old self, spare)
+  prove if (old @ram).is_in_use(frame) {
+    (old self).frame_of(spare) == frame and @frame_of(spare) is none
+  } else {
+    @frame_of(spare) == (old self).frame_of(spare)
+  }
+
   @replace_entry(page, Entry { frame, tenure: :clean })
   found
 }
@@ -108,6 +153,7 @@ pub fn Host.protect(edit self, page: Int, protection: Rights) {
   claim @protection_of(page) == protection_with(protection) and @keeps_frame(old self, page)
 
   @entries[page].protect(protection)
+  prove @keeps_all_frames(old self)
 }
 
 pub inline fn Host.rights(self, page: Int) -> Rights { @entries[page].protection() }
@@ -118,6 +164,7 @@ pub fn Host.set_notes(edit self, page: Int, notes: u16) {
   claim @keeps_frame(old self, page)
 
   @entries[page].notes = notes
+  prove @keeps_all_frames(old self)
 }
 
 // Whether a page is mapped so that its stores are seen nowhere else.
@@ -133,6 +180,7 @@ pub fn Host.mark_clean(edit self, page: Int) {
   claim @keeps_rights(old self)
 
   if @is_dirty(page) { @entries[page].hold(@entries[page].frame, :clean) }
+  prove @keeps_all_frames(old self)
 }
 
 pub fn Host.shows_file(self, page: Int) -> Bool {
@@ -186,14 +234,22 @@ pub inline fn Host.load_sparse_word(self, address: Int) -> u64 {
 }
 
 // Tries a store on a page that has no frame yet. If this returns false, call `store`.
-pub inline fn Host.store_sparsely(
-  edit self,
-  page: Int,
-  store: fn(edit SparsePage) -> Bool,
-) -> Bool {
+pub inline fn Host.store_sparsely(edit self, address: Int, bytes: [u8]) -> Bool {
+  number = @make_sparse(host_page_of(address)) else return false
+  @sparse_pages[number].store(within_host_page(address), bytes)
+}
+
+// The same, for a number that lies in one line.
+pub inline fn Host.store_word_sparsely(edit self, address: Int, size: Size, value: u64) -> Bool {
+  number = @make_sparse(host_page_of(address)) else return false
+  @sparse_pages[number].store_word(within_host_page(address), size, value)
+}
+
+// Returns the number of a page's SparsePage, or none if the page isn't zeros that have no frame.
+inline fn Host.make_sparse(edit self, page: Int) -> u32? {
   edit entry = @entries[page]
   if entry.tenure is not :sparse {
-    if entry.tenure is not :borrowed or entry.frame != zero_frame { return false }
+    if entry.tenure is not :borrowed or entry.frame != zero_frame { return none }
     number = @free_sparse_pages.pop() else {
       @sparse_pages.push(SparsePage.new())
       u32(@sparse_pages.size - 1)
@@ -201,9 +257,10 @@ pub inline fn Host.store_sparsely(
 
     @sparse_pages[number].reset()
     entry.hold(number, :sparse)
+    prove @keeps_all_frames(old self)
   }
 
-  store(edit @sparse_pages[entry.frame])
+  entry.frame
 }
 
 // Stores the program's bytes, which lie in one page, whatever its protection.
@@ -258,14 +315,23 @@ fn Host.locate_for_fill(edit self, address: Int) -> Location {
 
 fn Host.make_dirty(edit self, page: Int) {
   if @entries[page].tenure is not :clean { @copy_frame(page) }
+  spec clean = self
   @entries[page].hold(@entries[page].frame, :dirty)
+  prove @keeps_all_frames(clean)
 }
 
 inline fn Host.replace_entry(edit self, page: Int, replacement: Entry) {
+  proved require replacement.tenure is not :sparse
+  proved require if replacement.tenure is :clean | :dirty { @is_unowned(replacement.frame) }
+
   edit entry = @entries[page]
   if entry.tenure is :sparse { @free_sparse_pages.push(entry.frame) }
   if entry.tenure is :clean | :dirty { @ram.release(entry.frame) }
+  spec was = entry
   entry = replacement
+  prove (old self).frame_of(:page(page)) == was.owned_frame()
+    and @frame_of(:page(page)) == replacement.owned_frame()
+  prove @keeps_other_frames(old self, :page(page))
 }
 
 // Gives a borrowed or sparse page a frame of its own, with the same bytes.
@@ -285,37 +351,6 @@ fn Host.copy_frame(edit self, page: Int) {
   }
 
   entry.hold(frame, :clean)
-}
-
-pub spec fn Host.entry(self, page: Int) -> Entry { @entries.get(page) else Entry {} }
-
-pub spec fn Entry.allowed(self) -> Protection { protection_with(@protection()) }
-
-pub spec fn Host.protection_of(self, page: Int) -> Protection { @entry(page).allowed() }
-
-pub spec fn Host.notes_of(self, page: Int) -> u16 { @entry(page).notes }
-
-pub spec fn Host.has_had_store(self, page: Int) -> Bool { @entry(page).tenure is :dirty }
-
-// A page has the protection that it had, and either the same notes or none.
-pub spec fn Host.keeps_rights_at(self, before: Host, page: Int) -> Bool {
-  @protection_of(page) == before.protection_of(page)
-    and (@notes_of(page) == 0 or @notes_of(page) == before.notes_of(page))
-}
-
-pub spec fn Host.keeps_rights(self, before: Host) -> Bool {
-  every page: Int { @keeps_rights_at(before, page) }
-}
-
-pub spec fn Host.keeps_other_pages(self, before: Host, page: Int) -> Bool {
-  every other: Int { other == page or @entry(other) == before.entry(other) }
-}
-
-// If a page had a frame of its own, it still has that one.
-pub spec fn Host.keeps_frame(self, before: Host, page: Int) -> Bool {
-  if before.entries.get(page) is some(was) and was.tenure is :clean | :dirty {
-    @entries.get(page) is some(now) and now.tenure is :clean | :dirty and now.frame == was.frame
-  } else {
-    true
-  }
+  prove @frame_of(:page(page)) == frame
+  prove @keeps_other_frames(old self, :page(page))
 }

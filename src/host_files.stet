@@ -14,6 +14,7 @@ type File { mode: FileMode, size: Size = 0, frames: Map<Int, Frame> = Map() }
 pub fn Host.add_file(edit self, contents: [u8], mode: FileMode) -> FileId {
   file = FileId(u32(@files.size))
   @files.push(File { mode, size: contents.size })
+  prove @keeps_all_frames(old self)
   for offset in 0..contents.size by host_page_size {
     @store_in_file(file, offset, contents[offset..].first_items(host_page_size))
   }
@@ -63,11 +64,26 @@ pub fn Host.resize_file(edit self, file: FileId, size: Size) {
   kept = min(size, @file_size(file))
   if size < @file_size(file) {
     block_count = size.ceil_div(host_page_size)
-    for block, frame in @files[u32(file)].frames {
+    var frames = replace(edit @files[u32(file)].frames, Map())
+    for block, frame in frames {
+      invariant every owner: Owner {
+        is_released = owner is :block(id, index)
+          and id == file
+          and index >= block_count
+          and not _rest.has(index)
+        if not is_released and (old self).frame_of(owner) is some(owned) { @ram.is_in_use(owned) }
+      }
+
+      prove (old self).frame_of(:block(file, block)) == frame
       if block >= block_count { @ram.release(frame) }
     }
 
-    @file(file).frames.retain((block, _) => block < block_count)
+    frames.retain((block, _) => block < block_count)
+    @files[u32(file)].frames = frames
+    prove every owner: Owner {
+      is_released = owner is :block(id, index) and id == file and index >= block_count
+      @frame_of(owner) == if is_released { none } else { (old self).frame_of(owner) }
+    }
   }
 
   if @file(file).frames.has(kept / host_page_size) {
@@ -88,13 +104,6 @@ fn Host.block_frame(edit self, file: FileId, block: Int) -> Frame {
   if @file(file).frames.get(block) is some(frame) { return frame }
   frame = @ram.allocate_copy(zero_frame)
   @file(file).frames[block] = frame
+  prove @keeps_other_frames(old self, :block(file, block))
   frame
-}
-
-pub spec fn Host.has_sealed(self, file: FileId) -> Bool { @files.get(u32(file))?.mode == :sealed }
-
-pub spec fn Host.size_of(self, file: FileId) -> Int { @files.get(u32(file))?.size else 0 }
-
-pub spec fn Host.keeps_files(self, before: Host) -> Bool {
-  every file: FileId { @has_sealed(file) == before.has_sealed(file) }
 }

@@ -19,6 +19,11 @@ pub inline fn location_in(frame: Frame, address: Int) -> Location {
 }
 
 pub type Ram { frames: List<[u8; host_page_size]>, free: List<Frame> = [] }
+  claim @frames.size > 0
+  claim every frame in @free { 0 < frame < @frames.size }
+  claim every j in 0..@free.size {
+    every i in 0..j { @free[i] != @free[j] }
+  }
 
 pub fn Ram.new() -> Ram { Ram { frames: [zeros] } }
 
@@ -29,6 +34,11 @@ pub inline fn Ram.bytes(self, start: Location, size: Size) -> edit [u8] {
 
 // The frame may still hold its last owner's bytes.
 pub fn Ram.allocate(edit self) -> Frame {
+  claim not (old self).is_in_use(result)
+  claim every other: Frame {
+    @is_in_use(other) == (other == result or (old self).is_in_use(other))
+  }
+
   @free.pop() else {
     @frames.push(zeros)
     u32(@frames.size - 1)
@@ -36,6 +46,11 @@ pub fn Ram.allocate(edit self) -> Frame {
 }
 
 pub fn Ram.allocate_copy(edit self, original: Frame) -> Frame {
+  claim not (old self).is_in_use(result)
+  claim every other: Frame {
+    @is_in_use(other) == (other == result or (old self).is_in_use(other))
+  }
+
   is_new = @free.is_empty()
   frame = @allocate()
   if original != zero_frame {
@@ -47,7 +62,14 @@ pub fn Ram.allocate_copy(edit self, original: Frame) -> Frame {
   frame
 }
 
-pub fn Ram.release(edit self, frame: Frame) { @free.push(frame) }
+pub fn Ram.release(edit self, frame: Frame) {
+  proved require @is_in_use(frame)
+  claim every other: Frame {
+    @is_in_use(other) == (other != frame and (old self).is_in_use(other))
+  }
+
+  @free.push(frame)
+}
 
 // Copies bytes from one frame to another.
 pub fn Ram.copy_bytes(edit self, from: Location, to: Location, size: Size) {
@@ -59,3 +81,7 @@ pub fn Ram.copy_bytes(edit self, from: Location, to: Location, size: Size) {
 pub fn Ram.frame_count(self) -> Int { @frames.size }
 
 pub fn Ram.frames_in_use(self) -> Int { @frames.size - 1 - @free.size }
+
+pub spec fn Ram.is_in_use(self, frame: Frame) -> Bool {
+  0 < frame < @frames.size and not @free.has(frame)
+}

@@ -18,17 +18,30 @@ const shelf_size = 6
 // Together the shelves hold at most 1.5 MiB.
 const shelf_count = 16
 
-type Position = Int where 0 <= it < shelf_size
+pub type Position = Int where 0 <= it < shelf_size
 
 // `last` is where a frame was last put or taken.
 data Shelf { spares: [Spare; shelf_size] = [Spare {}; shelf_size], last: Position = 0 }
 
 pub type Spares { shelves: Box<[Shelf; shelf_count]> }
 
-pub fn Spares.new() -> Spares { Spares { shelves: Box.of([Shelf {}; shelf_count]) } }
+// Where a spare is kept.
+pub data Slot { shelf: Int where 0 <= it < shelf_count, position: Position }
+
+pub fn Spares.new() -> Spares {
+  claim every slot: Slot { result.frame_at(slot) is none }
+
+  Spares { shelves: Box.of([Shelf {}; shelf_count]) }
+}
 
 // Keeps the frame that a host page had. Returns the one that it displaces, if any.
 pub inline fn Spares.put(edit self, host_page: Size, frame: Frame, labels: Labels) -> Frame? {
+  claim result == (old self).frame_at(@last_slot(host_page))
+    and @frame_at(@last_slot(host_page)) == frame
+  claim every other: Slot {
+    other == @last_slot(host_page) or @frame_at(other) == (old self).frame_at(other)
+  }
+
   edit shelf = @shelves.value[host_page % shelf_count]
   if shelf.spares[shelf.last].frame is not none { shelf.last = next(shelf.last) }
   replace(edit shelf.spares[shelf.last], Spare { frame, labels }).frame
@@ -46,6 +59,12 @@ pub inline fn Spares.take_best(
   wanted: Labels,
   places: Places,
 ) -> (Frame, Places)? {
+  claim if result is some((taken, _)) { (old self).frame_at(@last_slot(host_page)) == taken }
+  claim every slot: Slot {
+    is_taken = result is not none and slot == @last_slot(host_page)
+    @frame_at(slot) == if is_taken { none } else { (old self).frame_at(slot) }
+  }
+
   edit shelf = @shelves.value[host_page % shelf_count]
 
   // Usually one is exactly right, which is quicker to find than to score them all.
@@ -87,3 +106,16 @@ inline fn Spare.matches(self, wanted: Labels) -> Places {
 }
 
 inline fn next(position: Position) -> Position { (position + 1) % shelf_size }
+
+pub spec fn Spares.frame_at(self, slot: Slot) -> Frame? {
+  opaque
+
+  @shelves.value[slot.shelf].spares[slot.position].frame
+}
+
+// Where a host page's frame was last put or taken.
+pub spec fn Spares.last_slot(self, host_page: Size) -> Slot {
+  opaque
+
+  Slot { shelf: host_page % shelf_count, position: @shelves.value[host_page % shelf_count].last }
+}

@@ -152,9 +152,7 @@ fn Memory.store_slowly(edit self, address: Int, size: Size, value: u64) {
 
   is_stored = is_in_one_line(address, size)
     and @allows(address, :store)
-    and @host.store_sparsely(host_page_of(address), (edit page) => {
-      page.store_word(within_host_page(address), size, value)
-    })
+    and @host.store_word_sparsely(address, size, value)
 
   if not is_stored { @write_in_pieces(address, value.le_bytes()[..size]) }
 }

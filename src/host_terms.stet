@@ -1,0 +1,83 @@
+// The terms that the host's claims are written in.
+
+part of host
+
+// What may own a frame.
+type Owner = page(Int) | spare(Slot) | block(FileId, Int)
+
+spec fn Host.frame_of(self, owner: Owner) -> Frame? {
+  owned_frame(@entries, @spares, @files, owner)
+}
+
+spec fn owned_frame(entries: [Entry], spares: Spares, files: [File], owner: Owner) -> Frame? {
+  opaque
+
+  match owner {
+    :page(page) => entries.get(page)?.owned_frame()
+    :spare(slot) => spares.frame_at(slot)
+    :block(id, block) => if files.get(u32(id)) is some(file) {
+      file.frames.get(block)
+    } else {
+      none
+    }
+  }
+}
+
+spec fn Entry.owned_frame(self) -> Frame? {
+  if @tenure is :clean | :dirty { @frame } else { none }
+}
+
+pub spec fn Host.entry(self, page: Int) -> Entry { @entries.get(page) else Entry {} }
+
+pub spec fn Entry.allowed(self) -> Protection { protection_with(@protection()) }
+
+pub spec fn Host.protection_of(self, page: Int) -> Protection { @entry(page).allowed() }
+
+pub spec fn Host.notes_of(self, page: Int) -> u16 { @entry(page).notes }
+
+pub spec fn Host.has_had_store(self, page: Int) -> Bool { @entry(page).tenure is :dirty }
+
+// A page has the protection that it had, and either the same notes or none.
+pub spec fn Host.keeps_rights_at(self, before: Host, page: Int) -> Bool {
+  @protection_of(page) == before.protection_of(page)
+    and (@notes_of(page) == 0 or @notes_of(page) == before.notes_of(page))
+}
+
+pub spec fn Host.keeps_rights(self, before: Host) -> Bool {
+  every page: Int { @keeps_rights_at(before, page) }
+}
+
+pub spec fn Host.keeps_other_pages(self, before: Host, page: Int) -> Bool {
+  every other: Int { other == page or @entry(other) == before.entry(other) }
+}
+
+// If a page had a frame of its own, it still has that one.
+pub spec fn Host.keeps_frame(self, before: Host, page: Int) -> Bool {
+  if before.entries.get(page) is some(was) and was.tenure is :clean | :dirty {
+    @entries.get(page) is some(now) and now.tenure is :clean | :dirty and now.frame == was.frame
+  } else {
+    true
+  }
+}
+
+pub spec fn Host.has_sealed(self, file: FileId) -> Bool { @files.get(u32(file))?.mode == :sealed }
+
+pub spec fn Host.size_of(self, file: FileId) -> Int { @files.get(u32(file))?.size else 0 }
+
+pub spec fn Host.keeps_files(self, before: Host) -> Bool {
+  every file: FileId { @has_sealed(file) == before.has_sealed(file) }
+}
+
+spec fn Host.is_unowned(self, frame: Frame) -> Bool {
+  @ram.is_in_use(frame) and every owner: Owner { @frame_of(owner) != frame }
+}
+
+spec fn Host.keeps_other_frames(self, before: Host, changed: Owner) -> Bool {
+  every owner: Owner {
+    owner == changed or @frame_of(owner) == before.frame_of(owner)
+  }
+}
+
+spec fn Host.keeps_all_frames(self, before: Host) -> Bool {
+  every owner: Owner { @frame_of(owner) == before.frame_of(owner) }
+}
