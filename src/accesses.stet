@@ -16,6 +16,17 @@ pub fn Memory.is_fast(self, address: Int, access: Access) -> Bool {
 
 // Whether the host shows a file's own memory at this address, and not a copy.
 pub fn Memory.is_straight_through(self, address: Int) -> Bool {
+  spec host_page = address.floor_div(16384)
+  spec has_bytes = @table.get(page_of(address))?.contents is some(:own | :sealed(_) | :file(_, _))
+
+  claim if @is_settled() {
+    result
+      == (has_bytes and match backing_for(@table.parts_of(host_page)) {
+        :direct(_, sharing) => sharing is :shared or not @host.has_had_store(host_page)
+        :assembled(_) | :nothing => false
+      })
+  }
+
   page = @table.get(page_of(address)) else return false
   page.contents is not :past_end and @host.shows_file(address / host_page_size)
 }
@@ -149,11 +160,20 @@ fn Memory.write_in_pieces(edit self, address: Int, bytes: [u8]) {
 // The host page's copy may be stale, so the page starts from what the file holds now.
 fn Memory.copy_on_write(edit self, page: Int, original: FilePage) {
   claim @table.has_faults_of(old @table)
-  claim if (old self).is_settled() { @is_settled() }
+  claim if (old self).is_settled()
+      and (old @table).get(page)?.contents == :file(original, :private) {
+    @is_settled()
+  }
 
   @host.copy_from_file(original.file, original.offset(), page * small_page_size, small_page_size)
   host_page = page / parts_per_host_page
   @table.change(host_page, (edit group) => group.detach(only_place(place_of(page))))
+  prove if (old self).is_settled()
+      and (old @table).get(page)?.contents == :file(original, :private) {
+    @host.holding(host_page) is :clean | :dirty and @is_ready_at(host_page, 0)
+  }
+
+  prove every other: Int { other == host_page or @is_no_worse_at(old self, other) }
   @settle_with_aliases(host_page, fresh: 0)
   prove every other: Int, place: Place {
     was = (old @table).group(other).small_page(place)
@@ -195,9 +215,16 @@ fn Memory.store_in_host(edit self, address: Int, bytes: [u8]) {
   claim if (old self).is_settled() { @is_settled() }
 
   host_page = host_page_of(address)
-  if @host.store_sparsely(address, bytes) { return }
+  spec parts = @table.parts_of(host_page)
+  if @host.store_sparsely(address, bytes) {
+    proof still_serves((old @host).entry(host_page), @host.entry(host_page), parts)
+    return
+  }
+
   before = @host.readiness(host_page)
   @host.store(address, bytes)
+  proof still_serves((old @host).entry(host_page), @host.entry(host_page), parts)
+  prove if (old self).is_settled() { @is_settled() }
   if @host.readiness(host_page) == before { return }
   group = @table.group(host_page)
   note_rights(edit @host, host_page, group.rights_in_place(@aliases.has_fast_writer(group)))

@@ -64,6 +64,10 @@ pub fn Memory.resize_file(edit self, file: FileId, size: Size) fails Refusal {
 // Updates a mapping's view of the file's pages that a resize has changed, and returns where it is.
 fn Memory.move_end_of_file(edit self, id: MappingId, changed: Pages, end_page: Int) -> Pages {
   claim every other: Int {
+    if (old self).is_ready_at(other, 0) { @is_ready_at(other, 0) }
+  }
+
+  claim every other: Int {
     touches(result, other) or @is_settled_at(other) == (old self).is_settled_at(other)
   }
 
@@ -83,9 +87,20 @@ fn Memory.move_end_of_file(edit self, id: MappingId, changed: Pages, end_page: I
 
 // Stores bytes in one small page of a file, and in every copy of that page.
 fn Memory.write_through(edit self, original: FilePage, skipped: Int, bytes: [u8]) {
+  proved require 0 <= skipped < small_page_size
   claim if (old self).is_settled() { @is_settled() }
 
   @host.store_in_file(original.file, original.offset() + skipped, bytes)
   copies = @aliases.copies_of(original) else return
-  for page in copies { @host.fill(page * small_page_size + skipped, bytes) }
+  for page in copies {
+    invariant if (old self).is_settled() { @is_settled() }
+
+    spec (host_page, entry) = (page >> 2, @host.entry(page >> 2))
+    prove copies.has(page)
+    prove @aliases.plan_of(host_page).copy_at(place_of(page)) == original
+    proof copy_has_a_frame(self, host_page, place_of(page))
+    prove if @is_settled() { @host.holding(host_page) is :clean | :dirty }
+    @host.fill(page * small_page_size + skipped, bytes)
+    proof still_serves(entry, @host.entry(host_page), @table.parts_of(host_page))
+  }
 }

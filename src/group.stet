@@ -6,8 +6,8 @@ part group_proofs
 import ./host { FileId, Sharing }
 import ./mappings { MappingId }
 import ./plan {
-  Plan, are_permitted, backing_for, copy_in, goes_straight_through, is_unobstructed, lines_up,
-  plan_for, suits,
+  Plan, are_permitted, backing_for, copy_in, direct_sharing, goes_straight_through, is_detached,
+  is_unobstructed, lines_up, plan_for, suits,
 }
 import ./protection {
   Access, PartRights, Protection, Rights, all_rights, all_rights_at, common_rights, for_every_part,
@@ -103,6 +103,7 @@ pub inline fn Change.replaced(self, places: Places) -> Places {
 }
 
 pub inline fn Group.apply(edit self, places: Places, change: Change) {
+  claim @keeps_contents(old self, change.replaced(places))
   claim @is_in_aliases == old @is_in_aliases
   claim every place: Place {
     was = (old self).small_page(place)
@@ -175,13 +176,23 @@ pub inline fn Group.detach(edit self, places: Places) {
 }
 
 pub inline fn Group.put_past_end(edit self, places: Places) {
+  claim every place: Place {
+    @small_page(place) == (old self).small_page(place) or not is_detached(@small_page(place))
+  }
+
   @flags &= ~flag_at(:has_bytes, places)
 }
 
 // Those of the parts that were past the end of their file show it again.
 pub fn Group.bring_before_end(edit self, places: Places) {
+  claim every place: Place {
+    @small_page(place) == (old self).small_page(place) or not is_detached(@small_page(place))
+  }
+
   regained = places & ~@with_bytes()
-  @flags |= flag_at(:has_bytes, regained) | flag_at(:is_from_file, regained)
+  @flags |= flag_at(:has_bytes, regained)
+    | flag_at(:is_from_file, regained)
+    | flag_at(:follows_file, regained)
 }
 
 inline fn Group.set_flags(edit self, mask: Flags, flags: Flags) {
@@ -200,7 +211,8 @@ pub inline fn Group.permitted(self) -> PartRights {
 // Whether the host page goes straight through.
 pub inline fn Group.is_direct(self) -> Bool {
   claim result == (backing_for(@small_pages()) is :direct(_, _))
-  claim result == goes_straight_through(@small_pages())
+  claim direct_sharing(@small_pages())
+    == if not result { none } else if @shared() != 0 { Sharing.shared } else { Sharing.private }
   claim if result { @own() == 0 }
 
   proof {
@@ -349,6 +361,14 @@ pub spec fn NewParts.small_page(self, place: Place) -> SmallPage? {
   part = Part { mapping: @mapping, file: @file, index }
   page = unpack(@flags, part, place) else return none
   if has_place(@past_end, place) { SmallPage { ..page, contents: :past_end } } else { page }
+}
+
+pub spec fn Group.keeps_contents(self, before: Group, replaced: Places) -> Bool {
+  opaque
+
+  every place: Place {
+    has_place(replaced, place) or @small_page(place)?.contents == before.small_page(place)?.contents
+  }
 }
 
 pub spec fn Group.has_pages_of(self, other: Group) -> Bool {

@@ -30,12 +30,13 @@ pub type Entry {
   pub readonly notes: u16 = 0,
 }
   claim ((@rights >> 4) & ~@rights) == 0
+  claim ((@rights >> 4) & ~readiness_of(@tenure)) == 0
 
 inline fn Entry.protection(self) -> Rights { @rights & all_rights }
 
 // The accesses that can use the frame as it is.
-inline fn Entry.readiness(self) -> Rights {
-  match @tenure {
+inline fn readiness_of(tenure: Tenure) -> Rights {
+  match tenure {
     :unmapped | :sparse => 0
     :borrowed | :clean => all_rights & ~right_to(:store)
     :dirty | :shared => all_rights
@@ -43,14 +44,13 @@ inline fn Entry.readiness(self) -> Rights {
 }
 
 inline fn Entry.protect(edit self, protection: Rights) {
-  @rights = protection | ((protection & @readiness()) << 4)
+  @rights = protection | ((protection & readiness_of(@tenure)) << 4)
 }
 
 inline fn Entry.hold(edit self, frame: Frame, tenure: Tenure) {
-  @frame = frame
-  @tenure = tenure
-  @notes = 0
-  @protect(@protection())
+  protection = @protection()
+  self = Entry { frame, tenure }
+  @protect(protection)
 }
 
 pub type Host {
@@ -93,22 +93,29 @@ pub fn Host.new(page_count: Size) -> Host {
 
 // Replaces a page with zeros, which allow no access until `protect` is called.
 pub fn Host.map_zeros(edit self, page: Int) {
+  claim @holding(page) is :zeros
   claim @keeps_other_pages(old self, page)
 
   @replace_entry(page, Entry { tenure: :borrowed })
 }
 
 pub fn Host.unmap(edit self, page: Int) {
+  claim @holding(page) is :nothing
   claim @keeps_other_pages(old self, page)
   claim @protection_of(page) == no_access and @notes_of(page) == 0
 
   @replace_entry(page, Entry {})
 }
 
-pub inline fn Host.is_clean(self, page: Int) -> Bool { @entries[page].tenure is :clean }
+pub inline fn Host.is_clean(self, page: Int) -> Bool {
+  claim result == (@holding(page) is :clean)
+
+  @entries[page].tenure is :clean
+}
 
 // Unmaps a clean page, and keeps its frame as a spare.
 pub inline fn Host.retire(edit self, page: Size, labels: Labels) {
+  claim @holding(page) is :nothing
   claim @keeps_other_pages(old self, page)
 
   require @is_clean(page)
@@ -133,6 +140,7 @@ pub inline fn Host.retire(edit self, page: Size, labels: Labels) {
 // Replaces a page with a clean one, and returns those of the places that already hold what's
 // wanted. The caller has to fill the others, which may hold anything.
 pub inline fn Host.map_spare(edit self, page: Size, wanted: Labels, places: Places) -> Places {
+  claim @holding(page) is :clean
   claim @keeps_other_pages(old self, page)
 
   (frame, found) = @spares.take_best(page, wanted, places) else (@ram.allocate(), 0)
@@ -149,6 +157,7 @@ pub inline fn Host.map_spare(edit self, page: Size, wanted: Labels, places: Plac
 }
 
 pub fn Host.protect(edit self, page: Int, protection: Rights) {
+  claim @holding(page) == (old self).holding(page)
   claim @keeps_other_pages(old self, page)
   claim @protection_of(page) == protection_with(protection) and @keeps_frame(old self, page)
 
@@ -159,6 +168,7 @@ pub fn Host.protect(edit self, page: Int, protection: Rights) {
 pub inline fn Host.rights(self, page: Int) -> Rights { @entries[page].protection() }
 
 pub fn Host.set_notes(edit self, page: Int, notes: u16) {
+  claim @holding(page) == (old self).holding(page)
   claim @keeps_other_pages(old self, page)
   claim @protection_of(page) == (old self).protection_of(page) and @notes_of(page) == notes
   claim @keeps_frame(old self, page)
@@ -169,13 +179,21 @@ pub fn Host.set_notes(edit self, page: Int, notes: u16) {
 
 // Whether a page is mapped so that its stores are seen nowhere else.
 pub fn Host.is_private(self, page: Int) -> Bool {
+  claim result == (@holding(page) is :zeros | :clean | :dirty | :file(:private))
+
   @entries[page].tenure is :borrowed | :sparse | :clean | :dirty
 }
 
 // Whether a page's own frame has had a store since it was mapped, or last marked clean.
-pub fn Host.is_dirty(self, page: Int) -> Bool { @entries[page].tenure is :dirty }
+pub fn Host.is_dirty(self, page: Int) -> Bool {
+  claim result == (@holding(page) is :dirty)
+
+  @entries[page].tenure is :dirty
+}
 
 pub fn Host.mark_clean(edit self, page: Int) {
+  claim @holding(page)
+    == if (old self).has_had_store(page) { :clean } else { (old self).holding(page) }
   claim @keeps_other_pages(old self, page)
   claim @keeps_rights(old self)
 
@@ -184,6 +202,8 @@ pub fn Host.mark_clean(edit self, page: Int) {
 }
 
 pub fn Host.shows_file(self, page: Int) -> Bool {
+  claim result == (@holding(page) is :file(_))
+
   @entries[page].tenure is :borrowed | :shared and @entries[page].frame != zero_frame
 }
 
@@ -203,7 +223,7 @@ pub inline fn Host.is_open(self, address: Int, access: Access) -> Bool {
 }
 
 // The accesses that a page's frame is ready for, whatever its protection.
-pub inline fn Host.readiness(self, page: Int) -> Rights { @entries[page].readiness() }
+pub inline fn Host.readiness(self, page: Int) -> Rights { readiness_of(@entries[page].tenure) }
 
 pub inline fn Host.notes_at(self, address: Int) -> u16 { @entries[host_page_of(address)].notes }
 
@@ -235,12 +255,22 @@ pub inline fn Host.load_sparse_word(self, address: Int) -> u64 {
 
 // Tries a store on a page that has no frame yet. If this returns false, call `store`.
 pub inline fn Host.store_sparsely(edit self, address: Int, bytes: [u8]) -> Bool {
+  spec page = host_page_of(address)
+
+  claim @keeps_other_pages(old self, page) and @keeps_rights(old self)
+  claim @holding(page) == (old self).holding(page) and (@holding(page) is :zeros or not result)
+
   number = @make_sparse(host_page_of(address)) else return false
   @sparse_pages[number].store(within_host_page(address), bytes)
 }
 
 // The same, for a number that lies in one line.
 pub inline fn Host.store_word_sparsely(edit self, address: Int, size: Size, value: u64) -> Bool {
+  spec page = host_page_of(address)
+
+  claim @keeps_other_pages(old self, page) and @keeps_rights(old self)
+  claim @holding(page) == (old self).holding(page) and (@holding(page) is :zeros or not result)
+
   number = @make_sparse(host_page_of(address)) else return false
   @sparse_pages[number].store_word(within_host_page(address), size, value)
 }
@@ -265,6 +295,10 @@ inline fn Host.make_sparse(edit self, page: Int) -> u32? {
 
 // Stores the program's bytes, which lie in one page, whatever its protection.
 pub fn Host.store(edit self, address: Int, bytes: [u8]) {
+  spec was = (old self).holding(host_page_of(address))
+
+  claim @holding(host_page_of(address))
+    == if was is :nothing | :file(:shared) { was } else { :dirty }
   claim @keeps_other_pages(old self, host_page_of(address))
   claim @keeps_rights(old self)
 
@@ -275,6 +309,7 @@ pub fn Host.store(edit self, address: Int, bytes: [u8]) {
 
 // Like `store`, but for bytes that the layer puts there, so the page doesn't become dirty.
 pub fn Host.fill(edit self, address: Int, bytes: [u8]) {
+  claim @holding(host_page_of(address)) == (old self).holding(host_page_of(address)).filled()
   claim @keeps_other_pages(old self, host_page_of(address))
   claim @keeps_rights(old self)
 
@@ -284,6 +319,9 @@ pub fn Host.fill(edit self, address: Int, bytes: [u8]) {
 
 // Zeroes bytes that lie in one page. A page that was never written still takes no memory.
 pub fn Host.clear(edit self, address: Int, size: Int) {
+  spec was = (old self).holding(host_page_of(address))
+
+  claim @holding(host_page_of(address)) == if was is :zeros { was } else { was.filled() }
   claim @keeps_other_pages(old self, host_page_of(address))
   claim @keeps_rights(old self)
   claim every page: Int { @keeps_frame(old self, page) }

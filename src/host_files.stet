@@ -28,6 +28,7 @@ pub fn Host.is_sealed(self, file: FileId) -> Bool { @file(file).mode is :sealed 
 
 // Replaces a page with a block of a file, which allows no access until `protect` is called.
 pub fn Host.map_file(edit self, page: Int, file: FileId, block: Int, sharing: Sharing) {
+  claim @holding(page) == :file(sharing)
   claim @keeps_other_pages(old self, page)
 
   frame = @block_frame(file, block)
@@ -50,6 +51,7 @@ pub fn Host.store_in_file(edit self, file: FileId, offset: Int, bytes: [u8]) {
 
 // Copies bytes from one block of a file to one page, whatever its protection.
 pub fn Host.copy_from_file(edit self, file: FileId, offset: Int, address: Int, size: Int) {
+  claim @holding(host_page_of(address)) == (old self).holding(host_page_of(address)).filled()
   claim @keeps_other_pages(old self, host_page_of(address))
   claim @keeps_rights(old self)
   claim every page: Int { @keeps_frame(old self, page) }
@@ -101,6 +103,8 @@ pub fn Host.locate_in_file(self, file: FileId, offset: Int) -> Location {
 }
 
 fn Host.block_frame(edit self, file: FileId, block: Int) -> Frame {
+  claim @frame_of(:block(file, block)) == result
+
   if @file(file).frames.get(block) is some(frame) { return frame }
   frame = @ram.allocate_copy(zero_frame)
   @file(file).frames[block] = frame

@@ -31,11 +31,34 @@ pub spec fn Host.entry(self, page: Int) -> Entry { @entries.get(page) else Entry
 
 pub spec fn Entry.allowed(self) -> Protection { protection_with(@protection()) }
 
+// What a page has. Its `zeros` may have had a few stores, and its own frame is `clean` or `dirty`.
+pub type Holding = nothing | zeros | clean | dirty | file(Sharing)
+
+pub spec fn Host.holding(self, page: Int) -> Holding { @entry(page).holding() }
+
+spec fn Entry.holding(self) -> Holding {
+  opaque
+
+  match @tenure {
+    :unmapped => :nothing
+    :sparse => :zeros
+    :borrowed => if @frame == zero_frame { :zeros } else { :file(:private) }
+    :shared => if @frame == zero_frame { :nothing } else { :file(:shared) }
+    :clean => :clean
+    :dirty => :dirty
+  }
+}
+
+// What a page has once the layer has put bytes in it.
+pub spec fn Holding.filled(self) -> Holding {
+  if self is :zeros | :file(:private) { :clean } else { self }
+}
+
 pub spec fn Host.protection_of(self, page: Int) -> Protection { @entry(page).allowed() }
 
 pub spec fn Host.notes_of(self, page: Int) -> u16 { @entry(page).notes }
 
-pub spec fn Host.has_had_store(self, page: Int) -> Bool { @entry(page).tenure is :dirty }
+pub spec fn Host.has_had_store(self, page: Int) -> Bool { @holding(page) is :dirty }
 
 // A page has the protection that it had, and either the same notes or none.
 pub spec fn Host.keeps_rights_at(self, before: Host, page: Int) -> Bool {

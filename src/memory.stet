@@ -1,6 +1,6 @@
 // A small-page address space, and the calls that change its mappings.
 
-part accesses, files, report, settled, settling, terms, words
+part accesses, files, report, settled, settled_proofs, settling, terms, words
 
 import unicode
 import ./aliases { Aliases }
@@ -10,10 +10,13 @@ import ./group {
   Change, Group, NewParts, fast_rights_are_planned, flags_for, new_parts_match_source,
   places_describe_parts,
 }
-import ./host { Entry, FileId, FileMode, Host, Sharing }
+import ./host { Entry, FileId, FileMode, Holding, Host, Sharing }
 import ./mappings { Mapping, MappingId, Mappings }
 import ./page_table { PageTable }
-import ./plan { Plan, Reason, all_permit, are_permitted, copy_in, is_uniform, obstacle, suits }
+import ./plan {
+  Plan, Reason, all_permit, are_permitted, backing_for, copy_in, direct_sharing,
+  goes_straight_through, is_uniform, lines_up, obstacle, suits,
+}
 import ./protection {
   Access, PartRights, Protection, all_rights_at, for_every_part, part_has_right, right_to,
 }
@@ -21,7 +24,8 @@ import ./routes { Route, Routes }
 import ./sizes {
   Pages, Place, Places, all_places, first_place, has_place, host_page_of, host_page_size,
   is_in_one_host_page, is_in_one_page, only_place, page_of, parts_per_host_page, pieces, place_of,
-  places_before, places_before_first, small_page_size, within_host_page, within_page,
+  places_before, places_before_first, places_without, small_page_size, within_host_page,
+  within_page,
 }
 import ./small_page {
   FilePage, Parts, SmallPage, as_detached, as_own, fault_cause, is_kept, permits, with_protection,

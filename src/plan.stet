@@ -220,10 +220,24 @@ pub spec fn copy_in(parts: Parts, place: Place) -> FilePage? {
   }
 }
 
-pub spec fn goes_straight_through(parts: Parts) -> Bool {
+pub spec fn goes_straight_through(parts: Parts) -> Bool { direct_sharing(parts) is not none }
+
+// How the host maps a file for these parts, if they go straight through.
+pub spec fn direct_sharing(parts: Parts) -> Sharing? {
   opaque
 
-  backing_for(parts) is :direct(_, _)
+  claim if result is some(sharing) {
+    every part in parts {
+      match part?.contents {
+        some(:own) => false
+        some(:sealed(_)) => sharing is :private
+        some(:file(_, its_sharing)) => its_sharing == sharing
+        else => true
+      }
+    }
+  }
+
+  if backing_for(parts) is :direct(_, sharing) { sharing } else { none }
 }
 
 // The part has bytes that only the program's stores to it can change.

@@ -9,12 +9,31 @@ spec fn Memory.is_settled(self) -> Bool {
 
 spec fn Memory.is_settled_at(self, host_page: Int) -> Bool {
   serves(@host.entry(host_page), @table.parts_of(host_page))
+    and is_as_planned(@host.holding(host_page), @table.parts_of(host_page))
+    and @is_ready_at(host_page, 0)
     and lists_copies(@aliases.plan_of(host_page), @table.group(host_page))
+}
+
+// A host page can be settled, if all but its `fresh` parts are as the host last saw them.
+spec fn Memory.is_ready_at(self, host_page: Int, fresh: Places) -> Bool {
+  holds_detached(@host.holding(host_page), @table.parts_of(host_page), fresh)
+}
+
+// One host page is settled if it was ready, and no other is worse off.
+spec fn Memory.has_settled(self, before: Memory, host_page: Int, fresh: Places) -> Bool {
+  (@is_settled_at(host_page) or not before.is_ready_at(host_page, fresh))
+    and every other: Int { other == host_page or @is_no_worse_at(before, other) }
+}
+
+spec fn Memory.is_no_worse_at(self, before: Memory, host_page: Int) -> Bool {
+  (@is_settled_at(host_page) or not before.is_settled_at(host_page))
+    and (@is_ready_at(host_page, 0) or not before.is_ready_at(host_page, 0))
 }
 
 spec fn Memory.is_settled_outside_all(self, runs: [Pages]) -> Bool {
   every host_page: Int {
-    @is_settled_at(host_page) or any pages in runs { touches(pages, host_page) }
+    @is_settled_at(host_page)
+      or (@is_ready_at(host_page, 0) and any pages in runs { touches(pages, host_page) })
   }
 }
 
@@ -27,6 +46,45 @@ spec fn serves(entry: Entry, parts: Parts) -> Bool {
   opaque
 
   suits(entry.allowed(), parts) and (entry.notes == 0 or are_permitted(entry.notes, parts))
+}
+
+// The host shows a file's own memory just where the plan says to, until a private page's first
+// store.
+spec fn is_as_planned(holding: Holding, parts: Parts) -> Bool {
+  match direct_sharing(parts) {
+    some(:shared) => holding is :file(:shared)
+    some(:private) => holding is :file(:private) | :dirty
+    none => holding is not :file(_) and (holding is :clean | :dirty or not shows_a_file(parts))
+  }
+}
+
+spec fn shows_a_file(parts: Parts) -> Bool {
+  opaque
+
+  any part in parts { part?.contents is some(:file(_, _) | :sealed(_)) }
+}
+
+// Own parts are in the host page's own memory. Sealed ones aren't in zeros, and only borrow a
+// file's memory if they line up.
+spec fn holds_detached(holding: Holding, parts: Parts, fresh: Places) -> Bool {
+  opaque
+
+  every place: Place {
+    has_place(fresh, place) or match parts[place]?.contents {
+      some(:own) => holding is :zeros | :clean | :dirty
+      some(:sealed(page)) => holding is not :zeros
+        and if holding is :file(:private) {
+          every other: Place {
+            if not has_place(fresh, other) and parts[other]?.contents is some(:sealed(beside)) {
+              beside.file == page.file and beside.index == 4 * page.block().index + other
+            }
+          }
+        } else {
+          true
+        }
+      else => true
+    }
+  }
 }
 
 // A recorded plan has just the copies that a host page holds, and the group knows if there are any.

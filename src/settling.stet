@@ -19,10 +19,8 @@ inline fn Memory.change_group(edit self, host_page: Size, places: Places, change
   replaced = change.replaced(places)
   var has_aliases = false
   @table.change(host_page, (edit group) => {
-    keep_stores(edit @host, host_page, edit group)
-    if replaced != 0 { retire_copy(edit @host, host_page, group, replaced) }
     release_parts(edit @mappings, group, replaced)
-    group.apply(places, change)
+    change_parts(edit @host, host_page, edit group, places, change)
     has_aliases = group.following() != 0 or group.is_in_aliases
     if not has_aliases {
       apply_plan(edit @host, host_page, group, replaced, has_fast_writer: false)
@@ -49,14 +47,49 @@ inline fn Memory.change_group(edit self, host_page: Size, places: Places, change
     every place: Place { copy_in(@table.parts_of(host_page), place) is none }
   }
 
+  prove if has_aliases and (old self).is_settled_at(host_page) { @is_ready_at(host_page, replaced) }
   prove if not has_aliases and (old self).is_settled_at(host_page) { @is_settled_at(host_page) }
   prove if not has_aliases and (old self).has_sound_routes() { @has_sound_routes() }
   if has_aliases { @settle_with_aliases(host_page, replaced) }
 }
 
+// Changes a group, and leaves its host page ready to be planned.
+inline fn change_parts(
+  edit host: Host,
+  host_page: Size,
+  edit group: Group,
+  places: Places,
+  change: Change,
+) {
+  claim host.keeps_other_pages(old host, host_page) and host.keeps_files(old host)
+  claim group.is_in_aliases == (old group).is_in_aliases
+  claim every place: Place {
+    page = (old group).small_page(place)
+    was = if (old host).has_had_store(host_page) { as_detached(page) } else { page }
+    group.small_page(place)
+      == if has_place(places, place) { change.applied_to(was, place) } else { was }
+  }
+
+  claim if holds_detached((old host).holding(host_page), (old group).small_pages(), 0) {
+    holds_detached(host.holding(host_page), group.small_pages(), change.replaced(places))
+  }
+
+  replaced = change.replaced(places)
+  keep_stores(edit host, host_page, edit group)
+  spec holding = host.holding(host_page)
+  spec unchanged = group
+  if replaced != 0 { retire_copy(edit host, host_page, group, replaced) }
+  group.apply(places, change)
+  proof still_holds(holding, host.holding(host_page), unchanged, group, replaced)
+}
+
 // Moves what the host knows of past stores into the table. Any sealed part of a dirty page may hold
 // one, so its bytes are its own from now on, and the parts that are mapped next start clean.
 inline fn keep_stores(edit host: Host, host_page: Size, edit group: Group) {
+  claim if holds_detached((old host).holding(host_page), (old group).small_pages(), 0) {
+    holds_detached(host.holding(host_page), group.small_pages(), 0)
+  }
+
   claim host.keeps_other_pages(old host, host_page)
   claim host.keeps_rights(old host)
   claim every place: Place {
@@ -90,6 +123,8 @@ inline fn release_parts(edit mappings: Mappings, group: Group, places: Places) {
 // Saves a host page's copies of sealed pages before some of its parts go, unless the rest have
 // bytes of their own.
 inline fn retire_copy(edit host: Host, host_page: Size, group: Group, going: Places) {
+  claim host.holding(host_page) == (old host).holding(host_page)
+    or (host.holding(host_page) is :nothing and (group.own() & ~going) == 0)
   claim host.keeps_other_pages(old host, host_page)
   claim if (group.own() & ~going) != 0 { host.keeps_frame(old host, host_page) }
 
@@ -101,13 +136,19 @@ inline fn retire_copy(edit host: Host, host_page: Size, group: Group, going: Pla
 fn Memory.settle_pages(edit self, pages: Pages) {
   claim if (old @routes).is_empty() { @routes.is_empty() }
   claim every other: Int {
-    if touches(pages, other) or (old self).is_settled_at(other) { @is_settled_at(other) }
+    if touches(pages, other) and (old self).is_ready_at(other, 0) {
+      @is_settled_at(other)
+    } else {
+      @is_no_worse_at(old self, other)
+    }
   }
 
   for host_page in pages.first_host_page()..pages.end_host_page() {
     invariant every other: Int {
-      if pages.first_host_page() <= other < host_page or (old self).is_settled_at(other) {
+      if pages.first_host_page() <= other < host_page and (old self).is_ready_at(other, 0) {
         @is_settled_at(other)
+      } else {
+        @is_no_worse_at(old self, other)
       }
     }
 
@@ -122,9 +163,7 @@ fn Memory.settle_with_aliases(edit self, host_page: Size, fresh: Places) {
   claim @host.keeps_files(old @host)
   claim @table.has_pages_of(old @table)
 
-  claim every other: Int {
-    if other == host_page or (old self).is_settled_at(other) { @is_settled_at(other) }
-  }
+  claim @has_settled(old self, host_page, fresh)
 
   @routes.forget_all()
 
@@ -132,9 +171,7 @@ fn Memory.settle_with_aliases(edit self, host_page: Size, fresh: Places) {
   var affected = @apply_and_record_plan(host_page, fresh)
   while affected.pop() is some(next) {
     invariant @table.has_pages_of(old @table)
-    invariant every other: Int {
-      if other == host_page or (old self).is_settled_at(other) { @is_settled_at(other) }
-    }
+    invariant @has_settled(old self, host_page, fresh)
 
     // A resize may have lined a copy up with its file. It settles that page itself, once it has
     // kept the page's stores.
@@ -147,9 +184,7 @@ fn Memory.apply_and_record_plan(edit self, host_page: Size, fresh: Places) -> Li
   claim @host.keeps_files(old @host)
   claim @table.has_pages_of(old @table)
 
-  claim every other: Int {
-    if other == host_page or (old self).is_settled_at(other) { @is_settled_at(other) }
-  }
+  claim @has_settled(old self, host_page, fresh)
 
   has_fast_writer = @aliases.has_fast_writer(@table.group(host_page))
   var plan = Plan {}
@@ -170,10 +205,16 @@ inline fn apply_plan(
   fresh: Places,
   has_fast_writer: Bool,
 ) {
+  claim if holds_detached((old host).holding(host_page), group.small_pages(), fresh) {
+    is_as_planned(host.holding(host_page), group.small_pages())
+      and holds_detached(host.holding(host_page), group.small_pages(), 0)
+  }
+
   claim serves(host.entry(host_page), group.small_pages())
   claim if (group.own() & ~fresh) != 0 { host.keeps_frame(old host, host_page) }
   claim host.keeps_other_pages(old host, host_page)
 
+  proof places_describe_parts(group)
   if group.with_bytes() == 0 { return host.unmap(host_page) }
   is_direct = group.is_direct()
   if is_direct {
@@ -204,8 +245,17 @@ inline fn note_rights(edit host: Host, host_page: Int, rights: PartRights) {
 }
 
 inline fn assemble(edit host: Host, host_page: Size, group: Group, fresh: Places) {
+  claim if holds_detached((old host).holding(host_page), group.small_pages(), fresh)
+      and group.with_bytes() != 0
+      and not group.is_direct() {
+    host.holding(host_page) is :clean | :dirty
+      or (host.holding(host_page) is :zeros and group.own() == group.with_bytes())
+  }
+
   claim host.keeps_other_pages(old host, host_page)
   claim if (group.own() & ~fresh) != 0 { host.keeps_frame(old host, host_page) }
+
+  proof detached_places((old host).holding(host_page), group, fresh)
 
   // A private host page may hold bytes that exist nowhere else, so it stays while they're needed.
   kept = if host.is_private(host_page) { (group.own() | group.sealed()) & ~fresh } else { 0 }
@@ -218,15 +268,42 @@ inline fn assemble(edit host: Host, host_page: Size, group: Group, fresh: Places
     group.own()
   }
 
+  prove host.holding(host_page) == (old host).holding(host_page) or kept == 0
+  prove if kept == 0 {
+    host.holding(host_page) is :clean
+      or (host.holding(host_page) is :zeros and in_place == group.own())
+  }
+
   missing = group.with_bytes() & ~in_place
+  prove if (missing & ~group.own()) == 0
+      and (group.sealed() & in_place) == 0
+      and (group.following() & in_place) == 0 {
+    group.own() == group.with_bytes()
+  }
+
+  prove if kept != 0 and (group.sealed() & ~fresh) == 0 {
+    (group.sealed() & in_place) == 0 and (group.following() & in_place) == 0
+  }
+
+  prove if kept != 0 and missing == 0 and (group.own() & ~fresh) == 0 {
+    (group.sealed() & ~fresh) == group.with_bytes()
+  }
+
   if missing != 0 { fill_parts(edit host, host_page, group, missing) }
 }
 
 fn fill_parts(edit host: Host, host_page: Size, group: Group, places: Places) {
+  spec was = (old host).holding(host_page)
+
+  claim host.holding(host_page) == holding_after_fill(was, group, places)
   claim host.keeps_other_pages(old host, host_page)
   claim host.keeps_rights(old host) and host.keeps_frame(old host, host_page)
 
   for place, part in group.parts {
+    invariant host.keeps_other_pages(old host, host_page)
+    invariant host.keeps_rights(old host) and host.keeps_frame(old host, host_page)
+    invariant host.holding(host_page) == holding_after_fill(was, group, places & ((1 << place) - 1))
+
     if not has_place(places, place) { continue }
     address = host_page * host_page_size + place * small_page_size
     if has_place(group.own(), place) {
@@ -235,4 +312,9 @@ fn fill_parts(edit host: Host, host_page: Size, group: Group, places: Places) {
       host.copy_from_file(part.file, part.original().offset(), address, small_page_size)
     }
   }
+}
+
+// Zeros need no frame to have some of their parts cleared.
+spec fn holding_after_fill(was: Holding, group: Group, places: Places) -> Holding {
+  if places == 0 or (was is :zeros and (places & ~group.own()) == 0) { was } else { was.filled() }
 }

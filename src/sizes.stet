@@ -108,3 +108,12 @@ pub proof fn places_before_first(places: Places, stops: Places) {
         and every other in 0..4 { other > place or not has_place(stops, other) })
   }
 }
+
+pub proof fn places_without(kept: Places, dropped: Places) {
+  claim every place in 0..4 {
+    has_place(kept & ~dropped, place) == (has_place(kept, place) and not has_place(dropped, place))
+  }
+
+  claim ((kept & ~dropped) == 0)
+    == every place in 0..4 { has_place(dropped, place) or not has_place(kept, place) }
+}

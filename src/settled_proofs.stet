@@ -1,0 +1,61 @@
+// Lemmas about what keeps an address space settled.
+
+part of memory
+
+// What `holds_detached` says about a group's bits.
+proof fn detached_places(holding: Holding, group: Group, fresh: Places) {
+  spec is_held = holds_detached(holding, group.small_pages(), fresh)
+
+  claim if is_held and (group.own() & ~fresh) != 0 { holding is :zeros | :clean | :dirty }
+  claim if is_held and (group.sealed() & ~fresh) != 0 { holding is not :zeros }
+  claim if is_held
+      and holding is :file(:private)
+      and group.with_bytes() != 0
+      and (group.sealed() & ~fresh) == group.with_bytes() {
+    group.is_direct()
+  }
+
+  places_describe_parts(group)
+  places_without(group.own(), fresh)
+  places_without(group.sealed(), fresh)
+  if is_held
+      and holding is :file(:private)
+      and group.with_bytes() != 0
+      and (group.sealed() & ~fresh) == group.with_bytes() {
+    first = first_place(group.with_bytes())
+    prove has_place(group.with_bytes(), first)
+    if group.small_pages()[first]?.contents is some(:sealed(page)) {
+      prove lines_up(group.small_pages(), page.block(), :private)
+    }
+  }
+}
+
+proof fn still_serves(before: Entry, after: Entry, parts: Parts) {
+  claim if serves(before, parts)
+      and after.allowed() == before.allowed()
+      and (after.notes == 0 or after.notes == before.notes) {
+    serves(after, parts)
+  }
+}
+
+// A change to some parts leaves the others' bytes where they were.
+proof fn still_holds(was: Holding, now: Holding, before: Group, after: Group, replaced: Places) {
+  claim if holds_detached(was, before.small_pages(), 0)
+      and (now == was or (now is :nothing and (before.own() & ~replaced) == 0))
+      and after.keeps_contents(before, replaced) {
+    holds_detached(now, after.small_pages(), replaced)
+  }
+
+  places_describe_parts(before)
+  places_without(before.own(), replaced)
+}
+
+proof fn copy_has_a_frame(memory: Memory, host_page: Int, place: Place) {
+  claim if memory.is_settled_at(host_page)
+      and memory.aliases.plan_of(host_page).copy_at(place) is not none {
+    memory.host.holding(host_page) is :clean | :dirty
+  }
+
+  spec parts = memory.table.parts_of(host_page)
+  prove if copy_in(parts, place) is not none { shows_a_file(parts) }
+}
