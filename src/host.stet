@@ -1,10 +1,10 @@
 // The simulated host. It only maps and protects whole 16 KiB pages.
 
-part host_files, host_terms
+part host_files, host_proofs, host_terms
 
 import ./protection { Access, Protection, Rights, all_rights, no_access, protection_with, right_to }
 import ./ram { Frame, Location, Ram, location_in, zero_frame, zeros }
-import ./sizes { Places, host_page_of, host_page_size, within_host_page }
+import ./sizes { Offset, Places, host_page_of, host_page_size, place_of, within_host_page }
 import ./spares { Labels, Slot, Spares }
 import ./sparse { SparsePage }
 
@@ -93,15 +93,16 @@ pub fn Host.new(page_count: Size) -> Host {
 
 // Replaces a page with zeros, which allow no access until `protect` is called.
 pub fn Host.map_zeros(edit self, page: Int) {
+  claim every offset: Offset { @byte_at(page, offset) == 0 }
   claim @holding(page) is :zeros
-  claim @keeps_other_pages(old self, page)
+  claim @keeps_other_bytes(old self, page)
 
   @replace_entry(page, Entry { tenure: :borrowed })
 }
 
 pub fn Host.unmap(edit self, page: Int) {
   claim @holding(page) is :nothing
-  claim @keeps_other_pages(old self, page)
+  claim @keeps_other_bytes(old self, page)
   claim @protection_of(page) == no_access and @notes_of(page) == 0
 
   @replace_entry(page, Entry {})
@@ -116,7 +117,7 @@ pub inline fn Host.is_clean(self, page: Int) -> Bool {
 // Unmaps a clean page, and keeps its frame as a spare.
 pub inline fn Host.retire(edit self, page: Size, labels: Labels) {
   claim @holding(page) is :nothing
-  claim @keeps_other_pages(old self, page)
+  claim @keeps_other_bytes(old self, page)
 
   require @is_clean(page)
 
@@ -135,13 +136,15 @@ pub inline fn Host.retire(edit self, page: Size, labels: Labels) {
         (old self).frame_of(owner)
       }
   }
+
+  proof changes_one_page(old self, self, page)
 }
 
 // Replaces a page with a clean one, and returns those of the places that already hold what's
 // wanted. The caller has to fill the others, which may hold anything.
 pub inline fn Host.map_spare(edit self, page: Size, wanted: Labels, places: Places) -> Places {
   claim @holding(page) is :clean
-  claim @keeps_other_pages(old self, page)
+  claim @keeps_other_bytes(old self, page)
 
   (frame, found) = @spares.take_best(page, wanted, places) else (@ram.allocate(), 0)
   spec spare = Owner.spare(@spares.last_slot(page))
@@ -152,34 +155,39 @@ pub inline fn Host.map_spare(edit self, page: Size, wanted: Labels, places: Plac
     @frame_of(spare) == (old self).frame_of(spare)
   }
 
+  proof changes_one_page(old self, self, page)
   @replace_entry(page, Entry { frame, tenure: :clean })
   found
 }
 
 pub fn Host.protect(edit self, page: Int, protection: Rights) {
+  claim @keeps_frame(old self, page)
   claim @holding(page) == (old self).holding(page)
-  claim @keeps_other_pages(old self, page)
-  claim @protection_of(page) == protection_with(protection) and @keeps_frame(old self, page)
+  claim @keeps_other_bytes(old self, page)
+  claim @protection_of(page) == protection_with(protection) and @keeps_bytes_at(old self, page)
 
   @entries[page].protect(protection)
   prove @keeps_all_frames(old self)
+  proof changes_one_page(old self, self, page)
 }
 
 pub inline fn Host.rights(self, page: Int) -> Rights { @entries[page].protection() }
 
 pub fn Host.set_notes(edit self, page: Int, notes: u16) {
-  claim @holding(page) == (old self).holding(page)
-  claim @keeps_other_pages(old self, page)
-  claim @protection_of(page) == (old self).protection_of(page) and @notes_of(page) == notes
   claim @keeps_frame(old self, page)
+  claim @holding(page) == (old self).holding(page)
+  claim @keeps_other_bytes(old self, page)
+  claim @protection_of(page) == (old self).protection_of(page) and @notes_of(page) == notes
+  claim @keeps_bytes_at(old self, page)
 
   @entries[page].notes = notes
   prove @keeps_all_frames(old self)
+  proof changes_one_page(old self, self, page)
 }
 
 // Whether a page is mapped so that its stores are seen nowhere else.
 pub fn Host.is_private(self, page: Int) -> Bool {
-  claim result == (@holding(page) is :zeros | :clean | :dirty | :file(:private))
+  claim result == @holding(page).is_private()
 
   @entries[page].tenure is :borrowed | :sparse | :clean | :dirty
 }
@@ -192,13 +200,15 @@ pub fn Host.is_dirty(self, page: Int) -> Bool {
 }
 
 pub fn Host.mark_clean(edit self, page: Int) {
+  claim @keeps_bytes_at(old self, page)
   claim @holding(page)
     == if (old self).has_had_store(page) { :clean } else { (old self).holding(page) }
-  claim @keeps_other_pages(old self, page)
+  claim @keeps_other_bytes(old self, page)
   claim @keeps_rights(old self)
 
   if @is_dirty(page) { @entries[page].hold(@entries[page].frame, :clean) }
   prove @keeps_all_frames(old self)
+  proof changes_one_page(old self, self, page)
 }
 
 pub fn Host.shows_file(self, page: Int) -> Bool {
@@ -257,26 +267,34 @@ pub inline fn Host.load_sparse_word(self, address: Int) -> u64 {
 pub inline fn Host.store_sparsely(edit self, address: Int, bytes: [u8]) -> Bool {
   spec page = host_page_of(address)
 
-  claim @keeps_other_pages(old self, page) and @keeps_rights(old self)
+  claim @keeps_other_bytes(old self, page) and @keeps_rights(old self)
   claim @holding(page) == (old self).holding(page) and (@holding(page) is :zeros or not result)
 
   number = @make_sparse(host_page_of(address)) else return false
-  @sparse_pages[number].store(within_host_page(address), bytes)
+  spec ready = self
+  is_stored = @sparse_pages[number].store(within_host_page(address), bytes)
+  proof changes_one_page(ready, self, page)
+  is_stored
 }
 
 // The same, for a number that lies in one line.
 pub inline fn Host.store_word_sparsely(edit self, address: Int, size: Size, value: u64) -> Bool {
   spec page = host_page_of(address)
 
-  claim @keeps_other_pages(old self, page) and @keeps_rights(old self)
+  claim @keeps_other_bytes(old self, page) and @keeps_rights(old self)
   claim @holding(page) == (old self).holding(page) and (@holding(page) is :zeros or not result)
 
   number = @make_sparse(host_page_of(address)) else return false
-  @sparse_pages[number].store_word(within_host_page(address), size, value)
+  spec ready = self
+  is_stored = @sparse_pages[number].store_word(within_host_page(address), size, value)
+  proof changes_one_page(ready, self, page)
+  is_stored
 }
 
 // Returns the number of a page's SparsePage, or none if the page isn't zeros that have no frame.
 inline fn Host.make_sparse(edit self, page: Int) -> u32? {
+  claim @keeps_other_bytes(old self, page) and @keeps_bytes_at(old self, page)
+
   edit entry = @entries[page]
   if entry.tenure is not :sparse {
     if entry.tenure is not :borrowed or entry.frame != zero_frame { return none }
@@ -288,6 +306,7 @@ inline fn Host.make_sparse(edit self, page: Int) -> u32? {
     @sparse_pages[number].reset()
     entry.hold(number, :sparse)
     prove @keeps_all_frames(old self)
+    proof changes_one_page(old self, self, page)
   }
 
   entry.frame
@@ -295,43 +314,82 @@ inline fn Host.make_sparse(edit self, page: Int) -> u32? {
 
 // Stores the program's bytes, which lie in one page, whatever its protection.
 pub fn Host.store(edit self, address: Int, bytes: [u8]) {
+  claim if (old self).holding(host_page_of(address)) is not :nothing {
+    @has_written(old self, address, bytes)
+  }
+
   spec was = (old self).holding(host_page_of(address))
 
   claim @holding(host_page_of(address))
     == if was is :nothing | :file(:shared) { was } else { :dirty }
   claim @keeps_other_pages(old self, host_page_of(address))
+  claim if (old self).holding(host_page_of(address)).is_private() {
+    @keeps_other_bytes(old self, host_page_of(address))
+  }
+
   claim @keeps_rights(old self)
 
   page = host_page_of(address)
   if @entries[page].tenure is not :dirty | :shared { @make_dirty(page) }
+  spec ready = self
   @bytes(address, bytes.size).copy_from(bytes)
+  proof if ready.holding(host_page_of(address)).is_private() {
+    changes_one_page(ready, self, host_page_of(address))
+  }
 }
 
 // Like `store`, but for bytes that the layer puts there, so the page doesn't become dirty.
 pub fn Host.fill(edit self, address: Int, bytes: [u8]) {
+  claim if (old self).holding(host_page_of(address)) is not :nothing {
+    @has_written(old self, address, bytes)
+  }
+
   claim @holding(host_page_of(address)) == (old self).holding(host_page_of(address)).filled()
   claim @keeps_other_pages(old self, host_page_of(address))
+  claim if (old self).holding(host_page_of(address)).is_private() {
+    @keeps_other_bytes(old self, host_page_of(address))
+  }
+
   claim @keeps_rights(old self)
 
   location = @locate_for_fill(address)
+  spec ready = self
   @ram.bytes(location, bytes.size).copy_from(bytes)
+  proof if ready.holding(host_page_of(address)).is_private() {
+    changes_one_page(ready, self, host_page_of(address))
+  }
 }
 
 // Zeroes bytes that lie in one page. A page that was never written still takes no memory.
 pub fn Host.clear(edit self, address: Int, size: Int) {
   spec was = (old self).holding(host_page_of(address))
 
-  claim @holding(host_page_of(address)) == if was is :zeros { was } else { was.filled() }
-  claim @keeps_other_pages(old self, host_page_of(address))
-  claim @keeps_rights(old self)
   claim every page: Int { @keeps_frame(old self, page) }
+  claim @holding(host_page_of(address)) == if was is :zeros { was } else { was.filled() }
+  claim every offset: Offset {
+    is_cleared = 0 <= offset - within_host_page(address) < size
+    @byte_at(host_page_of(address), offset)
+      == if is_cleared { 0 } else { (old self).byte_at(host_page_of(address), offset) }
+  }
+
+  claim @keeps_other_pages(old self, host_page_of(address))
+  claim if (old self).holding(host_page_of(address)).is_private() {
+    @keeps_other_bytes(old self, host_page_of(address))
+  }
+
+  claim @keeps_rights(old self)
 
   entry = @entries[host_page_of(address)]
   if entry.tenure is :sparse {
     @sparse_pages[entry.frame].clear(within_host_page(address), size)
+    proof changes_one_page(old self, self, host_page_of(address))
   } else if entry.frame != zero_frame {
     location = @locate_for_fill(address)
+    spec ready = self
     @ram.bytes(location, size).fill(0)
+    proof if ready.holding(host_page_of(address)).is_private() {
+      changes_one_page(ready, self, host_page_of(address))
+    }
   }
 }
 
@@ -346,19 +404,27 @@ pub inline fn Host.locate(self, address: Int) -> Location {
 }
 
 fn Host.locate_for_fill(edit self, address: Int) -> Location {
+  claim @keeps_other_bytes(old self, address / host_page_size)
+    and @keeps_bytes_at(old self, address / host_page_size)
+
   page = address / host_page_size
   if @entries[page].tenure is :unmapped | :borrowed | :sparse { @copy_frame(page) }
   @locate(address)
 }
 
 fn Host.make_dirty(edit self, page: Int) {
+  claim @keeps_other_bytes(old self, page) and @keeps_bytes_at(old self, page)
+
   if @entries[page].tenure is not :clean { @copy_frame(page) }
   spec clean = self
   @entries[page].hold(@entries[page].frame, :dirty)
   prove @keeps_all_frames(clean)
+  proof changes_one_page(clean, self, page)
 }
 
 inline fn Host.replace_entry(edit self, page: Int, replacement: Entry) {
+  claim @keeps_other_bytes(old self, page) and @entry(page) == replacement
+
   proved require replacement.tenure is not :sparse
   proved require if replacement.tenure is :clean | :dirty { @is_unowned(replacement.frame) }
 
@@ -370,11 +436,13 @@ inline fn Host.replace_entry(edit self, page: Int, replacement: Entry) {
   prove (old self).frame_of(:page(page)) == was.owned_frame()
     and @frame_of(:page(page)) == replacement.owned_frame()
   prove @keeps_other_frames(old self, :page(page))
+  proof changes_one_page(old self, self, page)
 }
 
 // Gives a borrowed or sparse page a frame of its own, with the same bytes.
 fn Host.copy_frame(edit self, page: Int) {
-  claim @keeps_other_pages(old self, page)
+  claim @keeps_bytes_at(old self, page)
+  claim @keeps_other_bytes(old self, page)
   claim @keeps_rights(old self)
 
   edit entry = @entries[page]
@@ -391,4 +459,5 @@ fn Host.copy_frame(edit self, page: Int) {
   entry.hold(frame, :clean)
   prove @frame_of(:page(page)) == frame
   prove @keeps_other_frames(old self, :page(page))
+  proof changes_one_page(old self, self, page)
 }

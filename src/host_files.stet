@@ -29,7 +29,7 @@ pub fn Host.is_sealed(self, file: FileId) -> Bool { @file(file).mode is :sealed 
 // Replaces a page with a block of a file, which allows no access until `protect` is called.
 pub fn Host.map_file(edit self, page: Int, file: FileId, block: Int, sharing: Sharing) {
   claim @holding(page) == :file(sharing)
-  claim @keeps_other_pages(old self, page)
+  claim @keeps_other_bytes(old self, page)
 
   frame = @block_frame(file, block)
   @replace_entry(page, Entry {
@@ -51,13 +51,26 @@ pub fn Host.store_in_file(edit self, file: FileId, offset: Int, bytes: [u8]) {
 
 // Copies bytes from one block of a file to one page, whatever its protection.
 pub fn Host.copy_from_file(edit self, file: FileId, offset: Int, address: Int, size: Int) {
+  claim every page: Int { @keeps_frame(old self, page) }
+  claim every at: Offset {
+    0 <= at - within_host_page(address) < size
+      or @byte_at(host_page_of(address), at) == (old self).byte_at(host_page_of(address), at)
+  }
+
   claim @holding(host_page_of(address)) == (old self).holding(host_page_of(address)).filled()
   claim @keeps_other_pages(old self, host_page_of(address))
+  claim if (old self).holding(host_page_of(address)).is_private() {
+    @keeps_other_bytes(old self, host_page_of(address))
+  }
+
   claim @keeps_rights(old self)
-  claim every page: Int { @keeps_frame(old self, page) }
 
   destination = @locate_for_fill(address)
+  spec ready = self
   @ram.copy_bytes(@locate_in_file(file, offset), destination, size)
+  proof if ready.holding(host_page_of(address)).is_private() {
+    changes_one_page(ready, self, host_page_of(address))
+  }
 }
 
 // Changes a file's size, and zeroes all that follows the shorter of its two ends. The caller has to
@@ -103,11 +116,18 @@ pub fn Host.locate_in_file(self, file: FileId, offset: Int) -> Location {
 }
 
 fn Host.block_frame(edit self, file: FileId, block: Int) -> Frame {
+  claim every page: Int { @keeps_other_bytes(old self, page) }
   claim @frame_of(:block(file, block)) == result
 
   if @file(file).frames.get(block) is some(frame) { return frame }
   frame = @ram.allocate_copy(zero_frame)
   @file(file).frames[block] = frame
   prove @keeps_other_frames(old self, :block(file, block))
+  prove @frame_of(:block(file, block)) == frame and (old self).frame_of(:block(file, block)) is none
+  prove @keeps_file_bytes(old self)
+  prove every page: Int {
+    (old self).frame_of(:page(page)) == @entry(page).owned_frame()
+  }
+
   frame
 }

@@ -49,6 +49,8 @@ spec fn Entry.holding(self) -> Holding {
   }
 }
 
+pub spec fn Holding.is_private(self) -> Bool { self is :zeros | :clean | :dirty | :file(:private) }
+
 // What a page has once the layer has put bytes in it.
 pub spec fn Holding.filled(self) -> Holding {
   if self is :zeros | :file(:private) { :clean } else { self }
@@ -80,6 +82,56 @@ pub spec fn Host.keeps_frame(self, before: Host, page: Int) -> Bool {
     @entries.get(page) is some(now) and now.tenure is :clean | :dirty and now.frame == was.frame
   } else {
     true
+  }
+}
+
+// What the host would read from a page.
+pub spec fn Host.byte_at(self, page: Int, offset: Offset) -> u8 {
+  opaque
+
+  entry = @entry(page)
+  if entry.tenure is :sparse {
+    return @sparse_pages.get(entry.frame)?.byte_at(offset) else 0
+  }
+
+  if entry.tenure is :unmapped or entry.frame == zero_frame {
+    0
+  } else {
+    @ram.byte_at(entry.frame, offset)
+  }
+}
+
+// The byte that belongs at an offset of a host page, if the part there shows this small page of a
+// file.
+pub spec fn Host.file_byte(self, file: FileId, index: Int, offset: Offset) -> u8 {
+  opaque
+
+  frame = @frame_of(:block(file, index >> 2)) else return 0
+  @ram.byte_at(frame, place_of(index) * 4096 + offset % 4096)
+}
+
+pub spec fn Host.keeps_bytes_at(self, before: Host, page: Int) -> Bool {
+  every offset: Offset { @byte_at(page, offset) == before.byte_at(page, offset) }
+}
+
+// A page has these bytes at an address, and otherwise those that it had.
+pub spec fn Host.has_written(self, before: Host, address: Int, bytes: [u8]) -> Bool {
+  (page, start) = (host_page_of(address), within_host_page(address))
+  every offset: Offset {
+    @byte_at(page, offset) == (bytes.get(offset - start) else before.byte_at(page, offset))
+  }
+}
+
+pub spec fn Host.keeps_file_bytes(self, before: Host) -> Bool {
+  every file: FileId, index: Int, offset: Offset {
+    @file_byte(file, index, offset) == before.file_byte(file, index, offset)
+  }
+}
+
+// No file has changed, and nor has any other page that has memory of its own.
+pub spec fn Host.keeps_other_bytes(self, before: Host, page: Int) -> Bool {
+  @keeps_other_pages(before, page) and @keeps_file_bytes(before) and every other: Int {
+    other == page or before.holding(other) is :file(_) or @keeps_bytes_at(before, other)
   }
 }
 

@@ -22,9 +22,9 @@ import ./protection {
 }
 import ./routes { Route, Routes }
 import ./sizes {
-  Pages, Place, Places, all_places, first_place, has_place, host_page_of, host_page_size,
-  is_in_one_host_page, is_in_one_page, only_place, page_of, parts_per_host_page, pieces, place_of,
-  places_before, places_before_first, places_without, small_page_size, within_host_page,
+  Offset, Pages, Place, Places, all_places, first_place, has_place, host_page_of, host_page_size,
+  is_in_one_host_page, is_in_one_page, only_place, page_of, parts_per_host_page, pieces, place_at,
+  place_of, places_before, places_before_first, places_without, small_page_size, within_host_page,
   within_page,
 }
 import ./small_page {

@@ -1,6 +1,6 @@
 // The host's physical memory.
 
-import ./sizes { host_page_size, within_host_page }
+import ./sizes { Offset, host_page_size, within_host_page }
 
 // The number of a page of physical memory.
 pub type Frame = u32
@@ -34,6 +34,10 @@ pub inline fn Ram.bytes(self, start: Location, size: Size) -> edit [u8] {
 
 // The frame may still hold its last owner's bytes.
 pub fn Ram.allocate(edit self) -> Frame {
+  claim every other: Frame, offset: Offset {
+    @byte_at(other, offset) == (old self).byte_at(other, offset)
+  }
+
   claim not (old self).is_in_use(result)
   claim every other: Frame {
     @is_in_use(other) == (other == result or (old self).is_in_use(other))
@@ -46,6 +50,17 @@ pub fn Ram.allocate(edit self) -> Frame {
 }
 
 pub fn Ram.allocate_copy(edit self, original: Frame) -> Frame {
+  claim every other: Frame, offset: Offset {
+    @byte_at(other, offset)
+      == if other != result {
+        (old self).byte_at(other, offset)
+      } else if original == zero_frame {
+        0
+      } else {
+        (old self).byte_at(original, offset)
+      }
+  }
+
   claim not (old self).is_in_use(result)
   claim every other: Frame {
     @is_in_use(other) == (other == result or (old self).is_in_use(other))
@@ -73,6 +88,15 @@ pub fn Ram.release(edit self, frame: Frame) {
 
 // Copies bytes from one frame to another.
 pub fn Ram.copy_bytes(edit self, from: Location, to: Location, size: Size) {
+  claim every frame: Frame, offset: Offset {
+    @byte_at(frame, offset)
+      == if frame == to.frame and to.offset <= offset < to.offset + size {
+        (old self).byte_at(from.frame, from.offset + offset - to.offset)
+      } else {
+        (old self).byte_at(frame, offset)
+      }
+  }
+
   @frames.edit_two(from.frame, to.frame, (edit source, edit target) => {
     target[to.offset..][..size].copy_from(source[from.offset..][..size])
   })
@@ -84,4 +108,8 @@ pub fn Ram.frames_in_use(self) -> Int { @frames.size - 1 - @free.size }
 
 pub spec fn Ram.is_in_use(self, frame: Frame) -> Bool {
   0 < frame < @frames.size and not @free.has(frame)
+}
+
+pub spec fn Ram.byte_at(self, frame: Frame, offset: Offset) -> u8 {
+  if @frames.get(frame) is some(bytes) { bytes[offset] } else { 0 }
 }

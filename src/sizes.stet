@@ -27,6 +27,11 @@ pub inline fn first_place(places: Places) -> Place {
   u32(places).trailing_zeros()
 }
 
+// Where a byte is in its host page.
+pub type Offset = Int where 0 <= it < host_page_size
+
+pub spec fn place_at(offset: Offset) -> Place { offset / small_page_size }
+
 pub inline fn within_page(address: Int) -> Int { address & (small_page_size - 1) }
 pub inline fn within_host_page(address: Int) -> Int { address & (host_page_size - 1) }
 

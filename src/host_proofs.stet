@@ -1,0 +1,30 @@
+// Lemmas that follow from each frame having one owner.
+
+part of host
+
+// A change to one page's memory is seen nowhere else.
+proof fn changes_one_page(before: Host, after: Host, page: Int) {
+  require after.keeps_other_pages(before, page), identical(after.files, before.files)
+  require every frame: Frame, offset: Offset {
+    after.ram.byte_at(frame, offset) == before.ram.byte_at(frame, offset)
+      or after.entry(page).owned_frame() == frame
+  }
+
+  require every number, was in before.sparse_pages {
+    after.sparse_pages.get(number) == was
+      or (after.entry(page).tenure is :sparse and after.entry(page).frame == number)
+  }
+
+  claim after.keeps_other_bytes(before, page)
+
+  prove every other: Int {
+    after.frame_of(:page(other)) == after.entry(other).owned_frame()
+  }
+
+  prove after.frame_of(:page(page)) == after.entry(page).owned_frame()
+  prove every file: FileId, block: Int {
+    after.frame_of(:block(file, block)) == before.frame_of(:block(file, block))
+  }
+
+  prove after.keeps_file_bytes(before)
+}
