@@ -173,7 +173,10 @@ fn Memory.copy_on_write(edit self, page: Int, original: FilePage) {
     @host.holding(host_page) is :clean | :dirty and @is_ready_at(host_page, 0)
   }
 
-  prove every other: Int { other == host_page or @is_no_worse_at(old self, other) }
+  proof if (old @host).holding(host_page).is_private() {
+    leaves_other_pages(old self, self, host_page)
+  }
+
   @settle_with_aliases(host_page, fresh: 0)
   prove every other: Int, place: Place {
     was = (old @table).group(other).small_page(place)

@@ -125,3 +125,18 @@ pub proof fn new_parts_match_source(
       :shared(_, _) => :file(original, :shared)
     }
 }
+
+pub proof fn detached_parts(group: Group, fresh: Places) {
+  spec kept = (group.own() | group.sealed()) & ~fresh
+
+  claim every place in 0..4 {
+    has_place(kept, place)
+      == ((has_place(group.own(), place) or has_place(group.sealed(), place))
+        and not has_place(fresh, place))
+  }
+
+  claim if (group.sealed() & ~fresh) != 0 { kept != 0 }
+  claim every place in 0..4 {
+    if has_place(kept, place) { kept != 0 }
+  }
+}

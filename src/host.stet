@@ -4,7 +4,9 @@ part host_files, host_proofs, host_terms
 
 import ./protection { Access, Protection, Rights, all_rights, no_access, protection_with, right_to }
 import ./ram { Frame, Location, Ram, location_in, zero_frame, zeros }
-import ./sizes { Offset, Places, host_page_of, host_page_size, place_of, within_host_page }
+import ./sizes {
+  Offset, Place, Places, has_place, host_page_of, host_page_size, place_of, within_host_page,
+}
 import ./spares { Labels, Slot, Spares }
 import ./sparse { SparsePage }
 
@@ -143,6 +145,10 @@ pub inline fn Host.retire(edit self, page: Size, labels: Labels) {
 // Replaces a page with a clean one, and returns those of the places that already hold what's
 // wanted. The caller has to fill the others, which may hold anything.
 pub inline fn Host.map_spare(edit self, page: Size, wanted: Labels, places: Places) -> Places {
+  claim every place: Place {
+    if has_place(result, place) { has_place(places, place) }
+  }
+
   claim @holding(page) is :clean
   claim @keeps_other_bytes(old self, page)
 
@@ -161,7 +167,6 @@ pub inline fn Host.map_spare(edit self, page: Size, wanted: Labels, places: Plac
 }
 
 pub fn Host.protect(edit self, page: Int, protection: Rights) {
-  claim @keeps_frame(old self, page)
   claim @holding(page) == (old self).holding(page)
   claim @keeps_other_bytes(old self, page)
   claim @protection_of(page) == protection_with(protection) and @keeps_bytes_at(old self, page)
@@ -174,7 +179,6 @@ pub fn Host.protect(edit self, page: Int, protection: Rights) {
 pub inline fn Host.rights(self, page: Int) -> Rights { @entries[page].protection() }
 
 pub fn Host.set_notes(edit self, page: Int, notes: u16) {
-  claim @keeps_frame(old self, page)
   claim @holding(page) == (old self).holding(page)
   claim @keeps_other_bytes(old self, page)
   claim @protection_of(page) == (old self).protection_of(page) and @notes_of(page) == notes
@@ -364,7 +368,6 @@ pub fn Host.fill(edit self, address: Int, bytes: [u8]) {
 pub fn Host.clear(edit self, address: Int, size: Int) {
   spec was = (old self).holding(host_page_of(address))
 
-  claim every page: Int { @keeps_frame(old self, page) }
   claim @holding(host_page_of(address)) == if was is :zeros { was } else { was.filled() }
   claim every offset: Offset {
     is_cleared = 0 <= offset - within_host_page(address) < size

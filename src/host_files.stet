@@ -51,7 +51,6 @@ pub fn Host.store_in_file(edit self, file: FileId, offset: Int, bytes: [u8]) {
 
 // Copies bytes from one block of a file to one page, whatever its protection.
 pub fn Host.copy_from_file(edit self, file: FileId, offset: Int, address: Int, size: Int) {
-  claim every page: Int { @keeps_frame(old self, page) }
   claim every at: Offset {
     0 <= at - within_host_page(address) < size
       or @byte_at(host_page_of(address), at) == (old self).byte_at(host_page_of(address), at)

@@ -76,15 +76,6 @@ pub spec fn Host.keeps_other_pages(self, before: Host, page: Int) -> Bool {
   every other: Int { other == page or @entry(other) == before.entry(other) }
 }
 
-// If a page had a frame of its own, it still has that one.
-pub spec fn Host.keeps_frame(self, before: Host, page: Int) -> Bool {
-  if before.entries.get(page) is some(was) and was.tenure is :clean | :dirty {
-    @entries.get(page) is some(now) and now.tenure is :clean | :dirty and now.frame == was.frame
-  } else {
-    true
-  }
-}
-
 // What the host would read from a page.
 pub spec fn Host.byte_at(self, page: Int, offset: Offset) -> u8 {
   opaque

@@ -7,8 +7,8 @@ import ./aliases { Aliases }
 import ./failures { Fault, Refusal }
 import ./gaps { Gaps }
 import ./group {
-  Change, Group, NewParts, fast_rights_are_planned, flags_for, new_parts_match_source,
-  places_describe_parts,
+  Change, Group, NewParts, detached_parts, fast_rights_are_planned, flags_for,
+  new_parts_match_source, places_describe_parts,
 }
 import ./host { Entry, FileId, FileMode, Holding, Host, Sharing }
 import ./mappings { Mapping, MappingId, Mappings }
@@ -96,10 +96,15 @@ pub fn Memory.map_at(
         and (old @host).has_sealed(shared)))
   claim if fails { identical(self, old self) }
   claim if succeeds { @table.keeps_neighbors(old @table, address, size) }
+  claim if (old self).is_settled() { @keeps_bytes_outside(old self, address, size) }
   claim every page: Int {
     if succeeds and address <= page * 4096 < address + size {
       (old self).is_new_page(@table.get(page), protection, source, page * 4096 - address)
     }
+  }
+
+  claim if (old self).is_settled() and succeeds and source is :zeros {
+    @has_zeros(address, address + size)
   }
 
   pages = @pages_in(address, size)
@@ -113,6 +118,10 @@ pub fn Memory.map_at(
   end_of_bytes = if source is :zeros { pages.end } else { @end_page_of(file) - shift }
   for host_page in pages.first_host_page()..pages.end_host_page() {
     invariant @table.keeps_neighbors(old @table, address, size)
+    invariant if (old self).is_settled() {
+      @is_settled() and @keeps_bytes_outside(old self, address, size)
+    }
+
     invariant every other: Int, place: Place {
       page = other * 4 + place
       if other < host_page and pages.first <= page < pages.end {
@@ -123,6 +132,10 @@ pub fn Memory.map_at(
           page * 4096 - address,
         )
       }
+    }
+
+    invariant if (old self).is_settled() and source is :zeros {
+      @has_zeros(address, min(address + size, host_page * 16384))
     }
 
     first_index = host_page * parts_per_host_page + shift
@@ -165,6 +178,7 @@ pub fn Memory.unmap(edit self, address: Int, size: Int) fails Refusal {
   claim succeeds == (old self).has_range(address, size)
   claim if fails { identical(self, old self) }
   claim if succeeds { @table.keeps_neighbors(old @table, address, size) }
+  claim if (old self).is_settled() { @keeps_bytes_outside(old self, address, size) }
   claim every page: Int {
     if succeeds and address <= page * 4096 < address + size { @table.get(page) is none }
   }
@@ -173,6 +187,10 @@ pub fn Memory.unmap(edit self, address: Int, size: Int) fails Refusal {
   @gaps.release(pages)
   for host_page in pages.first_host_page()..pages.end_host_page() {
     invariant @table.keeps_neighbors(old @table, address, size)
+    invariant if (old self).is_settled() {
+      @is_settled() and @keeps_bytes_outside(old self, address, size)
+    }
+
     invariant every other: Int, place: Place {
       if other < host_page and pages.first <= other * 4 + place < pages.end {
         @table.group(other).small_page(place) is none
@@ -197,6 +215,7 @@ pub fn Memory.protect(edit self, address: Int, size: Int, protection: Protection
 
   claim if not is_valid { identical(self, old self) }
   claim @table.keeps_neighbors(old @table, address, size)
+  claim if (old self).is_settled() { @keeps_bytes_outside(old self, address, 0) }
   claim every page: Int {
     was = (old @table).get(page)
     if is_valid and address <= page * 4096 < address + size {
@@ -209,6 +228,10 @@ pub fn Memory.protect(edit self, address: Int, size: Int, protection: Protection
   pages = @pages_in(address, size)
   for host_page in pages.first_host_page()..pages.end_host_page() {
     invariant @host.keeps_files(old @host)
+    invariant if (old self).is_settled() {
+      @is_settled() and @keeps_bytes_outside(old self, address, 0)
+    }
+
     invariant every other: Int {
       other < host_page or @table.group(other).has_pages_of((old @table).group(other))
     }

@@ -19,15 +19,41 @@ spec fn Memory.is_ready_at(self, host_page: Int, fresh: Places) -> Bool {
   holds_detached(@host.holding(host_page), @table.parts_of(host_page), fresh)
 }
 
-// One host page is settled if it was ready, and no other is worse off.
+// One host page is settled if it was ready, and no other is worse off. It has the bytes that it
+// should, unless it was dirty and needed `keep_stores` first.
 spec fn Memory.has_settled(self, before: Memory, host_page: Int, fresh: Places) -> Bool {
-  (@is_settled_at(host_page) or not before.is_ready_at(host_page, fresh))
+  parts = before.table.parts_of(host_page)
+  may_lose_stores =
+    before.host.has_had_store(host_page) and (fresh != 0 or goes_straight_through(parts))
+  has_bytes = every offset: Offset {
+    @byte_at(host_page, offset) == planned_byte(before.host, host_page, parts, fresh, offset)
+  }
+
+  (not before.is_ready_at(host_page, fresh)
+      or (@is_settled_at(host_page) and (may_lose_stores or has_bytes)))
     and every other: Int { other == host_page or @is_no_worse_at(before, other) }
 }
 
 spec fn Memory.is_no_worse_at(self, before: Memory, host_page: Int) -> Bool {
-  (@is_settled_at(host_page) or not before.is_settled_at(host_page))
-    and (@is_ready_at(host_page, 0) or not before.is_ready_at(host_page, 0))
+  if not before.is_ready_at(host_page, 0) { return true }
+  @is_ready_at(host_page, 0)
+    and (@is_settled_at(host_page) or not before.is_settled_at(host_page))
+    and every offset: Offset {
+      @byte_at(host_page, offset) == before.byte_at(host_page, offset)
+    }
+}
+
+// A `fresh` part that's the program's own starts as zeros.
+spec fn planned_byte(
+  host: Host,
+  host_page: Int,
+  parts: Parts,
+  fresh: Places,
+  offset: Offset,
+) -> u8? {
+  place = place_at(offset)
+  if has_place(fresh, place) and parts[place]?.contents is some(:own) { return 0 }
+  shown_byte(host, host_page, parts, offset)
 }
 
 spec fn Memory.is_settled_outside_all(self, runs: [Pages]) -> Bool {

@@ -59,3 +59,47 @@ proof fn copy_has_a_frame(memory: Memory, host_page: Int, place: Place) {
   spec parts = memory.table.parts_of(host_page)
   prove if copy_in(parts, place) is not none { shows_a_file(parts) }
 }
+
+// A change to one host page leaves the others no worse off.
+proof fn leaves_other_pages(before: Memory, after: Memory, host_page: Int) {
+  require after.host.keeps_other_bytes(before.host, host_page)
+  require every other: Int {
+    other == host_page
+      or (after.table.group(other) == before.table.group(other)
+        and after.aliases.plan_of(other) == before.aliases.plan_of(other))
+  }
+
+  claim every other: Int { other == host_page or after.is_no_worse_at(before, other) }
+}
+
+// An assembled page has its planned bytes if it has cleared the new parts, and left the others
+// alone.
+proof fn assembles_bytes(before: Host, after: Host, page: Int, group: Group, fresh: Places) {
+  require after.keeps_file_bytes(before)
+  require if after.has_had_store(page) { before.has_had_store(page) }
+  require if before.has_had_store(page) and (group.sealed() & ~fresh) != 0 {
+    after.has_had_store(page)
+  }
+
+  require every offset: Offset {
+    place = place_at(offset)
+    is_detached = has_place(group.own(), place) or has_place(group.sealed(), place)
+    if has_place(fresh, place) {
+      if has_place(group.own(), place) { after.byte_at(page, offset) == 0 }
+    } else if before.holding(page).is_private() and is_detached {
+      after.byte_at(page, offset) == before.byte_at(page, offset)
+    }
+  }
+
+  spec parts = group.small_pages()
+
+  claim if holds_detached(before.holding(page), parts, fresh)
+      and not (before.has_had_store(page) and fresh != 0) {
+    every offset: Offset {
+      shown_byte(after, page, parts, offset) == planned_byte(before, page, parts, fresh, offset)
+    }
+  }
+
+  places_describe_parts(group)
+  places_without(group.sealed(), fresh)
+}

@@ -16,6 +16,18 @@ inline fn Memory.change_group(edit self, host_page: Size, places: Places, change
       == if has_place(places, place) { change.applied_to(was, place) } else { was }
   }
 
+  // Only the replaced parts' bytes change, so no store to any other is lost.
+  claim @host.keeps_file_bytes(old @host)
+  claim if (old self).is_settled() {
+    every other: Int, offset: Offset {
+      if other != host_page or not has_place(change.replaced(places), place_at(offset)) {
+        @byte_at(other, offset) == (old self).byte_at(other, offset)
+      } else if @table.group(other).small_page(place_at(offset))?.contents is some(:own) {
+        @byte_at(other, offset) == 0
+      }
+    }
+  }
+
   replaced = change.replaced(places)
   var has_aliases = false
   @table.change(host_page, (edit group) => {
@@ -31,9 +43,7 @@ inline fn Memory.change_group(edit self, host_page: Size, places: Places, change
     other == host_page or @table.group(other) == (old @table).group(other)
   }
 
-  prove every other: Int {
-    if other != host_page and (old self).is_settled_at(other) { @is_settled_at(other) }
-  }
+  proof leaves_other_pages(old self, self, host_page)
 
   prove every place: Place {
     was = (old self).known_page(host_page, place)
@@ -61,7 +71,7 @@ inline fn change_parts(
   places: Places,
   change: Change,
 ) {
-  claim host.keeps_other_pages(old host, host_page) and host.keeps_files(old host)
+  claim host.keeps_other_bytes(old host, host_page) and host.keeps_files(old host)
   claim group.is_in_aliases == (old group).is_in_aliases
   claim every place: Place {
     page = (old group).small_page(place)
@@ -74,10 +84,22 @@ inline fn change_parts(
     holds_detached(host.holding(host_page), group.small_pages(), change.replaced(places))
   }
 
+  claim not host.has_had_store(host_page)
+  claim every offset: Offset {
+    has_place(change.replaced(places), place_at(offset))
+      or shown_byte(host, host_page, group.small_pages(), offset)
+        == shown_byte(old host, host_page, (old group).small_pages(), offset)
+  }
+
   replaced = change.replaced(places)
   keep_stores(edit host, host_page, edit group)
   spec holding = host.holding(host_page)
   spec unchanged = group
+  proof {
+    places_describe_parts(group)
+    places_without(group.own(), replaced)
+  }
+
   if replaced != 0 { retire_copy(edit host, host_page, group, replaced) }
   group.apply(places, change)
   proof still_holds(holding, host.holding(host_page), unchanged, group, replaced)
@@ -90,16 +112,17 @@ inline fn keep_stores(edit host: Host, host_page: Size, edit group: Group) {
     holds_detached(host.holding(host_page), group.small_pages(), 0)
   }
 
-  claim host.keeps_other_pages(old host, host_page)
+  claim host.keeps_other_bytes(old host, host_page)
   claim host.keeps_rights(old host)
   claim every place: Place {
     was = (old group).small_page(place)
     group.small_page(place) == if (old host).is_dirty(host_page) { as_detached(was) } else { was }
   }
 
-  claim host.keeps_frame(old host, host_page)
-  claim if (old host).is_dirty(host_page) {
-    group.own() == ((old group).own() | (old group).sealed())
+  claim not host.has_had_store(host_page)
+  claim every offset: Offset {
+    shown_byte(host, host_page, group.small_pages(), offset)
+      == shown_byte(old host, host_page, (old group).small_pages(), offset)
   }
 
   if not host.is_dirty(host_page) { return }
@@ -125,8 +148,8 @@ inline fn release_parts(edit mappings: Mappings, group: Group, places: Places) {
 inline fn retire_copy(edit host: Host, host_page: Size, group: Group, going: Places) {
   claim host.holding(host_page) == (old host).holding(host_page)
     or (host.holding(host_page) is :nothing and (group.own() & ~going) == 0)
-  claim host.keeps_other_pages(old host, host_page)
-  claim if (group.own() & ~going) != 0 { host.keeps_frame(old host, host_page) }
+  claim host.keeps_other_bytes(old host, host_page)
+  claim if (group.own() & ~going) != 0 { host.keeps_bytes_at(old host, host_page) }
 
   if group.sealed() != 0 and (group.own() & ~going) == 0 and host.is_clean(host_page) {
     host.retire(host_page, group.labels())
@@ -135,30 +158,29 @@ inline fn retire_copy(edit host: Host, host_page: Size, group: Group, going: Pla
 
 fn Memory.settle_pages(edit self, pages: Pages) {
   claim if (old @routes).is_empty() { @routes.is_empty() }
+  claim every other: Int { @is_no_worse_at(old self, other) }
   claim every other: Int {
-    if touches(pages, other) and (old self).is_ready_at(other, 0) {
-      @is_settled_at(other)
-    } else {
-      @is_no_worse_at(old self, other)
-    }
+    if touches(pages, other) and (old self).is_ready_at(other, 0) { @is_settled_at(other) }
   }
 
   for host_page in pages.first_host_page()..pages.end_host_page() {
+    invariant every other: Int { @is_no_worse_at(old self, other) }
     invariant every other: Int {
       if pages.first_host_page() <= other < host_page and (old self).is_ready_at(other, 0) {
         @is_settled_at(other)
-      } else {
-        @is_no_worse_at(old self, other)
       }
     }
 
+    spec before = self
     @table.change(host_page, (edit group) => keep_stores(edit @host, host_page, edit group))
+    proof leaves_other_pages(before, self, host_page)
     @settle_with_aliases(host_page, fresh: 0)
   }
 }
 
 // Settles a host page that follows a file, or did, and then those whose plans that has changed.
 fn Memory.settle_with_aliases(edit self, host_page: Size, fresh: Places) {
+  claim @host.keeps_file_bytes(old @host)
   claim @routes.is_empty()
   claim @host.keeps_files(old @host)
   claim @table.has_pages_of(old @table)
@@ -170,7 +192,7 @@ fn Memory.settle_with_aliases(edit self, host_page: Size, fresh: Places) {
   // This ends, because whether a host page is a fast writer depends on its own parts alone.
   var affected = @apply_and_record_plan(host_page, fresh)
   while affected.pop() is some(next) {
-    invariant @table.has_pages_of(old @table)
+    invariant @table.has_pages_of(old @table) and @host.keeps_file_bytes(old @host)
     invariant @has_settled(old self, host_page, fresh)
 
     // A resize may have lined a copy up with its file. It settles that page itself, once it has
@@ -181,6 +203,7 @@ fn Memory.settle_with_aliases(edit self, host_page: Size, fresh: Places) {
 
 // Returns the host pages whose plans this may have changed.
 fn Memory.apply_and_record_plan(edit self, host_page: Size, fresh: Places) -> List<Int> {
+  claim @host.keeps_file_bytes(old @host)
   claim @host.keeps_files(old @host)
   claim @table.has_pages_of(old @table)
 
@@ -194,7 +217,9 @@ fn Memory.apply_and_record_plan(edit self, host_page: Size, fresh: Places) -> Li
     group.is_in_aliases = plan.has_aliases()
   })
 
-  @aliases.record(host_page, plan)
+  affected = @aliases.record(host_page, plan)
+  proof leaves_other_pages(old self, self, host_page)
+  affected
 }
 
 // The host doesn't have the bytes of the `fresh` parts yet.
@@ -211,8 +236,15 @@ inline fn apply_plan(
   }
 
   claim serves(host.entry(host_page), group.small_pages())
-  claim if (group.own() & ~fresh) != 0 { host.keeps_frame(old host, host_page) }
-  claim host.keeps_other_pages(old host, host_page)
+  claim if holds_detached((old host).holding(host_page), group.small_pages(), fresh)
+      and not ((old host).has_had_store(host_page) and (fresh != 0 or group.is_direct())) {
+    every offset: Offset {
+      shown_byte(host, host_page, group.small_pages(), offset)
+        == planned_byte(old host, host_page, group.small_pages(), fresh, offset)
+    }
+  }
+
+  claim host.keeps_other_bytes(old host, host_page)
 
   proof places_describe_parts(group)
   if group.with_bytes() == 0 { return host.unmap(host_page) }
@@ -224,17 +256,22 @@ inline fn apply_plan(
     assemble(edit host, host_page, group, fresh)
   }
 
+  spec backed = host
   proof fast_rights_are_planned(group, has_fast_writer)
   is_stale = has_fast_writer and not is_direct
   host.protect(host_page, group.fast_rights(is_direct, is_stale))
   note_rights(edit host, host_page, group.rights_in_place(is_stale))
+  prove every offset: Offset {
+    shown_byte(host, host_page, group.small_pages(), offset)
+      == shown_byte(backed, host_page, group.small_pages(), offset)
+  }
 }
 
 // Keeps the rights that only need a check where `passes_check` finds them.
 inline fn note_rights(edit host: Host, host_page: Int, rights: PartRights) {
-  claim host.keeps_other_pages(old host, host_page)
+  claim host.keeps_other_bytes(old host, host_page)
   claim host.protection_of(host_page) == (old host).protection_of(host_page)
-  claim host.keeps_frame(old host, host_page)
+  claim host.keeps_bytes_at(old host, host_page)
   claim every place: Place, access: Access {
     if part_has_right(host.notes_of(host_page), place, access) {
       part_has_right(rights, place, access)
@@ -252,56 +289,86 @@ inline fn assemble(edit host: Host, host_page: Size, group: Group, fresh: Places
       or (host.holding(host_page) is :zeros and group.own() == group.with_bytes())
   }
 
-  claim host.keeps_other_pages(old host, host_page)
-  claim if (group.own() & ~fresh) != 0 { host.keeps_frame(old host, host_page) }
+  claim host.keeps_other_bytes(old host, host_page)
+  claim if holds_detached((old host).holding(host_page), group.small_pages(), fresh)
+      and not ((old host).has_had_store(host_page) and fresh != 0) {
+    every offset: Offset {
+      shown_byte(host, host_page, group.small_pages(), offset)
+        == planned_byte(old host, host_page, group.small_pages(), fresh, offset)
+    }
+  }
 
   proof detached_places((old host).holding(host_page), group, fresh)
+  proof detached_parts(group, fresh)
 
   // A private host page may hold bytes that exist nowhere else, so it stays while they're needed.
   kept = if host.is_private(host_page) { (group.own() | group.sealed()) & ~fresh } else { 0 }
-  in_place = if kept != 0 {
-    kept
-  } else if group.sealed() != 0 {
-    host.map_spare(host_page, group.labels(), group.sealed())
-  } else {
-    if group.own() != 0 or not host.is_clean(host_page) { host.map_zeros(host_page) }
-    group.own()
-  }
-
-  prove host.holding(host_page) == (old host).holding(host_page) or kept == 0
-  prove if kept == 0 {
-    host.holding(host_page) is :clean
-      or (host.holding(host_page) is :zeros and in_place == group.own())
-  }
-
+  in_place = if kept != 0 { kept } else { start_copy(edit host, host_page, group) }
   missing = group.with_bytes() & ~in_place
-  prove if (missing & ~group.own()) == 0
-      and (group.sealed() & in_place) == 0
-      and (group.following() & in_place) == 0 {
+  proof {
+    places_describe_parts(group)
+    places_without(group.with_bytes(), in_place)
+    places_without(missing, group.own())
+  }
+
+  prove if (missing & ~group.own()) == 0 and (in_place & ~group.own()) == 0 {
     group.own() == group.with_bytes()
   }
 
-  prove if kept != 0 and (group.sealed() & ~fresh) == 0 {
-    (group.sealed() & in_place) == 0 and (group.following() & in_place) == 0
-  }
-
+  prove if kept != 0 and (group.sealed() & ~fresh) == 0 { (in_place & ~group.own()) == 0 }
   prove if kept != 0 and missing == 0 and (group.own() & ~fresh) == 0 {
     (group.sealed() & ~fresh) == group.with_bytes()
   }
 
   if missing != 0 { fill_parts(edit host, host_page, group, missing) }
+  proof assembles_bytes(old host, host, host_page, group, fresh)
+}
+
+// Gives a host page private memory, and returns the parts that already have the right bytes.
+inline fn start_copy(edit host: Host, host_page: Size, group: Group) -> Places {
+  claim host.keeps_other_bytes(old host, host_page)
+  claim host.holding(host_page) is :clean
+    or (host.holding(host_page) is :zeros and (result & ~group.own()) == 0)
+  claim every offset: Offset {
+    if has_place(result, place_at(offset)) and has_place(group.own(), place_at(offset)) {
+      host.byte_at(host_page, offset) == 0
+    }
+  }
+
+  proof places_describe_parts(group)
+  if group.sealed() != 0 {
+    return host.map_spare(host_page, group.labels(), group.sealed())
+  }
+
+  if group.own() != 0 or not host.is_clean(host_page) { host.map_zeros(host_page) }
+  group.own()
 }
 
 fn fill_parts(edit host: Host, host_page: Size, group: Group, places: Places) {
   spec was = (old host).holding(host_page)
 
   claim host.holding(host_page) == holding_after_fill(was, group, places)
-  claim host.keeps_other_pages(old host, host_page)
-  claim host.keeps_rights(old host) and host.keeps_frame(old host, host_page)
+  claim if was.is_private() { host.keeps_other_bytes(old host, host_page) }
+  claim every offset: Offset {
+    place = place_at(offset)
+    if not has_place(places, place) {
+      host.byte_at(host_page, offset) == (old host).byte_at(host_page, offset)
+    } else if has_place(group.own(), place) {
+      host.byte_at(host_page, offset) == 0
+    }
+  }
 
   for place, part in group.parts {
-    invariant host.keeps_other_pages(old host, host_page)
-    invariant host.keeps_rights(old host) and host.keeps_frame(old host, host_page)
+    invariant if was.is_private() { host.keeps_other_bytes(old host, host_page) }
+    invariant every offset: Offset {
+      at = place_at(offset)
+      if at >= place or not has_place(places, at) {
+        host.byte_at(host_page, offset) == (old host).byte_at(host_page, offset)
+      } else if has_place(group.own(), at) {
+        host.byte_at(host_page, offset) == 0
+      }
+    }
+
     invariant host.holding(host_page) == holding_after_fill(was, group, places & ((1 << place) - 1))
 
     if not has_place(places, place) { continue }

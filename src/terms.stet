@@ -72,3 +72,35 @@ spec fn Memory.known_page(self, host_page: Int, place: Place) -> SmallPage? {
   page = @table.group(host_page).small_page(place)
   if @host.has_had_store(host_page) { as_detached(page) } else { page }
 }
+
+// A byte of the program's memory, or none if its small page has no bytes.
+spec fn Memory.byte_at(self, host_page: Int, offset: Offset) -> u8? {
+  shown_byte(@host, host_page, @table.parts_of(host_page), offset)
+}
+
+// A part that may hold a store has the bytes in its host page, and any other has its file's.
+spec fn shown_byte(host: Host, host_page: Int, parts: Parts, offset: Offset) -> u8? {
+  opaque
+
+  match parts[place_at(offset)]?.contents {
+    some(:own) => host.byte_at(host_page, offset)
+    some(:sealed(_)) if host.has_had_store(host_page) => host.byte_at(host_page, offset)
+    some(:sealed(page) | :file(page, _)) => host.file_byte(page.file, page.index, offset)
+    some(:past_end) | none => none
+  }
+}
+
+// Every small page that a range doesn't touch has the bytes that it had, and so does every file.
+spec fn Memory.keeps_bytes_outside(self, before: Memory, address: Int, size: Int) -> Bool {
+  @host.keeps_file_bytes(before.host) and every host_page: Int, offset: Offset {
+    address <= (host_page * 4 + place_at(offset)) * 4096 < address + size
+      or @byte_at(host_page, offset) == before.byte_at(host_page, offset)
+  }
+}
+
+// The small pages that start in a range are all zeros.
+spec fn Memory.has_zeros(self, start: Int, end: Int) -> Bool {
+  every host_page: Int, offset: Offset {
+    if start <= (host_page * 4 + place_at(offset)) * 4096 < end { @byte_at(host_page, offset) == 0 }
+  }
+}
