@@ -64,6 +64,7 @@ pub inline fn Memory.write(edit self, address: Int, bytes: [u8]) fails Fault {
       (old self).is_first_fault(fault, address, bytes.size, :store)
     } else {
       (old self).permits_all(address, bytes.size, :store)
+        and @has_stored(old self, address, bytes.size)
     }
   }
 
@@ -74,15 +75,19 @@ pub inline fn Memory.write(edit self, address: Int, bytes: [u8]) fails Fault {
 
 // Has `store` fill each place that a store must reach, or returns false if there's more to do.
 inline fn Memory.store_at_once(edit self, address: Int, size: Size, store: fn(edit [u8])) -> Bool {
-  claim if (old self).is_settled() and result { (old self).permits_all(address, size, :store) }
+  claim if (old self).is_settled() and result {
+    (old self).permits_all(address, size, :store) and @has_stored(old self, address, size)
+  }
 
   if @is_immediate(address, size, :store) {
-    store(edit @host.bytes(address, size))
+    proof if @is_settled() { takes_store(self, address, size) }
+    @host.store_in_place(address, size, store)
     return true
   }
 
   route = @routes.slot_for(page_of(address))
   if route.page != page_of(address) or not is_in_one_page(address, size) { return false }
+  prove if @is_settled() { may_store_to_file(@table.get(page_of(address))) }
   in_file = route.place_in_file * small_page_size + within_page(address)
   store(edit @host.frame_bytes(route.copy_frame, within_host_page(address), size))
   store(edit @host.frame_bytes(route.file_frame, in_file, size))
@@ -131,40 +136,86 @@ fn Memory.write_in_pieces(edit self, address: Int, bytes: [u8]) {
       (old self).is_first_fault(fault, address, bytes.size, :store)
     } else {
       (old self).permits_all(address, bytes.size, :store)
+        and @has_stored(old self, address, bytes.size)
     }
   }
 
   claim if (old self).is_settled() { @is_settled() }
 
-  // A real machine readies each page in turn before it stores anything. So a private page stops
-  // following its file even if a later page faults.
+  @ready_for_store(address, bytes.size)
   for piece in pieces(address, bytes.size) {
-    invariant @table.has_faults_of(old @table)
     invariant if (old self).is_settled() {
-      @is_settled() and (old self).permits_all(address, _rest.done, :store)
+      @is_settled()
+        and @has_noted_stores(address, _rest.done)
+        and (@host.keeps_file_bytes(old @host)
+          or not (old self).is_all_private(address, bytes.size))
     }
 
-    @check_access(piece.start, :store)
-    if @file_to_use(piece.start, :store) is some((original, :private)) {
-      @copy_on_write(page_of(piece.start), original)
+    prove address - 4096 < page_of(piece.start) * 4096 < address + bytes.size
+    prove if (old self).is_settled() {
+      permits(@table.get(page_of(piece.start)), :store)
+        and not needs_own_copy(@table.get(page_of(piece.start)))
     }
-  }
-
-  for piece in pieces(address, bytes.size) {
-    invariant if (old self).is_settled() { @is_settled() }
 
     @write_piece(piece.start, bytes[piece.done..piece.done + piece.size])
   }
 }
 
-// The host page's copy may be stale, so the page starts from what the file holds now.
-fn Memory.copy_on_write(edit self, page: Int, original: FilePage) {
-  claim @table.has_faults_of(old @table)
-  claim if (old self).is_settled()
-      and (old @table).get(page)?.contents == :file(original, :private) {
+// A real machine readies each page in turn before it stores anything. So a private page stops
+// following its file even if a later page faults.
+inline fn Memory.ready_for_store(edit self, address: Int, size: Size) {
+  claim @table.has_only_detached(old @table)
+  claim if (old self).is_settled() {
     @is_settled()
+      and @host.keeps_file_bytes(old @host)
+      and if fails fault {
+        (old self).is_first_fault(fault, address, size, :store)
+      } else {
+        (old self).permits_all(address, size, :store) and @takes_stores(address, size)
+      }
   }
 
+  for piece in pieces(address, size) {
+    invariant @table.has_faults_of(old @table) and @table.has_only_detached(old @table)
+    invariant if (old self).is_settled() {
+      @host.keeps_file_bytes(old @host) and @takes_stores(address, _rest.done)
+    }
+
+    invariant if (old self).is_settled() {
+      @is_settled() and (old self).permits_all(address, _rest.done, :store)
+    }
+
+    prove fault_cause(@table.get(page_of(piece.start)), :store)
+      == fault_cause((old @table).get(page_of(piece.start)), :store)
+    prove address <= piece.start < address + size
+    prove if (old self).is_settled() {
+      (old self).permits_all(address, piece.start - address, :store)
+    }
+
+    @check_access(piece.start, :store)
+    spec table = @table
+    if @file_to_use(piece.start, :store) is some((original, :private)) {
+      @copy_on_write(page_of(piece.start), original)
+    }
+
+    prove @table.has_only_detached(table)
+    prove if (old self).is_settled() {
+      permits(@table.get(page_of(piece.start)), :store)
+        and not needs_own_copy(@table.get(page_of(piece.start)))
+    }
+  }
+}
+
+// The host page's copy may be stale, so the page starts from what the file holds now.
+fn Memory.copy_on_write(edit self, page: Int, original: FilePage) {
+  claim @table.has_faults_of(old @table) and @table.has_only_detached(old @table)
+  claim not needs_own_copy(@table.get(page))
+  claim if (old self).is_settled()
+      and (old @table).get(page)?.contents == :file(original, :private) {
+    @is_settled() and @host.keeps_file_bytes(old @host)
+  }
+
+  proof holds_part(self, page >> 2, place_of(page))
   @host.copy_from_file(original.file, original.offset(), page * small_page_size, small_page_size)
   host_page = page / parts_per_host_page
   @table.change(host_page, (edit group) => group.detach(only_place(place_of(page))))
@@ -187,6 +238,17 @@ fn Memory.copy_on_write(edit self, page: Int, original: FilePage) {
 
 // Writes bytes that lie in one small page, which is ready for them.
 fn Memory.write_piece(edit self, address: Int, bytes: [u8]) {
+  spec contents = (old @table).get(page_of(address))?.contents
+
+  claim every page: Int {
+    if (old @host).has_had_store(page) { @host.has_had_store(page) }
+  }
+
+  claim if (old self).is_settled() and contents is some(:own | :sealed(_)) {
+    @host.keeps_file_bytes(old @host)
+      and (contents == :own or @host.has_had_store(host_page_of(address)))
+  }
+
   claim if (old self).is_settled() and permits((old @table).get(page_of(address)), :store) {
     @is_settled()
   }
@@ -215,22 +277,35 @@ fn Memory.remember_route(edit self, page: Int, original: FilePage) {
 
 // A store that makes a page dirty also makes it ready for more, so its rights are noted again.
 fn Memory.store_in_host(edit self, address: Int, bytes: [u8]) {
+  spec contents = (old @table).get(page_of(address))?.contents
+
+  claim every page: Int {
+    if (old @host).has_had_store(page) { @host.has_had_store(page) }
+  }
+
+  claim if (old self).is_settled() and contents is some(:own | :sealed(_)) {
+    @host.keeps_file_bytes(old @host)
+      and (contents == :own or @host.has_had_store(host_page_of(address)))
+  }
+
   claim if (old self).is_settled() { @is_settled() }
 
   host_page = host_page_of(address)
-  spec parts = @table.parts_of(host_page)
+  proof holds_part(self, host_page, place_of(page_of(address)))
   if @host.store_sparsely(address, bytes) {
-    proof still_serves((old @host).entry(host_page), @host.entry(host_page), parts)
+    proof stays_settled(old self, self, host_page)
     return
   }
 
   before = @host.readiness(host_page)
   @host.store(address, bytes)
-  proof still_serves((old @host).entry(host_page), @host.entry(host_page), parts)
-  prove if (old self).is_settled() { @is_settled() }
+  proof stays_settled(old self, self, host_page)
   if @host.readiness(host_page) == before { return }
   group = @table.group(host_page)
   note_rights(edit @host, host_page, group.rights_in_place(@aliases.has_fast_writer(group)))
+  prove if (old self).is_settled_at(host_page) {
+    serves(@host.entry(host_page), group.small_pages())
+  }
 }
 
 // Reads bytes that lie in one small page, which is known to allow it.
@@ -251,7 +326,12 @@ inline fn Memory.file_to_use(self, address: Int, access: Access) -> (FilePage, S
       @is_fast(address, access) or @table.get(page_of(address))?.contents is not some(:file(_, _))
   }
 
+  claim if @is_settled() and access is :store and result is none {
+    not needs_own_copy(@table.get(page_of(address)))
+  }
+
   proof places_describe_parts(@table.group(host_page_of(address)))
+  prove if @is_settled() { @is_settled_at(host_page_of(address)) }
 
   if @is_fast(address, access) { return none }
   group = @table.group(host_page_of(address))
@@ -286,6 +366,12 @@ fn Memory.read_in_pieces(self, access: Access, address: Int, edit buffer: [u8]) 
 }
 
 fn Memory.check_access(self, address: Int, access: Access) {
+  claim if fails fault {
+    fault.address == address
+      and fault.access == access
+      and fault_cause(@table.get(page_of(address)), access) == fault.cause
+  }
+
   // Skipping the check on the fast path never hides a fault.
   claim if @is_settled() { succeeds == permits(@table.get(page_of(address)), access) }
 

@@ -88,11 +88,19 @@ fn Memory.move_end_of_file(edit self, id: MappingId, changed: Pages, end_page: I
 // Stores bytes in one small page of a file, and in every copy of that page.
 fn Memory.write_through(edit self, original: FilePage, skipped: Int, bytes: [u8]) {
   proved require 0 <= skipped < small_page_size
+  claim every other: Int {
+    if (old @host).has_had_store(other) { @host.has_had_store(other) }
+  }
+
   claim if (old self).is_settled() { @is_settled() }
 
   @host.store_in_file(original.file, original.offset() + skipped, bytes)
   copies = @aliases.copies_of(original) else return
   for page in copies {
+    invariant every other: Int {
+      if (old @host).has_had_store(other) { @host.has_had_store(other) }
+    }
+
     invariant if (old self).is_settled() { @is_settled() }
 
     spec (host_page, entry) = (page >> 2, @host.entry(page >> 2))

@@ -15,7 +15,8 @@ import ./protection {
 }
 import ./sizes { Place, Places, all_places, first_place, has_place, parts_per_host_page, place_of }
 import ./small_page {
-  Block, Contents, FilePage, Parts, SmallPage, as_detached, as_own, permits, with_protection,
+  Block, Contents, FilePage, Parts, SmallPage, as_detached, as_own, needs_own_copy, permits,
+  with_protection,
 }
 import ./source { Source }
 import ./spares { Labels, no_label }
@@ -267,7 +268,11 @@ pub inline fn Group.rights_in_place(self, is_stale: Bool) -> PartRights {
   }
 
   claim are_permitted(result, @small_pages())
+  claim every place: Place {
+    if part_has_right(result, place, :store) { is_detached(@small_page(place)) }
+  }
 
+  proof places_describe_parts(self)
   proof masks_by_place(@permitted(), @following(), is_stale)
   to_file = for_every_part(if is_stale { all_rights } else { right_to(:store) })
   @permitted() & ~(to_file & all_rights_at(@following()))

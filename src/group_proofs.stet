@@ -92,6 +92,9 @@ pub proof fn fast_rights_are_planned(group: Group, has_fast_writer: Bool) {
 
   claim fast == plan_for(group.small_pages(), has_fast_writer).protection
   claim suits(fast, group.small_pages())
+  claim every place: Place {
+    if fast.can_store { not needs_own_copy(group.small_page(place)) }
+  }
 
   places_describe_parts(group)
   places_are_sets(group.shared(), 0)

@@ -246,6 +246,18 @@ pub inline fn Host.bytes(self, address: Int, size: Size) -> edit [u8] {
   @ram.bytes(@locate(address), size)
 }
 
+// Has `store` fill bytes that lie in one page. The page has to be ready for stores.
+pub inline fn Host.store_in_place(edit self, address: Int, size: Size, store: fn(edit [u8])) {
+  spec page = host_page_of(address)
+
+  claim every other: Int { @entry(other) == (old self).entry(other) }
+  claim if @has_had_store(page) { @keeps_other_bytes(old self, page) }
+
+  location = @locate(address)
+  store(edit @ram.bytes(location, size))
+  proof if @has_had_store(page) { changes_one_page(old self, self, page) }
+}
+
 // Like `bytes`, but for any mapped page.
 pub fn Host.read(self, address: Int, edit buffer: [u8]) {
   entry = @entries[host_page_of(address)]

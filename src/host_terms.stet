@@ -29,6 +29,8 @@ spec fn Entry.owned_frame(self) -> Frame? {
 
 pub spec fn Host.entry(self, page: Int) -> Entry { @entries.get(page) else Entry {} }
 
+pub spec fn Entry.takes_stores(self) -> Bool { @tenure is :dirty | :shared }
+
 pub spec fn Entry.allowed(self) -> Protection { protection_with(@protection()) }
 
 // What a page has. Its `zeros` may have had a few stores, and its own frame is `clean` or `dirty`.
@@ -62,10 +64,10 @@ pub spec fn Host.notes_of(self, page: Int) -> u16 { @entry(page).notes }
 
 pub spec fn Host.has_had_store(self, page: Int) -> Bool { @holding(page) is :dirty }
 
-// A page has the protection that it had, and either the same notes or none.
+// A page has the protection that it had, and either no notes or the entry that it had.
 pub spec fn Host.keeps_rights_at(self, before: Host, page: Int) -> Bool {
   @protection_of(page) == before.protection_of(page)
-    and (@notes_of(page) == 0 or @notes_of(page) == before.notes_of(page))
+    and (@notes_of(page) == 0 or @entry(page) == before.entry(page))
 }
 
 pub spec fn Host.keeps_rights(self, before: Host) -> Bool {

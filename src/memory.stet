@@ -15,7 +15,7 @@ import ./mappings { Mapping, MappingId, Mappings }
 import ./page_table { PageTable }
 import ./plan {
   Plan, Reason, all_permit, are_permitted, backing_for, copy_in, direct_sharing,
-  goes_straight_through, is_uniform, lines_up, obstacle, suits,
+  goes_straight_through, is_detached, is_uniform, lines_up, obstacle, suits,
 }
 import ./protection {
   Access, PartRights, Protection, all_rights_at, for_every_part, part_has_right, right_to,
@@ -28,7 +28,8 @@ import ./sizes {
   within_page,
 }
 import ./small_page {
-  FilePage, Parts, SmallPage, as_detached, as_own, fault_cause, is_kept, permits, with_protection,
+  FilePage, Parts, SmallPage, as_detached, as_own, fault_cause, is_kept, needs_own_copy, permits,
+  with_protection,
 }
 import ./source { Source }
 import ./sparse { is_in_one_line }

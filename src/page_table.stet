@@ -3,7 +3,7 @@
 import ./group { Group, empty_group }
 import ./protection { Access }
 import ./sizes { Place, parts_per_host_page, place_of }
-import ./small_page { Parts, SmallPage, fault_cause, is_kept }
+import ./small_page { Parts, SmallPage, as_own, fault_cause, is_kept }
 
 // Most of an address space is never used, so the groups are allocated a chunk at a time.
 const chunk_size = 64
@@ -70,5 +70,11 @@ pub spec fn PageTable.keeps_neighbors(self, before: PageTable, address: Int, siz
 pub spec fn PageTable.has_faults_of(self, other: PageTable) -> Bool {
   every page: Int, access: Access {
     fault_cause(@get(page), access) == fault_cause(other.get(page), access)
+  }
+}
+
+pub spec fn PageTable.has_only_detached(self, before: PageTable) -> Bool {
+  every page: Int {
+    @get(page) == before.get(page) or @get(page) == as_own(before.get(page))
   }
 }

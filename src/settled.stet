@@ -68,10 +68,20 @@ spec fn touches(pages: Pages, host_page: Int) -> Bool {
 }
 
 // A host page's protection suits these parts, and its notes let nothing past that would fault.
+// Neither lets a store go unnoticed.
 spec fn serves(entry: Entry, parts: Parts) -> Bool {
   opaque
 
-  suits(entry.allowed(), parts) and (entry.notes == 0 or are_permitted(entry.notes, parts))
+  suits(entry.allowed(), parts)
+    and (entry.notes == 0 or are_permitted(entry.notes, parts))
+    and every place: Place {
+      (not entry.allowed().can_store or not needs_own_copy(parts[place]))
+        and if part_has_right(entry.notes, place, :store) {
+          entry.takes_stores() and is_detached(parts[place])
+        } else {
+          true
+        }
+    }
 }
 
 // The host shows a file's own memory just where the plan says to, until a private page's first

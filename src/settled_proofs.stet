@@ -33,7 +33,7 @@ proof fn detached_places(holding: Holding, group: Group, fresh: Places) {
 proof fn still_serves(before: Entry, after: Entry, parts: Parts) {
   claim if serves(before, parts)
       and after.allowed() == before.allowed()
-      and (after.notes == 0 or after.notes == before.notes) {
+      and (after.notes == 0 or after == before) {
     serves(after, parts)
   }
 }
@@ -102,4 +102,77 @@ proof fn assembles_bytes(before: Host, after: Host, page: Int, group: Group, fre
 
   places_describe_parts(group)
   places_without(group.sealed(), fresh)
+}
+
+// A store that needs no more than a check goes to a dirty page, or straight to a shared file.
+proof fn takes_store(memory: Memory, address: Int, size: Size) {
+  require memory.is_settled(), memory.is_immediate(address, size, :store)
+
+  spec host_page = host_page_of(address)
+
+  claim memory.has_noted_stores(address, size)
+  claim if size > 0 and memory.is_all_private(address, size) {
+    memory.host.has_had_store(host_page)
+  }
+
+  spec entry = memory.host.entry(host_page)
+  prove memory.is_settled_at(host_page) and is_in_one_host_page(address, size)
+  prove entry.takes_stores()
+  prove entry.allowed().can_store
+    or (is_in_one_page(address, size)
+      and part_has_right(entry.notes, place_of(page_of(address)), :store))
+  notices_stores(entry, memory.host.holding(host_page), memory.table.parts_of(host_page))
+  prove memory.table.get(page_of(address))?.contents is some(:file(_, :shared))
+    or memory.host.has_had_store(host_page)
+}
+
+proof fn notices_stores(entry: Entry, holding: Holding, parts: Parts) {
+  require serves(entry, parts), is_as_planned(holding, parts), holds_detached(holding, parts, 0)
+  require holding is :dirty | :file(:shared) | :nothing
+
+  claim every place: Place {
+    if entry.allowed().can_store or part_has_right(entry.notes, place, :store) {
+      parts[place]?.contents is some(:file(_, :shared))
+        or (is_detached(parts[place]) and holding is :dirty)
+    }
+  }
+
+  prove if entry.allowed().allows(:store) { all_permit(parts, :store) }
+  prove every place: Place {
+    if parts[place]?.contents is some(:sealed(_)) { shows_a_file(parts) }
+  }
+}
+
+// Where a settled host page has a private part.
+proof fn holds_part(memory: Memory, host_page: Int, place: Place) {
+  spec holding = memory.host.holding(host_page)
+  spec parts = memory.table.parts_of(host_page)
+
+  claim if memory.is_settled_at(host_page) {
+    match parts[place]?.contents {
+      some(:own) => holding is :zeros | :clean | :dirty
+      some(:sealed(_) | :file(_, :private)) => holding is :file(:private) | :clean | :dirty
+      else => true
+    }
+  }
+
+  prove if parts[place]?.contents is some(:sealed(_) | :file(_, _)) { shows_a_file(parts) }
+}
+
+// A store to one host page keeps an address space settled.
+proof fn stays_settled(before: Memory, after: Memory, host_page: Int) {
+  spec (was, now) = (before.host.holding(host_page), after.host.holding(host_page))
+
+  require identical(after, Memory { ..before, host: after.host })
+  require after.host.keeps_other_pages(before.host, host_page),
+    after.host.keeps_rights_at(before.host, host_page)
+  require now == was or (was.is_private() and now is :dirty)
+
+  claim if before.is_settled() { after.is_settled() }
+
+  still_serves(
+    before.host.entry(host_page),
+    after.host.entry(host_page),
+    before.table.parts_of(host_page),
+  )
 }

@@ -275,6 +275,7 @@ inline fn note_rights(edit host: Host, host_page: Int, rights: PartRights) {
   claim every place: Place, access: Access {
     if part_has_right(host.notes_of(host_page), place, access) {
       part_has_right(rights, place, access)
+        and (access is not :store or host.entry(host_page).takes_stores())
     }
   }
 

@@ -60,6 +60,8 @@ pub spec fn with_protection(page: SmallPage?, protection: Protection) -> SmallPa
   if page is some(mapped) { SmallPage { ..mapped, protection } } else { none }
 }
 
+pub spec fn needs_own_copy(page: SmallPage?) -> Bool { page?.contents is some(:file(_, :private)) }
+
 // Why an access faults.
 pub type Cause = unmapped | protected | past_end_of_file
 

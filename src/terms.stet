@@ -104,3 +104,37 @@ spec fn Memory.has_zeros(self, start: Int, end: Int) -> Bool {
     if start <= (host_page * 4 + place_at(offset)) * 4096 < end { @byte_at(host_page, offset) == 0 }
   }
 }
+
+// Each page in a range permits a store, and has nothing to copy first.
+spec fn Memory.takes_stores(self, address: Int, size: Int) -> Bool {
+  every page: Int {
+    if size > 0 and address - 4096 < page * 4096 < address + size {
+      permits(@table.get(page), :store) and not needs_own_copy(@table.get(page))
+    }
+  }
+}
+
+// The host or the table knows of a store to each private page in a range, so it will be kept.
+spec fn Memory.has_noted_stores(self, address: Int, size: Int) -> Bool {
+  every page: Int {
+    if size > 0 and address - 4096 < page * 4096 < address + size {
+      @known_page(page >> 2, place_of(page))?.contents is some(:own | :file(_, :shared))
+    }
+  }
+}
+
+spec fn Memory.is_all_private(self, address: Int, size: Int) -> Bool {
+  every page: Int {
+    if size > 0 and address - 4096 < page * 4096 < address + size {
+      @table.get(page)?.contents is not some(:file(_, :shared))
+    }
+  }
+}
+
+// A store that succeeded will be kept, and has only changed a file if it touched a shared page.
+spec fn Memory.has_stored(self, before: Memory, address: Int, size: Int) -> Bool {
+  @has_noted_stores(address, size)
+    and (@host.keeps_file_bytes(before.host)
+      or size == 0
+      or not before.is_all_private(address, size))
+}

@@ -56,7 +56,7 @@ pub inline fn Memory.store8(edit self, address: Int, value: u8) fails Fault {
     if fails fault {
       (old self).is_first_fault(fault, address, 1, :store)
     } else {
-      (old self).permits_all(address, 1, :store)
+      (old self).permits_all(address, 1, :store) and @has_stored(old self, address, 1)
     }
   }
 
@@ -68,7 +68,7 @@ pub inline fn Memory.store16(edit self, address: Int, value: u16) fails Fault {
     if fails fault {
       (old self).is_first_fault(fault, address, 2, :store)
     } else {
-      (old self).permits_all(address, 2, :store)
+      (old self).permits_all(address, 2, :store) and @has_stored(old self, address, 2)
     }
   }
 
@@ -80,7 +80,7 @@ pub inline fn Memory.store32(edit self, address: Int, value: u32) fails Fault {
     if fails fault {
       (old self).is_first_fault(fault, address, 4, :store)
     } else {
-      (old self).permits_all(address, 4, :store)
+      (old self).permits_all(address, 4, :store) and @has_stored(old self, address, 4)
     }
   }
 
@@ -92,7 +92,7 @@ pub inline fn Memory.store64(edit self, address: Int, value: u64) fails Fault {
     if fails fault {
       (old self).is_first_fault(fault, address, 8, :store)
     } else {
-      (old self).permits_all(address, 8, :store)
+      (old self).permits_all(address, 8, :store) and @has_stored(old self, address, 8)
     }
   }
 
@@ -146,7 +146,7 @@ fn Memory.store_slowly(edit self, address: Int, size: Size, value: u64) {
     if fails fault {
       (old self).is_first_fault(fault, address, size, :store)
     } else {
-      (old self).permits_all(address, size, :store)
+      (old self).permits_all(address, size, :store) and @has_stored(old self, address, size)
     }
   }
 
@@ -154,5 +154,16 @@ fn Memory.store_slowly(edit self, address: Int, size: Size, value: u64) {
     and @allows(address, :store)
     and @host.store_word_sparsely(address, size, value)
 
+  proof stays_settled(old self, self, host_page_of(address))
+  proof holds_part(old self, host_page_of(address), place_of(page_of(address)))
+  prove if (old self).is_settled() and is_stored {
+    is_in_one_page(address, size) and permits(@table.get(page_of(address)), :store)
+  }
+
+  prove if (old self).is_settled() and is_stored {
+    @table.get(page_of(address))?.contents is some(:own | :file(_, :shared))
+  }
+
+  prove @host.keeps_file_bytes(old @host)
   if not is_stored { @write_in_pieces(address, value.le_bytes()[..size]) }
 }
