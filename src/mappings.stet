@@ -75,3 +75,9 @@ fn Mappings.share_name(edit self, name: Str) -> Frozen<Text> {
   @recent_names.push(added)
   added
 }
+
+pub spec fn Mappings.was_made_as(self, id: MappingId, name: Text, address: Int) -> Bool {
+  @entries.get(u32(id)) is some(mapping)
+    and mapping.name.value == name
+    and mapping.pages.first * 4096 == address
+}

@@ -1,6 +1,6 @@
 // A small-page address space, and the calls that change its mappings.
 
-part accesses, files, report, settled, settled_proofs, settling, terms, words
+part accesses, files, report, report_terms, settled, settled_proofs, settling, terms, words
 
 import unicode
 import ./aliases { Aliases }
@@ -18,7 +18,8 @@ import ./plan {
   goes_straight_through, is_detached, is_uniform, lines_up, obstacle, suits,
 }
 import ./protection {
-  Access, PartRights, Protection, all_rights_at, for_every_part, part_has_right, right_to,
+  Access, PartRights, Protection, Rights, all_rights_at, for_every_part, part_has_right,
+  protection_with, right_to,
 }
 import ./routes { Route, Routes }
 import ./sizes {
