@@ -1,7 +1,7 @@
 // Makes the same random calls on the package and on a plain small-page machine.
 
 import random
-import smallpages { Access, Fault, FileId, Memory, Protection, Source, read_write }
+import smallpages { Access, Fault, FileId, Loss, Memory, Protection, Source, read_write }
 import ./helpers { failure_of }
 import ./machine { Machine, Origin }
 
@@ -13,6 +13,7 @@ type Trial {
   memory: Memory,
   machine: Machine = Machine {},
   files: List<FileId> = [],
+  mapped_at: Map<Text, Int> = Map(),
   rng: random.Rng,
 
   // The host pages that have had a store since they were last empty, or mapped over in one call.
@@ -115,6 +116,7 @@ fn Trial.map_from(edit self, source: Source, first: Int, count: Int) {
   refusal = failure_of(() => @memory.map_at(first * 4096, size, protection, source, name))
   expect refusal == @machine.map(first, count, protection, source, name)
   if refusal is none {
+    @mapped_at[name] = first * 4096
     @stored_to.retain(host_page => not first <= host_page * 4 <= first + count - 4)
   }
 }
@@ -144,6 +146,7 @@ fn Trial.map_anywhere(edit self) {
   expect address % 4096 == 0 and fitting.has(address / 4096)
   expect ideal.is_empty() or ideal.has(address / 4096)
   expect @machine.map(address / 4096, count, protection, source, name) is none
+  @mapped_at[name] = address
 }
 
 // Whether `map` may use all of these pages.
@@ -327,18 +330,66 @@ fn Trial.check_report(self) {
   var expected = Set<(Text, Access)>(), reported = Set<(Text, Access)>()
   for number, page in @machine.pages {
     for access in Access.all {
-      if @machine.fault(number * 4096, 1, access) is none
-          and not @memory.is_fast(number * 4096, access) {
-        expected.add((page.name, access))
-      }
+      if @is_checked(number, access) { expected.add((page.name, access)) }
     }
   }
 
-  for loss in @memory.report().losses {
+  losses = @memory.report().losses
+  for loss in losses {
     for access in loss.accesses { reported.add((loss.name, access)) }
   }
 
   expect reported == expected
+  expect losses.map(loss => loss.first_checked).is_sorted()
+  for loss in losses {
+    @check_loss(loss, losses.filter(other => other.name == loss.name))
+  }
+}
+
+// A page may be counted under several reasons, so a count is only exact if its mapping has just
+// one.
+fn Trial.check_loss(self, loss: Loss, of_mapping: [Loss]) {
+  checked = @machine.pages.keys().sorted().filter(number => {
+    @machine.pages[number].name == loss.name
+      and Access.all.any(access => @is_checked(number, access))
+  })
+
+  expect loss.mapped_at == @mapped_at[loss.name]
+  expect of_mapping[0].first_checked == checked[0] * 4096 and checked.has(loss.first_checked / 4096)
+  expect 1 <= loss.page_count <= checked.size <= of_mapping.sum(other => other.page_count)
+
+  first = loss.first_checked / 16384 * 4
+  expect [0, 1, 2, 3].any(place => @gives_reason(first + place, loss))
+  if loss.reason is :stale_copy {
+    expect [0, 1, 2, 3].any(place => @has_fast_writer(first + place))
+  }
+}
+
+// Whether some mapping stores without checks to the file's page that this one shows.
+fn Trial.has_fast_writer(self, number: Int) -> Bool {
+  shown = @machine.pages.get(number)?.origin else return false
+  @machine.pages.any((other, page) => {
+    page.origin == Origin { ..shown, is_shared: true } and @memory.is_fast(other * 4096, :store)
+  })
+}
+
+fn Trial.is_checked(self, number: Int, access: Access) -> Bool {
+  @machine.fault(number * 4096, 1, access) is none and not @memory.is_fast(number * 4096, access)
+}
+
+// Whether a small page is of the kind that a loss blames.
+fn Trial.gives_reason(self, number: Int, loss: Loss) -> Bool {
+  page = @machine.pages.get(number) else return loss.reason is :unmapped_neighbor
+  is_copy = page.own is none and not @memory.is_straight_through(number * 4096)
+  match loss.reason {
+    :unmapped_neighbor => false
+    :mixed_protections =>
+      loss.accesses.any(access => @machine.fault(number * 4096, 1, access)?.cause == :protected)
+    :end_of_file => not @has_bytes(number)
+    :copy_on_write => page.own is none and page.origin?.is_shared == false
+    :shared_copy => is_copy and page.origin?.is_shared == true
+    :stale_copy => is_copy and page.origin is not none
+  }
 }
 
 fn Trial.is_uniform(self, first: Int, access: Access) -> Bool {
