@@ -5,9 +5,10 @@ part host_files, host_proofs, host_terms
 import ./protection { Access, Protection, Rights, all_rights, no_access, protection_with, right_to }
 import ./ram { Frame, Location, Ram, location_in, zero_frame, zeros }
 import ./sizes {
-  Offset, Place, Places, has_place, host_page_of, host_page_size, place_of, within_host_page,
+  Offset, Place, Places, has_place, host_page_of, host_page_size, page_of, place_at, place_of,
+  within_host_page,
 }
-import ./spares { Labels, Slot, Spares }
+import ./spares { Labels, Slot, Spares, no_label }
 import ./sparse { SparsePage }
 
 // How a page holds its frame. A borrowed frame is copied before the page's first store, and a
@@ -118,8 +119,14 @@ pub inline fn Host.is_clean(self, page: Int) -> Bool {
 
 // Unmaps a clean page, and keeps its frame as a spare.
 pub inline fn Host.retire(edit self, page: Size, labels: Labels) {
+  claim if (old self).has_true_spares() and every offset: Offset {
+    (old self).fits_label(labels[place_at(offset)], offset, (old self).byte_at(page, offset))
+  } {
+    @has_true_spares()
+  }
+
   claim @holding(page) is :nothing
-  claim @keeps_other_bytes(old self, page)
+  claim @keeps_mapped_bytes(old self, page)
 
   require @is_clean(page)
 
@@ -140,11 +147,21 @@ pub inline fn Host.retire(edit self, page: Size, labels: Labels) {
   }
 
   proof changes_one_page(old self, self, page)
+  prove every offset: Offset {
+    @is_true_spare(@spares.last_slot(page), offset)
+      == (old self).fits_label(labels[place_at(offset)], offset, (old self).byte_at(page, offset))
+  }
 }
 
 // Replaces a page with a clean one, and returns those of the places that already hold what's
 // wanted. The caller has to fill the others, which may hold anything.
 pub inline fn Host.map_spare(edit self, page: Size, wanted: Labels, places: Places) -> Places {
+  claim every offset: Offset {
+    if (old self).has_true_spares() and has_place(result, place_at(offset)) {
+      @fits_label(wanted[place_at(offset)], offset, @byte_at(page, offset))
+    }
+  }
+
   claim every place: Place {
     if has_place(result, place) { has_place(places, place) }
   }
@@ -163,6 +180,14 @@ pub inline fn Host.map_spare(edit self, page: Size, wanted: Labels, places: Plac
 
   proof changes_one_page(old self, self, page)
   @replace_entry(page, Entry { frame, tenure: :clean })
+  prove @frame_of(:page(page)) == frame
+  prove every offset: Offset {
+    if has_place(found, place_at(offset)) {
+      @fits_label(wanted[place_at(offset)], offset, @byte_at(page, offset))
+        == (old self).is_true_spare(@spares.last_slot(page), offset)
+    }
+  }
+
   found
 }
 
@@ -260,6 +285,15 @@ pub inline fn Host.store_in_place(edit self, address: Int, size: Size, store: fn
 
 // Like `bytes`, but for any mapped page.
 pub fn Host.read(self, address: Int, edit buffer: [u8]) {
+  claim every i in 0..buffer.size {
+    offset = within_host_page(address) + i
+    if @has_blank_frame()
+        and @holding(host_page_of(address)) is not :nothing
+        and offset < host_page_size {
+      buffer[i] == @byte_at(host_page_of(address), offset)
+    }
+  }
+
   entry = @entries[host_page_of(address)]
   if entry.tenure is :sparse {
     buffer.fill(0)
@@ -284,6 +318,7 @@ pub inline fn Host.store_sparsely(edit self, address: Int, bytes: [u8]) -> Bool 
   spec page = host_page_of(address)
 
   claim @keeps_other_bytes(old self, page) and @keeps_rights(old self)
+  claim if result { @has_written(old self, address, bytes) }
   claim @holding(page) == (old self).holding(page) and (@holding(page) is :zeros or not result)
 
   number = @make_sparse(host_page_of(address)) else return false
@@ -348,7 +383,7 @@ pub fn Host.store(edit self, address: Int, bytes: [u8]) {
   page = host_page_of(address)
   if @entries[page].tenure is not :dirty | :shared { @make_dirty(page) }
   spec ready = self
-  @bytes(address, bytes.size).copy_from(bytes)
+  @ram.write(@locate(address), bytes)
   proof if ready.holding(host_page_of(address)).is_private() {
     changes_one_page(ready, self, host_page_of(address))
   }
@@ -370,7 +405,7 @@ pub fn Host.fill(edit self, address: Int, bytes: [u8]) {
 
   location = @locate_for_fill(address)
   spec ready = self
-  @ram.bytes(location, bytes.size).copy_from(bytes)
+  @ram.write(location, bytes)
   proof if ready.holding(host_page_of(address)).is_private() {
     changes_one_page(ready, self, host_page_of(address))
   }

@@ -28,6 +28,7 @@ pub fn Host.is_sealed(self, file: FileId) -> Bool { @file(file).mode is :sealed 
 
 // Replaces a page with a block of a file, which allows no access until `protect` is called.
 pub fn Host.map_file(edit self, page: Int, file: FileId, block: Int, sharing: Sharing) {
+  claim @shows_block(page, file, block)
   claim @holding(page) == :file(sharing)
   claim @keeps_other_bytes(old self, page)
 
@@ -51,6 +52,18 @@ pub fn Host.store_in_file(edit self, file: FileId, offset: Int, bytes: [u8]) {
 
 // Copies bytes from one block of a file to one page, whatever its protection.
 pub fn Host.copy_from_file(edit self, file: FileId, offset: Int, address: Int, size: Int) {
+  claim every at: Offset {
+    if (old self).has_true_spares()
+        and (old self).holding(host_page_of(address)).is_private()
+        and offset >= 0
+        and offset % 4096 == 0
+        and address % 4096 == 0
+        and size == 4096
+        and place_at(at) == place_of(page_of(address)) {
+      @byte_at(host_page_of(address), at) == (old self).file_byte(file, page_of(offset), at)
+    }
+  }
+
   claim every at: Offset {
     0 <= at - within_host_page(address) < size
       or @byte_at(host_page_of(address), at) == (old self).byte_at(host_page_of(address), at)
@@ -124,6 +137,10 @@ fn Host.block_frame(edit self, file: FileId, block: Int) -> Frame {
   prove @keeps_other_frames(old self, :block(file, block))
   prove @frame_of(:block(file, block)) == frame and (old self).frame_of(:block(file, block)) is none
   prove @keeps_file_bytes(old self)
+  prove every slot: Slot, offset: Offset {
+    @is_true_spare(slot, offset) == (old self).is_true_spare(slot, offset)
+  }
+
   prove every page: Int {
     (old self).frame_of(:page(page)) == @entry(page).owned_frame()
   }

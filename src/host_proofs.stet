@@ -15,7 +15,17 @@ proof fn changes_one_page(before: Host, after: Host, page: Int) {
       or (after.entry(page).tenure is :sparse and after.entry(page).frame == number)
   }
 
-  claim after.keeps_other_bytes(before, page)
+  claim after.keeps_mapped_bytes(before, page)
+  claim after.has_blank_frame() == before.has_blank_frame()
+  claim every slot: Slot, offset: Offset {
+    if before.is_true_spare(slot, offset) and after.spares.keeps_slot(before.spares, slot) {
+      after.is_true_spare(slot, offset)
+    }
+  }
+
+  claim if every slot: Slot { after.spares.keeps_slot(before.spares, slot) } {
+    after.keeps_other_bytes(before, page)
+  }
 
   prove every other: Int {
     after.frame_of(:page(other)) == after.entry(other).owned_frame()
@@ -27,4 +37,5 @@ proof fn changes_one_page(before: Host, after: Host, page: Int) {
   }
 
   prove after.keeps_file_bytes(before)
+  prove after.has_blank_frame() == before.has_blank_frame()
 }

@@ -121,11 +121,58 @@ pub spec fn Host.keeps_file_bytes(self, before: Host) -> Bool {
   }
 }
 
-// No file has changed, and nor has any other page that has memory of its own.
+// No file has changed or moved, and nor has any other page that has memory of its own.
+pub spec fn Host.keeps_mapped_bytes(self, before: Host, page: Int) -> Bool {
+  @keeps_other_pages(before, page)
+    and @keeps_file_bytes(before)
+    and @keeps_blocks(before)
+    and every other: Int {
+      other == page or before.holding(other) is :file(_) or @keeps_bytes_at(before, other)
+    }
+}
+
+// Nor has any spare been spoiled.
 pub spec fn Host.keeps_other_bytes(self, before: Host, page: Int) -> Bool {
-  @keeps_other_pages(before, page) and @keeps_file_bytes(before) and every other: Int {
-    other == page or before.holding(other) is :file(_) or @keeps_bytes_at(before, other)
+  @keeps_mapped_bytes(before, page) and (@has_true_spares() or not before.has_true_spares())
+}
+
+spec fn Host.keeps_blocks(self, before: Host) -> Bool {
+  every file: FileId, block: Int {
+    if before.frame_of(:block(file, block)) is some(frame) {
+      @frame_of(:block(file, block)) == frame
+    }
   }
+}
+
+// A page's frame is that of a file's block.
+pub spec fn Host.shows_block(self, page: Int, file: FileId, block: Int) -> Bool {
+  @frame_of(:block(file, block)) == @entry(page).frame
+}
+
+// Each labeled part of each spare has the bytes of the file's page that its label stands for, and
+// the frame of zeros still has zeros.
+pub spec fn Host.has_true_spares(self) -> Bool {
+  opaque
+
+  claim if result { @has_blank_frame() }
+
+  @has_blank_frame() and every slot: Slot, offset: Offset { @is_true_spare(slot, offset) }
+}
+
+pub spec fn Host.has_blank_frame(self) -> Bool {
+  opaque
+
+  every offset: Offset { @ram.byte_at(zero_frame, offset) == 0 }
+}
+
+spec fn Host.is_true_spare(self, slot: Slot, offset: Offset) -> Bool {
+  frame = @frame_of(:spare(slot)) else return true
+  @fits_label(@spares.labels_at(slot)[place_at(offset)], offset, @ram.byte_at(frame, offset))
+}
+
+pub spec fn Host.fits_label(self, label: Int, offset: Offset, byte: u8) -> Bool {
+  label == no_label
+    or byte == @file_byte(FileId(u32(label.floor_mod(1 << 32))), label.floor_div(1 << 32), offset)
 }
 
 pub spec fn Host.has_sealed(self, file: FileId) -> Bool { @files.get(u32(file))?.mode == :sealed }

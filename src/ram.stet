@@ -32,6 +32,16 @@ pub inline fn Ram.bytes(self, start: Location, size: Size) -> edit [u8] {
   @frames[start.frame][start.offset..start.offset + size]
 }
 
+pub inline fn Ram.write(edit self, start: Location, bytes: [u8]) {
+  claim every frame: Frame, offset: Offset {
+    was = (old self).byte_at(frame, offset)
+    @byte_at(frame, offset)
+      == if frame == start.frame { bytes.get(offset - start.offset) else was } else { was }
+  }
+
+  @bytes(start, bytes.size).copy_from(bytes)
+}
+
 // The frame may still hold its last owner's bytes.
 pub fn Ram.allocate(edit self) -> Frame {
   claim every other: Frame, offset: Offset {

@@ -62,7 +62,7 @@ proof fn copy_has_a_frame(memory: Memory, host_page: Int, place: Place) {
 
 // A change to one host page leaves the others no worse off.
 proof fn leaves_other_pages(before: Memory, after: Memory, host_page: Int) {
-  require after.host.keeps_other_bytes(before.host, host_page)
+  require after.host.keeps_mapped_bytes(before.host, host_page)
   require every other: Int {
     other == host_page
       or (after.table.group(other) == before.table.group(other)

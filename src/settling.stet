@@ -71,7 +71,7 @@ inline fn change_parts(
   places: Places,
   change: Change,
 ) {
-  claim host.keeps_other_bytes(old host, host_page) and host.keeps_files(old host)
+  claim host.keeps_mapped_bytes(old host, host_page) and host.keeps_files(old host)
   claim group.is_in_aliases == (old group).is_in_aliases
   claim every place: Place {
     page = (old group).small_page(place)
@@ -148,7 +148,7 @@ inline fn release_parts(edit mappings: Mappings, group: Group, places: Places) {
 inline fn retire_copy(edit host: Host, host_page: Size, group: Group, going: Places) {
   claim host.holding(host_page) == (old host).holding(host_page)
     or (host.holding(host_page) is :nothing and (group.own() & ~going) == 0)
-  claim host.keeps_other_bytes(old host, host_page)
+  claim host.keeps_mapped_bytes(old host, host_page)
   claim if (group.own() & ~going) != 0 { host.keeps_bytes_at(old host, host_page) }
 
   if group.sealed() != 0 and (group.own() & ~going) == 0 and host.is_clean(host_page) {

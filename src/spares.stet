@@ -2,7 +2,7 @@
 // same file at the same awkward address again, and then only the parts that differ need copying.
 
 import ./ram { Frame }
-import ./sizes { Places }
+import ./sizes { Place, Places, has_place }
 
 // Says which sealed page each part of a frame holds.
 pub type Labels = [Int; 4]
@@ -36,6 +36,11 @@ pub fn Spares.new() -> Spares {
 
 // Keeps the frame that a host page had. Returns the one that it displaces, if any.
 pub inline fn Spares.put(edit self, host_page: Size, frame: Frame, labels: Labels) -> Frame? {
+  claim every slot: Slot {
+    @labels_at(slot)
+      == if slot == @last_slot(host_page) { labels } else { (old self).labels_at(slot) }
+  }
+
   claim result == (old self).frame_at(@last_slot(host_page))
     and @frame_at(@last_slot(host_page)) == frame
   claim every other: Slot {
@@ -59,6 +64,13 @@ pub inline fn Spares.take_best(
   wanted: Labels,
   places: Places,
 ) -> (Frame, Places)? {
+  claim every slot: Slot { @labels_at(slot) == (old self).labels_at(slot) }
+  claim every place: Place {
+    if result is some((_, had)) and has_place(had, place) {
+      has_place(places, place) and @labels_at(@last_slot(host_page))[place] == wanted[place]
+    }
+  }
+
   claim if result is some((taken, _)) { (old self).frame_at(@last_slot(host_page)) == taken }
   claim every slot: Slot {
     is_taken = result is not none and slot == @last_slot(host_page)
@@ -118,4 +130,16 @@ pub spec fn Spares.last_slot(self, host_page: Size) -> Slot {
   opaque
 
   Slot { shelf: host_page % shelf_count, position: @shelves.value[host_page % shelf_count].last }
+}
+
+pub spec fn Spares.labels_at(self, slot: Slot) -> Labels {
+  opaque
+
+  @shelves.value[slot.shelf].spares[slot.position].labels
+}
+
+// A slot is empty, or as it was.
+pub spec fn Spares.keeps_slot(self, before: Spares, slot: Slot) -> Bool {
+  @frame_at(slot) is none
+    or (@frame_at(slot) == before.frame_at(slot) and @labels_at(slot) == before.labels_at(slot))
 }
