@@ -256,6 +256,10 @@ pub inline fn Group.is_direct(self) -> Bool {
 
 // What a host page that goes straight through shows.
 pub inline fn Group.direct_block(self) -> (Block, Sharing) {
+  claim if @is_direct() { backing_for(@small_pages()) == :direct(result.0, result.1) }
+
+  proof places_describe_parts(self)
+
   block = @parts[first_place(@with_bytes())].original().block()
   (block, if @shared() != 0 { :shared } else { :private })
 }
@@ -313,7 +317,21 @@ pub fn Group.plan(self, has_fast_writer: Bool) -> Plan {
 }
 
 // A number for each sealed part's page. A sealed file is all in memory, so its indexes are small.
-pub inline fn Group.labels(self) -> Labels { [@label(0), @label(1), @label(2), @label(3)] }
+pub inline fn Group.labels(self) -> Labels {
+  claim every place: Place {
+    if @small_page(place)?.contents is some(:sealed(page)) {
+      result[place] >= 0
+        and result[place].floor_div(1 << 32) == page.index
+        and result[place].floor_mod(1 << 32) == u32(page.file)
+    } else {
+      result[place] == no_label
+    }
+  }
+
+  proof places_describe_parts(self)
+
+  [@label(0), @label(1), @label(2), @label(3)]
+}
 
 inline fn Group.label(self, place: Place) -> Int {
   part = @parts[place]

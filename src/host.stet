@@ -192,7 +192,7 @@ pub inline fn Host.map_spare(edit self, page: Size, wanted: Labels, places: Plac
 }
 
 pub fn Host.protect(edit self, page: Int, protection: Rights) {
-  claim @holding(page) == (old self).holding(page)
+  claim @keeps_contents_at(old self, page)
   claim @keeps_other_bytes(old self, page)
   claim @protection_of(page) == protection_with(protection) and @keeps_bytes_at(old self, page)
 
@@ -204,7 +204,7 @@ pub fn Host.protect(edit self, page: Int, protection: Rights) {
 pub inline fn Host.rights(self, page: Int) -> Rights { @entries[page].protection() }
 
 pub fn Host.set_notes(edit self, page: Int, notes: u16) {
-  claim @holding(page) == (old self).holding(page)
+  claim @keeps_contents_at(old self, page)
   claim @keeps_other_bytes(old self, page)
   claim @protection_of(page) == (old self).protection_of(page) and @notes_of(page) == notes
   claim @keeps_bytes_at(old self, page)

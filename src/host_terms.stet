@@ -107,6 +107,16 @@ pub spec fn Host.keeps_bytes_at(self, before: Host, page: Int) -> Bool {
   every offset: Offset { @byte_at(page, offset) == before.byte_at(page, offset) }
 }
 
+// A page holds what it did, whatever has happened to its rights.
+pub spec fn Host.keeps_contents_at(self, before: Host, page: Int) -> Bool {
+  @holding(page) == before.holding(page)
+    and if @holding(page) is :file(_) {
+      @entry(page).frame == before.entry(page).frame and @keeps_blocks(before)
+    } else {
+      @keeps_bytes_at(before, page)
+    }
+}
+
 // A page has these bytes at an address, and otherwise those that it had.
 pub spec fn Host.has_written(self, before: Host, address: Int, bytes: [u8]) -> Bool {
   (page, start) = (host_page_of(address), within_host_page(address))

@@ -1,6 +1,15 @@
 // A small-page address space, and the calls that change its mappings.
 
-part accesses, files, report, report_terms, settled, settled_proofs, settling, terms, words
+part accesses
+part files
+part report
+part report_terms
+part settled
+part settled_proofs
+part settling
+part terms
+part true_copies
+part words
 
 import unicode
 import ./aliases { Aliases }
@@ -50,7 +59,7 @@ pub type Memory {
 
 // Makes an empty address space, which by default is that of a 32-bit program.
 pub fn Memory.new(size: Size = 1 << 32) -> Memory {
-  claim result.is_settled()
+  claim result.is_settled() and result.has_true_copies()
 
   require size % small_page_size == 0
 
@@ -72,6 +81,24 @@ pub fn Memory.map(
   source: Source = :zeros,
   name: Str = "unnamed",
 ) -> Int fails Refusal {
+  claim if fails {
+    identical(self, old self)
+  } else {
+    @table.keeps_neighbors(old @table, result, size)
+  }
+
+  claim if (old self).is_settled() and (old self).has_true_copies() { @has_true_copies() }
+  claim if (old self).is_settled() and succeeds {
+    @keeps_bytes_outside(old self, result, size)
+      and (source is not :zeros or @has_zeros(result, result + size))
+  }
+
+  claim every page: Int {
+    if succeeds and result <= page * 4096 < result + size {
+      (old self).is_new_page(@table.get(page), protection, source, page * 4096 - result)
+    }
+  }
+
   if size <= 0 { fail :bad_size }
   place = page_of(source.offset()) % parts_per_host_page
   first = @gaps.find(size.ceil_div(small_page_size), place) else fail :no_room
@@ -98,6 +125,7 @@ pub fn Memory.map_at(
         and (old @host).has_sealed(shared)))
   claim if fails { identical(self, old self) }
   claim if succeeds { @table.keeps_neighbors(old @table, address, size) }
+  claim if (old self).is_settled() and (old self).has_true_copies() { @has_true_copies() }
   claim if (old self).is_settled() { @keeps_bytes_outside(old self, address, size) }
   claim every page: Int {
     if succeeds and address <= page * 4096 < address + size {
@@ -120,6 +148,7 @@ pub fn Memory.map_at(
   end_of_bytes = if source is :zeros { pages.end } else { @end_page_of(file) - shift }
   for host_page in pages.first_host_page()..pages.end_host_page() {
     invariant @table.keeps_neighbors(old @table, address, size)
+    invariant if (old self).is_settled() and (old self).has_true_copies() { @has_true_copies() }
     invariant if (old self).is_settled() {
       @is_settled() and @keeps_bytes_outside(old self, address, size)
     }
@@ -180,6 +209,7 @@ pub fn Memory.unmap(edit self, address: Int, size: Int) fails Refusal {
   claim succeeds == (old self).has_range(address, size)
   claim if fails { identical(self, old self) }
   claim if succeeds { @table.keeps_neighbors(old @table, address, size) }
+  claim if (old self).is_settled() and (old self).has_true_copies() { @has_true_copies() }
   claim if (old self).is_settled() { @keeps_bytes_outside(old self, address, size) }
   claim every page: Int {
     if succeeds and address <= page * 4096 < address + size { @table.get(page) is none }
@@ -189,6 +219,7 @@ pub fn Memory.unmap(edit self, address: Int, size: Int) fails Refusal {
   @gaps.release(pages)
   for host_page in pages.first_host_page()..pages.end_host_page() {
     invariant @table.keeps_neighbors(old @table, address, size)
+    invariant if (old self).is_settled() and (old self).has_true_copies() { @has_true_copies() }
     invariant if (old self).is_settled() {
       @is_settled() and @keeps_bytes_outside(old self, address, size)
     }
@@ -217,6 +248,7 @@ pub fn Memory.protect(edit self, address: Int, size: Int, protection: Protection
 
   claim if not is_valid { identical(self, old self) }
   claim @table.keeps_neighbors(old @table, address, size)
+  claim if (old self).is_settled() and (old self).has_true_copies() { @has_true_copies() }
   claim if (old self).is_settled() { @keeps_bytes_outside(old self, address, 0) }
   claim every page: Int {
     was = (old @table).get(page)
@@ -230,6 +262,7 @@ pub fn Memory.protect(edit self, address: Int, size: Int, protection: Protection
   pages = @pages_in(address, size)
   for host_page in pages.first_host_page()..pages.end_host_page() {
     invariant @host.keeps_files(old @host)
+    invariant if (old self).is_settled() and (old self).has_true_copies() { @has_true_copies() }
     invariant if (old self).is_settled() {
       @is_settled() and @keeps_bytes_outside(old self, address, 0)
     }

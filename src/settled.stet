@@ -31,6 +31,14 @@ spec fn Memory.has_settled(self, before: Memory, host_page: Int, fresh: Places) 
 
   (not before.is_ready_at(host_page, fresh)
       or (@is_settled_at(host_page) and (may_lose_stores or has_bytes)))
+    and if before.host.has_true_spares() {
+      @host.has_true_spares()
+        and (@has_true_copy_at(host_page, 0)
+          or not (before.is_ready_at(host_page, fresh)
+            and before.has_true_copy_at(host_page, fresh)))
+    } else {
+      true
+    }
     and every other: Int { other == host_page or @is_no_worse_at(before, other) }
 }
 
@@ -38,6 +46,8 @@ spec fn Memory.is_no_worse_at(self, before: Memory, host_page: Int) -> Bool {
   if not before.is_ready_at(host_page, 0) { return true }
   @is_ready_at(host_page, 0)
     and (@is_settled_at(host_page) or not before.is_settled_at(host_page))
+    and (@has_true_copy_at(host_page, 0)
+      or not (before.host.has_true_spares() and before.has_true_copy_at(host_page, 0)))
     and every offset: Offset {
       @byte_at(host_page, offset) == before.byte_at(host_page, offset)
     }

@@ -70,6 +70,12 @@ proof fn leaves_other_pages(before: Memory, after: Memory, host_page: Int) {
   }
 
   claim every other: Int { other == host_page or after.is_no_worse_at(before, other) }
+
+  prove every other: Int {
+    if other != host_page and before.has_true_copy_at(other, 0) { after.has_true_copy_at(other, 0) }
+  } by {
+    stays_true(before.host, after.host, other, before.table.parts_of(other))
+  }
 }
 
 // An assembled page has its planned bytes if it has cleared the new parts, and left the others

@@ -6,6 +6,7 @@ part of memory
 inline fn Memory.change_group(edit self, host_page: Size, places: Places, change: Change) {
   claim @host.keeps_files(old @host)
   claim if (old self).is_settled() { @is_settled() }
+  claim if (old self).is_settled() and (old self).has_true_copies() { @has_true_copies() }
   claim every other: Int {
     other == host_page or @table.group(other).has_pages_of((old @table).group(other))
   }
@@ -71,6 +72,12 @@ inline fn change_parts(
   places: Places,
   change: Change,
 ) {
+  claim if (old host).has_true_spares()
+      and is_true_copy(old host, host_page, (old group).small_pages(), 0) {
+    host.has_true_spares()
+      and is_true_copy(host, host_page, group.small_pages(), change.replaced(places))
+  }
+
   claim host.keeps_mapped_bytes(old host, host_page) and host.keeps_files(old host)
   claim group.is_in_aliases == (old group).is_in_aliases
   claim every place: Place {
@@ -108,6 +115,10 @@ inline fn change_parts(
 // Moves what the host knows of past stores into the table. Any sealed part of a dirty page may hold
 // one, so its bytes are its own from now on, and the parts that are mapped next start clean.
 inline fn keep_stores(edit host: Host, host_page: Size, edit group: Group) {
+  claim if is_true_copy(old host, host_page, (old group).small_pages(), 0) {
+    is_true_copy(host, host_page, group.small_pages(), 0)
+  }
+
   claim if holds_detached((old host).holding(host_page), (old group).small_pages(), 0) {
     holds_detached(host.holding(host_page), group.small_pages(), 0)
   }
@@ -146,6 +157,11 @@ inline fn release_parts(edit mappings: Mappings, group: Group, places: Places) {
 // Saves a host page's copies of sealed pages before some of its parts go, unless the rest have
 // bytes of their own.
 inline fn retire_copy(edit host: Host, host_page: Size, group: Group, going: Places) {
+  claim if (old host).has_true_spares()
+      and is_true_copy(old host, host_page, group.small_pages(), 0) {
+    host.has_true_spares() and is_true_copy(host, host_page, group.small_pages(), 0)
+  }
+
   claim host.holding(host_page) == (old host).holding(host_page)
     or (host.holding(host_page) is :nothing and (group.own() & ~going) == 0)
   claim host.keeps_mapped_bytes(old host, host_page)
@@ -164,6 +180,7 @@ fn Memory.settle_pages(edit self, pages: Pages) {
   }
 
   for host_page in pages.first_host_page()..pages.end_host_page() {
+    invariant if (old @host).has_true_spares() { @host.has_true_spares() }
     invariant every other: Int { @is_no_worse_at(old self, other) }
     invariant every other: Int {
       if pages.first_host_page() <= other < host_page and (old self).is_ready_at(other, 0) {
@@ -230,6 +247,12 @@ inline fn apply_plan(
   fresh: Places,
   has_fast_writer: Bool,
 ) {
+  claim if (old host).has_true_spares()
+      and holds_detached((old host).holding(host_page), group.small_pages(), fresh)
+      and is_true_copy(old host, host_page, group.small_pages(), fresh) {
+    is_true_copy(host, host_page, group.small_pages(), 0)
+  }
+
   claim if holds_detached((old host).holding(host_page), group.small_pages(), fresh) {
     is_as_planned(host.holding(host_page), group.small_pages())
       and holds_detached(host.holding(host_page), group.small_pages(), 0)
@@ -252,11 +275,19 @@ inline fn apply_plan(
   if is_direct {
     (block, sharing) = group.direct_block()
     host.map_file(host_page, block.file, block.index, sharing)
+    prove lines_up(group.small_pages(), block, sharing)
+    prove is_true_copy(host, host_page, group.small_pages(), 0)
   } else {
     assemble(edit host, host_page, group, fresh)
   }
 
   spec backed = host
+  prove if (old host).has_true_spares()
+      and holds_detached((old host).holding(host_page), group.small_pages(), fresh)
+      and is_true_copy(old host, host_page, group.small_pages(), fresh) {
+    is_true_copy(host, host_page, group.small_pages(), 0)
+  }
+
   proof fast_rights_are_planned(group, has_fast_writer)
   is_stale = has_fast_writer and not is_direct
   host.protect(host_page, group.fast_rights(is_direct, is_stale))
@@ -265,10 +296,14 @@ inline fn apply_plan(
     shown_byte(host, host_page, group.small_pages(), offset)
       == shown_byte(backed, host_page, group.small_pages(), offset)
   }
+
+  prove host.keeps_file_bytes(backed) and host.keeps_contents_at(backed, host_page)
+  proof stays_true(backed, host, host_page, group.small_pages())
 }
 
 // Keeps the rights that only need a check where `passes_check` finds them.
 inline fn note_rights(edit host: Host, host_page: Int, rights: PartRights) {
+  claim host.keeps_contents_at(old host, host_page)
   claim host.keeps_other_bytes(old host, host_page)
   claim host.protection_of(host_page) == (old host).protection_of(host_page)
   claim host.keeps_bytes_at(old host, host_page)
@@ -283,6 +318,13 @@ inline fn note_rights(edit host: Host, host_page: Int, rights: PartRights) {
 }
 
 inline fn assemble(edit host: Host, host_page: Size, group: Group, fresh: Places) {
+  claim if (old host).has_true_spares()
+      and holds_detached((old host).holding(host_page), group.small_pages(), fresh)
+      and is_true_copy(old host, host_page, group.small_pages(), fresh)
+      and host.holding(host_page) is not :file(_) {
+    is_true_copy(host, host_page, group.small_pages(), 0)
+  }
+
   claim if holds_detached((old host).holding(host_page), group.small_pages(), fresh)
       and group.with_bytes() != 0
       and not group.is_direct() {
@@ -323,10 +365,17 @@ inline fn assemble(edit host: Host, host_page: Size, group: Group, fresh: Places
 
   if missing != 0 { fill_parts(edit host, host_page, group, missing) }
   proof assembles_bytes(old host, host, host_page, group, fresh)
+  proof if (old host).has_true_spares()
+      and holds_detached((old host).holding(host_page), group.small_pages(), fresh)
+      and is_true_copy(old host, host_page, group.small_pages(), fresh)
+      and host.holding(host_page) is :clean {
+    assembles_copy(old host, host, host_page, group, fresh)
+  }
 }
 
 // Gives a host page private memory, and returns the parts that already have the right bytes.
 inline fn start_copy(edit host: Host, host_page: Size, group: Group) -> Places {
+  claim if (old host).has_true_spares() { has_copied(host, host_page, group, result) }
   claim host.keeps_other_bytes(old host, host_page)
   claim host.holding(host_page) is :clean
     or (host.holding(host_page) is :zeros and (result & ~group.own()) == 0)
@@ -349,6 +398,10 @@ fn fill_parts(edit host: Host, host_page: Size, group: Group, places: Places) {
   spec was = (old host).holding(host_page)
 
   claim host.holding(host_page) == holding_after_fill(was, group, places)
+  claim if was.is_private() and (old host).has_true_spares() {
+    has_copied(host, host_page, group, places)
+  }
+
   claim if was.is_private() { host.keeps_other_bytes(old host, host_page) }
   claim every offset: Offset {
     place = place_at(offset)
@@ -360,6 +413,18 @@ fn fill_parts(edit host: Host, host_page: Size, group: Group, places: Places) {
   }
 
   for place, part in group.parts {
+    invariant every offset: Offset {
+      at = place_at(offset)
+      if was.is_private()
+          and (old host).has_true_spares()
+          and at < place
+          and has_place(places, at)
+          and not has_place(group.own(), at) {
+        host.byte_at(host_page, offset)
+          == (old host).file_byte(group.parts[at].file, group.parts[at].index, offset)
+      }
+    }
+
     invariant if was.is_private() { host.keeps_other_bytes(old host, host_page) }
     invariant every offset: Offset {
       at = place_at(offset)
