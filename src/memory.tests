@@ -57,3 +57,32 @@ test "spare copies don't pile up" {
   memory.unmap(0, 0x8000)
   expect memory.host.frames_in_use() == 8
 }
+
+type PageNumber = Int where 0 <= it < 8
+data Call { from: PageNumber, to: PageNumber, is_unmap: Bool }
+
+// A resize only finds the mappings on this list.
+test "a file's mappings are listed for just as long as they have a page" (calls: List<Call>) {
+  var memory = Memory.new(0x8000)
+  file = memory.add_file([], :writable)
+  for call in calls {
+    (address, size) = (min(call.from, call.to) * 0x1000, (call.from - call.to).abs() * 0x1000 + 1)
+    if call.is_unmap {
+      memory.unmap(address, size)
+    } else {
+      memory.map_at(address, size, read_write, :shared(file, 0))
+    }
+
+    in_table = [0, 1, 2, 3, 4, 5, 6, 7].filter_map(page => memory.table.get(page)?.mapping)
+    expect Set.of(memory.mappings.of_writable_file(file)) == Set.of(in_table)
+  }
+}
+
+test "a page in the middle of another mapping is counted out of its own" {
+  var memory = Memory.new(0x4000)
+  file = memory.add_file([], :writable)
+  memory.map_at(0, 0x4000, read_write, :shared(file, 0))
+  memory.map_at(each(0..4) * 0x1000, 0x1000, read_write, :shared(file, 0))
+  memory.unmap(0, 0x4000)
+  expect memory.mappings.of_writable_file(file).is_empty()
+}

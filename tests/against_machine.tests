@@ -67,6 +67,23 @@ test "zeros that have had only a few stores keep their bytes and their protectio
   }
 }
 
+test "a sealed file that's often mapped awkwardly keeps its bytes, whatever happens between" (
+  seed: u64,
+) {
+  set_time_limit(120s)
+  var trial = Trial.new(seed)
+  for _ in 0..60 {
+    (first, count) = trial.random_pages()
+    trial.map_from(
+      :private(trial.files[2], (first % 4 + 1 + trial.rng.below(2)) * 4096),
+      first,
+      count,
+    )
+    trial.step()
+    trial.check()
+  }
+}
+
 fn Trial.new(seed: u64) -> Trial {
   var trial = Trial { memory: Memory.new(page_count * 4096), rng: random.new(seed) }
   for is_sealed in [false, false, true] { trial.add_file(is_sealed) }
@@ -354,6 +371,7 @@ fn Trial.check_loss(self, loss: Loss, of_mapping: [Loss]) {
       and Access.all.any(access => @is_checked(number, access))
   })
 
+  expect loss.accesses == Access.all.filter(access => loss.accesses.has(access))
   expect loss.mapped_at == @mapped_at[loss.name]
   expect of_mapping[0].first_checked == checked[0] * 4096 and checked.has(loss.first_checked / 4096)
   expect 1 <= loss.page_count <= checked.size <= of_mapping.sum(other => other.page_count)
