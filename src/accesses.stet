@@ -187,10 +187,6 @@ inline fn Memory.ready_for_store(edit self, address: Int, size: Size) {
 
     prove fault_cause(@table.get(page_of(piece.start)), :store)
       == fault_cause((old @table).get(page_of(piece.start)), :store)
-    prove address <= piece.start < address + size
-    prove if (old self).is_settled() {
-      (old self).permits_all(address, piece.start - address, :store)
-    }
 
     @check_access(piece.start, :store)
     spec table = @table
@@ -354,12 +350,7 @@ fn Memory.read_in_pieces(self, access: Access, address: Int, edit buffer: [u8]) 
     return @read_piece(access, address, edit buffer)
   }
 
-  for piece in pieces(address, buffer.size) {
-    invariant if @is_settled() { @permits_all(address, _rest.done, access) }
-
-    @check_access(piece.start, access)
-  }
-
+  for piece in pieces(address, buffer.size) { @check_access(piece.start, access) }
   for piece in pieces(address, buffer.size) {
     @read_piece(access, piece.start, edit buffer[piece.done..piece.done + piece.size])
   }

@@ -49,6 +49,7 @@ pub fn Memory.resize_file(edit self, file: FileId, size: Size) fails Refusal {
   // A host page can hold several of these mappings, so all are updated before any is settled.
   var moved = List<Pages>()
   for id in @mappings.of_writable_file(file) {
+    // Only the runs that have been moved are left to settle.
     invariant if (old self).is_settled() { @is_settled_outside_all(moved) }
 
     moved.push(@move_end_of_file(id, changed, @end_page_of(file)))
@@ -97,15 +98,10 @@ fn Memory.write_through(edit self, original: FilePage, skipped: Int, bytes: [u8]
   @host.store_in_file(original.file, original.offset() + skipped, bytes)
   copies = @aliases.copies_of(original) else return
   for page in copies {
-    invariant every other: Int {
-      if (old @host).has_had_store(other) { @host.has_had_store(other) }
-    }
-
     invariant if (old self).is_settled() { @is_settled() }
 
     spec (host_page, entry) = (page >> 2, @host.entry(page >> 2))
     prove copies.has(page)
-    prove @aliases.plan_of(host_page).copy_at(place_of(page)) == original
     proof copy_has_a_frame(self, host_page, place_of(page))
     prove if @is_settled() { @host.holding(host_page) is :clean | :dirty }
     @host.fill(page * small_page_size + skipped, bytes)

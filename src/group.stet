@@ -276,7 +276,6 @@ pub inline fn Group.rights_in_place(self, is_stale: Bool) -> PartRights {
     if part_has_right(result, place, :store) { is_detached(@small_page(place)) }
   }
 
-  proof places_describe_parts(self)
   proof masks_by_place(@permitted(), @following(), is_stale)
   to_file = for_every_part(if is_stale { all_rights } else { right_to(:store) })
   @permitted() & ~(to_file & all_rights_at(@following()))

@@ -97,7 +97,6 @@ pub proof fn fast_rights_are_planned(group: Group, has_fast_writer: Bool) {
   }
 
   places_describe_parts(group)
-  places_are_sets(group.shared(), 0)
   prove every access: Access {
     fast.allows(access)
       == is_unobstructed(group.small_pages(), not is_direct, has_fast_writer, access)

@@ -147,10 +147,6 @@ pub inline fn Host.retire(edit self, page: Size, labels: Labels) {
   }
 
   proof changes_one_page(old self, self, page)
-  prove every offset: Offset {
-    @is_true_spare(@spares.last_slot(page), offset)
-      == (old self).fits_label(labels[place_at(offset)], offset, (old self).byte_at(page, offset))
-  }
 }
 
 // Replaces a page with a clean one, and returns those of the places that already hold what's
@@ -180,13 +176,6 @@ pub inline fn Host.map_spare(edit self, page: Size, wanted: Labels, places: Plac
 
   proof changes_one_page(old self, self, page)
   @replace_entry(page, Entry { frame, tenure: :clean })
-  prove @frame_of(:page(page)) == frame
-  prove every offset: Offset {
-    if has_place(found, place_at(offset)) {
-      @fits_label(wanted[place_at(offset)], offset, @byte_at(page, offset))
-        == (old self).is_true_spare(@spares.last_slot(page), offset)
-    }
-  }
 
   found
 }
@@ -387,6 +376,10 @@ pub fn Host.store(edit self, address: Int, bytes: [u8]) {
   proof if ready.holding(host_page_of(address)).is_private() {
     changes_one_page(ready, self, host_page_of(address))
   }
+
+  prove if ready.holding(host_page_of(address)) is not :nothing {
+    @has_written(ready, address, bytes)
+  }
 }
 
 // Like `store`, but for bytes that the layer puts there, so the page doesn't become dirty.
@@ -408,6 +401,10 @@ pub fn Host.fill(edit self, address: Int, bytes: [u8]) {
   @ram.write(location, bytes)
   proof if ready.holding(host_page_of(address)).is_private() {
     changes_one_page(ready, self, host_page_of(address))
+  }
+
+  prove if ready.holding(host_page_of(address)) is not :nothing {
+    @has_written(ready, address, bytes)
   }
 }
 
@@ -432,7 +429,6 @@ pub fn Host.clear(edit self, address: Int, size: Int) {
   entry = @entries[host_page_of(address)]
   if entry.tenure is :sparse {
     @sparse_pages[entry.frame].clear(within_host_page(address), size)
-    proof changes_one_page(old self, self, host_page_of(address))
   } else if entry.frame != zero_frame {
     location = @locate_for_fill(address)
     spec ready = self

@@ -32,10 +32,6 @@ proof fn changes_one_page(before: Host, after: Host, page: Int) {
   }
 
   prove after.frame_of(:page(page)) == after.entry(page).owned_frame()
-  prove every file: FileId, block: Int {
-    after.frame_of(:block(file, block)) == before.frame_of(:block(file, block))
-  }
 
   prove after.keeps_file_bytes(before)
-  prove after.has_blank_frame() == before.has_blank_frame()
 }

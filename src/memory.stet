@@ -34,8 +34,7 @@ import ./routes { Route, Routes }
 import ./sizes {
   Offset, Pages, Place, Places, all_places, first_place, has_place, host_page_of, host_page_size,
   is_in_one_host_page, is_in_one_page, only_place, page_of, parts_per_host_page, pieces, place_at,
-  place_of, places_before, places_before_first, places_without, small_page_size, within_host_page,
-  within_page,
+  place_of, places_before, places_without, small_page_size, within_host_page, within_page,
 }
 import ./small_page {
   FilePage, Parts, SmallPage, as_detached, as_own, fault_cause, is_kept, needs_own_copy, permits,
@@ -302,6 +301,14 @@ pub fn Memory.protect(edit self, address: Int, size: Int, protection: Protection
     }
 
     if places != 0 { @change_group(host_page, places, :protect(protection)) }
+
+    // A refusal here means that no later page is reached.
+    prove every end: Int {
+      if refusal is not none and end >= (host_page + 1) * 16384 {
+        not (old self).can_protect_all(address, end, protection)
+      }
+    }
+
     if refusal is some(reason) { fail reason }
   }
 }
@@ -330,7 +337,6 @@ inline fn Memory.protectable(
   var refused = places & ~group.mapped()
   if protection.can_store and group.mapped_as_shared() != 0 {
     for place, part in group.parts {
-      invariant 0 <= refused <= all_places
       invariant every other in 0..4 {
         has_place(refused, other)
           == (has_place(places, other)
@@ -352,7 +358,6 @@ inline fn Memory.protectable(
   }
 
   if refused == 0 { return (places, none) }
-  proof places_before_first(places, refused)
   first = first_place(refused)
   refusal: Refusal = if has_place(group.mapped(), first) { :sealed_file } else { :not_mapped }
   (places & (only_place(first) - 1), refusal)

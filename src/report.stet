@@ -60,24 +60,13 @@ fn Memory.add_losses(self, edit losses: Losses, host_page: Int, group: Group, ch
 
   checked_by_reason = sort_by_reason(checked, group, @aliases.has_fast_writer(group))
   for place in 0..parts_per_host_page {
-    invariant if @are_true(old losses) { @are_true(losses) }
-    invariant every id: MappingId, access: Access {
-      if lists(old losses, id, access) { lists(losses, id, access) }
-    }
-
     invariant every earlier: Place, reason: Reason, access: Access {
       if earlier < place and part_has_right(checked_by_reason[Int(reason)], earlier, access) {
         lists(losses, @mapping_at(host_page, earlier), access)
       }
     }
 
-    spec before = losses
     for done, reason in Reason.all {
-      invariant if @are_true(old losses) { @are_true(losses) }
-      invariant every id: MappingId, access: Access {
-        if lists(before, id, access) { lists(losses, id, access) }
-      }
-
       invariant every earlier: Reason, access: Access {
         if Int(earlier) < done and part_has_right(checked_by_reason[Int(earlier)], place, access) {
           lists(losses, @mapping_at(host_page, place), access)
@@ -158,10 +147,6 @@ inline fn Memory.add_loss(
 
   prove every access: Access {
     loss.accesses.has(access) == (before.has(access) or part_has_right(lost, place, access))
-  }
-
-  prove every access: Access {
-    if part_has_right(lost, place, access) { @mapping_has_lost(id, access) }
   }
 
   prove if @are_true(old losses) { @is_true_loss(loss, id) }

@@ -55,9 +55,6 @@ proof fn copy_has_a_frame(memory: Memory, host_page: Int, place: Place) {
       and memory.aliases.plan_of(host_page).copy_at(place) is not none {
     memory.host.holding(host_page) is :clean | :dirty
   }
-
-  spec parts = memory.table.parts_of(host_page)
-  prove if copy_in(parts, place) is not none { shows_a_file(parts) }
 }
 
 // A change to one host page leaves the others no worse off.
@@ -142,11 +139,6 @@ proof fn notices_stores(entry: Entry, holding: Holding, parts: Parts) {
         or (is_detached(parts[place]) and holding is :dirty)
     }
   }
-
-  prove if entry.allowed().allows(:store) { all_permit(parts, :store) }
-  prove every place: Place {
-    if parts[place]?.contents is some(:sealed(_)) { shows_a_file(parts) }
-  }
 }
 
 // Where a settled host page has a private part.
@@ -161,8 +153,6 @@ proof fn holds_part(memory: Memory, host_page: Int, place: Place) {
       else => true
     }
   }
-
-  prove if parts[place]?.contents is some(:sealed(_) | :file(_, _)) { shows_a_file(parts) }
 }
 
 // A store to one host page keeps an address space settled.

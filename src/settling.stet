@@ -40,17 +40,7 @@ inline fn Memory.change_group(edit self, host_page: Size, places: Places, change
     }
   })
 
-  prove every other: Int {
-    other == host_page or @table.group(other) == (old @table).group(other)
-  }
-
   proof leaves_other_pages(old self, self, host_page)
-
-  prove every place: Place {
-    was = (old self).known_page(host_page, place)
-    @table.group(host_page).small_page(place)
-      == if has_place(places, place) { change.applied_to(was, place) } else { was }
-  }
 
   proof places_describe_parts(@table.group(host_page))
   prove @table.group(host_page).is_in_aliases == (old @table).group(host_page).is_in_aliases
@@ -58,9 +48,7 @@ inline fn Memory.change_group(edit self, host_page: Size, places: Places, change
     every place: Place { copy_in(@table.parts_of(host_page), place) is none }
   }
 
-  prove if has_aliases and (old self).is_settled_at(host_page) { @is_ready_at(host_page, replaced) }
   prove if not has_aliases and (old self).is_settled_at(host_page) { @is_settled_at(host_page) }
-  prove if not has_aliases and (old self).has_sound_routes() { @has_sound_routes() }
   if has_aliases { @settle_with_aliases(host_page, replaced) }
 }
 
@@ -276,17 +264,11 @@ inline fn apply_plan(
     (block, sharing) = group.direct_block()
     host.map_file(host_page, block.file, block.index, sharing)
     prove lines_up(group.small_pages(), block, sharing)
-    prove is_true_copy(host, host_page, group.small_pages(), 0)
   } else {
     assemble(edit host, host_page, group, fresh)
   }
 
   spec backed = host
-  prove if (old host).has_true_spares()
-      and holds_detached((old host).holding(host_page), group.small_pages(), fresh)
-      and is_true_copy(old host, host_page, group.small_pages(), fresh) {
-    is_true_copy(host, host_page, group.small_pages(), 0)
-  }
 
   proof fast_rights_are_planned(group, has_fast_writer)
   is_stale = has_fast_writer and not is_direct

@@ -103,17 +103,6 @@ pub Pieces is Iterator {
 expect pieces(4090, 4200).map(piece => piece.size) == [6, 4096, 98]
 expect pieces(4090, 0).count() == 0
 
-pub proof fn places_before_first(places: Places, stops: Places) {
-  require stops != 0
-
-  claim any place in 0..4 { has_place(stops, place) }
-  claim every place in 0..4 {
-    has_place(places & (only_place(first_place(stops)) - 1), place)
-      == (has_place(places, place)
-        and every other in 0..4 { other > place or not has_place(stops, other) })
-  }
-}
-
 pub proof fn places_without(kept: Places, dropped: Places) {
   claim every place in 0..4 {
     has_place(kept & ~dropped, place) == (has_place(kept, place) and not has_place(dropped, place))

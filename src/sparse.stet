@@ -61,12 +61,10 @@ pub inline fn SparsePage.store_word(edit self, offset: Size, size: Size, value: 
   start = @find_line(offset) else {
     added = @add_line(offset) else return false
     put_word(edit @bytes, added + within_line(offset), value)
-    proof if is_word(value, size) { splices_word(0, value, size) }
     return true
   }
 
   at = start + within_line(offset)
-  proof loads_word(@bytes, at)
   proof if is_word(value, size) { splices_word(@bytes.load_le64(at), value, size) }
   kept = @bytes.load_le64(at) & ~(u64.max_value() >> (64 - 8 * size))
   put_word(edit @bytes, at, kept | value)
@@ -94,7 +92,6 @@ pub fn SparsePage.store(edit self, offset: Size, bytes: [u8]) -> Bool {
   if not @count_store() { return false }
   var done = 0
   while done < bytes.size {
-    invariant 0 <= done <= bytes.size
     invariant every at: Int {
       @byte_at(at)
         == if offset <= at < offset + done { bytes[at - offset] } else { (old self).byte_at(at) }
@@ -117,10 +114,6 @@ pub fn SparsePage.read_over_zeros(self, offset: Size, edit buffer: [u8]) {
   }
 
   for line in 0..Int(@line_count) {
-    invariant every i in 0..buffer.size {
-      buffer[i] == if @line_of(offset + i) < line { @byte_at(offset + i) } else { (old buffer)[i] }
-    }
-
     overlap = @overlap(line, offset, buffer.size) else continue
     buffer[overlap.in_range..][..overlap.size].copy_from(@bytes[overlap.in_bytes..][..overlap.size])
   }
@@ -233,12 +226,6 @@ pub spec fn byte_of(word: u64, position: Int) -> u8 {
   word.le_bytes().get(position) else 0
 }
 
-proof fn loads_word(bytes: [u8], at: Int) {
-  claim if 0 <= at <= bytes.size - 8 {
-    every i in at..at + 8 { bytes[i] == byte_of(bytes.load_le64(at), i - at) }
-  }
-}
-
 proof fn splices_word(word: u64, value: u64, size: Int) {
   require is_word(value, size)
 
@@ -246,9 +233,7 @@ proof fn splices_word(word: u64, value: u64, size: Int) {
 
   claim every i in 0..8 {
     byte_of(spliced, i) == if i < size { byte_of(value, i) } else { byte_of(word, i) }
-  } by {
-    cases size
   }
 
-  claim every i in size..8 { byte_of(value, i) == 0 } by { cases size }
+  claim every i in size..8 { byte_of(value, i) == 0 }
 }

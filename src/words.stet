@@ -155,15 +155,9 @@ fn Memory.store_slowly(edit self, address: Int, size: Size, value: u64) {
     and @host.store_word_sparsely(address, size, value)
 
   proof stays_settled(old self, self, host_page_of(address))
-  proof holds_part(old self, host_page_of(address), place_of(page_of(address)))
   prove if (old self).is_settled() and is_stored {
     is_in_one_page(address, size) and permits(@table.get(page_of(address)), :store)
   }
 
-  prove if (old self).is_settled() and is_stored {
-    @table.get(page_of(address))?.contents is some(:own | :file(_, :shared))
-  }
-
-  prove @host.keeps_file_bytes(old @host)
   if not is_stored { @write_in_pieces(address, value.le_bytes()[..size]) }
 }
