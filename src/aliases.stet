@@ -13,6 +13,7 @@ pub type Aliases {
   copies: Map<FilePage, Set<Int>>,  // The small pages that hold a copy.
   fast_writers: Map<Block, Int>,    // How many host pages store to a block without checks.
 }
+  // `copies` lists just the copies that the plans have.
   claim every original: FilePage, page: Int {
     lists(@copies, original, page) == (@plan_of(page >> 2).copy_at(place_of(page)) == original)
   }

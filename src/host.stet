@@ -9,7 +9,7 @@ import ./sizes {
   within_host_page,
 }
 import ./spares { Labels, Slot, Spares, no_label }
-import ./sparse { SparsePage }
+import ./sparse { SparsePage, byte_of, is_in_one_line, is_word }
 
 // How a page holds its frame. A borrowed frame is copied before the page's first store, and a
 // shared one belongs to a file. A page owns a clean or a dirty one, and a store makes it dirty.
@@ -297,6 +297,13 @@ pub inline fn Host.is_sparse_at(self, address: Int) -> Bool {
 }
 
 pub inline fn Host.load_sparse_word(self, address: Int) -> u64 {
+  claim every offset: Offset {
+    position = offset - within_host_page(address)
+    if 0 <= position < 8 and is_in_one_line(address, position + 1) {
+      byte_of(result, position) == @byte_at(host_page_of(address), offset)
+    }
+  }
+
   require @is_sparse_at(address)
 
   @sparse_pages[@entries[host_page_of(address)].frame].load_word(within_host_page(address))
@@ -322,6 +329,18 @@ pub inline fn Host.store_word_sparsely(edit self, address: Int, size: Size, valu
   spec page = host_page_of(address)
 
   claim @keeps_other_bytes(old self, page) and @keeps_rights(old self)
+  claim every offset: Offset {
+    position = offset - within_host_page(address)
+    if is_word(value, size) and is_in_one_line(address, size) {
+      @byte_at(page, offset)
+        == if result and 0 <= position < size {
+          byte_of(value, position)
+        } else {
+          (old self).byte_at(page, offset)
+        }
+    }
+  }
+
   claim @holding(page) == (old self).holding(page) and (@holding(page) is :zeros or not result)
 
   number = @make_sparse(host_page_of(address)) else return false

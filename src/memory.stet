@@ -207,6 +207,8 @@ fn Memory.end_page_of(self, file: FileId) -> Int { @host.file_size(file).ceil_di
 pub fn Memory.unmap(edit self, address: Int, size: Int) fails Refusal {
   claim succeeds == (old self).has_range(address, size)
   claim if fails { identical(self, old self) }
+
+  // The range's pages are gone, and every other keeps its mapping, its protection and its bytes.
   claim if succeeds { @table.keeps_neighbors(old @table, address, size) }
   claim if (old self).is_settled() and (old self).has_true_copies() { @has_true_copies() }
   claim if (old self).is_settled() { @keeps_bytes_outside(old self, address, size) }

@@ -73,6 +73,7 @@ pub spec fn PageTable.has_faults_of(self, other: PageTable) -> Bool {
   }
 }
 
+// Each page is as it was, unless it has become the program's own.
 pub spec fn PageTable.has_only_detached(self, before: PageTable) -> Bool {
   every page: Int {
     @get(page) == before.get(page) or @get(page) == as_own(before.get(page))

@@ -20,6 +20,7 @@ type Losses = Map<(MappingId, Reason), Loss>
 // A page has lost the fast path if an access that it allows has to be checked. One that would fault
 // anyway doesn't count, so a guard page isn't named, though its neighbors are.
 pub fn Memory.report(self) -> Report {
+  // Every lost access is listed under its mapping's name, and nothing else is.
   claim every host_page: Int, place: Place, access: Access {
     if @has_lost(host_page, place, access) {
       any loss in result.losses {

@@ -29,16 +29,13 @@ spec fn Memory.has_settled(self, before: Memory, host_page: Int, fresh: Places) 
     @byte_at(host_page, offset) == planned_byte(before.host, host_page, parts, fresh, offset)
   }
 
-  (not before.is_ready_at(host_page, fresh)
-      or (@is_settled_at(host_page) and (may_lose_stores or has_bytes)))
-    and if before.host.has_true_spares() {
-      @host.has_true_spares()
-        and (@has_true_copy_at(host_page, 0)
-          or not (before.is_ready_at(host_page, fresh)
-            and before.has_true_copy_at(host_page, fresh)))
-    } else {
-      true
-    }
+  was_true = before.host.has_true_spares() and before.has_true_copy_at(host_page, fresh)
+  is_done = @is_settled_at(host_page)
+    and (has_bytes or may_lose_stores)
+    and (@has_true_copy_at(host_page, 0) or not was_true)
+
+  (is_done or not before.is_ready_at(host_page, fresh))
+    and (@host.has_true_spares() or not before.host.has_true_spares())
     and every other: Int { other == host_page or @is_no_worse_at(before, other) }
 }
 

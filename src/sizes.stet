@@ -111,3 +111,13 @@ pub proof fn places_without(kept: Places, dropped: Places) {
   claim ((kept & ~dropped) == 0)
     == every place in 0..4 { has_place(dropped, place) or not has_place(kept, place) }
 }
+
+// The claims elsewhere use these too, so they're tied to the two page sizes here.
+claim every address: Int {
+  address == page_of(address) * 4096 + within_page(address) and 0 <= within_page(address) < 4096
+}
+
+claim every address: Int {
+  address == host_page_of(address) * 16384 + within_host_page(address)
+    and 0 <= within_host_page(address) < 16384
+}

@@ -17,6 +17,7 @@ pub type SparsePage {
   // The padding lets a word at the end of the last line be moved as eight bytes.
   bytes: [u8; max_lines * line_size + 7] = [0; max_lines * line_size + 7],
 }
+  // No line is kept twice.
   claim every line in 0..Int(@line_count) {
     every earlier in 0..line { @line_numbers[earlier] != @line_numbers[line] }
   }

@@ -131,9 +131,11 @@ spec fn Memory.is_all_private(self, address: Int, size: Int) -> Bool {
   }
 }
 
-// A store that succeeded will be kept, and has only changed a file if it touched a shared page.
+// A store has been noticed, has changed no mapping or protection, and has only changed a file if it
+// touched a shared page.
 spec fn Memory.has_stored(self, before: Memory, address: Int, size: Int) -> Bool {
   @has_noted_stores(address, size)
+    and @table.has_only_detached(before.table)
     and (@host.keeps_file_bytes(before.host)
       or size == 0
       or not before.is_all_private(address, size))
