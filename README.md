@@ -82,33 +82,64 @@ given back until the address space is dropped.
 
 ## What's proved
 
-These hold for a new address space, and after any calls on it that don't panic.
-- A host page allows an access without checks only if all four of its parts allow it. The test for a
-  fault, which asks the host first, always agrees with the layer's table of small pages. Nor does the
-  quick check of a small page let through an access that the table forbids.
-- A uniform host page has the fast path for all that its parts allow. It's uniform if the parts are
-  all the program's own memory or private pages of sealed files, or are one aligned block of a file.
-  The exception is stores to a private mapping that still follows a writable file.
-- `unmap` removes just the small pages in its range from that table. Every other keeps its mapping
-  and its protection.
-- A host page that shows a file, sealed or not, is planned to go straight through exactly when every
-  part that has bytes lines up with one block of that file, and they're all shared or all private.
-  A private part that may hold a store doesn't line up. Telling which ones may is only tested.
-- Once the host says that a page's frame has had a store, the page's private parts of sealed files
-  are counted as the program's own memory. Neither planning a host page nor saving its copies takes
-  its frame away, so long as it keeps a part that's the program's own. That the counting always comes
-  before those two is only tested.
+These hold for a new address space, and after any calls on it that don't panic. The numbers are
+those of the rules in NOTES.md. The layer keeps a *table* of small pages. A page's *bytes* are those
+in its host page if it's the program's own or may hold a private store, and otherwise its file's.
+
+- **Faults (1).** Each load, store, `read`, `write` and `fetch` succeeds exactly when the table
+  permits it on every small page that it touches, whichever shortcut it takes. A fault gives the first
+  byte that can't be reached. A store that succeeds changes no mapping or protection.
+- **The table (1).** `map_at`, `unmap` and `protect` are refused exactly when they should be, and put
+  in the table what was asked for. So does `map`, at the address that it returns. A new mapping of
+  zeros has only zeros.
+- **Neighbors (2, 7).** Those four calls change no file, and no byte of a page outside their range.
+  `protect` changes no byte at all. That includes stores to a page that has no frame yet. Outside the
+  range, the table's only change is that a private page of a sealed file may become the program's own,
+  if it shares a host page with the range.
+- **The fast path (3, 4).** A host page allows an access without checks only if all four of its parts
+  allow it, and always if it's also uniform. It's uniform if the parts are all the program's own memory
+  or private pages of sealed files, or are one aligned block of a file. The exception is stores to a
+  private mapping that still follows a writable file.
+- **Straight through (5).** The host maps a file, and `is_straight_through` says so, exactly when
+  every part that has bytes lines up with one block of it, and they're all shared, or all private with
+  no store counted against them.
+- **The report (6).** It lists each access that a page permits and its host page doesn't, under the
+  name on record for that page's mapping, and lists nothing else. That each has a reason is checked
+  on every call.
+- **Private stores (7).** After a store succeeds, each private page that it touched is the program's
+  own or is in a host page that's marked as stored to, so the rule on neighbors keeps it. A store that
+  succeeds and touches no shared page changes no file.
+- **The host's memory.** No frame has two owners, or is free while it has one. A page that has no
+  frame yet gives back what was stored in it, and zeros elsewhere, and keeps that when it gets a frame.
+
+One proof covers fewer calls. Every copy of a sealed page that hasn't been stored to, whether it's
+mapped or saved for later, has its file's bytes. That's true of a new address space, and `map`,
+`map_at`, `unmap` and `protect` keep it true. That stores and the calls on files do is only tested.
+
+The claims are at the top of each function. Their terms are in src/terms.stet, and src/settled.stet
+says what holds between calls.
 
 ## What's only tested
 
-The bytes themselves are only tested, including that neighbors keep theirs after an `unmap`, and
-those of saved copies and of pages that have no frame yet. So are what the other calls put in the
-table, that each read and write tests all of its pages, that a run of stores to a shared copy stops
-when its page changes, that the host maps what was planned, the choice of addresses, and the report.
+- That a load returns a page's bytes, and a store changes just those that it was given. The proofs
+  cover some of the host's steps, but not a whole access. Nor do they say that a fault leaves the
+  buffer and the memory as they were, or which cause it gives.
+- That copies of writable files, and of shared mappings, keep up with their files.
+- What the calls on files do to bytes and to the table. That includes that a resize finds every
+  mapping, keeps its neighbors' stores, and leaves each host page showing the right block.
+- That a store is counted against a host page only if there was one, and for no longer than NOTES.md
+  says.
+- Which address `map` chooses, that it's free, and when there's no room. Which refusal a call gives.
+- The report's counts, addresses, reasons, order and text, and that a mapping keeps its name.
+- That memory is used again.
+
 Indexes and arithmetic that the compiler couldn't prove are checked at run time.
 
-Random calls are compared with a plain small-page machine (tests/machine.tests), and after each one
-the test checks which host pages go straight through. A short run of the typesetter's work is
-compared with that machine too. test/against_linux.sh compares 400,000 calls with a real Linux
-kernel. That comparison leaves out fetches, sealed files, and the places where NOTES.md says that
-real machines differ.
+Random calls of every kind are compared with a plain small-page machine (tests/machine.tests). After
+each one the test checks every page's bytes, the fast paths, what goes straight through, and the
+report. Some runs stay with pages that have no frame, with saved copies or with `map`. A short run of
+the typesetter's work is compared with that machine too.
+
+test/against_linux.sh compares 400,000 calls with a real Linux kernel, including words of every size
+and `map` with a file. It leaves out `read`, `write`, `fetch`, `read_file`, sealed files, and the
+places where NOTES.md says that real machines differ.
