@@ -204,7 +204,8 @@ inline fn Memory.ready_for_store(edit self, address: Int, size: Size) {
 
 // The host page's copy may be stale, so the page starts from what the file holds now.
 fn Memory.copy_on_write(edit self, page: Int, original: FilePage) {
-  claim @table.has_faults_of(old @table) and @table.has_only_detached(old @table)
+  claim @table.has_faults_of(old @table)
+  claim if needs_own_copy((old @table).get(page)) { @table.has_only_detached(old @table) }
   claim not needs_own_copy(@table.get(page))
   claim if (old self).is_settled()
       and (old @table).get(page)?.contents == :file(original, :private) {

@@ -3,7 +3,7 @@
 import ./group { Group, empty_group }
 import ./protection { Access }
 import ./sizes { Place, parts_per_host_page, place_of }
-import ./small_page { Parts, SmallPage, as_own, fault_cause, is_kept }
+import ./small_page { Parts, SmallPage, as_own, fault_cause, is_kept, needs_own_copy }
 
 // Most of an address space is never used, so the groups are allocated a chunk at a time.
 const chunk_size = 64
@@ -73,9 +73,10 @@ pub spec fn PageTable.has_faults_of(self, other: PageTable) -> Bool {
   }
 }
 
-// Each page is as it was, unless it has become the program's own.
+// Each page is as it was, unless it was private and has stopped following its file.
 pub spec fn PageTable.has_only_detached(self, before: PageTable) -> Bool {
   every page: Int {
-    @get(page) == before.get(page) or @get(page) == as_own(before.get(page))
+    @get(page) == before.get(page)
+      or (needs_own_copy(before.get(page)) and @get(page) == as_own(before.get(page)))
   }
 }
