@@ -5,8 +5,8 @@ part host_files, host_proofs, host_terms
 import ./protection { Access, Protection, Rights, all_rights, no_access, protection_with, right_to }
 import ./ram { Frame, Location, Ram, location_in, zero_frame, zeros }
 import ./sizes {
-  Offset, Place, Places, has_place, host_page_of, host_page_size, page_of, place_at, place_of,
-  within_host_page,
+  Offset, Place, Places, has_place, host_page_of, host_page_size, is_in_one_host_page, page_of,
+  place_at, place_of, within_host_page,
 }
 import ./spares { Labels, Slot, Spares, no_label }
 import ./sparse { SparsePage, byte_of, is_in_one_line, is_word }
@@ -317,6 +317,8 @@ pub inline fn Host.store_sparsely(edit self, address: Int, bytes: [u8]) -> Bool 
   claim if result { @has_written(old self, address, bytes) }
   claim @holding(page) == (old self).holding(page) and (@holding(page) is :zeros or not result)
 
+  require is_in_one_host_page(address, bytes.size)
+
   number = @make_sparse(host_page_of(address)) else return false
   spec ready = self
   is_stored = @sparse_pages[number].store(within_host_page(address), bytes)
@@ -388,6 +390,8 @@ pub fn Host.store(edit self, address: Int, bytes: [u8]) {
 
   claim @keeps_rights(old self)
 
+  require is_in_one_host_page(address, bytes.size)
+
   page = host_page_of(address)
   if @entries[page].tenure is not :dirty | :shared { @make_dirty(page) }
   spec ready = self
@@ -414,6 +418,8 @@ pub fn Host.fill(edit self, address: Int, bytes: [u8]) {
   }
 
   claim @keeps_rights(old self)
+
+  require is_in_one_host_page(address, bytes.size)
 
   location = @locate_for_fill(address)
   spec ready = self

@@ -46,6 +46,8 @@ pub fn Host.file_bytes(self, file: FileId, offset: Int, size: Int) -> [u8] {
 
 // Stores bytes that lie in one block. It doesn't change the file's size.
 pub fn Host.store_in_file(edit self, file: FileId, offset: Int, bytes: [u8]) {
+  require is_in_one_host_page(offset, bytes.size)
+
   location = location_in(@block_frame(file, host_page_of(offset)), offset)
   @ram.bytes(location, bytes.size).copy_from(bytes)
 }
