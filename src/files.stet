@@ -48,7 +48,7 @@ pub fn Memory.resize_file(edit self, file: FileId, size: Size) fails Refusal {
 
   // A host page can hold several of these mappings, so all are updated before any is settled.
   var moved = List<Pages>()
-  for id in @mappings.of_writable_file(file) {
+  for id in @mappings.near(file, changed) {
     // Only the runs that have been moved are left to settle.
     invariant if (old self).is_settled() { @is_settled_outside_all(moved) }
 

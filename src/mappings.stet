@@ -1,5 +1,6 @@
 // Remembers each call that made a mapping, for as long as any of its pages is left.
 
+import ./file_mappings { FileMappings }
 import ./host { FileId, FileMode }
 import ./sizes { Pages, page_of }
 import ./source { Source }
@@ -9,6 +10,11 @@ pub type MappingId = distinct u32
 
 // `pages` are those that were first mapped. Some may have been unmapped or replaced since.
 pub data Mapping { name: Frozen<Text>, pages: Pages, source: Source, pages_left: Int }
+
+fn Mapping.file_pages(self) -> Pages {
+  first = page_of(@source.offset())
+  Pages { first, end: first + @pages.count() }
+}
 
 // Where a run of the file's pages was mapped, as far as it was.
 pub fn Mapping.pages_showing(self, file_pages: Pages) -> Pages {
@@ -27,28 +33,33 @@ pub type Mappings {
   recent_names: List<Frozen<Text>> = [],
 
   // Each file's mappings. A sealed file has none here, since nothing ever looks for them.
-  by_file: List<Set<MappingId>?> = [],
+  by_file: List<FileMappings?> = [],
 }
 
 pub fn Mappings.new() -> Mappings { Mappings {} }
 
 // Files have to be added in the order of their ids.
 pub fn Mappings.add_file(edit self, mode: FileMode) {
-  @by_file.push(if mode is :sealed { none } else { Set<MappingId>() })
+  @by_file.push(if mode is :sealed { none } else { FileMappings.new() })
 }
 
 pub inline fn Mappings.add(edit self, name: Str, pages: Pages, source: Source) -> MappingId {
   mapping = Mapping { name: @share_name(name), pages, source, pages_left: pages.count() }
   id = @free_ids.pop() else MappingId(u32(@entries.size))
   if u32(id) < @entries.size { @entries[u32(id)] = mapping } else { @entries.push(mapping) }
-  if source.file() is some(file) and edit @by_file[u32(file)] is some(ids) { ids.add(id) }
+  if source.file() is some(file) and edit @by_file[u32(file)] is some(of_file) {
+    of_file.add(id, @entries[u32(id)].file_pages())
+  }
+
   id
 }
 
 pub fn Mappings.get(self, id: MappingId) -> read Mapping { @entries[u32(id)] }
 
-pub fn Mappings.of_writable_file(self, file: FileId) -> List<MappingId> {
-  @by_file[u32(file)]?.keys() else []
+// The mappings that were made of any of these pages of a writable file, and some that are near.
+pub fn Mappings.near(self, file: FileId, file_pages: Pages) -> List<MappingId> {
+  of_file = @by_file[u32(file)] else panic("only a writable file's mappings are looked for")
+  of_file.near(file_pages)
 }
 
 pub inline fn Mappings.release_pages(edit self, id: MappingId, count: Int) {
@@ -58,8 +69,9 @@ pub inline fn Mappings.release_pages(edit self, id: MappingId, count: Int) {
 }
 
 fn Mappings.remove(edit self, id: MappingId) {
-  if @get(id).source.file() is some(file) and edit @by_file[u32(file)] is some(ids) {
-    _ = ids.swap_remove(id)
+  mapping = @entries[u32(id)]
+  if mapping.source.file() is some(file) and edit @by_file[u32(file)] is some(of_file) {
+    of_file.remove(id, mapping.file_pages())
   }
 
   @free_ids.push(id)

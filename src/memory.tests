@@ -74,7 +74,7 @@ test "a file's mappings are listed for just as long as they have a page" (calls:
     }
 
     in_table = [0, 1, 2, 3, 4, 5, 6, 7].filter_map(page => memory.table.get(page)?.mapping)
-    expect Set.of(memory.mappings.of_writable_file(file)) == Set.of(in_table)
+    expect Set.of(memory.mappings.near(file, Pages { first: 0, end: 8 })) == Set.of(in_table)
   }
 }
 
@@ -84,5 +84,5 @@ test "a page in the middle of another mapping is counted out of its own" {
   memory.map_at(0, 0x4000, read_write, :shared(file, 0))
   memory.map_at(each(0..4) * 0x1000, 0x1000, read_write, :shared(file, 0))
   memory.unmap(0, 0x4000)
-  expect memory.mappings.of_writable_file(file).is_empty()
+  expect memory.mappings.near(file, Pages { first: 0, end: 8 }).is_empty()
 }
