@@ -54,6 +54,17 @@ test "a file that shrinks and grows again has zeros, which take no memory" {
   expect host.frames_in_use() == 1
 }
 
+test "a cut releases just the blocks after it, whether the file is full or mostly holes" {
+  var host = Host.new(0)
+  file = host.add_file([7; 6 * 0x4000], :writable)
+  host.resize_file(file, each(6 * 0x4000, 7 * 0x4000, 1 << 56))
+  kept = each(1..=6)
+  host.resize_file(file, kept * 0x4000 - each(0, 0x3fff))
+  expect host.frames_in_use() == kept
+  expect host.file_bytes(file, (kept - 1) * 0x4000, 1) == [7]
+  expect host.file_bytes(file, kept * 0x4000, 1) == [0]
+}
+
 test "only a store makes a page dirty, and only marking or replacing it makes it clean" {
   var host = Host.new(1)
   file = host.add_file("abc", :sealed)

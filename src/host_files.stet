@@ -91,35 +91,34 @@ pub fn Host.copy_from_file(edit self, file: FileId, offset: Int, address: Int, s
 // remap any page whose block is cut off.
 pub fn Host.resize_file(edit self, file: FileId, size: Size) {
   kept = min(size, @file_size(file))
-  if size < @file_size(file) {
-    block_count = size.ceil_div(host_page_size)
-    var frames = replace(edit @files[u32(file)].frames, Map())
-    for block, frame in frames {
-      invariant every owner: Owner {
-        is_released = owner is :block(id, index)
-          and id == file
-          and index >= block_count
-          and not _rest.has(index)
-        if not is_released and (old self).frame_of(owner) is some(owned) { @ram.is_in_use(owned) }
-      }
-
-      prove (old self).frame_of(:block(file, block)) == frame
-      if block >= block_count { @ram.release(frame) }
-    }
-
-    frames.retain((block, _) => block < block_count)
-    @files[u32(file)].frames = frames
-    prove every owner: Owner {
-      is_released = owner is :block(id, index) and id == file and index >= block_count
-      @frame_of(owner) == if is_released { none } else { (old self).frame_of(owner) }
-    }
-  }
-
+  for block in @file(file).blocks_after(kept) { @release_block(file, block) }
   if @file(file).frames.has(kept / host_page_size) {
     @store_in_file(file, kept, zeros[kept % host_page_size..])
   }
 
   @file(file).size = size
+}
+
+// The blocks that have a frame, and that a file of this size wouldn't reach. A cut may be far
+// smaller than the file, or far larger than what it holds, so this searches whichever is less.
+fn File.blocks_after(self, size: Size) -> List<Int> {
+  first = size.ceil_div(host_page_size)
+  count = @size.ceil_div(host_page_size) - first
+  candidates = if count < @frames.size {
+    List.filled_by(count, i => first + i)
+  } else {
+    @frames.keys()
+  }
+
+  candidates.filter(block => block >= first and @frames.has(block))
+}
+
+fn Host.release_block(edit self, file: FileId, block: Int) {
+  frame = @file(file).frames.swap_remove(block) else panic("the block has a frame")
+  prove (old self).frame_of(:block(file, block)) == frame
+  @ram.release(frame)
+  prove @keeps_other_frames(old self, :block(file, block))
+  prove @frame_of(:block(file, block)) is none
 }
 
 fn Host.file(self, file: FileId) -> edit File { @files[u32(file)] }
