@@ -247,15 +247,25 @@ fn Trial.add_file(edit self, is_sealed: Bool) {
 
 fn Trial.resize_file(edit self) {
   size = max(@random_range(file_page_count).0, @random_range(file_page_count).0)
-  @memory.resize_file(@files[0], size)
-  @machine.resize_file(@files[0], size)
+  file = @random_file()
+  if @machine.files[file].is_sealed {
+    expect @memory.resize_file(file, size) fails :sealed_file
+  } else {
+    @memory.resize_file(file, size)
+    @machine.resize_file(file, size)
+  }
 }
 
 fn Trial.write_file(edit self) {
   (offset, size) = @random_range(file_page_count)
   bytes = @rng.bytes(size)
-  @memory.write_file(@files[0], offset, bytes)
-  @machine.write_file(@files[0], offset, bytes)
+  file = @random_file()
+  if @machine.files[file].is_sealed {
+    expect @memory.write_file(file, offset, bytes) fails :sealed_file
+  } else {
+    @memory.write_file(file, offset, bytes)
+    @machine.write_file(file, offset, bytes)
+  }
 }
 
 fn Trial.read_file(edit self) {
