@@ -99,7 +99,8 @@ in its host page if it's the program's own or may hold a private store, and othe
 - **The fast path (3, 4).** A host page allows an access without checks only if all four of its parts
   allow it, and always if it's also uniform. It's uniform if the parts are all the program's own memory
   or private pages of sealed files, or are one aligned block of a file. The exception is stores to a
-  private mapping that still follows a writable file.
+  private mapping that still follows a writable file. An access within one host page that allows it
+  never looks at a small page, if that host page has a frame that's ready.
 - **Straight through (5).** The host maps a file, and `is_straight_through` says so, exactly when
   every part that has bytes lines up with one block of it, and they're all shared, or all private with
   no store counted against them.
@@ -131,6 +132,8 @@ says what holds between calls.
   says.
 - Which address `map` chooses, that it's free, and when there's no room. Which refusal a call gives.
 - The report's counts, addresses, reasons, order and text, and that a mapping keeps its name.
+- That a page gets a frame that's ready, which for zeros and private pages takes some stores. Also
+  that loads and fetches from other copies of files are fast, unless the copy is stale.
 - That memory is used again.
 
 Indexes and arithmetic that the compiler couldn't prove are checked at run time.

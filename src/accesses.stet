@@ -68,6 +68,10 @@ pub inline fn Memory.write(edit self, address: Int, bytes: [u8]) fails Fault {
     }
   }
 
+  claim if (old self).needs_no_check(address, bytes.size, :store) {
+    Memory.passes_check never called and Memory.allows never called
+  }
+
   if not @store_at_once(address, bytes.size, (edit target) => target.copy_from(bytes)) {
     @write_in_pieces(address, bytes)
   }
@@ -78,6 +82,8 @@ inline fn Memory.store_at_once(edit self, address: Int, size: Size, store: fn(ed
   claim if (old self).is_settled() and result {
     (old self).permits_all(address, size, :store) and @has_stored(old self, address, size)
   }
+
+  claim if (old self).needs_no_check(address, size, :store) { result }
 
   if @is_immediate(address, size, :store) {
     proof if @is_settled() { takes_store(self, address, size) }
@@ -95,6 +101,10 @@ inline fn Memory.store_at_once(edit self, address: Int, size: Size, store: fn(ed
 }
 
 inline fn Memory.read_as(self, access: Access, address: Int, edit buffer: [u8]) {
+  claim if @needs_no_check(address, buffer.size, access) {
+    Memory.passes_check never called and Memory.allows never called
+  }
+
   if @is_immediate(address, buffer.size, access) {
     buffer.copy_from(@host.bytes(address, buffer.size))
   } else {
@@ -110,6 +120,7 @@ inline fn Memory.is_immediate(self, address: Int, size: Size, access: Access) ->
   }
 
   claim if @is_settled() and result { @permits_all(address, size, access) }
+  claim if @needs_no_check(address, size, access) { result }
 
   if not (@host.has_page_at(address) and is_in_one_host_page(address, size)) { return false }
   if @is_open(address, size, access) { return true }

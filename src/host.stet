@@ -34,6 +34,7 @@ pub type Entry {
 }
   claim ((@rights >> 4) & ~@rights) == 0
   claim ((@rights >> 4) & ~readiness_of(@tenure)) == 0
+  claim (@rights & readiness_of(@tenure) & ~(@rights >> 4)) == 0
 
 inline fn Entry.protection(self) -> Rights { @rights & all_rights }
 

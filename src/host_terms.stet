@@ -31,6 +31,11 @@ pub spec fn Host.entry(self, page: Int) -> Entry { @entries.get(page) else Entry
 
 pub spec fn Entry.takes_stores(self) -> Bool { @tenure is :dirty | :shared }
 
+// The page has a frame that this access can use as it is.
+pub spec fn Entry.is_ready_for(self, access: Access) -> Bool {
+  if access is :store { @takes_stores() } else { @tenure is not :unmapped | :sparse }
+}
+
 pub spec fn Entry.allowed(self) -> Protection { protection_with(@protection()) }
 
 // What a page has. Its `zeros` may have had a few stores, and its own frame is `clean` or `dirty`.

@@ -59,6 +59,13 @@ spec fn Memory.permits_all(self, address: Int, size: Int, access: Access) -> Boo
   }
 }
 
+// An access lies in one host page, which is fast for it and has a frame that's ready.
+spec fn Memory.needs_no_check(self, address: Int, size: Size, access: Access) -> Bool {
+  address.floor_mod(16384) + size <= 16384
+    and @is_fast(address, access)
+    and @host.entry(host_page_of(address)).is_ready_for(access)
+}
+
 // A fault is at the first byte of a range that can't be reached, and has that byte's cause.
 spec fn Memory.is_first_fault(self, fault: Fault, address: Int, size: Int, access: Access) -> Bool {
   address <= fault.address < address + size

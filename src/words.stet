@@ -100,6 +100,11 @@ pub inline fn Memory.store64(edit self, address: Int, value: u64) fails Fault {
 }
 
 inline fn Memory.load_word(self, address: Int, size: Size, decode: fn([u8]) -> u64) -> u64 {
+  proved require size > 0
+  claim if @needs_no_check(address, size, :load) {
+    Memory.passes_check never called and Memory.allows never called
+  }
+
   if @is_immediate(address, size, :load) { return decode(@host.bytes(address, size)) }
   @load_slowly(address, size)
 }
@@ -111,6 +116,11 @@ inline fn Memory.store_word(
   value: u64,
   encode: fn(edit [u8]),
 ) {
+  proved require size > 0
+  claim if (old self).needs_no_check(address, size, :store) {
+    Memory.passes_check never called and Memory.allows never called
+  }
+
   if @store_at_once(address, size, encode) { return }
   @store_slowly(address, size, value)
 }
