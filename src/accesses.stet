@@ -168,7 +168,12 @@ fn Memory.write_in_pieces(edit self, address: Int, bytes: [u8]) {
         and not needs_own_copy(@table.get(page_of(piece.start)))
     }
 
+    spec before = self
     @write_piece(piece.start, bytes[piece.done..piece.done + piece.size])
+
+    // The earlier pieces' stores are still noted, and so is this one's.
+    prove if before.has_noted_stores(address, piece.done) { @has_noted_stores(address, piece.done) }
+    prove if (old self).is_settled() { @has_noted_stores(piece.start, piece.size) }
   }
 }
 

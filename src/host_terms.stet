@@ -131,7 +131,8 @@ pub spec fn Host.has_written(self, before: Host, address: Int, bytes: [u8]) -> B
 }
 
 pub spec fn Host.keeps_file_bytes(self, before: Host) -> Bool {
-  every file: FileId, index: Int, offset: Offset {
+  has_sizes = every file: FileId { @size_of(file) == before.size_of(file) }
+  has_sizes and every file: FileId, index: Int, offset: Offset {
     @file_byte(file, index, offset) == before.file_byte(file, index, offset)
   }
 }
