@@ -90,8 +90,9 @@ in its host page if it's the program's own or may hold a private store, and othe
   permits it on every small page that it touches, whichever shortcut it takes. A fault gives the first
   byte that can't be reached. A store that succeeds changes no mapping or protection.
 - **The table (1).** `map_at`, `unmap` and `protect` are refused exactly when they should be, and put
-  in the table what was asked for. So does `map`, at the address that it returns. A new mapping of
-  zeros has only zeros.
+  in the table what was asked for. If `map` succeeds, it does the latter at the address that it
+  returns. A new mapping of zeros has only zeros. `write_file` and `resize_file` change no page's
+  protection, nor what it was mapped from, nor whether it's shared.
 - **Neighbors (2, 7).** Those four calls change no file, and no byte of a page outside their range.
   `protect` changes no byte at all. That includes stores to a page that has no frame yet. Outside the
   range, the table's only change is that a private page of a sealed file may become the program's own,
@@ -126,8 +127,10 @@ says what holds between calls.
   cover some of the host's steps, but not a whole access. Nor do they say that a fault leaves the
   buffer and the memory as they were, or which cause it gives.
 - That copies of writable files, and of shared mappings, keep up with their files.
-- What the calls on files do to bytes and to the table. That includes that a resize finds every
-  mapping, keeps its neighbors' stores, and leaves each host page showing the right block.
+- That a host page which goes straight through shows the right block. For private pages of a sealed
+  file, that's proved of the calls on mappings.
+- What the calls on files do to bytes, and which pages they put past the end. That includes that a
+  resize finds every mapping, and keeps its neighbors' stores.
 - That a store is counted against a host page only if there was one, and for no longer than NOTES.md
   says.
 - Which address `map` chooses, that it's free, and when there's no room. Which refusal a call gives.

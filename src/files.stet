@@ -24,6 +24,8 @@ pub fn Memory.read_file(self, file: FileId, offset: Size, edit buffer: [u8]) -> 
 
 // Like pwrite. The file grows if it has to, and its mappings show the bytes at once.
 pub fn Memory.write_file(edit self, file: FileId, offset: Size, bytes: [u8]) fails Refusal {
+  claim @table.has_mappings_of(old @table)
+
   if @host.is_sealed(file) { fail :sealed_file }
   if bytes.is_empty() { return }
   end = Size.of(offset + bytes.size) else fail :file_too_large
@@ -36,6 +38,8 @@ pub fn Memory.write_file(edit self, file: FileId, offset: Size, bytes: [u8]) fai
 
 // Like ftruncate. Mapped pages past the new end fault, even private ones that had been written.
 pub fn Memory.resize_file(edit self, file: FileId, size: Size) fails Refusal {
+  claim @table.has_mappings_of(old @table)
+
   if @host.is_sealed(file) { fail :sealed_file }
   old_size = @file_size(file)
   changed = Pages {
@@ -51,12 +55,14 @@ pub fn Memory.resize_file(edit self, file: FileId, size: Size) fails Refusal {
   for id in @mappings.near(file, changed) {
     // Only the runs that have been moved are left to settle.
     invariant if (old self).is_settled() { @is_settled_outside_all(moved) }
+    invariant @table.has_mappings_of(old @table)
 
     moved.push(@move_end_of_file(id, changed, @end_page_of(file)))
   }
 
   for done, pages in moved {
     invariant if (old self).is_settled() { @is_settled_outside_all(moved[done..]) }
+    invariant @table.has_mappings_of(old @table)
 
     @settle_pages(pages)
   }
@@ -64,6 +70,7 @@ pub fn Memory.resize_file(edit self, file: FileId, size: Size) fails Refusal {
 
 // Updates a mapping's view of the file's pages that a resize has changed, and returns where it is.
 fn Memory.move_end_of_file(edit self, id: MappingId, changed: Pages, end_page: Int) -> Pages {
+  claim @table.has_mappings_of(old @table)
   claim every other: Int {
     if (old self).is_ready_at(other, 0) { @is_ready_at(other, 0) }
   }
@@ -76,6 +83,8 @@ fn Memory.move_end_of_file(edit self, id: MappingId, changed: Pages, end_page: I
   pages = mapping.pages_showing(changed)
   end_of_bytes = mapping.pages.first + end_page - page_of(mapping.source.offset())
   for page in pages.first..pages.end {
+    invariant @table.has_mappings_of(old @table)
+
     if @table.get(page)?.mapping != id { continue }
     part = only_place(place_of(page))
     @table.change(page / parts_per_host_page, (edit group) => {

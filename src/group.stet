@@ -15,8 +15,8 @@ import ./protection {
 }
 import ./sizes { Place, Places, all_places, first_place, has_place, parts_per_host_page, place_of }
 import ./small_page {
-  Block, Contents, FilePage, Parts, SmallPage, as_detached, as_own, needs_own_copy, permits,
-  with_protection,
+  Block, Contents, FilePage, Parts, SmallPage, as_detached, as_mapped, as_own, needs_own_copy,
+  permits, with_protection,
 }
 import ./source { Source }
 import ./spares { Labels, no_label }
@@ -181,6 +181,10 @@ pub inline fn Group.put_past_end(edit self, places: Places) {
     @small_page(place) == (old self).small_page(place) or not is_detached(@small_page(place))
   }
 
+  claim every place: Place {
+    as_mapped(@small_page(place)) == as_mapped((old self).small_page(place))
+  }
+
   @flags &= ~flag_at(:has_bytes, places)
 }
 
@@ -188,6 +192,10 @@ pub inline fn Group.put_past_end(edit self, places: Places) {
 pub fn Group.bring_before_end(edit self, places: Places) {
   claim every place: Place {
     @small_page(place) == (old self).small_page(place) or not is_detached(@small_page(place))
+  }
+
+  claim every place: Place {
+    as_mapped(@small_page(place)) == as_mapped((old self).small_page(place))
   }
 
   regained = places & ~@with_bytes()
@@ -356,7 +364,13 @@ fn unpack(flags: Flags, part: Part, place: Place) -> SmallPage? {
     can_fetch: is_set(flags, :can_fetch, place),
   }
 
-  SmallPage { mapping: part.mapping, protection, contents: unpack_contents(flags, part, place) }
+  SmallPage {
+    mapping: part.mapping,
+    protection,
+    contents: unpack_contents(flags, part, place),
+    mapped_from: part.original(),
+    is_shared: is_set(flags, :is_shared, place),
+  }
 }
 
 fn unpack_contents(flags: Flags, part: Part, place: Place) -> Contents {

@@ -120,6 +120,8 @@ pub proof fn new_parts_match_source(
 
   claim new.small_page(place) is some(page)
     and page.protection == protection
+    and page.mapped_from == original
+    and page.is_shared == (source is :shared(_, _))
     and page.contents == match source {
       _ if has_place(new.past_end, place) => Contents.past_end
       :zeros => :own

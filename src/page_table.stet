@@ -3,7 +3,7 @@
 import ./group { Group, empty_group }
 import ./protection { Access }
 import ./sizes { Place, parts_per_host_page, place_of }
-import ./small_page { Parts, SmallPage, as_own, fault_cause, is_kept, needs_own_copy }
+import ./small_page { Parts, SmallPage, as_mapped, as_own, fault_cause, is_kept, needs_own_copy }
 
 // Most of an address space is never used, so the groups are allocated a chunk at a time.
 const chunk_size = 64
@@ -64,6 +64,13 @@ pub spec fn PageTable.keeps_neighbors(self, before: PageTable, address: Int, siz
     now == was
       or address <= (host_page * 4 + place) * 4096 < address + size
       or (address - 16384 < host_page * 16384 < address + size and is_kept(was, now))
+  }
+}
+
+pub spec fn PageTable.has_mappings_of(self, other: PageTable) -> Bool {
+  every host_page: Int, place: Place {
+    as_mapped(@group(host_page).small_page(place))
+      == as_mapped(other.group(host_page).small_page(place))
   }
 }
 

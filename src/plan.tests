@@ -8,10 +8,13 @@ fn own(protection: Protection) -> SmallPage? {
 }
 
 fn of_file(index: Size, sharing: Sharing) -> SmallPage? {
+  mapped_from = FilePage { file: FileId(0), index }
   SmallPage {
     mapping: MappingId(0),
     protection: read_write,
-    contents: :file(FilePage { file: FileId(0), index }, sharing),
+    contents: :file(mapped_from, sharing),
+    mapped_from,
+    is_shared: sharing is :shared,
   }
 }
 

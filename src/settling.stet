@@ -161,6 +161,7 @@ inline fn retire_copy(edit host: Host, host_page: Size, group: Group, going: Pla
 }
 
 fn Memory.settle_pages(edit self, pages: Pages) {
+  claim @table.has_mappings_of(old @table)
   claim if (old @routes).is_empty() { @routes.is_empty() }
   claim every other: Int { @is_no_worse_at(old self, other) }
   claim every other: Int {
@@ -168,6 +169,7 @@ fn Memory.settle_pages(edit self, pages: Pages) {
   }
 
   for host_page in pages.first_host_page()..pages.end_host_page() {
+    invariant @table.has_mappings_of(old @table)
     invariant if (old @host).has_true_spares() { @host.has_true_spares() }
     invariant every other: Int { @is_no_worse_at(old self, other) }
     invariant every other: Int {

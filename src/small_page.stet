@@ -29,7 +29,15 @@ pub fn Contents.origin(self) -> (FilePage, Sharing)? {
   }
 }
 
-pub data SmallPage { mapping: MappingId, protection: Protection, contents: Contents }
+// A page remembers what it was mapped from even while it's `own` or `past_end`, since a resize can
+// make it show that again. A page of zeros isn't shared, and its `mapped_from` means nothing.
+pub data SmallPage {
+  mapping: MappingId,
+  protection: Protection,
+  contents: Contents,
+  mapped_from: FilePage = FilePage { file: FileId(0), index: 0 },
+  is_shared: Bool = false,
+}
 
 // The four small pages that share a host page. One that isn't mapped is none.
 pub type Parts = [SmallPage?; 4]
@@ -54,6 +62,11 @@ pub spec fn as_own(page: SmallPage?) -> SmallPage? {
 // A page is as it was, unless it was sealed and has become the program's own.
 pub spec fn is_kept(was: SmallPage?, now: SmallPage?) -> Bool {
   now == was or now == as_detached(was)
+}
+
+// A page's mapping, protection and source, whatever its contents.
+pub spec fn as_mapped(page: SmallPage?) -> SmallPage? {
+  if page is some(mapped) { SmallPage { ..mapped, contents: :past_end } } else { none }
 }
 
 pub spec fn with_protection(page: SmallPage?, protection: Protection) -> SmallPage? {

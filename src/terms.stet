@@ -18,7 +18,12 @@ spec fn Memory.is_new_page(
 
   mapped = page else return false
   offset = source.offset() + distance
-  mapped.protection == protection and match (source, mapped.contents) {
+  is_as_asked = mapped.protection == protection
+    and mapped.is_shared == (source is :shared(_, _))
+    and (source is :zeros
+      or (source.file() == mapped.mapped_from.file and mapped.mapped_from.index * 4096 == offset))
+
+  is_as_asked and match (source, mapped.contents) {
     (:zeros, :own) => true
     (:private(file, _) | :shared(file, _), :past_end) => offset >= @host.size_of(file)
     (:private(file, _), :sealed(shown)) =>
@@ -38,10 +43,8 @@ spec fn Memory.is_page_at(self, page: FilePage, file: FileId, offset: Int) -> Bo
 spec fn Memory.can_protect(self, host_page: Int, place: Place, protection: Protection) -> Bool {
   opaque
 
-  group = @table.group(host_page)
-  is_shared = has_place(group.mapped_as_shared(), place)
-  group.small_page(place) is not none
-    and not (protection.can_store and is_shared and @host.has_sealed(group.parts[place].file))
+  @table.group(host_page).small_page(place) is some(page)
+    and not (protection.can_store and page.is_shared and @host.has_sealed(page.mapped_from.file))
 }
 
 spec fn Memory.can_protect_all(self, start: Int, end: Int, protection: Protection) -> Bool {
