@@ -146,6 +146,6 @@ each one the test checks every page's bytes, the fast paths, what goes straight 
 report. Some runs stay with pages that have no frame, with saved copies or with `map`. A short run of
 the typesetter's work is compared with that machine too.
 
-test/against_linux.sh compares 400,000 calls with a real Linux kernel, including words of every size
-and `map` with a file. It leaves out `read`, `write`, `fetch`, `read_file`, sealed files, and the
-places where NOTES.md says that real machines differ.
+test/against_linux.sh compares 500,000 calls with a real Linux kernel, where a read-only file stands
+in for a sealed one. It leaves out `write`, `fetch`, and the places where NOTES.md says that real
+machines differ.

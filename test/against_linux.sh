@@ -11,4 +11,4 @@ mkdir -p tmp
 cc -o tmp/record test/linux/record.c
 stet build test/linux/replay.stet -o tmp/replay
 tmp/record > tmp/recording.txt
-[ "$(tmp/replay < tmp/recording.txt)" = "400000 calls agree" ]
+[ "$(tmp/replay < tmp/recording.txt)" = "500000 calls agree" ]

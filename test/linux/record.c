@@ -1,6 +1,7 @@
 // Makes random memory calls on the real kernel, and prints each with its outcome for replay.stet.
 #define _GNU_SOURCE
 #include <errno.h>
+#include <fcntl.h>
 #include <setjmp.h>
 #include <signal.h>
 #include <stdint.h>
@@ -10,7 +11,8 @@
 #include <sys/mman.h>
 #include <unistd.h>
 
-enum { PAGE = 4096, PAGES = 16, FILE_PAGES = 10, PLACED_PAGES = 20, STEPS = 400000 };
+enum { PAGE = 4096, PAGES = 16, FILE_PAGES = 10, PLACED_PAGES = 20, STEPS = 500000 };
+enum { SEALED_SIZE = 35000 };
 
 typedef volatile union __attribute__((packed)) {
   uint8_t of1;
@@ -25,7 +27,7 @@ static char *const base = (char *)0x200000000000;
 // The one mapping whose address the kernel chose.
 static char *placed;
 
-static int file;
+static int file, sealed_file;
 static long file_size;
 static sigjmp_buf after_fault;
 static siginfo_t fault;
@@ -54,6 +56,12 @@ static void zero_tail(void) {
   munmap(last, PAGE);
 }
 
+static const char *outcome(int failed) {
+  if (!failed) return "ok";
+  if (errno != ENOMEM && errno != EACCES) abort();
+  return errno == ENOMEM ? "not_mapped" : "sealed_file";
+}
+
 static void change_mappings(void) {
   int is_whole = below(2);
   long first = is_whole ? below(PAGES / 4) * 4 : below(PAGES);
@@ -65,16 +73,17 @@ static void change_mappings(void) {
     printf("unmap %ld %ld = ok\n", address, size);
   } else if (choice < 3) {
     int failed = mprotect(base + address, size, protection);
-    if (failed && errno != ENOMEM) abort();
-    printf("protect %ld %ld %d = %s\n", address, size, protection, failed ? "not_mapped" : "ok");
+    printf("protect %ld %ld %d = %s\n", address, size, protection, outcome(failed));
   } else {
     static const char *names[] = {"zeros", "private", "shared"};
     static const int flags[] = {MAP_PRIVATE | MAP_ANONYMOUS, MAP_PRIVATE, MAP_SHARED};
-    int kind = below(3);
+    int kind = below(3), is_sealed = below(3) == 0;
+    int source = kind == 0 ? -1 : is_sealed ? sealed_file : file;
     long offset = kind == 0 ? 0 : (below(2) ? first % 4 + 4 * below(2) : below(8)) * PAGE;
-    if (mmap(base + address, size, protection, flags[kind] | MAP_FIXED, kind ? file : -1, offset)
-        == MAP_FAILED) abort();
-    printf("map_%s %ld %ld %d %ld = ok\n", names[kind], address, size, protection, offset);
+    void *mapped = mmap(base + address, size, protection, flags[kind] | MAP_FIXED, source, offset);
+    const char *result = outcome(mapped == MAP_FAILED);
+    if (is_sealed) printf("sealed ");
+    printf("map_%s %ld %ld %d %ld = %s\n", names[kind], address, size, protection, offset, result);
   }
 }
 
@@ -119,6 +128,44 @@ static void store(Word *word, int size, uint64_t value) {
   else word->of8 = value;
 }
 
+static void print_fault(char *start) {
+  const char *cause = fault.si_signo == SIGBUS ? "past_end_of_file"
+      : fault.si_code == SEGV_MAPERR ? "unmapped" : "protected";
+  printf("%s at %ld\n", cause, (char *)fault.si_addr - start);
+}
+
+// It reads in order, so a fault is at the first byte that can't be reached.
+static uint32_t checksum(volatile uint8_t *bytes, long size) {
+  uint32_t sum = size;
+  for (long at = 0; at < size; at++) sum = sum * 31 + bytes[at];
+  return sum;
+}
+
+static void read_run(void) {
+  long address = near_page_edge(PAGES - 3), size = below(3 * PAGE);
+  printf("read %ld %ld = ", address, size);
+  if (sigsetjmp(after_fault, 1)) print_fault(base);
+  else printf("%u\n", checksum((uint8_t *)base + address, size));
+}
+
+static void read_file(void) {
+  uint8_t buffer[3 * PAGE];
+  long offset = near_page_edge(FILE_PAGES), size = below(sizeof buffer);
+  long count = pread(file, buffer, size, offset);
+  if (count < 0) abort();
+  printf("read_file %ld %ld = %u\n", offset, size, checksum(buffer, count));
+}
+
+// A file that's only open for reading stands in for a sealed one, since kernels differ on how a
+// file with real seals may be mapped.
+static int open_sealed_file(void) {
+  FILE *contents = fopen("tmp/sealed", "w");
+  if (!contents) abort();
+  for (int at = 0; at < SEALED_SIZE; at++) fputc(at % 251, contents);
+  if (fclose(contents)) abort();
+  return open("tmp/sealed", O_RDONLY);
+}
+
 // Addresses are printed as distances from `base`, or from the start of the placed mapping.
 static void access_word(void) {
   int is_placed = placed && below(4) == 0, size = 1 << below(4);
@@ -126,9 +173,7 @@ static void access_word(void) {
   long address = near_page_edge(is_placed ? FILE_PAGES / 2 : PAGES);
   if (is_placed) printf("placed ");
   if (sigsetjmp(after_fault, 1)) {
-    const char *cause = fault.si_signo == SIGBUS ? "past_end_of_file"
-        : fault.si_code == SEGV_MAPERR ? "unmapped" : "protected";
-    printf("%s at %ld\n", cause, (char *)fault.si_addr - start);
+    print_fault(start);
   } else if (below(3)) {
     printf("load %d %ld = ", size, address);
     printf("%lu\n", load((Word *)(start + address), size));
@@ -145,12 +190,15 @@ int main(void) {
   sigaction(SIGSEGV, &action, NULL);
   sigaction(SIGBUS, &action, NULL);
   file = memfd_create("record", 0);
-  if (file < 0) abort();
+  sealed_file = open_sealed_file();
+  if (file < 0 || sealed_file < 0) abort();
   for (int step = 0; step < STEPS; step++) {
-    int choice = below(26);
+    int choice = below(28);
     if (choice < 3) change_mappings();
     else if (choice == 3) change_file();
     else if (choice == 4) place_mapping();
+    else if (choice == 5) read_run();
+    else if (choice == 6) read_file();
     else access_word();
   }
 }

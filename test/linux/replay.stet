@@ -6,18 +6,22 @@ import smallpages { Fault, FileId, Memory, Protection, Refusal, Source, no_acces
 // The fixed mappings, and the accesses to them, are all below this.
 const fence = 0x11000
 
+const sealed_size = 35_000
+
 // The one mapping whose address the package chose.
 data Placed { address: Int = 0, size: Int = 0 }
 
 fn main() -> u8 {
   var memory = Memory.new(), placed = Placed {}
   memory.map_at(fence, 1, no_access)
-  file = memory.add_file([], :writable)
+  writable = memory.add_file([], :writable)
+  sealed = memory.add_file(List.filled_by(sealed_size, at => u8(at % 251)), :sealed)
   recording = io.read_stdin().utf8_lossy()
   lines = recording.lines()
   for index, line in lines {
-    (call, expected) = line.trim_prefix("placed ").cut_text(" = ")
+    (call, expected) = line.trim_prefix("placed ").trim_prefix("sealed ").cut_text(" = ")
     start = if line.starts_with("placed ") { placed.address } else { 0 }
+    file = if line.starts_with("sealed ") { sealed } else { writable }
     outcome = replay(edit memory, edit placed, file, call, start) catch failure {
       match failure {
         Fault(fault) => "{fault.cause.name} at {fault.address - start}"
@@ -61,6 +65,16 @@ fn replay(edit memory: Memory, edit placed: Placed, file: FileId, call: Str, sta
     ("load", [2, at]) => return "{memory.load16(start + at)}"
     ("load", [4, at]) => return "{memory.load32(start + at)}"
     ("load", [8, at]) => return "{memory.load64(start + at)}"
+    ("read", [address, size]) => {
+      var buffer = List.filled(size, u8(0))
+      memory.read(address, edit buffer)
+      return "{checksum(buffer)}"
+    }
+    ("read_file", [offset, size]) => {
+      var buffer = List.filled(size, u8(0))
+      count = memory.read_file(file, offset, edit buffer)
+      return "{checksum(buffer[..count])}"
+    }
     else => panic("an unknown call")
   }
 
@@ -71,6 +85,12 @@ fn Placed.replace(edit self, edit memory: Memory, size: Int, allowed: Protection
   if @size > 0 { memory.unmap(@address, @size) }
   @address = memory.map(size, allowed, source)
   @size = size
+}
+
+fn checksum(bytes: [u8]) -> u32 {
+  var sum = u32(bytes.size)
+  for byte in bytes { sum = sum *% 31 +% u32(byte) }
+  sum
 }
 
 fn protection(bits: Int) -> Protection {
