@@ -11,6 +11,17 @@
 - **Should a private mapping see later changes to its file?** On Linux each small page does, until
   its own first store, so it does here. The price is that stores to a private mapping of a writable
   file are checked until all four parts have had one, even if it's aligned. Sealed files don't pay it.
+- **Should a page that allows stores always allow loads?** Here loading, storing and fetching are
+  separate rights, as POSIX permits, so a load from a store-only page faults. On x86 Linux it
+  succeeds, and an old program may rely on that. For now, its caller has to add `can_load`.
+- **Should a long `write` that faults store the bytes before the fault?** Here it stores nothing, as
+  a single word's store doesn't. A real `memcpy` or string instruction leaves some of them stored.
+- **Should a shared and a private mapping of one block go straight through where they meet?** That
+  host page is copied, though both are aligned, because the host maps a page as one or the other. It
+  could borrow the file's memory until its first private store, which would save 16 KiB there.
+- **May a hole in a file take memory just because it's mapped?** It does, so mapping an empty file of
+  2 GiB takes 2 GiB at once, even with no access, and unmapping doesn't free it. Linux waits for an
+  access. To do that, the host would have to find every page that shows a block when it's first written.
 
 ## Rules that must always hold
 1. The program sees exactly the bytes and faults that it would on a small-page machine.
@@ -26,14 +37,11 @@
   one block of a sealed file, whatever calls mapped them and whatever was there before. Once the
   program has stored to it, it may stay a copy until all of it is unmapped, or one call maps over
   all of it. A store that faults on a later page counts.
-- Loading, storing and fetching are separate rights. None implies another, though on some
-  real processors a page that allows any access can be read.
 - A page that both forbids an access and is past the end of its file gives the protection fault.
 - What a shared mapping stores after a file's end, in its last small page, is seen by the file's
   other mappings but not by `read_file`. It's zeroed when the file is resized or grows. Real file
   systems differ on this.
-- A write that faults stores nothing, however long it is. The private pages before the fault still
-  stop following their file.
+- When a write faults, the private pages before the fault still stop following their file.
 - `protect` stops at the first page that it can't change, and the earlier ones stay changed. A range
   that leaves the address space, and any other refused call, changes nothing.
 - Shrinking a file discards the private pages past its new end, even those that were written.

@@ -1,7 +1,8 @@
 # smallpages
 
 A Stet package that gives an old program 4 KiB mappings and protections on a simulated host whose
-pages are 16 KiB. The program sees the bytes and faults that it would on Linux with small pages.
+pages are 16 KiB. The program sees the bytes and faults that it would on Linux with small pages,
+apart from the few differences in NOTES.md.
 
 Aligned file mappings go straight through, and awkward ones are copied. A host page allows only what
 all four of its parts allow, and any other access is checked against the small pages. A report names
@@ -35,7 +36,7 @@ demo/main.stet loads a whole program, with files. Try it with
 
 | Call | What it does |
 |-|-|
-| `Memory.new(size)` | Makes an address space, of 4 GiB by default. Empty, it takes well under 1 MB of real memory. |
+| `Memory.new(size)` | Makes an address space, of 4 GiB by default. Empty, it takes well under 1 MB of real memory. The size has to be a multiple of 4 KiB. |
 | `map(size, protection, source, name)` | Maps at an address that suits the host, and returns it. |
 | `map_at(address, size, protection, source, name)` | Maps over whatever is there, like `MAP_FIXED`. |
 | `unmap(address, size)`, `protect(address, size, protection)` | Like `munmap` and `mprotect`. |
@@ -48,7 +49,8 @@ demo/main.stet loads a whole program, with files. Try it with
 
 A source is `:zeros` (the default), `:private(file, offset)` or `:shared(file, offset)`. An access
 fails with a `Fault` where a real machine would raise a signal, and the other calls fail with a
-`Refusal` where it would return an error.
+`Refusal` where it would return an error. A file's id only has a meaning in the address space that
+returned it.
 
 ## Reading the report
 
@@ -61,6 +63,9 @@ fails with a `Fault` where a real machine would raise a signal, and the other ca
 | `shared_copy` | Stores, which have to reach the file | Align the mapping with its file, as `map` does. |
 | `stale_copy` | Loads and fetches, while an aligned mapping can write to the original | The same. |
 
+An aligned mapping is copied too in a host page that it shares with other bytes: zeros, another
+block, a private page that has been stored to, or a private mapping beside a shared one.
+
 ## Speed and memory
 
 bench/typesetter.stet is a long run of a typesetting program, with 310 million accesses and 200,000
@@ -72,6 +77,7 @@ bench/main.stet on that machine, where a plain array's access took 0.6 ns.
 | On the fast path, or checked against its small page | 1 to 2 ns |
 | A load from zeros that have had only a few stores | 5 ns |
 | A store to a shared copy | 22 ns, or in the typesetter's runs of stores to one page, 2.5 ns |
+| A checked store to a shared page that goes straight through | 25 ns |
 | A load from a stale copy | 15 ns |
 
 A host page of zeros keeps just the bytes around its stores, in about 300 bytes, until it has had
@@ -79,6 +85,12 @@ A host page of zeros keeps just the bytes around its stores, in about 300 bytes,
 then. The host also keeps up to 1.5 MiB of copies that awkward mappings of sealed files have
 finished with, in case they're mapped again. Other memory that's unmapped is used again, but isn't
 given back until the address space is dropped.
+
+A block of a file takes memory once it's written or mapped straight through, even if it's a hole, and
+keeps it until it's cut off. A resize takes time for the pages that it adds or cuts, in each mapping
+that was made of them and still has a page, and not for the rest of the file. An address space
+reserves 8 bytes for each host page, so one of 2^40 bytes works, and one of 2^47 may run out of
+memory.
 
 ## What's proved
 
@@ -137,7 +149,8 @@ says what holds between calls.
 - The report's counts, addresses, reasons, order and text, and that a mapping keeps its name.
 - That a page gets a frame that's ready, which for zeros and private pages takes some stores. Also
   that loads and fetches from other copies of files are fast, unless the copy is stale.
-- That memory is used again.
+- That memory is used again, and that a call on a few pages doesn't slow down among many other
+  mappings, blocks or files (test/crowds.stet).
 
 Indexes and arithmetic that the compiler couldn't prove are checked at run time.
 
