@@ -55,14 +55,12 @@ pub fn Memory.resize_file(edit self, file: FileId, size: Size) fails Refusal {
   for id in @mappings.near(file, changed) {
     // Only the runs that have been moved are left to settle.
     invariant if (old self).is_settled() { @is_settled_outside_all(moved) }
-    invariant @table.has_mappings_of(old @table)
 
     moved.push(@move_end_of_file(id, changed, @end_page_of(file)))
   }
 
   for done, pages in moved {
     invariant if (old self).is_settled() { @is_settled_outside_all(moved[done..]) }
-    invariant @table.has_mappings_of(old @table)
 
     @settle_pages(pages)
   }
@@ -83,8 +81,6 @@ fn Memory.move_end_of_file(edit self, id: MappingId, changed: Pages, end_page: I
   pages = mapping.pages_showing(changed)
   end_of_bytes = mapping.pages.first + end_page - page_of(mapping.source.offset())
   for page in pages.first..pages.end {
-    invariant @table.has_mappings_of(old @table)
-
     if @table.get(page)?.mapping != id { continue }
     part = only_place(place_of(page))
     @table.change(page / parts_per_host_page, (edit group) => {

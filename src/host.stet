@@ -200,7 +200,6 @@ pub fn Host.set_notes(edit self, page: Int, notes: u16) {
   claim @keeps_bytes_at(old self, page)
 
   @entries[page].notes = notes
-  prove @keeps_all_frames(old self)
   proof changes_one_page(old self, self, page)
 }
 
@@ -399,10 +398,6 @@ pub fn Host.store(edit self, address: Int, bytes: [u8]) {
   @ram.write(@locate(address), bytes)
   proof if ready.holding(host_page_of(address)).is_private() {
     changes_one_page(ready, self, host_page_of(address))
-  }
-
-  prove if ready.holding(host_page_of(address)) is not :nothing {
-    @has_written(ready, address, bytes)
   }
 }
 

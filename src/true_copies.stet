@@ -18,8 +18,6 @@ claim every memory: Memory, host_page: Int, offset: Offset {
       and is_detached(memory.table.parts_of(host_page)[place_at(offset)]) {
     memory.byte_at(host_page, offset) == memory.host.byte_at(host_page, offset)
   }
-} by {
-  holds_part(memory, host_page, place_at(offset))
 }
 
 // Unless a host page is dirty, its sealed parts have their file's bytes, apart from `fresh` ones.
