@@ -42,6 +42,8 @@ inline fn Memory.change_group(edit self, host_page: Size, places: Places, change
 
   proof leaves_other_pages(old self, self, host_page)
 
+  // A page that follows no file has no copies to record, so it's settled already.
+  proof places_describe_parts(@table.group(host_page))
   prove @table.group(host_page).is_in_aliases == (old @table).group(host_page).is_in_aliases
   prove if not has_aliases {
     every place: Place { copy_in(@table.parts_of(host_page), place) is none }
