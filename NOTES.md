@@ -1,24 +1,9 @@
 # Notes
 
 ## Open questions about the spec
-- **Which small-page machine?** The spec names none. This package follows Linux with 4 KiB pages,
-  also where POSIX leaves the choice open.
-- **Is a page uniform as soon as its four protections agree?** Not always, or the program would see
-  wrong bytes. A write to a copy of a shared file has to reach the file, for example. Exact bytes
-  come first, so a host page is uniform when its four parts have one protection, and are either all
-  the program's own memory or one aligned block of a file. A private page of a sealed file counts as
-  either. Other pages keep the fast path for each kind of access that is safe without a check.
-- **Should a private mapping see later changes to its file?** On Linux each small page does, until
-  its own first store, so it does here. The price is that stores to a private mapping of a writable
-  file are checked until all four parts have had one, even if it's aligned. Sealed files don't pay it.
 - **Should a page that allows stores always allow loads?** Here loading, storing and fetching are
   separate rights, as POSIX permits, so a load from a store-only page faults. On x86 Linux it
   succeeds, and an old program may rely on that. For now, its caller has to add `can_load`.
-- **Should a long `write` that faults store the bytes before the fault?** Here it stores nothing, as
-  a single word's store doesn't. A real `memcpy` or string instruction leaves some of them stored.
-- **Should a shared and a private mapping of one block go straight through where they meet?** That
-  host page is copied, though both are aligned, because the host maps a page as one or the other. It
-  could borrow the file's memory until its first private store, which would save 16 KiB there.
 - **May a hole in a file take memory just because it's mapped?** It does, so mapping an empty file of
   2 GiB takes 2 GiB at once, even with no access, and unmapping doesn't free it. Linux waits for an
   access. To do that, the host would have to find every page that shows a block when it's first written.
@@ -33,6 +18,15 @@
 7. A private store never reaches the file, and is never lost when a neighbor is mapped or unmapped.
 
 ## Other rules
+- The small-page machine is Linux on x86 with 4 KiB pages, also where POSIX leaves the choice open.
+- Exact bytes outrank the fast path. So a host page is uniform when its four parts have one
+  protection, and are either all the program's own memory or one aligned block of a file. A private
+  page of a sealed file counts as either. Other pages keep the fast path for each kind of access that
+  is safe without a check.
+- A private small page follows its file until its own first store. So stores to a private mapping of
+  a writable file are checked until all four parts have had one, even if it's aligned.
+- A long `write` that faults stores nothing, though a real string instruction would leave some bytes.
+- A host page where a shared and a private mapping meet may be a copy, even if both are aligned.
 - A host page goes straight through when all its parts that have bytes are private and line up with
   one block of a sealed file, whatever calls mapped them and whatever was there before. Once the
   program has stored to it, it may stay a copy until all of it is unmapped, or one call maps over
