@@ -62,6 +62,11 @@ spec fn Memory.permits_all(self, address: Int, size: Int, access: Access) -> Boo
   }
 }
 
+// Wherever a store would succeed, so does a load.
+claim every memory: Memory, address: Int, size: Int {
+  if memory.permits_all(address, size, :store) { memory.permits_all(address, size, :load) }
+}
+
 // An access lies in one host page, which is fast for it and has a frame that's ready.
 spec fn Memory.needs_no_check(self, address: Int, size: Size, access: Access) -> Bool {
   address.floor_mod(16384) + size <= 16384

@@ -84,7 +84,7 @@ pub fn Machine.fault(self, address: Int, size: Int, access: Access) -> Fault? {
   while at < address + size {
     page = @pages.get(at / 4096) else return Fault { address: at, access, cause: :unmapped }
     is_allowed = match access {
-      :load => page.protection.can_load
+      :load => page.protection.can_load or page.protection.can_store
       :store => page.protection.can_store
       :fetch => page.protection.can_fetch
     }

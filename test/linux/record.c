@@ -41,9 +41,10 @@ static long below(long limit) { return random() % limit; }
 
 static long near_page_edge(int pages) { return labs(below(pages + 1) * PAGE - 8 + below(16)); }
 
-// Only protections that the hardware gives exactly.
+// Every protection without PROT_EXEC, since processors differ on whether that allows loads.
 static int random_protection(void) {
-  return below(3) ? PROT_READ | PROT_WRITE : below(3) ? PROT_READ : PROT_NONE;
+  if (below(3)) return below(3) ? PROT_READ | PROT_WRITE : PROT_WRITE;
+  return below(3) ? PROT_READ : PROT_NONE;
 }
 
 // File systems differ on whether a resize zeroes what was stored after the end, so it's done here.
