@@ -1,9 +1,6 @@
 # Notes
 
 ## Open questions about the spec
-- **Should a page that allows stores always allow loads?** Here loading, storing and fetching are
-  separate rights, as POSIX permits, so a load from a store-only page faults. On x86 Linux it
-  succeeds, and an old program may rely on that. For now, its caller has to add `can_load`.
 - **May a hole in a file take memory just because it's mapped?** It does, so mapping an empty file of
   2 GiB takes 2 GiB at once, even with no access, and unmapping doesn't free it. Linux waits for an
   access. To do that, the host would have to find every page that shows a block when it's first written.
@@ -16,9 +13,12 @@
 5. Aligned file mappings go straight through, and only awkward ones are copied.
 6. The report names every mapping that has lost the fast path, and no other.
 7. A private store never reaches the file, and is never lost when a neighbor is mapped or unmapped.
+8. Wherever a store would succeed, so does a load.
 
 ## Other rules
 - The small-page machine is Linux on x86 with 4 KiB pages, also where POSIX leaves the choice open.
+- Faults, fast paths and the report treat a page that may be stored to as if it had been given the
+  right to load too. No other right implies another, so a load from a fetch-only page faults.
 - Exact bytes outrank the fast path. So a host page is uniform when its four parts have one
   protection, and are either all the program's own memory or one aligned block of a file. A private
   page of a sealed file counts as either. Other pages keep the fast path for each kind of access that

@@ -47,7 +47,8 @@ demo/main.stet loads a whole program, with files. Try it with
 | `report()` | Names the mappings that have lost the fast path. Print it, or read its `losses`. |
 | `is_fast(address, access)`, `is_straight_through(address)` | Say how the host serves one address. |
 
-A source is `:zeros` (the default), `:private(file, offset)` or `:shared(file, offset)`. An access
+A protection gives the rights to load, store and fetch, and the right to store brings the right to
+load. A source is `:zeros` (the default), `:private(file, offset)` or `:shared(file, offset)`. An access
 fails with a `Fault` where a real machine would raise a signal, and the other calls fail with a
 `Refusal` where it would return an error. A file's id only has a meaning in the address space that
 returned it.
@@ -101,6 +102,7 @@ in its host page if it's the program's own or may hold a private store, and othe
 - **Faults (1).** Each load, store, `read`, `write` and `fetch` succeeds exactly when the table
   permits it on every small page that it touches, whichever shortcut it takes. A fault gives the first
   byte that can't be reached. A store that succeeds changes no mapping or protection.
+- **Loads (8).** Wherever a store would succeed, so does a load.
 - **The table (1).** `map_at`, `unmap` and `protect` are refused exactly when they should be, and put
   in the table what was asked for. If `map` succeeds, it does the latter at the address that it
   returns. A new mapping of zeros has only zeros. `write_file` and `resize_file` change no page's

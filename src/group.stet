@@ -11,7 +11,7 @@ import ./plan {
 }
 import ./protection {
   Access, PartRights, Protection, Rights, all_rights, all_rights_at, common_rights, for_every_part,
-  part_has_right, protection_with, right_to,
+  part_has_right, protection_with, right_to, with_implied_loads,
 }
 import ./sizes { Place, Places, all_places, first_place, has_place, parts_per_host_page, place_of }
 import ./small_page {
@@ -214,7 +214,7 @@ pub inline fn Group.permitted(self) -> PartRights {
     part_has_right(result, place, access) == permits(@small_page(place), access)
   }
 
-  u16.wrap(@flags) & all_rights_at(@with_bytes())
+  with_implied_loads(u16.wrap(@flags)) & all_rights_at(@with_bytes())
 }
 
 // Whether the host page goes straight through.
@@ -291,7 +291,7 @@ pub inline fn Group.rights_in_place(self, is_stale: Bool) -> PartRights {
 
 pub inline fn Group.fast_rights(self, is_direct: Bool, is_stale: Bool) -> Rights {
   claim every access: Access {
-    protection_with(result).allows(access) == every place in 0..4 {
+    protection_with(result).has_right_to(access) == every place in 0..4 {
       permits(@small_page(place), access)
         and ((is_direct and @shared() != 0) or not @goes_to_file(place, access, is_stale))
     }

@@ -53,7 +53,7 @@ proof fn sets_rights(flags: Flags, places: Places, protection: Protection) {
 
 proof fn common_rights_by_place(rights: PartRights) {
   claim every access: Access {
-    protection_with(common_rights(rights)).allows(access)
+    protection_with(common_rights(rights)).has_right_to(access)
       == every place in 0..4 { part_has_right(rights, place, access) }
   }
 }
@@ -71,12 +71,12 @@ proof fn masks_by_place(rights: PartRights, places: Places, is_stale: Bool) {
 
 proof fn fast_rights_by_place(group: Group, is_stale: Bool) {
   claim every access: Access {
-    protection_with(common_rights(group.permitted())).allows(access)
+    protection_with(common_rights(group.permitted())).has_right_to(access)
       == every place in 0..4 { permits(group.small_page(place), access) }
   }
 
   claim every access: Access {
-    protection_with(common_rights(group.rights_in_place(is_stale))).allows(access)
+    protection_with(common_rights(group.rights_in_place(is_stale))).has_right_to(access)
       == every place in 0..4 {
         permits(group.small_page(place), access) and not group.goes_to_file(place, access, is_stale)
       }
@@ -98,12 +98,12 @@ pub proof fn fast_rights_are_planned(group: Group, has_fast_writer: Bool) {
 
   places_describe_parts(group)
   prove every access: Access {
-    fast.allows(access)
+    fast.has_right_to(access)
       == is_unobstructed(group.small_pages(), not is_direct, has_fast_writer, access)
   }
 
   spec planned = plan_for(group.small_pages(), has_fast_writer).protection
-  prove every access: Access { fast.allows(access) == planned.allows(access) }
+  prove every access: Access { fast.has_right_to(access) == planned.has_right_to(access) }
 }
 
 pub proof fn new_parts_match_source(

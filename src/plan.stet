@@ -43,7 +43,7 @@ pub fn plan_for(parts: Parts, has_fast_writer: Bool) -> Plan {
   claim suits(result.protection, parts)
   claim result.backing == backing_for(parts)
   claim every access: Access {
-    result.protection.allows(access)
+    result.protection.has_right_to(access)
       == is_unobstructed(parts, result.backing is :assembled(_), has_fast_writer, access)
   }
 
@@ -141,9 +141,10 @@ pub fn rights_in_place(parts: Parts, has_fast_writer: Bool) -> PartRights {
   var rights: PartRights = 0
   for place, part in parts {
     page = part else continue
+    granted = Protection { ..page.protection, can_load: page.protection.allows(:load) }
     allowed = match page.contents {
-      :own | :sealed(_) => page.protection
-      :file(_, _) if not is_stale => Protection { ..page.protection, can_store: false }
+      :own | :sealed(_) => granted
+      :file(_, _) if not is_stale => Protection { ..granted, can_store: false }
       :file(_, _) | :past_end => no_access
     }
 
@@ -159,7 +160,7 @@ pub spec fn suits(protection: Protection, parts: Parts) -> Bool {
   opaque
 
   every access: Access {
-    if protection.allows(access) {
+    if protection.has_right_to(access) {
       all_permit(parts, access)
     } else {
       not (all_permit(parts, access) and is_uniform(parts, access))

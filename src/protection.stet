@@ -4,7 +4,7 @@ import ./sizes { Place, Places }
 
 pub type Access = load | store | fetch
 
-// The three rights are independent, so a page that can be written needn't be readable.
+// The rights that a page is asked to have.
 pub data Protection { can_load: Bool = false, can_store: Bool = false, can_fetch: Bool = false }
 
 pub const no_access = Protection {}
@@ -12,7 +12,13 @@ pub const read_only = Protection { can_load: true }
 pub const read_write = Protection { can_load: true, can_store: true }
 pub const read_execute = Protection { can_load: true, can_fetch: true }
 
+// The right to store brings the right to load, as on x86. No other right implies another.
 pub fn Protection.allows(self, access: Access) -> Bool {
+  @has_right_to(access) or (access is :load and @can_store)
+}
+
+// The host takes its own protections literally.
+internal fn Protection.has_right_to(self, access: Access) -> Bool {
   match access {
     :load => @can_load
     :store => @can_store
@@ -59,6 +65,11 @@ pub inline fn for_every_part(rights: Rights) -> PartRights {
   u16(rights & 1) * 0xf + u16(rights & 2) * 0x78 + u16(rights & 4) * 0x3c0
 }
 
+// Adds the right to load to each part that has the right to store.
+pub inline fn with_implied_loads(rights: PartRights) -> PartRights {
+  rights | ((rights >> 4) & 0xf)
+}
+
 // The rights that all four parts have.
 pub inline fn common_rights(rights: PartRights) -> Rights {
   pairs = rights & (rights >> 1)
@@ -68,3 +79,5 @@ pub inline fn common_rights(rights: PartRights) -> Rights {
 
 expect Access.all.filter(access => read_write.allows(access)) == [:load, :store]
 expect Access.all.filter(access => read_execute.allows(access)) == [:load, :fetch]
+expect Access.all.filter(access => Protection { can_store: true }.allows(access)) == [:load, :store]
+expect Access.all.filter(access => Protection { can_fetch: true }.allows(access)) == [:fetch]

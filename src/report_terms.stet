@@ -7,7 +7,7 @@ spec fn Memory.has_lost(self, host_page: Int, place: Place, access: Access) -> B
   opaque
 
   permits(@table.group(host_page).small_page(place), access)
-    and not @host.protection_of(host_page).allows(access)
+    and not @host.protection_of(host_page).has_right_to(access)
 }
 
 spec fn Memory.mapping_at(self, host_page: Int, place: Place) -> MappingId {
@@ -84,7 +84,8 @@ proof fn lost_rights(memory: Memory, host_page: Int) {
 proof fn removes_rights(rights: PartRights, removed: Rights) {
   claim every place: Place, access: Access {
     part_has_right(rights & ~for_every_part(removed), place, access)
-      == (part_has_right(rights, place, access) and not protection_with(removed).allows(access))
+      == (part_has_right(rights, place, access)
+        and not protection_with(removed).has_right_to(access))
   }
 }
 
