@@ -47,6 +47,28 @@ test "zeros take a frame only once they've had many stores, or a wide one" {
   expect memory.load8(0x100) == 9 and memory.load64(0x101c) == 0x0403_0201_0000
 }
 
+type Spot = Int where 0 <= it < 0x4000 - 100
+data Store { at: Spot, size: Int where 1 <= it <= 100 }
+
+test "a uniform page takes loads and fetches at once, and stores after its first" (
+  stores: List<Store>,
+) {
+  var memory = Memory.new(0x4000)
+  file = memory.add_file([1; 0x5000], :sealed)
+  source = each(Source.zeros, Source.private(file, 0), Source.private(file, 0x1000))
+  memory.map_at(0, 0x4000, Protection { ..read_write, can_fetch: true }, source)
+  expect memory.host.is_open(0, :load) and memory.host.is_open(0, :fetch)
+  for store in stores {
+    if store.size == 4 {
+      memory.store32(store.at, 9)
+    } else {
+      memory.write(store.at, List.filled(store.size, u8(9)))
+    }
+
+    expect Access.all.all(access => memory.host.is_open(0, access))
+  }
+}
+
 test "spare copies don't pile up" {
   var memory = Memory.new(0x8000)
   file = memory.add_file([1; 0x20000], :sealed)

@@ -74,6 +74,13 @@ spec fn Memory.needs_no_check(self, address: Int, size: Size, access: Access) ->
     and @host.entry(host_page_of(address)).is_ready_for(access)
 }
 
+// A fast page is always ready for loads and fetches, however few stores it has had.
+claim every memory: Memory, address: Int, access: Access {
+  if memory.is_settled() and memory.is_fast(address, access) and access is not :store {
+    memory.host.entry(host_page_of(address)).is_ready_for(access)
+  }
+}
+
 // A fault is at the first byte of a range that can't be reached, and has that byte's cause.
 spec fn Memory.is_first_fault(self, fault: Fault, address: Int, size: Int, access: Access) -> Bool {
   address <= fault.address < address + size
