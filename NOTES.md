@@ -9,7 +9,7 @@
 1. The program sees exactly the bytes and faults that it would on a small-page machine.
 2. Unmapping one small page never disturbs its neighbors.
 3. A host page is accessed without checks only when all of its parts allow that access.
-4. Uniform pages keep the fast path.
+4. Uniform pages keep the fast path, however few stores they have had.
 5. Aligned file mappings go straight through, and only awkward ones are copied.
 6. The report names every mapping that has lost the fast path, and no other.
 7. A private store never reaches the file, and is never lost when a neighbor is mapped or unmapped.
@@ -25,6 +25,7 @@
   is safe without a check.
 - A private small page follows its file until its own first store. So stores to a private mapping of
   a writable file are checked until all four parts have had one, even if it's aligned.
+- Zeros take no memory until their host page's first store, which may take the time to clear it.
 - A long `write` that faults stores nothing, though a real string instruction would leave some bytes.
 - A host page where a shared and a private mapping meet may be a copy, even if both are aligned.
 - A host page goes straight through when all its parts that have bytes are private and line up with

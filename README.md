@@ -70,22 +70,20 @@ block, a private page that has been stored to, or a private mapping beside a sha
 ## Speed and memory
 
 bench/typesetter.stet is a long run of a typesetting program, with 310 million accesses and 200,000
-rounds of mapping. On one x86-64 machine it took about 1 s and 22 MB. These times are from
+rounds of mapping. On one x86-64 machine it took about 1.2 s and 82 MB. These times are from
 bench/main.stet on that machine, where a plain array's access took 0.6 ns.
 
 | A 32-bit access | Time |
 |-|-|
 | On the fast path, or checked against its small page | 1 to 2 ns |
-| A load from zeros that have had only a few stores | 5 ns |
 | A store to a shared copy | 22 ns, or in the typesetter's runs of stores to one page, 2.5 ns |
 | A checked store to a shared page that goes straight through | 25 ns |
 | A load from a stale copy | 15 ns |
 
-A host page of zeros keeps just the bytes around its stores, in about 300 bytes, until it has had
-32 stores or they don't fit. It's as free of checks as any other page, but slower to reach until
-then. The host also keeps up to 1.5 MiB of copies that awkward mappings of sealed files have
-finished with, in case they're mapped again. Other memory that's unmapped is used again, but isn't
-given back until the address space is dropped.
+A host page of zeros takes no memory until its first store, which has to clear 16 KiB. The host keeps
+up to 1.5 MiB of copies that awkward mappings of sealed files have finished with, in case they're
+mapped again. Other memory that's unmapped is used again, but isn't given back until the address
+space is dropped.
 
 A block of a file takes memory once it's written or mapped straight through, even if it's a hole, and
 keeps it until it's cut off. A resize takes time for the pages that it adds or cuts, in each mapping
@@ -108,14 +106,14 @@ in its host page if it's the program's own or may hold a private store, and othe
   returns. A new mapping of zeros has only zeros. `write_file` and `resize_file` change no page's
   protection, nor what it was mapped from, nor whether it's shared.
 - **Neighbors (2, 7).** Those four calls change no file, and no byte of a page outside their range.
-  `protect` changes no byte at all. That includes stores to a page that has no frame yet. Outside the
-  range, the table's only change is that a private page of a sealed file may become the program's own,
-  if it shares a host page with the range.
+  `protect` changes no byte at all. Outside the range, the table's only change is that a private page
+  of a sealed file may become the program's own, if it shares a host page with the range.
 - **The fast path (3, 4).** A host page allows an access without checks only if all four of its parts
   allow it, and always if it's also uniform. It's uniform if the parts are all the program's own memory
   or private pages of sealed files, or are one aligned block of a file. The exception is stores to a
-  private mapping that still follows a writable file. An access within one host page that allows it
-  never looks at a small page, if that host page has a frame that's ready.
+  private mapping that still follows a writable file. A load or a fetch within one host page that
+  allows it never looks at a small page, however few stores that page has had. Nor does a store, if
+  the host page has a frame that's ready for it.
 - **Straight through (5).** The host maps a file, and `is_straight_through` says so, exactly when
   every part that has bytes lines up with one block of it, and they're all shared, or all private with
   no store counted against them.
@@ -125,8 +123,8 @@ in its host page if it's the program's own or may hold a private store, and othe
 - **Private stores (7).** After a store succeeds, each private page that it touched is the program's
   own or is in a host page that's marked as stored to, so the rule on neighbors keeps it. A store that
   succeeds and touches no shared page changes no file.
-- **The host's memory.** No frame has two owners, or is free while it has one. A page that has no
-  frame yet gives back what was stored in it, and zeros elsewhere, and keeps that when it gets a frame.
+- **The host's memory.** No frame has two owners, or is free while it has one. A page keeps its
+  bytes when it gets a frame of its own.
 
 One proof covers fewer calls. Every copy of a sealed page that hasn't been stored to, whether it's
 mapped or saved for later, has its file's bytes. That's true of a new address space, and `map`,
@@ -149,8 +147,9 @@ says what holds between calls.
   says.
 - Which address `map` chooses, that it's free, and when there's no room. Which refusal a call gives.
 - The report's counts, addresses, reasons, order and text, and that a mapping keeps its name.
-- That a page gets a frame that's ready, which for zeros and private pages takes some stores. Also
-  that loads and fetches from other copies of files are fast, unless the copy is stale.
+- That a uniform page's first store leaves it ready for more. Also that loads and fetches from other
+  copies of files are fast, unless the copy is stale. test/few_stores.stet times the loads from a
+  page that has had eight stores.
 - That memory is used again, and that a call on a few pages doesn't slow down among many other
   mappings, blocks or files (test/crowds.stet).
 
@@ -158,7 +157,7 @@ Indexes and arithmetic that the compiler couldn't prove are checked at run time.
 
 Random calls of every kind are compared with a plain small-page machine (tests/machine.tests). After
 each one the test checks every page's bytes, the fast paths, what goes straight through, and the
-report. Some runs stay with pages that have no frame, with saved copies or with `map`. A short run of
+report. Some runs stay with pages of zeros, with saved copies or with `map`. A short run of
 the typesetter's work is compared with that machine too.
 
 test/against_linux.sh compares 500,000 calls with a real Linux kernel, where a read-only file stands

@@ -1,4 +1,4 @@
-// Times each path, and then the calls on a whole 32-bit address space. It needs about 3 GB.
+// Times each path, and then the calls on a whole 32-bit address space. It needs over 4 GB.
 
 import smallpages { Memory, host_page_size, read_only, read_write, small_page_size }
 

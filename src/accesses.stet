@@ -305,11 +305,6 @@ fn Memory.store_in_host(edit self, address: Int, bytes: [u8]) {
 
   host_page = host_page_of(address)
   proof holds_part(self, host_page, place_of(page_of(address)))
-  if @host.store_sparsely(address, bytes) {
-    proof stays_settled(old self, self, host_page)
-    return
-  }
-
   before = @host.readiness(host_page)
   @host.store(address, bytes)
   proof stays_settled(old self, self, host_page)

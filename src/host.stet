@@ -9,12 +9,10 @@ import ./sizes {
   place_at, place_of, within_host_page,
 }
 import ./spares { Labels, Slot, Spares, no_label }
-import ./sparse { SparsePage, byte_of, is_in_one_line, is_word }
 
 // How a page holds its frame. A borrowed frame is copied before the page's first store, and a
 // shared one belongs to a file. A page owns a clean or a dirty one, and a store makes it dirty.
-// A sparse page has no frame, and its entry has the number of a SparsePage instead.
-type Tenure = unmapped | borrowed | sparse | clean | dirty | shared
+type Tenure = unmapped | borrowed | clean | dirty | shared
 
 // Whether the stores to a mapped file reach the file.
 pub type Sharing = private | shared
@@ -41,7 +39,7 @@ inline fn Entry.protection(self) -> Rights { @rights & all_rights }
 // The accesses that can use the frame as it is.
 inline fn readiness_of(tenure: Tenure) -> Rights {
   match tenure {
-    :unmapped | :sparse => 0
+    :unmapped => 0
     :borrowed | :clean => all_rights & ~right_to(:store)
     :dirty | :shared => all_rights
   }
@@ -61,8 +59,6 @@ pub type Host {
   entries: List<Entry>,
   ram: Ram,
   spares: Spares = Spares.new(),
-  sparse_pages: List<SparsePage> = [],
-  free_sparse_pages: List<u32> = [],
   files: List<File> = [],
 }
   // No frame has two owners, or is free while it has one.
@@ -71,23 +67,6 @@ pub type Host {
   }
   claim every a: Owner, b: Owner {
     a == b or @frame_of(a) is none or @frame_of(a) != @frame_of(b)
-  }
-  // The same goes for sparse pages.
-  claim every number in @free_sparse_pages { number < @sparse_pages.size }
-  claim every j in 0..@free_sparse_pages.size {
-    every i in 0..j { @free_sparse_pages[i] != @free_sparse_pages[j] }
-  }
-  claim every entry in @entries {
-    if entry.tenure is :sparse {
-      entry.frame < @sparse_pages.size and not @free_sparse_pages.has(entry.frame)
-    }
-  }
-  claim every j in 0..@entries.size {
-    every i in 0..j {
-      if @entries[i].tenure is :sparse and @entries[j].tenure is :sparse {
-        @entries[i].frame != @entries[j].frame
-      }
-    }
   }
   claim every method except [add_file, bytes, file, frame_bytes] { @keeps_files(old self) }
 
@@ -207,7 +186,7 @@ pub fn Host.set_notes(edit self, page: Int, notes: u16) {
 pub fn Host.is_private(self, page: Int) -> Bool {
   claim result == @holding(page).is_private()
 
-  @entries[page].tenure is :borrowed | :sparse | :clean | :dirty
+  @entries[page].tenure is :borrowed | :clean | :dirty
 }
 
 // Whether a page's own frame has had a store since it was mapped, or last marked clean.
@@ -255,7 +234,7 @@ pub inline fn Host.readiness(self, page: Int) -> Rights { readiness_of(@entries[
 
 pub inline fn Host.notes_at(self, address: Int) -> u16 { @entries[host_page_of(address)].notes }
 
-// Returns bytes that lie in one page, whatever its protection. The page has to be ready.
+// Returns bytes that lie in one mapped page, whatever its protection.
 pub inline fn Host.bytes(self, address: Int, size: Size) -> edit [u8] {
   @ram.bytes(@locate(address), size)
 }
@@ -272,7 +251,7 @@ pub inline fn Host.store_in_place(edit self, address: Int, size: Size, store: fn
   proof if @has_had_store(page) { changes_one_page(old self, self, page) }
 }
 
-// Like `bytes`, but for any mapped page.
+// Like `bytes`, but into a buffer.
 pub fn Host.read(self, address: Int, edit buffer: [u8]) {
   claim every i in 0..buffer.size {
     offset = within_host_page(address) + i
@@ -283,94 +262,7 @@ pub fn Host.read(self, address: Int, edit buffer: [u8]) {
     }
   }
 
-  entry = @entries[host_page_of(address)]
-  if entry.tenure is :sparse {
-    buffer.fill(0)
-    @sparse_pages[entry.frame].read_over_zeros(within_host_page(address), edit buffer)
-  } else {
-    buffer.copy_from(@bytes(address, buffer.size))
-  }
-}
-
-pub inline fn Host.is_sparse_at(self, address: Int) -> Bool {
-  @has_page_at(address) and @entries[host_page_of(address)].tenure is :sparse
-}
-
-pub inline fn Host.load_sparse_word(self, address: Int) -> u64 {
-  claim every offset: Offset {
-    position = offset - within_host_page(address)
-    if 0 <= position < 8 and is_in_one_line(address, position + 1) {
-      byte_of(result, position) == @byte_at(host_page_of(address), offset)
-    }
-  }
-
-  require @is_sparse_at(address)
-
-  @sparse_pages[@entries[host_page_of(address)].frame].load_word(within_host_page(address))
-}
-
-// Tries a store on a page that has no frame yet. If this returns false, call `store`.
-pub inline fn Host.store_sparsely(edit self, address: Int, bytes: [u8]) -> Bool {
-  spec page = host_page_of(address)
-
-  claim @keeps_other_bytes(old self, page) and @keeps_rights(old self)
-  claim if result { @has_written(old self, address, bytes) }
-  claim @holding(page) == (old self).holding(page) and (@holding(page) is :zeros or not result)
-
-  require is_in_one_host_page(address, bytes.size)
-
-  number = @make_sparse(host_page_of(address)) else return false
-  spec ready = self
-  is_stored = @sparse_pages[number].store(within_host_page(address), bytes)
-  proof changes_one_page(ready, self, page)
-  is_stored
-}
-
-// The same, for a number that lies in one line.
-pub inline fn Host.store_word_sparsely(edit self, address: Int, size: Size, value: u64) -> Bool {
-  spec page = host_page_of(address)
-
-  claim @keeps_other_bytes(old self, page) and @keeps_rights(old self)
-  claim every offset: Offset {
-    position = offset - within_host_page(address)
-    if is_word(value, size) and is_in_one_line(address, size) {
-      @byte_at(page, offset)
-        == if result and 0 <= position < size {
-          byte_of(value, position)
-        } else {
-          (old self).byte_at(page, offset)
-        }
-    }
-  }
-
-  claim @holding(page) == (old self).holding(page) and (@holding(page) is :zeros or not result)
-
-  number = @make_sparse(host_page_of(address)) else return false
-  spec ready = self
-  is_stored = @sparse_pages[number].store_word(within_host_page(address), size, value)
-  proof changes_one_page(ready, self, page)
-  is_stored
-}
-
-// Returns the number of a page's SparsePage, or none if the page isn't zeros that have no frame.
-inline fn Host.make_sparse(edit self, page: Int) -> u32? {
-  claim @keeps_other_bytes(old self, page) and @keeps_bytes_at(old self, page)
-
-  edit entry = @entries[page]
-  if entry.tenure is not :sparse {
-    if entry.tenure is not :borrowed or entry.frame != zero_frame { return none }
-    number = @free_sparse_pages.pop() else {
-      @sparse_pages.push(SparsePage.new())
-      u32(@sparse_pages.size - 1)
-    }
-
-    @sparse_pages[number].reset()
-    entry.hold(number, :sparse)
-    prove @keeps_all_frames(old self)
-    proof changes_one_page(old self, self, page)
-  }
-
-  entry.frame
+  buffer.copy_from(@bytes(address, buffer.size))
 }
 
 // Stores the program's bytes, which lie in one page, whatever its protection.
@@ -447,10 +339,7 @@ pub fn Host.clear(edit self, address: Int, size: Int) {
 
   claim @keeps_rights(old self)
 
-  entry = @entries[host_page_of(address)]
-  if entry.tenure is :sparse {
-    @sparse_pages[entry.frame].clear(within_host_page(address), size)
-  } else if entry.frame != zero_frame {
+  if @entries[host_page_of(address)].frame != zero_frame {
     location = @locate_for_fill(address)
     spec ready = self
     @ram.bytes(location, size).fill(0)
@@ -475,7 +364,7 @@ fn Host.locate_for_fill(edit self, address: Int) -> Location {
     and @keeps_bytes_at(old self, address / host_page_size)
 
   page = address / host_page_size
-  if @entries[page].tenure is :unmapped | :borrowed | :sparse { @copy_frame(page) }
+  if @entries[page].tenure is :unmapped | :borrowed { @copy_frame(page) }
   @locate(address)
 }
 
@@ -492,11 +381,9 @@ fn Host.make_dirty(edit self, page: Int) {
 inline fn Host.replace_entry(edit self, page: Int, replacement: Entry) {
   claim @keeps_other_bytes(old self, page) and @entry(page) == replacement
 
-  proved require replacement.tenure is not :sparse
   proved require if replacement.tenure is :clean | :dirty { @is_unowned(replacement.frame) }
 
   edit entry = @entries[page]
-  if entry.tenure is :sparse { @free_sparse_pages.push(entry.frame) }
   if entry.tenure is :clean | :dirty { @ram.release(entry.frame) }
   spec was = entry
   entry = replacement
@@ -506,7 +393,7 @@ inline fn Host.replace_entry(edit self, page: Int, replacement: Entry) {
   proof changes_one_page(old self, self, page)
 }
 
-// Gives a borrowed or sparse page a frame of its own, with the same bytes.
+// Gives a borrowed page a frame of its own, with the same bytes.
 fn Host.copy_frame(edit self, page: Int) {
   claim @keeps_bytes_at(old self, page)
   claim @keeps_other_bytes(old self, page)
@@ -514,15 +401,7 @@ fn Host.copy_frame(edit self, page: Int) {
 
   edit entry = @entries[page]
   if entry.tenure is :unmapped { panic("a store to an unmapped host page") }
-  frame = @ram.allocate_copy(if entry.tenure is :sparse { zero_frame } else { entry.frame })
-  if entry.tenure is :sparse {
-    @sparse_pages[entry.frame].read_over_zeros(
-      0,
-      edit @ram.bytes(Location { frame }, host_page_size),
-    )
-    @free_sparse_pages.push(entry.frame)
-  }
-
+  frame = @ram.allocate_copy(entry.frame)
   entry.hold(frame, :clean)
   prove @frame_of(:page(page)) == frame
   prove @keeps_other_frames(old self, :page(page))

@@ -86,17 +86,6 @@ test "only a store makes a page dirty, and only marking or replacing it makes it
   expect not host.is_dirty(0) and host.frames_in_use() == 1
 }
 
-test "a sparse page is used again, without its bytes, once its page is unmapped or has a frame" {
-  var host = Host.new(2), seen = [u8(0xee); 2]
-  host.map_zeros(0)
-  host.map_zeros(1)
-  expect host.store_sparsely(0, [1, 2])
-  if each(true, false) { host.unmap(0) } else { host.store(0, [3]) }
-  expect host.store_sparsely(0x4000, [9])
-  host.read(0x4000, edit seen)
-  expect seen == [9, 0] and host.sparse_pages.size == 1
-}
-
 test "a spare that's displaced from a full shelf gives its frame back" {
   var host = Host.new(200)
   for page in 0..200 { _ = host.map_spare(page, [no_label; 4], 0) }

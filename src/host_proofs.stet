@@ -10,11 +10,6 @@ proof fn changes_one_page(before: Host, after: Host, page: Int) {
       or after.entry(page).owned_frame() == frame
   }
 
-  require every number, was in before.sparse_pages {
-    after.sparse_pages.get(number) == was
-      or (after.entry(page).tenure is :sparse and after.entry(page).frame == number)
-  }
-
   claim after.keeps_mapped_bytes(before, page)
   claim after.has_blank_frame() == before.has_blank_frame()
   claim every slot: Slot, offset: Offset {

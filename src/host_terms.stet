@@ -33,12 +33,12 @@ pub spec fn Entry.takes_stores(self) -> Bool { @tenure is :dirty | :shared }
 
 // The page has a frame that this access can use as it is.
 pub spec fn Entry.is_ready_for(self, access: Access) -> Bool {
-  if access is :store { @takes_stores() } else { @tenure is not :unmapped | :sparse }
+  if access is :store { @takes_stores() } else { @tenure is not :unmapped }
 }
 
 pub spec fn Entry.allowed(self) -> Protection { protection_with(@protection()) }
 
-// What a page has. Its `zeros` may have had a few stores, and its own frame is `clean` or `dirty`.
+// What a page has. Its `zeros` take no memory, and its own frame is `clean` or `dirty`.
 pub type Holding = nothing | zeros | clean | dirty | file(Sharing)
 
 pub spec fn Host.holding(self, page: Int) -> Holding { @entry(page).holding() }
@@ -48,7 +48,6 @@ spec fn Entry.holding(self) -> Holding {
 
   match @tenure {
     :unmapped => :nothing
-    :sparse => :zeros
     :borrowed => if @frame == zero_frame { :zeros } else { :file(:private) }
     :shared => if @frame == zero_frame { :nothing } else { :file(:shared) }
     :clean => :clean
@@ -88,10 +87,6 @@ pub spec fn Host.byte_at(self, page: Int, offset: Offset) -> u8 {
   opaque
 
   entry = @entry(page)
-  if entry.tenure is :sparse {
-    return @sparse_pages.get(entry.frame)?.byte_at(offset) else 0
-  }
-
   if entry.tenure is :unmapped or entry.frame == zero_frame {
     0
   } else {

@@ -41,7 +41,6 @@ import ./small_page {
   with_protection,
 }
 import ./source { Source }
-import ./sparse { is_in_one_line }
 
 pub type Memory {
   pub readonly size: Size,

@@ -30,21 +30,16 @@ test "an aligned file that's mapped a page at a time takes no memory of its own"
   expect memory.host.frames_in_use() == 2
 }
 
-test "zeros take a frame only once they've had many stores, or a wide one" {
-  var memory = Memory.new(0x4000)
-  memory.map_at(0, each(0x3000, 0x4000), read_write)
-  for page in 0..3 { memory.store32(page * 0x1000 + 30, 0x0403_0201) }
-  expect memory.host.frames_in_use() == 0
-  expect memory.load16(0x1020) == 0x0403 and memory.load64(0x101c) == 0x0403_0201_0000
+test "zeros take a frame at their first store, and not before" {
+  var memory = Memory.new(0x8000)
+  memory.map_at(0, 0x8000, read_write)
+  if each(true, false) { memory.protect(0x3000, 0x2000, protection.read_only) }
+  memory.map_at(0x1000, 0x1000, read_write)
+  expect memory.load64(0x101c) == 0 and memory.host.frames_in_use() == 0
 
-  match each(0..3) {
-    0 => for _ in 0..40 { memory.store8(0x100, 9) }
-    1 => for line in 1..4 { memory.store8(line * 0x100, 9) }
-    else => memory.write(0x100, [9; 200])
-  }
-
+  memory.store32(0x101e, 0x0403_0201)
   expect memory.host.frames_in_use() == 1
-  expect memory.load8(0x100) == 9 and memory.load64(0x101c) == 0x0403_0201_0000
+  expect memory.load16(0x1020) == 0x0403 and memory.load64(0x101c) == 0x0403_0201_0000
 }
 
 type Spot = Int where 0 <= it < 0x4000 - 100

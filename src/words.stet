@@ -125,7 +125,6 @@ inline fn Memory.store_word(
   @store_slowly(address, size, value)
 }
 
-// Only the result's low `size` bytes count.
 fn Memory.load_slowly(self, address: Int, size: Size) -> u64 {
   proved require size > 0
   claim if @is_settled() {
@@ -136,14 +135,6 @@ fn Memory.load_slowly(self, address: Int, size: Size) -> u64 {
     }
   }
 
-  if @host.is_sparse_at(address) and is_in_one_line(address, size) and @allows(address, :load) {
-    return @host.load_sparse_word(address)
-  }
-
-  @load_in_pieces(address, size)
-}
-
-fn Memory.load_in_pieces(self, address: Int, size: Size) -> u64 {
   var word = [u8(0); 8]
   @read_in_pieces(:load, address, edit word[..size])
   word.load_le64(0)
@@ -160,14 +151,5 @@ fn Memory.store_slowly(edit self, address: Int, size: Size, value: u64) {
     }
   }
 
-  is_stored = is_in_one_line(address, size)
-    and @allows(address, :store)
-    and @host.store_word_sparsely(address, size, value)
-
-  proof stays_settled(old self, self, host_page_of(address))
-  prove if (old self).is_settled() and is_stored {
-    is_in_one_page(address, size) and permits(@table.get(page_of(address)), :store)
-  }
-
-  if not is_stored { @write_in_pieces(address, value.le_bytes()[..size]) }
+  @write_in_pieces(address, value.le_bytes()[..size])
 }

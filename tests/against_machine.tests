@@ -52,7 +52,7 @@ test "a mapping that's left to find its own address goes where there's room" (se
   }
 }
 
-// Few host pages in the other runs are all zeros, and only those do without a frame.
+// Few host pages in the other runs are all zeros.
 test "zeros that have had only a few stores keep their bytes and their protections" (seed: u64) {
   set_time_limit(120s)
   var trial = Trial.new(seed)
