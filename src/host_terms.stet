@@ -125,9 +125,14 @@ pub spec fn Host.has_written(self, before: Host, address: Int, bytes: [u8]) -> B
   }
 }
 
+// Every file has the size and the bytes that it had, and its holes still take no memory.
 pub spec fn Host.keeps_file_bytes(self, before: Host) -> Bool {
   has_sizes = every file: FileId { @size_of(file) == before.size_of(file) }
-  has_sizes and every file: FileId, index: Int, offset: Offset {
+  has_holes = every file: FileId, block: Int {
+    (@frame_of(:block(file, block)) is none) == (before.frame_of(:block(file, block)) is none)
+  }
+
+  has_sizes and has_holes and every file: FileId, index: Int, offset: Offset {
     @file_byte(file, index, offset) == before.file_byte(file, index, offset)
   }
 }

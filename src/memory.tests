@@ -64,6 +64,40 @@ test "a uniform page takes loads and fetches at once, and stores after its first
   }
 }
 
+type Step = map_private | map_shared | protect | unmap | resize | read | write_file
+data FileCall { step: Step, first: Int where 0 <= it < 16, count: Int where 1 <= it <= 16 }
+
+test "a file that goes straight through takes a frame for each written block, and no other" (
+  calls: List<FileCall>,
+) {
+  var memory = Memory.new(0x40000), written = Set<Int>(), buffer = [u8(0); 8]
+  file = memory.add_file([], :writable)
+  memory.resize_file(file, each(0, 0x20000))
+  for call in calls {
+    (offset, size) = (call.first * 0x1000, call.count * 0x1000)
+    match call.step {
+      :map_private => memory.map_at(offset, size, read_write, :private(file, offset))
+      :map_shared => memory.map_at(0x20000 + offset, size, read_write, :shared(file, offset))
+      :protect => memory.protect(2 * offset, size, protection.read_execute) catch :not_mapped {}
+      :unmap => memory.unmap(2 * offset, size)
+      :resize => {
+        memory.resize_file(file, offset + size - 1)
+        written.retain(block => block * 0x4000 < offset + size - 1)
+      }
+      :read => {
+        memory.read(2 * offset, edit buffer) catch _ {}
+        memory.fetch(2 * offset, edit buffer) catch _ {}
+      }
+      :write_file => {
+        memory.write_file(file, offset, [1])
+        written.add(offset / 0x4000)
+      }
+    }
+
+    expect memory.host.frames_in_use() == written.size
+  }
+}
+
 test "spare copies don't pile up" {
   var memory = Memory.new(0x8000)
   file = memory.add_file([1; 0x20000], :sealed)

@@ -84,6 +84,20 @@ test "a sealed file that's often mapped awkwardly keeps its bytes, whatever happ
   }
 }
 
+// The files in the other runs start full, and seldom get a hole.
+test "holes read as zeros, and every mapping that follows one sees its first write" (seed: u64) {
+  set_time_limit(120s)
+  var trial = Trial.new(seed)
+  for _ in 0..12 {
+    trial.make_holes()
+    for _ in 0..3 { trial.map_aligned() }
+    for _ in 0..6 {
+      trial.step()
+      trial.check()
+    }
+  }
+}
+
 fn Trial.new(seed: u64) -> Trial {
   var trial = Trial { memory: Memory.new(page_count * 4096), rng: random.new(seed) }
   for is_sealed in [false, false, true] { trial.add_file(is_sealed) }
@@ -124,6 +138,13 @@ fn Trial.map_sealed_pages(edit self) {
   count = 1 + @rng.below(min(4, page_count - first))
   index = if @rng.chance(0.85) { first % 12 } else { @rng.below(file_page_count) }
   @map_from(:private(@files[2], index * 4096), first, count)
+}
+
+fn Trial.map_aligned(edit self) {
+  (first, count) = @random_pages()
+  (file, offset) = (@random_file(), (first % 4 + 4 * @rng.below(2)) * 4096)
+  source: Source = if @rng.chance(0.7) { :shared(file, offset) } else { :private(file, offset) }
+  @map_from(source, first, count)
 }
 
 fn Trial.map_from(edit self, source: Source, first: Int, count: Int) {
@@ -253,6 +274,16 @@ fn Trial.resize_file(edit self) {
   } else {
     @memory.resize_file(file, size)
     @machine.resize_file(file, size)
+  }
+}
+
+// Cuts each writable file to nothing, and grows it again.
+fn Trial.make_holes(edit self) {
+  for file in [@files[0], @files[1]] {
+    for size in [0, file_page_count * 4096 - @rng.below(20_000)] {
+      @memory.resize_file(file, size)
+      @machine.resize_file(file, size)
+    }
   }
 }
 
