@@ -1,9 +1,7 @@
 # Notes
 
 ## Open questions about the spec
-- **May a hole in a file take memory just because it's mapped?** It does, so mapping an empty file of
-  2 GiB takes 2 GiB at once, even with no access, and unmapping doesn't free it. Linux waits for an
-  access. To do that, the host would have to find every page that shows a block when it's first written.
+None.
 
 ## Rules that must always hold
 1. The program sees exactly the bytes and faults that it would on a small-page machine.
@@ -14,6 +12,8 @@
 6. The report names every mapping that has lost the fast path, and no other.
 7. A private store never reaches the file, and is never lost when a neighbor is mapped or unmapped.
 8. Wherever a store would succeed, so does a load.
+9. A hole, which is a 16 KiB block of a file that nothing has written, reads as zeros until it's
+   written. Writing it changes no other block, file or mapping of zeros.
 
 ## Other rules
 - The small-page machine is Linux on x86 with 4 KiB pages, also where POSIX leaves the choice open.
@@ -25,7 +25,9 @@
   is safe without a check.
 - A private small page follows its file until its own first store. So stores to a private mapping of
   a writable file are checked until all four parts have had one, even if it's aligned.
-- Zeros take no memory until their host page's first store, which may take the time to clear it.
+- A hole that goes straight through takes no memory until it's written, even if the file grew under
+  the mapping. Its first write, by any route, is seen at once by every mapping that follows it. A
+  block that's cut off is a hole if the file grows again, but one that was written with zeros isn't.
 - A long `write` that faults stores nothing, though a real string instruction would leave some bytes.
 - A host page where a shared and a private mapping meet may be a copy, even if both are aligned.
 - A host page goes straight through when all its parts that have bytes are private and line up with

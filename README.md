@@ -48,9 +48,9 @@ demo/main.stet loads a whole program, with files. Try it with
 | `is_fast(address, access)`, `is_straight_through(address)` | Say how the host serves one address. |
 
 A protection gives the rights to load, store and fetch, and the right to store brings the right to
-load. A source is `:zeros` (the default), `:private(file, offset)` or `:shared(file, offset)`. An access
-fails with a `Fault` where a real machine would raise a signal, and the other calls fail with a
-`Refusal` where it would return an error. A file's id only has a meaning in the address space that
+load. A source is `:zeros` (the default), `:private(file, offset)` or `:shared(file, offset)`. An
+access fails with a `Fault` where a real machine would raise a signal, and the other calls fail with
+a `Refusal` where it would return an error. A file's id only has a meaning in the address space that
 returned it.
 
 ## Reading the report
@@ -85,11 +85,14 @@ up to 1.5 MiB of copies that awkward mappings of sealed files have finished with
 mapped again. Other memory that's unmapped is used again, but isn't given back until the address
 space is dropped.
 
-A block of a file takes memory once it's written or mapped straight through, even if it's a hole, and
-keeps it until it's cut off. A resize takes time for the pages that it adds or cuts, in each mapping
-that was made of them and still has a page, and not for the rest of the file. An address space
-reserves 8 bytes for each host page, so one of 2^40 bytes works, and one of 2^47 may run out of
-memory.
+A 16 KiB block of a file takes memory once it's written, and keeps it until it's cut off. Until then
+it's a *hole*. A mapping that goes straight through to a hole takes only bookkeeping, which is about
+35 MB for 2 GiB. An awkward copy of a hole takes its full size, as any copy does.
+
+A resize takes time for the pages that it adds or cuts, in each mapping that was made of them and
+still has a page, and not for the rest of the file. So does a hole's first write, for its own block.
+An address space reserves 8 bytes for each host page, so one of 2^40 bytes works, and one of 2^47 may
+run out of memory.
 
 ## What's proved
 
@@ -123,6 +126,10 @@ in its host page if it's the program's own or may hold a private store, and othe
 - **Private stores (7).** After a store succeeds, each private page that it touched is the program's
   own or is in a host page that's marked as stored to, so the rule on neighbors keeps it. A store that
   succeeds and touches no shared page changes no file.
+- **Holes (9).** `map`, `map_at`, `unmap` and `protect` give no hole memory, and nor does a store that
+  succeeds and touches no shared page. The host's step that writes to a file changes just the bytes
+  that it was given, so the rest of a hole is still zeros. It changes no other file, and no host page
+  of zeros.
 - **The host's memory.** No frame has two owners, or is free while it has one. A page keeps its
   bytes when it gets a frame of its own.
 
@@ -141,6 +148,8 @@ says what holds between calls.
 - That copies of writable files, and of shared mappings, keep up with their files.
 - That a host page which goes straight through shows the right block. For private pages of a sealed
   file, that's proved of the calls on mappings.
+- That a hole's first write is seen by every mapping that follows it, and by no other. Also that a
+  resize gives no hole memory. test/scratch_file.stet measures the peak for an empty file of 2 GiB.
 - What the calls on files do to bytes, and which pages they put past the end. That includes that a
   resize finds every mapping, and keeps its neighbors' stores.
 - That a store is counted against a host page only if there was one, and for no longer than NOTES.md
@@ -157,8 +166,8 @@ Indexes and arithmetic that the compiler couldn't prove are checked at run time.
 
 Random calls of every kind are compared with a plain small-page machine (tests/machine.tests). After
 each one the test checks every page's bytes, the fast paths, what goes straight through, and the
-report. Some runs stay with pages of zeros, with saved copies or with `map`. A short run of
-the typesetter's work is compared with that machine too.
+report. Some runs stay with pages of zeros, with holes, with saved copies or with `map`. A short run
+of the typesetter's work is compared with that machine too.
 
 test/against_linux.sh compares 500,000 calls with a real Linux kernel, where a read-only file stands
 in for a sealed one. It leaves out `write`, `fetch`, and the places where NOTES.md says that real

@@ -326,7 +326,8 @@ fn Memory.read_piece(self, access: Access, address: Int, edit buffer: [u8]) {
   }
 }
 
-// The file's page that a checked access has to use, if any. The fast path never asks.
+// The file's page that an access has to use, if any. The fast path never asks, except at the first
+// store to a shared hole.
 inline fn Memory.file_to_use(self, address: Int, access: Access) -> (FilePage, Sharing)? {
   claim match result {
     some((original, sharing)) => @table.get(page_of(address))?.contents == :file(original, sharing)
@@ -341,7 +342,7 @@ inline fn Memory.file_to_use(self, address: Int, access: Access) -> (FilePage, S
   proof places_describe_parts(@table.group(host_page_of(address)))
   prove if @is_settled() { @is_settled_at(host_page_of(address)) }
 
-  if @is_fast(address, access) { return none }
+  if @host.has_page_at(address) and @host.is_open(address, access) { return none }
   group = @table.group(host_page_of(address))
   place = place_of(page_of(address))
   sharing: Sharing = if has_place(group.shared(), place) { :shared } else { :private }

@@ -100,7 +100,8 @@ fn Memory.write_through(edit self, original: FilePage, skipped: Int, bytes: [u8]
 
   claim if (old self).is_settled() { @is_settled() }
 
-  @host.store_in_file(original.file, original.offset() + skipped, bytes)
+  was_hole = @host.store_in_file(original.file, original.offset() + skipped, bytes)
+  if was_hole { @remap_block(original.block()) }
   copies = @aliases.copies_of(original) else return
   for page in copies {
     invariant if (old self).is_settled() { @is_settled() }
@@ -112,4 +113,32 @@ fn Memory.write_through(edit self, original: FilePage, skipped: Int, bytes: [u8]
     @host.fill(page * small_page_size + skipped, bytes)
     proof still_serves(entry, @host.entry(host_page), @table.parts_of(host_page))
   }
+}
+
+// Shows a block's new frame in the host pages that went straight through to it as a hole.
+fn Memory.remap_block(edit self, block: Block) {
+  claim @host.keeps_file_bytes(old @host) and @host.keeps_own_pages(old @host)
+  claim if (old self).is_settled() { @is_settled() }
+
+  first = block.index * parts_per_host_page
+  file_pages = Pages { first, end: first + parts_per_host_page }
+  for id in @mappings.near(block.file, file_pages) {
+    invariant @host.keeps_file_bytes(old @host) and @host.keeps_own_pages(old @host)
+    invariant if (old self).is_settled() { @is_settled() }
+
+    // Only an aligned mapping goes straight through, and it has the block in one host page.
+    pages = @mappings.get(id).pages_showing(file_pages)
+    if pages.count() > 0 { @remap_if_hole(pages.first_host_page()) }
+  }
+}
+
+// The page may have been mapped over with another hole, and then it shows that one again.
+fn Memory.remap_if_hole(edit self, host_page: Size) {
+  claim @host.keeps_file_bytes(old @host) and @host.keeps_own_pages(old @host)
+  claim if (old self).is_settled() { @is_settled() }
+
+  if not @host.shows_hole(host_page) { return }
+  apply_plan(edit @host, host_page, @table.group(host_page), fresh: 0, has_fast_writer: false)
+  proof leaves_other_pages(old self, self, host_page)
+  prove if (old self).is_settled_at(host_page) { @is_settled_at(host_page) }
 }

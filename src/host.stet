@@ -12,7 +12,8 @@ import ./spares { Labels, Slot, Spares, no_label }
 
 // How a page holds its frame. A borrowed frame is copied before the page's first store, and a
 // shared one belongs to a file. A page owns a clean or a dirty one, and a store makes it dirty.
-type Tenure = unmapped | borrowed | clean | dirty | shared
+// A page that shows a file's hole has the frame of zeros, so it's never ready for a store.
+type Tenure = unmapped | borrowed | clean | dirty | shared | private_hole | shared_hole
 
 // Whether the stores to a mapped file reach the file.
 pub type Sharing = private | shared
@@ -40,7 +41,7 @@ inline fn Entry.protection(self) -> Rights { @rights & all_rights }
 inline fn readiness_of(tenure: Tenure) -> Rights {
   match tenure {
     :unmapped => 0
-    :borrowed | :clean => all_rights & ~right_to(:store)
+    :borrowed | :clean | :private_hole | :shared_hole => all_rights & ~right_to(:store)
     :dirty | :shared => all_rights
   }
 }
@@ -186,7 +187,7 @@ pub fn Host.set_notes(edit self, page: Int, notes: u16) {
 pub fn Host.is_private(self, page: Int) -> Bool {
   claim result == @holding(page).is_private()
 
-  @entries[page].tenure is :borrowed | :clean | :dirty
+  @entries[page].tenure is :borrowed | :clean | :dirty | :private_hole
 }
 
 // Whether a page's own frame has had a store since it was mapped, or last marked clean.
@@ -211,7 +212,15 @@ pub fn Host.mark_clean(edit self, page: Int) {
 pub fn Host.shows_file(self, page: Int) -> Bool {
   claim result == (@holding(page) is :file(_))
 
-  @entries[page].tenure is :borrowed | :shared and @entries[page].frame != zero_frame
+  @shows_hole(page)
+    or (@entries[page].tenure is :borrowed | :shared and @entries[page].frame != zero_frame)
+}
+
+// Whether a page's block was a hole when it was mapped.
+pub fn Host.shows_hole(self, page: Int) -> Bool {
+  claim if result { @holding(page) is :file(_) }
+
+  @entries[page].tenure is :private_hole | :shared_hole
 }
 
 pub inline fn Host.has_page_at(self, address: Int) -> Bool {
@@ -265,7 +274,8 @@ pub fn Host.read(self, address: Int, edit buffer: [u8]) {
   buffer.copy_from(@bytes(address, buffer.size))
 }
 
-// Stores the program's bytes, which lie in one page, whatever its protection.
+// Stores the program's bytes, which lie in one page, whatever its protection. A store to a shared
+// hole has to go to its file instead.
 pub fn Host.store(edit self, address: Int, bytes: [u8]) {
   claim if (old self).holding(host_page_of(address)) is not :nothing {
     @has_written(old self, address, bytes)
@@ -339,7 +349,7 @@ pub fn Host.clear(edit self, address: Int, size: Int) {
 
   claim @keeps_rights(old self)
 
-  if @entries[host_page_of(address)].frame != zero_frame {
+  if @entries[host_page_of(address)].frame != zero_frame or @shows_hole(host_page_of(address)) {
     location = @locate_for_fill(address)
     spec ready = self
     @ram.bytes(location, size).fill(0)
@@ -364,7 +374,7 @@ fn Host.locate_for_fill(edit self, address: Int) -> Location {
     and @keeps_bytes_at(old self, address / host_page_size)
 
   page = address / host_page_size
-  if @entries[page].tenure is :unmapped | :borrowed { @copy_frame(page) }
+  if @entries[page].tenure is not :clean | :dirty | :shared { @copy_frame(page) }
   @locate(address)
 }
 
@@ -393,7 +403,7 @@ inline fn Host.replace_entry(edit self, page: Int, replacement: Entry) {
   proof changes_one_page(old self, self, page)
 }
 
-// Gives a borrowed page a frame of its own, with the same bytes.
+// Gives a borrowed page or a private hole a frame of its own, with the same bytes.
 fn Host.copy_frame(edit self, page: Int) {
   claim @keeps_bytes_at(old self, page)
   claim @keeps_other_bytes(old self, page)
@@ -401,6 +411,7 @@ fn Host.copy_frame(edit self, page: Int) {
 
   edit entry = @entries[page]
   if entry.tenure is :unmapped { panic("a store to an unmapped host page") }
+  if entry.tenure is :shared_hole { panic("a store to a shared hole that bypasses its file") }
   frame = @ram.allocate_copy(entry.frame)
   entry.hold(frame, :clean)
   prove @frame_of(:page(page)) == frame

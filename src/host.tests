@@ -39,7 +39,7 @@ test "a shared page is the file, and a private one is until its first store" {
   host.store(0, "x")
   expect host.bytes(0x4000, 3) == "xbc".bytes and host.frames_in_use() == 1
   host.store(0x4001, "y")
-  host.store_in_file(file, 2, "z")
+  _ = host.store_in_file(file, 2, "z")
   expect host.bytes(0x4000, 3) == "xyc".bytes
   expect host.bytes(0, 3) == "xbz".bytes and host.file_bytes(file, 0, 3) == "xbz".bytes
 }

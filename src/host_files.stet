@@ -8,7 +8,7 @@ pub type FileId = distinct u32
 // A sealed file never changes, as with a running program's own executable.
 pub type FileMode = writable | sealed
 
-// A block that was never written or mapped has no frame, and reads as zeros.
+// A block that was never written is a hole. It has no frame, and reads as zeros.
 type File { mode: FileMode, size: Size = 0, frames: Map<Int, Frame> = Map() }
 
 pub fn Host.add_file(edit self, contents: [u8], mode: FileMode) -> FileId {
@@ -16,7 +16,7 @@ pub fn Host.add_file(edit self, contents: [u8], mode: FileMode) -> FileId {
   @files.push(File { mode, size: contents.size })
   prove @keeps_all_frames(old self)
   for offset in 0..contents.size by host_page_size {
-    @store_in_file(file, offset, contents[offset..].first_items(host_page_size))
+    _ = @store_in_file(file, offset, contents[offset..].first_items(host_page_size))
   }
 
   file
@@ -32,10 +32,11 @@ pub fn Host.map_file(edit self, page: Int, file: FileId, block: Int, sharing: Sh
   claim @holding(page) == :file(sharing)
   claim @keeps_other_bytes(old self, page)
 
-  frame = @block_frame(file, block)
-  @replace_entry(page, Entry {
-    frame,
-    tenure: if sharing is :shared { :shared } else { :borrowed },
+  @replace_entry(page, match (@file(file).frames.get(block), sharing) {
+    (some(frame), :private) => Entry { frame, tenure: :borrowed }
+    (some(frame), :shared) => Entry { frame, tenure: :shared }
+    (none, :private) => Entry { tenure: :private_hole }
+    (none, :shared) => Entry { tenure: :shared_hole }
   })
 }
 
@@ -44,12 +45,30 @@ pub fn Host.file_bytes(self, file: FileId, offset: Int, size: Int) -> [u8] {
   @ram.bytes(@locate_in_file(file, offset), size)
 }
 
-// Stores bytes that lie in one block. It doesn't change the file's size.
-pub fn Host.store_in_file(edit self, file: FileId, offset: Int, bytes: [u8]) {
+// Stores bytes that lie in one block. It doesn't change the file's size. Returns true if the block
+// was a hole, and the caller then has to remap any page that shows it.
+pub fn Host.store_in_file(edit self, file: FileId, offset: Int, bytes: [u8]) -> Bool {
+  // No other byte of any file changes, so the rest of a hole is still zeros.
+  claim every other: FileId, index: Int, at: Offset {
+    was = (old self).file_byte(other, index, at)
+    @file_byte(other, index, at)
+      == if other == file { bytes.get(index * 4096 + at % 4096 - offset) else was } else { was }
+  }
+
+  // Nor does any page that doesn't show a file, or the frame that zeros and holes share.
+  claim @keeps_own_pages(old self) and @has_blank_frame() == (old self).has_blank_frame()
+
   require is_in_one_host_page(offset, bytes.size)
 
-  location = location_in(@block_frame(file, host_page_of(offset)), offset)
-  @ram.bytes(location, bytes.size).copy_from(bytes)
+  written = @file(file).frames.get(host_page_of(offset))
+  frame = written else @fill_hole(file, host_page_of(offset))
+  spec ready = self
+  @ram.write(location_in(frame, offset), bytes)
+  prove ready.frame_of(:block(file, host_page_of(offset))) == frame
+  prove every page: Int { ready.frame_of(:page(page)) == @entry(page).owned_frame() }
+  prove every page: Int { @entry(page).owned_frame() != frame }
+  prove @keeps_own_pages(ready)
+  written is none
 }
 
 // Copies bytes from one block of a file to one page, whatever its protection.
@@ -93,7 +112,7 @@ pub fn Host.resize_file(edit self, file: FileId, size: Size) {
   kept = min(size, @file_size(file))
   for block in @file(file).blocks_after(kept) { @release_block(file, block) }
   if @file(file).frames.has(kept / host_page_size) {
-    @store_in_file(file, kept, zeros[kept % host_page_size..])
+    _ = @store_in_file(file, kept, zeros[kept % host_page_size..])
   }
 
   @file(file).size = size
@@ -128,20 +147,21 @@ pub fn Host.locate_in_file(self, file: FileId, offset: Int) -> Location {
   location_in(frame, offset)
 }
 
-fn Host.block_frame(edit self, file: FileId, block: Int) -> Frame {
-  claim every page: Int { @keeps_other_bytes(old self, page) }
+// Gives a hole a frame of zeros.
+fn Host.fill_hole(edit self, file: FileId, block: Int) -> Frame {
+  proved require @frame_of(:block(file, block)) is none
   claim @frame_of(:block(file, block)) == result
+    and @keeps_other_frames(old self, :block(file, block))
+  claim every other: FileId, index: Int, offset: Offset {
+    @file_byte(other, index, offset) == (old self).file_byte(other, index, offset)
+  }
 
-  if @file(file).frames.get(block) is some(frame) { return frame }
+  claim @keeps_own_pages(old self) and @has_blank_frame() == (old self).has_blank_frame()
+
   frame = @ram.allocate_copy(zero_frame)
   @file(file).frames[block] = frame
   prove @keeps_other_frames(old self, :block(file, block))
   prove @frame_of(:block(file, block)) == frame and (old self).frame_of(:block(file, block)) is none
-  prove @keeps_file_bytes(old self)
-  prove every slot: Slot, offset: Offset {
-    @is_true_spare(slot, offset) == (old self).is_true_spare(slot, offset)
-  }
-
   prove every page: Int {
     (old self).frame_of(:page(page)) == @entry(page).owned_frame()
   }

@@ -50,6 +50,8 @@ spec fn Entry.holding(self) -> Holding {
     :unmapped => :nothing
     :borrowed => if @frame == zero_frame { :zeros } else { :file(:private) }
     :shared => if @frame == zero_frame { :nothing } else { :file(:shared) }
+    :private_hole => :file(:private)
+    :shared_hole => :file(:shared)
     :clean => :clean
     :dirty => :dirty
   }
@@ -152,6 +154,14 @@ pub spec fn Host.keeps_other_bytes(self, before: Host, page: Int) -> Bool {
   @keeps_mapped_bytes(before, page) and (@has_true_spares() or not before.has_true_spares())
 }
 
+// Each page that didn't show a file is as it was.
+pub spec fn Host.keeps_own_pages(self, before: Host) -> Bool {
+  every page: Int {
+    before.holding(page) is :file(_)
+      or (@entry(page) == before.entry(page) and @keeps_bytes_at(before, page))
+  }
+}
+
 spec fn Host.keeps_blocks(self, before: Host) -> Bool {
   every file: FileId, block: Int {
     if before.frame_of(:block(file, block)) is some(frame) {
@@ -160,9 +170,9 @@ spec fn Host.keeps_blocks(self, before: Host) -> Bool {
   }
 }
 
-// A page's frame is that of a file's block.
+// A page's frame is that of a file's block, or the frame of zeros if the block is a hole.
 pub spec fn Host.shows_block(self, page: Int, file: FileId, block: Int) -> Bool {
-  @frame_of(:block(file, block)) == @entry(page).frame
+  (@frame_of(:block(file, block)) else zero_frame) == @entry(page).frame
 }
 
 // Each labeled part of each spare has the bytes of the file's page that its label stands for, and

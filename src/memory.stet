@@ -37,8 +37,8 @@ import ./sizes {
   place_of, places_before, places_without, small_page_size, within_host_page, within_page,
 }
 import ./small_page {
-  FilePage, Parts, SmallPage, as_detached, as_own, fault_cause, is_kept, needs_own_copy, permits,
-  with_protection,
+  Block, FilePage, Parts, SmallPage, as_detached, as_own, fault_cause, is_kept, needs_own_copy,
+  permits, with_protection,
 }
 import ./source { Source }
 

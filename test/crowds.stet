@@ -2,7 +2,7 @@
 // one. This times every such call in every kind of crowd, and compares it with a crowd that's a
 // thousand times smaller.
 
-import smallpages { FileId, Memory, read_only, read_write, small_page_size }
+import smallpages { FileId, Memory, host_page_size, read_only, read_write, small_page_size }
 
 const few = 32
 const many = 1000 * few
@@ -28,6 +28,7 @@ type Crowd =
 type Call =
   | grow_file
   | cut_file
+  | write_to_hole
   | map_zeros
   | map_file
   | map_awkwardly
@@ -118,5 +119,9 @@ fn Space.make(edit self, call: Call) {
     }
     :grow_file => @memory.write_file(@file, size, "x")
     :cut_file => @memory.resize_file(@file, size - 1)
+    :write_to_hole => {
+      @memory.write_file(@file, size + host_page_size, "x")
+      @memory.resize_file(@file, size)
+    }
   }
 }
