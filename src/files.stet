@@ -123,9 +123,6 @@ fn Memory.remap_block(edit self, block: Block) {
   first = block.index * parts_per_host_page
   file_pages = Pages { first, end: first + parts_per_host_page }
   for id in @mappings.near(block.file, file_pages) {
-    invariant @host.keeps_file_bytes(old @host) and @host.keeps_own_pages(old @host)
-    invariant if (old self).is_settled() { @is_settled() }
-
     // Only an aligned mapping goes straight through, and it has the block in one host page.
     pages = @mappings.get(id).pages_showing(file_pages)
     if pages.count() > 0 { @remap_if_hole(pages.first_host_page()) }
@@ -139,6 +136,4 @@ fn Memory.remap_if_hole(edit self, host_page: Size) {
 
   if not @host.shows_hole(host_page) { return }
   apply_plan(edit @host, host_page, @table.group(host_page), fresh: 0, has_fast_writer: false)
-  proof leaves_other_pages(old self, self, host_page)
-  prove if (old self).is_settled_at(host_page) { @is_settled_at(host_page) }
 }

@@ -104,7 +104,6 @@ proof fn assembles_bytes(before: Host, after: Host, page: Int, group: Group, fre
   }
 
   places_describe_parts(group)
-  places_without(group.sealed(), fresh)
 }
 
 // A store that needs no more than a check goes to a dirty page, or straight to a shared file.

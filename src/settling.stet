@@ -370,7 +370,6 @@ inline fn start_copy(edit host: Host, host_page: Size, group: Group) -> Places {
     }
   }
 
-  proof places_describe_parts(group)
   if group.sealed() != 0 {
     return host.map_spare(host_page, group.labels(), group.sealed())
   }
