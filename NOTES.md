@@ -14,6 +14,10 @@ None.
 8. Wherever a store would succeed, so does a load.
 9. A hole, which is a 16 KiB block of a file that nothing has written, reads as zeros until it's
    written. Writing it changes no other block, file or mapping of zeros.
+10. A page that a remap keeps or moves shows the same bytes and faults as it would have without the
+    remap, then and later.
+11. A remap changes no file, and no page outside its old and new ranges.
+12. A refused remap changes nothing.
 
 ## Other rules
 - The small-page machine is Linux on x86 with 4 KiB pages, also where POSIX leaves the choice open.
@@ -33,7 +37,8 @@ None.
 - A host page goes straight through when all its parts that have bytes are private and line up with
   one block of a sealed file, whatever calls mapped them and whatever was there before. Once the
   program has stored to it, it may stay a copy until all of it is unmapped, or one call maps over
-  all of it. A store that faults on a later page counts.
+  all of it. A store that faults on a later page counts. So may a private page that's moved in from
+  a host page that counted as stored to.
 - A page that both forbids an access and is past the end of its file gives the protection fault.
 - What a shared mapping stores after a file's end, in its last small page, is seen by the file's
   other mappings but not by `read_file`. It's zeroed when the file is resized or grows. Real file
@@ -45,3 +50,19 @@ None.
 - `map` never returns address 0, but `map_at` may use it. Its addresses aren't those that Linux
   would choose.
 - The report leaves out an access that would fault anyway, so it never names a guard page.
+- A remap's old range may be part of a mapping, or span several, even where Linux would refuse that.
+  All of it has to be mapped, even a tail that's about to be cut.
+- Growth continues the range's last page, with its protection, name and sharing. The added pages are
+  zeros if that was mapped from zeros. Otherwise they're its file's next pages, as if newly mapped,
+  even if it has been stored to or they're past the file's end.
+- A remap that may go anywhere only moves to pages that were unmapped before the call. If any gap has
+  12 KiB to spare, the first page lines up with its file, or if it was mapped from zeros, keeps its
+  place within a host page. The page at address 0 isn't part of any gap.
+- A remap gives the first of these refusals that applies: misaligned, bad size, out of range,
+  overlapping, not mapped, no room. Growth in place past the end of the address space has no room.
+- The report counts added pages with the mapping that they continue. The pages that one call moves
+  out of one mapping become a mapping of their own, with the same name, made where the first lands.
+- Resizing in place takes time for the pages added or cut, and not for the rest of the range. A move
+  by a multiple of 16 KiB doesn't copy whole host pages of the program's own memory.
+- A host page that receives only zeros which had no memory gets none, unless it also shows a file and
+  so has to become a copy. Nor does a moved hole that goes straight through.
