@@ -79,7 +79,7 @@ fn Memory.move_end_of_file(edit self, id: MappingId, changed: Pages, end_page: I
 
   mapping = @mappings.get(id)
   pages = mapping.pages_showing(changed)
-  end_of_bytes = mapping.pages.first + end_page - page_of(mapping.source.offset())
+  end_of_bytes = end_page - mapping.shift
   for page in pages.first..pages.end {
     if @table.get(page)?.mapping != id { continue }
     part = only_place(place_of(page))

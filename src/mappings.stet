@@ -8,19 +8,20 @@ import ./source { Source }
 // An id is used again once its mapping has gone.
 pub type MappingId = distinct u32
 
-// `pages` are those that were first mapped. Some may have been unmapped or replaced since.
-pub data Mapping { name: Frozen<Text>, pages: Pages, source: Source, pages_left: Int }
-
-fn Mapping.file_pages(self) -> Pages {
-  first = page_of(@source.offset())
-  Pages { first, end: first + @pages.count() }
+pub data Mapping {
+  name: Frozen<Text>,
+  pages: Pages,   // These span all that it has had. Some may have been unmapped or replaced since.
+  file: FileId?,  // A mapping of zeros has none.
+  shift: Int,     // Adding this to a page's number gives its index in the file.
+  pages_left: Int,
 }
+
+fn Mapping.file_pages(self) -> Pages { @pages.shifted(@shift) }
 
 // Where a run of the file's pages was mapped, as far as it was.
 pub fn Mapping.pages_showing(self, file_pages: Pages) -> Pages {
-  shift = @pages.first - page_of(@source.offset())
-  first = max(@pages.first, file_pages.first + shift)
-  end = min(@pages.end, file_pages.end + shift)
+  first = max(@pages.first, file_pages.first - @shift)
+  end = min(@pages.end, file_pages.end - @shift)
   if first < end { Pages { first, end } } else { Pages { first: 0, end: 0 } }
 }
 
@@ -44,13 +45,22 @@ pub fn Mappings.add_file(edit self, mode: FileMode) {
 }
 
 pub inline fn Mappings.add(edit self, name: Str, pages: Pages, source: Source) -> MappingId {
-  mapping = Mapping { name: @share_name(name), pages, source, pages_left: pages.count() }
+  @insert(Mapping {
+    name: @share_name(name),
+    pages,
+    file: source.file(),
+    shift: page_of(source.offset()) - pages.first,
+    pages_left: pages.count(),
+  })
+}
+
+inline fn Mappings.insert(edit self, take mapping: Mapping) -> MappingId {
   id = @free_ids.pop() else MappingId(u32(@entries.size))
-  if u32(id) < @entries.size { @entries[u32(id)] = mapping } else { @entries.push(mapping) }
-  if source.file() is some(file) and edit @by_file[u32(file)] is some(of_file) {
-    of_file.add(id, @entries[u32(id)].file_pages())
+  if mapping.file is some(file) and edit @by_file[u32(file)] is some(of_file) {
+    of_file.add(id, mapping.file_pages())
   }
 
+  if u32(id) < @entries.size { @entries[u32(id)] = mapping } else { @entries.push(mapping) }
   id
 }
 
@@ -70,7 +80,7 @@ pub inline fn Mappings.release_pages(edit self, id: MappingId, count: Int) {
 
 fn Mappings.remove(edit self, id: MappingId) {
   mapping = @entries[u32(id)]
-  if mapping.source.file() is some(file) and edit @by_file[u32(file)] is some(of_file) {
+  if mapping.file is some(file) and edit @by_file[u32(file)] is some(of_file) {
     of_file.remove(id, mapping.file_pages())
   }
 

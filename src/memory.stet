@@ -138,11 +138,45 @@ pub fn Memory.map_at(
   pages = @pages_in(address, size)
   if source.offset() % small_page_size != 0 { fail :misaligned }
   @check_seal(source, protection)
+  @map_pages(pages, @mappings.add(name, pages, source), protection, source, skipped: 0)
+}
+
+// Maps some of a mapping's pages. They start `skipped` small pages into the source.
+inline fn Memory.map_pages(
+  edit self,
+  pages: Pages,
+  mapping: MappingId,
+  protection: Protection,
+  source: Source,
+  skipped: Int,
+) {
+  spec address = pages.first * 4096
+  spec size = (pages.end - pages.first) * 4096
+
+  proved require 0 <= pages.first < pages.end
+  claim @table.keeps_neighbors(old @table, address, size)
+  claim if (old self).is_settled() and (old self).has_true_copies() { @has_true_copies() }
+  claim if (old self).is_settled() {
+    @is_settled()
+      and @keeps_bytes_outside(old self, address, size)
+      and (source is not :zeros or @has_zeros(address, address + size))
+  }
+
+  claim every page: Int {
+    if pages.first <= page < pages.end {
+      (old self).is_new_page(
+        @table.get(page),
+        protection,
+        source,
+        (page + skipped) * 4096 - address,
+      )
+    }
+  }
+
   @gaps.occupy(pages)
-  mapping = @mappings.add(name, pages, source)
   file = source.file() else FileId(0)
   flags = flags_for(protection, source, source is not :zeros and @host.is_sealed(file))
-  shift = page_of(source.offset()) - pages.first
+  shift = page_of(source.offset()) + skipped - pages.first
   end_of_bytes = if source is :zeros { pages.end } else { @end_page_of(file) - shift }
   for host_page in pages.first_host_page()..pages.end_host_page() {
     invariant @table.keeps_neighbors(old @table, address, size)
@@ -158,7 +192,7 @@ pub fn Memory.map_at(
           @table.group(other).small_page(place),
           protection,
           source,
-          page * 4096 - address,
+          (page + skipped) * 4096 - address,
         )
       }
     }
@@ -183,7 +217,12 @@ pub fn Memory.map_at(
     prove every place: Place {
       page = host_page * 4 + place
       if pages.first <= page < pages.end {
-        (old self).is_new_page(new.small_page(place), protection, source, page * 4096 - address)
+        (old self).is_new_page(
+          new.small_page(place),
+          protection,
+          source,
+          (page + skipped) * 4096 - address,
+        )
       }
     } by {
       new_parts_match_source(

@@ -48,6 +48,10 @@ pub data Pages { first: Int, end: Int }
 
 pub fn Pages.count(self) -> Int { @end - @first }
 
+pub fn Pages.shifted(self, distance: Int) -> Pages {
+  Pages { first: @first + distance, end: @end + distance }
+}
+
 pub type Measure = small_pages | whole_host_pages
 
 pub inline fn Pages.measure(self, measure: Measure) -> Int {
