@@ -45,7 +45,7 @@ pub fn GapTree.release(edit self, pages: Pages) {
 }
 
 // The last gap that starts before a page.
-fn GapTree.last_before(self, page: Int) -> Pages? {
+pub fn GapTree.last_before(self, page: Int) -> Pages? {
   for (first, end) in @ends.iter().less_than(page).descending().pairs() {
     return Pages { first, end }
   }

@@ -31,6 +31,14 @@ pub fn Gaps.find(self, count: Int, place: Int) -> Int? {
   if aligned + count <= gap.end { aligned } else { gap.first }
 }
 
+pub fn Gaps.has_any(self, pages: Pages) -> Bool {
+  @last_before(pages.end) is some(gap) and gap.end > pages.first
+}
+
+pub fn Gaps.has_all(self, pages: Pages) -> Bool {
+  @last_before(pages.end) is some(gap) and gap.first <= pages.first and pages.end <= gap.end
+}
+
 pub fn Gaps.occupy(edit self, pages: Pages) {
   match edit @store {
     :list(gaps) => occupy_in_list(edit gaps, pages)
@@ -65,6 +73,14 @@ inline fn Gaps.best_fit(self, measure: Measure, needed: Int) -> Pages? {
 
       best
     }
+  }
+}
+
+// The last gap that starts before a page.
+fn Gaps.last_before(self, page: Int) -> Pages? {
+  match @store {
+    :list(gaps) => gaps.last_where(gap => gap.first < page)
+    :tree(tree) => tree.last_before(page)
   }
 }
 

@@ -16,6 +16,12 @@ test "room is found whenever there is some, in host pages of its own if possible
 
   is_free[0] = false
   for count in 1..=24 {
+    for first in 0..=24 - count {
+      pages = Pages { first, end: first + count }
+      expect gaps.has_any(pages) == is_free[first..pages.end].has(true)
+      expect gaps.has_all(pages) == not is_free[first..pages.end].has(false)
+    }
+
     for place in 0..4 {
       starts = List.filled_by(25 - count, first => first)
       fitting = starts.filter(first => not is_free[first..first + count].has(false))

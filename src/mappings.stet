@@ -64,6 +64,18 @@ inline fn Mappings.insert(edit self, take mapping: Mapping) -> MappingId {
   id
 }
 
+// Counts more pages with a mapping. They have to come after its first.
+pub fn Mappings.extend(edit self, id: MappingId, added: Pages) {
+  edit mapping = @entries[u32(id)]
+  listed = mapping.file_pages()
+  mapping.pages_left += added.count()
+  mapping.pages.end = max(mapping.pages.end, added.end)
+  if mapping.file is some(file) and edit @by_file[u32(file)] is some(of_file) {
+    of_file.remove(id, listed)
+    of_file.add(id, mapping.file_pages())
+  }
+}
+
 pub fn Mappings.get(self, id: MappingId) -> read Mapping { @entries[u32(id)] }
 
 // The mappings that were made of any of these pages of a writable file, and some that are near.

@@ -2,6 +2,7 @@
 
 part accesses
 part files
+part remap
 part report
 part report_terms
 part settled

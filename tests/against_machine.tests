@@ -1,7 +1,7 @@
 // Makes the same random calls on the package and on a plain small-page machine.
 
 import random
-import smallpages { Access, Fault, FileId, Loss, Memory, Protection, Source, read_write }
+import smallpages { Access, Fault, FileId, Loss, Memory, Protection, Refusal, Source, read_write }
 import ./helpers { failure_of }
 import ./machine { Machine, Origin }
 
@@ -98,6 +98,23 @@ test "holes read as zeros, and every mapping that follows one sees its first wri
   }
 }
 
+test "remapped pages show the bytes and faults of a small-page machine, then and later" (
+  seed: u64,
+) {
+  set_time_limit(120s)
+  var trial = Trial.new(seed)
+  for _ in 0..150 {
+    match trial.rng.below(40) {
+      0 => trial.make_holes()
+      1..=3 => trial.map_sealed_pages()
+      4..=19 => trial.remap()
+      else => trial.step()
+    }
+
+    trial.check()
+  }
+}
+
 fn Trial.new(seed: u64) -> Trial {
   var trial = Trial { memory: Memory.new(page_count * 4096), rng: random.new(seed) }
   for is_sealed in [false, false, true] { trial.add_file(is_sealed) }
@@ -112,7 +129,7 @@ fn Trial.check(self) {
 }
 
 fn Trial.step(edit self) {
-  match @rng.below(19) {
+  match @rng.below(21) {
     0..=3 => @map()
     4 => @unmap()
     5..=6 => @protect()
@@ -123,6 +140,7 @@ fn Trial.step(edit self) {
     11..=13 => @store_and_load_word(@random_range(page_count).0)
     14 => @compare_words(@random_range(page_count).0)
     15 => @map_anywhere()
+    16..=17 => @remap()
     else => @write()
   }
 }
@@ -196,9 +214,36 @@ fn Trial.unmap(edit self) {
   (first, count) = @random_pages()
   @memory.unmap(first * 4096, count * 4096 - @rng.below(4096))
   @machine.unmap(first, count)
+  @forget_stores_to_empty_pages()
+}
+
+fn Trial.forget_stores_to_empty_pages(edit self) {
   @stored_to.retain(
     host_page => [0, 1, 2, 3].any(place => @machine.pages.has(host_page * 4 + place))
   )
+}
+
+fn Trial.remap(edit self) {
+  (first, count) = @mostly_mapped_pages()
+  new_count = if @rng.chance(0.3) { count } else { 1 + @rng.below(8) }
+  (size, new_size) = (count * 4096 - @rng.below(4096), new_count * 4096 - @rng.below(4096))
+  can_stay = new_count <= count or @is_free(first + count, first + new_count)
+  expected: Refusal? = if not @machine.has_all(first, count) {
+    :not_mapped
+  } else if not can_stay {
+    :no_room
+  } else {
+    none
+  }
+
+  address = @memory.remap(first * 4096, size, new_size) catch refusal {
+    expect refusal == expected
+    return
+  }
+
+  expect expected is none and address == first * 4096
+  @machine.remap(first, count, new_count)
+  @forget_stores_to_empty_pages()
 }
 
 fn Trial.protect(edit self) {
@@ -494,6 +539,16 @@ fn Trial.random_pages(edit self) -> (Int, Int) {
   if @rng.chance(0.5) { return (@rng.below(page_count / 4) * 4, 4) }
   first = @rng.below(page_count)
   (first, 1 + @rng.below(min(7, page_count - first)))
+}
+
+// Like `random_pages`, but it tries a few times for a run that's all mapped.
+fn Trial.mostly_mapped_pages(edit self) -> (Int, Int) {
+  for _ in 0..5 {
+    (first, count) = @random_pages()
+    if @machine.has_all(first, count) { return (first, count) }
+  }
+
+  @random_pages()
 }
 
 fn Trial.random_protection(edit self) -> Protection {

@@ -75,6 +75,24 @@ pub fn Machine.protect(edit self, first: Int, count: Int, protection: Protection
   none
 }
 
+pub fn Machine.has_all(self, first: Int, count: Int) -> Bool {
+  @pages.count((number, _) => first <= number < first + count) == count
+}
+
+// Carries out a remap that isn't refused.
+pub fn Machine.remap(edit self, first: Int, count: Int, new_count: Int) {
+  old_pages = List.filled_by(count, i => @pages[first + i])
+  @unmap(first, count)
+  for i in 0..new_count {
+    @pages[first + i] = if i < count { old_pages[i] } else { page_after(@pages[first + i - 1]) }
+  }
+}
+
+fn page_after(page: Page) -> Page {
+  origin = page.origin else return Page { ..page, own: List.filled(4096, u8(0)) }
+  Page { ..page, origin: Origin { ..origin, offset: origin.offset + 4096 }, own: none }
+}
+
 fn Machine.breaks_seal(self, origin: Origin?, protection: Protection) -> Bool {
   origin is some(from) and from.is_shared and @files[from.file].is_sealed and protection.can_store
 }

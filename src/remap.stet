@@ -1,0 +1,52 @@
+// Grows, shrinks and moves pages that are already mapped.
+
+part of memory
+
+// Resizes a range whose pages are all mapped, like mremap, and returns its address. The sizes are
+// rounded up to whole small pages. Growth continues the range's last page.
+pub fn Memory.remap(edit self, address: Int, old_size: Int, new_size: Int) -> Int fails Refusal {
+  (from, to) = @ranges_for(address, old_size, new_size)
+  kept = Pages { first: from.first, end: from.first + min(from.count(), to.count()) }
+  if kept.end < from.end { @unmap_pages(Pages { first: kept.end, end: from.end }) }
+  if kept.count() < to.count() { @grow(Pages { first: to.first + kept.count(), end: to.end }) }
+  to.first * small_page_size
+}
+
+// A remap's old and new ranges. Every refusal comes from here, before anything has changed.
+fn Memory.ranges_for(self, address: Int, old_size: Int, new_size: Int) -> (Pages, Pages)
+    fails Refusal {
+  if address % small_page_size != 0 { fail :misaligned }
+  if new_size <= 0 { fail :bad_size }
+  from = @pages_in(address, old_size)
+  if not @is_all_mapped(from) { fail :not_mapped }
+  count = new_size.ceil_div(small_page_size)
+  resized = Pages { first: from.first, end: from.first + count }
+  if count <= from.count() or @gaps.has_all(Pages { first: from.end, end: resized.end }) {
+    return (from, resized)
+  }
+
+  fail :no_room
+}
+
+// The gaps answer without a look at each page, but they leave out the one at address 0.
+fn Memory.is_all_mapped(self, pages: Pages) -> Bool {
+  @table.get(pages.first) is not none and not @gaps.has_any(pages)
+}
+
+fn Memory.unmap_pages(edit self, pages: Pages) {
+  @unmap(pages.first * small_page_size, pages.count() * small_page_size) catch _ {
+    panic("a remap's ranges are in the address space")
+  }
+}
+
+// Maps pages that continue the one before them.
+fn Memory.grow(edit self, added: Pages) {
+  last = @table.get(added.first - 1) else panic("a range that grows is mapped")
+  source: Source = match @mappings.get(last.mapping).file {
+    none => :zeros
+    some(file) => if last.is_shared { :shared(file, 0) } else { :private(file, 0) }
+  }
+
+  @mappings.extend(last.mapping, added)
+  @map_pages(added, last.mapping, last.protection, source, skipped: last.mapped_from.index + 1)
+}
