@@ -18,6 +18,7 @@ pub const host_page_size = sizes.host_page_size
 
 pub type Memory = memory.Memory
 pub type Source = source.Source
+pub type Placement = memory.Placement
 pub type FileId = host.FileId
 pub type FileMode = host.FileMode
 

@@ -308,7 +308,11 @@ fn Memory.store_in_host(edit self, address: Int, bytes: [u8]) {
   before = @host.readiness(host_page)
   @host.store(address, bytes)
   proof stays_settled(old self, self, host_page)
-  if @host.readiness(host_page) == before { return }
+  if @host.readiness(host_page) != before { @note_rights_again(host_page) }
+}
+
+// The host clears a page's notes whenever its frame or its tenure changes.
+inline fn Memory.note_rights_again(edit self, host_page: Int) {
   group = @table.group(host_page)
   note_rights(edit @host, host_page, group.rights_in_place(@aliases.has_fast_writer(group)))
   prove if (old self).is_settled_at(host_page) {

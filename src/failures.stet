@@ -28,6 +28,7 @@ pub type Refusal =
   | not_mapped
   | sealed_file
   | file_too_large
+  | overlapping
 
 Refusal is Shown {
   fn text(self) -> Text {
@@ -39,6 +40,7 @@ Refusal is Shown {
       :not_mapped => "part of the range isn't mapped"
       :sealed_file => "the file is sealed"
       :file_too_large => "the file would have more than 2^56 bytes"
+      :overlapping => "the old and new ranges overlap"
     }
   }
 }

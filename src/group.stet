@@ -4,7 +4,7 @@
 part group_proofs
 
 import ./host { FileId, Sharing }
-import ./mappings { MappingId }
+import ./mappings { MappingId, Successors }
 import ./plan {
   Plan, are_permitted, backing_for, copy_in, direct_sharing, goes_straight_through, is_detached,
   is_unobstructed, lines_up, plan_for, suits,
@@ -86,8 +86,28 @@ pub inline fn Group.is_one_mapping(self) -> Bool {
   (@parts[1].mapping == first) & (@parts[2].mapping == first) & (@parts[3].mapping == first)
 }
 
-// What a call does to some of a host page's parts.
-pub type Change = map(NewParts) | unmap | protect(Protection)
+// The parts as they are after a move that takes each one `turn` places further round a host page.
+pub inline fn Group.moved(self, turn: Place, successors: Successors) -> Group {
+  unwrapped = u32(all_places >> turn) * 0x1111_1111
+  Group {
+    parts: [
+      @parts[place_of(0 - turn)].moved(successors),
+      @parts[place_of(1 - turn)].moved(successors),
+      @parts[place_of(2 - turn)].moved(successors),
+      @parts[place_of(3 - turn)].moved(successors),
+    ],
+    flags: ((@flags & unwrapped) << turn) | ((@flags & ~unwrapped) >> (4 - turn)),
+  }
+}
+
+// A part that's staying behind may have no successor.
+inline fn Part.moved(self, successors: Successors) -> Part {
+  Part { ..self, mapping: successors.get(@mapping) else @mapping }
+}
+
+// What a call does to some of a host page's parts. Those that it `receive`s are at the same places
+// in the other group.
+pub type Change = map(NewParts) | receive(Group) | unmap | protect(Protection)
 
 // Parts of one mapping. `first_index` is the file's page that would be at place 0.
 pub data NewParts {
@@ -113,6 +133,7 @@ pub inline fn Group.apply(edit self, places: Places, change: Change) {
 
   match change {
     :map(new) => @map(places, new)
+    :receive(other) => @receive(places, other)
     :unmap => @unmap(places)
     :protect(protection) => @protect(places, protection)
   }
@@ -132,6 +153,13 @@ inline fn Group.map(edit self, places: Places, new: NewParts) {
     if has_place(places, place) {
       @parts[place] = Part { mapping: new.mapping, file: new.file, index: new.first_index + place }
     }
+  }
+}
+
+inline fn Group.receive(edit self, places: Places, other: Group) {
+  @set_flags(u32(places) * 0x1111_1111, other.flags)
+  for place in 0..parts_per_host_page {
+    if has_place(places, place) { @parts[place] = other.parts[place] }
   }
 }
 
@@ -387,6 +415,7 @@ fn is_set(flags: Flags, flag: Flag, place: Place) -> Bool {
 pub spec fn Change.applied_to(self, page: SmallPage?, place: Place) -> SmallPage? {
   match self {
     :map(new) => new.small_page(place)
+    :receive(other) => other.small_page(place)
     :unmap => none
     :protect(protection) => with_protection(page, protection)
   }

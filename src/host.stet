@@ -260,6 +260,11 @@ pub inline fn Host.store_in_place(edit self, address: Int, size: Size, store: fn
   proof if @has_had_store(page) { changes_one_page(old self, self, page) }
 }
 
+// Whether some bytes that lie in one mapped page are all zeros.
+pub fn Host.has_zeros(self, address: Int, size: Size) -> Bool {
+  @locate(address).frame == zero_frame or @bytes(address, size) == zeros[..size]
+}
+
 // Like `bytes`, but into a buffer.
 pub fn Host.read(self, address: Int, edit buffer: [u8]) {
   claim every i in 0..buffer.size {

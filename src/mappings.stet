@@ -8,6 +8,9 @@ import ./source { Source }
 // An id is used again once its mapping has gone.
 pub type MappingId = distinct u32
 
+// For each mapping that a move takes pages out of, the one that they become.
+pub type Successors = Map<MappingId, MappingId>
+
 pub data Mapping {
   name: Frozen<Text>,
   pages: Pages,   // These span all that it has had. Some may have been unmapped or replaced since.
@@ -50,6 +53,17 @@ pub inline fn Mappings.add(edit self, name: Str, pages: Pages, source: Source) -
     pages,
     file: source.file(),
     shift: page_of(source.offset()) - pages.first,
+    pages_left: pages.count(),
+  })
+}
+
+// Adds the mapping that some of another's pages become when they move.
+pub fn Mappings.add_moved(edit self, id: MappingId, pages: Pages, distance: Int) -> MappingId {
+  original = @get(id)
+  @insert(Mapping {
+    ..original,
+    pages: pages.shifted(distance),
+    shift: original.shift - distance,
     pages_left: pages.count(),
   })
 }

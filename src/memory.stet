@@ -2,6 +2,7 @@
 
 part accesses
 part files
+part moving
 part remap
 part report
 part report_terms
@@ -21,7 +22,7 @@ import ./group {
   new_parts_match_source, places_describe_parts,
 }
 import ./host { Entry, FileId, FileMode, Holding, Host, Sharing }
-import ./mappings { Mapping, MappingId, Mappings }
+import ./mappings { Mapping, MappingId, Mappings, Successors }
 import ./page_table { PageTable }
 import ./plan {
   Plan, Reason, all_permit, are_permitted, backing_for, copy_in, direct_sharing,

@@ -137,3 +137,44 @@ test "a page in the middle of another mapping is counted out of its own" {
   memory.unmap(0, 0x4000)
   expect memory.mappings.near(file, Pages { first: 0, end: 8 }).is_empty()
 }
+
+test "a host page that receives only zeros gets no frame, whatever it held" {
+  var memory = Memory.new(0x20000)
+  file = memory.add_file([1; 0x8000], :sealed)
+  memory.map_at(0x8000, 0x8000, read_write, :private(file, 0))
+  from = each(0x1000, 0x13000)
+  memory.map_at(from, 0x6000, read_write)
+  _ = memory.remap(from, 0x6000, 0x8000, :at(0x8000))
+  expect memory.host.frames_in_use() == 2
+}
+
+test "zeros get no frame in the host page that a file's page is leaving" {
+  var memory = Memory.new(0x10000)
+  file = memory.add_file([1; 0x4000], :sealed)
+  (of_file, to) = each((0x8000, 0xb000), (0x7000, 0x3000))
+  memory.map_at(0x7000, 0x2000, read_write)
+  memory.map_at(of_file, 0x1000, read_write, :private(file, of_file % 0x4000))
+  _ = memory.remap(0x7000, 0x2000, 0x2000, :at(to))
+  expect memory.host.frames_in_use() == 1
+}
+
+test "one store keeps one frame, however often it's moved" {
+  var memory = Memory.new(0x80000), address = 0
+  memory.map_at(address, 0x20000, read_write)
+  memory.store8(0x10fff, 1)
+  for move in 1..=8 {
+    address = memory.remap(address, 0x20000, 0x20000, :at(move % 2 * 0x40000 + move * 0x1000))
+    expect memory.host.frames_in_use() == 1 and memory.load8(address + 0x10fff) == 1
+  }
+}
+
+test "a moved page's loads need no more than a check" {
+  var memory = Memory.new(0x10000)
+  memory.map_at(0, 0x4000, read_write)
+  memory.write(0, [1; 0x4000])
+  memory.protect(0, 0x1000, protection.no_access)
+  address = memory.remap(0, 0x4000, 0x4000, :at(each(8..12) * 0x1000))
+  for page in 1..4 {
+    expect memory.is_immediate(address + page * 0x1000, 1, :load)
+  }
+}

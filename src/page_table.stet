@@ -1,6 +1,7 @@
 // The program's view of its address space, which is kept in groups of one host page.
 
 import ./group { Group, empty_group }
+import ./mappings { MappingId }
 import ./protection { Access }
 import ./sizes { Place, parts_per_host_page, place_of }
 import ./small_page { Parts, SmallPage, as_mapped, as_own, fault_cause, is_kept, needs_own_copy }
@@ -20,6 +21,11 @@ pub fn PageTable.get(self, page: Int) -> SmallPage? {
   claim result == @parts_of(page.floor_div(4))[page.floor_mod(4)]
 
   @group(page.floor_div(parts_per_host_page)).small_page(place_of(page))
+}
+
+// The page has to be mapped.
+pub inline fn PageTable.mapping_of(self, page: Int) -> MappingId {
+  @group(page >> 2).parts[place_of(page)].mapping
 }
 
 pub inline fn PageTable.group(self, host_page: Int) -> read Group {

@@ -2,30 +2,57 @@
 
 part of memory
 
-// Resizes a range whose pages are all mapped, like mremap, and returns its address. The sizes are
-// rounded up to whole small pages. Growth continues the range's last page.
-pub fn Memory.remap(edit self, address: Int, old_size: Int, new_size: Int) -> Int fails Refusal {
-  (from, to) = @ranges_for(address, old_size, new_size)
+// Where a remapped range goes. `at` replaces whatever is there.
+pub type Placement = in_place | at(Int)
+
+// Resizes or moves a range whose pages are all mapped, like mremap, and returns its new address.
+// The sizes are rounded up to whole small pages. Growth continues the range's last page.
+pub fn Memory.remap(
+  edit self,
+  address: Int,
+  old_size: Int,
+  new_size: Int,
+  placement: Placement = :in_place,
+) -> Int fails Refusal {
+  (from, to) = @ranges_for(address, old_size, new_size, placement)
   kept = Pages { first: from.first, end: from.first + min(from.count(), to.count()) }
   if kept.end < from.end { @unmap_pages(Pages { first: kept.end, end: from.end }) }
+  if to.first != from.first {
+    @unmap_pages(to)
+    @move_pages(kept, to.first - from.first)
+  }
+
   if kept.count() < to.count() { @grow(Pages { first: to.first + kept.count(), end: to.end }) }
   to.first * small_page_size
 }
 
 // A remap's old and new ranges. Every refusal comes from here, before anything has changed.
-fn Memory.ranges_for(self, address: Int, old_size: Int, new_size: Int) -> (Pages, Pages)
-    fails Refusal {
+fn Memory.ranges_for(
+  self,
+  address: Int,
+  old_size: Int,
+  new_size: Int,
+  placement: Placement,
+) -> (Pages, Pages) fails Refusal {
   if address % small_page_size != 0 { fail :misaligned }
+  if placement is :at(given) and given % small_page_size != 0 { fail :misaligned }
   if new_size <= 0 { fail :bad_size }
   from = @pages_in(address, old_size)
+  fixed: Pages? = if placement is :at(given) { @pages_in(given, new_size) } else { none }
+  if fixed is some(to) and to.first < from.end and from.first < to.end { fail :overlapping }
   if not @is_all_mapped(from) { fail :not_mapped }
-  count = new_size.ceil_div(small_page_size)
-  resized = Pages { first: from.first, end: from.first + count }
-  if count <= from.count() or @gaps.has_all(Pages { first: from.end, end: resized.end }) {
-    return (from, resized)
+  to = fixed else @find_room(from, new_size.ceil_div(small_page_size)) else fail :no_room
+  (from, to)
+}
+
+// Where a range can have `count` pages without replacing any others.
+fn Memory.find_room(self, from: Pages, count: Int) -> Pages? {
+  end = from.first + count
+  if end <= from.end or @gaps.has_all(Pages { first: from.end, end }) {
+    return Pages { first: from.first, end }
   }
 
-  fail :no_room
+  none
 }
 
 // The gaps answer without a look at each page, but they leave out the one at address 0.

@@ -65,6 +65,17 @@ pub inline fn Pages.measure(self, measure: Measure) -> Int {
 pub fn Pages.first_host_page(self) -> Int { @first / parts_per_host_page }
 pub fn Pages.end_host_page(self) -> Int { @end.ceil_div(parts_per_host_page) }
 
+// These two give the pages that a run has in its first or its last host page, and then the rest.
+pub fn Pages.split_off_first(self) -> (Pages, Pages) {
+  cut = min(@end, (@first_host_page() + 1) * parts_per_host_page)
+  (Pages { first: @first, end: cut }, Pages { first: cut, end: @end })
+}
+
+pub fn Pages.split_off_last(self) -> (Pages, Pages) {
+  cut = max(@first, (@end_host_page() - 1) * parts_per_host_page)
+  (Pages { first: cut, end: @end }, Pages { first: @first, end: cut })
+}
+
 // The parts that a run has in one of the host pages that it touches.
 pub inline fn Pages.places_in(self, host_page: Int) -> Places {
   claim if @first >= 0 and @first_host_page() <= host_page < @end_host_page() {

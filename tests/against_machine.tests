@@ -1,7 +1,9 @@
 // Makes the same random calls on the package and on a plain small-page machine.
 
 import random
-import smallpages { Access, Fault, FileId, Loss, Memory, Protection, Refusal, Source, read_write }
+import smallpages {
+  Access, Fault, FileId, Loss, Memory, Placement, Protection, Refusal, Source, read_write,
+}
 import ./helpers { failure_of }
 import ./machine { Machine, Origin }
 
@@ -13,10 +15,10 @@ type Trial {
   memory: Memory,
   machine: Machine = Machine {},
   files: List<FileId> = [],
-  mapped_at: Map<Text, Int> = Map(),
   rng: random.Rng,
 
   // The host pages that have had a store since they were last empty, or mapped over in one call.
+  // A host page counts too once it has received a private page from one of them.
   stored_to: Set<Int> = Set(),
 }
 
@@ -172,7 +174,6 @@ fn Trial.map_from(edit self, source: Source, first: Int, count: Int) {
   refusal = failure_of(() => @memory.map_at(first * 4096, size, protection, source, name))
   expect refusal == @machine.map(first, count, protection, source, name)
   if refusal is none {
-    @mapped_at[name] = first * 4096
     @stored_to.retain(host_page => not first <= host_page * 4 <= first + count - 4)
   }
 }
@@ -202,7 +203,6 @@ fn Trial.map_anywhere(edit self) {
   expect address % 4096 == 0 and fitting.has(address / 4096)
   expect ideal.is_empty() or ideal.has(address / 4096)
   expect @machine.map(address / 4096, count, protection, source, name) is none
-  @mapped_at[name] = address
 }
 
 // Whether `map` may use all of these pages.
@@ -227,23 +227,58 @@ fn Trial.remap(edit self) {
   (first, count) = @mostly_mapped_pages()
   new_count = if @rng.chance(0.3) { count } else { 1 + @rng.below(8) }
   (size, new_size) = (count * 4096 - @rng.below(4096), new_count * 4096 - @rng.below(4096))
-  can_stay = new_count <= count or @is_free(first + count, first + new_count)
-  expected: Refusal? = if not @machine.has_all(first, count) {
-    :not_mapped
-  } else if not can_stay {
-    :no_room
-  } else {
-    none
-  }
-
-  address = @memory.remap(first * 4096, size, new_size) catch refusal {
+  placement = @random_placement(first)
+  expected = @remap_refusal(first, count, new_count, placement)
+  address = @memory.remap(first * 4096, size, new_size, placement) catch refusal {
     expect refusal == expected
     return
   }
 
-  expect expected is none and address == first * 4096
-  @machine.remap(first, count, new_count)
+  expect expected is none and address % 4096 == 0
+  expect @allowed_starts(first, count, new_count, placement).has(address / 4096)
+  @remap_machine(first, count, address / 4096, new_count)
+}
+
+fn Trial.remap_refusal(
+  self,
+  first: Int,
+  count: Int,
+  new_count: Int,
+  placement: Placement,
+) -> Refusal? {
+  if placement is :at(address) {
+    if address / 4096 + new_count > page_count { return :out_of_range }
+    if first - new_count < address / 4096 < first + count { return :overlapping }
+  }
+
+  if not @machine.has_all(first, count) { return :not_mapped }
+  if @allowed_starts(first, count, new_count, placement).is_empty() { :no_room } else { none }
+}
+
+// The pages at which a remapped range may start.
+fn Trial.allowed_starts(
+  self,
+  first: Int,
+  count: Int,
+  new_count: Int,
+  placement: Placement,
+) -> List<Int> {
+  if placement is :at(address) { return [address / 4096] }
+  if new_count <= count or @is_free(first + count, first + new_count) { return [first] }
+  []
+}
+
+fn Trial.remap_machine(edit self, first: Int, count: Int, new_first: Int, new_count: Int) {
+  with_stores = List.filled_by(min(count, new_count), i => i).filter(i => {
+    @stored_to.has((first + i) / 4) and @machine.pages[first + i].origin?.is_shared != true
+  })
+
+  @machine.remap(first, count, new_first, new_count)
   @forget_stores_to_empty_pages()
+  if new_first != first {
+    @stored_to.retain(host_page => not new_first <= host_page * 4 <= new_first + new_count - 4)
+    for i in with_stores { @stored_to.add((new_first + i) / 4) }
+  }
 }
 
 fn Trial.protect(edit self) {
@@ -430,22 +465,25 @@ fn Trial.has_bytes(self, number: Int) -> Bool {
 
 // The report names exactly the accesses that are allowed, and yet aren't fast.
 fn Trial.check_report(self) {
-  var expected = Set<(Text, Access)>(), reported = Set<(Text, Access)>()
+  var expected = Set<(Text, Int, Access)>(), reported = Set<(Text, Int, Access)>()
   for number, page in @machine.pages {
     for access in Access.all {
-      if @is_checked(number, access) { expected.add((page.name, access)) }
+      if @is_checked(number, access) { expected.add((page.name, page.mapped_at, access)) }
     }
   }
 
   losses = @memory.report().losses
   for loss in losses {
-    for access in loss.accesses { reported.add((loss.name, access)) }
+    for access in loss.accesses { reported.add((loss.name, loss.mapped_at, access)) }
   }
 
   expect reported == expected
   expect losses.map(loss => loss.first_checked).is_sorted()
   for loss in losses {
-    @check_loss(loss, losses.filter(other => other.name == loss.name))
+    @check_loss(
+      loss,
+      losses.filter(other => other.name == loss.name and other.mapped_at == loss.mapped_at),
+    )
   }
 }
 
@@ -454,11 +492,11 @@ fn Trial.check_report(self) {
 fn Trial.check_loss(self, loss: Loss, of_mapping: [Loss]) {
   checked = @machine.pages.keys().sorted().filter(number => {
     @machine.pages[number].name == loss.name
+      and @machine.pages[number].mapped_at == loss.mapped_at
       and Access.all.any(access => @is_checked(number, access))
   })
 
   expect loss.accesses == Access.all.filter(access => loss.accesses.has(access))
-  expect loss.mapped_at == @mapped_at[loss.name]
   expect of_mapping[0].first_checked == checked[0] * 4096 and checked.has(loss.first_checked / 4096)
   expect 1 <= loss.page_count <= checked.size <= of_mapping.sum(other => other.page_count)
 
@@ -549,6 +587,15 @@ fn Trial.mostly_mapped_pages(edit self) -> (Int, Int) {
   }
 
   @random_pages()
+}
+
+// More than half of the moves to a given address are by a multiple of 16 KiB.
+fn Trial.random_placement(edit self, first: Int) -> Placement {
+  match @rng.below(3) {
+    0 => :in_place
+    1 => :at(@rng.below(page_count) * 4096)
+    else => :at((@rng.below(page_count / 4) * 4 + first % 4) * 4096)
+  }
 }
 
 fn Trial.random_protection(edit self) -> Protection {

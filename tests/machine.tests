@@ -9,9 +9,20 @@ pub data File { size: Int, bytes: List<u8>, is_sealed: Bool }
 pub data Origin { file: FileId, offset: Int, is_shared: Bool }
 
 // A page shows its own bytes if it has any, and otherwise its file's.
-pub data Page { name: Text, protection: Protection, origin: Origin?, own: List<u8>? }
+pub data Page {
+  mapping: Int,
+  name: Text,
+  mapped_at: Int,
+  protection: Protection,
+  origin: Origin?,
+  own: List<u8>?,
+}
 
-pub data Machine { pages: Map<Int, Page> = Map(), files: Map<FileId, File> = Map() }
+pub data Machine {
+  pages: Map<Int, Page> = Map(),
+  files: Map<FileId, File> = Map(),
+  mapping_count: Int = 0,
+}
 
 pub fn Machine.add_file(edit self, file: FileId, contents: [u8], is_sealed: Bool) {
   @files[file] = File { size: 0, bytes: [], is_sealed }
@@ -46,6 +57,7 @@ pub fn Machine.map(
   source: Source,
   name: Str,
 ) -> Refusal? {
+  @mapping_count += 1
   for i in 0..count {
     origin: Origin? = match source {
       :zeros => none
@@ -55,7 +67,14 @@ pub fn Machine.map(
 
     if @breaks_seal(origin, protection) { return :sealed_file }
     own: List<u8>? = if origin is none { List.filled(4096, u8(0)) } else { none }
-    @pages[first + i] = Page { name, protection, origin, own }
+    @pages[first + i] = Page {
+      mapping: @mapping_count,
+      name,
+      mapped_at: first * 4096,
+      protection,
+      origin,
+      own,
+    }
   }
 
   none
@@ -80,12 +99,25 @@ pub fn Machine.has_all(self, first: Int, count: Int) -> Bool {
 }
 
 // Carries out a remap that isn't refused.
-pub fn Machine.remap(edit self, first: Int, count: Int, new_count: Int) {
+pub fn Machine.remap(edit self, first: Int, count: Int, new_first: Int, new_count: Int) {
   old_pages = List.filled_by(count, i => @pages[first + i])
   @unmap(first, count)
   for i in 0..new_count {
-    @pages[first + i] = if i < count { old_pages[i] } else { page_after(@pages[first + i - 1]) }
+    @pages[new_first + i] = if i >= count {
+      page_after(@pages[new_first + i - 1])
+    } else if new_first == first {
+      old_pages[i]
+    } else {
+      leader = old_pages[..i].find_where(page => page.mapping == old_pages[i].mapping) else i
+      Page {
+        ..old_pages[i],
+        mapping: @mapping_count + 1 + leader,
+        mapped_at: (new_first + leader) * 4096,
+      }
+    }
   }
+
+  @mapping_count += count
 }
 
 fn page_after(page: Page) -> Page {

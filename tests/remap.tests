@@ -1,4 +1,4 @@
-import smallpages { Fault, Loss, Memory, read_only, read_write }
+import smallpages { Fault, FileId, Loss, Memory, no_access, read_only, read_write }
 import ./helpers { numbered_pages, small_memory }
 
 fn loads(memory: Memory, addresses: [Int]) -> List<u8> {
@@ -8,6 +8,12 @@ fn loads(memory: Memory, addresses: [Int]) -> List<u8> {
 // The byte that each of a run of small pages begins with.
 fn first_bytes(memory: Memory, address: Int, count: Size) -> List<u8> {
   loads(memory, List.filled_by(count, page => address + page * 0x1000))
+}
+
+fn file_bytes(memory: Memory, file: FileId) -> List<u8> {
+  var bytes = List.filled(memory.file_size(file), u8(0))
+  _ = memory.read_file(file, 0, edit bytes)
+  bytes
 }
 
 test "a buffer grows and shrinks in place" {
@@ -58,4 +64,88 @@ test "the page at address 0 has to be mapped too" {
   var memory = small_memory()
   memory.map_at(0x1000, 0x1000, read_write)
   expect memory.remap(0, each(0x1000, 0x2000), 0x1000) fails :not_mapped
+}
+
+test "moved private pages keep their stores and their faults, and go on following their file" {
+  var memory = Memory.new()
+  file = memory.add_file([7; 0x4000], :writable)
+  memory.map_at(0x4000, 0x3000, read_write, :private(file, 0))
+  memory.store8(0x6000, 9)
+  memory.protect(0x5000, 0x1000, no_access)
+  expect memory.remap(0x4000, 0x3000, 0x5000, :at(0x11000)) == 0x11000
+  expect loads(memory, [0x11000, 0x13000, 0x14000]) == [7, 9, 7]
+  expect memory.load8(0x12000) fails Fault { cause: :protected, .. }
+  expect memory.load8(0x15000) fails Fault { cause: :past_end_of_file, .. }
+
+  memory.write_file(file, 0, [8; 0x5000])
+  expect loads(memory, [0x11000, 0x14000, 0x15000, 0x13000, 0x13001]) == [8, 8, 8, 9, 7]
+
+  memory.resize_file(file, 0x2000)
+  memory.resize_file(file, 0x5000)
+  expect memory.load8(0x13000) == 0
+}
+
+test "a mapping goes straight through when it's moved into line, until it's moved out" {
+  var memory = Memory.new()
+  file = memory.add_file([7; 0x8000], :writable)
+  memory.map_at(0x11000, 0x8000, read_write, :shared(file, 0), "galley")
+  memory.store8(0x11000, 5)
+  _ = memory.remap(0x11000, 0x8000, 0x8000, :at(0x20000))
+  expect memory.load8(0x20000) == 5 and memory.report().losses.is_empty()
+  for at in 0x20000..0x28000 by 0x1000 {
+    expect memory.is_straight_through(at) and memory.is_fast(at, :store)
+  }
+
+  _ = memory.remap(0x20000, 0x8000, 0x8000, :at(0x31000))
+  memory.store8(0x31001, 6)
+  expect file_bytes(memory, file)[..3] == [5, 6, 7]
+  for at in 0x31000..0x39000 by 0x1000 { expect not memory.is_straight_through(at) }
+  losses = memory.report().losses
+  expect losses.size > 0 and losses.all(loss => loss.name == "galley" and loss.mapped_at == 0x31000)
+
+  sealed = memory.add_file([7; 0x8000], :sealed)
+  memory.map_at(0x41000, 0x8000, read_write, :private(sealed, 0))
+  _ = memory.remap(0x41000, 0x8000, 0x8000, :at(0x50000))
+  for at in 0x50000..0x58000 by 0x1000 { expect memory.is_straight_through(at) }
+}
+
+test "stores to a sealed file's pages are kept at both ends of a move" {
+  var memory = Memory.new()
+  file = memory.add_file([7; 0x4000], :sealed)
+  for address in [0x4000, 0x10000] {
+    memory.map_at(address, 0x4000, read_write, :private(file, 0))
+  }
+
+  memory.map_at(0x14000, 0x1000, read_write)
+  memory.store8(0x5000, 1)
+  memory.store8(0x6000, 2)
+  memory.store8(0x14000, 3)
+
+  _ = memory.remap(0x5000, 0x1000, 0x1000, :at(0x11000))
+  expect loads(memory, [0x10000, 0x11000, 0x6000]) == [7, 1, 2]
+  expect memory.load8(0x5000) fails Fault { cause: :unmapped, .. }
+
+  _ = memory.remap(0x10000, 0x5000, 0x6000, :at(0x7000))
+  expect first_bytes(memory, 0x6000, 7) == [2, 7, 1, 7, 7, 3, 0]
+  expect file_bytes(memory, file).all(byte => byte == 7)
+}
+
+test "the pages that move out of each mapping become one mapping, made where the first lands" {
+  var memory = small_memory()
+  memory.map_at(0x4000, 0x4000, read_write, name: "outer")
+  memory.map_at(0x6000, 0x1000, read_write, name: "inner")
+  expect memory.remap(0x5000, 0x3000, 0x3000, :at(0)) == 0
+  expect memory.report().losses.map(loss => (loss.name, loss.mapped_at, loss.page_count))
+    == [("outer", 0, 2), ("inner", 0x1000, 1), ("outer", 0x4000, 1)]
+}
+
+test "pages past the largest offset of a file can be moved and grown" {
+  var memory = small_memory()
+  file = memory.add_file([], :writable)
+  memory.map_at(0x4000, 0x3000, read_write, :shared(file, (1 << 56) - 0x1000))
+  _ = memory.remap(0x6000, 0x1000, 0x2000, :at(0x10000))
+  _ = memory.remap(0x4000, 0x2000, 0x3000, :at(0x20000))
+  memory.write_file(file, (1 << 56) - 1, [3])
+  expect memory.load8(0x20fff) == 3
+  expect memory.load8(each(0x10000, 0x11000, 0x22000)) fails Fault { cause: :past_end_of_file, .. }
 }
