@@ -33,6 +33,10 @@ test "room is found whenever there is some, in host pages of its own if possible
         some(found) => expect fitting.has(found) and (ideal.is_empty() or ideal.has(found))
         none => expect fitting.is_empty()
       }
+
+      if fitting.any(first => [1, 2, 3].all(spare => fitting.has(first + spare))) {
+        expect gaps.find(count, place) is some(found) and found % 4 == place
+      }
     }
   }
 }

@@ -2,8 +2,9 @@
 
 part of memory
 
-// Where a remapped range goes. `at` replaces whatever is there.
-pub type Placement = in_place | at(Int)
+// Where a remapped range goes. `anywhere` stays in place if it can, and `at` replaces whatever is
+// there.
+pub type Placement = in_place | anywhere | at(Int)
 
 // Resizes or moves a range whose pages are all mapped, like mremap, and returns its new address.
 // The sizes are rounded up to whole small pages. Growth continues the range's last page.
@@ -41,18 +42,26 @@ fn Memory.ranges_for(
   fixed: Pages? = if placement is :at(given) { @pages_in(given, new_size) } else { none }
   if fixed is some(to) and to.first < from.end and from.first < to.end { fail :overlapping }
   if not @is_all_mapped(from) { fail :not_mapped }
-  to = fixed else @find_room(from, new_size.ceil_div(small_page_size)) else fail :no_room
+  to = fixed else @find_room(from, new_size.ceil_div(small_page_size), placement) else fail :no_room
   (from, to)
 }
 
 // Where a range can have `count` pages without replacing any others.
-fn Memory.find_room(self, from: Pages, count: Int) -> Pages? {
+fn Memory.find_room(self, from: Pages, count: Int, placement: Placement) -> Pages? {
   end = from.first + count
   if end <= from.end or @gaps.has_all(Pages { first: from.end, end }) {
     return Pages { first: from.first, end }
   }
 
-  none
+  if placement is not :anywhere { return none }
+  first = try @gaps.find(count, @best_place_for(from.first))
+  Pages { first, end: first + count }
+}
+
+// A file's page would like to line up with its file, and a page of zeros to keep its place.
+fn Memory.best_place_for(self, page: Int) -> Place {
+  mapping = @mappings.get(@table.mapping_of(page))
+  place_of(if mapping.file is none { page } else { page + mapping.shift })
 }
 
 // The gaps answer without a look at each page, but they leave out the one at address 0.

@@ -265,7 +265,13 @@ fn Trial.allowed_starts(
 ) -> List<Int> {
   if placement is :at(address) { return [address / 4096] }
   if new_count <= count or @is_free(first + count, first + new_count) { return [first] }
-  []
+  if placement is :in_place { return [] }
+
+  fitting =
+    List.filled_by(page_count, page => page).filter(page => @is_free(page, page + new_count))
+  if not fitting.any(page => @is_free(page, page + new_count + 3)) { return fitting }
+  place = (@machine.pages[first].origin.map(origin => origin.offset / 4096) else first) % 4
+  fitting.filter(page => page % 4 == place)
 }
 
 fn Trial.remap_machine(edit self, first: Int, count: Int, new_first: Int, new_count: Int) {
@@ -591,9 +597,10 @@ fn Trial.mostly_mapped_pages(edit self) -> (Int, Int) {
 
 // More than half of the moves to a given address are by a multiple of 16 KiB.
 fn Trial.random_placement(edit self, first: Int) -> Placement {
-  match @rng.below(3) {
+  match @rng.below(4) {
     0 => :in_place
-    1 => :at(@rng.below(page_count) * 4096)
+    1 => :anywhere
+    2 => :at(@rng.below(page_count) * 4096)
     else => :at((@rng.below(page_count / 4) * 4 + first % 4) * 4096)
   }
 }

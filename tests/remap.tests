@@ -1,5 +1,7 @@
-import smallpages { Fault, FileId, Loss, Memory, no_access, read_only, read_write }
-import ./helpers { numbered_pages, small_memory }
+import smallpages {
+  Fault, FileId, Loss, Memory, Placement, Refusal, no_access, read_only, read_write,
+}
+import ./helpers { failure_of, numbered_pages, small_memory }
 
 fn loads(memory: Memory, addresses: [Int]) -> List<u8> {
   addresses.map(address => memory.load8(address))
@@ -149,3 +151,64 @@ test "pages past the largest offset of a file can be moved and grown" {
   expect memory.load8(0x20fff) == 3
   expect memory.load8(each(0x10000, 0x11000, 0x22000)) fails Fault { cause: :past_end_of_file, .. }
 }
+
+test "the middle of a mapping moves when it can't grow in place" {
+  var memory = Memory.new(0x20000)
+  memory.map_at(0x4000, 0x4000, read_write)
+  for page in 0..4 { memory.store8(0x4000 + page * 0x1000, u8(page + 1)) }
+  expect memory.remap(0x5000, 0x2000, 0x6000) fails :no_room
+  expect memory.remap(0x5000, 0x2000, 0x19000, :anywhere) fails :no_room
+
+  address = memory.remap(0x5000, 0x2000, 0x6000, :anywhere)
+  expect [0x9000, 0xd000, 0x11000, 0x15000, 0x19000].has(address)
+  expect first_bytes(memory, address, 6) == [2, 3, 0, 0, 0, 0]
+  expect memory.load8(each(0x5000, 0x6000)) fails Fault { cause: :unmapped, .. }
+  expect loads(memory, [0x4000, 0x7000]) == [1, 4]
+}
+
+test "an awkward mapping that has to move is lined up with its file" {
+  var memory = small_memory()
+  file = memory.add_file(numbered_pages(0x10000), :writable)
+  memory.map_at(0x5000, 0x3000, read_write, :shared(file, 0x2000))
+  expect memory.remap(0x5000, 0x3000, 0x4000, :anywhere) == 0x5000
+
+  address = memory.remap(0x6000, 0x1000, 0x2000, :anywhere)
+  expect address % 0x4000 == 0x3000 and memory.is_straight_through(address)
+  expect first_bytes(memory, address, 2) == [4, 5]
+}
+
+const refused: List<(Int, Int, Int, Placement, Refusal)> = [
+  (0x4000, 0x2000, 0, :at(0x10001), :misaligned),
+  (0x4001, 0, 0, :in_place, :misaligned),
+  (0x4000, 0, 0x2000, :anywhere, :bad_size),
+  (0x20000, 0x1000, Int.min_value(), :in_place, :bad_size),
+  (0x4000, -1, 0x2000, :at(0x1f000), :bad_size),
+  (0x4000, 0x2000, 0x2000, :at(0x1f000), :out_of_range),
+  (0x4000, 0x2000, 0x2000, :at(-0x1000), :out_of_range),
+  (0x4000, 0x2000, Int.max_value(), :at(0x4000), :out_of_range),
+  (0x4000, Int.max_value(), 0x2000, :at(0x4000), :out_of_range),
+  (Int.min_value(), 0x2000, 0x2000, :anywhere, :out_of_range),
+  (0x4000, 0x2000, 0x2000, :at(0x4000), :overlapping),
+  (0x4000, 0x3000, 0x1000, :at(0x5000), :overlapping),
+  (0x4000, 0x2000, 0x1001, :at(0x3000), :overlapping),
+  (0x4000, 0x3000, 0x1000, :at(0x10000), :not_mapped),
+  (0x4000, 0xd000, 0x20000, :in_place, :not_mapped),
+  (0x10000, 0x1000, 0x11000, :in_place, :no_room),
+  (0x4000, 0x2000, Int.max_value(), :in_place, :no_room),
+  (0x4000, 0x2000, Int.max_value(), :anywhere, :no_room),
+]
+
+test "the first refusal that applies is given, and it changes nothing" {
+  var memory = Memory.new(0x20000)
+  memory.map_at(0x4000, 0x2000, read_write)
+  memory.map_at(0x10000, 0x1000, read_write)
+  memory.store8(0x4000, 1)
+  memory.store8(0x10000, 2)
+  report = memory.report()
+  for (address, old_size, new_size, placement, refusal) in refused {
+    expect failure_of(() => _ = memory.remap(address, old_size, new_size, placement)) == refusal
+    expect loads(memory, [0x4000, 0x10000]) == [1, 2] and memory.report() == report
+  }
+}
+
+expect "{Refusal.overlapping}" == "the old and new ranges overlap"
