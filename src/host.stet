@@ -161,6 +161,13 @@ pub inline fn Host.map_spare(edit self, page: Size, wanted: Labels, places: Plac
   found
 }
 
+// Has two pages trade their bytes without copying any. Each keeps its protection.
+pub fn Host.swap_frames(edit self, page: Int, other: Int) {
+  (was, others) = (@entries[page], @entries[other])
+  @entries[page].hold(others.frame, others.tenure)
+  @entries[other].hold(was.frame, was.tenure)
+}
+
 pub fn Host.protect(edit self, page: Int, protection: Rights) {
   claim @keeps_contents_at(old self, page)
   claim @keeps_other_bytes(old self, page)

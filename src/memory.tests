@@ -178,3 +178,13 @@ test "a moved page's loads need no more than a check" {
     expect memory.is_immediate(address + page * 0x1000, 1, :load)
   }
 }
+
+test "a move by a multiple of 16 KiB hands over a whole host page's frame" {
+  var memory = Memory.new(0x20000)
+  file = memory.add_file([1; 0x10000], each(FileMode.all))
+  memory.map_at(0x3000, 0x6000, read_write, each(Source.zeros, Source.private(file, 0x3000)))
+  memory.write(0x3000, [2; 0x6000])
+  frame = memory.host.locate(0x4000).frame
+  _ = memory.remap(0x3000, 0x6000, 0x6000, :at(0x13000))
+  expect memory.host.locate(0x14000).frame == frame
+}

@@ -52,11 +52,21 @@ fn Memory.move_parts(edit self, pages: Pages, distance: Int, successors: Success
   }
 
   // The parts that show a file have its bytes by now, but the program's own are zeros.
-  for page in pages.first..pages.end {
-    if has_place(own, place_of(page)) { @copy_page(page, page + distance) }
+  if own == all_places and pages.count() == parts_per_host_page and place_of(distance) == 0 {
+    @swap_host_pages(from, landed.first_host_page())
+  } else {
+    for page in pages.first..pages.end {
+      if has_place(own, place_of(page)) { @copy_page(page, page + distance) }
+    }
   }
 
   @change_group(from, pages.places_in(from), :unmap)
+}
+
+// Trades the bytes of two host pages that are all the program's own.
+fn Memory.swap_host_pages(edit self, from: Int, to: Int) {
+  @host.swap_frames(from, to)
+  @note_rights_again(to)
 }
 
 // Copies a small page of the program's own over one that's all zeros.

@@ -2,7 +2,7 @@
 // one. This times every such call in every kind of crowd, and compares it with a crowd that's a
 // thousand times smaller.
 
-import smallpages { FileId, Memory, host_page_size, read_only, read_write, small_page_size }
+import smallpages { FileId, Memory, Source, host_page_size, read_only, read_write, small_page_size }
 
 const few = 32
 const many = 1000 * few
@@ -33,6 +33,8 @@ type Call =
   | map_file
   | map_awkwardly
   | protect
+  | remap_zeros
+  | remap_file
   | first_store
   | add_file
   | read_and_write_file
@@ -107,6 +109,8 @@ fn Space.make(edit self, call: Call) {
       @memory.map_at(scratch, 1, read_write)
       @memory.protect(scratch, 1, read_only)
     }
+    :remap_zeros => @remap(:zeros)
+    :remap_file => @remap(:shared(@file, last_page))
     :first_store => {
       @memory.map_at(scratch, 1, read_write, :private(@file, last_page))
       @memory.store8(scratch, @memory.load8(scratch))
@@ -124,4 +128,13 @@ fn Space.make(edit self, call: Call) {
       @memory.resize_file(@file, size)
     }
   }
+}
+
+// Grows a page in place, moves the first half to make it grow again, and moves that back.
+fn Space.remap(edit self, source: Source) {
+  @memory.map_at(scratch, 1, read_write, source)
+  _ = @memory.remap(scratch, 1, 2 * small_page_size)
+  moved = @memory.remap(scratch, 1, 2 * small_page_size, :anywhere)
+  _ = @memory.remap(moved, 2 * small_page_size, 2 * small_page_size, :at(scratch))
+  _ = @memory.remap(scratch, 2 * small_page_size, 1)
 }
