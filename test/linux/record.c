@@ -88,6 +88,25 @@ static void change_mappings(void) {
   }
 }
 
+// Grows or moves one mapped page, since kernels differ on a range that spans several mappings.
+static void remap_page(void) {
+  long first = below(PAGES), to = below(3) ? below(PAGES) : first;
+  long count = 1 + below(PAGES - to) % 5, size = count * PAGE - below(PAGE);
+  char *old = base + first * PAGE;
+  if (msync(old, PAGE, MS_ASYNC)) {
+    change_mappings();
+  } else if (to == first) {
+    int failed = mremap(old, PAGE, size, 0) == MAP_FAILED;
+    if (failed && errno != ENOMEM) abort();
+    printf("grow %ld %ld = %s\n", first * PAGE, size, failed ? "no_room" : "ok");
+  } else {
+    int flags = MREMAP_MAYMOVE | MREMAP_FIXED;
+    int failed = mremap(old, PAGE, size, flags, base + to * PAGE) == MAP_FAILED;
+    if (failed && errno != EINVAL) abort();
+    printf("move %ld %ld %ld = %s\n", first * PAGE, size, to * PAGE, failed ? "overlapping" : "ok");
+  }
+}
+
 static void change_file(void) {
   long offset = near_page_edge(FILE_PAGES);
   if (below(4) == 0) {
@@ -194,12 +213,13 @@ int main(void) {
   sealed_file = open_sealed_file();
   if (file < 0 || sealed_file < 0) abort();
   for (int step = 0; step < STEPS; step++) {
-    int choice = below(28);
+    int choice = below(29);
     if (choice < 3) change_mappings();
     else if (choice == 3) change_file();
     else if (choice == 4) place_mapping();
     else if (choice == 5) read_run();
     else if (choice == 6) read_file();
+    else if (choice == 7) remap_page();
     else access_word();
   }
 }

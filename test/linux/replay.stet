@@ -55,6 +55,8 @@ fn replay(edit memory: Memory, edit placed: Placed, file: FileId, call: Str, sta
       placed.replace(edit memory, size, protection(bits), :shared(file, offset))
     ("unmap", [address, size]) => memory.unmap(address, size)
     ("protect", [address, size, bits]) => memory.protect(address, size, protection(bits))
+    ("grow", [address, size]) => _ = memory.remap(address, 1, size)
+    ("move", [address, size, to]) => _ = memory.remap(address, 1, size, :at(to))
     ("resize_file", [size]) => memory.resize_file(file, size)
     ("write_file", [offset, value]) => memory.write_file(file, offset, u32(value).le_bytes())
     ("store", [1, at, value]) => memory.store8(start + at, u8.wrap(value))
