@@ -313,11 +313,20 @@ fn Memory.store_in_host(edit self, address: Int, bytes: [u8]) {
 
 // The host clears a page's notes whenever its frame or its tenure changes.
 inline fn Memory.note_rights_again(edit self, host_page: Int) {
+  claim if (old self).is_settled() { @stays_sound(old self) }
+  claim every other: Int { @host.holding(other) == (old @host).holding(other) }
+  claim every page: Int {
+    if (old self).is_settled() { @has_bytes_of(old self, page, page) }
+  }
+
   group = @table.group(host_page)
   note_rights(edit @host, host_page, group.rights_in_place(@aliases.has_fast_writer(group)))
   prove if (old self).is_settled_at(host_page) {
     serves(@host.entry(host_page), group.small_pages())
   }
+
+  proof leaves_other_pages(old self, self, host_page)
+  proof stays_true(old @host, @host, host_page, group.small_pages())
 }
 
 // Reads bytes that lie in one small page, which is known to allow it.

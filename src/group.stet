@@ -16,7 +16,7 @@ import ./protection {
 import ./sizes { Place, Places, all_places, first_place, has_place, parts_per_host_page, place_of }
 import ./small_page {
   Block, Contents, FilePage, Parts, SmallPage, as_detached, as_mapped, as_own, needs_own_copy,
-  permits, with_protection,
+  permits, with_protection, without_mapping,
 }
 import ./source { Source }
 import ./spares { Labels, no_label }
@@ -88,7 +88,11 @@ pub inline fn Group.is_one_mapping(self) -> Bool {
 
 // The parts as they are after a move that takes each one `turn` places further round a host page.
 pub inline fn Group.moved(self, turn: Place, successors: Successors) -> Group {
-  unwrapped = u32(all_places >> turn) * 0x1111_1111
+  claim every place: Place {
+    without_mapping(result.small_page(place_of(place + turn)))
+      == without_mapping(@small_page(place))
+  }
+
   Group {
     parts: [
       @parts[place_of(0 - turn)].moved(successors),
@@ -96,8 +100,17 @@ pub inline fn Group.moved(self, turn: Place, successors: Successors) -> Group {
       @parts[place_of(2 - turn)].moved(successors),
       @parts[place_of(3 - turn)].moved(successors),
     ],
-    flags: ((@flags & unwrapped) << turn) | ((@flags & ~unwrapped) >> (4 - turn)),
+    flags: turned(@flags, turn),
   }
+}
+
+inline fn turned(flags: Flags, turn: Place) -> Flags {
+  claim every flag: Flag, place: Place {
+    is_set(result, flag, place_of(place + turn)) == is_set(flags, flag, place)
+  }
+
+  unwrapped = u32(all_places >> turn) * 0x1111_1111
+  ((flags & unwrapped) << turn) | ((flags & ~unwrapped) >> (parts_per_host_page - turn))
 }
 
 // A part that's staying behind may have no successor.
@@ -157,6 +170,16 @@ inline fn Group.map(edit self, places: Places, new: NewParts) {
 }
 
 inline fn Group.receive(edit self, places: Places, other: Group) {
+  claim every place: Place {
+    @small_page(place)
+      == if has_place(places, place) {
+        other.small_page(place)
+      } else {
+        (old self).small_page(place)
+      }
+  }
+
+  proof sets_all_flags(@flags, places, other.flags)
   @set_flags(u32(places) * 0x1111_1111, other.flags)
   for place in 0..parts_per_host_page {
     if has_place(places, place) { @parts[place] = other.parts[place] }

@@ -163,9 +163,33 @@ pub inline fn Host.map_spare(edit self, page: Size, wanted: Labels, places: Plac
 
 // Has two pages trade their bytes without copying any. Each keeps its protection.
 pub fn Host.swap_frames(edit self, page: Int, other: Int) {
+  claim @holding(page) == (old self).holding(other) and @holding(other) == (old self).holding(page)
+  claim every any_page: Int, offset: Offset {
+    source = if any_page == page { other } else if any_page == other { page } else { any_page }
+    @byte_at(any_page, offset) == (old self).byte_at(source, offset)
+  }
+
+  claim every third: Int {
+    third == page or third == other or @entry(third) == (old self).entry(third)
+  }
+
+  claim @keeps_rights(old self) and @keeps_file_bytes(old self) and @keeps_blocks(old self)
+  claim if (old self).has_true_spares() { @has_true_spares() }
+
   (was, others) = (@entries[page], @entries[other])
   @entries[page].hold(others.frame, others.tenure)
   @entries[other].hold(was.frame, was.tenure)
+  prove every owner: Owner {
+    @frame_of(owner) == (old self).frame_of(
+      if owner == :page(page) {
+        :page(other)
+      } else if owner == :page(other) {
+        :page(page)
+      } else {
+        owner
+      }
+    )
+  }
 }
 
 pub fn Host.protect(edit self, page: Int, protection: Rights) {
@@ -269,6 +293,14 @@ pub inline fn Host.store_in_place(edit self, address: Int, size: Size, store: fn
 
 // Whether some bytes that lie in one mapped page are all zeros.
 pub fn Host.has_zeros(self, address: Int, size: Size) -> Bool {
+  claim every offset: Offset {
+    if result and 0 <= offset - within_host_page(address) < size {
+      @byte_at(host_page_of(address), offset) == 0
+    }
+  }
+
+  claim if @holding(host_page_of(address)) is :zeros { result }
+
   @locate(address).frame == zero_frame or @bytes(address, size) == zeros[..size]
 }
 
@@ -276,13 +308,14 @@ pub fn Host.has_zeros(self, address: Int, size: Size) -> Bool {
 pub fn Host.read(self, address: Int, edit buffer: [u8]) {
   claim every i in 0..buffer.size {
     offset = within_host_page(address) + i
-    if @has_blank_frame()
+    if (@has_blank_frame() or @holding(host_page_of(address)) is :clean | :dirty)
         and @holding(host_page_of(address)) is not :nothing
         and offset < host_page_size {
       buffer[i] == @byte_at(host_page_of(address), offset)
     }
   }
 
+  prove @frame_of(:page(host_page_of(address))) == @entry(host_page_of(address)).owned_frame()
   buffer.copy_from(@bytes(address, buffer.size))
 }
 

@@ -162,7 +162,7 @@ pub spec fn Host.keeps_own_pages(self, before: Host) -> Bool {
   }
 }
 
-spec fn Host.keeps_blocks(self, before: Host) -> Bool {
+pub spec fn Host.keeps_blocks(self, before: Host) -> Bool {
   every file: FileId, block: Int {
     if before.frame_of(:block(file, block)) is some(frame) {
       @frame_of(:block(file, block)) == frame

@@ -4,6 +4,7 @@ part accesses
 part files
 part moving
 part remap
+part remap_terms
 part report
 part report_terms
 part settled
@@ -39,8 +40,8 @@ import ./sizes {
   place_of, places_before, places_without, small_page_size, within_host_page, within_page,
 }
 import ./small_page {
-  Block, FilePage, Parts, SmallPage, as_detached, as_own, fault_cause, is_kept, needs_own_copy,
-  permits, with_protection,
+  Block, FilePage, Parts, SmallPage, as_detached, as_own, without_mapping, fault_cause, is_kept,
+  is_moved, needs_own_copy, permits, with_protection,
 }
 import ./source { Source }
 
@@ -155,7 +156,8 @@ inline fn Memory.map_pages(
   spec address = pages.first * 4096
   spec size = (pages.end - pages.first) * 4096
 
-  proved require 0 <= pages.first < pages.end
+  proved require 0 <= pages.first < pages.end and skipped >= 0 and source.offset() % 4096 == 0
+  claim @host.keeps_files(old @host)
   claim @table.keeps_neighbors(old @table, address, size)
   claim if (old self).is_settled() and (old self).has_true_copies() { @has_true_copies() }
   claim if (old self).is_settled() {
@@ -174,6 +176,8 @@ inline fn Memory.map_pages(
       )
     }
   }
+
+  require Size.of(page_of(source.offset()) + skipped + pages.count()) is not none
 
   @gaps.occupy(pages)
   file = source.file() else FileId(0)

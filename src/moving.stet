@@ -4,6 +4,14 @@ part of memory
 
 // Moves mapped pages by `distance` small pages, to a range that's unmapped.
 fn Memory.move_pages(edit self, pages: Pages, distance: Int) {
+  proved require pages.count() <= distance.abs()
+  proved require is_addressable(pages)
+    and 0 <= pages.first + distance
+    and pages.end + distance <= 1 << 44
+  claim if (old self).is_settled() {
+    @stays_sound(old self) and @has_moved(old self, pages, distance)
+  }
+
   successors = @add_successors(pages, distance)
   @gaps.occupy(pages.shifted(distance))
 
@@ -11,6 +19,18 @@ fn Memory.move_pages(edit self, pages: Pages, distance: Int) {
   // others arrive, so that it never takes memory just to hold both.
   var left = pages
   while left.count() > 0 {
+    invariant pages.first <= left.first <= left.end <= pages.end
+    invariant if distance > 0 { left.first == pages.first } else { left.end == pages.end }
+    invariant if (old self).is_settled() {
+      done = if distance > 0 {
+        Pages { first: left.end, end: pages.end }
+      } else {
+        Pages { first: pages.first, end: left.first }
+      }
+
+      @stays_sound(old self) and @has_moved(old self, done, distance)
+    }
+
     (next, rest) = if distance > 0 { left.split_off_last() } else { left.split_off_first() }
     @move_parts(next, distance, successors)
     left = rest
@@ -40,37 +60,287 @@ fn Memory.add_successors(edit self, pages: Pages, distance: Int) -> Successors {
 
 // Moves pages that lie in one host page. They may land in two.
 fn Memory.move_parts(edit self, pages: Pages, distance: Int, successors: Successors) {
-  from = pages.first_host_page()
-  landed = pages.shifted(distance)
-
-  // A change to no parts still tells the table of the stores that only the host has seen.
-  if @host.is_dirty(from) { @change_group(from, 0, :unmap) }
-  own = @table.group(from).own()
-  moved = @table.group(from).moved(place_of(distance), successors)
-  for to in landed.first_host_page()..landed.end_host_page() {
-    @change_group(to, landed.places_in(to), :receive(moved))
+  proved require (pages.first >> 2) == ((pages.end - 1) >> 2)
+    and 0 < pages.count() <= distance.abs()
+  proved require is_addressable(pages)
+    and 0 <= pages.first + distance
+    and pages.end + distance <= 1 << 44
+  claim if (old self).is_settled() {
+    @stays_sound(old self) and @has_moved(old self, pages, distance)
   }
 
+  from = pages.first_host_page()
+  @learn_of_stores(from)
+  spec known = self
+  own = @table.group(from).own()
+  moved = @table.group(from).moved(place_of(distance), successors)
+  proof places_describe_parts(@table.group(from))
+  prove every page: Int {
+    if is_in(pages, page) {
+      has_place(own, place_of(page)) == @is_own(page)
+        and without_mapping(moved.small_page(place_of(page + distance)))
+          == without_mapping(@page_at(page))
+    }
+  } by {
+    prove (page >> 2) == from
+      and place_of(page + distance) == place_of(place_of(page) + place_of(distance))
+  }
+
+  @replace_pages(pages.shifted(distance), :receive(moved))
+  prove every page: Int {
+    if (old self).is_settled() and is_in(pages, page) {
+      if known.is_own(page) {
+        @is_own(page) and @is_blank(page + distance)
+      } else {
+        @has_bytes_of(known, page, page + distance)
+      }
+    }
+  } by {
+    follows_alike(known, self, page, page + distance)
+  }
+
+  spec received = self
+
   // The parts that show a file have its bytes by now, but the program's own are zeros.
-  if own == all_places and pages.count() == parts_per_host_page and place_of(distance) == 0 {
-    @swap_host_pages(from, landed.first_host_page())
-  } else {
-    for page in pages.first..pages.end {
-      if has_place(own, place_of(page)) { @copy_page(page, page + distance) }
+  @carry_bytes(pages, distance, own)
+  prove if (old self).is_settled() {
+    @stays_sound(received) and @has_carried(received, pages, distance, own)
+  }
+
+  prove every page: Int {
+    if (old self).is_settled() and is_in(pages, page) {
+      @has_moved_page(old self, page, page + distance)
+    }
+  } by {
+    prove known.keeps_page(old self, page) and received.keeps_page(known, page)
+    prove without_mapping(@page_at(page + distance)) == without_mapping(known.page_at(page))
+    prove if known.is_own(page) {
+      @has_bytes_of(received, page, page + distance)
+    } else {
+      @has_bytes_of(received, page + distance, page + distance)
+    }
+
+    prove @has_bytes_of(known, page, page + distance)
+  }
+
+  prove every page: Int {
+    if (old self).is_settled() and not is_in(pages, page) and not is_in(pages, page - distance) {
+      @keeps_page(old self, page)
     }
   }
 
-  @change_group(from, pages.places_in(from), :unmap)
+  @replace_pages(pages, :unmap)
 }
 
-// Trades the bytes of two host pages that are all the program's own.
+// Tells the table of the stores that only the host has seen, as any change to a host page does.
+inline fn Memory.learn_of_stores(edit self, host_page: Size) {
+  claim if (old self).is_settled() { @stays_sound(old self) }
+  claim every page: Int {
+    if (old self).is_settled() { @keeps_page(old self, page) }
+  }
+
+  claim every page: Int {
+    if (page >> 2) == host_page and not @is_own(page) { @has_first_bytes(page) }
+  } by {
+    shows_its_file(self, page)
+  }
+
+  if @host.is_dirty(host_page) { @replace_parts(host_page, 0, :unmap) }
+}
+
+// Has some pages receive other parts, or unmaps them. It leaves the gaps to its caller.
+inline fn Memory.replace_pages(edit self, pages: Pages, change: Change) {
+  proved require is_addressable(pages) and change is :receive(_) | :unmap
+  claim if (old self).is_settled() { @stays_sound(old self) }
+  claim every page: Int {
+    if is_in(pages, page) { @page_at(page) == change.applied_to(none, place_of(page)) }
+  }
+
+  claim every page: Int {
+    if (old self).is_settled() {
+      if is_in(pages, page) { @has_first_bytes(page) } else { @keeps_page(old self, page) }
+    }
+  }
+
+  for host_page in pages.first_host_page()..pages.end_host_page() {
+    invariant if (old self).is_settled() { @stays_sound(old self) }
+    invariant every page: Int {
+      if is_in(pages, page) and (page >> 2) < host_page {
+        @page_at(page) == change.applied_to(none, place_of(page))
+      }
+    }
+
+    invariant every page: Int {
+      if (old self).is_settled() {
+        if is_in(pages, page) and (page >> 2) < host_page {
+          @has_first_bytes(page)
+        } else {
+          @keeps_page(old self, page)
+        }
+      }
+    }
+
+    @replace_parts(host_page, pages.places_in(host_page), change)
+  }
+}
+
+// This is `change_group`, with its claims put in terms of small pages.
+inline fn Memory.replace_parts(edit self, host_page: Size, places: Places, change: Change) {
+  proved require change is :receive(_) | :unmap
+  claim if (old self).is_settled() { @stays_sound(old self) }
+  claim every page: Int {
+    if (page >> 2) != host_page {
+      @page_at(page) == (old self).page_at(page)
+    } else if has_place(places, place_of(page)) {
+      @page_at(page) == change.applied_to(none, place_of(page))
+    } else if (old @host).has_had_store(host_page) {
+      @page_at(page) == as_detached((old self).page_at(page))
+    } else {
+      @page_at(page) == (old self).page_at(page)
+    }
+  }
+
+  claim every page: Int {
+    if (old self).is_settled() {
+      if (page >> 2) == host_page and has_place(places, place_of(page)) {
+        @has_first_bytes(page)
+      } else {
+        @has_bytes_of(old self, page, page)
+      }
+    }
+  }
+
+  @change_group(host_page, places, change)
+  prove every page: Int, at: PageOffset {
+    if (old self).is_settled()
+        and not ((page >> 2) == host_page and has_place(places, place_of(page))) {
+      @page_byte(page, at) == (old self).page_byte(page, at)
+    }
+  } by {
+    prove place_at(place_of(page) * 4096 + at) == place_of(page)
+    prove @byte_at(page >> 2, place_of(page) * 4096 + at)
+      == (old self).byte_at(page >> 2, place_of(page) * 4096 + at)
+  }
+
+  prove every offset: Offset {
+    if (old self).is_settled() and has_place(places, place_at(offset)) {
+      @byte_at(host_page, offset)
+        == first_byte(@host, @table.group(host_page).small_page(place_at(offset)), offset)
+    }
+  }
+
+  prove every page: Int, at: PageOffset {
+    if (old self).is_settled() and (page >> 2) == host_page and has_place(places, place_of(page)) {
+      @page_byte(page, at) == first_byte(@host, @page_at(page), at)
+    }
+  } by {
+    starts_alike(self, page, at)
+  }
+}
+
+// Takes the bytes of the `own` places among some pages to where those have landed as zeros. The old
+// pages may be left with any bytes.
+inline fn Memory.carry_bytes(edit self, pages: Pages, distance: Int, own: Places) {
+  spec is_ready = (old self).is_settled() and every page: Int {
+    if is_in(pages, page) and has_place(own, place_of(page)) {
+      (old self).is_own(page) and (old self).is_blank(page + distance)
+    }
+  }
+
+  proved require (pages.first >> 2) == ((pages.end - 1) >> 2)
+    and 0 < pages.count() <= distance.abs()
+  proved require is_addressable(pages)
+    and 0 <= pages.first + distance
+    and pages.end + distance <= 1 << 44
+  claim if is_ready {
+    @stays_sound(old self) and @has_carried(old self, pages, distance, own)
+  }
+
+  if own == all_places and pages.count() == parts_per_host_page and place_of(distance) == 0 {
+    @swap_host_pages(pages.first_host_page(), pages.shifted(distance).first_host_page())
+    return
+  }
+
+  for page in pages.first..pages.end {
+    invariant if is_ready { @stays_sound(old self) }
+    invariant every other: Int { @page_at(other) == (old self).page_at(other) }
+    invariant every other: Int {
+      from = other - distance
+      if is_ready {
+        is_done = pages.first <= from < page and has_place(own, place_of(from))
+        if is_done {
+          @has_bytes_of(old self, from, other)
+        } else {
+          @has_bytes_of(old self, other, other)
+        }
+      }
+    }
+
+    if has_place(own, place_of(page)) { @copy_page(page, page + distance) }
+  }
+}
+
+// Trades the bytes of two host pages that are all the program's own. The first is about to go.
 fn Memory.swap_host_pages(edit self, from: Int, to: Int) {
+  spec is_ready = (old self).is_settled() and every page: Int {
+    if (page >> 2) == from or (page >> 2) == to { (old self).is_own(page) }
+  }
+
+  proved require 0 <= from <= 1 << 44 and 0 <= to <= 1 << 44
+  claim if is_ready { @stays_sound(old self) }
+  claim every page: Int { @page_at(page) == (old self).page_at(page) }
+  claim every page: Int {
+    if is_ready and (page >> 2) == from {
+      @has_bytes_of(old self, page, page + 4 * (to - from))
+    } else if is_ready and (page >> 2) != to {
+      @has_bytes_of(old self, page, page)
+    }
+  }
+
+  proof shows_its_host_page(self, from * 4)
+  proof shows_its_host_page(self, to * 4)
   @host.swap_frames(from, to)
+  prove every other: Int {
+    if is_ready {
+      @is_settled_at(other) and (@has_true_copy_at(other, 0) or not (old self).has_true_copies())
+    }
+  } by {
+    if other == from or other == to {
+      takes_any_own_frame(old self, self, other)
+    } else {
+      stays_true(old @host, @host, other, @table.parts_of(other))
+    }
+  }
+
+  prove every page: Int {
+    if is_ready and (page >> 2) == from { @has_bytes_of(old self, page, page + 4 * (to - from)) }
+  } by {
+    shows_its_host_page(old self, page)
+    shows_its_host_page(self, page + 4 * (to - from))
+    prove (old self).is_own(page + 4 * (to - from))
+  }
+
+  prove every page: Int {
+    if (page >> 2) != from and (page >> 2) != to { @has_bytes_of(old self, page, page) }
+  }
+
   @note_rights_again(to)
 }
 
 // Copies a small page of the program's own over one that's all zeros.
 fn Memory.copy_page(edit self, from: Int, to: Int) {
+  spec is_ready = (old self).is_settled() and (old self).is_own(from) and (old self).is_blank(to)
+
+  proved require 0 <= from and 0 <= to
+  claim if is_ready { @stays_sound(old self) and @has_bytes_of(old self, from, to) }
+  claim every page: Int { @page_at(page) == (old self).page_at(page) }
+  claim every page: Int {
+    if is_ready and page != to { @has_bytes_of(old self, page, page) }
+  }
+
+  proof shows_its_host_page(self, from)
+  proof shows_its_host_page(self, to)
+
   // Zeros are skipped even if they had memory, or each awkward move would spread a store's frame.
   if @host.has_zeros(from * small_page_size, small_page_size) { return }
 
@@ -78,5 +348,8 @@ fn Memory.copy_page(edit self, from: Int, to: Int) {
   var bytes = [u8(0); small_page_size]
   @host.read(from * small_page_size, edit bytes)
   @host.fill(to * small_page_size, bytes)
+  proof shows_its_host_page(self, to)
+  proof if is_ready { fills_own_page(old self, self, to) }
+  prove if is_ready { @has_bytes_of(old self, from, to) }
   @note_rights_again(to / parts_per_host_page)
 }

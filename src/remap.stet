@@ -15,7 +15,34 @@ pub fn Memory.remap(
   new_size: Int,
   placement: Placement = :in_place,
 ) -> Int fails Refusal {
+  spec expected = (old self).refusal_for_arguments(address, old_size, new_size, placement)
+
+  claim if fails refusal {
+    identical(self, old self)
+      and if expected is none { refusal is :not_mapped | :no_room } else { refusal == expected }
+  }
+
+  claim if succeeds {
+    expected is none and suits_placement(result, address, placement)
+  }
+
+  claim if (old self).is_settled() { @stays_sound(old self) }
+  claim if (old self).is_settled() and succeeds {
+    @has_remapped(old self, pages_of(address, old_size), pages_of(result, new_size))
+  }
+
   (from, to) = @ranges_for(address, old_size, new_size, placement)
+  @remap_pages(from, to)
+  to.first * small_page_size
+}
+
+fn Memory.remap_pages(edit self, from: Pages, to: Pages) {
+  proved require is_addressable(from) and from.first < from.end and to.first < to.end
+  claim if (old self).is_settled() { @stays_sound(old self) and @has_remapped(old self, from, to) }
+
+  require 0 <= to.first and to.end <= page_of(@size)
+  require to.first == from.first or to.end <= from.first or from.end <= to.first
+
   kept = Pages { first: from.first, end: from.first + min(from.count(), to.count()) }
   if kept.end < from.end { @unmap_pages(Pages { first: kept.end, end: from.end }) }
   if to.first != from.first {
@@ -23,8 +50,48 @@ pub fn Memory.remap(
     @move_pages(kept, to.first - from.first)
   }
 
+  prove every page: Int {
+    if (old self).is_settled() and not is_in(to, page) {
+      if is_in(from, page) { @page_at(page) is none } else { @keeps_page(old self, page) }
+    }
+  }
+
+  prove every page: Int {
+    if (old self).is_settled() and is_in(kept, page) {
+      @has_moved_page(old self, page, page + to.first - from.first)
+    }
+  }
+
+  spec placed = self
   if kept.count() < to.count() { @grow(Pages { first: to.first + kept.count(), end: to.end }) }
-  to.first * small_page_size
+  prove every page: Int {
+    if (old self).is_settled() and to.first <= page < to.first + kept.count() {
+      @has_moved_page(old self, page - to.first + from.first, page)
+    }
+  } by {
+    prove is_in(kept, page - to.first + from.first)
+    prove placed.has_moved_page(old self, page - to.first + from.first, page)
+    prove @keeps_page(placed, page)
+  }
+
+  prove every page: Int {
+    if (old self).is_settled() and to.first + kept.count() <= page < to.end {
+      @continues(
+        page,
+        (old self).page_at(from.end - 1),
+        page - to.first + from.first - from.end + 1,
+      )
+    }
+  } by {
+    prove placed.has_moved_page(old self, from.end - 1, to.first + kept.count() - 1)
+    continues_alike(
+      self,
+      page,
+      (old self).page_at(from.end - 1),
+      placed.page_at(to.first + kept.count() - 1),
+      page - to.first + from.first - from.end + 1,
+    )
+  }
 }
 
 // A remap's old and new ranges. Every refusal comes from here, before anything has changed.
@@ -35,6 +102,19 @@ fn Memory.ranges_for(
   new_size: Int,
   placement: Placement,
 ) -> (Pages, Pages) fails Refusal {
+  spec expected = @refusal_for_arguments(address, old_size, new_size, placement)
+
+  claim if fails refusal {
+    if expected is none { refusal is :not_mapped | :no_room } else { refusal == expected }
+  }
+
+  claim if succeeds {
+    expected is none
+      and result.0 == pages_of(address, old_size)
+      and result.1.end == result.1.first + new_size.ceil_div(4096)
+      and suits_placement(result.1.first * 4096, address, placement)
+  }
+
   if address % small_page_size != 0 { fail :misaligned }
   if placement is :at(given) and given % small_page_size != 0 { fail :misaligned }
   if new_size <= 0 { fail :bad_size }
@@ -70,19 +150,60 @@ fn Memory.is_all_mapped(self, pages: Pages) -> Bool {
 }
 
 fn Memory.unmap_pages(edit self, pages: Pages) {
+  claim if (old self).is_settled() { @stays_sound(old self) }
+  claim every page: Int {
+    if is_in(pages, page) {
+      @page_at(page) is none
+    } else if (old self).is_settled() {
+      @keeps_page(old self, page)
+    }
+  }
+
   @unmap(pages.first * small_page_size, pages.count() * small_page_size) catch _ {
     panic("a remap's ranges are in the address space")
   }
+
+  prove every page: Int { @page_at(page) == @table.get(page) }
+  proof if (old self).is_settled() { keeps_pages_outside(old self, self, pages) }
 }
 
 // Maps pages that continue the one before them.
 fn Memory.grow(edit self, added: Pages) {
+  proved require 0 < added.first < added.end
+  claim if (old self).is_settled() { @stays_sound(old self) }
+  claim every page: Int {
+    if (old self).is_settled() {
+      if is_in(added, page) {
+        @continues(page, (old self).page_at(added.first - 1), page - added.first + 1)
+      } else {
+        @keeps_page(old self, page)
+      }
+    }
+  }
+
   last = @table.get(added.first - 1) else panic("a range that grows is mapped")
-  source: Source = match @mappings.get(last.mapping).file {
-    none => :zeros
-    some(file) => if last.is_shared { :shared(file, 0) } else { :private(file, 0) }
+  source: Source = if @mappings.get(last.mapping).file is none {
+    :zeros
+  } else if last.is_shared {
+    :shared(last.mapped_from.file, 0)
+  } else {
+    :private(last.mapped_from.file, 0)
   }
 
   @mappings.extend(last.mapping, added)
   @map_pages(added, last.mapping, last.protection, source, skipped: last.mapped_from.index + 1)
+  prove (old self).page_at(added.first - 1) == last
+  prove every page: Int { @page_at(page) == @table.get(page) }
+  prove every page: Int {
+    if is_in(added, page) {
+      distance = (last.mapped_from.index + page - added.first + 1) * 4096
+      @is_new_page(@page_at(page), last.protection, source, distance)
+    }
+  }
+
+  prove every page: Int {
+    if (old self).is_settled() and source is :zeros and is_in(added, page) { @is_blank(page) }
+  }
+
+  proof if (old self).is_settled() { keeps_pages_outside(old self, self, added) }
 }

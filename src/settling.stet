@@ -29,6 +29,16 @@ inline fn Memory.change_group(edit self, host_page: Size, places: Places, change
     }
   }
 
+  // A sealed part that's put in starts with its file's bytes, whatever stores its host page has
+  // had.
+  claim every offset: Offset {
+    if (old self).is_settled()
+        and has_place(change.replaced(places), place_at(offset))
+        and @table.group(host_page).small_page(place_at(offset))?.contents is some(:sealed(page)) {
+      @byte_at(host_page, offset) == (old @host).file_byte(page.file, page.index, offset)
+    }
+  }
+
   replaced = change.replaced(places)
   var has_aliases = false
   @table.change(host_page, (edit group) => {

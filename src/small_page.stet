@@ -64,6 +64,22 @@ pub spec fn is_kept(was: SmallPage?, now: SmallPage?) -> Bool {
   now == was or now == as_detached(was)
 }
 
+// Like `is_kept`, but the page may now belong to another mapping.
+pub spec fn is_moved(was: SmallPage?, now: SmallPage?) -> Bool {
+  is_kept(without_mapping(was), without_mapping(now))
+}
+
+// A page that's kept or moved faults just as it did.
+claim every was: SmallPage?, now: SmallPage?, access: Access {
+  if is_kept(was, now) or is_moved(was, now) {
+    fault_cause(now, access) == fault_cause(was, access)
+  }
+}
+
+pub spec fn without_mapping(page: SmallPage?) -> SmallPage? {
+  if page is some(mapped) { SmallPage { ..mapped, mapping: MappingId(0) } } else { none }
+}
+
 // A page's mapping, protection and source, whatever its contents.
 pub spec fn as_mapped(page: SmallPage?) -> SmallPage? {
   if page is some(mapped) { SmallPage { ..mapped, contents: :past_end } } else { none }

@@ -1,0 +1,258 @@
+// The terms that a remap's claims are written in, and the lemmas that lead to them. A move changes
+// a page's place in its host page, so these go by the numbers of small pages.
+
+part of memory
+
+// Where a byte is in its small page.
+type PageOffset = Int where 0 <= it < small_page_size
+
+spec fn Memory.page_at(self, page: Int) -> SmallPage? {
+  opaque
+
+  @table.group(page >> 2).small_page(place_of(page))
+}
+
+spec fn Memory.page_byte(self, page: Int, at: PageOffset) -> u8? {
+  opaque
+
+  @byte_at(page >> 2, place_of(page) * 4096 + at)
+}
+
+// The refusal that a remap's arguments call for, whatever is mapped.
+spec fn Memory.refusal_for_arguments(
+  self,
+  address: Int,
+  old_size: Int,
+  new_size: Int,
+  placement: Placement,
+) -> Refusal? {
+  if address % 4096 != 0 or (placement is :at(given) and given % 4096 != 0) { return :misaligned }
+  if old_size <= 0 or new_size <= 0 { return :bad_size }
+  if not @has_range(address, old_size) { return :out_of_range }
+  :at(target) = placement else return none
+  if not @has_range(target, new_size) { return :out_of_range }
+  if target < address + old_size and address < target + new_size { :overlapping } else { none }
+}
+
+spec fn suits_placement(chosen: Int, address: Int, placement: Placement) -> Bool {
+  match placement {
+    :in_place => chosen == address
+    :anywhere => chosen % 4096 == 0
+    :at(given) => chosen == given
+  }
+}
+
+spec fn pages_of(address: Int, size: Int) -> Pages {
+  Pages { first: address / 4096, end: address / 4096 + size.ceil_div(4096) }
+}
+
+// The new range begins with the old one's pages, and any others continue the last of those. What's
+// left of the old range is unmapped, and no other page has changed.
+spec fn Memory.has_remapped(self, before: Memory, from: Pages, to: Pages) -> Bool {
+  every page: Int {
+    was_at = page - to.first + from.first
+    if not is_in(to, page) {
+      if is_in(from, page) { @page_at(page) is none } else { @keeps_page(before, page) }
+    } else if was_at < from.end {
+      @has_moved_page(before, was_at, page)
+    } else {
+      @continues(page, before.page_at(from.end - 1), was_at - from.end + 1)
+    }
+  }
+}
+
+// A page has the entry in the table that it had, and the bytes.
+spec fn Memory.keeps_page(self, before: Memory, page: Int) -> Bool {
+  is_kept(before.page_at(page), @page_at(page)) and @has_bytes_of(before, page, page)
+}
+
+// The page at `to` is the one that was at `from`, though it may belong to another mapping.
+spec fn Memory.has_moved_page(self, before: Memory, from: Int, to: Int) -> Bool {
+  is_moved(before.page_at(from), @page_at(to)) and @has_bytes_of(before, from, to)
+}
+
+// Some pages have moved, their old addresses are unmapped, and no page has changed but those that
+// they replaced.
+spec fn Memory.has_moved(self, before: Memory, pages: Pages, distance: Int) -> Bool {
+  every page: Int {
+    if is_in(pages, page) {
+      @has_moved_page(before, page, page + distance) and @page_at(page) is none
+    } else {
+      is_in(pages, page - distance) or @keeps_page(before, page)
+    }
+  }
+}
+
+spec fn Memory.has_bytes_of(self, before: Memory, from: Int, to: Int) -> Bool {
+  every at: PageOffset { @page_byte(to, at) == before.page_byte(from, at) }
+}
+
+// A page has the bytes that it would if it had just been mapped.
+spec fn Memory.has_first_bytes(self, page: Int) -> Bool {
+  every at: PageOffset {
+    @page_byte(page, at) == first_byte(@host, @page_at(page), at)
+  }
+}
+
+spec fn first_byte(host: Host, page: SmallPage?, offset: Offset) -> u8? {
+  match page?.contents {
+    some(:own) => 0
+    some(:sealed(shown) | :file(shown, _)) => host.file_byte(shown.file, shown.index, offset)
+    some(:past_end) | none => none
+  }
+}
+
+spec fn Memory.is_own(self, page: Int) -> Bool { @page_at(page)?.contents is some(:own) }
+
+spec fn Memory.is_blank(self, page: Int) -> Bool {
+  @is_own(page) and every at: PageOffset { @page_byte(page, at) == 0 }
+}
+
+// The bytes of the `own` places among some pages are `distance` pages further on. The table is as
+// it was, and so are the bytes of all but those two sets of pages.
+spec fn Memory.has_carried(self, before: Memory, pages: Pages, distance: Int, own: Places) -> Bool {
+  every page: Int {
+    @page_at(page) == before.page_at(page)
+      and if is_in(pages, page) and has_place(own, place_of(page)) {
+        @has_bytes_of(before, page, page + distance)
+      } else {
+        (is_in(pages, page - distance) and has_place(own, place_of(page - distance)))
+          or @has_bytes_of(before, page, page)
+      }
+  }
+}
+
+// A page is as a new mapping would have it, `count` pages after `last`. It has the same protection,
+// and is either zeros, or the page that far on in the same file, with the same sharing.
+spec fn Memory.continues(self, page: Int, last: SmallPage?, count: Int) -> Bool {
+  opaque
+
+  mapped = last else return false
+  (file, distance) = (mapped.mapped_from.file, (mapped.mapped_from.index + count) * 4096)
+  source: Source = if mapped.is_shared { :shared(file, 0) } else { :private(file, 0) }
+  @is_new_page(@page_at(page), mapped.protection, source, distance)
+    or (@is_new_page(@page_at(page), mapped.protection, :zeros, distance) and @is_blank(page))
+}
+
+// What each step of a remap keeps: the address space is settled, no file has changed, and the
+// copies are true if they were.
+spec fn Memory.stays_sound(self, before: Memory) -> Bool {
+  @is_settled()
+    and @host.keeps_file_bytes(before.host)
+    and (@has_true_copies() or not before.has_true_copies())
+}
+
+spec fn is_in(pages: Pages, page: Int) -> Bool { pages.first <= page < pages.end }
+
+// The pages are in the largest address space that there can be.
+spec fn is_addressable(pages: Pages) -> Bool { 0 <= pages.first <= pages.end <= 1 << 44 }
+
+// What the other calls claim of their neighbors, in these terms.
+proof fn keeps_pages_outside(before: Memory, after: Memory, pages: Pages) {
+  spec address = pages.first * 4096
+  spec size = (pages.end - pages.first) * 4096
+
+  require after.table.keeps_neighbors(before.table, address, size)
+  require after.keeps_bytes_outside(before, address, size)
+
+  claim every page: Int { is_in(pages, page) or after.keeps_page(before, page) }
+}
+
+// A page that isn't the program's own, and may not hold a store, has its file's bytes.
+proof fn shows_its_file(memory: Memory, page: Int) {
+  claim if not memory.is_own(page)
+      and not (memory.host.has_had_store(page >> 2)
+        and memory.page_at(page)?.contents is some(:sealed(_))) {
+    memory.has_first_bytes(page)
+  }
+}
+
+// A page of the program's own has its host page's bytes.
+proof fn shows_its_host_page(memory: Memory, page: Int) {
+  claim every at: PageOffset {
+    if memory.is_own(page) {
+      memory.page_byte(page, at) == memory.host.byte_at(page >> 2, place_of(page) * 4096 + at)
+    }
+  }
+
+  claim if memory.is_own(page) and memory.is_settled() {
+    memory.host.holding(page >> 2) is :zeros | :clean | :dirty
+  }
+
+  holds_part(memory, page >> 2, place_of(page))
+}
+
+// A host page that's all the program's own stays settled, whichever of its own frames it's given.
+proof fn takes_any_own_frame(before: Memory, after: Memory, host_page: Int) {
+  require 0 <= host_page <= 1 << 44
+  require before.is_settled_at(host_page), identical(after, Memory { ..before, host: after.host })
+  require every page: Int {
+    if (page >> 2) == host_page { before.is_own(page) }
+  }
+
+  require after.host.keeps_rights_at(before.host, host_page)
+  require after.host.holding(host_page) is :zeros | :clean | :dirty
+
+  claim after.is_settled_at(host_page) and after.has_true_copy_at(host_page, 0)
+
+  spec parts = before.table.parts_of(host_page)
+  prove every place: Place { parts[place]?.contents is some(:own) } by {
+    prove before.is_own(host_page * 4 + place)
+  }
+
+  still_serves(before.host.entry(host_page), after.host.entry(host_page), parts)
+}
+
+// Filling one page of the program's own changes no other.
+proof fn fills_own_page(before: Memory, after: Memory, page: Int) {
+  spec host_page = page >> 2
+
+  require before.is_settled(), before.is_own(page)
+  require identical(after, Memory { ..before, host: after.host })
+  require after.host.keeps_other_bytes(before.host, host_page),
+    after.host.keeps_rights_at(before.host, host_page)
+  require after.host.holding(host_page) == before.host.holding(host_page).filled()
+  require every offset: Offset {
+    place_at(offset) == place_of(page)
+      or after.host.byte_at(host_page, offset) == before.host.byte_at(host_page, offset)
+  }
+
+  claim after.stays_sound(before)
+  claim every other: Int { other == page or after.has_bytes_of(before, other, other) }
+
+  spec parts = before.table.parts_of(host_page)
+  shows_its_host_page(before, page)
+  leaves_other_pages(before, after, host_page)
+  still_serves(before.host.entry(host_page), after.host.entry(host_page), parts)
+  prove before.is_settled_at(host_page)
+  prove after.is_settled_at(host_page)
+  prove if before.has_true_copy_at(host_page, 0) { after.has_true_copy_at(host_page, 0) }
+}
+
+// A page starts with the same bytes, whichever place it's put at.
+proof fn starts_alike(memory: Memory, page: Int, at: PageOffset) {
+  spec offset = place_of(page) * 4096 + at
+
+  claim place_at(offset) == place_of(page)
+  claim memory.page_byte(page, at) == memory.byte_at(page >> 2, offset)
+  claim first_byte(memory.host, memory.page_at(page), at)
+    == first_byte(memory.host, memory.table.group(page >> 2).small_page(place_at(offset)), offset)
+}
+
+// A page has its file's bytes wherever it is, unless it's the program's own.
+proof fn follows_alike(before: Memory, after: Memory, from: Int, to: Int) {
+  require without_mapping(after.page_at(to)) == without_mapping(before.page_at(from))
+  require after.host.keeps_file_bytes(before.host), after.has_first_bytes(to)
+
+  claim if before.is_own(from) {
+    after.is_blank(to)
+  } else if before.has_first_bytes(from) {
+    after.has_bytes_of(before, from, to)
+  }
+}
+
+proof fn continues_alike(memory: Memory, page: Int, was: SmallPage?, now: SmallPage?, count: Int) {
+  claim if is_moved(was, now) and memory.continues(page, now, count) {
+    memory.continues(page, was, count)
+  }
+}
