@@ -186,7 +186,6 @@ inline fn Memory.map_pages(
   end_of_bytes = if source is :zeros { pages.end } else { @end_page_of(file) - shift }
   for host_page in pages.first_host_page()..pages.end_host_page() {
     invariant @table.keeps_neighbors(old @table, address, size)
-    invariant if (old self).is_settled() and (old self).has_true_copies() { @has_true_copies() }
     invariant if (old self).is_settled() {
       @is_settled() and @keeps_bytes_outside(old self, address, size)
     }

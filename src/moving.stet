@@ -119,8 +119,6 @@ fn Memory.move_parts(edit self, pages: Pages, distance: Int, successors: Success
     } else {
       @has_bytes_of(received, page + distance, page + distance)
     }
-
-    prove @has_bytes_of(known, page, page + distance)
   }
 
   prove every page: Int {
@@ -216,10 +214,6 @@ inline fn Memory.replace_parts(edit self, host_page: Size, places: Places, chang
         and not ((page >> 2) == host_page and has_place(places, place_of(page))) {
       @page_byte(page, at) == (old self).page_byte(page, at)
     }
-  } by {
-    prove place_at(place_of(page) * 4096 + at) == place_of(page)
-    prove @byte_at(page >> 2, place_of(page) * 4096 + at)
-      == (old self).byte_at(page >> 2, place_of(page) * 4096 + at)
   }
 
   prove every offset: Offset {

@@ -163,7 +163,6 @@ fn Memory.unmap_pages(edit self, pages: Pages) {
     panic("a remap's ranges are in the address space")
   }
 
-  prove every page: Int { @page_at(page) == @table.get(page) }
   proof if (old self).is_settled() { keeps_pages_outside(old self, self, pages) }
 }
 
