@@ -4,6 +4,7 @@ part accesses
 part files
 part moving
 part remap
+part remap_proofs
 part remap_terms
 part report
 part report_terms

@@ -4,10 +4,7 @@ part of memory
 
 // Moves mapped pages by `distance` small pages, to a range that's unmapped.
 fn Memory.move_pages(edit self, pages: Pages, distance: Int) {
-  proved require pages.count() <= distance.abs()
-  proved require is_addressable(pages)
-    and 0 <= pages.first + distance
-    and pages.end + distance <= 1 << 44
+  proved require can_move(pages, distance)
   claim if (old self).is_settled() {
     @stays_sound(old self) and @has_moved(old self, pages, distance)
   }
@@ -60,11 +57,7 @@ fn Memory.add_successors(edit self, pages: Pages, distance: Int) -> Successors {
 
 // Moves pages that lie in one host page. They may land in two.
 fn Memory.move_parts(edit self, pages: Pages, distance: Int, successors: Successors) {
-  proved require (pages.first >> 2) == ((pages.end - 1) >> 2)
-    and 0 < pages.count() <= distance.abs()
-  proved require is_addressable(pages)
-    and 0 <= pages.first + distance
-    and pages.end + distance <= 1 << 44
+  proved require is_one_step(pages, distance)
   claim if (old self).is_settled() {
     @stays_sound(old self) and @has_moved(old self, pages, distance)
   }
@@ -74,19 +67,10 @@ fn Memory.move_parts(edit self, pages: Pages, distance: Int, successors: Success
   spec known = self
   own = @table.group(from).own()
   moved = @table.group(from).moved(place_of(distance), successors)
-  proof places_describe_parts(@table.group(from))
-  prove every page: Int {
-    if is_in(pages, page) {
-      has_place(own, place_of(page)) == @is_own(page)
-        and without_mapping(moved.small_page(place_of(page + distance)))
-          == without_mapping(@page_at(page))
-    }
-  } by {
-    prove (page >> 2) == from
-      and place_of(page + distance) == place_of(place_of(page) + place_of(distance))
-  }
-
+  proof describes_moved(self, moved, pages, distance)
   @replace_pages(pages.shifted(distance), :receive(moved))
+
+  // The parts that show a file have its bytes by now, but the program's own are zeros.
   prove every page: Int {
     if (old self).is_settled() and is_in(pages, page) {
       if known.is_own(page) {
@@ -100,31 +84,9 @@ fn Memory.move_parts(edit self, pages: Pages, distance: Int, successors: Success
   }
 
   spec received = self
-
-  // The parts that show a file have its bytes by now, but the program's own are zeros.
   @carry_bytes(pages, distance, own)
-  prove if (old self).is_settled() {
-    @stays_sound(received) and @has_carried(received, pages, distance, own)
-  }
-
-  prove every page: Int {
-    if (old self).is_settled() and is_in(pages, page) {
-      @has_moved_page(old self, page, page + distance)
-    }
-  } by {
-    prove known.keeps_page(old self, page) and received.keeps_page(known, page)
-    prove without_mapping(@page_at(page + distance)) == without_mapping(known.page_at(page))
-    prove if known.is_own(page) {
-      @has_bytes_of(received, page, page + distance)
-    } else {
-      @has_bytes_of(received, page + distance, page + distance)
-    }
-  }
-
-  prove every page: Int {
-    if (old self).is_settled() and not is_in(pages, page) and not is_in(pages, page - distance) {
-      @keeps_page(old self, page)
-    }
+  proof if (old self).is_settled() {
+    arrives(old self, known, received, self, pages, distance, own)
   }
 
   @replace_pages(pages, :unmap)
@@ -241,11 +203,7 @@ inline fn Memory.carry_bytes(edit self, pages: Pages, distance: Int, own: Places
     }
   }
 
-  proved require (pages.first >> 2) == ((pages.end - 1) >> 2)
-    and 0 < pages.count() <= distance.abs()
-  proved require is_addressable(pages)
-    and 0 <= pages.first + distance
-    and pages.end + distance <= 1 << 44
+  proved require is_one_step(pages, distance)
   claim if is_ready {
     @stays_sound(old self) and @has_carried(old self, pages, distance, own)
   }

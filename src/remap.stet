@@ -40,6 +40,7 @@ fn Memory.remap_pages(edit self, from: Pages, to: Pages) {
   proved require is_addressable(from) and from.first < from.end and to.first < to.end
   claim if (old self).is_settled() { @stays_sound(old self) and @has_remapped(old self, from, to) }
 
+  // Nothing is proved of the gaps, so this checks the range that they gave.
   require 0 <= to.first and to.end <= page_of(@size)
   require to.first == from.first or to.end <= from.first or from.end <= to.first
 
@@ -50,48 +51,9 @@ fn Memory.remap_pages(edit self, from: Pages, to: Pages) {
     @move_pages(kept, to.first - from.first)
   }
 
-  prove every page: Int {
-    if (old self).is_settled() and not is_in(to, page) {
-      if is_in(from, page) { @page_at(page) is none } else { @keeps_page(old self, page) }
-    }
-  }
-
-  prove every page: Int {
-    if (old self).is_settled() and is_in(kept, page) {
-      @has_moved_page(old self, page, page + to.first - from.first)
-    }
-  }
-
   spec placed = self
   if kept.count() < to.count() { @grow(Pages { first: to.first + kept.count(), end: to.end }) }
-  prove every page: Int {
-    if (old self).is_settled() and to.first <= page < to.first + kept.count() {
-      @has_moved_page(old self, page - to.first + from.first, page)
-    }
-  } by {
-    prove is_in(kept, page - to.first + from.first)
-    prove placed.has_moved_page(old self, page - to.first + from.first, page)
-    prove @keeps_page(placed, page)
-  }
-
-  prove every page: Int {
-    if (old self).is_settled() and to.first + kept.count() <= page < to.end {
-      @continues(
-        page,
-        (old self).page_at(from.end - 1),
-        page - to.first + from.first - from.end + 1,
-      )
-    }
-  } by {
-    prove placed.has_moved_page(old self, from.end - 1, to.first + kept.count() - 1)
-    continues_alike(
-      self,
-      page,
-      (old self).page_at(from.end - 1),
-      placed.page_at(to.first + kept.count() - 1),
-      page - to.first + from.first - from.end + 1,
-    )
-  }
+  proof if (old self).is_settled() { completes_remap(old self, placed, self, from, to) }
 }
 
 // A remap's old and new ranges. Every refusal comes from here, before anything has changed.

@@ -1,5 +1,5 @@
-// The terms that a remap's claims are written in, and the lemmas that lead to them. A move changes
-// a page's place in its host page, so these go by the numbers of small pages.
+// The terms that a remap's claims are written in. A move changes a page's place in its host page,
+// so these go by the numbers of small pages.
 
 part of memory
 
@@ -147,112 +147,17 @@ spec fn is_in(pages: Pages, page: Int) -> Bool { pages.first <= page < pages.end
 // The pages are in the largest address space that there can be.
 spec fn is_addressable(pages: Pages) -> Bool { 0 <= pages.first <= pages.end <= 1 << 44 }
 
-// What the other calls claim of their neighbors, in these terms.
-proof fn keeps_pages_outside(before: Memory, after: Memory, pages: Pages) {
-  spec address = pages.first * 4096
-  spec size = (pages.end - pages.first) * 4096
-
-  require after.table.keeps_neighbors(before.table, address, size)
-  require after.keeps_bytes_outside(before, address, size)
-
-  claim every page: Int { is_in(pages, page) or after.keeps_page(before, page) }
+// Some pages can move this far without landing on any of their own addresses.
+spec fn can_move(pages: Pages, distance: Int) -> Bool {
+  is_addressable(pages)
+    and 0 <= pages.first + distance
+    and pages.end + distance <= 1 << 44
+    and (pages.end <= pages.first + distance or pages.end + distance <= pages.first)
 }
 
-// A page that isn't the program's own, and may not hold a store, has its file's bytes.
-proof fn shows_its_file(memory: Memory, page: Int) {
-  claim if not memory.is_own(page)
-      and not (memory.host.has_had_store(page >> 2)
-        and memory.page_at(page)?.contents is some(:sealed(_))) {
-    memory.has_first_bytes(page)
-  }
-}
-
-// A page of the program's own has its host page's bytes.
-proof fn shows_its_host_page(memory: Memory, page: Int) {
-  claim every at: PageOffset {
-    if memory.is_own(page) {
-      memory.page_byte(page, at) == memory.host.byte_at(page >> 2, place_of(page) * 4096 + at)
-    }
-  }
-
-  claim if memory.is_own(page) and memory.is_settled() {
-    memory.host.holding(page >> 2) is :zeros | :clean | :dirty
-  }
-
-  holds_part(memory, page >> 2, place_of(page))
-}
-
-// A host page that's all the program's own stays settled, whichever of its own frames it's given.
-proof fn takes_any_own_frame(before: Memory, after: Memory, host_page: Int) {
-  require 0 <= host_page <= 1 << 44
-  require before.is_settled_at(host_page), identical(after, Memory { ..before, host: after.host })
-  require every page: Int {
-    if (page >> 2) == host_page { before.is_own(page) }
-  }
-
-  require after.host.keeps_rights_at(before.host, host_page)
-  require after.host.holding(host_page) is :zeros | :clean | :dirty
-
-  claim after.is_settled_at(host_page) and after.has_true_copy_at(host_page, 0)
-
-  spec parts = before.table.parts_of(host_page)
-  prove every place: Place { parts[place]?.contents is some(:own) } by {
-    prove before.is_own(host_page * 4 + place)
-  }
-
-  still_serves(before.host.entry(host_page), after.host.entry(host_page), parts)
-}
-
-// Filling one page of the program's own changes no other.
-proof fn fills_own_page(before: Memory, after: Memory, page: Int) {
-  spec host_page = page >> 2
-
-  require before.is_settled(), before.is_own(page)
-  require identical(after, Memory { ..before, host: after.host })
-  require after.host.keeps_other_bytes(before.host, host_page),
-    after.host.keeps_rights_at(before.host, host_page)
-  require after.host.holding(host_page) == before.host.holding(host_page).filled()
-  require every offset: Offset {
-    place_at(offset) == place_of(page)
-      or after.host.byte_at(host_page, offset) == before.host.byte_at(host_page, offset)
-  }
-
-  claim after.stays_sound(before)
-  claim every other: Int { other == page or after.has_bytes_of(before, other, other) }
-
-  spec parts = before.table.parts_of(host_page)
-  shows_its_host_page(before, page)
-  leaves_other_pages(before, after, host_page)
-  still_serves(before.host.entry(host_page), after.host.entry(host_page), parts)
-  prove before.is_settled_at(host_page)
-  prove after.is_settled_at(host_page)
-  prove if before.has_true_copy_at(host_page, 0) { after.has_true_copy_at(host_page, 0) }
-}
-
-// A page starts with the same bytes, whichever place it's put at.
-proof fn starts_alike(memory: Memory, page: Int, at: PageOffset) {
-  spec offset = place_of(page) * 4096 + at
-
-  claim place_at(offset) == place_of(page)
-  claim memory.page_byte(page, at) == memory.byte_at(page >> 2, offset)
-  claim first_byte(memory.host, memory.page_at(page), at)
-    == first_byte(memory.host, memory.table.group(page >> 2).small_page(place_at(offset)), offset)
-}
-
-// A page has its file's bytes wherever it is, unless it's the program's own.
-proof fn follows_alike(before: Memory, after: Memory, from: Int, to: Int) {
-  require without_mapping(after.page_at(to)) == without_mapping(before.page_at(from))
-  require after.host.keeps_file_bytes(before.host), after.has_first_bytes(to)
-
-  claim if before.is_own(from) {
-    after.is_blank(to)
-  } else if before.has_first_bytes(from) {
-    after.has_bytes_of(before, from, to)
-  }
-}
-
-proof fn continues_alike(memory: Memory, page: Int, was: SmallPage?, now: SmallPage?, count: Int) {
-  claim if is_moved(was, now) and memory.continues(page, now, count) {
-    memory.continues(page, was, count)
-  }
+// They also lie in one host page.
+spec fn is_one_step(pages: Pages, distance: Int) -> Bool {
+  can_move(pages, distance)
+    and pages.first < pages.end
+    and (pages.first >> 2) == ((pages.end - 1) >> 2)
 }

@@ -44,6 +44,13 @@ inline fn Memory.change_group(edit self, host_page: Size, places: Places, change
   @table.change(host_page, (edit group) => {
     release_parts(edit @mappings, group, replaced)
     change_parts(edit @host, host_page, edit group, places, change)
+    prove every offset: Offset {
+      if group.small_page(place_at(offset))?.contents is some(:sealed(page)) {
+        shown_byte(@host, host_page, group.small_pages(), offset)
+          == @host.file_byte(page.file, page.index, offset)
+      }
+    }
+
     has_aliases = group.following() != 0 or group.is_in_aliases
     if not has_aliases {
       apply_plan(edit @host, host_page, group, replaced, has_fast_writer: false)

@@ -1,0 +1,222 @@
+// Lemmas about the steps of a remap.
+
+part of memory
+
+// What the other calls claim of their neighbors, in these terms.
+proof fn keeps_pages_outside(before: Memory, after: Memory, pages: Pages) {
+  spec address = pages.first * 4096
+  spec size = (pages.end - pages.first) * 4096
+
+  require after.table.keeps_neighbors(before.table, address, size)
+  require after.keeps_bytes_outside(before, address, size)
+
+  claim every page: Int { is_in(pages, page) or after.keeps_page(before, page) }
+}
+
+// A page that isn't the program's own, and may not hold a store, has its file's bytes.
+proof fn shows_its_file(memory: Memory, page: Int) {
+  claim if not memory.is_own(page)
+      and not (memory.host.has_had_store(page >> 2)
+        and memory.page_at(page)?.contents is some(:sealed(_))) {
+    memory.has_first_bytes(page)
+  }
+}
+
+// A page of the program's own has its host page's bytes.
+proof fn shows_its_host_page(memory: Memory, page: Int) {
+  claim every at: PageOffset {
+    if memory.is_own(page) {
+      memory.page_byte(page, at) == memory.host.byte_at(page >> 2, place_of(page) * 4096 + at)
+    }
+  }
+
+  claim if memory.is_own(page) and memory.is_settled() {
+    memory.host.holding(page >> 2) is :zeros | :clean | :dirty
+  }
+
+  holds_part(memory, page >> 2, place_of(page))
+}
+
+// A host page that's all the program's own stays settled, whichever of its own frames it's given.
+proof fn takes_any_own_frame(before: Memory, after: Memory, host_page: Int) {
+  require 0 <= host_page <= 1 << 44
+  require before.is_settled_at(host_page), identical(after, Memory { ..before, host: after.host })
+  require every page: Int {
+    if (page >> 2) == host_page { before.is_own(page) }
+  }
+
+  require after.host.keeps_rights_at(before.host, host_page)
+  require after.host.holding(host_page) is :zeros | :clean | :dirty
+
+  claim after.is_settled_at(host_page) and after.has_true_copy_at(host_page, 0)
+
+  spec parts = before.table.parts_of(host_page)
+  prove every place: Place { parts[place]?.contents is some(:own) } by {
+    prove before.is_own(host_page * 4 + place)
+  }
+
+  still_serves(before.host.entry(host_page), after.host.entry(host_page), parts)
+}
+
+// Filling one page of the program's own changes no other.
+proof fn fills_own_page(before: Memory, after: Memory, page: Int) {
+  spec host_page = page >> 2
+
+  require before.is_settled(), before.is_own(page)
+  require identical(after, Memory { ..before, host: after.host })
+  require after.host.keeps_other_bytes(before.host, host_page),
+    after.host.keeps_rights_at(before.host, host_page)
+  require after.host.holding(host_page) == before.host.holding(host_page).filled()
+  require every offset: Offset {
+    place_at(offset) == place_of(page)
+      or after.host.byte_at(host_page, offset) == before.host.byte_at(host_page, offset)
+  }
+
+  claim after.stays_sound(before)
+  claim every other: Int { other == page or after.has_bytes_of(before, other, other) }
+
+  spec parts = before.table.parts_of(host_page)
+  shows_its_host_page(before, page)
+  leaves_other_pages(before, after, host_page)
+  still_serves(before.host.entry(host_page), after.host.entry(host_page), parts)
+  prove before.is_settled_at(host_page)
+  prove after.is_settled_at(host_page)
+  prove if before.has_true_copy_at(host_page, 0) { after.has_true_copy_at(host_page, 0) }
+}
+
+// A page starts with the same bytes, whichever place it's put at.
+proof fn starts_alike(memory: Memory, page: Int, at: PageOffset) {
+  spec offset = place_of(page) * 4096 + at
+
+  claim place_at(offset) == place_of(page)
+  claim memory.page_byte(page, at) == memory.byte_at(page >> 2, offset)
+  claim first_byte(memory.host, memory.page_at(page), at)
+    == first_byte(memory.host, memory.table.group(page >> 2).small_page(place_at(offset)), offset)
+}
+
+// A page has its file's bytes wherever it is, unless it's the program's own.
+proof fn follows_alike(before: Memory, after: Memory, from: Int, to: Int) {
+  require without_mapping(after.page_at(to)) == without_mapping(before.page_at(from))
+  require after.host.keeps_file_bytes(before.host), after.has_first_bytes(to)
+
+  claim if before.is_own(from) {
+    after.is_blank(to)
+  } else if before.has_first_bytes(from) {
+    after.has_bytes_of(before, from, to)
+  }
+}
+
+proof fn continues_alike(memory: Memory, page: Int, was: SmallPage?, now: SmallPage?, count: Int) {
+  claim if is_moved(was, now) and memory.continues(page, now, count) {
+    memory.continues(page, was, count)
+  }
+}
+
+// What a group's bits say of the pages that are moving out of it.
+proof fn describes_moved(memory: Memory, moved: Group, pages: Pages, distance: Int) {
+  spec group = memory.table.group(pages.first >> 2)
+
+  require is_one_step(pages, distance)
+  require every place: Place {
+    without_mapping(moved.small_page(place_of(place + place_of(distance))))
+      == without_mapping(group.small_page(place))
+  }
+
+  claim every page: Int {
+    if is_in(pages, page) {
+      has_place(group.own(), place_of(page)) == memory.is_own(page)
+        and without_mapping(moved.small_page(place_of(page + distance)))
+          == without_mapping(memory.page_at(page))
+    }
+  } by {
+    prove (page >> 2) == (pages.first >> 2)
+      and place_of(page + distance) == place_of(place_of(page) + place_of(distance))
+  }
+
+  places_describe_parts(group)
+}
+
+// Pages have arrived once their parts have been received, and their own bytes have been carried.
+proof fn arrives(
+  before: Memory,
+  known: Memory,
+  received: Memory,
+  after: Memory,
+  pages: Pages,
+  distance: Int,
+  own: Places,
+) {
+  require is_one_step(pages, distance), after.has_carried(received, pages, distance, own)
+  require every page: Int { known.keeps_page(before, page) }
+  require every page: Int {
+    is_in(pages, page - distance) or received.keeps_page(known, page)
+  }
+
+  require every page: Int {
+    if is_in(pages, page) {
+      without_mapping(received.page_at(page + distance)) == without_mapping(known.page_at(page))
+        and (has_place(own, place_of(page)) or received.has_bytes_of(known, page, page + distance))
+    }
+  }
+
+  claim every page: Int {
+    if is_in(pages, page) { after.has_moved_page(before, page, page + distance) }
+  } by {
+    prove known.keeps_page(before, page) and received.keeps_page(known, page)
+    prove after.page_at(page + distance) == received.page_at(page + distance)
+    prove if has_place(own, place_of(page)) {
+      after.has_bytes_of(received, page, page + distance)
+    } else {
+      after.has_bytes_of(received, page + distance, page + distance)
+    }
+  }
+
+  claim every page: Int {
+    is_in(pages, page) or is_in(pages, page - distance) or after.keeps_page(before, page)
+  }
+}
+
+// A remap is done once its kept pages are in place, and any others have been added after them.
+proof fn completes_remap(before: Memory, placed: Memory, after: Memory, from: Pages, to: Pages) {
+  spec distance = to.first - from.first
+  spec end = min(from.end + distance, to.end)
+
+  require is_addressable(from), is_addressable(to), from.first < from.end
+  require every page: Int {
+    is_in(to, page)
+      or if is_in(from, page) {
+        placed.page_at(page) is none
+      } else {
+        placed.keeps_page(before, page)
+      }
+  }
+
+  require every page: Int {
+    if from.first <= page < end - distance { placed.has_moved_page(before, page, page + distance) }
+  }
+
+  require every page: Int {
+    if end <= page < to.end {
+      after.continues(page, placed.page_at(end - 1), page - end + 1)
+    } else {
+      after.keeps_page(placed, page)
+    }
+  }
+
+  claim after.has_remapped(before, from, to)
+
+  prove every page: Int {
+    if to.first <= page < end { after.has_moved_page(before, page - distance, page) }
+  } by {
+    prove placed.has_moved_page(before, page - distance, page)
+    prove after.keeps_page(placed, page)
+  }
+
+  spec last = before.page_at(from.end - 1)
+  prove every page: Int {
+    if end <= page < to.end { after.continues(page, last, page - end + 1) }
+  } by {
+    prove placed.has_moved_page(before, from.end - 1, end - 1)
+    continues_alike(after, page, last, placed.page_at(end - 1), page - end + 1)
+  }
+}
