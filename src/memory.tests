@@ -64,13 +64,13 @@ test "a uniform page takes loads and fetches at once, and stores after its first
   }
 }
 
-type Step = map_private | map_shared | protect | unmap | resize | read | write_file
+type Step = map_private | map_shared | protect | unmap | resize | read | write_file | remap
 data FileCall { step: Step, first: Int where 0 <= it < 16, count: Int where 1 <= it <= 16 }
 
 test "a file that goes straight through takes a frame for each written block, and no other" (
   calls: List<FileCall>,
 ) {
-  var memory = Memory.new(0x40000), written = Set<Int>(), buffer = [u8(0); 8]
+  var memory = Memory.new(0x60000), written = Set<Int>(), buffer = [u8(0); 8]
   file = memory.add_file([], :writable)
   memory.resize_file(file, each(0, 0x20000))
   for call in calls {
@@ -80,6 +80,16 @@ test "a file that goes straight through takes a frame for each written block, an
       :map_shared => memory.map_at(0x20000 + offset, size, read_write, :shared(file, offset))
       :protect => memory.protect(2 * offset, size, protection.read_execute) catch :not_mapped {}
       :unmap => memory.unmap(2 * offset, size)
+      :remap => {
+        // The pages go away and come back, so they still line up with their neighbors.
+        address = call.count % 2 * 0x20000 + offset
+        away = memory.remap(address, size, size + 0x1000, :at(0x40000 + offset)) catch :not_mapped {
+          continue
+        }
+
+        expect memory.host.frames_in_use() == written.size
+        _ = memory.remap(away, size + 0x1000, size, :at(address))
+      }
       :resize => {
         memory.resize_file(file, offset + size - 1)
         written.retain(block => block * 0x4000 < offset + size - 1)
@@ -187,4 +197,24 @@ test "a move by a multiple of 16 KiB hands over a whole host page's frame" {
   frame = memory.host.locate(0x4000).frame
   _ = memory.remap(0x3000, 0x6000, 0x6000, :at(0x13000))
   expect memory.host.locate(0x14000).frame == frame
+}
+
+data Remap {
+  from: PageNumber,
+  to: PageNumber,
+  count: Int where 1 <= it <= 3,
+  new_count: Int where 1 <= it <= 4,
+}
+
+test "a remapped mapping is listed for just as long as it has a page" (remaps: List<Remap>) {
+  var memory = Memory.new(0x8000)
+  file = memory.add_file([], :writable)
+  memory.map_at(0, 0x8000, read_write, :shared(file, 0))
+  for Remap { from, to, count, new_count } in remaps {
+    placement: Placement = if from == to { :anywhere } else { :at(to * 0x1000) }
+    _ = memory.remap(from * 0x1000, count * 0x1000, new_count * 0x1000, placement) catch _ {}
+    in_table = Set.of([0, 1, 2, 3, 4, 5, 6, 7].filter_map(page => memory.table.get(page)?.mapping))
+    listed = memory.mappings.near(file, Pages { first: 0, end: 1 << 44 })
+    expect Set.of(listed) == in_table and listed.size == in_table.size
+  }
 }
