@@ -40,6 +40,7 @@ demo/main.stet loads a whole program, with files. Try it with
 | `map(size, protection, source, name)` | Maps at an address that suits the host, and returns it. |
 | `map_at(address, size, protection, source, name)` | Maps over whatever is there, like `MAP_FIXED`. |
 | `unmap(address, size)`, `protect(address, size, protection)` | Like `munmap` and `mprotect`. |
+| `remap(address, old_size, new_size, placement)` | Grows, shrinks or moves mapped pages, like `mremap`, and returns their address. |
 | `load8` to `load64`, `store8` to `store64` | Access a little-endian number at any address. |
 | `read`, `write`, `fetch` | Access a run of bytes. `fetch` reads instructions. |
 | `add_file(contents, mode)` | Adds a `:writable` or `:sealed` file. Files live in the simulated host's memory. |
@@ -52,6 +53,19 @@ load. A source is `:zeros` (the default), `:private(file, offset)` or `:shared(f
 access fails with a `Fault` where a real machine would raise a signal, and the other calls fail with
 a `Refusal` where it would return an error. A file's id only has a meaning in the address space that
 returned it.
+
+### Remapping
+
+`buffer = memory.remap(buffer, size, 2 * size, :anywhere)` doubles a buffer. Every page of the old
+range has to be mapped, but it may be part of a mapping, or span several. Shrinking unmaps the tail,
+and growth continues the last page, with zeros or its file's next pages. A page that moves keeps its
+bytes, protection, name, sharing and place in its file.
+
+| Placement | Where the range goes |
+|-|-|
+| `:in_place` (the default) | It never moves. Growth has `:no_room` unless the added pages are unmapped and in the address space. |
+| `:anywhere` | It stays in place if it can. Otherwise it moves to a gap, lined up with its file if there's room for that, and never to address 0. |
+| `:at(address)` | It always moves, and replaces whatever is there. It's refused as `:overlapping` if the two ranges share a small page. |
 
 ## Reading the report
 
@@ -89,10 +103,15 @@ A 16 KiB block of a file takes memory once it's written, and keeps it until it's
 it's a *hole*. A mapping that goes straight through to a hole takes only bookkeeping, which is about
 35 MB for 2 GiB. An awkward copy of a hole takes its full size, as any copy does.
 
-A resize takes time for the pages that it adds or cuts, in each mapping that was made of them and
-still has a page, and not for the rest of the file. So does a hole's first write, for its own block.
-An address space reserves 8 bytes for each host page, so one of 2^40 bytes works, and one of 2^47 may
-run out of memory.
+A remap in place takes time only for the pages that it adds or cuts. A move by a multiple of 16 KiB
+hands over whole host pages of the program's own memory, at about 2 ms for 256 MiB. Any other move
+copies them, at about 90 ms for 256 MiB, and frees the old ones as it goes. It skips small pages that
+are all zeros, so they take no memory. Copies of files are made again at the new address.
+
+A file's resize takes time for the pages that it adds or cuts, in each mapping that was made of them
+and still has a page, and not for the rest of the file. So does a hole's first write, for its own
+block. An address space reserves 8 bytes for each host page, so one of 2^40 bytes works, and one of
+2^47 may run out of memory.
 
 ## What's proved
 
@@ -111,6 +130,16 @@ in its host page if it's the program's own or may hold a private store, and othe
 - **Neighbors (2, 7).** Those four calls change no file, and no byte of a page outside their range.
   `protect` changes no byte at all. Outside the range, the table's only change is that a private page
   of a sealed file may become the program's own, if it shares a host page with the range.
+- **Remapping (10, 11, 12).** When `remap` succeeds, each page that it kept or moved has the bytes,
+  faults, protection, sharing and place in its file that it had, and follows that file if it did. Each
+  added page has the last one's protection, and is either zeros or that file's next page as if newly
+  mapped. What's left of the old range is unmapped. No file changes, nor any page outside the two
+  ranges. The exception is that a private page of a sealed file may become the program's own, with
+  the same bytes. In place or at a given address, it returns that address. A refused remap changes
+  nothing. It's refused as misaligned, for its size, as out of range or as overlapping exactly when
+  it should be, in that order. When it's refused as not mapped or for lack of room is only tested.
+  That a range which moves anywhere lands in the address space, and clear of its old pages, is checked
+  on every call.
 - **The fast path (3, 4).** A host page allows an access without checks only if all four of its parts
   allow it, and always if it's also uniform. It's uniform if the parts are all the program's own memory
   or private pages of sealed files, or are one aligned block of a file. The exception is stores to a
@@ -126,16 +155,17 @@ in its host page if it's the program's own or may hold a private store, and othe
 - **Private stores (7).** After a store succeeds, each private page that it touched is the program's
   own or is in a host page that's marked as stored to, so the rule on neighbors keeps it. A store that
   succeeds and touches no shared page changes no file.
-- **Holes (9).** `map`, `map_at`, `unmap` and `protect` give no hole memory, and nor does a store that
-  succeeds and touches no shared page. The host's step that writes to a file changes just the bytes
-  that it was given, so the rest of a hole is still zeros. It changes no other file, and no host page
-  of zeros.
+- **Holes (9).** `map`, `map_at`, `unmap`, `protect` and `remap` give no hole memory, and nor does a
+  store that succeeds and touches no shared page. The host's step that writes to a file changes just
+  the bytes that it was given, so the rest of a hole is still zeros. It changes no other file, and
+  no host page of zeros.
 - **The host's memory.** No frame has two owners, or is free while it has one. A page keeps its
   bytes when it gets a frame of its own.
 
 One proof covers fewer calls. Every copy of a sealed page that hasn't been stored to, whether it's
 mapped or saved for later, has its file's bytes. That's true of a new address space, and `map`,
-`map_at`, `unmap` and `protect` keep it true. That stores and the calls on files do is only tested.
+`map_at`, `unmap`, `protect` and `remap` keep it true. That stores and the calls on files do is only
+tested.
 
 The claims are at the top of each function. Their terms are in src/terms.stet, and src/settled.stet
 says what holds between calls.
@@ -154,7 +184,14 @@ says what holds between calls.
   resize finds every mapping, and keeps its neighbors' stores.
 - That a store is counted against a host page only if there was one, and for no longer than NOTES.md
   says.
-- Which address `map` chooses, that it's free, and when there's no room. Which refusal a call gives.
+- Which address `map` chooses, that it's free, and when there's no room. Which refusal a call gives,
+  apart from a remap's first four.
+- That a remap finds out whether its old range is all mapped, and whether there's room. That growth in
+  place and a move anywhere only use unmapped pages, and which address the latter chooses. Whether
+  growth adds zeros or a file's pages.
+- That later writes and resizes of a file reach the pages that a remap moved or added, and which
+  mapping the report counts those with.
+- What a remap costs. test/large_remaps.stet measures time and memory for buffers of up to 1 GiB.
 - The report's counts, addresses, reasons, order and text, and that a mapping keeps its name.
 - That a uniform page's first store leaves it ready for more. Also that loads and fetches from other
   copies of files are fast, unless the copy is stale. test/few_stores.stet times the loads from a
@@ -166,9 +203,9 @@ Indexes and arithmetic that the compiler couldn't prove are checked at run time.
 
 Random calls of every kind are compared with a plain small-page machine (tests/machine.tests). After
 each one the test checks every page's bytes, the fast paths, what goes straight through, and the
-report. Some runs stay with pages of zeros, with holes, with saved copies or with `map`. A short run
-of the typesetter's work is compared with that machine too.
+report. Some runs stay with pages of zeros, with holes, with saved copies, with `map` or with
+`remap`. A short run of the typesetter's work is compared with that machine too.
 
 test/against_linux.sh compares 500,000 calls with a real Linux kernel, where a read-only file stands
-in for a sealed one. It leaves out `write`, `fetch`, and the places where NOTES.md says that real
-machines differ.
+in for a sealed one. It leaves out `write`, `fetch`, remaps of more than one old page or to
+anywhere, and the places where NOTES.md says that real machines differ.
