@@ -89,7 +89,18 @@ fn Memory.move_parts(edit self, pages: Pages, distance: Int, successors: Success
     arrives(old self, known, received, self, pages, distance, own)
   }
 
+  spec arrived = self
   @replace_pages(pages, :unmap)
+
+  // Unmapping the old pages leaves the new ones alone, even in the same host page.
+  prove every page: Int {
+    if (old self).is_settled() and is_in(pages, page) {
+      @has_moved_page(old self, page, page + distance)
+    }
+  } by {
+    prove @keeps_page(arrived, page + distance)
+      and arrived.has_moved_page(old self, page, page + distance)
+  }
 }
 
 // Tells the table of the stores that only the host has seen, as any change to a host page does.

@@ -128,9 +128,6 @@ proof fn describes_moved(memory: Memory, moved: Group, pages: Pages, distance: I
         and without_mapping(moved.small_page(place_of(page + distance)))
           == without_mapping(memory.page_at(page))
     }
-  } by {
-    prove (page >> 2) == (pages.first >> 2)
-      and place_of(page + distance) == place_of(place_of(page) + place_of(distance))
   }
 
   places_describe_parts(group)
