@@ -1,7 +1,10 @@
 # Notes
 
 ## Open questions about the spec
-None.
+- **What happens to the mappings of a file that's closed?** The ticket says that closing is never
+  refused, and none of its cases closes a mapped file. Here the mappings carry on, as on Linux, since
+  rule 1 asks for that. The price is that one mapped page keeps all of its file's memory, even if it's
+  past the end or has had a private store, because a remap can still grow it.
 
 ## Rules that must always hold
 1. The program sees exactly the bytes and faults that it would on a small-page machine.
@@ -18,6 +21,9 @@ None.
     remap, then and later.
 11. A remap changes no file, and no page outside its old and new ranges.
 12. A refused remap changes nothing.
+13. A closed file's id is refused from then on, however many files are added later, and the refused
+    call changes nothing.
+14. Closing one file changes no other file.
 
 ## Other rules
 - The small-page machine is Linux on x86 with 4 KiB pages, also where POSIX leaves the choice open.
@@ -66,3 +72,10 @@ None.
   by a multiple of 16 KiB doesn't copy whole host pages of the program's own memory.
 - A host page that receives only zeros which had no memory gets none, unless it also shows a file and
   so has to become a copy. Nor does a moved hole that goes straight through.
+- Closing an open file is never refused, and takes time for that file alone.
+- Every call that's passed a closed file's id is refused as closed, before any other refusal, and even
+  for a read or a write of no bytes.
+- A closed file's mappings keep their bytes, faults, sharing and fast paths. They can still be
+  protected, moved and grown, and a sealed file's shared pages still can't be made writable.
+- A file's memory and its bookkeeping are used again, for other files and pages, as soon as it's
+  closed and no page that was mapped from it is left.
