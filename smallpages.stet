@@ -3,6 +3,7 @@
 pub module
 
 import ./src/failures
+import ./src/file_ids
 import ./src/host
 import ./src/memory
 import ./src/plan
@@ -17,9 +18,9 @@ pub const small_page_size = sizes.small_page_size
 pub const host_page_size = sizes.host_page_size
 
 pub type Memory = memory.Memory
-pub type Source = source.Source
+pub type Source = source.Source<FileId>
 pub type Placement = memory.Placement
-pub type FileId = host.FileId
+pub type FileId = file_ids.FileId
 pub type FileMode = host.FileMode
 
 pub type Access = protection.Access

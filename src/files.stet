@@ -6,16 +6,16 @@ part of memory
 // mappings on the fast path.
 pub fn Memory.add_file(edit self, contents: [u8], mode: FileMode) -> FileId {
   @mappings.add_file(mode)
-  @host.add_file(contents, mode)
+  @file_ids.open(@host.add_file(contents, mode))
 }
 
-pub fn Memory.file_size(self, file: FileId) -> Size { @host.file_size(file) }
+pub fn Memory.file_size(self, file: FileId) -> Size { @host.file_size(file.inode) }
 
 // Like pread. Returns how many bytes were read, which is fewer than asked for at the file's end.
 pub fn Memory.read_file(self, file: FileId, offset: Size, edit buffer: [u8]) -> Size {
   size = min(buffer.size, max(0, @file_size(file) - offset))
   for piece in pieces(offset, size) {
-    bytes = @host.file_bytes(file, piece.start, piece.size)
+    bytes = @host.file_bytes(file.inode, piece.start, piece.size)
     buffer[piece.done..piece.done + piece.size].copy_from(bytes)
   }
 
@@ -26,12 +26,12 @@ pub fn Memory.read_file(self, file: FileId, offset: Size, edit buffer: [u8]) -> 
 pub fn Memory.write_file(edit self, file: FileId, offset: Size, bytes: [u8]) fails Refusal {
   claim @table.has_mappings_of(old @table)
 
-  if @host.is_sealed(file) { fail :sealed_file }
+  if @host.is_sealed(file.inode) { fail :sealed_file }
   if bytes.is_empty() { return }
   end = Size.of(offset + bytes.size) else fail :file_too_large
   if end > @file_size(file) { @resize_file(file, end) }
   for piece in pieces(offset, bytes.size) {
-    page = FilePage { file, index: page_of(piece.start) }
+    page = FilePage { file: file.inode, index: page_of(piece.start) }
     @write_through(page, piece.start % small_page_size, bytes[piece.done..piece.done + piece.size])
   }
 }
@@ -40,7 +40,7 @@ pub fn Memory.write_file(edit self, file: FileId, offset: Size, bytes: [u8]) fai
 pub fn Memory.resize_file(edit self, file: FileId, size: Size) fails Refusal {
   claim @table.has_mappings_of(old @table)
 
-  if @host.is_sealed(file) { fail :sealed_file }
+  if @host.is_sealed(file.inode) { fail :sealed_file }
   old_size = @file_size(file)
   changed = Pages {
     first: page_of(min(size, old_size)),
@@ -48,15 +48,15 @@ pub fn Memory.resize_file(edit self, file: FileId, size: Size) fails Refusal {
   }
 
   @routes.forget_all()
-  @host.resize_file(file, size)
+  @host.resize_file(file.inode, size)
 
   // A host page can hold several of these mappings, so all are updated before any is settled.
   var moved = List<Pages>()
-  for id in @mappings.near(file, changed) {
+  for id in @mappings.near(file.inode, changed) {
     // Only the runs that have been moved are left to settle.
     invariant if (old self).is_settled() { @is_settled_outside_all(moved) }
 
-    moved.push(@move_end_of_file(id, changed, @end_page_of(file)))
+    moved.push(@move_end_of_file(id, changed, @end_page_of(file.inode)))
   }
 
   for done, pages in moved {

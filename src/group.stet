@@ -3,7 +3,7 @@
 
 part group_proofs
 
-import ./host { FileId, Sharing }
+import ./host { Inode, Sharing }
 import ./mappings { MappingId, Successors }
 import ./plan {
   Plan, are_permitted, backing_for, copy_in, direct_sharing, goes_straight_through, is_detached,
@@ -38,7 +38,7 @@ pub type Flags = u32
 inline fn flag_at(flag: Flag, places: Places) -> Flags { u32(places) << (4 * Int(flag)) }
 
 // The flags of a host page that's wholly in a new mapping, and not past the end of its file.
-pub inline fn flags_for(protection: Protection, source: Source, is_sealed: Bool) -> Flags {
+pub inline fn flags_for(protection: Protection, source: Source<Inode>, is_sealed: Bool) -> Flags {
   own = flag_at(:is_mapped, all_places) | flag_at(:has_bytes, all_places)
   sealed = own | flag_at(:is_from_file, all_places)
   following = sealed | flag_at(:follows_file, all_places)
@@ -52,7 +52,7 @@ pub inline fn flags_for(protection: Protection, source: Source, is_sealed: Bool)
 }
 
 // The call that mapped a part, and the file's page that it chose, if any.
-pub data Part { mapping: MappingId = MappingId(0), file: FileId = FileId(0), index: Size = 0 }
+pub data Part { mapping: MappingId = MappingId(0), file: Inode = Inode(0), index: Size = 0 }
 
 pub inline fn Part.original(self) -> FilePage { FilePage { file: @file, index: @index } }
 
@@ -126,7 +126,7 @@ pub type Change = map(NewParts) | receive(Group) | unmap | protect(Protection)
 pub data NewParts {
   flags: Flags,
   mapping: MappingId,
-  file: FileId,
+  file: Inode,
   first_index: Int,
   past_end: Places,
 }

@@ -10,7 +10,7 @@ fn random_group(edit rng: random.Rng) -> Group {
   }
 
   for place, edit part in group.parts {
-    part.file = FileId(if rng.chance(0.05) { 1 } else { 0 })
+    part.file = Inode(if rng.chance(0.05) { 1 } else { 0 })
     part.index = if rng.chance(0.1) { rng.below(12) } else { 4 + place }
   }
 

@@ -110,7 +110,7 @@ pub proof fn new_parts_match_source(
   new: NewParts,
   place: Place,
   protection: Protection,
-  source: Source,
+  source: Source<Inode>,
   is_sealed: Bool,
 ) {
   require new.flags == flags_for(protection, source, is_sealed)

@@ -2,8 +2,8 @@
 
 part of host
 
-// Refers to a file. It only has a meaning in the address space that returned it.
-pub type FileId = distinct u32
+// The host's number for a file.
+pub type Inode = distinct u32
 
 // A sealed file never changes, as with a running program's own executable.
 pub type FileMode = writable | sealed
@@ -11,8 +11,8 @@ pub type FileMode = writable | sealed
 // A block that was never written is a hole. It has no frame, and reads as zeros.
 type File { mode: FileMode, size: Size = 0, frames: Map<Int, Frame> = Map() }
 
-pub fn Host.add_file(edit self, contents: [u8], mode: FileMode) -> FileId {
-  file = FileId(u32(@files.size))
+pub fn Host.add_file(edit self, contents: [u8], mode: FileMode) -> Inode {
+  file = Inode(u32(@files.size))
   @files.push(File { mode, size: contents.size })
   prove @keeps_all_frames(old self)
   for offset in 0..contents.size by host_page_size {
@@ -22,12 +22,12 @@ pub fn Host.add_file(edit self, contents: [u8], mode: FileMode) -> FileId {
   file
 }
 
-pub fn Host.file_size(self, file: FileId) -> Size { @file(file).size }
+pub fn Host.file_size(self, file: Inode) -> Size { @file(file).size }
 
-pub fn Host.is_sealed(self, file: FileId) -> Bool { @file(file).mode is :sealed }
+pub fn Host.is_sealed(self, file: Inode) -> Bool { @file(file).mode is :sealed }
 
 // Replaces a page with a block of a file, which allows no access until `protect` is called.
-pub fn Host.map_file(edit self, page: Int, file: FileId, block: Int, sharing: Sharing) {
+pub fn Host.map_file(edit self, page: Int, file: Inode, block: Int, sharing: Sharing) {
   claim @shows_block(page, file, block)
   claim @holding(page) == :file(sharing)
   claim @keeps_other_bytes(old self, page)
@@ -41,15 +41,15 @@ pub fn Host.map_file(edit self, page: Int, file: FileId, block: Int, sharing: Sh
 }
 
 // Returns bytes that lie in one block.
-pub fn Host.file_bytes(self, file: FileId, offset: Int, size: Int) -> [u8] {
+pub fn Host.file_bytes(self, file: Inode, offset: Int, size: Int) -> [u8] {
   @ram.bytes(@locate_in_file(file, offset), size)
 }
 
 // Stores bytes that lie in one block. It doesn't change the file's size. Returns true if the block
 // was a hole, and the caller then has to remap any page that shows it.
-pub fn Host.store_in_file(edit self, file: FileId, offset: Int, bytes: [u8]) -> Bool {
+pub fn Host.store_in_file(edit self, file: Inode, offset: Int, bytes: [u8]) -> Bool {
   // No other byte of any file changes, so the rest of a hole is still zeros.
-  claim every other: FileId, index: Int, at: Offset {
+  claim every other: Inode, index: Int, at: Offset {
     was = (old self).file_byte(other, index, at)
     @file_byte(other, index, at)
       == if other == file { bytes.get(index * 4096 + at % 4096 - offset) else was } else { was }
@@ -72,7 +72,7 @@ pub fn Host.store_in_file(edit self, file: FileId, offset: Int, bytes: [u8]) -> 
 }
 
 // Copies bytes from one block of a file to one page, whatever its protection.
-pub fn Host.copy_from_file(edit self, file: FileId, offset: Int, address: Int, size: Int) {
+pub fn Host.copy_from_file(edit self, file: Inode, offset: Int, address: Int, size: Int) {
   claim every at: Offset {
     if (old self).has_true_spares()
         and (old self).holding(host_page_of(address)).is_private()
@@ -108,7 +108,7 @@ pub fn Host.copy_from_file(edit self, file: FileId, offset: Int, address: Int, s
 
 // Changes a file's size, and zeroes all that follows the shorter of its two ends. The caller has to
 // remap any page whose block is cut off.
-pub fn Host.resize_file(edit self, file: FileId, size: Size) {
+pub fn Host.resize_file(edit self, file: Inode, size: Size) {
   kept = min(size, @file_size(file))
   for block in @file(file).blocks_after(kept) { @release_block(file, block) }
   if @file(file).frames.has(kept / host_page_size) {
@@ -132,7 +132,7 @@ fn File.blocks_after(self, size: Size) -> List<Int> {
   candidates.filter(block => block >= first and @frames.has(block))
 }
 
-fn Host.release_block(edit self, file: FileId, block: Int) {
+fn Host.release_block(edit self, file: Inode, block: Int) {
   frame = @file(file).frames.swap_remove(block) else panic("the block has a frame")
   prove (old self).frame_of(:block(file, block)) == frame
   @ram.release(frame)
@@ -140,19 +140,19 @@ fn Host.release_block(edit self, file: FileId, block: Int) {
   prove @frame_of(:block(file, block)) is none
 }
 
-fn Host.file(self, file: FileId) -> edit File { @files[u32(file)] }
+fn Host.file(self, file: Inode) -> edit File { @files[u32(file)] }
 
-pub fn Host.locate_in_file(self, file: FileId, offset: Int) -> Location {
+pub fn Host.locate_in_file(self, file: Inode, offset: Int) -> Location {
   frame = @file(file).frames.get(offset / host_page_size) else zero_frame
   location_in(frame, offset)
 }
 
 // Gives a hole a frame of zeros.
-fn Host.fill_hole(edit self, file: FileId, block: Int) -> Frame {
+fn Host.fill_hole(edit self, file: Inode, block: Int) -> Frame {
   proved require @frame_of(:block(file, block)) is none
   claim @frame_of(:block(file, block)) == result
     and @keeps_other_frames(old self, :block(file, block))
-  claim every other: FileId, index: Int, offset: Offset {
+  claim every other: Inode, index: Int, offset: Offset {
     @file_byte(other, index, offset) == (old self).file_byte(other, index, offset)
   }
 

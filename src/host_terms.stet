@@ -3,7 +3,7 @@
 part of host
 
 // What may own a frame.
-type Owner = page(Int) | spare(Slot) | block(FileId, Int)
+type Owner = page(Int) | spare(Slot) | block(Inode, Int)
 
 spec fn Host.frame_of(self, owner: Owner) -> Frame? {
   owned_frame(@entries, @spares, @files, owner)
@@ -98,7 +98,7 @@ pub spec fn Host.byte_at(self, page: Int, offset: Offset) -> u8 {
 
 // The byte that belongs at an offset of a host page, if the part there shows this small page of a
 // file.
-pub spec fn Host.file_byte(self, file: FileId, index: Int, offset: Offset) -> u8 {
+pub spec fn Host.file_byte(self, file: Inode, index: Int, offset: Offset) -> u8 {
   opaque
 
   frame = @frame_of(:block(file, index >> 2)) else return 0
@@ -129,12 +129,12 @@ pub spec fn Host.has_written(self, before: Host, address: Int, bytes: [u8]) -> B
 
 // Every file has the size and the bytes that it had, and its holes still take no memory.
 pub spec fn Host.keeps_file_bytes(self, before: Host) -> Bool {
-  has_sizes = every file: FileId { @size_of(file) == before.size_of(file) }
-  has_holes = every file: FileId, block: Int {
+  has_sizes = every file: Inode { @size_of(file) == before.size_of(file) }
+  has_holes = every file: Inode, block: Int {
     (@frame_of(:block(file, block)) is none) == (before.frame_of(:block(file, block)) is none)
   }
 
-  has_sizes and has_holes and every file: FileId, index: Int, offset: Offset {
+  has_sizes and has_holes and every file: Inode, index: Int, offset: Offset {
     @file_byte(file, index, offset) == before.file_byte(file, index, offset)
   }
 }
@@ -163,7 +163,7 @@ pub spec fn Host.keeps_own_pages(self, before: Host) -> Bool {
 }
 
 pub spec fn Host.keeps_blocks(self, before: Host) -> Bool {
-  every file: FileId, block: Int {
+  every file: Inode, block: Int {
     if before.frame_of(:block(file, block)) is some(frame) {
       @frame_of(:block(file, block)) == frame
     }
@@ -171,7 +171,7 @@ pub spec fn Host.keeps_blocks(self, before: Host) -> Bool {
 }
 
 // A page's frame is that of a file's block, or the frame of zeros if the block is a hole.
-pub spec fn Host.shows_block(self, page: Int, file: FileId, block: Int) -> Bool {
+pub spec fn Host.shows_block(self, page: Int, file: Inode, block: Int) -> Bool {
   (@frame_of(:block(file, block)) else zero_frame) == @entry(page).frame
 }
 
@@ -198,15 +198,15 @@ spec fn Host.is_true_spare(self, slot: Slot, offset: Offset) -> Bool {
 
 pub spec fn Host.fits_label(self, label: Int, offset: Offset, byte: u8) -> Bool {
   label == no_label
-    or byte == @file_byte(FileId(u32(label.floor_mod(1 << 32))), label.floor_div(1 << 32), offset)
+    or byte == @file_byte(Inode(u32(label.floor_mod(1 << 32))), label.floor_div(1 << 32), offset)
 }
 
-pub spec fn Host.has_sealed(self, file: FileId) -> Bool { @files.get(u32(file))?.mode == :sealed }
+pub spec fn Host.has_sealed(self, file: Inode) -> Bool { @files.get(u32(file))?.mode == :sealed }
 
-pub spec fn Host.size_of(self, file: FileId) -> Int { @files.get(u32(file))?.size else 0 }
+pub spec fn Host.size_of(self, file: Inode) -> Int { @files.get(u32(file))?.size else 0 }
 
 pub spec fn Host.keeps_files(self, before: Host) -> Bool {
-  every file: FileId { @has_sealed(file) == before.has_sealed(file) }
+  every file: Inode { @has_sealed(file) == before.has_sealed(file) }
 }
 
 spec fn Host.is_unowned(self, frame: Frame) -> Bool {

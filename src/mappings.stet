@@ -1,7 +1,7 @@
 // Remembers each call that made a mapping, for as long as any of its pages is left.
 
 import ./file_mappings { FileMappings }
-import ./host { FileId, FileMode }
+import ./host { FileMode, Inode }
 import ./sizes { Pages, page_of }
 import ./source { Source }
 
@@ -13,9 +13,9 @@ pub type Successors = Map<MappingId, MappingId>
 
 pub data Mapping {
   name: Frozen<Text>,
-  pages: Pages,   // These span all that it has had. Some may have been unmapped or replaced since.
-  file: FileId?,  // A mapping of zeros has none.
-  shift: Int,     // Adding this to a page's number gives its index in the file.
+  pages: Pages,  // These span all that it has had. Some may have been unmapped or replaced since.
+  file: Inode?,  // A mapping of zeros has none.
+  shift: Int,    // Adding this to a page's number gives its index in the file.
   pages_left: Int,
 }
 
@@ -47,7 +47,7 @@ pub fn Mappings.add_file(edit self, mode: FileMode) {
   @by_file.push(if mode is :sealed { none } else { FileMappings.new() })
 }
 
-pub inline fn Mappings.add(edit self, name: Str, pages: Pages, source: Source) -> MappingId {
+pub inline fn Mappings.add(edit self, name: Str, pages: Pages, source: Source<Inode>) -> MappingId {
   @insert(Mapping {
     name: @share_name(name),
     pages,
@@ -93,7 +93,7 @@ pub fn Mappings.extend(edit self, id: MappingId, added: Pages) {
 pub fn Mappings.get(self, id: MappingId) -> read Mapping { @entries[u32(id)] }
 
 // The mappings that were made of any of these pages of a writable file, and some that are near.
-pub fn Mappings.near(self, file: FileId, file_pages: Pages) -> List<MappingId> {
+pub fn Mappings.near(self, file: Inode, file_pages: Pages) -> List<MappingId> {
   of_file = @by_file[u32(file)] else panic("only a writable file's mappings are looked for")
   of_file.near(file_pages)
 }

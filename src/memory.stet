@@ -18,12 +18,13 @@ part words
 import unicode
 import ./aliases { Aliases }
 import ./failures { Fault, Refusal }
+import ./file_ids { FileId, FileIds }
 import ./gaps { Gaps }
 import ./group {
   Change, Group, NewParts, detached_parts, fast_rights_are_planned, flags_for,
   new_parts_match_source, places_describe_parts,
 }
-import ./host { Entry, FileId, FileMode, Holding, Host, Sharing }
+import ./host { Entry, FileMode, Holding, Host, Inode, Sharing }
 import ./mappings { Mapping, MappingId, Mappings, Successors }
 import ./page_table { PageTable }
 import ./plan {
@@ -44,13 +45,14 @@ import ./small_page {
   Block, FilePage, Parts, SmallPage, as_detached, as_own, without_mapping, fault_cause, is_kept,
   is_moved, needs_own_copy, permits, with_protection,
 }
-import ./source { Source }
+import ./source { Source, by_inode }
 
 pub type Memory {
   pub readonly size: Size,
   host: Host,
   table: PageTable,
   gaps: Gaps,
+  file_ids: FileIds = FileIds.new(),
   mappings: Mappings = Mappings.new(),
   aliases: Aliases = Aliases.new(),
   routes: Routes = Routes.new(),
@@ -80,7 +82,7 @@ pub fn Memory.map(
   edit self,
   size: Int,
   protection: Protection,
-  source: Source = :zeros,
+  source: Source<FileId> = :zeros,
   name: Str = "unnamed",
 ) -> Int fails Refusal {
   claim if fails {
@@ -97,7 +99,7 @@ pub fn Memory.map(
 
   claim every page: Int {
     if succeeds and result <= page * 4096 < result + size {
-      (old self).is_new_page(@table.get(page), protection, source, page * 4096 - result)
+      (old self).is_new_page(@table.get(page), protection, by_inode(source), page * 4096 - result)
     }
   }
 
@@ -116,7 +118,7 @@ pub fn Memory.map_at(
   address: Int,
   size: Int,
   protection: Protection,
-  source: Source = :zeros,
+  source: Source<FileId> = :zeros,
   name: Str = "unnamed",
 ) fails Refusal {
   claim succeeds
@@ -124,14 +126,14 @@ pub fn Memory.map_at(
       and source.offset() % 4096 == 0
       and not (source is :shared(shared, _)
         and protection.can_store
-        and (old @host).has_sealed(shared)))
+        and (old @host).has_sealed(shared.inode)))
   claim if fails { identical(self, old self) }
   claim if succeeds { @table.keeps_neighbors(old @table, address, size) }
   claim if (old self).is_settled() and (old self).has_true_copies() { @has_true_copies() }
   claim if (old self).is_settled() { @keeps_bytes_outside(old self, address, size) }
   claim every page: Int {
     if succeeds and address <= page * 4096 < address + size {
-      (old self).is_new_page(@table.get(page), protection, source, page * 4096 - address)
+      (old self).is_new_page(@table.get(page), protection, by_inode(source), page * 4096 - address)
     }
   }
 
@@ -141,8 +143,9 @@ pub fn Memory.map_at(
 
   pages = @pages_in(address, size)
   if source.offset() % small_page_size != 0 { fail :misaligned }
-  @check_seal(source, protection)
-  @map_pages(pages, @mappings.add(name, pages, source), protection, source, skipped: 0)
+  in_host = by_inode(source)
+  @check_seal(in_host, protection)
+  @map_pages(pages, @mappings.add(name, pages, in_host), protection, in_host, skipped: 0)
 }
 
 // Maps some of a mapping's pages. They start `skipped` small pages into the source.
@@ -151,7 +154,7 @@ inline fn Memory.map_pages(
   pages: Pages,
   mapping: MappingId,
   protection: Protection,
-  source: Source,
+  source: Source<Inode>,
   skipped: Int,
 ) {
   spec address = pages.first * 4096
@@ -181,7 +184,7 @@ inline fn Memory.map_pages(
   require Size.of(page_of(source.offset()) + skipped + pages.count()) is not none
 
   @gaps.occupy(pages)
-  file = source.file() else FileId(0)
+  file = source.file() else Inode(0)
   flags = flags_for(protection, source, source is not :zeros and @host.is_sealed(file))
   shift = page_of(source.offset()) + skipped - pages.first
   end_of_bytes = if source is :zeros { pages.end } else { @end_page_of(file) - shift }
@@ -245,7 +248,7 @@ inline fn Memory.map_pages(
 }
 
 // The first of a file's small pages that's past its end.
-fn Memory.end_page_of(self, file: FileId) -> Int { @host.file_size(file).ceil_div(small_page_size) }
+fn Memory.end_page_of(self, file: Inode) -> Int { @host.file_size(file).ceil_div(small_page_size) }
 
 // Unmaps every small page that a range touches. It doesn't matter if some aren't mapped.
 pub fn Memory.unmap(edit self, address: Int, size: Int) fails Refusal {
@@ -409,7 +412,7 @@ inline fn Memory.protectable(
   (places & (only_place(first) - 1), refusal)
 }
 
-fn Memory.check_seal(self, source: Source, protection: Protection) {
+fn Memory.check_seal(self, source: Source<Inode>, protection: Protection) {
   if source is :shared(file, _) and protection.can_store and @host.is_sealed(file) {
     fail Refusal.sealed_file
   }

@@ -1,4 +1,4 @@
-import ./host { FileId }
+import ./host { Inode }
 import ./mappings { MappingId }
 import ./protection { read_execute, read_only, read_write }
 import ./small_page { SmallPage }
@@ -8,7 +8,7 @@ fn own(protection: Protection) -> SmallPage? {
 }
 
 fn of_file(index: Size, sharing: Sharing) -> SmallPage? {
-  mapped_from = FilePage { file: FileId(0), index }
+  mapped_from = FilePage { file: Inode(0), index }
   SmallPage {
     mapping: MappingId(0),
     protection: read_write,
@@ -39,7 +39,7 @@ expect plan_for([none; 4], false) == Plan {}
 
 test "parts at their own places in one block go straight through" {
   parts = [none, of_file(9, :private), none, of_file(11, :private)]
-  expect backing_for(parts) == :direct(Block { file: FileId(0), index: 2 }, :private)
+  expect backing_for(parts) == :direct(Block { file: Inode(0), index: 2 }, :private)
 }
 
 test "a part that's out of place, from another block or not from a file makes a page awkward" {

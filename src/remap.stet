@@ -143,7 +143,7 @@ fn Memory.grow(edit self, added: Pages) {
   }
 
   last = @table.get(added.first - 1) else panic("a range that grows is mapped")
-  source: Source = if @mappings.get(last.mapping).file is none {
+  source: Source<Inode> = if @mappings.get(last.mapping).file is none {
     :zeros
   } else if last.is_shared {
     :shared(last.mapped_from.file, 0)

@@ -129,7 +129,7 @@ spec fn Memory.continues(self, page: Int, last: SmallPage?, count: Int) -> Bool 
 
   mapped = last else return false
   (file, distance) = (mapped.mapped_from.file, (mapped.mapped_from.index + count) * 4096)
-  source: Source = if mapped.is_shared { :shared(file, 0) } else { :private(file, 0) }
+  source: Source<Inode> = if mapped.is_shared { :shared(file, 0) } else { :private(file, 0) }
   @is_new_page(@page_at(page), mapped.protection, source, distance)
     or (@is_new_page(@page_at(page), mapped.protection, :zeros, distance) and @is_blank(page))
 }

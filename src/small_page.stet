@@ -1,13 +1,13 @@
 // A page as the program sees it.
 
-import ./host { FileId, Sharing }
+import ./host { Inode, Sharing }
 import ./mappings { MappingId }
 import ./protection { Access, Protection }
 import ./sizes { parts_per_host_page, small_page_size }
 
 // A small page of a file, and a block of four, which is all that the host can map.
-pub data FilePage { file: FileId, index: Size }
-pub data Block { file: FileId, index: Size }
+pub data FilePage { file: Inode, index: Size }
+pub data Block { file: Inode, index: Size }
 
 pub fn FilePage.offset(self) -> Int { @index * small_page_size }
 
@@ -35,7 +35,7 @@ pub data SmallPage {
   mapping: MappingId,
   protection: Protection,
   contents: Contents,
-  mapped_from: FilePage = FilePage { file: FileId(0), index: 0 },
+  mapped_from: FilePage = FilePage { file: Inode(0), index: 0 },
   is_shared: Bool = false,
 }
 

@@ -1,11 +1,13 @@
 // What a mapping is made from.
 
-import ./host { FileId }
+import ./file_ids { FileId }
+import ./host { Inode }
 
-// A file comes with an offset, which has to be a multiple of the small page size.
-pub type Source = zeros | private(FileId, Size) | shared(FileId, Size)
+// A file comes with an offset, which has to be a multiple of the small page size. The program gives
+// the file's id, and the layer works with its inode.
+pub type Source<Id: Plain> = zeros | private(Id, Size) | shared(Id, Size)
 
-pub fn Source.file(self) -> FileId? {
+pub fn Source.file(self) -> Id? {
   match self {
     :zeros => none
     :private(file, _) | :shared(file, _) => file
@@ -16,5 +18,13 @@ pub fn Source.offset(self) -> Size {
   match self {
     :zeros => 0
     :private(_, offset) | :shared(_, offset) => offset
+  }
+}
+
+pub fn by_inode(source: Source<FileId>) -> Source<Inode> {
+  match source {
+    :zeros => :zeros
+    :private(file, offset) => :private(file.inode, offset)
+    :shared(file, offset) => :shared(file.inode, offset)
   }
 }

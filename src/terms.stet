@@ -11,7 +11,7 @@ spec fn Memory.is_new_page(
   self,
   page: SmallPage?,
   protection: Protection,
-  source: Source,
+  source: Source<Inode>,
   distance: Int,
 ) -> Bool {
   opaque
@@ -35,7 +35,7 @@ spec fn Memory.is_new_page(
   }
 }
 
-spec fn Memory.is_page_at(self, page: FilePage, file: FileId, offset: Int) -> Bool {
+spec fn Memory.is_page_at(self, page: FilePage, file: Inode, offset: Int) -> Bool {
   page.file == file and page.index * 4096 == offset and offset < @host.size_of(file)
 }
 
