@@ -29,6 +29,7 @@ pub type Refusal =
   | sealed_file
   | file_too_large
   | overlapping
+  | closed_file
 
 Refusal is Shown {
   fn text(self) -> Text {
@@ -41,6 +42,7 @@ Refusal is Shown {
       :sealed_file => "the file is sealed"
       :file_too_large => "the file would have more than 2^56 bytes"
       :overlapping => "the old and new ranges overlap"
+      :closed_file => "the file is closed"
     }
   }
 }

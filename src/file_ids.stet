@@ -1,4 +1,4 @@
-// The ids that the program knows its files by.
+// The ids that the program knows its files by, and which of them are still open.
 
 import ./host { Inode }
 
@@ -11,13 +11,29 @@ FileId is Shown {
   fn text(self) -> Text { "{@number}" }
 }
 
-pub type FileIds { next_number: Int = 0 }
+pub type FileIds {
+  next_number: Int = 0,
+  open_numbers: List<Int?> = [],  // For each inode, the number of its id, until that's closed.
+}
 
 pub fn FileIds.new() -> FileIds { FileIds {} }
 
 // Gives a new file an id that no other has had.
 pub fn FileIds.open(edit self, inode: Inode) -> FileId {
+  require not @has_open(inode)
+
   id = FileId { number: @next_number, inode }
   @next_number += 1
+  @open_numbers.grow_to(Int(u32(inode)) + 1, none)
+  @open_numbers[u32(inode)] = id.number
   id
 }
+
+pub fn FileIds.close(edit self, id: FileId) { @open_numbers[u32(id.inode)] = none }
+
+pub inline fn FileIds.is_open(self, id: FileId) -> Bool { @open_number(id.inode) == id.number }
+
+// Whether an inode's file is open.
+pub fn FileIds.has_open(self, inode: Inode) -> Bool { @open_number(inode) is not none }
+
+inline fn FileIds.open_number(self, inode: Inode) -> Int? { try @open_numbers.get(u32(inode)) }

@@ -9,10 +9,23 @@ pub fn Memory.add_file(edit self, contents: [u8], mode: FileMode) -> FileId {
   @file_ids.open(@host.add_file(contents, mode))
 }
 
-pub fn Memory.file_size(self, file: FileId) -> Size { @host.file_size(file.inode) }
+// Like close. The id is refused from now on, but the pages that were mapped from the file carry on.
+pub fn Memory.close_file(edit self, file: FileId) fails Refusal {
+  @check_open(file)
+  @file_ids.close(file)
+}
+
+inline fn Memory.check_open(self, file: FileId) {
+  if not @file_ids.is_open(file) { fail Refusal.closed_file }
+}
+
+pub fn Memory.file_size(self, file: FileId) -> Size fails Refusal {
+  @check_open(file)
+  @host.file_size(file.inode)
+}
 
 // Like pread. Returns how many bytes were read, which is fewer than asked for at the file's end.
-pub fn Memory.read_file(self, file: FileId, offset: Size, edit buffer: [u8]) -> Size {
+pub fn Memory.read_file(self, file: FileId, offset: Size, edit buffer: [u8]) -> Size fails Refusal {
   size = min(buffer.size, max(0, @file_size(file) - offset))
   for piece in pieces(offset, size) {
     bytes = @host.file_bytes(file.inode, piece.start, piece.size)
@@ -26,6 +39,7 @@ pub fn Memory.read_file(self, file: FileId, offset: Size, edit buffer: [u8]) -> 
 pub fn Memory.write_file(edit self, file: FileId, offset: Size, bytes: [u8]) fails Refusal {
   claim @table.has_mappings_of(old @table)
 
+  @check_open(file)
   if @host.is_sealed(file.inode) { fail :sealed_file }
   if bytes.is_empty() { return }
   end = Size.of(offset + bytes.size) else fail :file_too_large
@@ -40,6 +54,7 @@ pub fn Memory.write_file(edit self, file: FileId, offset: Size, bytes: [u8]) fai
 pub fn Memory.resize_file(edit self, file: FileId, size: Size) fails Refusal {
   claim @table.has_mappings_of(old @table)
 
+  @check_open(file)
   if @host.is_sealed(file.inode) { fail :sealed_file }
   old_size = @file_size(file)
   changed = Pages {

@@ -103,6 +103,7 @@ pub fn Memory.map(
     }
   }
 
+  if source.file() is some(file) { @check_open(file) }
   if size <= 0 { fail :bad_size }
   place = page_of(source.offset()) % parts_per_host_page
   first = @gaps.find(size.ceil_div(small_page_size), place) else fail :no_room
@@ -123,6 +124,7 @@ pub fn Memory.map_at(
 ) fails Refusal {
   claim succeeds
     == ((old self).has_range(address, size)
+      and not (old self).names_closed_file(source)
       and source.offset() % 4096 == 0
       and not (source is :shared(shared, _)
         and protection.can_store
@@ -141,6 +143,7 @@ pub fn Memory.map_at(
     @has_zeros(address, address + size)
   }
 
+  if source.file() is some(file) { @check_open(file) }
   pages = @pages_in(address, size)
   if source.offset() % small_page_size != 0 { fail :misaligned }
   in_host = by_inode(source)

@@ -6,6 +6,10 @@ spec fn Memory.has_range(self, address: Int, size: Int) -> Bool {
   address % 4096 == 0 and 0 <= address < address + size <= @size
 }
 
+spec fn Memory.names_closed_file(self, source: Source<FileId>) -> Bool {
+  source.file() is some(file) and not @file_ids.is_open(file)
+}
+
 // Whether a page is the one that a new mapping has at some distance from its start.
 spec fn Memory.is_new_page(
   self,

@@ -1,4 +1,4 @@
-import smallpages { Memory }
+import smallpages { FileId, Memory }
 
 // An address space of 16 host pages.
 pub fn small_memory() -> Memory { Memory.new(0x40000) }
@@ -7,6 +7,12 @@ pub fn bytes_at(memory: Memory, address: Int, size: Size) -> List<u8> {
   var buffer = List.filled(size, u8(0xee))
   memory.read(address, edit buffer)
   buffer
+}
+
+pub fn file_bytes(memory: Memory, file: FileId) -> List<u8> {
+  var bytes = List.filled(memory.file_size(file), u8(0))
+  _ = memory.read_file(file, 0, edit bytes)
+  bytes
 }
 
 // A file's contents, in which each byte is one more than the number of its small page.

@@ -1,7 +1,5 @@
-import smallpages {
-  Fault, FileId, Loss, Memory, Placement, Refusal, no_access, read_only, read_write,
-}
-import ./helpers { failure_of, numbered_pages, small_memory }
+import smallpages { Fault, Loss, Memory, Placement, Refusal, no_access, read_only, read_write }
+import ./helpers { failure_of, file_bytes, numbered_pages, small_memory }
 
 fn loads(memory: Memory, addresses: [Int]) -> List<u8> {
   addresses.map(address => memory.load8(address))
@@ -10,12 +8,6 @@ fn loads(memory: Memory, addresses: [Int]) -> List<u8> {
 // The byte that each of a run of small pages begins with.
 fn first_bytes(memory: Memory, address: Int, count: Size) -> List<u8> {
   loads(memory, List.filled_by(count, page => address + page * 0x1000))
-}
-
-fn file_bytes(memory: Memory, file: FileId) -> List<u8> {
-  var bytes = List.filled(memory.file_size(file), u8(0))
-  _ = memory.read_file(file, 0, edit bytes)
-  bytes
 }
 
 test "a buffer grows and shrinks in place" {
