@@ -86,6 +86,11 @@ pub inline fn Group.is_one_mapping(self) -> Bool {
   (@parts[1].mapping == first) & (@parts[2].mapping == first) & (@parts[3].mapping == first)
 }
 
+pub inline fn Group.is_one_file(self) -> Bool {
+  first = @parts[0].file
+  (@parts[1].file == first) & (@parts[2].file == first) & (@parts[3].file == first)
+}
+
 // The parts as they are after a move that takes each one `turn` places further round a host page.
 pub inline fn Group.moved(self, turn: Place, successors: Successors) -> Group {
   claim every place: Place {

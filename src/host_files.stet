@@ -5,6 +5,9 @@ part of host
 // The host's number for a file.
 pub type Inode = distinct u32
 
+// What a page of zeros is mapped from.
+pub const no_file = Inode(u32.max_value())
+
 // A sealed file never changes, as with a running program's own executable.
 pub type FileMode = writable | sealed
 

@@ -24,7 +24,7 @@ import ./group {
   Change, Group, NewParts, detached_parts, fast_rights_are_planned, flags_for,
   new_parts_match_source, places_describe_parts,
 }
-import ./host { Entry, FileMode, Holding, Host, Inode, Sharing }
+import ./host { Entry, FileMode, Holding, Host, Inode, Sharing, no_file }
 import ./mappings { Mapping, MappingId, Mappings, Successors }
 import ./page_table { PageTable }
 import ./plan {
@@ -187,7 +187,7 @@ inline fn Memory.map_pages(
   require Size.of(page_of(source.offset()) + skipped + pages.count()) is not none
 
   @gaps.occupy(pages)
-  file = source.file() else Inode(0)
+  file = source.file() else no_file
   flags = flags_for(protection, source, source is not :zeros and @host.is_sealed(file))
   shift = page_of(source.offset()) + skipped - pages.first
   end_of_bytes = if source is :zeros { pages.end } else { @end_page_of(file) - shift }

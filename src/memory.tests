@@ -218,3 +218,40 @@ test "a remapped mapping is listed for just as long as it has a page" (remaps: L
     expect Set.of(listed) == in_table and listed.size == in_table.size
   }
 }
+
+type Action = map_zeros | map_private | map_shared | unmap | move | store | resize
+data Use { action: Action, file: Int where 0 <= it < 3, pages: Remap }
+
+// Many of these calls are refused or fault.
+fn Memory.try_use(edit self, files: [FileId], use: Use) {
+  (file, from, to) = (files[use.file], use.pages.from * 0x1000, use.pages.to * 0x1000)
+  (size, new_size) = (use.pages.count * 0x1000, use.pages.new_count * 0x1000)
+  {
+    match use.action {
+      :map_zeros => @map_at(to, new_size, read_write)
+      :map_private => @map_at(to, new_size, read_write, :private(file, from))
+      :map_shared => @map_at(to, new_size, protection.read_only, :shared(file, from))
+      :unmap => @unmap(from, new_size)
+      :move => _ = @remap(from, size, new_size, if from == to { :anywhere } else { :at(to) })
+      :store => @store8(to, 1)
+      :resize => @resize_file(file, to)
+    }
+  } catch _ {}
+}
+
+fn Memory.shows(self, file: FileId) -> Bool {
+  [0, 1, 2, 3, 4, 5, 6, 7]
+    .filter_map(page => @table.get(page)?.mapping)
+    .any(id => @mappings.get(id).file == file.inode)
+}
+
+test "the table knows which files have a page" (calls: List<Use>) {
+  var memory = Memory.new(0x8000)
+  files = [FileMode.sealed, :writable, :writable].map(mode => memory.add_file([1; 0x5000], mode))
+  for call in calls {
+    memory.try_use(files, call)
+    for file in files {
+      expect memory.table.has_page_from(file.inode) == memory.shows(file)
+    }
+  }
+}

@@ -1,15 +1,20 @@
 // The program's view of its address space, which is kept in groups of one host page.
 
 import ./group { Group, empty_group }
+import ./host { Inode }
 import ./mappings { MappingId }
+import ./page_counts { PageCounts }
 import ./protection { Access }
-import ./sizes { Place, parts_per_host_page, place_of }
+import ./sizes { Place, Places, parts_per_host_page, place_of }
 import ./small_page { Parts, SmallPage, as_mapped, as_own, fault_cause, is_kept, needs_own_copy }
 
 // Most of an address space is never used, so the groups are allocated a chunk at a time.
 const chunk_size = 64
 
-pub type PageTable { chunks: List<Box<[Group; chunk_size]>?> }
+pub type PageTable {
+  chunks: List<Box<[Group; chunk_size]>?>,
+  counts: PageCounts = PageCounts.new(),
+}
 
 pub fn PageTable.new(host_page_count: Size) -> PageTable {
   PageTable { chunks: List.filled(host_page_count.ceil_div(chunk_size), none) }
@@ -36,15 +41,31 @@ pub inline fn PageTable.group(self, host_page: Int) -> read Group {
   empty_group
 }
 
-pub inline fn PageTable.change(edit self, host_page: Size, change: fn(edit Group)) {
+// Only the `replaced` places may be mapped or unmapped by the change.
+pub inline fn PageTable.change(
+  edit self,
+  host_page: Size,
+  replaced: Places,
+  change: fn(edit Group),
+) {
   claim every other: Int {
     other == host_page or @group(other) == (old self).group(other)
   }
 
   edit slot = @chunks[host_page / chunk_size]
   if slot is none { slot = new_chunk() }
-  if edit slot is some(chunk) { change(edit chunk.value[host_page % chunk_size]) }
+  if edit slot is some(chunk) {
+    edit group = chunk.value[host_page % chunk_size]
+    @counts.add_parts(group, replaced, -1)
+    change(edit group)
+    @counts.add_parts(group, replaced, 1)
+  }
 }
+
+pub fn PageTable.has_page_from(self, file: Inode) -> Bool { @counts.of(file) > 0 }
+
+// A file that has lost its last page. It may have gained others since.
+pub inline fn PageTable.take_emptied_file(edit self) -> Inode? { @counts.take_emptied() }
 
 // Visits every host page that may have something mapped, in order.
 pub inline fn PageTable.for_each(self, visit: fn(Int, Group)) {

@@ -41,7 +41,7 @@ inline fn Memory.change_group(edit self, host_page: Size, places: Places, change
 
   replaced = change.replaced(places)
   var has_aliases = false
-  @table.change(host_page, (edit group) => {
+  @table.change(host_page, replaced, (edit group) => {
     release_parts(edit @mappings, group, replaced)
     change_parts(edit @host, host_page, edit group, places, change)
     prove every offset: Offset {
@@ -197,7 +197,11 @@ fn Memory.settle_pages(edit self, pages: Pages) {
     }
 
     spec before = self
-    @table.change(host_page, (edit group) => keep_stores(edit @host, host_page, edit group))
+    @table.change(
+      host_page,
+      replaced: 0,
+      (edit group) => keep_stores(edit @host, host_page, edit group),
+    )
     proof leaves_other_pages(before, self, host_page)
     @settle_with_aliases(host_page, fresh: 0)
   }
@@ -236,7 +240,7 @@ fn Memory.apply_and_record_plan(edit self, host_page: Size, fresh: Places) -> Li
 
   has_fast_writer = @aliases.has_fast_writer(@table.group(host_page))
   var plan = Plan {}
-  @table.change(host_page, (edit group) => {
+  @table.change(host_page, replaced: 0, (edit group) => {
     apply_plan(edit @host, host_page, group, fresh, has_fast_writer)
     plan = group.plan(has_fast_writer)
     group.is_in_aliases = plan.has_aliases()

@@ -30,7 +30,7 @@ pub fn Contents.origin(self) -> (FilePage, Sharing)? {
 }
 
 // A page remembers what it was mapped from even while it's `own` or `past_end`, since a resize can
-// make it show that again. A page of zeros isn't shared, and its `mapped_from` means nothing.
+// make it show that again. A page of zeros isn't shared, and is mapped from `no_file`.
 pub data SmallPage {
   mapping: MappingId,
   protection: Protection,

@@ -1,0 +1,35 @@
+// Counts the small pages that are mapped from each file, so that a closed one is kept just as long
+// as it has any. A page counts even if it's past the end, or has had a private store.
+
+import ./group { Group }
+import ./host { Inode, no_file }
+import ./sizes { Places, all_places, has_place }
+
+pub type PageCounts {
+  by_file: List<Int> = [],
+  emptied: List<Inode> = [],  // The files whose counts have fallen to 0, until they're taken.
+}
+
+pub fn PageCounts.new() -> PageCounts { PageCounts {} }
+
+pub fn PageCounts.of(self, file: Inode) -> Int { @by_file.get(u32(file)) else 0 }
+
+// Adds `change` to a file's count for each of these places that's mapped from it.
+pub inline fn PageCounts.add_parts(edit self, group: Group, places: Places, change: Int) {
+  mapped = places & group.mapped()
+  if mapped == 0 { return }
+  if mapped == all_places and group.is_one_file() { return @add(group.parts[0].file, 4 * change) }
+  for place, part in group.parts {
+    if has_place(mapped, place) { @add(part.file, change) }
+  }
+}
+
+// A file that has lost its last page. It may have gained others since.
+pub inline fn PageCounts.take_emptied(edit self) -> Inode? { @emptied.pop() }
+
+inline fn PageCounts.add(edit self, file: Inode, change: Int) {
+  if file == no_file { return }
+  @by_file.grow_to(Int(u32(file)) + 1, 0)
+  @by_file[u32(file)] += change
+  if @by_file[u32(file)] == 0 { @emptied.push(file) }
+}
