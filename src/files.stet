@@ -13,6 +13,16 @@ pub fn Memory.add_file(edit self, contents: [u8], mode: FileMode) -> FileId {
 pub fn Memory.close_file(edit self, file: FileId) fails Refusal {
   @check_open(file)
   @file_ids.close(file)
+  @remove_if_unused(file.inode)
+}
+
+// Every call that can take away a closed file's last page ends with this.
+inline fn Memory.remove_unused_files(edit self) {
+  while @table.take_emptied_file() is some(file) { @remove_if_unused(file) }
+}
+
+fn Memory.remove_if_unused(edit self, file: Inode) {
+  if not (@file_ids.has_open(file) or @table.has_page_from(file)) { @host.remove_file(file) }
 }
 
 inline fn Memory.check_open(self, file: FileId) {

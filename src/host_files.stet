@@ -25,6 +25,13 @@ pub fn Host.add_file(edit self, contents: [u8], mode: FileMode) -> Inode {
   file
 }
 
+// Frees a file's memory. No page may still show it.
+pub fn Host.remove_file(edit self, file: Inode) {
+  @spares.forget(file)
+  for block in @file(file).frames.keys() { @release_block(file, block) }
+  @file(file).frames = Map()
+}
+
 pub fn Host.file_size(self, file: Inode) -> Size { @file(file).size }
 
 pub fn Host.is_sealed(self, file: Inode) -> Bool { @file(file).mode is :sealed }

@@ -149,6 +149,7 @@ pub fn Memory.map_at(
   in_host = by_inode(source)
   @check_seal(in_host, protection)
   @map_pages(pages, @mappings.add(name, pages, in_host), protection, in_host, skipped: 0)
+  @remove_unused_files()
 }
 
 // Maps some of a mapping's pages. They start `skipped` small pages into the source.
@@ -266,7 +267,28 @@ pub fn Memory.unmap(edit self, address: Int, size: Int) fails Refusal {
     if succeeds and address <= page * 4096 < address + size { @table.get(page) is none }
   }
 
-  pages = @pages_in(address, size)
+  @unmap_pages(@pages_in(address, size))
+  @remove_unused_files()
+}
+
+fn Memory.unmap_pages(edit self, pages: Pages) {
+  spec address = pages.first * 4096
+  spec size = (pages.end - pages.first) * 4096
+
+  proved require is_addressable(pages) and pages.first < pages.end
+  claim @table.keeps_neighbors(old @table, address, size)
+  claim if (old self).is_settled() {
+    @stays_sound(old self) and @keeps_bytes_outside(old self, address, size)
+  }
+
+  claim every page: Int {
+    if is_in(pages, page) {
+      @page_at(page) is none
+    } else if (old self).is_settled() {
+      @keeps_page(old self, page)
+    }
+  }
+
   @gaps.release(pages)
   for host_page in pages.first_host_page()..pages.end_host_page() {
     invariant @table.keeps_neighbors(old @table, address, size)
@@ -284,6 +306,8 @@ pub fn Memory.unmap(edit self, address: Int, size: Int) fails Refusal {
     places = pages.places_in(host_page) & @table.group(host_page).mapped()
     if places != 0 { @change_group(host_page, places, :unmap) }
   }
+
+  proof if (old self).is_settled() { keeps_pages_outside(old self, self, pages) }
 }
 
 // Changes the protection of every small page that a range touches. As on Linux, it fails at the

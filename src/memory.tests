@@ -255,3 +255,26 @@ test "the table knows which files have a page" (calls: List<Use>) {
     }
   }
 }
+
+test "a closed file's frames are given back with its last page, however that goes" {
+  var memory = Memory.new(0x10000)
+  file = memory.add_file([1; 0x8000], each(FileMode.all))
+  memory.map_at(0, 0x10000, read_write)
+  source = each(Source.private(file, 0), Source.shared(file, 0))
+  memory.map_at(0, 0x9000, protection.read_only, source)
+  memory.close_file(file)
+  memory.unmap(0, 0x8000)
+  expect memory.host.frames_in_use() == 2
+
+  match each(0..4) {
+    0 => memory.unmap(0x8000, 0x1000)
+    1 => memory.map_at(0x8000, 0x1000, read_write)
+    2 => _ = memory.remap(0xc000, 0x1000, 0x2000, :at(0x7000))
+    else => {
+      memory.map_at(0x7000, 0x1000, read_write)
+      _ = memory.remap(0x7000, 0x2000, 0x1000)
+    }
+  }
+
+  expect memory.host.frames_in_use() == 0
+}

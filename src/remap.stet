@@ -33,6 +33,7 @@ pub fn Memory.remap(
 
   (from, to) = @ranges_for(address, old_size, new_size, placement)
   @remap_pages(from, to)
+  @remove_unused_files()
   to.first * small_page_size
 }
 
@@ -109,23 +110,6 @@ fn Memory.best_place_for(self, page: Int) -> Place {
 // The gaps answer without a look at each page, but they leave out the one at address 0.
 fn Memory.is_all_mapped(self, pages: Pages) -> Bool {
   @table.get(pages.first) is not none and not @gaps.has_any(pages)
-}
-
-fn Memory.unmap_pages(edit self, pages: Pages) {
-  claim if (old self).is_settled() { @stays_sound(old self) }
-  claim every page: Int {
-    if is_in(pages, page) {
-      @page_at(page) is none
-    } else if (old self).is_settled() {
-      @keeps_page(old self, page)
-    }
-  }
-
-  @unmap(pages.first * small_page_size, pages.count() * small_page_size) catch _ {
-    panic("a remap's ranges are in the address space")
-  }
-
-  proof if (old self).is_settled() { keeps_pages_outside(old self, self, pages) }
 }
 
 // Maps pages that continue the one before them.

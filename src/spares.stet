@@ -1,10 +1,11 @@
 // Frames that no page uses, but that still hold copies of sealed pages. A program often maps the
 // same file at the same awkward address again, and then only the parts that differ need copying.
 
+import ./host { Inode }
 import ./ram { Frame }
 import ./sizes { Place, Places, has_place }
 
-// Says which sealed page each part of a frame holds.
+// Says which sealed page each part of a frame holds. A label's low 32 bits are its file's inode.
 pub type Labels = [Int; 4]
 
 // Stands for a part that holds anything else.
@@ -104,6 +105,17 @@ pub inline fn Spares.take_best(
   shelf.last = best
   edit chosen = shelf.spares[best]
   (try chosen.frame.take(), chosen.matches(wanted) & places)
+}
+
+// Takes a file's labels off the spares.
+pub fn Spares.forget(edit self, file: Inode) {
+  for edit shelf in @shelves.value {
+    for edit spare in shelf.spares {
+      for edit label in spare.labels {
+        if u32.wrap(label) == u32(file) { label = no_label }
+      }
+    }
+  }
 }
 
 pub fn Spares.count(self) -> Int {

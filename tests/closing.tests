@@ -108,3 +108,21 @@ test "a closed file keeps its seal" {
   _ = memory.add_file([], :writable)
   expect memory.protect(0x4000, 0x1000, read_write) fails :sealed_file
 }
+
+test "a closed file's bytes don't show in the next file's hole" {
+  var memory = Memory.new()
+  file = memory.add_file([7; 0x4000], :writable)
+  memory.map_at(0x4000, 0x4000, read_write, :shared(file, 0))
+  memory.unmap(0x5000, 0x1000)
+  _ = memory.remap(0x4000, 0x1000, 0x2000)
+  memory.resize_file(file, 0x2000)
+  expect memory.load8(0x5000) == 7
+  expect memory.load8(0x7000) fails Fault { cause: :past_end_of_file, .. }
+  memory.unmap(0x4000, 0x4000)
+  memory.close_file(file)
+
+  next = memory.add_file([], :writable)
+  memory.resize_file(next, 0x4000)
+  memory.write_file(next, 0, [1])
+  expect file_bytes(memory, next) == List.filled_by(0x4000, at => u8(Int(at == 0)))
+}
