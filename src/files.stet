@@ -5,8 +5,9 @@ part of memory
 // Adds a file to the host. Seal one that needn't change, since that keeps the stores to its private
 // mappings on the fast path.
 pub fn Memory.add_file(edit self, contents: [u8], mode: FileMode) -> FileId {
-  @mappings.add_file(mode)
-  @file_ids.open(@host.add_file(contents, mode))
+  inode = @host.add_file(contents, mode)
+  @mappings.add_file(inode, mode)
+  @file_ids.open(inode)
 }
 
 // Like close. The id is refused from now on, but the pages that were mapped from the file carry on.

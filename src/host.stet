@@ -61,6 +61,7 @@ pub type Host {
   ram: Ram,
   spares: Spares = Spares.new(),
   files: List<File> = [],
+  free_inodes: List<Inode> = [],
 }
   // No frame has two owners, or is free while it has one.
   claim every owner: Owner {

@@ -2,7 +2,7 @@
 
 part of host
 
-// The host's number for a file.
+// The host's number for a file. It's used again once that file has been removed.
 pub type Inode = distinct u32
 
 // What a page of zeros is mapped from.
@@ -15,8 +15,9 @@ pub type FileMode = writable | sealed
 type File { mode: FileMode, size: Size = 0, frames: Map<Int, Frame> = Map() }
 
 pub fn Host.add_file(edit self, contents: [u8], mode: FileMode) -> Inode {
-  file = Inode(u32(@files.size))
-  @files.push(File { mode, size: contents.size })
+  file = @free_inodes.pop() else Inode(u32(@files.size))
+  added = File { mode, size: contents.size }
+  if u32(file) < @files.size { @file(file) = added } else { @files.push(added) }
   prove @keeps_all_frames(old self)
   for offset in 0..contents.size by host_page_size {
     _ = @store_in_file(file, offset, contents[offset..].first_items(host_page_size))
@@ -30,7 +31,10 @@ pub fn Host.remove_file(edit self, file: Inode) {
   @spares.forget(file)
   for block in @file(file).frames.keys() { @release_block(file, block) }
   @file(file).frames = Map()
+  @free_inodes.push(file)
 }
+
+pub fn Host.file_count(self) -> Int { @files.size - @free_inodes.size }
 
 pub fn Host.file_size(self, file: Inode) -> Size { @file(file).size }
 

@@ -42,9 +42,9 @@ pub type Mappings {
 
 pub fn Mappings.new() -> Mappings { Mappings {} }
 
-// Files have to be added in the order of their ids.
-pub fn Mappings.add_file(edit self, mode: FileMode) {
-  @by_file.push(if mode is :sealed { none } else { FileMappings.new() })
+pub fn Mappings.add_file(edit self, file: Inode, mode: FileMode) {
+  @by_file.grow_to(Int(u32(file)) + 1, none)
+  @by_file[u32(file)] = if mode is :sealed { none } else { FileMappings.new() }
 }
 
 pub inline fn Mappings.add(edit self, name: Str, pages: Pages, source: Source<Inode>) -> MappingId {

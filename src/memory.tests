@@ -278,3 +278,25 @@ test "a closed file's frames are given back with its last page, however that goe
 
   expect memory.host.frames_in_use() == 0
 }
+
+test "a file is removed once, as soon as it's closed and has no page" (calls: List<(Use, Bool)>) {
+  var memory = Memory.new(0x8000), closed = Set<FileId>()
+  files = [FileMode.sealed, :writable, :writable].map(mode => memory.add_file([1; 0x5000], mode))
+  for (call, closes) in calls {
+    memory.try_use(files, call)
+    if closes and not closed.has(files[call.file]) {
+      memory.close_file(files[call.file])
+      closed.add(files[call.file])
+    }
+
+    unused = files.filter(file => closed.has(file) and not memory.shows(file))
+    expect memory.host.file_count() == files.size - unused.size
+  }
+
+  memory.unmap(0, 0x8000)
+  for file in files {
+    if not closed.has(file) { memory.close_file(file) }
+  }
+
+  expect memory.host.file_count() == 0 and memory.host.frames_in_use() == 0
+}

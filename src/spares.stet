@@ -107,7 +107,7 @@ pub inline fn Spares.take_best(
   (try chosen.frame.take(), chosen.matches(wanted) & places)
 }
 
-// Takes a file's labels off the spares.
+// Takes a file's labels off the spares, or the next file to have its inode would get its bytes.
 pub fn Spares.forget(edit self, file: Inode) {
   for edit shelf in @shelves.value {
     for edit spare in shelf.spares {

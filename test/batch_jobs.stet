@@ -22,6 +22,10 @@ fn main() {
   time = close_empty_files(100_000)
   if time >= max_time { fail Wrong { what: "the empty files take {time}" } }
   Console.print("the empty files take {time}")
+
+  // These would pass the limit if each left even 16 bytes behind.
+  _ = close_empty_files(4_000_000)
+  check_peak("empty files")
 }
 
 fn run_jobs(mode: FileMode, order: Order) {

@@ -37,6 +37,7 @@ type Call =
   | remap_file
   | first_store
   | add_file
+  | close_file
   | read_and_write_file
 
 // The calls all use this file, near its end.
@@ -116,6 +117,13 @@ fn Space.make(edit self, call: Call) {
       @memory.store8(scratch, @memory.load8(scratch))
     }
     :add_file => _ = @memory.add_file([], :writable)
+    :close_file => {
+      // Mapping this file takes the last page of the one before.
+      file = @memory.add_file("x", :writable)
+      @memory.map_at(scratch, 1, read_write, :shared(file, 0))
+      @memory.close_file(file)
+      @memory.close_file(@memory.add_file("x", :sealed))
+    }
     :read_and_write_file => {
       var byte = [u8(0)]
       _ = @memory.read_file(@file, last_page, edit byte)

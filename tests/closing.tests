@@ -126,3 +126,19 @@ test "a closed file's bytes don't show in the next file's hole" {
   memory.write_file(next, 0, [1])
   expect file_bytes(memory, next) == List.filled_by(0x4000, at => u8(Int(at == 0)))
 }
+
+test "a closed file's awkward copies don't show in the next file's" {
+  var memory = Memory.new()
+  (mode, is_shared) = each((FileMode.sealed, false), (FileMode.writable, true))
+  for job in 1..=20 {
+    file = memory.add_file(List.filled(0x8000, u8(job)), mode)
+    source: Source = if is_shared { :shared(file, 0) } else { :private(file, 0) }
+    memory.map_at(0x5000, 0x8000, read_write, source)
+    memory.store8(0x5000, 99)
+    expect bytes_at(memory, 0x5001, 0x7fff) == List.filled(0x7fff, u8(job))
+    expect file_bytes(memory, file)[0] == if is_shared { 99 } else { job }
+    if job % 2 == 0 { memory.close_file(file) }
+    memory.unmap(0x5000, 0x8000)
+    if job % 2 == 1 { memory.close_file(file) }
+  }
+}
