@@ -117,9 +117,27 @@ test "remapped pages show the bytes and faults of a small-page machine, then and
   }
 }
 
+test "closing files and adding others disturbs no page and no other file" (seed: u64) {
+  set_time_limit(120s)
+  var trial = Trial.new(seed)
+  for _ in 0..150 {
+    match trial.rng.below(20) {
+      0..=1 => trial.close_file()
+      2..=4 => trial.replace_closed_files()
+      5..=7 => trial.map_sealed_pages()
+      8..=9 => trial.unmap()
+      else => trial.step()
+    }
+
+    trial.check()
+  }
+
+  for file, _ in trial.machine.files { trial.compare_file(file, 0) }
+}
+
 fn Trial.new(seed: u64) -> Trial {
   var trial = Trial { memory: Memory.new(page_count * 4096), rng: random.new(seed) }
-  for is_sealed in [false, false, true] { trial.add_file(is_sealed) }
+  for is_sealed in [false, false, true] { trial.files.push(trial.add_file(is_sealed)) }
   trial
 }
 
@@ -194,7 +212,7 @@ fn Trial.map_anywhere(edit self) {
   address = @memory.map(count * 4096 - @rng.below(4096), protection, source, name) catch refusal {
     match fitting.first() {
       some(first) => expect refusal == @machine.map(first, count, protection, source, name)
-      none => expect refusal is :no_room
+      none => expect refusal == if @machine.is_closed(source) { :closed_file } else { :no_room }
     }
 
     return
@@ -345,22 +363,30 @@ fn Trial.compare_words(self, address: Int) {
   }
 }
 
-fn Trial.add_file(edit self, is_sealed: Bool) {
+fn Trial.add_file(edit self, is_sealed: Bool) -> FileId {
   contents = @rng.bytes(file_page_count * 4096 - @rng.below(10_000))
   file = @memory.add_file(contents, if is_sealed { :sealed } else { :writable })
   @machine.add_file(file, contents, is_sealed)
-  @files.push(file)
+  file
+}
+
+fn Trial.close_file(edit self) {
+  file = @files[@rng.below(3)]
+  expect failure_of(() => @memory.close_file(file)) == @machine.close_file(file)
+}
+
+fn Trial.replace_closed_files(edit self) {
+  for at, file in copy @files {
+    if @machine.files[file].is_closed { @files[at] = @add_file(@machine.files[file].is_sealed) }
+  }
 }
 
 fn Trial.resize_file(edit self) {
   size = max(@random_range(file_page_count).0, @random_range(file_page_count).0)
   file = @random_file()
-  if @machine.files[file].is_sealed {
-    expect @memory.resize_file(file, size) fails :sealed_file
-  } else {
-    @memory.resize_file(file, size)
-    @machine.resize_file(file, size)
-  }
+  refusal = failure_of(() => @memory.resize_file(file, size))
+  expect refusal == @machine.refusal_to_change(file)
+  if refusal is none { @machine.resize_file(file, size) }
 }
 
 // Cuts each writable file to nothing, and grows it again.
@@ -377,20 +403,27 @@ fn Trial.write_file(edit self) {
   (offset, size) = @random_range(file_page_count)
   bytes = @rng.bytes(size)
   file = @random_file()
-  if @machine.files[file].is_sealed {
-    expect @memory.write_file(file, offset, bytes) fails :sealed_file
-  } else {
-    @memory.write_file(file, offset, bytes)
-    @machine.write_file(file, offset, bytes)
-  }
+  refusal = failure_of(() => @memory.write_file(file, offset, bytes))
+  expect refusal == @machine.refusal_to_change(file)
+  if refusal is none { @machine.write_file(file, offset, bytes) }
 }
 
 fn Trial.read_file(edit self) {
   file = @random_file()
   (offset, _) = @random_range(file_page_count)
+  @compare_file(file, offset)
+}
+
+fn Trial.compare_file(self, file: FileId, offset: Size) {
   var buffer = List.filled(file_page_count * 4096, u8(0))
-  size = @memory.read_file(file, offset, edit buffer)
   expected = @machine.files[file]
+  if expected.is_closed {
+    expect @memory.read_file(file, offset, edit buffer) fails :closed_file
+    expect @memory.file_size(file) fails :closed_file
+    return
+  }
+
+  size = @memory.read_file(file, offset, edit buffer)
   expect @memory.file_size(file) == expected.size
   expect buffer[..size]
     == expected.bytes[min(offset, expected.size)..expected.size].first_items(buffer.size)

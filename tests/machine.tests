@@ -3,8 +3,8 @@
 
 import smallpages { Access, Fault, FileId, Protection, Refusal, Source }
 
-// The bytes are padded to a whole page.
-pub data File { size: Int, bytes: List<u8>, is_sealed: Bool }
+// The bytes are padded to a whole page. A closed file is kept for ever.
+pub data File { size: Int, bytes: List<u8>, is_sealed: Bool, is_closed: Bool = false }
 
 pub data Origin { file: FileId, offset: Int, is_shared: Bool }
 
@@ -27,6 +27,20 @@ pub data Machine {
 pub fn Machine.add_file(edit self, file: FileId, contents: [u8], is_sealed: Bool) {
   @files[file] = File { size: 0, bytes: [], is_sealed }
   @write_file(file, 0, contents)
+}
+
+pub fn Machine.close_file(edit self, file: FileId) -> Refusal? {
+  if replace(edit @files[file].is_closed, true) { :closed_file } else { none }
+}
+
+pub fn Machine.is_closed(self, source: Source) -> Bool {
+  source is :private(file, _) | :shared(file, _) and @files[file].is_closed
+}
+
+// Why a file can't be written or resized, if it can't.
+pub fn Machine.refusal_to_change(self, file: FileId) -> Refusal? {
+  if @files[file].is_closed { return :closed_file }
+  if @files[file].is_sealed { :sealed_file } else { none }
 }
 
 pub fn Machine.write_file(edit self, file: FileId, offset: Int, bytes: [u8]) {
@@ -57,6 +71,7 @@ pub fn Machine.map(
   source: Source,
   name: Str,
 ) -> Refusal? {
+  if @is_closed(source) { return :closed_file }
   @mapping_count += 1
   for i in 0..count {
     origin: Origin? = match source {
