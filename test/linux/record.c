@@ -127,6 +127,15 @@ static void change_file(void) {
   printf("write_file %ld %u = ok\n", offset, value);
 }
 
+// Closes the writable file, whatever mappings it has, and goes on with an empty one.
+static void replace_file(void) {
+  if (close(file)) abort();
+  file = memfd_create("record", 0);
+  if (file < 0) abort();
+  file_size = 0;
+  printf("replace_file = ok\n");
+}
+
 // Replaces the placed mapping. It's too large for the package to put it among the fixed ones.
 static void place_mapping(void) {
   if (placed && munmap(placed, PLACED_PAGES * PAGE)) abort();
@@ -214,7 +223,8 @@ int main(void) {
   if (file < 0 || sealed_file < 0) abort();
   for (int step = 0; step < STEPS; step++) {
     int choice = below(29);
-    if (choice < 3) change_mappings();
+    if (step % 1000 == 999) replace_file();
+    else if (choice < 3) change_mappings();
     else if (choice == 3) change_file();
     else if (choice == 4) place_mapping();
     else if (choice == 5) read_run();

@@ -14,11 +14,17 @@ data Placed { address: Int = 0, size: Int = 0 }
 fn main() -> u8 {
   var memory = Memory.new(), placed = Placed {}
   memory.map_at(fence, 1, no_access)
-  writable = memory.add_file([], :writable)
+  var writable = memory.add_file([], :writable)
   sealed = memory.add_file(List.filled_by(sealed_size, at => u8(at % 251)), :sealed)
   recording = io.read_stdin().utf8_lossy()
   lines = recording.lines()
   for index, line in lines {
+    if line == "replace_file = ok" {
+      memory.close_file(writable)
+      writable = memory.add_file([], :writable)
+      continue
+    }
+
     (call, expected) = line.trim_prefix("placed ").trim_prefix("sealed ").cut_text(" = ")
     start = if line.starts_with("placed ") { placed.address } else { 0 }
     file = if line.starts_with("sealed ") { sealed } else { writable }
