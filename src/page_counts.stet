@@ -27,7 +27,7 @@ pub inline fn PageCounts.add_parts(edit self, group: Group, places: Places, chan
 // A file that has lost its last page. It may have gained others since.
 pub inline fn PageCounts.take_emptied(edit self) -> Inode? { @emptied.pop() }
 
-inline fn PageCounts.add(edit self, file: Inode, change: Int) {
+pub inline fn PageCounts.add(edit self, file: Inode, change: Int) {
   if file == no_file { return }
   @by_file.grow_to(Int(u32(file)) + 1, 0)
   @by_file[u32(file)] += change

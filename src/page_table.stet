@@ -1,20 +1,19 @@
 // The program's view of its address space, which is kept in groups of one host page.
 
-import ./group { Group, empty_group }
+import ./group { Change, Group, empty_group }
 import ./host { Inode }
 import ./mappings { MappingId }
 import ./page_counts { PageCounts }
 import ./protection { Access }
-import ./sizes { Place, Places, parts_per_host_page, place_of }
+import ./sizes { Place, Places, count_of, parts_per_host_page, place_of }
 import ./small_page { Parts, SmallPage, as_mapped, as_own, fault_cause, is_kept, needs_own_copy }
 
 // Most of an address space is never used, so the groups are allocated a chunk at a time.
 const chunk_size = 64
 
-pub type PageTable {
-  chunks: List<Box<[Group; chunk_size]>?>,
-  counts: PageCounts = PageCounts.new(),
-}
+type Chunk = Box<[Group; chunk_size]>
+
+pub type PageTable { chunks: List<Chunk?>, counts: PageCounts = PageCounts.new() }
 
 pub fn PageTable.new(host_page_count: Size) -> PageTable {
   PageTable { chunks: List.filled(host_page_count.ceil_div(chunk_size), none) }
@@ -41,25 +40,42 @@ pub inline fn PageTable.group(self, host_page: Int) -> read Group {
   empty_group
 }
 
-// Only the `replaced` places may be mapped or unmapped by the change.
-pub inline fn PageTable.change(
+// Changes a group without mapping or unmapping any of its parts.
+pub inline fn PageTable.change(edit self, host_page: Size, change: fn(edit Group)) {
+  claim every other: Int {
+    other == host_page or @group(other) == (old self).group(other)
+  }
+
+  edit_group(edit @chunks, host_page, change)
+}
+
+// Has `apply` make a change to some of a group's places, and counts the pages that come and go.
+pub inline fn PageTable.apply(
   edit self,
   host_page: Size,
-  replaced: Places,
-  change: fn(edit Group),
+  places: Places,
+  change: Change,
+  apply: fn(edit Group, Places, Change),
 ) {
   claim every other: Int {
     other == host_page or @group(other) == (old self).group(other)
   }
 
-  edit slot = @chunks[host_page / chunk_size]
+  edit_group(edit @chunks, host_page, (edit group) => {
+    @counts.add_parts(group, change.replaced(places), -1)
+    apply(edit group, places, change)
+    match change {
+      :map(new) => @counts.add(new.file, count_of(places & group.mapped()))
+      :receive(_) => @counts.add_parts(group, places, 1)
+      :unmap | :protect(_) => {}
+    }
+  })
+}
+
+inline fn edit_group(edit chunks: [Chunk?], host_page: Size, change: fn(edit Group)) {
+  edit slot = chunks[host_page / chunk_size]
   if slot is none { slot = new_chunk() }
-  if edit slot is some(chunk) {
-    edit group = chunk.value[host_page % chunk_size]
-    @counts.add_parts(group, replaced, -1)
-    change(edit group)
-    @counts.add_parts(group, replaced, 1)
-  }
+  if edit slot is some(chunk) { change(edit chunk.value[host_page % chunk_size]) }
 }
 
 pub fn PageTable.has_page_from(self, file: Inode) -> Bool { @counts.of(file) > 0 }
@@ -75,7 +91,7 @@ pub inline fn PageTable.for_each(self, visit: fn(Int, Group)) {
   }
 }
 
-fn new_chunk() -> Box<[Group; chunk_size]> { Box.of([empty_group; chunk_size]) }
+fn new_chunk() -> Chunk { Box.of([empty_group; chunk_size]) }
 
 pub spec fn PageTable.parts_of(self, host_page: Int) -> Parts { @group(host_page).small_pages() }
 

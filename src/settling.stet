@@ -41,9 +41,9 @@ inline fn Memory.change_group(edit self, host_page: Size, places: Places, change
 
   replaced = change.replaced(places)
   var has_aliases = false
-  @table.change(host_page, replaced, (edit group) => {
+  @table.apply(host_page, places, change, (edit group, its_places, its_change) => {
     release_parts(edit @mappings, group, replaced)
-    change_parts(edit @host, host_page, edit group, places, change)
+    change_parts(edit @host, host_page, edit group, its_places, its_change)
     prove every offset: Offset {
       if group.small_page(place_at(offset))?.contents is some(:sealed(page)) {
         shown_byte(@host, host_page, group.small_pages(), offset)
@@ -197,11 +197,7 @@ fn Memory.settle_pages(edit self, pages: Pages) {
     }
 
     spec before = self
-    @table.change(
-      host_page,
-      replaced: 0,
-      (edit group) => keep_stores(edit @host, host_page, edit group),
-    )
+    @table.change(host_page, (edit group) => keep_stores(edit @host, host_page, edit group))
     proof leaves_other_pages(before, self, host_page)
     @settle_with_aliases(host_page, fresh: 0)
   }
@@ -240,7 +236,7 @@ fn Memory.apply_and_record_plan(edit self, host_page: Size, fresh: Places) -> Li
 
   has_fast_writer = @aliases.has_fast_writer(@table.group(host_page))
   var plan = Plan {}
-  @table.change(host_page, replaced: 0, (edit group) => {
+  @table.change(host_page, (edit group) => {
     apply_plan(edit @host, host_page, group, fresh, has_fast_writer)
     plan = group.plan(has_fast_writer)
     group.is_in_aliases = plan.has_aliases()

@@ -21,6 +21,8 @@ pub inline fn only_place(place: Place) -> Places { 1 << place }
 
 pub inline fn has_place(places: Places, place: Place) -> Bool { ((places >> place) & 1) != 0 }
 
+pub inline fn count_of(places: Places) -> Int { u8(places).count_ones() }
+
 pub inline fn first_place(places: Places) -> Place {
   require places != 0
 
