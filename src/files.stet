@@ -5,6 +5,8 @@ part of memory
 // Adds a file to the host. Seal one that needn't change, since that keeps the stores to its private
 // mappings on the fast path.
 pub fn Memory.add_file(edit self, contents: [u8], mode: FileMode) -> FileId {
+  claim @file_ids.is_open(result) and not (old @file_ids).is_open(result)
+
   inode = @host.add_file(contents, mode)
   @mappings.add_file(inode, mode)
   @file_ids.open(inode)
@@ -12,17 +14,47 @@ pub fn Memory.add_file(edit self, contents: [u8], mode: FileMode) -> FileId {
 
 // Like close. The id is refused from now on, but the pages that were mapped from the file carry on.
 pub fn Memory.close_file(edit self, file: FileId) fails Refusal {
+  claim succeeds == (old @file_ids).is_open(file)
+  claim if fails refusal {
+    refusal is :closed_file and identical(self, old self)
+  } else {
+    @file_ids.is_spent(file) and (@table.maps(file.inode) or @host.has_no_frames(file.inode))
+  }
+
+  // No other file changes or is closed, and no page changes.
+  claim every other: FileId {
+    other == file or @file_ids.is_open(other) == (old @file_ids).is_open(other)
+  }
+
+  claim @table.has_groups_of(old @table) and @keeps_used_bytes_outside(old self, 0, 0)
+  claim if (old self).has_true_copies() { @has_true_copies() }
+
   @check_open(file)
   @file_ids.close(file)
+  spec closed = self
   @remove_if_unused(file.inode)
+  proof removal_is_unseen(closed, self)
 }
 
 // Every call that can take away a closed file's last page ends with this.
 inline fn Memory.remove_unused_files(edit self) {
-  while @table.take_emptied_file() is some(file) { @remove_if_unused(file) }
+  claim @has_only_removed_unused(old self) and @keeps_used_bytes_outside(old self, 0, 0)
+  claim if (old self).is_settled() { @is_settled() }
+  claim if (old self).has_true_copies() { @has_true_copies() }
+
+  while @table.take_emptied_file() is some(file) {
+    invariant @has_only_removed_unused(old self)
+
+    @remove_if_unused(file)
+  }
+
+  proof removal_is_unseen(old self, self)
 }
 
 fn Memory.remove_if_unused(edit self, file: Inode) {
+  claim @has_only_removed_unused(old self)
+  claim @is_using(file) or @host.has_no_frames(file)
+
   if not (@file_ids.has_open(file) or @table.has_page_from(file)) { @host.remove_file(file) }
 }
 
@@ -31,12 +63,16 @@ inline fn Memory.check_open(self, file: FileId) {
 }
 
 pub fn Memory.file_size(self, file: FileId) -> Size fails Refusal {
+  claim if @file_ids.is_open(file) { succeeds } else { fails :closed_file }
+
   @check_open(file)
   @host.file_size(file.inode)
 }
 
 // Like pread. Returns how many bytes were read, which is fewer than asked for at the file's end.
 pub fn Memory.read_file(self, file: FileId, offset: Size, edit buffer: [u8]) -> Size fails Refusal {
+  claim if @file_ids.is_open(file) { succeeds } else { fails :closed_file and buffer == old buffer }
+
   size = min(buffer.size, max(0, @file_size(file) - offset))
   for piece in pieces(offset, size) {
     bytes = @host.file_bytes(file.inode, piece.start, piece.size)
@@ -48,6 +84,8 @@ pub fn Memory.read_file(self, file: FileId, offset: Size, edit buffer: [u8]) -> 
 
 // Like pwrite. The file grows if it has to, and its mappings show the bytes at once.
 pub fn Memory.write_file(edit self, file: FileId, offset: Size, bytes: [u8]) fails Refusal {
+  claim (fails :closed_file) == not (old @file_ids).is_open(file)
+  claim if fails :closed_file { identical(self, old self) }
   claim @table.has_mappings_of(old @table)
 
   @check_open(file)
@@ -63,6 +101,8 @@ pub fn Memory.write_file(edit self, file: FileId, offset: Size, bytes: [u8]) fai
 
 // Like ftruncate. Mapped pages past the new end fault, even private ones that had been written.
 pub fn Memory.resize_file(edit self, file: FileId, size: Size) fails Refusal {
+  claim (fails :closed_file) == not (old @file_ids).is_open(file)
+  claim if fails :closed_file { identical(self, old self) }
   claim @table.has_mappings_of(old @table)
 
   @check_open(file)

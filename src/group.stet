@@ -13,7 +13,9 @@ import ./protection {
   Access, PartRights, Protection, Rights, all_rights, all_rights_at, common_rights, for_every_part,
   part_has_right, protection_with, right_to, with_implied_loads,
 }
-import ./sizes { Place, Places, all_places, first_place, has_place, parts_per_host_page, place_of }
+import ./sizes {
+  Place, Places, all_places, count_of, first_place, has_place, parts_per_host_page, place_of,
+}
 import ./small_page {
   Block, Contents, FilePage, Parts, SmallPage, as_detached, as_mapped, as_own, needs_own_copy,
   permits, with_protection, without_mapping,
@@ -462,6 +464,27 @@ pub spec fn Group.keeps_contents(self, before: Group, replaced: Places) -> Bool 
   every place: Place {
     has_place(replaced, place) or @small_page(place)?.contents == before.small_page(place)?.contents
   }
+}
+
+// The file that a part was mapped from, or none if it isn't mapped.
+pub spec fn Group.file_at(self, place: Place) -> Inode? {
+  opaque
+
+  claim result == @small_page(place)?.mapped_from.file
+
+  if has_place(@mapped(), place) { @parts[place].file } else { none }
+}
+
+// How many of some places are mapped from a file.
+pub spec fn Group.count_from(self, file: Inode, places: Places) -> Int {
+  opaque
+
+  claim result >= 0
+
+  Int(has_place(places, 0) and @file_at(0) == file)
+    + Int(has_place(places, 1) and @file_at(1) == file)
+    + Int(has_place(places, 2) and @file_at(2) == file)
+    + Int(has_place(places, 3) and @file_at(3) == file)
 }
 
 pub spec fn Group.has_pages_of(self, other: Group) -> Bool {

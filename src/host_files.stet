@@ -18,7 +18,10 @@ pub fn Host.add_file(edit self, contents: [u8], mode: FileMode) -> Inode {
   file = @free_inodes.pop() else Inode(u32(@files.size))
   added = File { mode, size: contents.size }
   if u32(file) < @files.size { @file(file) = added } else { @files.push(added) }
-  prove @keeps_all_frames(old self)
+  prove every owner: Owner {
+    @frame_of(owner) is none or @frame_of(owner) == (old self).frame_of(owner)
+  }
+
   for offset in 0..contents.size by host_page_size {
     _ = @store_in_file(file, offset, contents[offset..].first_items(host_page_size))
   }
@@ -28,9 +31,32 @@ pub fn Host.add_file(edit self, contents: [u8], mode: FileMode) -> Inode {
 
 // Frees a file's memory. No page may still show it.
 pub fn Host.remove_file(edit self, file: Inode) {
-  @spares.forget(file)
-  for block in @file(file).frames.keys() { @release_block(file, block) }
+  claim @has_no_frames(file) and @has_only_removed_files(old self)
+  claim every other: Inode { other == file or @keeps_frames_of(old self, other) }
+
+  for block in @file(file).frames.keys() {
+    invariant @keeps_files(old self)
+    invariant every other: Inode { @size_of(other) == (old self).size_of(other) }
+    invariant every owner: Owner {
+      (owner is :block(of, _) and of == file) or @frame_of(owner) == (old self).frame_of(owner)
+    }
+
+    @release_block(file, block)
+  }
+
+  spec released = self
   @file(file).frames = Map()
+  @spares.forget(file)
+  prove every owner: Owner {
+    @frame_of(owner)
+      == if owner is :block(of, _) and of == file { none } else { released.frame_of(owner) }
+  }
+
+  prove every other: Inode { other == file or @keeps_frames_of(old self, other) }
+  prove every slot: Slot, offset: Offset {
+    if (old self).is_true_spare(slot, offset) { @is_true_spare(slot, offset) }
+  }
+
   @free_inodes.push(file)
 }
 

@@ -139,6 +139,40 @@ pub spec fn Host.keeps_file_bytes(self, before: Host) -> Bool {
   }
 }
 
+// One file has the size and the bytes that it had.
+pub spec fn Host.keeps_bytes_of(self, before: Host, file: Inode) -> Bool {
+  @size_of(file) == before.size_of(file) and every index: Int, offset: Offset {
+    @file_byte(file, index, offset) == before.file_byte(file, index, offset)
+  }
+}
+
+// They're also in the same frames.
+pub spec fn Host.keeps_frames_of(self, before: Host, file: Inode) -> Bool {
+  @keeps_bytes_of(before, file) and every block: Int {
+    @frame_of(:block(file, block)) == before.frame_of(:block(file, block))
+  }
+}
+
+pub spec fn Host.keeps_holes(self, before: Host) -> Bool {
+  every file: Inode, block: Int {
+    if before.frame_of(:block(file, block)) is none { @frame_of(:block(file, block)) is none }
+  }
+}
+
+pub spec fn Host.has_no_frames(self, file: Inode) -> Bool {
+  every block: Int { @frame_of(:block(file, block)) is none }
+}
+
+// Some files may have lost their blocks, but no page has changed and no spare has been spoiled.
+pub spec fn Host.has_only_removed_files(self, before: Host) -> Bool {
+  @keeps_files(before)
+    and @keeps_holes(before)
+    and (@has_true_spares() or not before.has_true_spares())
+    and every page: Int {
+      @entry(page) == before.entry(page) and @keeps_bytes_at(before, page)
+    }
+}
+
 // No file has changed or moved, and nor has any other page that has memory of its own.
 pub spec fn Host.keeps_mapped_bytes(self, before: Host, page: Int) -> Bool {
   @keeps_other_pages(before, page)

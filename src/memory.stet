@@ -1,6 +1,7 @@
 // A small-page address space, and the calls that change its mappings.
 
 part accesses
+part closing_terms
 part files
 part moving
 part remap
@@ -60,6 +61,12 @@ pub type Memory {
   claim every pub method {
     if (old self).is_settled() { @is_settled() }
   }
+  // A closed file's id stays closed.
+  claim every pub method {
+    every file: FileId {
+      if (old @file_ids).is_spent(file) { @file_ids.is_spent(file) }
+    }
+  }
 
 // Makes an empty address space, which by default is that of a 32-bit program.
 pub fn Memory.new(size: Size = 1 << 32) -> Memory {
@@ -85,6 +92,7 @@ pub fn Memory.map(
   source: Source<FileId> = :zeros,
   name: Str = "unnamed",
 ) -> Int fails Refusal {
+  claim (fails :closed_file) == (old self).names_closed_file(source)
   claim if fails {
     identical(self, old self)
   } else {
@@ -93,7 +101,7 @@ pub fn Memory.map(
 
   claim if (old self).is_settled() and (old self).has_true_copies() { @has_true_copies() }
   claim if (old self).is_settled() and succeeds {
-    @keeps_bytes_outside(old self, result, size)
+    @keeps_used_bytes_outside(old self, result, size)
       and (source is not :zeros or @has_zeros(result, result + size))
   }
 
@@ -122,6 +130,7 @@ pub fn Memory.map_at(
   source: Source<FileId> = :zeros,
   name: Str = "unnamed",
 ) fails Refusal {
+  claim (fails :closed_file) == (old self).names_closed_file(source)
   claim succeeds
     == ((old self).has_range(address, size)
       and not (old self).names_closed_file(source)
@@ -132,7 +141,7 @@ pub fn Memory.map_at(
   claim if fails { identical(self, old self) }
   claim if succeeds { @table.keeps_neighbors(old @table, address, size) }
   claim if (old self).is_settled() and (old self).has_true_copies() { @has_true_copies() }
-  claim if (old self).is_settled() { @keeps_bytes_outside(old self, address, size) }
+  claim if (old self).is_settled() { @keeps_used_bytes_outside(old self, address, size) }
   claim every page: Int {
     if succeeds and address <= page * 4096 < address + size {
       (old self).is_new_page(@table.get(page), protection, by_inode(source), page * 4096 - address)
@@ -262,7 +271,7 @@ pub fn Memory.unmap(edit self, address: Int, size: Int) fails Refusal {
   // The range's pages are gone, and every other keeps its mapping, its protection and its bytes.
   claim if succeeds { @table.keeps_neighbors(old @table, address, size) }
   claim if (old self).is_settled() and (old self).has_true_copies() { @has_true_copies() }
-  claim if (old self).is_settled() { @keeps_bytes_outside(old self, address, size) }
+  claim if (old self).is_settled() { @keeps_used_bytes_outside(old self, address, size) }
   claim every page: Int {
     if succeeds and address <= page * 4096 < address + size { @table.get(page) is none }
   }

@@ -16,6 +16,10 @@ pub fn PageCounts.of(self, file: Inode) -> Int { @by_file.get(u32(file)) else 0 
 
 // Adds `change` to a file's count for each of these places that's mapped from it.
 pub inline fn PageCounts.add_parts(edit self, group: Group, places: Places, change: Int) {
+  claim every file: Inode {
+    file == no_file or @of(file) == (old self).of(file) + change * group.count_from(file, places)
+  }
+
   mapped = places & group.mapped()
   if mapped == 0 { return }
   if mapped == all_places and group.is_one_file() { return @add(group.parts[0].file, 4 * change) }
@@ -28,6 +32,10 @@ pub inline fn PageCounts.add_parts(edit self, group: Group, places: Places, chan
 pub inline fn PageCounts.take_emptied(edit self) -> Inode? { @emptied.pop() }
 
 pub inline fn PageCounts.add(edit self, file: Inode, change: Int) {
+  claim every other: Inode {
+    other == no_file or @of(other) == (old self).of(other) + if other == file { change } else { 0 }
+  }
+
   if file == no_file { return }
   @by_file.grow_to(Int(u32(file)) + 1, 0)
   @by_file[u32(file)] += change

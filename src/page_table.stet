@@ -1,11 +1,13 @@
 // The program's view of its address space, which is kept in groups of one host page.
 
-import ./group { Change, Group, empty_group }
-import ./host { Inode }
+part page_table_proofs
+
+import ./group { Change, Group, counts_every_place, counts_new_parts, empty_group, recounts_places }
+import ./host { Inode, no_file }
 import ./mappings { MappingId }
 import ./page_counts { PageCounts }
 import ./protection { Access }
-import ./sizes { Place, Places, count_of, parts_per_host_page, place_of }
+import ./sizes { Place, Places, all_places, count_of, parts_per_host_page, place_of }
 import ./small_page { Parts, SmallPage, as_mapped, as_own, fault_cause, is_kept, needs_own_copy }
 
 // Most of an address space is never used, so the groups are allocated a chunk at a time.
@@ -14,9 +16,15 @@ const chunk_size = 64
 type Chunk = Box<[Group; chunk_size]>
 
 pub type PageTable { chunks: List<Chunk?>, counts: PageCounts = PageCounts.new() }
+  claim are_true_counts(@counts, @chunks)
 
 pub fn PageTable.new(host_page_count: Size) -> PageTable {
-  PageTable { chunks: List.filled(host_page_count.ceil_div(chunk_size), none) }
+  chunks: List<Chunk?> = List.filled(host_page_count.ceil_div(chunk_size), none)
+  prove every file: Inode { pages_from(chunks, file, chunks.size * chunk_size) == 0 } by {
+    counts_every_group(chunks, file, chunks.size * chunk_size)
+  }
+
+  PageTable { chunks }
 }
 
 // Returns none if the page isn't mapped, or is outside the address space.
@@ -47,6 +55,8 @@ pub inline fn PageTable.change(edit self, host_page: Size, change: fn(edit Group
   }
 
   edit_group(edit @chunks, host_page, change)
+  proof recounts_places(group_in(old @chunks, host_page), group_in(@chunks, host_page), 0)
+  proof keeps_true_counts(old @counts, old @chunks, @counts, @chunks, host_page)
 }
 
 // Has `apply` make a change to some of a group's places, and counts the pages that come and go.
@@ -63,13 +73,18 @@ pub inline fn PageTable.apply(
 
   edit_group(edit @chunks, host_page, (edit group) => {
     @counts.add_parts(group, change.replaced(places), -1)
+    spec was = group
     apply(edit group, places, change)
+    proof recounts_places(was, group, change.replaced(places))
+    proof counts_new_parts(group, places, change)
     match change {
       :map(new) => @counts.add(new.file, count_of(places & group.mapped()))
       :receive(_) => @counts.add_parts(group, places, 1)
       :unmap | :protect(_) => {}
     }
   })
+
+  proof keeps_true_counts(old @counts, old @chunks, @counts, @chunks, host_page)
 }
 
 inline fn edit_group(edit chunks: [Chunk?], host_page: Size, change: fn(edit Group)) {
@@ -78,10 +93,29 @@ inline fn edit_group(edit chunks: [Chunk?], host_page: Size, change: fn(edit Gro
   if edit slot is some(chunk) { change(edit chunk.value[host_page % chunk_size]) }
 }
 
-pub fn PageTable.has_page_from(self, file: Inode) -> Bool { @counts.of(file) > 0 }
+pub fn PageTable.has_page_from(self, file: Inode) -> Bool {
+  claim result == @maps(file)
+
+  require file != no_file
+
+  proof counts_every_group(@chunks, file, @chunks.size * chunk_size)
+  prove every host_page: Int { @group(host_page) == group_in(@chunks, host_page) }
+  prove every host_page: Int {
+    (group_in(@chunks, host_page).count_from(file, all_places) == 0)
+      == every place in 0..4 { @group(host_page).file_at(place) != file }
+  } by {
+    counts_every_place(@group(host_page), file)
+  }
+
+  @counts.of(file) > 0
+}
 
 // A file that has lost its last page. It may have gained others since.
-pub inline fn PageTable.take_emptied_file(edit self) -> Inode? { @counts.take_emptied() }
+pub inline fn PageTable.take_emptied_file(edit self) -> Inode? {
+  claim @has_groups_of(old self)
+
+  @counts.take_emptied()
+}
 
 // Visits every host page that may have something mapped, in order.
 pub inline fn PageTable.for_each(self, visit: fn(Int, Group)) {
@@ -94,6 +128,15 @@ pub inline fn PageTable.for_each(self, visit: fn(Int, Group)) {
 fn new_chunk() -> Chunk { Box.of([empty_group; chunk_size]) }
 
 pub spec fn PageTable.parts_of(self, host_page: Int) -> Parts { @group(host_page).small_pages() }
+
+// Some page is mapped from this file, though it may be past the end or have had a private store.
+pub spec fn PageTable.maps(self, file: Inode) -> Bool {
+  any host_page: Int, place: Place { @group(host_page).file_at(place) == file }
+}
+
+pub spec fn PageTable.has_groups_of(self, other: PageTable) -> Bool {
+  every host_page: Int { @group(host_page) == other.group(host_page) }
+}
 
 pub spec fn PageTable.has_pages_of(self, other: PageTable) -> Bool {
   every host_page: Int { @group(host_page).has_pages_of(other.group(host_page)) }

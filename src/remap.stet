@@ -26,14 +26,17 @@ pub fn Memory.remap(
     expected is none and suits_placement(result, address, placement)
   }
 
-  claim if (old self).is_settled() { @stays_sound(old self) }
+  claim if (old self).is_settled() { @keeps_files_in_use(old self) }
+  claim if (old self).is_settled() and (old self).has_true_copies() { @has_true_copies() }
   claim if (old self).is_settled() and succeeds {
     @has_remapped(old self, pages_of(address, old_size), pages_of(result, new_size))
   }
 
   (from, to) = @ranges_for(address, old_size, new_size, placement)
   @remap_pages(from, to)
+  spec remapped = self
   @remove_unused_files()
+  proof if (old self).is_settled() { stays_remapped(old self, remapped, self, from, to) }
   to.first * small_page_size
 }
 

@@ -21,7 +21,15 @@ pub inline fn only_place(place: Place) -> Places { 1 << place }
 
 pub inline fn has_place(places: Places, place: Place) -> Bool { ((places >> place) & 1) != 0 }
 
-pub inline fn count_of(places: Places) -> Int { u8(places).count_ones() }
+pub inline fn count_of(places: Places) -> Int {
+  claim result
+    == Int(has_place(places, 0))
+      + Int(has_place(places, 1))
+      + Int(has_place(places, 2))
+      + Int(has_place(places, 3))
+
+  u8(places).count_ones()
+}
 
 pub inline fn first_place(places: Places) -> Place {
   require places != 0

@@ -1,6 +1,7 @@
 // Frames that no page uses, but that still hold copies of sealed pages. A program often maps the
 // same file at the same awkward address again, and then only the parts that differ need copying.
 
+import arrays
 import ./host { Inode }
 import ./ram { Frame }
 import ./sizes { Place, Places, has_place }
@@ -109,13 +110,24 @@ pub inline fn Spares.take_best(
 
 // Takes a file's labels off the spares, or the next file to have its inode would get its bytes.
 pub fn Spares.forget(edit self, file: Inode) {
-  for edit shelf in @shelves.value {
-    for edit spare in shelf.spares {
-      for edit label in spare.labels {
-        if u32.wrap(label) == u32(file) { label = no_label }
-      }
-    }
+  claim every slot: Slot { @frame_at(slot) == (old self).frame_at(slot) }
+  claim every slot: Slot, place: Place {
+    was = (old self).labels_at(slot)[place]
+    @labels_at(slot)[place] == if was.floor_mod(1 << 32) == u32(file) { no_label } else { was }
   }
+
+  for edit shelf in @shelves.value { shelf.forget(file) }
+}
+
+inline fn Shelf.forget(edit self, file: Inode) {
+  claim every at: Position { @spares[at] == (old @spares)[at].without(file) }
+
+  for edit spare in @spares { spare = spare.without(file) }
+}
+
+inline fn Spare.without(self, file: Inode) -> Spare {
+  labels = arrays.map(@labels, label => if u32.wrap(label) == u32(file) { no_label } else { label })
+  Spare { ..self, labels }
 }
 
 pub fn Spares.count(self) -> Int {

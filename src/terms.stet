@@ -118,7 +118,16 @@ spec fn shown_byte(host: Host, host_page: Int, parts: Parts, offset: Offset) -> 
 
 // Every small page that a range doesn't touch has the bytes that it had, and so does every file.
 spec fn Memory.keeps_bytes_outside(self, before: Memory, address: Int, size: Int) -> Bool {
-  @host.keeps_file_bytes(before.host) and every host_page: Int, offset: Offset {
+  @host.keeps_file_bytes(before.host) and @shows_same_bytes_outside(before, address, size)
+}
+
+// The same, except that a closed file may have gone with its last page.
+spec fn Memory.keeps_used_bytes_outside(self, before: Memory, address: Int, size: Int) -> Bool {
+  @keeps_files_in_use(before) and @shows_same_bytes_outside(before, address, size)
+}
+
+spec fn Memory.shows_same_bytes_outside(self, before: Memory, address: Int, size: Int) -> Bool {
+  every host_page: Int, offset: Offset {
     address <= (host_page * 4 + place_at(offset)) * 4096 < address + size
       or @byte_at(host_page, offset) == before.byte_at(host_page, offset)
   }

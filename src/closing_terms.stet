@@ -1,0 +1,92 @@
+// What it means to remove only the files that are unused, and why no page can tell.
+
+part of memory
+
+spec fn Memory.is_using(self, file: Inode) -> Bool { @file_ids.has_open(file) or @table.maps(file) }
+
+// Each file that's open or still has a page is as it was, and no hole of any file has memory.
+spec fn Memory.keeps_files_in_use(self, before: Memory) -> Bool {
+  @host.keeps_holes(before.host) and every file: Inode {
+    if @is_using(file) { @host.keeps_bytes_of(before.host, file) }
+  }
+}
+
+// Nothing has changed but files that are closed and have no page.
+spec fn Memory.has_only_removed_unused(self, before: Memory) -> Bool {
+  identical(self, Memory { ..before, host: @host, table: @table })
+    and @table.has_groups_of(before.table)
+    and @host.has_only_removed_files(before.host)
+    and every file: Inode {
+      if before.is_using(file) { @host.keeps_frames_of(before.host, file) }
+    }
+}
+
+proof fn removal_is_unseen(before: Memory, after: Memory) {
+  require after.has_only_removed_unused(before)
+
+  claim if before.is_settled() { after.is_settled() }
+  claim if before.has_true_copies() { after.has_true_copies() }
+  claim after.keeps_files_in_use(before)
+  claim every host_page: Int, offset: Offset {
+    after.byte_at(host_page, offset) == before.byte_at(host_page, offset)
+  }
+
+  prove every file: Inode { after.is_using(file) == before.is_using(file) }
+  prove every host_page: Int, offset: Offset {
+    after.byte_at(host_page, offset) == before.byte_at(host_page, offset)
+  } by {
+    uses_its_files(before, host_page)
+  }
+
+  prove every host_page: Int {
+    if before.has_true_copy_at(host_page, 0) { after.has_true_copy_at(host_page, 0) }
+  } by {
+    uses_its_files(before, host_page)
+  }
+}
+
+// Each file that a host page's parts show is in use.
+proof fn uses_its_files(memory: Memory, host_page: Int) {
+  claim every place: Place {
+    if memory.table.parts_of(host_page)[place]?.contents is some(:sealed(page) | :file(page, _)) {
+      memory.is_using(page.file)
+    }
+  }
+
+  prove every place: Place {
+    if memory.table.parts_of(host_page)[place]?.contents is some(:sealed(page) | :file(page, _)) {
+      memory.table.group(host_page).file_at(place) == page.file
+    }
+  }
+}
+
+proof fn stays_remapped(start: Memory, before: Memory, after: Memory, from: Pages, to: Pages) {
+  require is_addressable(from), is_addressable(to)
+  require before.has_remapped(start, from, to), after.has_only_removed_unused(before)
+
+  claim after.has_remapped(start, from, to)
+
+  removal_is_unseen(before, after)
+  prove every page: Int { after.page_at(page) == before.page_at(page) }
+  prove every page: Int, at: PageOffset { after.page_byte(page, at) == before.page_byte(page, at) }
+  spec last = start.page_at(from.end - 1)
+  prove every page: Int {
+    count = page - to.first + from.first - from.end + 1
+    if before.continues(page, last, count) { after.continues(page, last, count) }
+  } by {
+    still_continues(before, after, page, last, page - to.first + from.first - from.end + 1)
+  }
+}
+
+proof fn still_continues(before: Memory, after: Memory, page: Int, last: SmallPage?, count: Int) {
+  require after.has_only_removed_unused(before), after.has_bytes_of(before, page, page)
+
+  claim if before.continues(page, last, count) { after.continues(page, last, count) }
+
+  prove after.page_at(page) == before.page_at(page)
+
+  if before.page_at(page) is some(mapped) {
+    prove before.table.group(page >> 2).file_at(place_of(page)) == mapped.mapped_from.file
+    prove before.is_using(mapped.mapped_from.file)
+  }
+}

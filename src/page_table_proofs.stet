@@ -1,0 +1,89 @@
+// What it means for the table's counts to be right, and why they stay so.
+
+part of page_table
+
+spec fn are_true_counts(counts: PageCounts, chunks: [Chunk?]) -> Bool {
+  opaque
+
+  every file: Inode {
+    file == no_file or counts.of(file) == pages_from(chunks, file, chunks.size * chunk_size)
+  }
+}
+
+// How many small pages are mapped from a file, in the host pages before `end`.
+spec fn pages_from(chunks: [Chunk?], file: Inode, end: Int) -> Int {
+  claim result >= 0
+
+  if end <= 0 { return 0 }
+  pages_from(chunks, file, end - 1) + group_in(chunks, end - 1).count_from(file, all_places)
+}
+
+spec fn group_in(chunks: [Chunk?], host_page: Int) -> Group {
+  opaque
+
+  if host_page >= 0 and chunks.get(host_page / chunk_size) is some(some(chunk)) {
+    chunk.value[host_page % chunk_size]
+  } else {
+    empty_group
+  }
+}
+
+// A file's count is 0 just if no host page adds to it.
+proof fn counts_every_group(chunks: [Chunk?], file: Inode, end: Int) {
+  claim (pages_from(chunks, file, end) == 0) == every host_page in 0..end {
+    group_in(chunks, host_page).count_from(file, all_places) == 0
+  }
+
+  if end > 0 { counts_every_group(chunks, file, end - 1) }
+}
+
+// A change to one group changes a file's count by as much as it changes that group's.
+proof fn recounts_one_group(
+  before: [Chunk?],
+  after: [Chunk?],
+  changed: Int,
+  file: Inode,
+  end: Int,
+) {
+  require every other: Int {
+    other == changed or group_in(after, other) == group_in(before, other)
+  }
+
+  spec gain = group_in(after, changed).count_from(file, all_places)
+    - group_in(before, changed).count_from(file, all_places)
+
+  claim pages_from(after, file, end)
+    == pages_from(before, file, end) + if 0 <= changed < end { gain } else { 0 }
+
+  if end > 0 { recounts_one_group(before, after, changed, file, end - 1) }
+}
+
+proof fn keeps_true_counts(
+  was: PageCounts,
+  before: [Chunk?],
+  now: PageCounts,
+  after: [Chunk?],
+  changed: Int,
+) {
+  require are_true_counts(was, before),
+    after.size == before.size,
+    0 <= changed < after.size * chunk_size
+  require every other: Int {
+    other == changed or group_in(after, other) == group_in(before, other)
+  }
+
+  require every file: Inode {
+    file == no_file
+      or now.of(file) - was.of(file)
+        == group_in(after, changed).count_from(file, all_places)
+          - group_in(before, changed).count_from(file, all_places)
+  }
+
+  claim are_true_counts(now, after)
+
+  prove every file: Inode {
+    file == no_file or now.of(file) == pages_from(after, file, after.size * chunk_size)
+  } by {
+    recounts_one_group(before, after, changed, file, after.size * chunk_size)
+  }
+}
