@@ -45,6 +45,7 @@ demo/main.stet loads a whole program, with files. Try it with
 | `read`, `write`, `fetch` | Access a run of bytes. `fetch` reads instructions. |
 | `add_file(contents, mode)` | Adds a `:writable` or `:sealed` file. Files live in the simulated host's memory. |
 | `read_file`, `write_file`, `resize_file`, `file_size` | Like `pread`, `pwrite`, `ftruncate` and `fstat`. |
+| `close_file(file)` | Closes a file, like `close`. Its mappings carry on. |
 | `report()` | Names the mappings that have lost the fast path. Print it, or read its `losses`. |
 | `is_fast(address, access)`, `is_straight_through(address)` | Say how the host serves one address. |
 
@@ -66,6 +67,15 @@ bytes, protection, name, sharing and place in its file.
 | `:in_place` (the default) | It never moves. Growth has `:no_room` unless the added pages are unmapped and in the address space. |
 | `:anywhere` | It stays in place if it can. Otherwise it moves to a gap, lined up with its file if there's room for that, and never to address 0. |
 | `:at(address)` | It always moves, and replaces whatever is there. It's refused as `:overlapping` if the two ranges share a small page. |
+
+### Closing files
+
+`memory.close_file(file)` is never refused for an open file. From then on, every call that's passed
+its id is refused as `:closed_file`, before any other refusal. No later file gets that id.
+
+As on Linux, pages that were mapped from the file keep their bytes and their sharing, and can still be
+protected, moved and grown. The file's memory is used again once it's closed and its last page is
+unmapped or replaced. Until then, one page keeps all of it.
 
 ## Reading the report
 
@@ -99,9 +109,13 @@ up to 1.5 MiB of copies that awkward mappings of sealed files have finished with
 mapped again. Other memory that's unmapped is used again, but isn't given back until the address
 space is dropped.
 
-A 16 KiB block of a file takes memory once it's written, and keeps it until it's cut off. Until then
-it's a *hole*. A mapping that goes straight through to a hole takes only bookkeeping, which is about
-35 MB for 2 GiB. An awkward copy of a hole takes its full size, as any copy does.
+A 16 KiB block of a file takes memory once it's written, and keeps it until it's cut off or the file
+is freed. Before that write it's a *hole*. A mapping that goes straight through to a hole takes only
+bookkeeping, which is about 35 MB for 2 GiB. An awkward copy of a hole takes its full size, as any
+copy does.
+
+Freeing a closed file takes time for its written blocks, and leaves no record of it behind. A run of
+2,000 jobs that each add, map, unmap and close a file of 1 MiB peaks at about 5 MB.
 
 A remap in place takes time only for the pages that it adds or cuts. A move by a multiple of 16 KiB
 hands over whole host pages of the program's own memory, at about 2 ms for 256 MiB. Any other move
@@ -118,6 +132,7 @@ block. An address space reserves 8 bytes for each host page, so one of 2^40 byte
 These hold for a new address space, and after any calls on it that don't panic. The numbers are
 those of the rules in NOTES.md. The layer keeps a *table* of small pages. A page's *bytes* are those
 in its host page if it's the program's own or may hold a private store, and otherwise its file's.
+Where a call is said to change no file, that leaves out one that's closed and has no page left.
 
 - **Faults (1).** Each load, store, `read`, `write` and `fetch` succeeds exactly when the table
   permits it on every small page that it touches, whichever shortcut it takes. A fault gives the first
@@ -159,13 +174,17 @@ in its host page if it's the program's own or may hold a private store, and othe
   store that succeeds and touches no shared page. The host's step that writes to a file changes just
   the bytes that it was given, so the rest of a hole is still zeros. It changes no other file, and
   no host page of zeros.
+- **Closing (13, 14).** Closing an open file succeeds, and its id is never open again. `map`, `map_at`
+  and the calls on a file are refused as closed exactly when its id isn't open, whatever else is
+  wrong, and then change nothing. Closing a file closes no other, and changes no page. Each file
+  that's still open or has a page keeps its size and its bytes.
 - **The host's memory.** No frame has two owners, or is free while it has one. A page keeps its
   bytes when it gets a frame of its own.
 
 One proof covers fewer calls. Every copy of a sealed page that hasn't been stored to, whether it's
 mapped or saved for later, has its file's bytes. That's true of a new address space, and `map`,
-`map_at`, `unmap`, `protect` and `remap` keep it true. That stores and the calls on files do is only
-tested.
+`map_at`, `unmap`, `protect`, `remap` and `close_file` keep it true. That stores and the other calls on
+files do is only tested.
 
 The claims are at the top of each function. Their terms are in src/terms.stet, and src/settled.stet
 says what holds between calls.
@@ -185,13 +204,15 @@ says what holds between calls.
 - That a store is counted against a host page only if there was one, and for no longer than NOTES.md
   says.
 - Which address `map` chooses, that it's free, and when there's no room. Which refusal a call gives,
-  apart from a remap's first four.
+  apart from a closed file's and a remap's first four.
 - That a remap finds out whether its old range is all mapped, and whether there's room. That growth in
   place and a move anywhere only use unmapped pages, and which address the latter chooses. Whether
   growth adds zeros or a file's pages.
 - That later writes and resizes of a file reach the pages that a remap moved or added, and which
   mapping the report counts those with.
 - What a remap costs. test/large_remaps.stet measures time and memory for buffers of up to 1 GiB.
+- That a closed file's memory is freed as soon as it has no page, and that a file which is added later
+  disturbs no other. test/batch_jobs.stet measures time and memory for up to 4 million files.
 - The report's counts, addresses, reasons, order and text, and that a mapping keeps its name.
 - That a uniform page's first store leaves it ready for more. Also that loads and fetches from other
   copies of files are fast, unless the copy is stale. test/few_stores.stet times the loads from a
@@ -203,9 +224,10 @@ Indexes and arithmetic that the compiler couldn't prove are checked at run time.
 
 Random calls of every kind are compared with a plain small-page machine (tests/machine.tests). After
 each one the test checks every page's bytes, the fast paths, what goes straight through, and the
-report. Some runs stay with pages of zeros, with holes, with saved copies, with `map` or with
-`remap`. A short run of the typesetter's work is compared with that machine too.
+report. Some runs stay with pages of zeros, with holes, with saved copies, with `map`, with `remap`
+or with closing files. A short run of the typesetter's work is compared with that machine too.
 
 test/against_linux.sh compares 500,000 calls with a real Linux kernel, where a read-only file stands
-in for a sealed one. It leaves out `write`, `fetch`, remaps of more than one old page or to
-anywhere, and the places where NOTES.md says that real machines differ.
+in for a sealed one. It closes writable files while they're mapped. It leaves out `write`, `fetch`,
+calls on a closed file's id, remaps of more than one old page or to anywhere, and the places where
+NOTES.md says that real machines differ.

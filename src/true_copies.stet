@@ -1,5 +1,6 @@
-// What it means for the host's copies of sealed pages to be right. The calls that change mappings
-// are proved to keep them so. That stores and the calls on files don't spoil them is only tested.
+// What it means for the host's copies of sealed pages to be right. Closing a file and the calls
+// that change mappings are proved to keep them so. That stores and the other calls on files don't
+// spoil them is only tested.
 
 part of memory
 
