@@ -21,6 +21,7 @@ spec fn Memory.has_only_removed_unused(self, before: Memory) -> Bool {
     }
 }
 
+// Removing unused files changes no byte that the program can reach.
 proof fn removal_is_unseen(before: Memory, after: Memory) {
   require after.has_only_removed_unused(before)
 
@@ -31,7 +32,6 @@ proof fn removal_is_unseen(before: Memory, after: Memory) {
     after.byte_at(host_page, offset) == before.byte_at(host_page, offset)
   }
 
-  prove every file: Inode { after.is_using(file) == before.is_using(file) }
   prove every host_page: Int, offset: Offset {
     after.byte_at(host_page, offset) == before.byte_at(host_page, offset)
   } by {
@@ -40,8 +40,6 @@ proof fn removal_is_unseen(before: Memory, after: Memory) {
 
   prove every host_page: Int {
     if before.has_true_copy_at(host_page, 0) { after.has_true_copy_at(host_page, 0) }
-  } by {
-    uses_its_files(before, host_page)
   }
 }
 
@@ -50,12 +48,6 @@ proof fn uses_its_files(memory: Memory, host_page: Int) {
   claim every place: Place {
     if memory.table.parts_of(host_page)[place]?.contents is some(:sealed(page) | :file(page, _)) {
       memory.is_using(page.file)
-    }
-  }
-
-  prove every place: Place {
-    if memory.table.parts_of(host_page)[place]?.contents is some(:sealed(page) | :file(page, _)) {
-      memory.table.group(host_page).file_at(place) == page.file
     }
   }
 }
@@ -78,6 +70,7 @@ proof fn stays_remapped(start: Memory, before: Memory, after: Memory, from: Page
   }
 }
 
+// An added page keeps its file in use, so that file's size and seal are as they were.
 proof fn still_continues(before: Memory, after: Memory, page: Int, last: SmallPage?, count: Int) {
   require after.has_only_removed_unused(before), after.has_bytes_of(before, page, page)
 

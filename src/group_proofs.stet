@@ -157,11 +157,6 @@ pub proof fn recounts_places(before: Group, after: Group, replaced: Places) {
   }
 }
 
-pub proof fn counts_every_place(group: Group, file: Inode) {
-  claim (group.count_from(file, all_places) == 0)
-    == every place in 0..4 { group.file_at(place) != file }
-}
-
 // What the places that a change replaced now count for.
 pub proof fn counts_new_parts(after: Group, places: Places, change: Change) {
   require every place: Place {

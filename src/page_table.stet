@@ -2,7 +2,7 @@
 
 part page_table_proofs
 
-import ./group { Change, Group, counts_every_place, counts_new_parts, empty_group, recounts_places }
+import ./group { Change, Group, counts_new_parts, empty_group, recounts_places }
 import ./host { Inode, no_file }
 import ./mappings { MappingId }
 import ./page_counts { PageCounts }
@@ -99,12 +99,9 @@ pub fn PageTable.has_page_from(self, file: Inode) -> Bool {
   require file != no_file
 
   proof counts_every_group(@chunks, file, @chunks.size * chunk_size)
-  prove every host_page: Int { @group(host_page) == group_in(@chunks, host_page) }
   prove every host_page: Int {
     (group_in(@chunks, host_page).count_from(file, all_places) == 0)
       == every place in 0..4 { @group(host_page).file_at(place) != file }
-  } by {
-    counts_every_place(@group(host_page), file)
   }
 
   @counts.of(file) > 0

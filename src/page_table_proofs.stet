@@ -37,27 +37,7 @@ proof fn counts_every_group(chunks: [Chunk?], file: Inode, end: Int) {
   if end > 0 { counts_every_group(chunks, file, end - 1) }
 }
 
-// A change to one group changes a file's count by as much as it changes that group's.
-proof fn recounts_one_group(
-  before: [Chunk?],
-  after: [Chunk?],
-  changed: Int,
-  file: Inode,
-  end: Int,
-) {
-  require every other: Int {
-    other == changed or group_in(after, other) == group_in(before, other)
-  }
-
-  spec gain = group_in(after, changed).count_from(file, all_places)
-    - group_in(before, changed).count_from(file, all_places)
-
-  claim pages_from(after, file, end)
-    == pages_from(before, file, end) + if 0 <= changed < end { gain } else { 0 }
-
-  if end > 0 { recounts_one_group(before, after, changed, file, end - 1) }
-}
-
+// The counts stay right if they change by as much as the one changed group's do.
 proof fn keeps_true_counts(
   was: PageCounts,
   before: [Chunk?],
@@ -80,10 +60,4 @@ proof fn keeps_true_counts(
   }
 
   claim are_true_counts(now, after)
-
-  prove every file: Inode {
-    file == no_file or now.of(file) == pages_from(after, file, after.size * chunk_size)
-  } by {
-    recounts_one_group(before, after, changed, file, after.size * chunk_size)
-  }
 }

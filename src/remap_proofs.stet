@@ -82,6 +82,12 @@ proof fn fills_own_page(before: Memory, after: Memory, page: Int) {
   prove before.is_settled_at(host_page)
   prove after.is_settled_at(host_page)
   prove if before.has_true_copy_at(host_page, 0) { after.has_true_copy_at(host_page, 0) }
+
+  // The other host pages are no worse off, which leaves this one's other parts.
+  prove every offset: Offset {
+    place_at(offset) == place_of(page)
+      or after.byte_at(host_page, offset) == before.byte_at(host_page, offset)
+  }
 }
 
 // A page starts with the same bytes, whichever place it's put at.
