@@ -1,7 +1,6 @@
 // Frames that no page uses, but that still hold copies of sealed pages. A program often maps the
 // same file at the same awkward address again, and then only the parts that differ need copying.
 
-import arrays
 import ./host { Inode }
 import ./ram { Frame }
 import ./sizes { Place, Places, has_place }
@@ -126,8 +125,18 @@ inline fn Shelf.forget(edit self, file: Inode) {
 }
 
 inline fn Spare.without(self, file: Inode) -> Spare {
-  labels = arrays.map(@labels, label => if u32.wrap(label) == u32(file) { no_label } else { label })
+  labels = [
+    unless_from(file, @labels[0]),
+    unless_from(file, @labels[1]),
+    unless_from(file, @labels[2]),
+    unless_from(file, @labels[3]),
+  ]
+
   Spare { ..self, labels }
+}
+
+inline fn unless_from(file: Inode, label: Int) -> Int {
+  if u32.wrap(label) == u32(file) { no_label } else { label }
 }
 
 pub fn Spares.count(self) -> Int {
