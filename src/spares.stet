@@ -115,7 +115,16 @@ pub fn Spares.forget(edit self, file: Inode) {
     @labels_at(slot)[place] == if was.floor_mod(1 << 32) == u32(file) { no_label } else { was }
   }
 
-  for edit shelf in @shelves.value { shelf.forget(file) }
+  for done, edit shelf in @shelves.value {
+    // The earlier shelves have lost the file's labels, and the rest are as they were.
+    invariant every slot: Slot {
+      was = (old @shelves).value[slot.shelf].spares[slot.position]
+      @shelves.value[slot.shelf].spares[slot.position]
+        == if slot.shelf < done { was.without(file) } else { was }
+    }
+
+    shelf.forget(file)
+  }
 }
 
 inline fn Shelf.forget(edit self, file: Inode) {
