@@ -130,61 +130,66 @@ block. An address space reserves 8 bytes for each host page, so one of 2^40 byte
 ## What's proved
 
 These hold for a new address space, and after any calls on it that don't panic. The numbers are
-those of the rules in NOTES.md. The layer keeps a *table* of small pages. A page's *bytes* are those
-in its host page if it's the program's own or may hold a private store, and otherwise its file's.
-Where a call is said to change no file, that leaves out one that's closed and has no page left.
+those of the rules in NOTES.md.
 
-- **Faults (1).** Each load, store, `read`, `write` and `fetch` succeeds exactly when the table
-  permits it on every small page that it touches, whichever shortcut it takes. A fault gives the first
-  byte that can't be reached. A store that succeeds changes no mapping or protection.
+The proofs are about the package's records: what each small page is mapped from, what it permits, and
+which bytes it should show. Those are its file's bytes, unless it's the program's *own* memory, as
+zeros are, or may hold a private store. **That a load returns those bytes, and that a store changes
+just the right ones, is only tested.** So are a run's time and peak memory.
+
+- **Faults (1).** Each load, store, `read`, `write` and `fetch` succeeds exactly when every small page
+  that it touches permits it, on or off the fast path. A fault gives the first byte that can't be
+  reached. A store that succeeds changes no mapping or protection.
 - **Loads (8).** Wherever a store would succeed, so does a load.
-- **The table (1).** `map_at`, `unmap` and `protect` are refused exactly when they should be, and put
-  in the table what was asked for. If `map` succeeds, it does the latter at the address that it
-  returns. A new mapping of zeros has only zeros. `write_file` and `resize_file` change no page's
-  protection, nor what it was mapped from, nor whether it's shared.
-- **Neighbors (2, 7).** Those four calls change no file, and no byte of a page outside their range.
-  `protect` changes no byte at all. Outside the range, the table's only change is that a private page
-  of a sealed file may become the program's own, if it shares a host page with the range.
-- **Remapping (10, 11, 12).** When `remap` succeeds, each page that it kept or moved has the bytes,
-  faults, protection, sharing and place in its file that it had, and follows that file if it did. Each
-  added page has the last one's protection, and is either zeros or that file's next page as if newly
-  mapped. What's left of the old range is unmapped. No file changes, nor any page outside the two
-  ranges. The exception is that a private page of a sealed file may become the program's own, with
-  the same bytes. In place or at a given address, it returns that address. A refused remap changes
-  nothing. It's refused as misaligned, for its size, as out of range or as overlapping exactly when
-  it should be, in that order. When it's refused as not mapped or for lack of room is only tested.
-  That a range which moves anywhere lands in the address space, and clear of its old pages, is checked
-  on every call.
-- **The fast path (3, 4).** A host page allows an access without checks only if all four of its parts
-  allow it, and always if it's also uniform. It's uniform if the parts are all the program's own memory
-  or private pages of sealed files, or are one aligned block of a file. The exception is stores to a
-  private mapping that still follows a writable file. A load or a fetch within one host page that
-  allows it never looks at a small page, however few stores that page has had. Nor does a store, if
-  the host page has a frame that's ready for it.
-- **Straight through (5).** The host maps a file, and `is_straight_through` says so, exactly when
-  every part that has bytes lines up with one block of it, and they're all shared, or all private with
-  no store counted against them.
-- **The report (6).** It lists each access that a page permits and its host page doesn't, under the
+- **Mapping (1).** `map_at`, `unmap` and `protect` are refused exactly when they should be, and
+  otherwise map, unmap or protect the pages as asked. If `map` succeeds, it maps them at the address
+  that it returns. A new mapping of zeros has only zeros. `write_file` and `resize_file` change no
+  page's protection, nor what it was mapped from, nor whether it's shared.
+- **Neighbors (2, 7).** `map`, `map_at`, `unmap` and `protect` change no file, and no page outside
+  their range. `protect` changes no byte at all.
+- **Remapping (10, 11).** Each page that `remap` keeps or moves has the bytes, faults, protection,
+  sharing and place in its file that it had. Each added page has the last one's protection, and is
+  either zeros or its file's next page. What's left of the old range is unmapped. No file changes, nor
+  any page outside the two ranges. In place or at a given address, it returns that address. That a
+  range which moves anywhere lands in the address space, clear of its old pages, is checked on every
+  call.
+- **Refused remaps (12).** A refused remap changes nothing. It's refused as misaligned, for its size,
+  as out of range or as overlapping exactly when it should be, in that order. When it's refused as not
+  mapped or for lack of room is only tested.
+- **The fast path (3, 4).** An access to a host page is fast only if all four parts permit it. It's
+  then always fast if the page is *uniform*: each part is the program's own or a private page of a
+  sealed file, or all four show one aligned block of a file. The exception is a store to a private
+  mapping that still follows a writable file. A load or a fetch within a fast host page is never
+  checked, however few stores that page has had. Nor is a store, once the host has made the page
+  ready for stores.
+- **Straight through (5).** A host page goes straight through, and `is_straight_through` says so,
+  exactly when all its parts that have bytes line up with one block of a file, and are all shared, or
+  all private with no store on record.
+- **The report (6).** It lists each access that a small page permits but that isn't fast, under the
   name on record for that page's mapping, and lists nothing else. That each has a reason is checked
   on every call.
-- **Private stores (7).** After a store succeeds, each private page that it touched is the program's
-  own or is in a host page that's marked as stored to, so the rule on neighbors keeps it. A store that
-  succeeds and touches no shared page changes no file.
-- **Holes (9).** `map`, `map_at`, `unmap`, `protect` and `remap` give no hole memory, and nor does a
-  store that succeeds and touches no shared page. The host's step that writes to a file changes just
-  the bytes that it was given, so the rest of a hole is still zeros. It changes no other file, and
-  no host page of zeros.
+- **Private stores (7).** A store that succeeds is on record for each private page that it touched, so
+  mapping or unmapping a neighbor can't lose it. If it touched no shared page, it changed no file.
+- **Holes (9).** A hole is still a hole after `map`, `map_at`, `unmap`, `protect` or `remap`, and after
+  a store that succeeds and touches no shared page. A copy of it may take memory all the same. The
+  step that puts bytes in a file changes only those, so the rest of a hole is still zeros, and other
+  files and mappings of zeros are as they were. That it's given the right bytes and offset is only
+  tested.
 - **Closing (13, 14).** Closing an open file succeeds, and its id is never open again. `map`, `map_at`
   and the calls on a file are refused as closed exactly when its id isn't open, whatever else is
-  wrong, and then change nothing. Closing a file closes no other, and changes no page. Each file
-  that's still open or has a page keeps its size and its bytes.
-- **The host's memory.** No frame has two owners, or is free while it has one. A page keeps its
-  bytes when it gets a frame of its own.
+  wrong, and then change nothing. Closing a file closes no other, and changes no page and no file.
+  That no other call closes a file is only tested.
+- **The host's memory.** Memory that belongs to a file or to a host page is never free, and never
+  belongs to a second one. A page keeps its bytes when it gets memory of its own. A page that goes
+  straight through only borrows its file's memory, and that it never shows freed memory is only tested.
 
-One proof covers fewer calls. Every copy of a sealed page that hasn't been stored to, whether it's
-mapped or saved for later, has its file's bytes. That's true of a new address space, and `map`,
-`map_at`, `unmap`, `protect`, `remap` and `close_file` keep it true. That stores and the other calls on
-files do is only tested.
+Where a rule says that no file changes, it leaves out one that's closed and has no page left. Where
+it says that a page is as it was, a private page of a sealed file may have become the program's own,
+with the same bytes and faults.
+
+One rule is proved of only some calls: every copy of a sealed file's private page has the file's
+bytes, until its host page is stored to. `map`, `map_at`, `unmap`, `protect`, `remap` and `close_file`
+keep that true. That stores, `add_file`, `write_file` and `resize_file` do is only tested.
 
 The claims are at the top of each function. Their terms are in src/terms.stet, and src/settled.stet
 says what holds between calls.
