@@ -63,3 +63,57 @@ It now names these gaps in the claims. None showed a wrong answer when it was tr
 - A host page that goes straight through doesn't count as owning its memory, so "no frame is free
   while it has an owner" doesn't rule out its showing freed memory.
 - The proof on copies of sealed files leaves out `add_file`, which every run that has one calls.
+
+## 2027-01-08, second review, at 43ea920
+
+The code is as it was for the review above, so its bugs are still open. This one found two more, both
+of time. No byte, fault, address or row of the report broke a rule.
+
+### What was tried
+All but the demo and the benchmarks ran in a separate project that added the package by `stet add`.
+- 20 million random steps against another new model, for what the last one left out: where `map` and
+  `remap` go, when they have no room, exactly which accesses are fast, what goes straight through, and
+  the report's counts, addresses, reasons and order. There were up to 3,001 small pages and 558 gaps.
+- Copying an address space, changing the original, and carrying on with the copy.
+- A long `write` and a `store64` across two views of one file page, here and on a real Linux kernel.
+- Time and peak memory: a window that slides along a growing log, 1,000 buffers that grow in turn,
+  protecting and storing page by page, emptying and regrowing a mapped file, and 100,000 new spaces.
+- README.md's example, the demo, both benchmarks, and file ids as the keys of a Map.
+
+### Bugs
+
+**1. Appending to a file is slowed by mappings that never had the added pages.**
+- *Input.* Add a writable file of 0x41000 bytes, and call `map(0x41000, read_only, :shared(file, 0))`
+  10,000 times. Then append a byte at a time with `write_file`, until the file has 0x80000 bytes.
+- *Right answer.* About 60 ms, which is what it takes if the mappings are of 0x40000 bytes. README.md
+  says that a resize "takes time for the pages that it adds or cuts, in each mapping that was made of
+  them", and no mapping was made of these. It also says that "a call on a few pages doesn't slow down
+  among many other mappings".
+- *What it did.* It took 10 to 12 s, and 1.1 s with 1,000 mappings. As many appends again, from 0x80000
+  on, took about 60 ms.
+
+**2. Unmapping takes time for pages that were never mapped.** This only matters in an address space
+that's far larger than the default.
+- *Input.* `Memory.new(1 << 40)`, a size that README.md says works. For each of 1,000 jobs: map 0x4000
+  bytes of zeros, store a byte, and clear the space for the next job with `unmap(0, memory.size)`.
+- *Right answer.* A second at most, since only one host page is ever mapped. In the default space the
+  same jobs take 0.55 s.
+- *What it did.* It took 129 s.
+
+### For the owner to decide
+- **A long `write` that succeeds can leave other bytes than a string instruction does.** Map a writable
+  file of 0x1000 zeros read-write, shared at 0x4000 and private at 0x5000. Call
+  `write(0x4800, [7; 0x900])`. The byte at 0x5800 is then 0, where `rep movsb` on Linux leaves 7,
+  because there the private page follows the file until the copy reaches it. A copy in another order
+  could leave 0, and a `store64` across the two pages agrees with Linux. But NOTES.md lists a
+  difference only for a long `write` that faults. Should this one be listed too, or mended?
+- **Small calls of `map` use up four times their size.** After 200,000 calls of
+  `map(0x1000, read_write)`, a `map` of 1 GiB has no room, with 3.2 GiB unmapped. After 262,143, nor
+  has one of 16 KiB. With a store to each, 100,000 such pages peak at 1,623 MB, against 411 MB when
+  they're mapped four at a time. An old program that gets its memory a page at a time would meet both,
+  and neither README.md nor NOTES.md warns of it.
+- **A negative offset or size of a file stops the caller.** Passing an Int of -1 to `read_file`,
+  `write_file` or `resize_file`, or mapping `:private(file, -4096)`, panics at the call, since those
+  take a `Size`. So does resizing to more than 2^56 bytes. README.md says that a call fails with a
+  `Refusal` where a real machine would return an error. Should these, or should it tell the caller to
+  check what the old program passes?
