@@ -30,6 +30,7 @@ pub type Refusal =
   | file_too_large
   | overlapping
   | closed_file
+  | bad_offset
 
 Refusal is Shown {
   fn text(self) -> Text {
@@ -43,6 +44,7 @@ Refusal is Shown {
       :file_too_large => "the file would have more than 2^56 bytes"
       :overlapping => "the old and new ranges overlap"
       :closed_file => "the file is closed"
+      :bad_offset => "the offset is out of range"
     }
   }
 }
