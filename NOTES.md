@@ -24,6 +24,7 @@
 13. A closed file's id is refused from then on, however many files are added later, and the refused
     call changes nothing.
 14. Closing one file changes no other file.
+15. No file offset or size stops the run, and a call that's refused for one changes nothing.
 
 ## Other rules
 - The small-page machine is Linux on x86 with 4 KiB pages, also where POSIX leaves the choice open.
@@ -79,3 +80,6 @@
   protected, moved and grown, and a sealed file's shared pages still can't be made writable.
 - A file's memory and its bookkeeping are used again, for other files and pages, as soon as it's
   closed and no page that was mapped from it is left.
+- Reading, writing or mapping a file at an offset below 0 or above 2^56 is refused for its offset,
+  even for no bytes. Resizing to below 0 is refused as too small, and to above 2^56 as too large.
+  These come after the refusal for a closed file, and before any other.

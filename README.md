@@ -55,6 +55,10 @@ access fails with a `Fault` where a real machine would raise a signal, and the o
 a `Refusal` where it would return an error. A file's id only has a meaning in the address space that
 returned it.
 
+A file's offsets and its size go from 0 to 2^56. Any other offset is refused as `:bad_offset`, even
+for no bytes, and any other size as `:bad_size` or `:file_too_large`. Only `:closed_file` comes before
+these.
+
 ### Remapping
 
 `buffer = memory.remap(buffer, size, 2 * size, :anywhere)` doubles a buffer. Every page of the old

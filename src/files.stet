@@ -62,6 +62,10 @@ inline fn Memory.check_open(self, file: FileId) {
   if not @file_ids.is_open(file) { fail Refusal.closed_file }
 }
 
+inline fn check_offset(offset: Int) {
+  if Size.of(offset) is none { fail Refusal.bad_offset }
+}
+
 pub fn Memory.file_size(self, file: FileId) -> Size fails Refusal {
   claim if @file_ids.is_open(file) { succeeds } else { fails :closed_file }
 
@@ -70,9 +74,16 @@ pub fn Memory.file_size(self, file: FileId) -> Size fails Refusal {
 }
 
 // Like pread. Returns how many bytes were read, which is fewer than asked for at the file's end.
-pub fn Memory.read_file(self, file: FileId, offset: Size, edit buffer: [u8]) -> Size fails Refusal {
-  claim if @file_ids.is_open(file) { succeeds } else { fails :closed_file and buffer == old buffer }
+pub fn Memory.read_file(self, file: FileId, offset: Int, edit buffer: [u8]) -> Size fails Refusal {
+  claim (fails :closed_file) == not @file_ids.is_open(file)
+  claim if @file_ids.is_open(file) {
+    if is_offset(offset) { succeeds } else { fails :bad_offset }
+  }
 
+  claim if fails { buffer == old buffer }
+
+  @check_open(file)
+  check_offset(offset)
   size = min(buffer.size, max(0, @file_size(file) - offset))
   for piece in pieces(offset, size) {
     bytes = @host.file_bytes(file.inode, piece.start, piece.size)
@@ -83,12 +94,14 @@ pub fn Memory.read_file(self, file: FileId, offset: Size, edit buffer: [u8]) -> 
 }
 
 // Like pwrite. The file grows if it has to, and its mappings show the bytes at once.
-pub fn Memory.write_file(edit self, file: FileId, offset: Size, bytes: [u8]) fails Refusal {
+pub fn Memory.write_file(edit self, file: FileId, offset: Int, bytes: [u8]) fails Refusal {
   claim (fails :closed_file) == not (old @file_ids).is_open(file)
-  claim if fails :closed_file { identical(self, old self) }
+  claim (fails :bad_offset) == ((old @file_ids).is_open(file) and not is_offset(offset))
+  claim if fails { identical(self, old self) }
   claim @table.has_mappings_of(old @table)
 
   @check_open(file)
+  check_offset(offset)
   if @host.is_sealed(file.inode) { fail :sealed_file }
   if bytes.is_empty() { return }
   end = Size.of(offset + bytes.size) else fail :file_too_large
@@ -100,12 +113,16 @@ pub fn Memory.write_file(edit self, file: FileId, offset: Size, bytes: [u8]) fai
 }
 
 // Like ftruncate. Mapped pages past the new end fault, even private ones that had been written.
-pub fn Memory.resize_file(edit self, file: FileId, size: Size) fails Refusal {
+pub fn Memory.resize_file(edit self, file: FileId, size: Int) fails Refusal {
   claim (fails :closed_file) == not (old @file_ids).is_open(file)
-  claim if fails :closed_file { identical(self, old self) }
+  claim (fails :bad_size) == ((old @file_ids).is_open(file) and size < 0)
+  claim (fails :file_too_large) == ((old @file_ids).is_open(file) and size > 1 << 56)
+  claim if fails { identical(self, old self) }
   claim @table.has_mappings_of(old @table)
 
   @check_open(file)
+  if size < 0 { fail :bad_size }
+  if Size.of(size) is none { fail :file_too_large }
   if @host.is_sealed(file.inode) { fail :sealed_file }
   old_size = @file_size(file)
   changed = Pages {

@@ -93,6 +93,8 @@ pub fn Memory.map(
   name: Str = "unnamed",
 ) -> Int fails Refusal {
   claim (fails :closed_file) == (old self).names_closed_file(source)
+  claim (fails :bad_offset)
+    == not ((old self).names_closed_file(source) or is_offset(source.offset()))
   claim if fails {
     identical(self, old self)
   } else {
@@ -112,6 +114,7 @@ pub fn Memory.map(
   }
 
   if source.file() is some(file) { @check_open(file) }
+  check_offset(source.offset())
   if size <= 0 { fail :bad_size }
   place = page_of(source.offset()) % parts_per_host_page
   first = @gaps.find(size.ceil_div(small_page_size), place) else fail :no_room
@@ -131,9 +134,12 @@ pub fn Memory.map_at(
   name: Str = "unnamed",
 ) fails Refusal {
   claim (fails :closed_file) == (old self).names_closed_file(source)
+  claim (fails :bad_offset)
+    == not ((old self).names_closed_file(source) or is_offset(source.offset()))
   claim succeeds
     == ((old self).has_range(address, size)
       and not (old self).names_closed_file(source)
+      and is_offset(source.offset())
       and source.offset() % 4096 == 0
       and not (source is :shared(shared, _)
         and protection.can_store
@@ -153,6 +159,7 @@ pub fn Memory.map_at(
   }
 
   if source.file() is some(file) { @check_open(file) }
+  check_offset(source.offset())
   pages = @pages_in(address, size)
   if source.offset() % small_page_size != 0 { fail :misaligned }
   in_host = by_inode(source)
@@ -173,7 +180,8 @@ inline fn Memory.map_pages(
   spec address = pages.first * 4096
   spec size = (pages.end - pages.first) * 4096
 
-  proved require 0 <= pages.first < pages.end and skipped >= 0 and source.offset() % 4096 == 0
+  proved require 0 <= pages.first < pages.end and skipped >= 0
+  proved require is_offset(source.offset()) and source.offset() % 4096 == 0
   claim @host.keeps_files(old @host)
   claim @table.keeps_neighbors(old @table, address, size)
   claim if (old self).is_settled() and (old self).has_true_copies() { @has_true_copies() }

@@ -3,9 +3,9 @@
 import ./file_ids { FileId }
 import ./host { Inode }
 
-// A file comes with an offset, which has to be a multiple of the small page size. The program gives
-// the file's id, and the layer works with its inode.
-pub type Source<Id: Plain> = zeros | private(Id, Size) | shared(Id, Size)
+// A file comes with an offset, which has to be a multiple of the small page size from 0 to 2^56.
+// The program gives the file's id, and the layer works with its inode.
+pub type Source<Id: Plain> = zeros | private(Id, Int) | shared(Id, Int)
 
 pub fn Source.file(self) -> Id? {
   match self {
@@ -14,7 +14,7 @@ pub fn Source.file(self) -> Id? {
   }
 }
 
-pub fn Source.offset(self) -> Size {
+pub fn Source.offset(self) -> Int {
   match self {
     :zeros => 0
     :private(_, offset) | :shared(_, offset) => offset

@@ -10,6 +10,8 @@ spec fn Memory.names_closed_file(self, source: Source<FileId>) -> Bool {
   source.file() is some(file) and not @file_ids.is_open(file)
 }
 
+spec fn is_offset(offset: Int) -> Bool { 0 <= offset <= 1 << 56 }
+
 // Whether a page is the one that a new mapping has at some distance from its start.
 spec fn Memory.is_new_page(
   self,
