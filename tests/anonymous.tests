@@ -34,6 +34,22 @@ test "filling a hole brings back the fast path, and not the old bytes" {
   expect bytes_at(memory, 0x4fff, 2) == [1, 0]
 }
 
+test "giving pages back one at a time disturbs no other, and nor does using their memory again" {
+  var memory = Memory.new()
+  memory.map_at(0x4000, 0x4000, read_write)
+  memory.store8(0x4000, 5)
+  memory.store8(0x7fff, 6)
+  for address in [0x4000, 0x5000, 0x6000] { memory.map_at(address, 0x1000, read_write) }
+  expect memory.load8(0x4000) == 0 and memory.load8(0x7fff) == 6
+
+  memory.map_at(0x7000, 0x1000, read_write)
+  memory.map_at(0x10000, 0x4000, read_write)
+  memory.store8(0x10000, 9)
+  memory.store8(0x4001, 8)
+  expect [0x4000, 0x4001, 0x7fff, 0x10000, 0x10001].map(at => memory.load8(at)) == [0, 8, 0, 9, 0]
+  expect memory.report().losses.is_empty()
+}
+
 test "code and data in one host page keep their own rights" {
   var memory = small_memory(), instruction = [u8(0); 2]
   memory.map_at(0x4000, 0x1000, read_execute)
