@@ -256,6 +256,29 @@ test "the table knows which files have a page" (calls: List<Use>) {
   }
 }
 
+// `try_use` only stores ones, so a page of zeros that has had a store shows it.
+fn Memory.is_unused_or_unmapped(self, page: Int) -> Bool {
+  mapped = @table.get(page) else return true
+  @mappings.get(mapped.mapping).file is none and @host.bytes(page * 0x1000, 1) == [0]
+}
+
+test "a host page with only unused zeros takes no memory, whatever was there before" (
+  calls: List<Use>,
+) {
+  var memory = Memory.new(0x8000)
+  files = [FileMode.sealed, :writable, :writable].map(mode => memory.add_file([1; 0x5000], mode))
+  memory.map_at(0, 0x8000, read_write)
+  if each(true, false) { memory.write(0, [1; 0x8000]) }
+  for call in calls {
+    memory.try_use(files, call)
+    for host_page in 0..2 {
+      if [0, 1, 2, 3].all(place => memory.is_unused_or_unmapped(host_page * 4 + place)) {
+        expect not (memory.host.is_clean(host_page) or memory.host.is_dirty(host_page))
+      }
+    }
+  }
+}
+
 test "a closed file's frames are given back with its last page, however that goes" {
   var memory = Memory.new(0x10000)
   file = memory.add_file([1; 0x8000], each(FileMode.all))
