@@ -25,6 +25,7 @@
     call changes nothing.
 14. Closing one file changes no other file.
 15. No file offset or size stops the run, and a call that's refused for one changes nothing.
+16. Using memory again never changes a byte that the program can reach.
 
 ## Other rules
 - The small-page machine is Linux on x86 with 4 KiB pages, also where POSIX leaves the choice open.
@@ -83,3 +84,5 @@
 - Reading, writing or mapping a file at an offset below 0 or above 2^56 is refused for its offset,
   even for no bytes. Resizing to below 0 is refused as too small, and to above 2^56 as too large.
   These come after the refusal for a closed file, and before any other.
+- A host page takes no memory once all its mapped parts were mapped as zeros and haven't been stored
+  to since, whatever was there before.

@@ -108,10 +108,11 @@ bench/main.stet on that machine, where a plain array's access took 0.6 ns.
 | A checked store to a shared page that goes straight through | 25 ns |
 | A load from a stale copy | 15 ns |
 
-A host page of zeros takes no memory until its first store, which has to clear 16 KiB. The host keeps
-up to 1.5 MiB of copies that awkward mappings of sealed files have finished with, in case they're
-mapped again. Other memory that's unmapped is used again, but isn't given back until the address
-space is dropped.
+A host page of zeros takes no memory until its first store, which has to clear 16 KiB. It gives
+that memory up again when a part is replaced or unmapped and only zeros are left, so such a call may
+read the other 12 KiB. The host keeps up to 1.5 MiB of copies that awkward mappings of sealed files
+have finished with, in case they're mapped again. Other memory that's unmapped is used again, but
+isn't given back until the address space is dropped.
 
 A 16 KiB block of a file takes memory once it's written, and keeps it until it's cut off or the file
 is freed. Before that write it's a *hole*. A mapping that goes straight through to a hole takes only

@@ -3,7 +3,7 @@ import ./protection { read_write }
 test "a host page's memory is given back with its last part" {
   var memory = Memory.new(0x4000)
   memory.map_at(0, 0x4000, read_write)
-  memory.write(0, [1; 0x1000])
+  memory.write(0, [1; 0x4000])
   for page in 0..4 {
     expect memory.host.frames_in_use() == 1
     memory.unmap(page * 0x1000, 0x1000)

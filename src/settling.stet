@@ -114,8 +114,51 @@ inline fn change_parts(
   }
 
   if replaced != 0 { retire_copy(edit host, host_page, group, replaced) }
+  loses_parts = (replaced & group.mapped()) != 0
   group.apply(places, change)
   proof still_holds(holding, host.holding(host_page), unchanged, group, replaced)
+  if loses_parts { free_if_blank(edit host, host_page, group, replaced) }
+}
+
+// Frees a host page's frame if it's left with nothing but zeros. The host doesn't say which parts
+// its stores went to, so this looks at their bytes.
+inline fn free_if_blank(edit host: Host, host_page: Size, group: Group, fresh: Places) {
+  spec parts = group.small_pages()
+
+  claim host.keeps_other_bytes(old host, host_page)
+  claim host.has_had_store(host_page) == (old host).has_had_store(host_page)
+  claim if is_true_copy(old host, host_page, parts, fresh) {
+    is_true_copy(host, host_page, parts, fresh)
+  }
+
+  claim if holds_detached((old host).holding(host_page), parts, fresh) {
+    holds_detached(host.holding(host_page), parts, fresh)
+  }
+
+  claim every offset: Offset {
+    has_place(fresh, place_at(offset))
+      or shown_byte(host, host_page, parts, offset)
+        == shown_byte(old host, host_page, parts, offset)
+  }
+
+  proof places_describe_parts(group)
+  proof places_without(group.own(), fresh)
+
+  // A page that keeps none of its bytes is about to be started afresh anyway.
+  kept = group.own() & ~fresh
+  if kept == 0 or group.own() != group.with_bytes() or not host.is_clean(host_page) { return }
+  for place in 0..parts_per_host_page {
+    invariant every offset: Offset {
+      if place_at(offset) < place and has_place(kept, place_at(offset)) {
+        host.byte_at(host_page, offset) == 0
+      }
+    }
+
+    address = host_page * host_page_size + place * small_page_size
+    if has_place(kept, place) and not host.has_zeros(address, small_page_size) { return }
+  }
+
+  host.map_zeros(host_page)
 }
 
 // Moves what the host knows of past stores into the table. Any sealed part of a dirty page may hold
