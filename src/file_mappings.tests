@@ -3,9 +3,10 @@ data Run { first: PageNumber, extra: PageNumber }
 
 fn Run.pages(self) -> Pages { Pages { first: @first, end: @first + @extra + 1 } }
 
-test "a search finds each mapping that has one of its pages, and none that's far off or gone" (
+test "a search finds each mapping that has one of its pages once, and no other" (
   runs: List<(Run, Bool)>,
-  wanted: Run,
+  first: PageNumber,
+  count: PageNumber,
 ) {
   var mappings = FileMappings.new()
   for id, (run, _) in runs { mappings.add(MappingId(u32(id)), run.pages()) }
@@ -13,22 +14,19 @@ test "a search finds each mapping that has one of its pages, and none that's far
     if is_gone { mappings.remove(MappingId(u32(id)), run.pages()) }
   }
 
-  Pages { first, end } = wanted.pages()
-  found = mappings.near(wanted.pages())
+  found = mappings.near(Pages { first, end: first + count })
   for id, (run, is_gone) in runs {
-    (pages, times_found) = (run.pages(), found.count(other => u32(other) == id))
-    if is_gone or pages.first >= end or pages.end + pages.count() <= first {
-      expect times_found == 0
-    } else if pages.end > first {
-      expect times_found == 1
-    }
+    has_one = max(first, run.pages().first) < min(first + count, run.pages().end)
+    expect found.count(other => u32(other) == id) == Int(has_one and not is_gone)
   }
 }
 
-test "a mapping of any length is found by its first page and by its last" {
+test "a mapping of any length is found by its first page and its last, and not by those beside it" {
   var mappings = FileMappings.new()
   pages = Pages { first: 5, end: 5 + (2 << each(0..44)) + each(-1, 0, 1) }
   mappings.add(MappingId(0), pages)
   page = each(pages.first, pages.end - 1)
   expect mappings.near(Pages { first: page, end: page + 1 }) == [MappingId(0)]
+  beside = each(pages.first - 1, pages.end)
+  expect mappings.near(Pages { first: beside, end: beside + 1 }).is_empty()
 }
