@@ -5,6 +5,11 @@
   refused, and none of its cases closes a mapped file. Here the mappings carry on, as on Linux, since
   rule 1 asks for that. The price is that one mapped page keeps all of its file's memory, even if it's
   past the end or has had a private store, because a remap can still grow it.
+- **May a resize take time for an awkward copy of another page in the same block?** When it gives an
+  aligned shared mapping its fast stores, or takes them away, the block's copies become stale or stop
+  being so. They have to be planned again for rule 1, so here they cost that resize some time.
+- **What was a moved mapping made of?** If one remap moves pages of a mapping that has others' pages
+  between them, it's taken to be made of the file's pages in between too, as it was before the move.
 
 ## Rules that must always hold
 1. The program sees exactly the bytes and faults that it would on a small-page machine.
@@ -86,3 +91,5 @@
   These come after the refusal for a closed file, and before any other.
 - A host page takes no memory once all its mapped parts were mapped as zeros and haven't been stored
   to since, whatever was there before.
+- A mapping costs a resize no time unless it was made of, or grown over, a page that the resize
+  touches. The open questions have two cases at the edge of this.

@@ -128,8 +128,11 @@ copies them, at about 90 ms for 256 MiB, and frees the old ones as it goes. It s
 are all zeros, so they take no memory. Copies of files are made again at the new address.
 
 A file's resize takes time for the pages that it adds or cuts, in each mapping that was made of them
-and still has a page, and not for the rest of the file. So does a hole's first write, for its own
-block. An address space reserves 8 bytes for each host page, so one of 2^40 bytes works, and one of
+or grown over them and still has a page. The rest of the file and its other mappings cost nothing,
+except for awkward copies of a block whose fast stores the resize starts or stops. A hole's first
+write likewise takes time for its own block.
+
+An address space reserves 8 bytes for each host page, so one of 2^40 bytes works, and one of
 2^47 may run out of memory.
 
 ## What's proved

@@ -135,7 +135,7 @@ pub fn Memory.resize_file(edit self, file: FileId, size: Int) fails Refusal {
 
   // A host page can hold several of these mappings, so all are updated before any is settled.
   var moved = List<Pages>()
-  for id in @mappings.near(file.inode, changed) {
+  for id in @mappings.overlapping(file.inode, changed) {
     // Only the runs that have been moved are left to settle.
     invariant if (old self).is_settled() { @is_settled_outside_all(moved) }
 
@@ -205,10 +205,9 @@ fn Memory.remap_block(edit self, block: Block) {
 
   first = block.index * parts_per_host_page
   file_pages = Pages { first, end: first + parts_per_host_page }
-  for id in @mappings.near(block.file, file_pages) {
+  for id in @mappings.overlapping(block.file, file_pages) {
     // Only an aligned mapping goes straight through, and it has the block in one host page.
-    pages = @mappings.get(id).pages_showing(file_pages)
-    if pages.count() > 0 { @remap_if_hole(pages.first_host_page()) }
+    @remap_if_hole(@mappings.get(id).pages_showing(file_pages).first_host_page())
   }
 }
 

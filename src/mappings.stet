@@ -85,17 +85,16 @@ pub fn Mappings.extend(edit self, id: MappingId, added: Pages) {
   mapping.pages_left += added.count()
   mapping.pages.end = max(mapping.pages.end, added.end)
   if mapping.file is some(file) and edit @by_file[u32(file)] is some(of_file) {
-    of_file.remove(id, listed)
-    of_file.add(id, mapping.file_pages())
+    of_file.extend(id, listed, mapping.file_pages().end)
   }
 }
 
 pub fn Mappings.get(self, id: MappingId) -> read Mapping { @entries[u32(id)] }
 
-// The mappings that were made of any of these pages of a writable file, and some that are near.
-pub fn Mappings.near(self, file: Inode, file_pages: Pages) -> List<MappingId> {
+// The mappings that were made of, or grown over, any of these pages of a writable file.
+pub fn Mappings.overlapping(self, file: Inode, file_pages: Pages) -> List<MappingId> {
   of_file = @by_file[u32(file)] else panic("only a writable file's mappings are looked for")
-  of_file.near(file_pages)
+  of_file.overlapping(file_pages)
 }
 
 pub inline fn Mappings.release_pages(edit self, id: MappingId, count: Int) {

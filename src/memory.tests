@@ -135,7 +135,8 @@ test "a file's mappings are listed for just as long as they have a page" (calls:
     }
 
     in_table = [0, 1, 2, 3, 4, 5, 6, 7].filter_map(page => memory.table.get(page)?.mapping)
-    expect Set.of(memory.mappings.near(file.inode, Pages { first: 0, end: 8 })) == Set.of(in_table)
+    expect Set.of(memory.mappings.overlapping(file.inode, Pages { first: 0, end: 8 }))
+      == Set.of(in_table)
   }
 }
 
@@ -145,7 +146,7 @@ test "a page in the middle of another mapping is counted out of its own" {
   memory.map_at(0, 0x4000, read_write, :shared(file, 0))
   memory.map_at(each(0..4) * 0x1000, 0x1000, read_write, :shared(file, 0))
   memory.unmap(0, 0x4000)
-  expect memory.mappings.near(file.inode, Pages { first: 0, end: 8 }).is_empty()
+  expect memory.mappings.overlapping(file.inode, Pages { first: 0, end: 8 }).is_empty()
 }
 
 test "a host page that receives only zeros gets no frame, whatever it held" {
@@ -214,7 +215,7 @@ test "a remapped mapping is listed for just as long as it has a page" (remaps: L
     placement: Placement = if from == to { :anywhere } else { :at(to * 0x1000) }
     _ = memory.remap(from * 0x1000, count * 0x1000, new_count * 0x1000, placement) catch _ {}
     in_table = Set.of([0, 1, 2, 3, 4, 5, 6, 7].filter_map(page => memory.table.get(page)?.mapping))
-    listed = memory.mappings.near(file.inode, Pages { first: 0, end: 1 << 44 })
+    listed = memory.mappings.overlapping(file.inode, Pages { first: 0, end: 1 << 44 })
     expect Set.of(listed) == in_table and listed.size == in_table.size
   }
 }
