@@ -324,3 +324,35 @@ test "a file is removed once, as soon as it's closed and has no page" (calls: Li
 
   expect memory.host.file_count() == 0 and memory.host.frames_in_use() == 0
 }
+
+// Here a call's pages stand for stretches of 8 MiB. The table keeps its groups a MiB at a time.
+test "the table keeps little for ranges that have been unmapped, however that happened" (
+  calls: List<(Use, PageNumber)>,
+) {
+  stretch = 8 << 20
+  var memory = Memory.new(12 * stretch)
+  file = memory.add_file([], :writable)
+  for (Use { action, pages, .. }, extra) in calls {
+    (from, to) = (pages.from * stretch + extra * 0x1000, pages.to * stretch)
+    (size, new_size) = (pages.count * stretch, pages.new_count * stretch - extra * 0x1000)
+    {
+      match action {
+        :map_zeros => memory.map_at(to, new_size, read_write)
+        :map_private => memory.map_at(to, new_size, read_write, :private(file, 0))
+        :map_shared => memory.map_at(to, new_size, read_write, :shared(file, 0))
+        :unmap => memory.unmap(from, new_size)
+        :move => _ = memory.remap(from, size, new_size, :at(to + extra * 0x1000))
+        :store => memory.store8(to, 1)
+        :resize => memory.resize_file(file, pages.from * stretch)
+      }
+    } catch _ {}
+
+    var kept = Set<Int>(), in_use = Set<Int>()
+    memory.table.for_each((host_page, group) => {
+      if host_page % 64 == 0 { kept.add(host_page / 64) }
+      if group.mapped() != 0 { in_use.add(host_page / 64) }
+    })
+
+    expect kept.size <= in_use.size + 16
+  }
+}
