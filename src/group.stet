@@ -146,6 +146,7 @@ pub inline fn Change.replaced(self, places: Places) -> Places {
 pub inline fn Group.apply(edit self, places: Places, change: Change) {
   claim @keeps_contents(old self, change.replaced(places))
   claim @is_in_aliases == old @is_in_aliases
+  claim if change is :unmap and @mapped() == 0 { @has_pages_of(empty_group) }
   claim every place: Place {
     was = (old self).small_page(place)
     @small_page(place) == if has_place(places, place) { change.applied_to(was, place) } else { was }
@@ -198,8 +199,13 @@ inline fn Group.unmap(edit self, places: Places) {
     @small_page(place) == if has_place(places, place) { none } else { (old self).small_page(place) }
   }
 
+  claim if @mapped() == 0 { @has_pages_of(empty_group) }
+
   proof clears_one_flag(@flags, :is_mapped, places)
   @flags &= ~flag_at(:is_mapped, places)
+
+  // This lets the table use the group again at another address.
+  if @mapped() == 0 { (@parts, @flags) = (empty_group.parts, empty_group.flags) }
 }
 
 inline fn Group.protect(edit self, places: Places, protection: Protection) {

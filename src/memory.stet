@@ -22,7 +22,7 @@ import ./failures { Fault, Refusal }
 import ./file_ids { FileId, FileIds }
 import ./gaps { Gaps }
 import ./group {
-  Change, Group, NewParts, detached_parts, fast_rights_are_planned, flags_for,
+  Change, Group, NewParts, detached_parts, empty_group, fast_rights_are_planned, flags_for,
   new_parts_match_source, places_describe_parts,
 }
 import ./host { Entry, FileMode, Holding, Host, Inode, Sharing, no_file }

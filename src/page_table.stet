@@ -13,10 +13,23 @@ import ./small_page { Parts, SmallPage, as_mapped, as_own, fault_cause, is_kept,
 // Most of an address space is never used, so the groups are allocated a chunk at a time.
 const chunk_size = 64
 
-type Chunk = Box<[Group; chunk_size]>
+// A program often maps again where it has just unmapped, so a few empty chunks stay where they are.
+const max_idle_chunks = 16
 
-pub type PageTable { chunks: List<Chunk?>, counts: PageCounts = PageCounts.new() }
+// `used` has a bit for each group that may not be empty.
+type Groups { at: [Group; chunk_size], used: u64 = 0 }
+  claim every index in 0..chunk_size { ((@used >> index) & 1) != 0 or @at[index] == empty_group }
+
+type Chunk = Box<Groups>
+
+pub type PageTable {
+  chunks: List<Chunk?>,
+  counts: PageCounts = PageCounts.new(),
+  idle: Deque<Size> = Deque(),  // The last few chunks to be emptied. Some may be in use again.
+  free: List<Chunk> = [],
+}
   claim are_true_counts(@counts, @chunks)
+  claim every chunk in @free { chunk.value.used == 0 }
 
 pub fn PageTable.new(host_page_count: Size) -> PageTable {
   chunks: List<Chunk?> = List.filled(host_page_count.ceil_div(chunk_size), none)
@@ -42,7 +55,7 @@ pub inline fn PageTable.mapping_of(self, page: Int) -> MappingId {
 
 pub inline fn PageTable.group(self, host_page: Int) -> read Group {
   if host_page >= 0 and @chunks.get(host_page / chunk_size) is some(some(chunk)) {
-    return chunk.value[host_page % chunk_size]
+    return chunk.value.at[host_page % chunk_size]
   }
 
   empty_group
@@ -54,9 +67,16 @@ pub inline fn PageTable.change(edit self, host_page: Size, change: fn(edit Group
     other == host_page or @group(other) == (old self).group(other)
   }
 
-  edit_group(edit @chunks, host_page, change)
-  proof recounts_places(group_in(old @chunks, host_page), group_in(@chunks, host_page), 0)
-  proof keeps_true_counts(old @counts, old @chunks, @counts, @chunks, host_page)
+  @need_chunk(host_page / chunk_size)
+  spec before = @chunks
+  is_emptied = edit_group(edit @chunks, host_page, (edit group) => {
+    change(edit group)
+    group.mapped() != 0 or group != empty_group
+  })
+
+  proof recounts_places(group_in(before, host_page), group_in(@chunks, host_page), 0)
+  proof keeps_true_counts(@counts, before, @counts, @chunks, host_page)
+  if is_emptied { @leave_idle(host_page / chunk_size) }
 }
 
 // Has `apply` make a change to some of a group's places, and counts the pages that come and go.
@@ -71,7 +91,9 @@ pub inline fn PageTable.apply(
     other == host_page or @group(other) == (old self).group(other)
   }
 
-  edit_group(edit @chunks, host_page, (edit group) => {
+  @need_chunk(host_page / chunk_size)
+  spec before = self
+  is_emptied = edit_group(edit @chunks, host_page, (edit group) => {
     @counts.add_parts(group, change.replaced(places), -1)
     spec was = group
     apply(edit group, places, change)
@@ -82,15 +104,60 @@ pub inline fn PageTable.apply(
       :receive(_) => @counts.add_parts(group, places, 1)
       :unmap | :protect(_) => {}
     }
+
+    change is not :unmap or group.mapped() != 0 or group.is_in_aliases
   })
 
-  proof keeps_true_counts(old @counts, old @chunks, @counts, @chunks, host_page)
+  proof keeps_true_counts(before.counts, before.chunks, @counts, @chunks, host_page)
+  if is_emptied { @leave_idle(host_page / chunk_size) }
 }
 
-inline fn edit_group(edit chunks: [Chunk?], host_page: Size, change: fn(edit Group)) {
-  edit slot = chunks[host_page / chunk_size]
-  if slot is none { slot = new_chunk() }
-  if edit slot is some(chunk) { change(edit chunk.value[host_page % chunk_size]) }
+// `change` says whether it may have left anything in the group. Returns whether the chunk is empty.
+inline fn edit_group(
+  edit chunks: [Chunk?],
+  host_page: Size,
+  change: fn(edit Group) -> Bool,
+) -> Bool {
+  edit chunk = chunks[host_page / chunk_size] else panic("a group that changes has a chunk")
+  index = host_page % chunk_size
+  if change(edit chunk.value.at[index]) {
+    chunk.value.used |= u64(1) << index
+    return false
+  }
+
+  chunk.value.used &= ~(u64(1) << index)
+  chunk.value.used == 0
+}
+
+inline fn PageTable.need_chunk(edit self, number: Size) {
+  claim @has_groups_of(old self)
+
+  if @chunks[number] is none { @add_chunk(number) }
+}
+
+fn PageTable.add_chunk(edit self, number: Size) {
+  proved require @chunks.get(number) is some(none)
+  claim @has_groups_of(old self)
+
+  @chunks[number] = @free.pop() else new_chunk()
+  proof keeps_true_counts(@counts, old @chunks, @counts, @chunks, number * chunk_size)
+}
+
+// Leaves an empty chunk where it is for now, which may free an earlier one.
+fn PageTable.leave_idle(edit self, number: Size) {
+  claim @has_groups_of(old self)
+
+  if @idle.has(number) { return }
+  @idle.push_back(number)
+  if @idle.size > max_idle_chunks and @idle.pop_front() is some(oldest) { @free_if_empty(oldest) }
+}
+
+fn PageTable.free_if_empty(edit self, number: Size) {
+  claim @has_groups_of(old self)
+
+  if not (@chunks[number] is some(chunk) and chunk.value.used == 0) { return }
+  if @chunks[number].take() is some(unused) { @free.push(unused) }
+  proof keeps_true_counts(@counts, old @chunks, @counts, @chunks, number * chunk_size)
 }
 
 pub fn PageTable.has_page_from(self, file: Inode) -> Bool {
@@ -118,11 +185,11 @@ pub inline fn PageTable.take_emptied_file(edit self) -> Inode? {
 pub inline fn PageTable.for_each(self, visit: fn(Int, Group)) {
   for number, slot in @chunks {
     chunk = slot else continue
-    for at, group in chunk.value { visit(number * chunk_size + at, group) }
+    for at, group in chunk.value.at { visit(number * chunk_size + at, group) }
   }
 }
 
-fn new_chunk() -> Chunk { Box.of([empty_group; chunk_size]) }
+fn new_chunk() -> Chunk { Box.of(Groups { at: [empty_group; chunk_size] }) }
 
 pub spec fn PageTable.parts_of(self, host_page: Int) -> Parts { @group(host_page).small_pages() }
 

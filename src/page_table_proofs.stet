@@ -22,7 +22,7 @@ spec fn group_in(chunks: [Chunk?], host_page: Int) -> Group {
   opaque
 
   if host_page >= 0 and chunks.get(host_page / chunk_size) is some(some(chunk)) {
-    chunk.value[host_page % chunk_size]
+    chunk.value.at[host_page % chunk_size]
   } else {
     empty_group
   }

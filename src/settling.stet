@@ -86,6 +86,7 @@ inline fn change_parts(
 
   claim host.keeps_mapped_bytes(old host, host_page) and host.keeps_files(old host)
   claim group.is_in_aliases == (old group).is_in_aliases
+  claim if change is :unmap and group.mapped() == 0 { group.has_pages_of(empty_group) }
   claim every place: Place {
     page = (old group).small_page(place)
     was = if (old host).has_had_store(host_page) { as_detached(page) } else { page }
