@@ -94,3 +94,4 @@
 - A mapping costs a resize no time unless it was made of, or grown over, a page that the resize
   touches. The open questions have two cases at the edge of this.
 - An unmapped range's bookkeeping is used again anywhere, though 8 bytes may stay for each host page.
+- Unmapping and the report take time for what's mapped, however large the range or the address space.

@@ -135,6 +135,7 @@ write likewise takes time for its own block.
 An address space reserves 8 bytes for each host page, so one of 2^40 bytes works, and one of
 2^47 may run out of memory. Those bytes stay once they're used. The rest of the bookkeeping comes in
 4.5 KiB for each MiB of addresses, and is used again anywhere once that MiB has nothing mapped.
+`unmap` and `report` skip such addresses, however many there are.
 
 ## What's proved
 

@@ -307,7 +307,9 @@ fn Memory.unmap_pages(edit self, pages: Pages) {
   }
 
   @gaps.release(pages)
-  for host_page in pages.first_host_page()..pages.end_host_page() {
+  var host_page = pages.first_host_page()
+  while host_page < pages.end_host_page() {
+    invariant host_page >= pages.first_host_page()
     invariant @table.keeps_neighbors(old @table, address, size)
     invariant if (old self).is_settled() and (old self).has_true_copies() { @has_true_copies() }
     invariant if (old self).is_settled() {
@@ -322,6 +324,7 @@ fn Memory.unmap_pages(edit self, pages: Pages) {
 
     places = pages.places_in(host_page) & @table.group(host_page).mapped()
     if places != 0 { @change_group(host_page, places, :unmap) }
+    host_page = @table.next_after(host_page)
   }
 
   proof if (old self).is_settled() { keeps_pages_outside(old self, self, pages) }

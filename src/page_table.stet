@@ -2,6 +2,7 @@
 
 part page_table_proofs
 
+import sorted { SortedMap }
 import ./group { Change, Group, counts_new_parts, empty_group, recounts_places }
 import ./host { Inode, no_file }
 import ./mappings { MappingId }
@@ -24,11 +25,14 @@ type Chunk = Box<Groups>
 
 pub type PageTable {
   chunks: List<Chunk?>,
+  numbers: SortedMap<Int, ()> = SortedMap(),  // Where there are chunks, to skip where there aren't.
   counts: PageCounts = PageCounts.new(),
   idle: Deque<Size> = Deque(),  // The last few chunks to be emptied. Some may be in use again.
   free: List<Chunk> = [],
 }
   claim are_true_counts(@counts, @chunks)
+  claim @numbers.is_valid()
+  claim every number, chunk in @chunks { chunk is none or @numbers.has(number) }
   claim every chunk in @free { chunk.value.used == 0 }
 
 pub fn PageTable.new(host_page_count: Size) -> PageTable {
@@ -140,6 +144,7 @@ fn PageTable.add_chunk(edit self, number: Size) {
   claim @has_groups_of(old self)
 
   @chunks[number] = @free.pop() else new_chunk()
+  _ = @numbers.put(number, ())
   proof keeps_true_counts(@counts, old @chunks, @counts, @chunks, number * chunk_size)
 }
 
@@ -157,6 +162,7 @@ fn PageTable.free_if_empty(edit self, number: Size) {
 
   if not (@chunks[number] is some(chunk) and chunk.value.used == 0) { return }
   if @chunks[number].take() is some(unused) { @free.push(unused) }
+  _ = @numbers.remove(number)
   proof keeps_true_counts(@counts, old @chunks, @counts, @chunks, number * chunk_size)
 }
 
@@ -183,10 +189,37 @@ pub inline fn PageTable.take_emptied_file(edit self) -> Inode? {
 
 // Visits every host page that may have something mapped, in order.
 pub inline fn PageTable.for_each(self, visit: fn(Int, Group)) {
-  for number, slot in @chunks {
-    chunk = slot else continue
-    for at, group in chunk.value.at { visit(number * chunk_size + at, group) }
+  var number = 0
+  while number < @chunks.size {
+    if @chunks[number] is some(chunk) {
+      for at, group in chunk.value.at { visit(number * chunk_size + at, group) }
+    }
+
+    number = @chunk_after(number)
   }
+}
+
+// The next host page that may have something mapped, or one that's past the address space.
+pub inline fn PageTable.next_after(self, host_page: Size) -> Int {
+  claim result > host_page
+  claim every other: Int {
+    if host_page < other < result { @group(other) == empty_group }
+  }
+
+  number = host_page / chunk_size
+  if @chunks[number] is none { @chunk_after(number) * chunk_size } else { host_page + 1 }
+}
+
+// The number of the next chunk, or the count of chunks if there's none.
+fn PageTable.chunk_after(self, number: Size) -> Int {
+  proved require number < @chunks.size
+  claim result > number
+  claim every other, chunk in @chunks {
+    if number < other < result { chunk is none }
+  }
+
+  for entry in @numbers.iter().greater_than(number) { return entry.key }
+  @chunks.size
 }
 
 fn new_chunk() -> Chunk { Box.of(Groups { at: [empty_group; chunk_size] }) }
