@@ -1,4 +1,4 @@
-import smallpages { read_only, read_write }
+import smallpages { FileId, Memory, read_only, read_write }
 import ./helpers { bytes_at, numbered_pages, small_memory }
 
 test "a file goes straight through at any offset when the address is left open" {
@@ -10,6 +10,41 @@ test "a file goes straight through at any offset when the address is left open" 
   _ = memory.map(1, read_write)
   expect memory.is_straight_through(address) and memory.is_straight_through(address + 0x7fff)
   expect bytes_at(memory, address, 1) == [u8(first + 1)]
+}
+
+// Its only gaps are two of nine pages, at 0x1000 and 0x10000.
+fn crowded_memory() -> (Memory, FileId) {
+  var memory = small_memory()
+  memory.map_at(0, memory.size, read_write)
+  for address in [0x1000, 0x10000] { memory.unmap(address, 0x9000) }
+  file = memory.add_file(numbered_pages(0xc000), :writable)
+  (memory, file)
+}
+
+test "a file takes a gap that lines up, though another is lower" {
+  var (memory, file) = crowded_memory()
+  expect memory.map(0x9000, read_write, :shared(file, 0)) == 0x10000
+  expect memory.is_straight_through(0x10000) and memory.is_straight_through(0x14000)
+}
+
+test "a file takes the lowest gap if that lines up, or if none does" {
+  var (memory, file) = crowded_memory()
+  expect memory.map(0x9000, read_write, :shared(file, each(0x1000, 0x2000))) == 0x1000
+}
+
+test "a file's pages that move anywhere take a gap that lines up" {
+  var (memory, file) = crowded_memory()
+  memory.map_at(0x20000, 0x8000, read_write, :shared(file, 0))
+  expect memory.remap(0x20000, 0x8000, 0x9000, :anywhere) == 0x10000
+}
+
+test "zeros take the lowest of the tightest gaps, since they have no file to line up with" {
+  var (memory, _) = crowded_memory()
+  if each(true, false) {
+    expect memory.map(0x9000, read_write) == 0x1000
+  } else {
+    expect memory.remap(0x20000, 0x8000, 0x9000, :anywhere) == 0x1000
+  }
 }
 
 test "every small page but the null one is handed out before there's no room" {
