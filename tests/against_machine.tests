@@ -220,6 +220,10 @@ fn Trial.map_anywhere(edit self) {
 
   expect address % 4096 == 0 and fitting.has(address / 4096)
   expect ideal.is_empty() or ideal.has(address / 4096)
+  if source is not :zeros and fitting.any(page => page % 4 == place) {
+    expect address / 4096 % 4 == place
+  }
+
   expect @machine.map(address / 4096, count, protection, source, name) is none
 }
 
@@ -287,9 +291,10 @@ fn Trial.allowed_starts(
 
   fitting =
     List.filled_by(page_count, page => page).filter(page => @is_free(page, page + new_count))
-  if not fitting.any(page => @is_free(page, page + new_count + 3)) { return fitting }
-  place = (@machine.pages[first].origin.map(origin => origin.offset / 4096) else first) % 4
-  fitting.filter(page => page % 4 == place)
+  in_file = @machine.pages[first].origin.map(origin => origin.offset / 4096)
+  lined_up = fitting.filter(page => page % 4 == (in_file else first) % 4)
+  is_roomy = fitting.any(page => @is_free(page, page + new_count + 3))
+  if is_roomy or (in_file is not none and not lined_up.is_empty()) { lined_up } else { fitting }
 }
 
 fn Trial.remap_machine(edit self, first: Int, count: Int, new_first: Int, new_count: Int) {

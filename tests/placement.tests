@@ -1,4 +1,5 @@
-import smallpages { FileId, Memory, read_only, read_write }
+import random
+import smallpages { FileId, Memory, Source, read_only, read_write }
 import ./helpers { bytes_at, numbered_pages, small_memory }
 
 test "a file goes straight through at any offset when the address is left open" {
@@ -45,6 +46,34 @@ test "zeros take the lowest of the tightest gaps, since they have no file to lin
   } else {
     expect memory.remap(0x20000, 0x8000, 0x9000, :anywhere) == 0x1000
   }
+}
+
+// Few gaps are kept in a list, and many in trees. None has much to spare.
+test "a file lines up whenever some gap allows it, whether it's mapped or moved" (seed: u64) {
+  var rng = random.new(seed), memory = Memory.new(0x100_0000), gaps = List<(Int, Int)>(), end = 8
+  (count, index) = (2 + rng.below(9), rng.below(8))
+  memory.map_at(0, memory.size, read_write)
+  for at in 0..each(3, 100) {
+    first = end + 1 + rng.below(4)
+    end = first + if at == 0 or rng.below(at + 1) < 2 { count + rng.below(3) } else { count - 1 }
+    memory.unmap(first * 0x1000, (end - first) * 0x1000)
+    gaps.push((first, end))
+  }
+
+  file = memory.add_file(numbered_pages(0x1000), :writable)
+  source = each(Source.private(file, index * 0x1000), Source.shared(file, index * 0x1000))
+  memory.map_at(0x1000, 0x1000, read_write, source)
+  address = if each(true, false) {
+    memory.map(count * 0x1000, read_write, source)
+  } else {
+    memory.remap(0x1000, 0x1000, count * 0x1000, :anywhere)
+  }
+
+  fitting = gaps.flat_map(
+    ((first, last)) => List.filled_by(last - first - count + 1, spare => first + spare)
+  )
+  lined_up = fitting.filter(page => page % 4 == index % 4)
+  expect (if lined_up.is_empty() { fitting } else { lined_up }).has(address / 0x1000)
 }
 
 test "every small page but the null one is handed out before there's no room" {
