@@ -68,9 +68,11 @@
 - Growth continues the range's last page, with its protection, name and sharing. The added pages are
   zeros if that was mapped from zeros. Otherwise they're its file's next pages, as if newly mapped,
   even if it has been stored to or they're past the file's end.
-- A remap that may go anywhere only moves to pages that were unmapped before the call. If any gap has
-  12 KiB to spare, the first page lines up with its file, or if it was mapped from zeros, keeps its
-  place within a host page. The page at address 0 isn't part of any gap.
+- Mapping a file anywhere lines it up whenever some gap allows that. The page at address 0 isn't part
+  of any gap.
+- A remap that may go anywhere only moves to pages that were unmapped before the call. Its first page
+  lines up with its file whenever some gap allows that. If that page was mapped from zeros, it keeps
+  its place within a host page if any gap has 12 KiB to spare.
 - A remap gives the first of these refusals that applies: misaligned, bad size, out of range,
   overlapping, not mapped, no room. Growth in place past the end of the address space has no room.
 - The report counts added pages with the mapping that they continue. The pages that one call moves

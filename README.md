@@ -37,7 +37,7 @@ demo/main.stet loads a whole program, with files. Try it with
 | Call | What it does |
 |-|-|
 | `Memory.new(size)` | Makes an address space, of 4 GiB by default. Empty, it takes well under 1 MB of real memory. The size has to be a multiple of 4 KiB. |
-| `map(size, protection, source, name)` | Maps at an address that suits the host, and returns it. |
+| `map(size, protection, source, name)` | Maps at an address that suits the host, and returns it. A file lines up if any gap allows that. |
 | `map_at(address, size, protection, source, name)` | Maps over whatever is there, like `MAP_FIXED`. |
 | `unmap(address, size)`, `protect(address, size, protection)` | Like `munmap` and `mprotect`. |
 | `remap(address, old_size, new_size, placement)` | Grows, shrinks or moves mapped pages, like `mremap`, and returns their address. |
@@ -69,7 +69,7 @@ bytes, protection, name, sharing and place in its file.
 | Placement | Where the range goes |
 |-|-|
 | `:in_place` (the default) | It never moves. Growth has `:no_room` unless the added pages are unmapped and in the address space. |
-| `:anywhere` | It stays in place if it can. Otherwise it moves to a gap, lined up with its file if there's room for that, and never to address 0. |
+| `:anywhere` | It stays in place if it can. Otherwise it moves to a gap, lined up with its first page's file if any gap allows that, and never to address 0. |
 | `:at(address)` | It always moves, and replaces whatever is there. It's refused as `:overlapping` if the two ranges share a small page. |
 
 ### Closing files

@@ -1,12 +1,14 @@
 // The gaps of an address space that has many, in trees.
 
 import sorted { SortedMap, SortedSet }
-import ./sizes { Measure, Pages }
+import ./sizes { Measure, Pages, Place, parts_per_host_page, place_of }
 
 // Gaps never touch each other. Each set pairs a measure of a gap with that gap's first page.
 pub type GapTree {
   ends: SortedMap<Int, Int> = SortedMap(),
-  by_size: SortedSet<(Int, Int)> = SortedSet(),
+
+  // There's one for each place that a gap can start at.
+  by_size: [SortedSet<(Int, Int)>; 4] = [SortedSet(), SortedSet(), SortedSet(), SortedSet()],
   by_whole_host_pages: SortedSet<(Int, Int)> = SortedSet(),
 }
 
@@ -18,11 +20,25 @@ pub fn GapTree.of(gaps: [Pages]) -> GapTree {
 
 // The smallest gap that's large enough, and the lowest if there are several.
 pub fn GapTree.best_fit(self, measure: Measure, needed: Int) -> Pages? {
-  measured = if measure is :small_pages { @by_size } else { @by_whole_host_pages }
-  for (_, first) in measured.iter().at_least((needed, 0)) {
-    return Pages { first, end: @ends.get(first) else panic("every measured gap has an end") }
+  if measure is :small_pages { return @smallest_with(_ => needed) }
+  (_, first) = try least(@by_whole_host_pages, needed)
+  Pages { first, end: @ends.get(first) else panic("every measured gap has an end") }
+}
+
+// The same, where how many small pages a gap needs depends on the place that it starts at.
+pub fn GapTree.smallest_with(self, needed: fn(Place) -> Int) -> Pages? {
+  var best: (Int, Int)? = none
+  for place in 0..parts_per_host_page {
+    found = least(@by_size[place], needed(place)) else continue
+    best = min(best else found, found)
   }
 
+  (count, first) = try best
+  Pages { first, end: first + count }
+}
+
+fn least(measured: SortedSet<(Int, Int)>, needed: Int) -> (Int, Int)? {
+  for found in measured.iter().at_least((needed, 0)) { return found }
   none
 }
 
@@ -56,12 +72,12 @@ pub fn GapTree.last_before(self, page: Int) -> Pages? {
 fn GapTree.add(edit self, gap: Pages) {
   if gap.count() <= 0 { return }
   _ = @ends.put(gap.first, gap.end)
-  _ = @by_size.add((gap.count(), gap.first))
+  _ = @by_size[place_of(gap.first)].add((gap.count(), gap.first))
   _ = @by_whole_host_pages.add((gap.measure(:whole_host_pages), gap.first))
 }
 
 fn GapTree.remove(edit self, gap: Pages) {
   _ = @ends.remove(gap.first)
-  _ = @by_size.remove((gap.count(), gap.first))
+  _ = @by_size[place_of(gap.first)].remove((gap.count(), gap.first))
   _ = @by_whole_host_pages.remove((gap.measure(:whole_host_pages), gap.first))
 }

@@ -1,7 +1,7 @@
 // The unmapped runs of an address space, and the choice of where a new mapping goes.
 
 import ./gap_tree { GapTree }
-import ./sizes { Measure, Pages, parts_per_host_page }
+import ./sizes { Measure, Pages, Place, pages_until, parts_per_host_page }
 
 // Most programs have few gaps, and a short list is several times faster than the trees.
 const max_listed = 64
@@ -18,8 +18,9 @@ pub fn Gaps.new(page_count: Int) -> Gaps {
 }
 
 // Finds room for some pages, the first of which would like to be at `place` in its host page. It
-// prefers host pages that nothing else uses, but returns none only if no gap is large enough.
-pub fn Gaps.find(self, count: Int, place: Int) -> Int? {
+// prefers host pages that nothing else uses, but returns none only if no gap is large enough. A
+// file's pages get that place if any gap allows it, since they'd have to be copied otherwise.
+pub fn Gaps.find(self, count: Int, place: Place, is_file: Bool) -> Int? {
   host_pages = (place + count).ceil_div(parts_per_host_page)
   if @best_fit(:whole_host_pages, host_pages) is some(ideal) {
     return ideal.first.round_up(parts_per_host_page) + place
@@ -27,8 +28,13 @@ pub fn Gaps.find(self, count: Int, place: Int) -> Int? {
 
   roomy = @best_fit(:small_pages, count + parts_per_host_page - 1)
   gap = try (roomy else @best_fit(:small_pages, count))
-  aligned = gap.first + (place - gap.first).floor_mod(parts_per_host_page)
-  if aligned + count <= gap.end { aligned } else { gap.first }
+  aligned = gap.first + pages_until(place, gap.first)
+  if aligned + count <= gap.end { return aligned }
+  if is_file and @best_fit_at(place, count) is some(other) {
+    return other.first + pages_until(place, other.first)
+  }
+
+  gap.first
 }
 
 pub fn Gaps.has_any(self, pages: Pages) -> Bool {
@@ -73,6 +79,16 @@ inline fn Gaps.best_fit(self, measure: Measure, needed: Int) -> Pages? {
 
       best
     }
+  }
+}
+
+// The same, of the gaps that have room for some pages that start at a place.
+fn Gaps.best_fit_at(self, place: Place, count: Int) -> Pages? {
+  match @store {
+    :tree(tree) => tree.smallest_with(start => count + pages_until(place, start))
+    :list(gaps) => gaps
+      .filter(gap => gap.count() >= count + pages_until(place, gap.first))
+      .min_by(gap => gap.count())
   }
 }
 

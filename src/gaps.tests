@@ -6,6 +6,7 @@ data Change { from: PageNumber, to: PageNumber, is_release: Bool }
 test "room is found whenever there is some, in host pages of its own if possible" (
   changes: List<Change>,
   is_tree: Bool,
+  is_file: Bool,
 ) {
   var gaps = if is_tree { gaps_in_tree(24) } else { Gaps.new(24) }, is_free = [true; 24]
   for change in changes {
@@ -29,13 +30,14 @@ test "room is found whenever there is some, in host pages of its own if possible
         first % 4 == place and not is_free[first - place..(first + count).round_up(4)].has(false)
       })
 
-      match gaps.find(count, place) {
+      match gaps.find(count, place, is_file) {
         some(found) => expect fitting.has(found) and (ideal.is_empty() or ideal.has(found))
         none => expect fitting.is_empty()
       }
 
-      if fitting.any(first => [1, 2, 3].all(spare => fitting.has(first + spare))) {
-        expect gaps.find(count, place) is some(found) and found % 4 == place
+      is_roomy = fitting.any(first => [1, 2, 3].all(spare => fitting.has(first + spare)))
+      if is_roomy or (is_file and fitting.any(first => first % 4 == place)) {
+        expect gaps.find(count, place, is_file) is some(found) and found % 4 == place
       }
     }
   }
@@ -54,8 +56,9 @@ test "the list chooses what the trees do, before and after it's outgrown" (seed:
       plain.occupy(pages)
     }
 
-    (count, place) = (1 + rng.below(40), rng.below(4))
-    expect gaps.find(count, place) == plain.find(count, place)
+    (count, place, is_file) = (1 + rng.below(40), rng.below(4), rng.chance(0.5))
+    expect gaps.find(count, place, is_file) == plain.find(count, place, is_file)
+    expect gaps.best_fit_at(place, count) == plain.best_fit_at(place, count)
   }
 }
 

@@ -83,8 +83,8 @@ pub fn Memory.new(size: Size = 1 << 32) -> Memory {
   }
 }
 
-// Maps zeros or a file wherever there's room, like mmap, and returns the address. Unless the
-// address space is crowded, the mapping is aligned with its file and has its host pages to itself.
+// Maps zeros or a file wherever there's room, like mmap, and returns the address. The mapping is
+// aligned with its file if any gap allows that, and has its host pages to itself if there's room.
 pub fn Memory.map(
   edit self,
   size: Int,
@@ -116,8 +116,8 @@ pub fn Memory.map(
   if source.file() is some(file) { @check_open(file) }
   check_offset(source.offset())
   if size <= 0 { fail :bad_size }
-  place = page_of(source.offset()) % parts_per_host_page
-  first = @gaps.find(size.ceil_div(small_page_size), place) else fail :no_room
+  (count, place) = (size.ceil_div(small_page_size), place_of(page_of(source.offset())))
+  first = @gaps.find(count, place, is_file: source is not :zeros) else fail :no_room
   address = first * small_page_size
   @map_at(address, size, protection, source, name)
   address

@@ -100,14 +100,15 @@ fn Memory.find_room(self, from: Pages, count: Int, placement: Placement) -> Page
   }
 
   if placement is not :anywhere { return none }
-  first = try @gaps.find(count, @best_place_for(from.first))
+  first = try @find_gap_for(from.first, count)
   Pages { first, end: first + count }
 }
 
 // A file's page would like to line up with its file, and a page of zeros to keep its place.
-fn Memory.best_place_for(self, page: Int) -> Place {
+fn Memory.find_gap_for(self, page: Int, count: Int) -> Int? {
   mapping = @mappings.get(@table.mapping_of(page))
-  place_of(if mapping.file is none { page } else { page + mapping.shift })
+  is_file = mapping.file is not none
+  @gaps.find(count, place_of(if is_file { page + mapping.shift } else { page }), is_file)
 }
 
 // The gaps answer without a look at each page, but they leave out the one at address 0.

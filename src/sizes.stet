@@ -62,6 +62,9 @@ pub fn Pages.shifted(self, distance: Int) -> Pages {
   Pages { first: @first + distance, end: @end + distance }
 }
 
+// How many pages come before the first that's at a place in its host page.
+pub inline fn pages_until(place: Place, page: Int) -> Int { place_of(place - page) }
+
 pub type Measure = small_pages | whole_host_pages
 
 pub inline fn Pages.measure(self, measure: Measure) -> Int {
