@@ -11,6 +11,15 @@ spec fn Memory.keeps_files_in_use(self, before: Memory) -> Bool {
   }
 }
 
+// Each file that was open before a call is still open, with the size and the bytes that it had.
+spec fn Memory.keeps_open_files(self, before: Memory) -> Bool {
+  every file: FileId {
+    if before.file_ids.is_open(file) {
+      @file_ids.is_open(file) and @host.keeps_bytes_of(before.host, file.inode)
+    }
+  }
+}
+
 // Nothing has changed but files that are closed and have no page.
 spec fn Memory.has_only_removed_unused(self, before: Memory) -> Bool {
   identical(self, Memory { ..before, host: @host, table: @table })

@@ -61,6 +61,12 @@ pub type Memory {
   claim every pub method {
     if (old self).is_settled() { @is_settled() }
   }
+  // A file stays open until it's closed.
+  claim every pub method except [close_file] {
+    every file: FileId {
+      if (old @file_ids).is_open(file) { @file_ids.is_open(file) }
+    }
+  }
   // A closed file's id stays closed.
   claim every pub method {
     every file: FileId {
@@ -102,6 +108,7 @@ pub fn Memory.map(
   }
 
   claim if (old self).is_settled() and (old self).has_true_copies() { @has_true_copies() }
+  claim if (old self).is_settled() { @keeps_open_files(old self) }
   claim if (old self).is_settled() and succeeds {
     @keeps_used_bytes_outside(old self, result, size)
       and (source is not :zeros or @has_zeros(result, result + size))
@@ -148,6 +155,7 @@ pub fn Memory.map_at(
   claim if succeeds { @table.keeps_neighbors(old @table, address, size) }
   claim if (old self).is_settled() and (old self).has_true_copies() { @has_true_copies() }
   claim if (old self).is_settled() { @keeps_used_bytes_outside(old self, address, size) }
+  claim if (old self).is_settled() { @keeps_open_files(old self) }
   claim every page: Int {
     if succeeds and address <= page * 4096 < address + size {
       (old self).is_new_page(@table.get(page), protection, by_inode(source), page * 4096 - address)
@@ -280,6 +288,7 @@ pub fn Memory.unmap(edit self, address: Int, size: Int) fails Refusal {
   claim if succeeds { @table.keeps_neighbors(old @table, address, size) }
   claim if (old self).is_settled() and (old self).has_true_copies() { @has_true_copies() }
   claim if (old self).is_settled() { @keeps_used_bytes_outside(old self, address, size) }
+  claim if (old self).is_settled() { @keeps_open_files(old self) }
   claim every page: Int {
     if succeeds and address <= page * 4096 < address + size { @table.get(page) is none }
   }
@@ -345,6 +354,7 @@ pub fn Memory.protect(edit self, address: Int, size: Int, protection: Protection
   claim @table.keeps_neighbors(old @table, address, size)
   claim if (old self).is_settled() and (old self).has_true_copies() { @has_true_copies() }
   claim if (old self).is_settled() { @keeps_bytes_outside(old self, address, 0) }
+  claim if (old self).is_settled() { @keeps_open_files(old self) }
   claim every page: Int {
     was = (old @table).get(page)
     if is_valid and address <= page * 4096 < address + size {

@@ -26,7 +26,10 @@ pub fn Memory.remap(
     expected is none and suits_placement(result, address, placement)
   }
 
-  claim if (old self).is_settled() { @keeps_files_in_use(old self) }
+  claim if (old self).is_settled() {
+    @keeps_files_in_use(old self) and @keeps_open_files(old self)
+  }
+
   claim if (old self).is_settled() and (old self).has_true_copies() { @has_true_copies() }
   claim if (old self).is_settled() and succeeds {
     @has_remapped(old self, pages_of(address, old_size), pages_of(result, new_size))
