@@ -50,6 +50,28 @@ test "giving pages back one at a time disturbs no other, and nor does using thei
   expect memory.report().losses.is_empty()
 }
 
+test "a range's bookkeeping is used again elsewhere without its pages, and disturbs no other" {
+  var memory = Memory.new()
+  for job in 0..100 {
+    start = job << 20
+    memory.map_at(start, 0x8000, read_write)
+    expect memory.load8(start + 0x7fff) == 0
+    expect memory.load8(start + 0xfffff) fails Fault { cause: :unmapped, .. }
+    memory.map_at(start + 0xff000, 0x1000, read_write)
+    memory.store8(start + 0x7fff, u8(job))
+    memory.unmap(start, 1 << 20)
+
+    // Some ranges are in use again by the time that they would have been taken.
+    if job % 3 == 0 {
+      memory.map_at(start, 0x1000, read_write)
+      memory.store8(start, u8(job))
+    }
+  }
+
+  for job in 0..100 by 3 { expect memory.load8(job << 20) == job }
+  expect memory.report().losses.size == 34
+}
+
 test "code and data in one host page keep their own rights" {
   var memory = small_memory(), instruction = [u8(0); 2]
   memory.map_at(0x4000, 0x1000, read_execute)
