@@ -1,15 +1,13 @@
 # Notes
 
 ## Open questions about the spec
-- **What happens to the mappings of a file that's closed?** The ticket says that closing is never
-  refused, and none of its cases closes a mapped file. Here the mappings carry on, as on Linux, since
-  rule 1 asks for that. The price is that one mapped page keeps all of its file's memory, even if it's
-  past the end or has had a private store, because a remap can still grow it.
 - **May a resize take time for an awkward copy of another page in the same block?** When it gives an
   aligned shared mapping its fast stores, or takes them away, the block's copies become stale or stop
   being so. They have to be planned again for rule 1, so here they cost that resize some time.
 - **What was a moved mapping made of?** If one remap moves pages of a mapping that has others' pages
   between them, it's taken to be made of the file's pages in between too, as it was before the move.
+- **Which file does a moved range line up with, if it spans several mappings?** Here its first page
+  decides. A range that starts with zeros is placed as zeros are, even if a file's pages follow.
 
 ## Rules that must always hold
 1. The program sees exactly the bytes and faults that it would on a small-page machine.
@@ -31,6 +29,7 @@
 14. Closing one file changes no other file.
 15. No file offset or size stops the run, and a call that's refused for one changes nothing.
 16. Using memory again never changes a byte that the program can reach.
+17. A file stays open until it's closed.
 
 ## Other rules
 - The small-page machine is Linux on x86 with 4 KiB pages, also where POSIX leaves the choice open.
@@ -46,6 +45,7 @@
   the mapping. Its first write, by any route, is seen at once by every mapping that follows it. A
   block that's cut off is a hole if the file grows again, but one that was written with zeros isn't.
 - A long `write` that faults stores nothing, though a real string instruction would leave some bytes.
+- A long `write` stops all its private pages following their files before it stores any byte.
 - A host page where a shared and a private mapping meet may be a copy, even if both are aligned.
 - A host page goes straight through when all its parts that have bytes are private and line up with
   one block of a sealed file, whatever calls mapped them and whatever was there before. Once the
@@ -62,6 +62,8 @@
 - Shrinking a file discards the private pages past its new end, even those that were written.
 - `map` never returns address 0, but `map_at` may use it. Its addresses aren't those that Linux
   would choose.
+- A small mapping that's made anywhere has a host page to itself while there's room, so it can use
+  four times its size in addresses and memory.
 - The report leaves out an access that would fault anyway, so it never names a guard page.
 - A remap's old range may be part of a mapping, or span several, even where Linux would refuse that.
   All of it has to be mapped, even a tail that's about to be cut.
@@ -84,8 +86,11 @@
 - Closing an open file is never refused, and takes time for that file alone.
 - Every call that's passed a closed file's id is refused as closed, before any other refusal, and even
   for a read or a write of no bytes.
-- A closed file's mappings keep their bytes, faults, sharing and fast paths. They can still be
-  protected, moved and grown, and a sealed file's shared pages still can't be made writable.
+- A closed file's mappings carry on, with their bytes, faults, sharing and fast paths. They can still
+  be protected, moved and grown, and a sealed file's shared pages still can't be made writable. One
+  page may keep all of the file's memory, even if it's past the end or has had a private store.
+- An id from another address space may be taken for one of this one's files, so the caller must keep
+  them apart.
 - A file's memory and its bookkeeping are used again, for other files and pages, as soon as it's
   closed and no page that was mapped from it is left.
 - Reading, writing or mapping a file at an offset below 0 or above 2^56 is refused for its offset,
@@ -95,5 +100,7 @@
   to since, whatever was there before.
 - A mapping costs a resize no time unless it was made of, or grown over, a page that the resize
   touches. The open questions have two cases at the edge of this.
+- A call on a page of a writable file may take longer for each awkward mapping of that page.
 - An unmapped range's bookkeeping is used again anywhere, though 8 bytes may stay for each host page.
+  It's given up a MiB of addresses at a time, once nothing is mapped there.
 - Unmapping and the report take time for what's mapped, however large the range or the address space.

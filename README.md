@@ -52,8 +52,7 @@ demo/main.stet loads a whole program, with files. Try it with
 A protection gives the rights to load, store and fetch, and the right to store brings the right to
 load. A source is `:zeros` (the default), `:private(file, offset)` or `:shared(file, offset)`. An
 access fails with a `Fault` where a real machine would raise a signal, and the other calls fail with
-a `Refusal` where it would return an error. A file's id only has a meaning in the address space that
-returned it.
+a `Refusal` where it would return an error.
 
 A file's offsets and its size go from 0 to 2^56. Any other offset is refused as `:bad_offset`, even
 for no bytes, and any other size as `:bad_size` or `:file_too_large`. Only `:closed_file` comes before
@@ -79,7 +78,21 @@ its id is refused as `:closed_file`, before any other refusal. No later file get
 
 As on Linux, pages that were mapped from the file keep their bytes and their sharing, and can still be
 protected, moved and grown. The file's memory is used again once it's closed and its last page is
-unmapped or replaced. Until then, one page keeps all of it.
+unmapped or replaced.
+
+### Limits
+
+- **A closed file.** Its mappings carry on, and one page may keep all of its memory, even a page that's
+  past the end or has had a private store.
+- **Files' ids.** An id from another address space isn't always refused, and may be taken for one of
+  this one's files. The caller has to keep them apart.
+- **Awkward mappings.** A call on a page of a writable file may take longer for each awkward mapping
+  of that page, since each has a copy to keep up.
+- **Long writes.** A `write` stops all its private pages following their files before it stores any
+  byte. So if it crosses a shared view of a file's page and then a private one, the private one
+  doesn't show what was stored through the other, as it would after `rep movsb`.
+- **Small mappings.** `map` gives each a host page to itself while there's room. So one of 4 KiB can
+  use 16 KiB of addresses, and as much memory once it's stored to.
 
 ## Reading the report
 
@@ -185,15 +198,21 @@ just the right ones, is only tested.** So are a run's time and peak memory.
   step that puts bytes in a file changes only those, so the rest of a hole is still zeros, and other
   files and mappings of zeros are as they were. That it's given the right bytes and offset is only
   tested.
-- **Closing (13, 14).** Closing an open file succeeds, and its id is never open again. `map`, `map_at`
+- **Offsets (15).** For an open file, `read_file`, `write_file`, `map` and `map_at` are refused for
+  their offset exactly when it's below 0 or above 2^56. `resize_file` is refused as too small or too
+  large exactly when its size is. A refused call on a file changes nothing. That no offset or size
+  makes a call panic is only tested.
+- **Closing (13, 14, 17).** Closing an open file succeeds, and its id is never open again. `map`, `map_at`
   and the calls on a file are refused as closed exactly when its id isn't open, whatever else is
   wrong, and then change nothing. Closing a file closes no other, and changes no page and no file.
-  That no other call closes a file is only tested.
-- **The host's memory.** Memory that belongs to a file or to a host page is never free, and never
+  No other call closes a file. `map`, `map_at`, `unmap`, `protect` and `remap` keep the size and the
+  bytes of every file that was open before them.
+- **The host's memory (16).** Memory that belongs to a file or to a host page is never free, and never
   belongs to a second one. A page keeps its bytes when it gets memory of its own. A page that goes
   straight through only borrows its file's memory, and that it never shows freed memory is only tested.
+  Freeing a host page's zeros, or an unmapped range's bookkeeping, changes no page that's left.
 
-Where a rule says that no file changes, it leaves out one that's closed and has no page left. Where
+Where a rule says that no file changes, it leaves out one that was closed and has no page left. Where
 it says that a page is as it was, a private page of a sealed file may have become the program's own,
 with the same bytes and faults.
 
@@ -218,8 +237,9 @@ says what holds between calls.
   resize finds every mapping, and keeps its neighbors' stores.
 - That a store is counted against a host page only if there was one, and for no longer than NOTES.md
   says.
-- Which address `map` chooses, that it's free, and when there's no room. Which refusal a call gives,
-  apart from a closed file's and a remap's first four.
+- Which address `map` chooses, that it's free and lines up if it can, and when there's no room.
+- Which refusal a call gives, apart from a closed file's, those for a file's offset or new size, and a
+  remap's first four.
 - That a remap finds out whether its old range is all mapped, and whether there's room. That growth in
   place and a move anywhere only use unmapped pages, and which address the latter chooses. Whether
   growth adds zeros or a file's pages.
@@ -233,7 +253,9 @@ says what holds between calls.
   copies of files are fast, unless the copy is stale. test/few_stores.stet times the loads from a
   page that has had eight stores.
 - That memory is used again, and that a call on a few pages doesn't slow down among many other
-  mappings, blocks or files (test/crowds.stet).
+  mappings, blocks or files (test/crowds.stet, test/appending.stet).
+- That a host page of unused zeros takes no memory (test/given_back.stet), and that unmapped addresses
+  cost little memory and no time (test/large_space.stet, test/empty_space.stet).
 
 Indexes and arithmetic that the compiler couldn't prove are checked at run time.
 
