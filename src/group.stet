@@ -201,7 +201,6 @@ inline fn Group.unmap(edit self, places: Places) {
 
   claim if @mapped() == 0 { @has_pages_of(empty_group) }
 
-  proof clears_one_flag(@flags, :is_mapped, places)
   @flags &= ~flag_at(:is_mapped, places)
 
   // This lets the table use the group again at another address.

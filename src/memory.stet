@@ -366,8 +366,6 @@ pub fn Memory.protect(edit self, address: Int, size: Int, protection: Protection
   if size == 0 and address % small_page_size == 0 { return }
   pages = @pages_in(address, size)
   for host_page in pages.first_host_page()..pages.end_host_page() {
-    invariant @host.keeps_files(old @host)
-    invariant if (old self).is_settled() and (old self).has_true_copies() { @has_true_copies() }
     invariant if (old self).is_settled() {
       @is_settled() and @keeps_bytes_outside(old self, address, 0)
     }

@@ -37,9 +37,7 @@ pub type PageTable {
 
 pub fn PageTable.new(host_page_count: Size) -> PageTable {
   chunks: List<Chunk?> = List.filled(host_page_count.ceil_div(chunk_size), none)
-  prove every file: Inode { pages_from(chunks, file, chunks.size * chunk_size) == 0 } by {
-    counts_every_group(chunks, file, chunks.size * chunk_size)
-  }
+  prove every file: Inode { pages_from(chunks, file, chunks.size * chunk_size) == 0 }
 
   PageTable { chunks }
 }

@@ -212,7 +212,6 @@ proof fn completes_remap(before: Memory, placed: Memory, after: Memory, from: Pa
     if to.first <= page < end { after.has_moved_page(before, page - distance, page) }
   } by {
     prove placed.has_moved_page(before, page - distance, page)
-    prove after.keeps_page(placed, page)
   }
 
   spec last = before.page_at(from.end - 1)

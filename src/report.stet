@@ -75,7 +75,6 @@ fn Memory.add_losses(self, edit losses: Losses, host_page: Int, group: Group, ch
       }
 
       lost = checked_by_reason[Int(reason)]
-      proof rights_at_place(lost, place)
       if (lost & all_rights_at(only_place(place))) != 0 {
         @add_loss(edit losses, host_page, place, reason, lost)
       }

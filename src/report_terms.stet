@@ -96,8 +96,3 @@ proof fn adds_rights(rights: PartRights, added: PartRights, kind: Access) {
         or (access == kind and part_has_right(added, place, access)))
   }
 }
-
-proof fn rights_at_place(rights: PartRights, place: Place) {
-  claim ((rights & all_rights_at(only_place(place))) != 0)
-    == any access: Access { part_has_right(rights, place, access) }
-}

@@ -143,7 +143,6 @@ inline fn free_if_blank(edit host: Host, host_page: Size, group: Group, fresh: P
   }
 
   proof places_describe_parts(group)
-  proof places_without(group.own(), fresh)
 
   // A page that keeps none of its bytes is about to be started afresh anyway.
   kept = group.own() & ~fresh
