@@ -202,15 +202,16 @@ just the right ones, is only tested.** So are a run's time and peak memory.
   their offset exactly when it's below 0 or above 2^56. `resize_file` is refused as too small or too
   large exactly when its size is. A refused call on a file changes nothing. That no offset or size
   makes a call panic is only tested.
-- **Closing (13, 14, 17).** Closing an open file succeeds, and its id is never open again. `map`, `map_at`
-  and the calls on a file are refused as closed exactly when its id isn't open, whatever else is
-  wrong, and then change nothing. Closing a file closes no other, and changes no page and no file.
+- **Closing (13, 14, 17).** Closing an open file succeeds, and its id is never open again. `map`,
+  `map_at` and the calls on a file are refused as closed exactly when its id isn't open, whatever else
+  is wrong, and then change nothing. Closing a file closes no other, and changes no page and no file.
   No other call closes a file. `map`, `map_at`, `unmap`, `protect` and `remap` keep the size and the
   bytes of every file that was open before them.
 - **The host's memory (16).** Memory that belongs to a file or to a host page is never free, and never
   belongs to a second one. A page keeps its bytes when it gets memory of its own. A page that goes
-  straight through only borrows its file's memory, and that it never shows freed memory is only tested.
-  Freeing a host page's zeros, or an unmapped range's bookkeeping, changes no page that's left.
+  straight through only borrows its file's memory, and that it never shows freed memory is only
+  tested. Freeing a host page's zeros, or an unmapped range's bookkeeping, changes no page that's
+  left.
 
 Where a rule says that no file changes, it leaves out one that was closed and has no page left. Where
 it says that a page is as it was, a private page of a sealed file may have become the program's own,
