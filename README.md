@@ -176,7 +176,7 @@ just the right ones, is only tested.** So are a run's time and peak memory.
   any page outside the two ranges. In place or at a given address, it returns that address. That a
   range which moves anywhere lands in the address space, clear of its old pages, is checked on every
   call.
-- **Refused remaps (12).** A refused remap changes nothing. It's refused as misaligned, for its size,
+- **Refused remaps (11).** A refused remap changes nothing. It's refused as misaligned, for its size,
   as out of range or as overlapping exactly when it should be, in that order. When it's refused as not
   mapped or for lack of room is only tested.
 - **The fast path (3, 4).** An access to a host page is fast only if all four parts permit it. It's
@@ -198,16 +198,16 @@ just the right ones, is only tested.** So are a run's time and peak memory.
   step that puts bytes in a file changes only those, so the rest of a hole is still zeros, and other
   files and mappings of zeros are as they were. That it's given the right bytes and offset is only
   tested.
-- **Offsets (15).** For an open file, `read_file`, `write_file`, `map` and `map_at` are refused for
+- **Offsets (13).** For an open file, `read_file`, `write_file`, `map` and `map_at` are refused for
   their offset exactly when it's below 0 or above 2^56. `resize_file` is refused as too small or too
   large exactly when its size is. A refused call on a file changes nothing. That no offset or size
   makes a call panic is only tested.
-- **Closing (13, 14, 17).** Closing an open file succeeds, and its id is never open again. `map`,
+- **Closing (12).** Closing an open file succeeds, and its id is never open again. `map`,
   `map_at` and the calls on a file are refused as closed exactly when its id isn't open, whatever else
   is wrong, and then change nothing. Closing a file closes no other, and changes no page and no file.
   No other call closes a file. `map`, `map_at`, `unmap`, `protect` and `remap` keep the size and the
   bytes of every file that was open before them.
-- **The host's memory (16).** Memory that belongs to a file or to a host page is never free, and never
+- **The host's memory (14).** Memory that belongs to a file or to a host page is never free, and never
   belongs to a second one. A page keeps its bytes when it gets memory of its own. A page that goes
   straight through only borrows its file's memory, and that it never shows freed memory is only
   tested. Freeing a host page's zeros, or an unmapped range's bookkeeping, changes no page that's
