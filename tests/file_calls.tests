@@ -1,4 +1,4 @@
-import smallpages { Fault, Source, read_only, read_write }
+import smallpages { Fault, Memory, Source, read_only, read_write }
 import ./helpers { bytes_at, numbered_pages, small_memory }
 
 test "a write to a file shows in its mappings, aligned or not" {
@@ -40,6 +40,13 @@ test "bytes stored after a file's end never become part of it" {
   expect bytes_at(memory, address, 2) == [8, 9]
   memory.resize_file(file, 2)
   expect bytes_at(memory, address, 2) == [8, 0]
+}
+
+test "writing no bytes past a file's end doesn't make it grow" {
+  var memory = Memory.new()
+  file = memory.add_file([0; 0x1000], :writable)
+  memory.write_file(file, 0x8000, [])
+  expect memory.file_size(file) == 0x1000
 }
 
 test "a file can be as large as a Size, and no larger" {

@@ -9,6 +9,10 @@ pub fn bytes_at(memory: Memory, address: Int, size: Size) -> List<u8> {
   buffer
 }
 
+pub fn loads(memory: Memory, addresses: [Int]) -> List<u8> {
+  addresses.map(address => memory.load8(address))
+}
+
 pub fn file_bytes(memory: Memory, file: FileId) -> List<u8> {
   var bytes = List.filled(memory.file_size(file), u8(0))
   _ = memory.read_file(file, 0, edit bytes)

@@ -1,6 +1,6 @@
 import random
 import smallpages { FileId, Memory, Source, read_only, read_write }
-import ./helpers { bytes_at, numbered_pages, small_memory }
+import ./helpers { bytes_at, loads, numbered_pages, small_memory }
 
 test "a file goes straight through at any offset when the address is left open" {
   var memory = small_memory()
@@ -46,6 +46,22 @@ test "zeros take the lowest of the tightest gaps, since they have no file to lin
   } else {
     expect memory.remap(0x20000, 0x8000, 0x9000, :anywhere) == 0x1000
   }
+}
+
+test "a moved range that spans several mappings is placed by its first page" {
+  var memory = small_memory()
+  file = memory.add_file([7; 0x8000], :writable)
+  memory.map_at(0x4000, 0x1000, read_write)
+  memory.map_at(0x5000, 0x1000, read_write, :shared(file, 0))
+  memory.map_at(0x6000, 0x1000, read_write)
+  expect memory.remap(0x4000, 0x2000, 0x5000, :anywhere) == 0x8000
+  expect loads(memory, [0x8000, 0x9000, 0xcfff]) == [0, 7, 7]
+  for address in 0x8000..0xd000 by 0x1000 { expect not memory.is_straight_through(address) }
+}
+
+test "each small mapping gets a host page to itself" {
+  var memory = Memory.new()
+  for expected in [0x4000, 0x8000, 0xc000] { expect memory.map(0x1000, read_write) == expected }
 }
 
 // Few gaps are kept in a list, and many in trees. None has much to spare.

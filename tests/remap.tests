@@ -1,9 +1,5 @@
 import smallpages { Fault, Loss, Memory, Placement, Refusal, no_access, read_only, read_write }
-import ./helpers { failure_of, file_bytes, numbered_pages, small_memory }
-
-fn loads(memory: Memory, addresses: [Int]) -> List<u8> {
-  addresses.map(address => memory.load8(address))
-}
+import ./helpers { failure_of, file_bytes, loads, numbered_pages, small_memory }
 
 // The byte that each of a run of small pages begins with.
 fn first_bytes(memory: Memory, address: Int, count: Size) -> List<u8> {

@@ -1,5 +1,5 @@
-import smallpages { Fault, read_only, read_write }
-import ./helpers { bytes_at, numbered_pages, small_memory }
+import smallpages { Fault, Memory, read_only, read_write }
+import ./helpers { bytes_at, loads, numbered_pages, small_memory }
 
 test "a store to a shared copy reaches the file and the other copies, which still read fast" {
   var memory = small_memory()
@@ -81,4 +81,13 @@ test "a run of stores to a shared copy reaches a copy that's mapped partway thro
 
   expect bytes_at(memory, each(0x5000, 0xa000), 5) == [9, 9, 9, 9, 1]
   expect memory.read_file(file, 0, edit in_file) == 5 and in_file == [9, 9, 9, 9, 1]
+}
+
+test "a long write takes its private pages from their file before it stores any byte" {
+  var memory = Memory.new()
+  file = memory.add_file([0; 0x1000], :writable)
+  memory.map_at(0x4000, 0x1000, read_write, :shared(file, 0))
+  memory.map_at(0x5000, 0x1000, read_write, :private(file, 0))
+  memory.write(0x4800, [7; 0x900])
+  expect loads(memory, [0x4000, 0x4800, 0x5000, 0x50ff, 0x5100, 0x5800]) == [0, 7, 7, 7, 0, 0]
 }
