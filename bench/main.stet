@@ -38,7 +38,7 @@ fn time_accesses() {
     memory.unmap(end - small_page_size, small_page_size)
   }
 
-  time_region("beside a hole", edit memory)
+  time_region("beside an unmapped page", edit memory)
 
   memory.map_at(0, region_size, read_write)
   for address in 0..region_size by small_page_size { memory.store32(address, 1) }
@@ -99,7 +99,7 @@ fn time_many_mappings() {
   })
 
   time("report on the rest", () => {
-    if memory.report().losses.size != page_count / 2 { panic("each mapping is beside a hole") }
+    if memory.report().losses.size != page_count / 2 { panic("each has an unmapped neighbor") }
   })
 }
 

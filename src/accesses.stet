@@ -123,16 +123,8 @@ inline fn Memory.is_immediate(self, address: Int, size: Size, access: Access) ->
   claim if @needs_no_check(address, size, access) { result }
 
   if not (@host.has_page_at(address) and is_in_one_host_page(address, size)) { return false }
-  if @is_open(address, size, access) { return true }
+  if @host.lets_through(address, access) { return true }
   is_in_one_page(address, size) and @passes_check(address, access)
-}
-
-inline fn Memory.is_open(self, address: Int, size: Size, access: Access) -> Bool {
-  claim if result and is_in_one_host_page(address, size) {
-    every at in address..address + size { @is_fast(at, access) }
-  }
-
-  @host.is_open(address, access)
 }
 
 // Checks an access against its small page. The layer keeps the parts' rights in the host's notes,
@@ -355,7 +347,7 @@ inline fn Memory.file_to_use(self, address: Int, access: Access) -> (FilePage, S
   proof places_describe_parts(@table.group(host_page_of(address)))
   prove if @is_settled() { @is_settled_at(host_page_of(address)) }
 
-  if @host.has_page_at(address) and @host.is_open(address, access) { return none }
+  if @host.has_page_at(address) and @host.lets_through(address, access) { return none }
   group = @table.group(host_page_of(address))
   place = place_of(page_of(address))
   sharing: Sharing = if has_place(group.shared(), place) { :shared } else { :private }

@@ -184,7 +184,7 @@ fn Memory.write_through(edit self, original: FilePage, skipped: Int, bytes: [u8]
   claim if (old self).is_settled() { @is_settled() }
 
   was_hole = @host.store_in_file(original.file, original.offset() + skipped, bytes)
-  if was_hole { @remap_block(original.block()) }
+  if was_hole { @show_written_block(original.block()) }
   copies = @aliases.copies_of(original) else return
   for page in copies {
     invariant if (old self).is_settled() { @is_settled() }
@@ -199,7 +199,7 @@ fn Memory.write_through(edit self, original: FilePage, skipped: Int, bytes: [u8]
 }
 
 // Shows a block's new frame in the host pages that went straight through to it as a hole.
-fn Memory.remap_block(edit self, block: Block) {
+fn Memory.show_written_block(edit self, block: Block) {
   claim @host.keeps_file_bytes(old @host) and @host.keeps_own_pages(old @host)
   claim if (old self).is_settled() { @is_settled() }
 
@@ -207,12 +207,12 @@ fn Memory.remap_block(edit self, block: Block) {
   file_pages = Pages { first, end: first + parts_per_host_page }
   for id in @mappings.overlapping(block.file, file_pages) {
     // Only an aligned mapping goes straight through, and it has the block in one host page.
-    @remap_if_hole(@mappings.get(id).pages_showing(file_pages).first_host_page())
+    @refresh_if_hole(@mappings.get(id).pages_showing(file_pages).first_host_page())
   }
 }
 
 // The page may have been mapped over with another hole, and then it shows that one again.
-fn Memory.remap_if_hole(edit self, host_page: Size) {
+fn Memory.refresh_if_hole(edit self, host_page: Size) {
   claim @host.keeps_file_bytes(old @host) and @host.keeps_own_pages(old @host)
   claim if (old self).is_settled() { @is_settled() }
 

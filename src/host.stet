@@ -70,7 +70,7 @@ pub type Host {
   claim every a: Owner, b: Owner {
     a == b or @frame_of(a) is none or @frame_of(a) != @frame_of(b)
   }
-  claim every method except [add_file, bytes, file, frame_bytes] { @keeps_files(old self) }
+  claim every method except [add_file, bytes, file, frame_bytes] { @keeps_seals(old self) }
 
 pub fn Host.new(page_count: Size) -> Host {
   Host { entries: List.filled(page_count, Entry {}), ram: Ram.new() }
@@ -80,14 +80,14 @@ pub fn Host.new(page_count: Size) -> Host {
 pub fn Host.map_zeros(edit self, page: Int) {
   claim every offset: Offset { @byte_at(page, offset) == 0 }
   claim @holding(page) is :zeros
-  claim @keeps_other_bytes(old self, page)
+  claim @keeps_others_and_spares(old self, page)
 
   @replace_entry(page, Entry { tenure: :borrowed })
 }
 
 pub fn Host.unmap(edit self, page: Int) {
   claim @holding(page) is :nothing
-  claim @keeps_other_bytes(old self, page)
+  claim @keeps_others_and_spares(old self, page)
   claim @protection_of(page) == no_access and @notes_of(page) == 0
 
   @replace_entry(page, Entry {})
@@ -108,7 +108,7 @@ pub inline fn Host.retire(edit self, page: Size, labels: Labels) {
   }
 
   claim @holding(page) is :nothing
-  claim @keeps_mapped_bytes(old self, page)
+  claim @keeps_others_except_spares(old self, page)
 
   require @is_clean(page)
 
@@ -145,7 +145,7 @@ pub inline fn Host.map_spare(edit self, page: Size, wanted: Labels, places: Plac
   }
 
   claim @holding(page) is :clean
-  claim @keeps_other_bytes(old self, page)
+  claim @keeps_others_and_spares(old self, page)
 
   (frame, found) = @spares.take_best(page, wanted, places) else (@ram.allocate(), 0)
   spec spare = Owner.spare(@spares.last_slot(page))
@@ -195,7 +195,7 @@ pub fn Host.swap_frames(edit self, page: Int, other: Int) {
 
 pub fn Host.protect(edit self, page: Int, protection: Rights) {
   claim @keeps_contents_at(old self, page)
-  claim @keeps_other_bytes(old self, page)
+  claim @keeps_others_and_spares(old self, page)
   claim @protection_of(page) == protection_with(protection) and @keeps_bytes_at(old self, page)
 
   @entries[page].protect(protection)
@@ -207,7 +207,7 @@ pub inline fn Host.rights(self, page: Int) -> Rights { @entries[page].protection
 
 pub fn Host.set_notes(edit self, page: Int, notes: u16) {
   claim @keeps_contents_at(old self, page)
-  claim @keeps_other_bytes(old self, page)
+  claim @keeps_others_and_spares(old self, page)
   claim @protection_of(page) == (old self).protection_of(page) and @notes_of(page) == notes
   claim @keeps_bytes_at(old self, page)
 
@@ -233,7 +233,7 @@ pub fn Host.mark_clean(edit self, page: Int) {
   claim @keeps_bytes_at(old self, page)
   claim @holding(page)
     == if (old self).has_had_store(page) { :clean } else { (old self).holding(page) }
-  claim @keeps_other_bytes(old self, page)
+  claim @keeps_others_and_spares(old self, page)
   claim @keeps_rights(old self)
 
   if @is_dirty(page) { @entries[page].hold(@entries[page].frame, :clean) }
@@ -266,7 +266,11 @@ pub inline fn Host.allows(self, address: Int, access: Access) -> Bool {
 
 // The test that the host's hardware makes on every access. It passes if the page's protection
 // allows the access, and its frame can be used as it is.
-pub inline fn Host.is_open(self, address: Int, access: Access) -> Bool {
+pub inline fn Host.lets_through(self, address: Int, access: Access) -> Bool {
+  claim every at: Int {
+    if result and host_page_of(at) == host_page_of(address) { @allows(at, access) }
+  }
+
   (@entries[host_page_of(address)].rights & (right_to(access) << 4)) != 0
 }
 
@@ -285,7 +289,7 @@ pub inline fn Host.store_in_place(edit self, address: Int, size: Size, store: fn
   spec page = host_page_of(address)
 
   claim every other: Int { @entry(other) == (old self).entry(other) }
-  claim if @has_had_store(page) { @keeps_other_bytes(old self, page) }
+  claim if @has_had_store(page) { @keeps_others_and_spares(old self, page) }
 
   location = @locate(address)
   store(edit @ram.bytes(location, size))
@@ -331,9 +335,9 @@ pub fn Host.store(edit self, address: Int, bytes: [u8]) {
 
   claim @holding(host_page_of(address))
     == if was is :nothing | :file(:shared) { was } else { :dirty }
-  claim @keeps_other_pages(old self, host_page_of(address))
+  claim @keeps_other_entries(old self, host_page_of(address))
   claim if (old self).holding(host_page_of(address)).is_private() {
-    @keeps_other_bytes(old self, host_page_of(address))
+    @keeps_others_and_spares(old self, host_page_of(address))
   }
 
   claim @keeps_rights(old self)
@@ -356,9 +360,9 @@ pub fn Host.fill(edit self, address: Int, bytes: [u8]) {
   }
 
   claim @holding(host_page_of(address)) == (old self).holding(host_page_of(address)).filled()
-  claim @keeps_other_pages(old self, host_page_of(address))
+  claim @keeps_other_entries(old self, host_page_of(address))
   claim if (old self).holding(host_page_of(address)).is_private() {
-    @keeps_other_bytes(old self, host_page_of(address))
+    @keeps_others_and_spares(old self, host_page_of(address))
   }
 
   claim @keeps_rights(old self)
@@ -388,9 +392,9 @@ pub fn Host.clear(edit self, address: Int, size: Int) {
       == if is_cleared { 0 } else { (old self).byte_at(host_page_of(address), offset) }
   }
 
-  claim @keeps_other_pages(old self, host_page_of(address))
+  claim @keeps_other_entries(old self, host_page_of(address))
   claim if (old self).holding(host_page_of(address)).is_private() {
-    @keeps_other_bytes(old self, host_page_of(address))
+    @keeps_others_and_spares(old self, host_page_of(address))
   }
 
   claim @keeps_rights(old self)
@@ -416,7 +420,7 @@ pub inline fn Host.locate(self, address: Int) -> Location {
 }
 
 fn Host.locate_for_fill(edit self, address: Int) -> Location {
-  claim @keeps_other_bytes(old self, address / host_page_size)
+  claim @keeps_others_and_spares(old self, address / host_page_size)
     and @keeps_bytes_at(old self, address / host_page_size)
 
   page = address / host_page_size
@@ -425,7 +429,7 @@ fn Host.locate_for_fill(edit self, address: Int) -> Location {
 }
 
 fn Host.make_dirty(edit self, page: Int) {
-  claim @keeps_other_bytes(old self, page) and @keeps_bytes_at(old self, page)
+  claim @keeps_others_and_spares(old self, page) and @keeps_bytes_at(old self, page)
 
   if @entries[page].tenure is not :clean { @copy_frame(page) }
   spec clean = self
@@ -435,7 +439,7 @@ fn Host.make_dirty(edit self, page: Int) {
 }
 
 inline fn Host.replace_entry(edit self, page: Int, replacement: Entry) {
-  claim @keeps_other_bytes(old self, page) and @entry(page) == replacement
+  claim @keeps_others_and_spares(old self, page) and @entry(page) == replacement
 
   proved require if replacement.tenure is :clean | :dirty { @is_unowned(replacement.frame) }
 
@@ -452,7 +456,7 @@ inline fn Host.replace_entry(edit self, page: Int, replacement: Entry) {
 // Gives a borrowed page or a private hole a frame of its own, with the same bytes.
 fn Host.copy_frame(edit self, page: Int) {
   claim @keeps_bytes_at(old self, page)
-  claim @keeps_other_bytes(old self, page)
+  claim @keeps_others_and_spares(old self, page)
   claim @keeps_rights(old self)
 
   edit entry = @entries[page]

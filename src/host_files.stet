@@ -35,7 +35,7 @@ pub fn Host.remove_file(edit self, file: Inode) {
   claim every other: Inode { other == file or @keeps_frames_of(old self, other) }
 
   for block in @file(file).frames.keys() {
-    invariant @keeps_files(old self)
+    invariant @keeps_seals(old self)
     invariant every other: Inode { @size_of(other) == (old self).size_of(other) }
     invariant every owner: Owner {
       (owner is :block(of, _) and of == file) or @frame_of(owner) == (old self).frame_of(owner)
@@ -70,7 +70,7 @@ pub fn Host.is_sealed(self, file: Inode) -> Bool { @file(file).mode is :sealed }
 pub fn Host.map_file(edit self, page: Int, file: Inode, block: Int, sharing: Sharing) {
   claim @shows_block(page, file, block)
   claim @holding(page) == :file(sharing)
-  claim @keeps_other_bytes(old self, page)
+  claim @keeps_others_and_spares(old self, page)
 
   @replace_entry(page, match (@file(file).frames.get(block), sharing) {
     (some(frame), :private) => Entry { frame, tenure: :borrowed }
@@ -86,7 +86,7 @@ pub fn Host.file_bytes(self, file: Inode, offset: Int, size: Int) -> [u8] {
 }
 
 // Stores bytes that lie in one block. It doesn't change the file's size. Returns true if the block
-// was a hole, and the caller then has to remap any page that shows it.
+// was a hole, and the caller then has to call `map_file` again for any page that shows it.
 pub fn Host.store_in_file(edit self, file: Inode, offset: Int, bytes: [u8]) -> Bool {
   // No other byte of any file changes, so the rest of a hole is still zeros.
   claim every other: Inode, index: Int, at: Offset {
@@ -131,9 +131,9 @@ pub fn Host.copy_from_file(edit self, file: Inode, offset: Int, address: Int, si
   }
 
   claim @holding(host_page_of(address)) == (old self).holding(host_page_of(address)).filled()
-  claim @keeps_other_pages(old self, host_page_of(address))
+  claim @keeps_other_entries(old self, host_page_of(address))
   claim if (old self).holding(host_page_of(address)).is_private() {
-    @keeps_other_bytes(old self, host_page_of(address))
+    @keeps_others_and_spares(old self, host_page_of(address))
   }
 
   claim @keeps_rights(old self)
@@ -147,7 +147,7 @@ pub fn Host.copy_from_file(edit self, file: Inode, offset: Int, address: Int, si
 }
 
 // Changes a file's size, and zeroes all that follows the shorter of its two ends. The caller has to
-// remap any page whose block is cut off.
+// replace any page whose block is cut off.
 pub fn Host.resize_file(edit self, file: Inode, size: Size) {
   kept = min(size, @file_size(file))
   for block in @file(file).blocks_after(kept) { @release_block(file, block) }

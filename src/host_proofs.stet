@@ -4,13 +4,13 @@ part of host
 
 // A change to one page's memory is seen nowhere else.
 proof fn changes_one_page(before: Host, after: Host, page: Int) {
-  require after.keeps_other_pages(before, page), identical(after.files, before.files)
+  require after.keeps_other_entries(before, page), identical(after.files, before.files)
   require every frame: Frame, offset: Offset {
     after.ram.byte_at(frame, offset) == before.ram.byte_at(frame, offset)
       or after.entry(page).owned_frame() == frame
   }
 
-  claim after.keeps_mapped_bytes(before, page)
+  claim after.keeps_others_except_spares(before, page)
   claim after.has_blank_frame() == before.has_blank_frame()
   claim every slot: Slot, offset: Offset {
     if before.is_true_spare(slot, offset) and after.spares.keeps_slot(before.spares, slot) {
@@ -19,7 +19,7 @@ proof fn changes_one_page(before: Host, after: Host, page: Int) {
   }
 
   claim if every slot: Slot { after.spares.keeps_slot(before.spares, slot) } {
-    after.keeps_other_bytes(before, page)
+    after.keeps_others_and_spares(before, page)
   }
 
   prove every other: Int {

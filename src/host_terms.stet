@@ -80,7 +80,7 @@ pub spec fn Host.keeps_rights(self, before: Host) -> Bool {
   every page: Int { @keeps_rights_at(before, page) }
 }
 
-pub spec fn Host.keeps_other_pages(self, before: Host, page: Int) -> Bool {
+pub spec fn Host.keeps_other_entries(self, before: Host, page: Int) -> Bool {
   every other: Int { other == page or @entry(other) == before.entry(other) }
 }
 
@@ -165,7 +165,7 @@ pub spec fn Host.has_no_frames(self, file: Inode) -> Bool {
 
 // Some files may have lost their blocks, but no page has changed and no spare has been spoiled.
 pub spec fn Host.has_only_removed_files(self, before: Host) -> Bool {
-  @keeps_files(before)
+  @keeps_seals(before)
     and @keeps_holes(before)
     and (@has_true_spares() or not before.has_true_spares())
     and every page: Int {
@@ -173,9 +173,10 @@ pub spec fn Host.has_only_removed_files(self, before: Host) -> Bool {
     }
 }
 
-// No file has changed or moved, and nor has any other page that has memory of its own.
-pub spec fn Host.keeps_mapped_bytes(self, before: Host, page: Int) -> Bool {
-  @keeps_other_pages(before, page)
+// No file has changed or moved, and nor has any other page that has memory of its own. The spares
+// may have.
+pub spec fn Host.keeps_others_except_spares(self, before: Host, page: Int) -> Bool {
+  @keeps_other_entries(before, page)
     and @keeps_file_bytes(before)
     and @keeps_blocks(before)
     and every other: Int {
@@ -183,9 +184,9 @@ pub spec fn Host.keeps_mapped_bytes(self, before: Host, page: Int) -> Bool {
     }
 }
 
-// Nor has any spare been spoiled.
-pub spec fn Host.keeps_other_bytes(self, before: Host, page: Int) -> Bool {
-  @keeps_mapped_bytes(before, page) and (@has_true_spares() or not before.has_true_spares())
+// The same, and no spare has been spoiled either.
+pub spec fn Host.keeps_others_and_spares(self, before: Host, page: Int) -> Bool {
+  @keeps_others_except_spares(before, page) and (@has_true_spares() or not before.has_true_spares())
 }
 
 // Each page that didn't show a file is as it was.
@@ -239,7 +240,8 @@ pub spec fn Host.has_sealed(self, file: Inode) -> Bool { @files.get(u32(file))?.
 
 pub spec fn Host.size_of(self, file: Inode) -> Int { @files.get(u32(file))?.size else 0 }
 
-pub spec fn Host.keeps_files(self, before: Host) -> Bool {
+// The same files are sealed.
+pub spec fn Host.keeps_seals(self, before: Host) -> Bool {
   every file: Inode { @has_sealed(file) == before.has_sealed(file) }
 }
 

@@ -190,7 +190,7 @@ inline fn Memory.map_pages(
 
   proved require 0 <= pages.first < pages.end and skipped >= 0
   proved require is_offset(source.offset()) and source.offset() % 4096 == 0
-  claim @host.keeps_files(old @host)
+  claim @host.keeps_seals(old @host)
   claim @table.keeps_neighbors(old @table, address, size)
   claim if (old self).is_settled() and (old self).has_true_copies() { @has_true_copies() }
   claim if (old self).is_settled() {

@@ -52,7 +52,7 @@ test "a uniform page takes loads and fetches at once, and stores after its first
   file = memory.add_file([1; 0x5000], :sealed)
   source = each<Source<FileId>>(:zeros, :private(file, 0), :private(file, 0x1000))
   memory.map_at(0, 0x4000, Protection { ..read_write, can_fetch: true }, source)
-  expect memory.host.is_open(0, :load) and memory.host.is_open(0, :fetch)
+  expect memory.host.lets_through(0, :load) and memory.host.lets_through(0, :fetch)
   for store in stores {
     if store.size == 4 {
       memory.store32(store.at, 9)
@@ -60,7 +60,7 @@ test "a uniform page takes loads and fetches at once, and stores after its first
       memory.write(store.at, List.filled(store.size, u8(9)))
     }
 
-    expect Access.all.all(access => memory.host.is_open(0, access))
+    expect Access.all.all(access => memory.host.lets_through(0, access))
   }
 }
 

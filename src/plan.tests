@@ -28,7 +28,7 @@ test "a mixed page allows only what all of its parts do" {
   expect obstacle(parts, false, each(Access.store, Access.fetch)) == :mixed_protections
 }
 
-test "a page with a hole stays mapped, and allows nothing" {
+test "a page with an unmapped part stays mapped, and allows nothing" {
   var parts = [own(read_write); 4]
   parts[each(0..4)] = none
   expect plan_for(parts, false).backing is not :nothing

@@ -64,7 +64,7 @@ proof fn fills_own_page(before: Memory, after: Memory, page: Int) {
 
   require before.is_settled(), before.is_own(page)
   require identical(after, Memory { ..before, host: after.host })
-  require after.host.keeps_other_bytes(before.host, host_page),
+  require after.host.keeps_others_and_spares(before.host, host_page),
     after.host.keeps_rights_at(before.host, host_page)
   require after.host.holding(host_page) == before.host.holding(host_page).filled()
   require every offset: Offset {

@@ -59,7 +59,7 @@ proof fn copy_has_a_frame(memory: Memory, host_page: Int, place: Place) {
 
 // A change to one host page leaves the others no worse off.
 proof fn leaves_other_pages(before: Memory, after: Memory, host_page: Int) {
-  require after.host.keeps_mapped_bytes(before.host, host_page)
+  require after.host.keeps_others_except_spares(before.host, host_page)
   require every other: Int {
     other == host_page
       or (after.table.group(other) == before.table.group(other)
@@ -159,7 +159,7 @@ proof fn stays_settled(before: Memory, after: Memory, host_page: Int) {
   spec (was, now) = (before.host.holding(host_page), after.host.holding(host_page))
 
   require identical(after, Memory { ..before, host: after.host })
-  require after.host.keeps_other_pages(before.host, host_page),
+  require after.host.keeps_other_entries(before.host, host_page),
     after.host.keeps_rights_at(before.host, host_page)
   require now == was or (was.is_private() and now is :dirty)
 

@@ -4,7 +4,7 @@ part of memory
 
 // Changes some of a host page's parts, and settles it.
 inline fn Memory.change_group(edit self, host_page: Size, places: Places, change: Change) {
-  claim @host.keeps_files(old @host)
+  claim @host.keeps_seals(old @host)
   claim if (old self).is_settled() { @is_settled() }
   claim if (old self).is_settled() and (old self).has_true_copies() { @has_true_copies() }
   claim every other: Int {
@@ -84,7 +84,7 @@ inline fn change_parts(
       and is_true_copy(host, host_page, group.small_pages(), change.replaced(places))
   }
 
-  claim host.keeps_mapped_bytes(old host, host_page) and host.keeps_files(old host)
+  claim host.keeps_others_except_spares(old host, host_page) and host.keeps_seals(old host)
   claim group.is_in_aliases == (old group).is_in_aliases
   claim if change is :unmap and group.mapped() == 0 { group.has_pages_of(empty_group) }
   claim every place: Place {
@@ -126,7 +126,7 @@ inline fn change_parts(
 inline fn free_if_blank(edit host: Host, host_page: Size, group: Group, fresh: Places) {
   spec parts = group.small_pages()
 
-  claim host.keeps_other_bytes(old host, host_page)
+  claim host.keeps_others_and_spares(old host, host_page)
   claim host.has_had_store(host_page) == (old host).has_had_store(host_page)
   claim if is_true_copy(old host, host_page, parts, fresh) {
     is_true_copy(host, host_page, parts, fresh)
@@ -172,7 +172,7 @@ inline fn keep_stores(edit host: Host, host_page: Size, edit group: Group) {
     holds_detached(host.holding(host_page), group.small_pages(), 0)
   }
 
-  claim host.keeps_other_bytes(old host, host_page)
+  claim host.keeps_others_and_spares(old host, host_page)
   claim host.keeps_rights(old host)
   claim every place: Place {
     was = (old group).small_page(place)
@@ -213,7 +213,7 @@ inline fn retire_copy(edit host: Host, host_page: Size, group: Group, going: Pla
 
   claim host.holding(host_page) == (old host).holding(host_page)
     or (host.holding(host_page) is :nothing and (group.own() & ~going) == 0)
-  claim host.keeps_mapped_bytes(old host, host_page)
+  claim host.keeps_others_except_spares(old host, host_page)
   claim if (group.own() & ~going) != 0 { host.keeps_bytes_at(old host, host_page) }
 
   if group.sealed() != 0 and (group.own() & ~going) == 0 and host.is_clean(host_page) {
@@ -250,7 +250,7 @@ fn Memory.settle_pages(edit self, pages: Pages) {
 fn Memory.settle_with_aliases(edit self, host_page: Size, fresh: Places) {
   claim @host.keeps_file_bytes(old @host)
   claim @routes.is_empty()
-  claim @host.keeps_files(old @host)
+  claim @host.keeps_seals(old @host)
   claim @table.has_pages_of(old @table)
 
   claim @has_settled(old self, host_page, fresh)
@@ -272,7 +272,7 @@ fn Memory.settle_with_aliases(edit self, host_page: Size, fresh: Places) {
 // Returns the host pages whose plans this may have changed.
 fn Memory.apply_and_record_plan(edit self, host_page: Size, fresh: Places) -> List<Int> {
   claim @host.keeps_file_bytes(old @host)
-  claim @host.keeps_files(old @host)
+  claim @host.keeps_seals(old @host)
   claim @table.has_pages_of(old @table)
 
   claim @has_settled(old self, host_page, fresh)
@@ -318,7 +318,7 @@ inline fn apply_plan(
     }
   }
 
-  claim host.keeps_other_bytes(old host, host_page)
+  claim host.keeps_others_and_spares(old host, host_page)
 
   proof places_describe_parts(group)
   if group.with_bytes() == 0 { return host.unmap(host_page) }
@@ -349,7 +349,7 @@ inline fn apply_plan(
 // Keeps the rights that only need a check where `passes_check` finds them.
 inline fn note_rights(edit host: Host, host_page: Int, rights: PartRights) {
   claim host.keeps_contents_at(old host, host_page)
-  claim host.keeps_other_bytes(old host, host_page)
+  claim host.keeps_others_and_spares(old host, host_page)
   claim host.protection_of(host_page) == (old host).protection_of(host_page)
   claim host.keeps_bytes_at(old host, host_page)
   claim every place: Place, access: Access {
@@ -377,7 +377,7 @@ inline fn assemble(edit host: Host, host_page: Size, group: Group, fresh: Places
       or (host.holding(host_page) is :zeros and group.own() == group.with_bytes())
   }
 
-  claim host.keeps_other_bytes(old host, host_page)
+  claim host.keeps_others_and_spares(old host, host_page)
   claim if holds_detached((old host).holding(host_page), group.small_pages(), fresh)
       and not ((old host).has_had_store(host_page) and fresh != 0) {
     every offset: Offset {
@@ -421,7 +421,7 @@ inline fn assemble(edit host: Host, host_page: Size, group: Group, fresh: Places
 // Gives a host page private memory, and returns the parts that already have the right bytes.
 inline fn start_copy(edit host: Host, host_page: Size, group: Group) -> Places {
   claim if (old host).has_true_spares() { has_copied(host, host_page, group, result) }
-  claim host.keeps_other_bytes(old host, host_page)
+  claim host.keeps_others_and_spares(old host, host_page)
   claim host.holding(host_page) is :clean
     or (host.holding(host_page) is :zeros and (result & ~group.own()) == 0)
   claim every offset: Offset {
@@ -446,7 +446,7 @@ fn fill_parts(edit host: Host, host_page: Size, group: Group, places: Places) {
     has_copied(host, host_page, group, places)
   }
 
-  claim if was.is_private() { host.keeps_other_bytes(old host, host_page) }
+  claim if was.is_private() { host.keeps_others_and_spares(old host, host_page) }
   claim every offset: Offset {
     place = place_at(offset)
     if not has_place(places, place) {
@@ -469,7 +469,7 @@ fn fill_parts(edit host: Host, host_page: Size, group: Group, places: Places) {
       }
     }
 
-    invariant if was.is_private() { host.keeps_other_bytes(old host, host_page) }
+    invariant if was.is_private() { host.keeps_others_and_spares(old host, host_page) }
     invariant every offset: Offset {
       at = place_at(offset)
       if at >= place or not has_place(places, at) {

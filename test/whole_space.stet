@@ -1,4 +1,4 @@
-// Fills a 32-bit address space with a million mappings, and then puts a hole beside each.
+// Fills a 32-bit address space with a million mappings, and then unmaps every other one.
 
 import smallpages { Memory, read_write, small_page_size }
 

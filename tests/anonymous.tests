@@ -13,17 +13,17 @@ test "unmapping one small page leaves its neighbors alone" {
   var memory = small_memory()
   memory.map_at(0x4000, 0x4000, read_write)
   memory.write(0x4000, [7; 0x4000])
-  hole = each(4..8)
-  memory.unmap(hole * 0x1000, 0x1000)
-  expect bytes_at(memory, hole * 0x1000, 1) fails Fault { cause: :unmapped, .. }
+  unmapped = each(4..8)
+  memory.unmap(unmapped * 0x1000, 0x1000)
+  expect bytes_at(memory, unmapped * 0x1000, 1) fails Fault { cause: :unmapped, .. }
   for page in 4..8 {
-    if page == hole { continue }
+    if page == unmapped { continue }
     expect bytes_at(memory, page * 0x1000, 0x1000).all(byte => byte == 7)
     memory.write(page * 0x1000, [8])
   }
 }
 
-test "filling a hole brings back the fast path, and not the old bytes" {
+test "mapping a missing neighbor brings back the fast path, and not the old bytes" {
   var memory = small_memory()
   memory.map_at(0x4000, 0x4000, read_write)
   memory.write(0x4fff, [1, 2])
@@ -101,7 +101,7 @@ test "a write that faults partway changes nothing" {
   expect bytes_at(memory, 0x4fff, 2) == [0, 0]
 }
 
-test "protect stops at a hole" {
+test "protect stops at an unmapped page" {
   var memory = small_memory()
   memory.map_at(0x4000, 0x4000, read_write)
   memory.map_at(0x9000, 0x1000, read_write)

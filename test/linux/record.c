@@ -21,7 +21,7 @@ typedef volatile union __attribute__((packed)) {
   uint64_t of8;
 } Word;
 
-// This is far from where the kernel puts its own mappings, so nothing else fills the holes.
+// This is far from where the kernel puts its own mappings, so nothing else fills the gaps.
 static char *const base = (char *)0x200000000000;
 
 // The one mapping whose address the kernel chose.
