@@ -18,7 +18,7 @@ pub const small_page_size = sizes.small_page_size
 pub const host_page_size = sizes.host_page_size
 
 pub type Memory = memory.Memory
-pub type Source = source.Source<FileId>
+pub type Source = source.Source
 pub type Placement = memory.Placement
 pub type FileId = file_ids.FileId
 pub type FileMode = host.FileMode

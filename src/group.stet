@@ -20,7 +20,7 @@ import ./small_page {
   Block, Contents, FilePage, Parts, SmallPage, as_detached, as_mapped, as_own, needs_own_copy,
   permits, with_protection, without_mapping,
 }
-import ./source { Source }
+import ./source { PageSource }
 import ./spares { Labels, no_label }
 
 // The first three are the part's rights. Each of the rest only counts if the one before it is set.
@@ -40,14 +40,14 @@ pub type Flags = u32
 inline fn flag_at(flag: Flag, places: Places) -> Flags { u32(places) << (4 * Int(flag)) }
 
 // The flags of a host page that's wholly in a new mapping, and not past the end of its file.
-pub inline fn flags_for(protection: Protection, source: Source<Inode>, is_sealed: Bool) -> Flags {
+pub inline fn flags_for(protection: Protection, source: PageSource, is_sealed: Bool) -> Flags {
   own = flag_at(:is_mapped, all_places) | flag_at(:has_bytes, all_places)
   sealed = own | flag_at(:is_from_file, all_places)
   following = sealed | flag_at(:follows_file, all_places)
   contents = match source {
     :zeros => own
-    :private(_, _) => if is_sealed { sealed } else { following }
-    :shared(_, _) => following | flag_at(:is_shared, all_places)
+    :private(_) => if is_sealed { sealed } else { following }
+    :shared(_) => following | flag_at(:is_shared, all_places)
   }
 
   contents | u32(for_every_part(protection.rights()))

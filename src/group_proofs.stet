@@ -110,7 +110,7 @@ pub proof fn new_parts_match_source(
   new: NewParts,
   place: Place,
   protection: Protection,
-  source: Source<Inode>,
+  source: PageSource,
   is_sealed: Bool,
 ) {
   require new.flags == flags_for(protection, source, is_sealed)
@@ -121,12 +121,12 @@ pub proof fn new_parts_match_source(
   claim new.small_page(place) is some(page)
     and page.protection == protection
     and page.mapped_from == original
-    and page.is_shared == (source is :shared(_, _))
+    and page.is_shared == (source is :shared(_))
     and page.contents == match source {
       _ if has_place(new.past_end, place) => Contents.past_end
       :zeros => :own
-      :private(_, _) => if is_sealed { :sealed(original) } else { :file(original, :private) }
-      :shared(_, _) => :file(original, :shared)
+      :private(_) => if is_sealed { :sealed(original) } else { :file(original, :private) }
+      :shared(_) => :file(original, :shared)
     }
 }
 

@@ -2,8 +2,8 @@
 
 import ./file_mappings { FileMappings }
 import ./host { FileMode, Inode }
-import ./sizes { Pages, page_of }
-import ./source { Source }
+import ./sizes { Pages }
+import ./source { PageSource }
 
 // An id is used again once its mapping has gone.
 pub type MappingId = distinct u32
@@ -47,12 +47,12 @@ pub fn Mappings.add_file(edit self, file: Inode, mode: FileMode) {
   @by_file[u32(file)] = if mode is :sealed { none } else { FileMappings.new() }
 }
 
-pub inline fn Mappings.add(edit self, name: Str, pages: Pages, source: Source<Inode>) -> MappingId {
+pub inline fn Mappings.add(edit self, name: Str, pages: Pages, source: PageSource) -> MappingId {
   @insert(Mapping {
     name: @share_name(name),
     pages,
-    file: source.file(),
-    shift: page_of(source.offset()) - pages.first,
+    file: if source is :zeros { none } else { source.page().file },
+    shift: source.page().index - pages.first,
     pages_left: pages.count(),
   })
 }

@@ -46,7 +46,7 @@ import ./small_page {
   Block, FilePage, Parts, SmallPage, as_detached, as_own, without_mapping, fault_cause, is_kept,
   is_moved, needs_own_copy, permits, with_protection,
 }
-import ./source { Source, by_inode }
+import ./source { PageSource, Source, by_page, source_of }
 
 pub type Memory {
   pub readonly size: Size,
@@ -95,7 +95,7 @@ pub fn Memory.map(
   edit self,
   size: Int,
   protection: Protection,
-  source: Source<FileId> = :zeros,
+  source: Source = :zeros,
   name: Str = "unnamed",
 ) -> Int fails Refusal {
   claim (fails :closed_file) == (old self).names_closed_file(source)
@@ -116,7 +116,7 @@ pub fn Memory.map(
 
   claim every page: Int {
     if succeeds and result <= page * 4096 < result + size {
-      (old self).is_new_page(@table.get(page), protection, by_inode(source), page * 4096 - result)
+      (old self).is_new_page(@table.get(page), protection, by_page(source), page - result / 4096)
     }
   }
 
@@ -137,7 +137,7 @@ pub fn Memory.map_at(
   address: Int,
   size: Int,
   protection: Protection,
-  source: Source<FileId> = :zeros,
+  source: Source = :zeros,
   name: Str = "unnamed",
 ) fails Refusal {
   claim (fails :closed_file) == (old self).names_closed_file(source)
@@ -158,7 +158,7 @@ pub fn Memory.map_at(
   claim if (old self).is_settled() { @keeps_open_files(old self) }
   claim every page: Int {
     if succeeds and address <= page * 4096 < address + size {
-      (old self).is_new_page(@table.get(page), protection, by_inode(source), page * 4096 - address)
+      (old self).is_new_page(@table.get(page), protection, by_page(source), page - address / 4096)
     }
   }
 
@@ -170,26 +170,24 @@ pub fn Memory.map_at(
   check_offset(source.offset())
   pages = @pages_in(address, size)
   if source.offset() % small_page_size != 0 { fail :misaligned }
-  in_host = by_inode(source)
-  @check_seal(in_host, protection)
-  @map_pages(pages, @mappings.add(name, pages, in_host), protection, in_host, skipped: 0)
+  start = by_page(source)
+  @check_seal(start, protection)
+  @map_pages(pages, @mappings.add(name, pages, start), protection, start)
   @remove_unused_files()
 }
 
-// Maps some of a mapping's pages. They start `skipped` small pages into the source.
+// Maps some of a mapping's pages. The source is that of the first of them.
 inline fn Memory.map_pages(
   edit self,
   pages: Pages,
   mapping: MappingId,
   protection: Protection,
-  source: Source<Inode>,
-  skipped: Int,
+  source: PageSource,
 ) {
   spec address = pages.first * 4096
   spec size = (pages.end - pages.first) * 4096
 
-  proved require 0 <= pages.first < pages.end and skipped >= 0
-  proved require is_offset(source.offset()) and source.offset() % 4096 == 0
+  proved require 0 <= pages.first < pages.end
   claim @host.keeps_seals(old @host)
   claim @table.keeps_neighbors(old @table, address, size)
   claim if (old self).is_settled() and (old self).has_true_copies() { @has_true_copies() }
@@ -201,21 +199,16 @@ inline fn Memory.map_pages(
 
   claim every page: Int {
     if pages.first <= page < pages.end {
-      (old self).is_new_page(
-        @table.get(page),
-        protection,
-        source,
-        (page + skipped) * 4096 - address,
-      )
+      (old self).is_new_page(@table.get(page), protection, source, page - pages.first)
     }
   }
 
-  require Size.of(page_of(source.offset()) + skipped + pages.count()) is not none
+  require Size.of(source.page().index + pages.count()) is not none
 
   @gaps.occupy(pages)
-  file = source.file() else no_file
+  file = source.page().file
   flags = flags_for(protection, source, source is not :zeros and @host.is_sealed(file))
-  shift = page_of(source.offset()) + skipped - pages.first
+  shift = source.page().index - pages.first
   end_of_bytes = if source is :zeros { pages.end } else { @end_page_of(file) - shift }
   for host_page in pages.first_host_page()..pages.end_host_page() {
     invariant @table.keeps_neighbors(old @table, address, size)
@@ -230,7 +223,7 @@ inline fn Memory.map_pages(
           @table.group(other).small_page(place),
           protection,
           source,
-          (page + skipped) * 4096 - address,
+          page - pages.first,
         )
       }
     }
@@ -255,12 +248,7 @@ inline fn Memory.map_pages(
     prove every place: Place {
       page = host_page * 4 + place
       if pages.first <= page < pages.end {
-        (old self).is_new_page(
-          new.small_page(place),
-          protection,
-          source,
-          (page + skipped) * 4096 - address,
-        )
+        (old self).is_new_page(new.small_page(place), protection, source, page - pages.first)
       }
     } by {
       new_parts_match_source(
@@ -467,8 +455,8 @@ inline fn Memory.protectable(
   (places & (only_place(first) - 1), refusal)
 }
 
-fn Memory.check_seal(self, source: Source<Inode>, protection: Protection) {
-  if source is :shared(file, _) and protection.can_store and @host.is_sealed(file) {
+fn Memory.check_seal(self, source: PageSource, protection: Protection) {
+  if source is :shared(page) and protection.can_store and @host.is_sealed(page.file) {
     fail Refusal.sealed_file
   }
 }

@@ -50,7 +50,7 @@ test "a uniform page takes loads and fetches at once, and stores after its first
 ) {
   var memory = Memory.new(0x4000)
   file = memory.add_file([1; 0x5000], :sealed)
-  source = each<Source<FileId>>(:zeros, :private(file, 0), :private(file, 0x1000))
+  source = each<Source>(:zeros, :private(file, 0), :private(file, 0x1000))
   memory.map_at(0, 0x4000, Protection { ..read_write, can_fetch: true }, source)
   expect memory.host.lets_through(0, :load) and memory.host.lets_through(0, :fetch)
   for store in stores {

@@ -134,22 +134,14 @@ fn Memory.grow(edit self, added: Pages) {
   }
 
   last = @table.get(added.first - 1) else panic("a range that grows is mapped")
-  source: Source<Inode> = if @mappings.get(last.mapping).file is none {
-    :zeros
-  } else if last.is_shared {
-    :shared(last.mapped_from.file, 0)
-  } else {
-    :private(last.mapped_from.file, 0)
-  }
-
+  source = source_of(last).next()
   @mappings.extend(last.mapping, added)
-  @map_pages(added, last.mapping, last.protection, source, skipped: last.mapped_from.index + 1)
+  @map_pages(added, last.mapping, last.protection, source)
   prove (old self).page_at(added.first - 1) == last
   prove every page: Int { @page_at(page) == @table.get(page) }
   prove every page: Int {
     if is_in(added, page) {
-      distance = (last.mapped_from.index + page - added.first + 1) * 4096
-      @is_new_page(@page_at(page), last.protection, source, distance)
+      @is_new_page(@page_at(page), last.protection, source, page - added.first)
     }
   }
 

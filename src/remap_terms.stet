@@ -128,10 +128,10 @@ spec fn Memory.continues(self, page: Int, last: SmallPage?, count: Int) -> Bool 
   opaque
 
   mapped = last else return false
-  (file, distance) = (mapped.mapped_from.file, (mapped.mapped_from.index + count) * 4096)
-  source: Source<Inode> = if mapped.is_shared { :shared(file, 0) } else { :private(file, 0) }
-  @is_new_page(@page_at(page), mapped.protection, source, distance)
-    or (@is_new_page(@page_at(page), mapped.protection, :zeros, distance) and @is_blank(page))
+  from = mapped.mapped_from
+  source: PageSource = if mapped.is_shared { :shared(from) } else { :private(from) }
+  @is_new_page(@page_at(page), mapped.protection, source, count)
+    or (@is_new_page(@page_at(page), mapped.protection, :zeros, count) and @is_blank(page))
 }
 
 // What each step of a remap keeps: the address space is settled, no file has changed, and the

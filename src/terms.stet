@@ -6,43 +6,39 @@ spec fn Memory.has_range(self, address: Int, size: Int) -> Bool {
   address % 4096 == 0 and 0 <= address < address + size <= @size
 }
 
-spec fn Memory.names_closed_file(self, source: Source<FileId>) -> Bool {
+spec fn Memory.names_closed_file(self, source: Source) -> Bool {
   source.file() is some(file) and not @file_ids.is_open(file)
 }
 
 spec fn is_offset(offset: Int) -> Bool { 0 <= offset <= 1 << 56 }
 
-// Whether a page is the one that a new mapping has at some distance from its start.
+// Whether a page is the one that a new mapping has `count` pages after its first.
 spec fn Memory.is_new_page(
   self,
   page: SmallPage?,
   protection: Protection,
-  source: Source<Inode>,
-  distance: Int,
+  source: PageSource,
+  count: Int,
 ) -> Bool {
   opaque
 
   mapped = page else return false
-  offset = source.offset() + distance
+  from = mapped.mapped_from
   is_as_asked = mapped.protection == protection
-    and mapped.is_shared == (source is :shared(_, _))
+    and mapped.is_shared == (source is :shared(_))
     and (source is :zeros
-      or (source.file() == mapped.mapped_from.file and mapped.mapped_from.index * 4096 == offset))
+      or (from.file == source.page().file and from.index == source.page().index + count))
 
+  is_in_file = from.index * 4096 < @host.size_of(from.file)
   is_as_asked and match (source, mapped.contents) {
     (:zeros, :own) => true
-    (:private(file, _) | :shared(file, _), :past_end) => offset >= @host.size_of(file)
-    (:private(file, _), :sealed(shown)) =>
-      @host.has_sealed(file) and @is_page_at(shown, file, offset)
-    (:private(file, _), :file(shown, :private)) =>
-      not @host.has_sealed(file) and @is_page_at(shown, file, offset)
-    (:shared(file, _), :file(shown, :shared)) => @is_page_at(shown, file, offset)
+    (:private(_) | :shared(_), :past_end) => not is_in_file
+    (:private(_), :sealed(shown)) => is_in_file and shown == from and @host.has_sealed(from.file)
+    (:private(_), :file(shown, :private)) =>
+      is_in_file and shown == from and not @host.has_sealed(from.file)
+    (:shared(_), :file(shown, :shared)) => is_in_file and shown == from
     else => false
   }
-}
-
-spec fn Memory.is_page_at(self, page: FilePage, file: Inode, offset: Int) -> Bool {
-  page.file == file and page.index * 4096 == offset and offset < @host.size_of(file)
 }
 
 // A part is mapped, and this protection wouldn't let it store to a sealed file.
