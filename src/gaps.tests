@@ -39,6 +39,9 @@ test "room is found whenever there is some, in host pages of its own if possible
       if is_roomy or (is_file and fitting.any(first => first % 4 == place)) {
         expect gaps.find(count, place, is_file) is some(found) and found % 4 == place
       }
+
+      expect gaps.find(count, place, is_file)
+        == plain_choice(runs_of(is_free), count, place, is_file)
     }
   }
 }
@@ -64,4 +67,37 @@ test "the list chooses what the trees do, before and after it's outgrown" (seed:
 
 fn gaps_in_tree(page_count: Int) -> Gaps {
   Gaps { store: :tree(GapTree.of([Pages { first: 1, end: page_count }])) }
+}
+
+// The order of preference, worked out by trying each page of each gap.
+fn plain_choice(gaps: [Pages], count: Int, place: Place, is_file: Bool) -> Int? {
+  by_size = gaps.sorted_by(gap => gap.count())
+  for gap in gaps.sorted_by(gap => starts_in(gap, 4).count(first => first % 4 == 0)) {
+    if starts_in(gap, (place + count).round_up(4)).first_where(at => at % 4 == 0) is some(at) {
+      return at + place
+    }
+  }
+
+  roomy = by_size.filter(gap => gap.count() >= count + 3)
+  fitting = by_size.filter(gap => gap.count() >= count)
+  for gap in roomy + if is_file { fitting } else { copy fitting.first_items(1) } {
+    if starts_in(gap, count).first_where(at => at % 4 == place) is some(at) { return at }
+  }
+
+  fitting.first()?.first
+}
+
+fn starts_in(gap: Pages, count: Int) -> List<Int> {
+  List.filled_by(max(0, gap.count() - count + 1), spare => gap.first + spare)
+}
+
+fn runs_of(is_free: [Bool]) -> List<Pages> {
+  var runs = List<Pages>()
+  for page in 0..is_free.size {
+    if not is_free[page] { continue }
+    if page == 0 or not is_free[page - 1] { runs.push(Pages { first: page, end: page }) }
+    runs[runs.size - 1].end += 1
+  }
+
+  runs
 }
