@@ -1,7 +1,8 @@
 // The gaps of an address space that has many, in trees.
 
 import sorted { SortedMap, SortedSet }
-import ./sizes { Measure, Pages, Place, parts_per_host_page, place_of }
+import ./gaps { Need }
+import ./sizes { Pages, place_of }
 
 // Gaps never touch each other. Each set pairs a measure of a gap with that gap's first page.
 pub type GapTree {
@@ -18,23 +19,23 @@ pub fn GapTree.of(gaps: [Pages]) -> GapTree {
   tree
 }
 
-// The smallest gap that's large enough, and the lowest if there are several.
-pub fn GapTree.best_fit(self, measure: Measure, needed: Int) -> Pages? {
-  if measure is :small_pages { return @smallest_with(_ => needed) }
-  (_, first) = try least(@by_whole_host_pages, needed)
-  Pages { first, end: @ends.get(first) else panic("every measured gap has an end") }
-}
+pub fn GapTree.best_fit(self, need: Need) -> Pages? {
+  match need {
+    :host_pages(count) => {
+      (_, first) = try least(@by_whole_host_pages, count)
+      Pages { first, end: @ends.get(first) else panic("every measured gap has an end") }
+    }
+    :small_pages(counts) => {
+      var best: (Int, Int)? = none
+      for place, count in counts {
+        found = least(@by_size[place], count) else continue
+        best = min(best else found, found)
+      }
 
-// The same, where how many small pages a gap needs depends on the place that it starts at.
-pub fn GapTree.smallest_with(self, needed: fn(Place) -> Int) -> Pages? {
-  var best: (Int, Int)? = none
-  for place in 0..parts_per_host_page {
-    found = least(@by_size[place], needed(place)) else continue
-    best = min(best else found, found)
+      (size, first) = try best
+      Pages { first, end: first + size }
+    }
   }
-
-  (count, first) = try best
-  Pages { first, end: first + count }
 }
 
 fn least(measured: SortedSet<(Int, Int)>, needed: Int) -> (Int, Int)? {
@@ -73,11 +74,11 @@ fn GapTree.add(edit self, gap: Pages) {
   if gap.count() <= 0 { return }
   _ = @ends.put(gap.first, gap.end)
   _ = @by_size[place_of(gap.first)].add((gap.count(), gap.first))
-  _ = @by_whole_host_pages.add((gap.measure(:whole_host_pages), gap.first))
+  _ = @by_whole_host_pages.add((gap.whole_host_pages(), gap.first))
 }
 
 fn GapTree.remove(edit self, gap: Pages) {
   _ = @ends.remove(gap.first)
   _ = @by_size[place_of(gap.first)].remove((gap.count(), gap.first))
-  _ = @by_whole_host_pages.remove((gap.measure(:whole_host_pages), gap.first))
+  _ = @by_whole_host_pages.remove((gap.whole_host_pages(), gap.first))
 }

@@ -1,7 +1,7 @@
-// The unmapped runs of an address space, and the choice of where a new mapping goes.
+// The unmapped runs of an address space.
 
 import ./gap_tree { GapTree }
-import ./sizes { Measure, Pages, Place, pages_until, parts_per_host_page }
+import ./sizes { Pages, place_of }
 
 // Most programs have few gaps, and a short list is several times faster than the trees.
 const max_listed = 64
@@ -11,30 +11,25 @@ type Store = list(List<Pages>) | tree(GapTree)
 
 pub type Gaps { store: Store }
 
+// How large a gap has to be: in whole host pages, or in small pages for each place that the gap
+// could start at.
+pub type Need = host_pages(Int) | small_pages([Int; 4])
+
 pub fn Gaps.new(page_count: Int) -> Gaps {
   var gaps = Gaps { store: :list([]) }
   gaps.release(Pages { first: 0, end: page_count })
   gaps
 }
 
-// Finds room for some pages, the first of which would like to be at `place` in its host page. It
-// prefers host pages that nothing else uses, but returns none only if no gap is large enough. A
-// file's pages get that place if any gap allows it, since they'd have to be copied otherwise.
-pub fn Gaps.find(self, count: Int, place: Place, is_file: Bool) -> Int? {
-  host_pages = (place + count).ceil_div(parts_per_host_page)
-  if @best_fit(:whole_host_pages, host_pages) is some(ideal) {
-    return ideal.first.round_up(parts_per_host_page) + place
+// The smallest gap that meets a need, by the need's own measure, and the lowest if several tie.
+pub inline fn Gaps.best_fit(self, need: Need) -> Pages? {
+  match @store {
+    :list(gaps) => match need {
+      :host_pages(count) => smallest(gaps, gap => gap.whole_host_pages(), _ => count)
+      :small_pages(counts) => smallest(gaps, gap => gap.count(), gap => counts[place_of(gap.first)])
+    }
+    :tree(tree) => tree.best_fit(need)
   }
-
-  roomy = @best_fit(:small_pages, count + parts_per_host_page - 1)
-  gap = try (roomy else @best_fit(:small_pages, count))
-  aligned = gap.first + pages_until(place, gap.first)
-  if aligned + count <= gap.end { return aligned }
-  if is_file and @best_fit_at(place, count) is some(other) {
-    return other.first + pages_until(place, other.first)
-  }
-
-  gap.first
 }
 
 pub fn Gaps.has_any(self, pages: Pages) -> Bool {
@@ -66,32 +61,6 @@ pub fn Gaps.release(edit self, pages: Pages) {
   @outgrow_list()
 }
 
-// The smallest gap that's large enough, and the lowest if there are several.
-inline fn Gaps.best_fit(self, measure: Measure, needed: Int) -> Pages? {
-  match @store {
-    :tree(tree) => tree.best_fit(measure, needed)
-    :list(gaps) => {
-      var best: Pages? = none, smallest = Int.max_value()
-      for gap in gaps {
-        size = gap.measure(measure)
-        if needed <= size < smallest { (best, smallest) = (gap, size) }
-      }
-
-      best
-    }
-  }
-}
-
-// The same, of the gaps that have room for some pages that start at a place.
-fn Gaps.best_fit_at(self, place: Place, count: Int) -> Pages? {
-  match @store {
-    :tree(tree) => tree.smallest_with(start => count + pages_until(place, start))
-    :list(gaps) => gaps
-      .filter(gap => gap.count() >= count + pages_until(place, gap.first))
-      .min_by(gap => gap.count())
-  }
-}
-
 // The last gap that starts before a page.
 fn Gaps.last_before(self, page: Int) -> Pages? {
   match @store {
@@ -102,6 +71,18 @@ fn Gaps.last_before(self, page: Int) -> Pages? {
 
 inline fn Gaps.outgrow_list(edit self) {
   if @store is :list(gaps) and gaps.size > max_listed { @store = :tree(GapTree.of(gaps)) }
+}
+
+// The first of the smallest gaps whose size is at least what they need.
+inline fn smallest(gaps: [Pages], size_of: fn(Pages) -> Int, needed: fn(Pages) -> Int) -> Pages? {
+  first = try gaps.find_where(gap => size_of(gap) >= needed(gap))
+  var best = gaps[first], least = size_of(best)
+  for gap in gaps[first + 1..] {
+    size = size_of(gap)
+    if size < least and size >= needed(gap) { (best, least) = (gap, size) }
+  }
+
+  best
 }
 
 fn occupy_in_list(edit gaps: List<Pages>, pages: Pages) {

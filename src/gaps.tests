@@ -1,4 +1,9 @@
+import arrays
 import random
+import ./addresses { choose_first_page }
+import ./host { Inode }
+import ./sizes { Place, pages_until }
+import ./small_page { FilePage }
 
 type PageNumber = Int where 0 <= it < 24
 data Change { from: PageNumber, to: PageNumber, is_release: Bool }
@@ -61,8 +66,14 @@ test "the list chooses what the trees do, before and after it's outgrown" (seed:
 
     (count, place, is_file) = (1 + rng.below(40), rng.below(4), rng.chance(0.5))
     expect gaps.find(count, place, is_file) == plain.find(count, place, is_file)
-    expect gaps.best_fit_at(place, count) == plain.best_fit_at(place, count)
+    lined_up = Need.small_pages(arrays.map([0, 1, 2, 3], at => count + pages_until(place, at)))
+    expect gaps.best_fit(lined_up) == plain.best_fit(lined_up)
   }
+}
+
+fn Gaps.find(self, count: Int, place: Place, is_file: Bool) -> Int? {
+  if not is_file { return choose_first_page(self, count, :zeros, place) }
+  choose_first_page(self, count, :private(FilePage { file: Inode(0), index: place }), 0)
 }
 
 fn gaps_in_tree(page_count: Int) -> Gaps {

@@ -17,6 +17,7 @@ part true_copies
 part words
 
 import unicode
+import ./addresses { choose_first_page }
 import ./aliases { Aliases }
 import ./failures { Fault, Refusal }
 import ./file_ids { FileId, FileIds }
@@ -123,8 +124,8 @@ pub fn Memory.map(
   if source.file() is some(file) { @check_open(file) }
   check_offset(source.offset())
   if size <= 0 { fail :bad_size }
-  (count, place) = (size.ceil_div(small_page_size), place_of(page_of(source.offset())))
-  first = @gaps.find(count, place, is_file: source is not :zeros) else fail :no_room
+  count = size.ceil_div(small_page_size)
+  first = choose_first_page(@gaps, count, by_page(source), place_for_zeros: 0) else fail :no_room
   address = first * small_page_size
   @map_at(address, size, protection, source, name)
   address

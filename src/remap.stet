@@ -103,15 +103,11 @@ fn Memory.find_room(self, from: Pages, count: Int, placement: Placement) -> Page
   }
 
   if placement is not :anywhere { return none }
-  first = try @find_gap_for(from.first, count)
-  Pages { first, end: first + count }
-}
 
-// A file's page would like to line up with its file, and a page of zeros to keep its place.
-fn Memory.find_gap_for(self, page: Int, count: Int) -> Int? {
-  mapping = @mappings.get(@table.mapping_of(page))
-  is_file = mapping.file is not none
-  @gaps.find(count, place_of(if is_file { page + mapping.shift } else { page }), is_file)
+  // Zeros that keep their place can move a whole host page at a time.
+  leader = @table.get(from.first) else panic("a range that moves is mapped")
+  first = try choose_first_page(@gaps, count, source_of(leader), place_of(from.first))
+  Pages { first, end: first + count }
 }
 
 // The gaps answer without a look at each page, but they leave out the one at address 0.

@@ -65,14 +65,8 @@ pub fn Pages.shifted(self, distance: Int) -> Pages {
 // How many pages come before the first that's at a place in its host page.
 pub inline fn pages_until(place: Place, page: Int) -> Int { place_of(place - page) }
 
-pub type Measure = small_pages | whole_host_pages
-
-pub inline fn Pages.measure(self, measure: Measure) -> Int {
-  match measure {
-    :small_pages => @count()
-    :whole_host_pages => max(0, (@end >> 2) - ((@first + 3) >> 2))
-  }
-}
+// How many host pages lie wholly in a run.
+pub inline fn Pages.whole_host_pages(self) -> Int { max(0, (@end >> 2) - ((@first + 3) >> 2)) }
 
 // These two give the run of host pages that the small ones touch.
 pub fn Pages.first_host_page(self) -> Int { @first / parts_per_host_page }
