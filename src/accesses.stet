@@ -223,7 +223,7 @@ fn Memory.copy_on_write(edit self, page: Int, original: FilePage) {
   proof holds_part(self, page >> 2, place_of(page))
   @host.copy_from_file(original.file, original.offset(), page * small_page_size, small_page_size)
   host_page = page / parts_per_host_page
-  @table.change(host_page, (edit group) => group.detach(only_place(place_of(page))))
+  @table.change(host_page, replaced: 0, (edit group) => group.detach(only_place(place_of(page))))
   prove if (old self).is_settled()
       and (old @table).get(page)?.contents == :file(original, :private) {
     @host.holding(host_page) is :clean | :dirty and @is_ready_at(host_page, 0)

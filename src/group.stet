@@ -68,6 +68,9 @@ pub type Group {
 
 pub const empty_group = Group { parts: [Part {}; 4], flags: 0 }
 
+// A group is needed while it has a part, and after that until Aliases has forgotten its plan.
+pub inline fn Group.is_needed(self) -> Bool { @mapped() != 0 or @is_in_aliases }
+
 inline fn Group.with_flag(self, flag: Flag) -> Places {
   Int(@flags >> (4 * Int(flag))) & all_places
 }
@@ -83,14 +86,17 @@ pub inline fn Group.shared(self) -> Places { @following() & @with_flag(:is_share
 // Unlike `shared`, this includes the parts that are past the end of their file.
 pub inline fn Group.mapped_as_shared(self) -> Places { @mapped() & @with_flag(:is_shared) }
 
+// Whether Aliases has a plan for this host page, or may need one.
+pub inline fn Group.has_aliases(self) -> Bool { @following() != 0 or @is_in_aliases }
+
 pub inline fn Group.is_one_mapping(self) -> Bool {
   first = @parts[0].mapping
-  (@parts[1].mapping == first) & (@parts[2].mapping == first) & (@parts[3].mapping == first)
+  @parts[1].mapping == first and @parts[2].mapping == first and @parts[3].mapping == first
 }
 
 pub inline fn Group.is_one_file(self) -> Bool {
   first = @parts[0].file
-  (@parts[1].file == first) & (@parts[2].file == first) & (@parts[3].file == first)
+  @parts[1].file == first and @parts[2].file == first and @parts[3].file == first
 }
 
 // The parts as they are after a move that takes each one `turn` places further round a host page.
@@ -146,7 +152,6 @@ pub inline fn Change.replaced(self, places: Places) -> Places {
 pub inline fn Group.apply(edit self, places: Places, change: Change) {
   claim @keeps_contents(old self, change.replaced(places))
   claim @is_in_aliases == old @is_in_aliases
-  claim if change is :unmap and @mapped() == 0 { @has_pages_of(empty_group) }
   claim every place: Place {
     was = (old self).small_page(place)
     @small_page(place) == if has_place(places, place) { change.applied_to(was, place) } else { was }
@@ -199,12 +204,7 @@ inline fn Group.unmap(edit self, places: Places) {
     @small_page(place) == if has_place(places, place) { none } else { (old self).small_page(place) }
   }
 
-  claim if @mapped() == 0 { @has_pages_of(empty_group) }
-
   @flags &= ~flag_at(:is_mapped, places)
-
-  // This lets the table use the group again at another address.
-  if @mapped() == 0 { (@parts, @flags) = (empty_group.parts, empty_group.flags) }
 }
 
 inline fn Group.protect(edit self, places: Places, protection: Protection) {

@@ -156,32 +156,3 @@ pub proof fn recounts_places(before: Group, after: Group, replaced: Places) {
       == after.count_from(file, replaced) - before.count_from(file, replaced)
   }
 }
-
-// What the places that a change replaced now count for.
-pub proof fn counts_new_parts(after: Group, places: Places, change: Change) {
-  require every place: Place {
-    if has_place(change.replaced(places), place) {
-      after.small_page(place) == change.applied_to(none, place)
-    }
-  }
-
-  claim every file: Inode {
-    count = after.count_from(file, change.replaced(places))
-    match change {
-      :map(new) => count == if file == new.file { count_of(places & after.mapped()) } else { 0 }
-      :receive(_) => true
-      :unmap | :protect(_) => count == 0
-    }
-  }
-
-  prove every place in 0..4 {
-    has_place(places & after.mapped(), place)
-      == (has_place(places, place) and after.file_at(place) is not none)
-  }
-
-  prove every place in 0..4 {
-    if has_place(change.replaced(places), place) and after.file_at(place) is some(file) {
-      change is :receive(_) or (change is :map(new) and new.file == file)
-    }
-  }
-}

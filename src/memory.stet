@@ -23,7 +23,7 @@ import ./failures { Fault, Refusal }
 import ./file_ids { FileId, FileIds }
 import ./gaps { Gaps }
 import ./group {
-  Change, Group, NewParts, detached_parts, empty_group, fast_rights_are_planned, flags_for,
+  Change, Group, NewParts, detached_parts, fast_rights_are_planned, flags_for,
   new_parts_match_source, places_describe_parts,
 }
 import ./host { Entry, FileMode, Holding, Host, Inode, Sharing, no_file }
@@ -322,7 +322,7 @@ fn Memory.unmap_pages(edit self, pages: Pages) {
 
     places = pages.places_in(host_page) & @table.group(host_page).mapped()
     if places != 0 { @change_group(host_page, places, :unmap) }
-    host_page = @table.next_after(host_page)
+    host_page = @table.chunks.next_after(host_page)
   }
 
   proof if (old self).is_settled() { keeps_pages_outside(old self, self, pages) }

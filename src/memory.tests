@@ -348,7 +348,7 @@ test "the table keeps little for ranges that have been unmapped, however that ha
     } catch _ {}
 
     var kept = Set<Int>(), in_use = Set<Int>()
-    memory.table.for_each((host_page, group) => {
+    memory.table.chunks.for_each((host_page, group) => {
       if host_page % 64 == 0 { kept.add(host_page / 64) }
       if group.mapped() != 0 { in_use.add(host_page / 64) }
     })

@@ -31,7 +31,7 @@ pub inline fn PageCounts.add_parts(edit self, group: Group, places: Places, chan
 // A file that has lost its last page. It may have gained others since.
 pub inline fn PageCounts.take_emptied(edit self) -> Inode? { @emptied.pop() }
 
-pub inline fn PageCounts.add(edit self, file: Inode, change: Int) {
+inline fn PageCounts.add(edit self, file: Inode, change: Int) {
   claim every other: Inode {
     other == no_file or @of(other) == (old self).of(other) + if other == file { change } else { 0 }
   }

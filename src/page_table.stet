@@ -1,43 +1,25 @@
-// The program's view of its address space, which is kept in groups of one host page.
+// The program's view of its address space, which is kept in groups of one host page. Each change
+// goes through here, so that the count of each file's pages stays right.
 
 part page_table_proofs
 
-import sorted { SortedMap }
-import ./group { Change, Group, counts_new_parts, empty_group, recounts_places }
+import ./chunks { Chunks }
+import ./group { Group, recounts_places }
 import ./host { Inode, no_file }
 import ./mappings { MappingId }
 import ./page_counts { PageCounts }
 import ./protection { Access }
-import ./sizes { Place, Places, all_places, count_of, parts_per_host_page, place_of }
+import ./sizes { Place, Places, all_places, parts_per_host_page, place_of }
 import ./small_page { Parts, SmallPage, as_mapped, as_own, fault_cause, is_kept, needs_own_copy }
 
-// Most of an address space is never used, so the groups are allocated a chunk at a time.
-const chunk_size = 64
-
-// A program often maps again where it has just unmapped, so a few empty chunks stay where they are.
-const max_idle_chunks = 16
-
-// `used` has a bit for each group that may not be empty.
-type Groups { at: [Group; chunk_size], used: u64 = 0 }
-  claim every index in 0..chunk_size { ((@used >> index) & 1) != 0 or @at[index] == empty_group }
-
-type Chunk = Box<Groups>
-
-pub type PageTable {
-  chunks: List<Chunk?>,
-  numbers: SortedMap<Int, ()> = SortedMap(),  // Where there are chunks, to skip where there aren't.
-  counts: PageCounts = PageCounts.new(),
-  idle: Deque<Size> = Deque(),  // The last few chunks to be emptied. Some may be in use again.
-  free: List<Chunk> = [],
-}
+pub type PageTable { pub readonly chunks: Chunks, counts: PageCounts = PageCounts.new() }
   claim are_true_counts(@counts, @chunks)
-  claim @numbers.is_valid()
-  claim every number, chunk in @chunks { chunk is none or @numbers.has(number) }
-  claim every chunk in @free { chunk.value.used == 0 }
 
 pub fn PageTable.new(host_page_count: Size) -> PageTable {
-  chunks: List<Chunk?> = List.filled(host_page_count.ceil_div(chunk_size), none)
-  prove every file: Inode { pages_from(chunks, file, chunks.size * chunk_size) == 0 }
+  chunks = Chunks.new(host_page_count)
+  prove every file: Inode { pages_from(chunks, file, chunks.end()) == 0 } by {
+    counts_every_group(chunks, file, chunks.end())
+  }
 
   PageTable { chunks }
 }
@@ -55,113 +37,43 @@ pub inline fn PageTable.mapping_of(self, page: Int) -> MappingId {
   @group(page >> 2).parts[place_of(page)].mapping
 }
 
-pub inline fn PageTable.group(self, host_page: Int) -> read Group {
-  if host_page >= 0 and @chunks.get(host_page / chunk_size) is some(some(chunk)) {
-    return chunk.value.at[host_page % chunk_size]
-  }
+pub inline fn PageTable.group(self, host_page: Int) -> read Group { @chunks.group(host_page) }
 
-  empty_group
-}
-
-// Changes a group without mapping or unmapping any of its parts.
-pub inline fn PageTable.change(edit self, host_page: Size, change: fn(edit Group)) {
-  claim every other: Int {
-    other == host_page or @group(other) == (old self).group(other)
-  }
-
-  @need_chunk(host_page / chunk_size)
-  spec before = @chunks
-  is_emptied = edit_group(edit @chunks, host_page, (edit group) => {
-    change(edit group)
-    group.mapped() != 0 or group != empty_group
-  })
-
-  proof recounts_places(group_in(before, host_page), group_in(@chunks, host_page), 0)
-  proof keeps_true_counts(@counts, before, @counts, @chunks, host_page)
-  if is_emptied { @leave_idle(host_page / chunk_size) }
-}
-
-// Has `apply` make a change to some of a group's places, and counts the pages that come and go.
-pub inline fn PageTable.apply(
+// Has `change` edit a group. It may only map or unmap the `replaced` places, whose pages are
+// counted again.
+pub inline fn PageTable.change(
   edit self,
   host_page: Size,
-  places: Places,
-  change: Change,
-  apply: fn(edit Group, Places, Change),
+  replaced: Places,
+  change: fn(edit Group),
 ) {
   claim every other: Int {
     other == host_page or @group(other) == (old self).group(other)
   }
 
-  @need_chunk(host_page / chunk_size)
-  spec before = self
-  is_emptied = edit_group(edit @chunks, host_page, (edit group) => {
-    @counts.add_parts(group, change.replaced(places), -1)
+  @chunks.change(host_page, (edit group) => {
+    @counts.add_parts(group, replaced, -1)
     spec was = group
-    apply(edit group, places, change)
-    proof recounts_places(was, group, change.replaced(places))
-    proof counts_new_parts(group, places, change)
-    match change {
-      :map(new) => @counts.add(new.file, count_of(places & group.mapped()))
-      :receive(_) => @counts.add_parts(group, places, 1)
-      :unmap | :protect(_) => {}
-    }
-
-    change is not :unmap or group.mapped() != 0 or group.is_in_aliases
+    change(edit group)
+    proof recounts_places(was, group, replaced)
+    @counts.add_parts(group, replaced, 1)
   })
 
-  proof keeps_true_counts(before.counts, before.chunks, @counts, @chunks, host_page)
-  if is_emptied { @leave_idle(host_page / chunk_size) }
+  proof keeps_true_counts(old @counts, old @chunks, @counts, @chunks, host_page)
 }
 
-// `change` says whether it may have left anything in the group. Returns whether the chunk is empty.
-inline fn edit_group(
-  edit chunks: [Chunk?],
-  host_page: Size,
-  change: fn(edit Group) -> Bool,
-) -> Bool {
-  edit chunk = chunks[host_page / chunk_size] else panic("a group that changes has a chunk")
-  index = host_page % chunk_size
-  if change(edit chunk.value.at[index]) {
-    chunk.value.used |= u64(1) << index
-    return false
+// Gives up a host page's bookkeeping if nothing needs it. This has to follow any change that may
+// leave a host page with nothing mapped, once that page has been settled.
+pub inline fn PageTable.release_if_unused(edit self, host_page: Size) {
+  claim @parts_of(host_page) == (old self).parts_of(host_page)
+  claim @group(host_page).is_in_aliases == (old self).group(host_page).is_in_aliases
+  claim every other: Int {
+    other == host_page or @group(other) == (old self).group(other)
   }
 
-  chunk.value.used &= ~(u64(1) << index)
-  chunk.value.used == 0
-}
-
-inline fn PageTable.need_chunk(edit self, number: Size) {
-  claim @has_groups_of(old self)
-
-  if @chunks[number] is none { @add_chunk(number) }
-}
-
-fn PageTable.add_chunk(edit self, number: Size) {
-  proved require @chunks.get(number) is some(none)
-  claim @has_groups_of(old self)
-
-  @chunks[number] = @free.pop() else new_chunk()
-  _ = @numbers.put(number, ())
-  proof keeps_true_counts(@counts, old @chunks, @counts, @chunks, number * chunk_size)
-}
-
-// Leaves an empty chunk where it is for now, which may free an earlier one.
-fn PageTable.leave_idle(edit self, number: Size) {
-  claim @has_groups_of(old self)
-
-  if @idle.has(number) { return }
-  @idle.push_back(number)
-  if @idle.size > max_idle_chunks and @idle.pop_front() is some(oldest) { @free_if_empty(oldest) }
-}
-
-fn PageTable.free_if_empty(edit self, number: Size) {
-  claim @has_groups_of(old self)
-
-  if not (@chunks[number] is some(chunk) and chunk.value.used == 0) { return }
-  if @chunks[number].take() is some(unused) { @free.push(unused) }
-  _ = @numbers.remove(number)
-  proof keeps_true_counts(@counts, old @chunks, @counts, @chunks, number * chunk_size)
+  @chunks.release_if_unused(host_page)
+  proof recounts_places((old self).group(host_page), @group(host_page), 0)
+  proof keeps_true_counts(@counts, old @chunks, @counts, @chunks, host_page)
 }
 
 pub fn PageTable.has_page_from(self, file: Inode) -> Bool {
@@ -169,7 +81,7 @@ pub fn PageTable.has_page_from(self, file: Inode) -> Bool {
 
   require file != no_file
 
-  proof counts_every_group(@chunks, file, @chunks.size * chunk_size)
+  proof counts_every_group(@chunks, file, @chunks.end())
   prove every host_page: Int {
     (group_in(@chunks, host_page).count_from(file, all_places) == 0)
       == every place in 0..4 { @group(host_page).file_at(place) != file }
@@ -184,43 +96,6 @@ pub inline fn PageTable.take_emptied_file(edit self) -> Inode? {
 
   @counts.take_emptied()
 }
-
-// Visits every host page that may have something mapped, in order.
-pub inline fn PageTable.for_each(self, visit: fn(Int, Group)) {
-  var number = 0
-  while number < @chunks.size {
-    if @chunks[number] is some(chunk) {
-      for at, group in chunk.value.at { visit(number * chunk_size + at, group) }
-    }
-
-    number = @chunk_after(number)
-  }
-}
-
-// The next host page that may have something mapped, or one that's past the address space.
-pub inline fn PageTable.next_after(self, host_page: Size) -> Int {
-  claim result > host_page
-  claim every other: Int {
-    if host_page < other < result { @group(other) == empty_group }
-  }
-
-  number = host_page / chunk_size
-  if @chunks[number] is none { @chunk_after(number) * chunk_size } else { host_page + 1 }
-}
-
-// The number of the next chunk, or the count of chunks if there's none.
-fn PageTable.chunk_after(self, number: Size) -> Int {
-  proved require number < @chunks.size
-  claim result > number
-  claim every other, chunk in @chunks {
-    if number < other < result { chunk is none }
-  }
-
-  for entry in @numbers.iter().greater_than(number) { return entry.key }
-  @chunks.size
-}
-
-fn new_chunk() -> Chunk { Box.of(Groups { at: [empty_group; chunk_size] }) }
 
 pub spec fn PageTable.parts_of(self, host_page: Int) -> Parts { @group(host_page).small_pages() }
 

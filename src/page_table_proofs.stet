@@ -2,34 +2,30 @@
 
 part of page_table
 
-spec fn are_true_counts(counts: PageCounts, chunks: [Chunk?]) -> Bool {
+spec fn are_true_counts(counts: PageCounts, chunks: Chunks) -> Bool {
   opaque
 
   every file: Inode {
-    file == no_file or counts.of(file) == pages_from(chunks, file, chunks.size * chunk_size)
+    file == no_file or counts.of(file) == pages_from(chunks, file, chunks.end())
   }
 }
 
 // How many small pages are mapped from a file, in the host pages before `end`.
-spec fn pages_from(chunks: [Chunk?], file: Inode, end: Int) -> Int {
+spec fn pages_from(chunks: Chunks, file: Inode, end: Int) -> Int {
   claim result >= 0
 
   if end <= 0 { return 0 }
   pages_from(chunks, file, end - 1) + group_in(chunks, end - 1).count_from(file, all_places)
 }
 
-spec fn group_in(chunks: [Chunk?], host_page: Int) -> Group {
+spec fn group_in(chunks: Chunks, host_page: Int) -> Group {
   opaque
 
-  if host_page >= 0 and chunks.get(host_page / chunk_size) is some(some(chunk)) {
-    chunk.value.at[host_page % chunk_size]
-  } else {
-    empty_group
-  }
+  chunks.group(host_page)
 }
 
 // A file's count is 0 just if no host page adds to it.
-proof fn counts_every_group(chunks: [Chunk?], file: Inode, end: Int) {
+proof fn counts_every_group(chunks: Chunks, file: Inode, end: Int) {
   claim (pages_from(chunks, file, end) == 0) == every host_page in 0..end {
     group_in(chunks, host_page).count_from(file, all_places) == 0
   }
@@ -40,14 +36,12 @@ proof fn counts_every_group(chunks: [Chunk?], file: Inode, end: Int) {
 // The counts stay right if they change by as much as the one changed group's do.
 proof fn keeps_true_counts(
   was: PageCounts,
-  before: [Chunk?],
+  before: Chunks,
   now: PageCounts,
-  after: [Chunk?],
+  after: Chunks,
   changed: Int,
 ) {
-  require are_true_counts(was, before),
-    after.size == before.size,
-    0 <= changed < after.size * chunk_size
+  require are_true_counts(was, before), after.end() == before.end(), 0 <= changed < after.end()
   require every other: Int {
     other == changed or group_in(after, other) == group_in(before, other)
   }

@@ -34,7 +34,7 @@ pub fn Memory.report(self) -> Report {
   }
 
   var losses = Losses()
-  @table.for_each((host_page, group) => {
+  @table.chunks.for_each((host_page, group) => {
     invariant @are_true(losses)
     invariant every earlier: Int {
       if earlier < host_page { @are_listed(losses, earlier) }

@@ -41,9 +41,9 @@ inline fn Memory.change_group(edit self, host_page: Size, places: Places, change
 
   replaced = change.replaced(places)
   var has_aliases = false
-  @table.apply(host_page, places, change, (edit group, its_places, its_change) => {
+  @table.change(host_page, replaced, (edit group) => {
     release_parts(edit @mappings, group, replaced)
-    change_parts(edit @host, host_page, edit group, its_places, its_change)
+    change_parts(edit @host, host_page, edit group, places, change)
     prove every offset: Offset {
       if group.small_page(place_at(offset))?.contents is some(:sealed(page)) {
         shown_byte(@host, host_page, group.small_pages(), offset)
@@ -51,8 +51,9 @@ inline fn Memory.change_group(edit self, host_page: Size, places: Places, change
       }
     }
 
-    has_aliases = group.following() != 0 or group.is_in_aliases
-    if not has_aliases {
+    if group.has_aliases() {
+      has_aliases = true
+    } else {
       apply_plan(edit @host, host_page, group, replaced, has_fast_writer: false)
     }
   })
@@ -68,6 +69,7 @@ inline fn Memory.change_group(edit self, host_page: Size, places: Places, change
 
   prove if not has_aliases and (old self).is_settled_at(host_page) { @is_settled_at(host_page) }
   if has_aliases { @settle_with_aliases(host_page, replaced) }
+  if change is :unmap { @table.release_if_unused(host_page) }
 }
 
 // Changes a group, and leaves its host page ready to be planned.
@@ -86,7 +88,6 @@ inline fn change_parts(
 
   claim host.keeps_others_except_spares(old host, host_page) and host.keeps_seals(old host)
   claim group.is_in_aliases == (old group).is_in_aliases
-  claim if change is :unmap and group.mapped() == 0 { group.has_pages_of(empty_group) }
   claim every place: Place {
     page = (old group).small_page(place)
     was = if (old host).has_had_store(host_page) { as_detached(page) } else { page }
@@ -240,9 +241,14 @@ fn Memory.settle_pages(edit self, pages: Pages) {
     }
 
     spec before = self
-    @table.change(host_page, (edit group) => keep_stores(edit @host, host_page, edit group))
+    @table.change(
+      host_page,
+      replaced: 0,
+      (edit group) => keep_stores(edit @host, host_page, edit group),
+    )
     proof leaves_other_pages(before, self, host_page)
     @settle_with_aliases(host_page, fresh: 0)
+    @table.release_if_unused(host_page)
   }
 }
 
@@ -279,7 +285,7 @@ fn Memory.apply_and_record_plan(edit self, host_page: Size, fresh: Places) -> Li
 
   has_fast_writer = @aliases.has_fast_writer(@table.group(host_page))
   var plan = Plan {}
-  @table.change(host_page, (edit group) => {
+  @table.change(host_page, replaced: 0, (edit group) => {
     apply_plan(edit @host, host_page, group, fresh, has_fast_writer)
     plan = group.plan(has_fast_writer)
     group.is_in_aliases = plan.has_aliases()
