@@ -3,7 +3,7 @@
 
 part group_proofs
 
-import ./host { Inode, Sharing }
+import ./host { Inode, Sharing, no_file }
 import ./mappings { MappingId, Successors }
 import ./plan {
   Plan, are_permitted, backing_for, copy_in, direct_sharing, goes_straight_through, is_detached,
@@ -54,7 +54,7 @@ pub inline fn flags_for(protection: Protection, source: PageSource, is_sealed: B
 }
 
 // The call that mapped a part, and the file's page that it chose, if any.
-pub data Part { mapping: MappingId = MappingId(0), file: Inode = Inode(0), index: Size = 0 }
+pub data Part { mapping: MappingId = MappingId(0), file: Inode = no_file, index: Size = 0 }
 
 pub inline fn Part.original(self) -> FilePage { FilePage { file: @file, index: @index } }
 

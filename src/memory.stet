@@ -204,7 +204,7 @@ inline fn Memory.map_pages(
     }
   }
 
-  require Size.of(source.page().index + pages.count()) is not none
+  require pages.count() <= (1 << 56) - source.page().index
 
   @gaps.occupy(pages)
   file = source.page().file

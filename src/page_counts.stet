@@ -3,7 +3,7 @@
 
 import ./group { Group }
 import ./host { Inode, no_file }
-import ./sizes { Places, all_places, has_place }
+import ./sizes { Places, count_of, has_place }
 
 pub type PageCounts {
   by_file: List<Int> = [],
@@ -22,7 +22,7 @@ pub inline fn PageCounts.add_parts(edit self, group: Group, places: Places, chan
 
   mapped = places & group.mapped()
   if mapped == 0 { return }
-  if mapped == all_places and group.is_one_file() { return @add(group.parts[0].file, 4 * change) }
+  if group.is_one_file() { return @add(group.parts[0].file, count_of(mapped) * change) }
   for place, part in group.parts {
     if has_place(mapped, place) { @add(part.file, change) }
   }
