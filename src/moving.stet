@@ -103,22 +103,6 @@ fn Memory.move_parts(edit self, pages: Pages, distance: Int, successors: Success
   }
 }
 
-// Tells the table of the stores that only the host has seen, as any change to a host page does.
-inline fn Memory.learn_of_stores(edit self, host_page: Size) {
-  claim if (old self).is_settled() { @stays_sound(old self) }
-  claim every page: Int {
-    if (old self).is_settled() { @keeps_page(old self, page) }
-  }
-
-  claim every page: Int {
-    if (page >> 2) == host_page and not @is_own(page) { @has_first_bytes(page) }
-  } by {
-    shows_its_file(self, page)
-  }
-
-  if @host.is_dirty(host_page) { @replace_parts(host_page, 0, :unmap) }
-}
-
 // Has some pages receive other parts, or unmaps them. It leaves the gaps to its caller.
 inline fn Memory.replace_pages(edit self, pages: Pages, change: Change) {
   proved require is_addressable(pages) and change is :receive(_) | :unmap

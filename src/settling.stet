@@ -162,6 +162,31 @@ inline fn free_if_blank(edit host: Host, host_page: Size, group: Group, fresh: P
   host.map_zeros(host_page)
 }
 
+// Tells the table of the stores that only the host has seen, and settles their host page.
+inline fn Memory.learn_of_stores(edit self, host_page: Size) {
+  claim if (old self).is_settled() { @stays_sound(old self) }
+  claim every page: Int {
+    if (old self).is_settled() { @keeps_page(old self, page) }
+  }
+
+  claim every page: Int {
+    if (page >> 2) == host_page and not @is_own(page) { @has_first_bytes(page) }
+  } by {
+    shows_its_file(self, page)
+  }
+
+  if not @host.is_dirty(host_page) { return }
+  @table.change(
+    host_page,
+    replaced: 0,
+    (edit group) => keep_stores(edit @host, host_page, edit group),
+  )
+  proof leaves_other_pages(old self, self, host_page)
+  group = @table.group(host_page)
+  if group.has_aliases() { return @settle_with_aliases(host_page, fresh: 0) }
+  apply_plan(edit @host, host_page, group, fresh: 0, has_fast_writer: false)
+}
+
 // Moves what the host knows of past stores into the table. Any sealed part of a dirty page may hold
 // one, so its bytes are its own from now on, and the parts that are mapped next start clean.
 inline fn keep_stores(edit host: Host, host_page: Size, edit group: Group) {
