@@ -115,14 +115,11 @@ inline fn Memory.read_as(self, access: Access, address: Int, edit buffer: [u8]) 
 // Whether an access can go to the host's bytes with nothing more to do. That's so on the fast path,
 // and for most of those that pass their check.
 inline fn Memory.is_immediate(self, address: Int, size: Size, access: Access) -> Bool {
-  claim if @is_settled() and result {
-    every at in address..address + size { permits(@table.get(page_of(at)), access) }
-  }
-
   claim if @is_settled() and result { @permits_all(address, size, access) }
   claim if @needs_no_check(address, size, access) { result }
 
   if not (@host.has_page_at(address) and is_in_one_host_page(address, size)) { return false }
+  proof if @is_settled() { permits_what_host_does(self, address, size, access) }
   if @host.lets_through(address, access) { return true }
   is_in_one_page(address, size) and @passes_check(address, access)
 }
@@ -223,7 +220,7 @@ fn Memory.copy_on_write(edit self, page: Int, original: FilePage) {
   proof holds_part(self, page >> 2, place_of(page))
   @host.copy_from_file(original.file, original.offset(), page * small_page_size, small_page_size)
   host_page = page / parts_per_host_page
-  @table.change(host_page, replaced: 0, (edit group) => group.detach(only_place(place_of(page))))
+  @table.change(host_page, (edit group, _) => group.detach(only_place(place_of(page))))
   prove if (old self).is_settled()
       and (old @table).get(page)?.contents == :file(original, :private) {
     @host.holding(host_page) is :clean | :dirty and @is_ready_at(host_page, 0)

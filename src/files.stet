@@ -166,7 +166,7 @@ fn Memory.move_end_of_file(edit self, id: MappingId, changed: Pages, end_page: I
   for page in pages.first..pages.end {
     if @table.get(page)?.mapping != id { continue }
     part = only_place(place_of(page))
-    @table.change(page / parts_per_host_page, replaced: 0, (edit group) => {
+    @table.change(page / parts_per_host_page, (edit group, _) => {
       if page < end_of_bytes { group.bring_before_end(part) } else { group.put_past_end(part) }
     })
   }

@@ -480,6 +480,13 @@ pub spec fn Group.file_at(self, place: Place) -> Inode? {
   if has_place(@mapped(), place) { @parts[place].file } else { none }
 }
 
+// Apart from the replaced places, the same parts are mapped, and from the same files.
+pub spec fn Group.has_files_of(self, before: Group, replaced: Places) -> Bool {
+  every place: Place {
+    has_place(replaced, place) or @file_at(place) == before.file_at(place)
+  }
+}
+
 // How many of some places are mapped from a file.
 pub spec fn Group.count_from(self, file: Inode, places: Places) -> Int {
   opaque

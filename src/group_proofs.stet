@@ -147,9 +147,7 @@ pub proof fn detached_parts(group: Group, fresh: Places) {
 
 // A group's count only changes by what happens at the replaced places.
 pub proof fn recounts_places(before: Group, after: Group, replaced: Places) {
-  require every place: Place {
-    has_place(replaced, place) or after.file_at(place) == before.file_at(place)
-  }
+  require after.has_files_of(before, replaced)
 
   claim every file: Inode {
     after.count_from(file, all_places) - before.count_from(file, all_places)

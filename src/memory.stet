@@ -24,10 +24,11 @@ import ./file_ids { FileId, FileIds }
 import ./gaps { Gaps }
 import ./group {
   Change, Group, NewParts, detached_parts, fast_rights_are_planned, flags_for,
-  new_parts_match_source, places_describe_parts,
+  new_parts_match_source, places_describe_parts, recounts_places,
 }
 import ./host { Entry, FileMode, Holding, Host, Inode, Sharing, no_file }
 import ./mappings { Mapping, MappingId, Mappings, Successors }
+import ./page_counts { PageCounts }
 import ./page_table { PageTable }
 import ./plan {
   Plan, Reason, all_permit, are_permitted, backing_for, copy_in, direct_sharing,

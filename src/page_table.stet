@@ -9,7 +9,7 @@ import ./host { Inode, no_file }
 import ./mappings { MappingId }
 import ./page_counts { PageCounts }
 import ./protection { Access }
-import ./sizes { Place, Places, all_places, parts_per_host_page, place_of }
+import ./sizes { Place, all_places, parts_per_host_page, place_of }
 import ./small_page { Parts, SmallPage, as_mapped, as_own, fault_cause, is_kept, needs_own_copy }
 
 pub type PageTable { pub readonly chunks: Chunks, counts: PageCounts = PageCounts.new() }
@@ -39,24 +39,21 @@ pub inline fn PageTable.mapping_of(self, page: Int) -> MappingId {
 
 pub inline fn PageTable.group(self, host_page: Int) -> read Group { @chunks.group(host_page) }
 
-// Has `change` edit a group. It may only map or unmap the `replaced` places, whose pages are
-// counted again.
+// Has `change` edit a group. Parts may only be mapped or unmapped by the counts' `apply`, or the
+// table's claim couldn't be proved.
 pub inline fn PageTable.change(
   edit self,
   host_page: Size,
-  replaced: Places,
-  change: fn(edit Group),
+  change: fn(edit Group, edit PageCounts),
 ) {
   claim every other: Int {
     other == host_page or @group(other) == (old self).group(other)
   }
 
   @chunks.change(host_page, (edit group) => {
-    @counts.add_parts(group, replaced, -1)
     spec was = group
-    change(edit group)
-    proof recounts_places(was, group, replaced)
-    @counts.add_parts(group, replaced, 1)
+    change(edit group, edit @counts)
+    proof if group.has_files_of(was, 0) { recounts_places(was, group, 0) }
   })
 
   proof keeps_true_counts(old @counts, old @chunks, @counts, @chunks, host_page)
@@ -66,14 +63,19 @@ pub inline fn PageTable.change(
 // leave a host page with nothing mapped, once that page has been settled.
 pub inline fn PageTable.release_if_unused(edit self, host_page: Size) {
   claim @parts_of(host_page) == (old self).parts_of(host_page)
+  claim every place: Place {
+    @group(host_page).small_page(place) == (old self).group(host_page).small_page(place)
+  }
+
   claim @group(host_page).is_in_aliases == (old self).group(host_page).is_in_aliases
   claim every other: Int {
     other == host_page or @group(other) == (old self).group(other)
   }
 
+  spec before = @chunks
   @chunks.release_if_unused(host_page)
-  proof recounts_places((old self).group(host_page), @group(host_page), 0)
-  proof keeps_true_counts(@counts, old @chunks, @counts, @chunks, host_page)
+  proof recounts_places(before.group(host_page), @chunks.group(host_page), 0)
+  proof keeps_true_counts(@counts, before, @counts, @chunks, host_page)
 }
 
 pub fn PageTable.has_page_from(self, file: Inode) -> Bool {

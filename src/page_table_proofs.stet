@@ -46,12 +46,7 @@ proof fn keeps_true_counts(
     other == changed or group_in(after, other) == group_in(before, other)
   }
 
-  require every file: Inode {
-    file == no_file
-      or now.of(file) - was.of(file)
-        == group_in(after, changed).count_from(file, all_places)
-          - group_in(before, changed).count_from(file, all_places)
-  }
+  require now.are_in_step(was, group_in(before, changed), group_in(after, changed))
 
   claim are_true_counts(now, after)
 }

@@ -106,6 +106,24 @@ proof fn assembles_bytes(before: Host, after: Host, page: Int, group: Group, fre
   places_describe_parts(group)
 }
 
+// An access that a settled host page's protection or notes let past is permitted.
+proof fn permits_what_host_does(memory: Memory, address: Int, size: Size, access: Access) {
+  spec host_page = host_page_of(address)
+  spec entry = memory.host.entry(host_page)
+
+  require memory.is_settled_at(host_page), is_in_one_host_page(address, size)
+
+  claim if entry.allowed().has_right_to(access) { memory.permits_all(address, size, access) }
+  claim if is_in_one_page(address, size)
+      and part_has_right(entry.notes, place_of(page_of(address)), access) {
+    memory.permits_all(address, size, access)
+  }
+
+  prove every page: Int {
+    if size > 0 and address - 4096 < page * 4096 < address + size { (page >> 2) == host_page }
+  }
+}
+
 // A store that needs no more than a check goes to a dirty page, or straight to a shared file.
 proof fn takes_store(memory: Memory, address: Int, size: Size) {
   require memory.is_settled(), memory.is_immediate(address, size, :store)

@@ -41,9 +41,9 @@ inline fn Memory.change_group(edit self, host_page: Size, places: Places, change
 
   replaced = change.replaced(places)
   var has_aliases = false
-  @table.change(host_page, replaced, (edit group) => {
+  @table.change(host_page, (edit group, edit counts) => {
     release_parts(edit @mappings, group, replaced)
-    change_parts(edit @host, host_page, edit group, places, change)
+    change_parts(edit @host, host_page, edit group, edit counts, places, change)
     prove every offset: Offset {
       if group.small_page(place_at(offset))?.contents is some(:sealed(page)) {
         shown_byte(@host, host_page, group.small_pages(), offset)
@@ -69,7 +69,20 @@ inline fn Memory.change_group(edit self, host_page: Size, places: Places, change
 
   prove if not has_aliases and (old self).is_settled_at(host_page) { @is_settled_at(host_page) }
   if has_aliases { @settle_with_aliases(host_page, replaced) }
-  if change is :unmap { @table.release_if_unused(host_page) }
+  if change is :unmap { @release_if_unused(host_page) }
+}
+
+// Giving up a host page's bookkeeping changes nothing that can be seen.
+inline fn Memory.release_if_unused(edit self, host_page: Size) {
+  claim every other: Int, place: Place {
+    @table.group(other).small_page(place) == (old @table).group(other).small_page(place)
+  }
+
+  claim every other: Int { @is_no_worse_at(old self, other) }
+  claim if (old self).is_settled() { @is_settled() }
+
+  @table.release_if_unused(host_page)
+  prove every other: Int { @table.parts_of(other) == (old @table).parts_of(other) }
 }
 
 // Changes a group, and leaves its host page ready to be planned.
@@ -77,6 +90,7 @@ inline fn change_parts(
   edit host: Host,
   host_page: Size,
   edit group: Group,
+  edit counts: PageCounts,
   places: Places,
   change: Change,
 ) {
@@ -88,6 +102,7 @@ inline fn change_parts(
 
   claim host.keeps_others_except_spares(old host, host_page) and host.keeps_seals(old host)
   claim group.is_in_aliases == (old group).is_in_aliases
+  claim counts.are_in_step(old counts, old group, group)
   claim every place: Place {
     page = (old group).small_page(place)
     was = if (old host).has_had_store(host_page) { as_detached(page) } else { page }
@@ -111,13 +126,14 @@ inline fn change_parts(
   spec holding = host.holding(host_page)
   spec unchanged = group
   proof {
+    recounts_places(old group, group, 0)
     places_describe_parts(group)
     places_without(group.own(), replaced)
   }
 
   if replaced != 0 { retire_copy(edit host, host_page, group, replaced) }
   loses_parts = (replaced & group.mapped()) != 0
-  group.apply(places, change)
+  counts.apply(edit group, places, change)
   proof still_holds(holding, host.holding(host_page), unchanged, group, replaced)
   if loses_parts { free_if_blank(edit host, host_page, group, replaced) }
 }
@@ -176,15 +192,34 @@ inline fn Memory.learn_of_stores(edit self, host_page: Size) {
   }
 
   if not @host.is_dirty(host_page) { return }
-  @table.change(
-    host_page,
-    replaced: 0,
-    (edit group) => keep_stores(edit @host, host_page, edit group),
-  )
+  @table.change(host_page, (edit group, _) => keep_stores(edit @host, host_page, edit group))
   proof leaves_other_pages(old self, self, host_page)
+  spec kept = self
   group = @table.group(host_page)
-  if group.has_aliases() { return @settle_with_aliases(host_page, fresh: 0) }
-  apply_plan(edit @host, host_page, group, fresh: 0, has_fast_writer: false)
+  prove if (old self).is_settled() { @is_ready_at(host_page, 0) }
+  if group.has_aliases() {
+    @settle_with_aliases(host_page, fresh: 0)
+  } else {
+    apply_plan(edit @host, host_page, group, fresh: 0, has_fast_writer: false)
+    proof leaves_other_pages(kept, self, host_page)
+    proof places_describe_parts(group)
+    prove every place: Place { copy_in(@table.parts_of(host_page), place) is none }
+    prove if (old self).is_settled_at(host_page) { @is_settled_at(host_page) }
+  }
+
+  prove if (old self).is_settled() { @is_settled() }
+  prove every other: Int, offset: Offset {
+    if (old self).is_settled() { @byte_at(other, offset) == (old self).byte_at(other, offset) }
+  }
+
+  prove every page: Int {
+    was = (old self).page_at(page)
+    @page_at(page) == if (page >> 2) == host_page { as_detached(was) } else { was }
+  }
+
+  prove every page: Int, at: PageOffset {
+    if (old self).is_settled() { @page_byte(page, at) == (old self).page_byte(page, at) }
+  }
 }
 
 // Moves what the host knows of past stores into the table. Any sealed part of a dirty page may hold
@@ -266,14 +301,10 @@ fn Memory.settle_pages(edit self, pages: Pages) {
     }
 
     spec before = self
-    @table.change(
-      host_page,
-      replaced: 0,
-      (edit group) => keep_stores(edit @host, host_page, edit group),
-    )
+    @table.change(host_page, (edit group, _) => keep_stores(edit @host, host_page, edit group))
     proof leaves_other_pages(before, self, host_page)
     @settle_with_aliases(host_page, fresh: 0)
-    @table.release_if_unused(host_page)
+    @release_if_unused(host_page)
   }
 }
 
@@ -310,7 +341,7 @@ fn Memory.apply_and_record_plan(edit self, host_page: Size, fresh: Places) -> Li
 
   has_fast_writer = @aliases.has_fast_writer(@table.group(host_page))
   var plan = Plan {}
-  @table.change(host_page, replaced: 0, (edit group) => {
+  @table.change(host_page, (edit group, _) => {
     apply_plan(edit @host, host_page, group, fresh, has_fast_writer)
     plan = group.plan(has_fast_writer)
     group.is_in_aliases = plan.has_aliases()
