@@ -221,7 +221,7 @@ One rule is proved of only some calls: every copy of a sealed file's private pag
 bytes, until its host page is stored to. `map`, `map_at`, `unmap`, `protect`, `remap` and `close_file`
 keep that true. That stores, `add_file`, `write_file` and `resize_file` do is only tested.
 
-The claims are at the top of each function. Their terms are in src/terms.stet, and src/settled.stet
+The claims are at the top of each function. Their terms are in src/*_terms.stet, and src/settled.stet
 says what holds between calls.
 
 ## What's only tested

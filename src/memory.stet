@@ -1,20 +1,12 @@
 // A small-page address space, and the calls that change its mappings.
 
-part accesses
-part closing_terms
-part files
-part moving
-part remap
-part remap_proofs
-part remap_terms
-part report
-part report_terms
-part settled
-part settled_proofs
-part settling
-part terms
-part true_copies
-part words
+part accesses, access_terms, words
+part files, file_terms
+part mapping_terms
+part page_terms, page_proofs
+part remap, moving, remap_terms, remap_proofs
+part report, report_terms
+part settling, settled, settled_proofs, true_copies
 
 import unicode
 import ./addresses { choose_first_page }

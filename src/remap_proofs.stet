@@ -2,41 +2,6 @@
 
 part of memory
 
-// What the other calls claim of their neighbors, in these terms.
-proof fn keeps_pages_outside(before: Memory, after: Memory, pages: Pages) {
-  spec address = pages.first * 4096
-  spec size = (pages.end - pages.first) * 4096
-
-  require after.table.keeps_neighbors(before.table, address, size)
-  require after.keeps_bytes_outside(before, address, size)
-
-  claim every page: Int { is_in(pages, page) or after.keeps_page(before, page) }
-}
-
-// A page that isn't the program's own, and may not hold a store, has its file's bytes.
-proof fn shows_its_file(memory: Memory, page: Int) {
-  claim if not memory.is_own(page)
-      and not (memory.host.has_had_store(page >> 2)
-        and memory.page_at(page)?.contents is some(:sealed(_))) {
-    memory.has_first_bytes(page)
-  }
-}
-
-// A page of the program's own has its host page's bytes.
-proof fn shows_its_host_page(memory: Memory, page: Int) {
-  claim every at: PageOffset {
-    if memory.is_own(page) {
-      memory.page_byte(page, at) == memory.host.byte_at(page >> 2, place_of(page) * 4096 + at)
-    }
-  }
-
-  claim if memory.is_own(page) and memory.is_settled() {
-    memory.host.holding(page >> 2) is :zeros | :clean | :dirty
-  }
-
-  holds_part(memory, page >> 2, place_of(page))
-}
-
 // A host page that's all the program's own stays settled, whichever of its own frames it's given.
 proof fn takes_any_own_frame(before: Memory, after: Memory, host_page: Int) {
   require 0 <= host_page <= 1 << 44
@@ -88,16 +53,6 @@ proof fn fills_own_page(before: Memory, after: Memory, page: Int) {
     place_at(offset) == place_of(page)
       or after.byte_at(host_page, offset) == before.byte_at(host_page, offset)
   }
-}
-
-// A page starts with the same bytes, whichever place it's put at.
-proof fn starts_alike(memory: Memory, page: Int, at: PageOffset) {
-  spec offset = place_of(page) * 4096 + at
-
-  claim place_at(offset) == place_of(page)
-  claim memory.page_byte(page, at) == memory.byte_at(page >> 2, offset)
-  claim first_byte(memory.host, memory.page_at(page), at)
-    == first_byte(memory.host, memory.table.group(page >> 2).small_page(place_at(offset)), offset)
 }
 
 // A page has its file's bytes wherever it is, unless it's the program's own.
@@ -220,5 +175,38 @@ proof fn completes_remap(before: Memory, placed: Memory, after: Memory, from: Pa
   } by {
     prove placed.has_moved_page(before, from.end - 1, end - 1)
     continues_alike(after, page, last, placed.page_at(end - 1), page - end + 1)
+  }
+}
+
+// Removing unused files leaves a remap as it was done.
+proof fn stays_remapped(start: Memory, before: Memory, after: Memory, from: Pages, to: Pages) {
+  require is_addressable(from), is_addressable(to)
+  require before.has_remapped(start, from, to), after.has_only_removed_unused(before)
+
+  claim after.has_remapped(start, from, to)
+
+  removal_is_unseen(before, after)
+  prove every page: Int { after.page_at(page) == before.page_at(page) }
+  prove every page: Int, at: PageOffset { after.page_byte(page, at) == before.page_byte(page, at) }
+  spec last = start.page_at(from.end - 1)
+  prove every page: Int {
+    count = page - to.first + from.first - from.end + 1
+    if before.continues(page, last, count) { after.continues(page, last, count) }
+  } by {
+    still_continues(before, after, page, last, page - to.first + from.first - from.end + 1)
+  }
+}
+
+// An added page keeps its file in use, so that file's size and seal are as they were.
+proof fn still_continues(before: Memory, after: Memory, page: Int, last: SmallPage?, count: Int) {
+  require after.has_only_removed_unused(before), after.has_bytes_of(before, page, page)
+
+  claim if before.continues(page, last, count) { after.continues(page, last, count) }
+
+  prove after.page_at(page) == before.page_at(page)
+
+  if before.page_at(page) is some(mapped) {
+    prove before.table.group(page >> 2).file_at(place_of(page)) == mapped.mapped_from.file
+    prove before.is_using(mapped.mapped_from.file)
   }
 }

@@ -7,6 +7,14 @@ spec fn Memory.is_settled(self) -> Bool {
   @has_sound_routes() and every host_page: Int { @is_settled_at(host_page) }
 }
 
+// What each step of a call on mappings keeps: the address space is settled, no file has changed,
+// and the copies are true if they were.
+spec fn Memory.stays_sound(self, before: Memory) -> Bool {
+  @is_settled()
+    and @host.keeps_file_bytes(before.host)
+    and (@has_true_copies() or not before.has_true_copies())
+}
+
 spec fn Memory.is_settled_at(self, host_page: Int) -> Bool {
   serves(@host.entry(host_page), @table.parts_of(host_page))
     and is_as_planned(@host.holding(host_page), @table.parts_of(host_page))
@@ -50,6 +58,29 @@ spec fn Memory.is_no_worse_at(self, before: Memory, host_page: Int) -> Bool {
     }
 }
 
+// A part as the table would have it, if it knew of all the stores that the host does.
+spec fn Memory.known_page(self, host_page: Int, place: Place) -> SmallPage? {
+  page = @table.group(host_page).small_page(place)
+  if @host.has_had_store(host_page) { as_detached(page) } else { page }
+}
+
+// A byte of the program's memory, or none if its small page has no bytes.
+spec fn Memory.byte_at(self, host_page: Int, offset: Offset) -> u8? {
+  shown_byte(@host, host_page, @table.parts_of(host_page), offset)
+}
+
+// A part that may hold a store has the bytes in its host page, and any other has its file's.
+spec fn shown_byte(host: Host, host_page: Int, parts: Parts, offset: Offset) -> u8? {
+  opaque
+
+  match parts[place_at(offset)]?.contents {
+    some(:own) => host.byte_at(host_page, offset)
+    some(:sealed(_)) if host.has_had_store(host_page) => host.byte_at(host_page, offset)
+    some(:sealed(page) | :file(page, _)) => host.file_byte(page.file, page.index, offset)
+    some(:past_end) | none => none
+  }
+}
+
 // A `fresh` part that's the program's own starts as zeros.
 spec fn planned_byte(
   host: Host,
@@ -68,10 +99,6 @@ spec fn Memory.is_settled_outside_all(self, runs: [Pages]) -> Bool {
     @is_settled_at(host_page)
       or (@is_ready_at(host_page, 0) and any pages in runs { touches(pages, host_page) })
   }
-}
-
-spec fn touches(pages: Pages, host_page: Int) -> Bool {
-  pages.first / 4 <= host_page < pages.end.ceil_div(4)
 }
 
 // A host page's protection suits these parts, and its notes let nothing past that would fault.

@@ -1,6 +1,13 @@
-// What it means to remove only the files that are unused, and why no page can tell.
+// The terms that the claims on files are written in, and why no page can tell when an unused one is
+// removed.
 
 part of memory
+
+spec fn Memory.names_closed_file(self, source: Source) -> Bool {
+  source.file() is some(file) and not @file_ids.is_open(file)
+}
+
+spec fn is_offset(offset: Int) -> Bool { 0 <= offset <= 1 << 56 }
 
 spec fn Memory.is_using(self, file: Inode) -> Bool { @file_ids.has_open(file) or @table.maps(file) }
 
@@ -58,37 +65,5 @@ proof fn uses_its_files(memory: Memory, host_page: Int) {
     if memory.table.parts_of(host_page)[place]?.contents is some(:sealed(page) | :file(page, _)) {
       memory.is_using(page.file)
     }
-  }
-}
-
-proof fn stays_remapped(start: Memory, before: Memory, after: Memory, from: Pages, to: Pages) {
-  require is_addressable(from), is_addressable(to)
-  require before.has_remapped(start, from, to), after.has_only_removed_unused(before)
-
-  claim after.has_remapped(start, from, to)
-
-  removal_is_unseen(before, after)
-  prove every page: Int { after.page_at(page) == before.page_at(page) }
-  prove every page: Int, at: PageOffset { after.page_byte(page, at) == before.page_byte(page, at) }
-  spec last = start.page_at(from.end - 1)
-  prove every page: Int {
-    count = page - to.first + from.first - from.end + 1
-    if before.continues(page, last, count) { after.continues(page, last, count) }
-  } by {
-    still_continues(before, after, page, last, page - to.first + from.first - from.end + 1)
-  }
-}
-
-// An added page keeps its file in use, so that file's size and seal are as they were.
-proof fn still_continues(before: Memory, after: Memory, page: Int, last: SmallPage?, count: Int) {
-  require after.has_only_removed_unused(before), after.has_bytes_of(before, page, page)
-
-  claim if before.continues(page, last, count) { after.continues(page, last, count) }
-
-  prove after.page_at(page) == before.page_at(page)
-
-  if before.page_at(page) is some(mapped) {
-    prove before.table.group(page >> 2).file_at(place_of(page)) == mapped.mapped_from.file
-    prove before.is_using(mapped.mapped_from.file)
   }
 }
