@@ -304,9 +304,7 @@ fn Memory.store_in_host(edit self, address: Int, bytes: [u8]) {
 inline fn Memory.note_rights_again(edit self, host_page: Int) {
   claim if (old self).is_settled() { @stays_sound(old self) }
   claim every other: Int { @host.holding(other) == (old @host).holding(other) }
-  claim every page: Int {
-    if (old self).is_settled() { @has_bytes_of(old self, page, page) }
-  }
+  claim if (old self).is_settled() { @keeps_every_byte(old self) }
 
   group = @table.group(host_page)
   note_rights(edit @host, host_page, group.rights_in_place(@aliases.has_fast_writer(group)))

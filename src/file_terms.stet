@@ -43,10 +43,7 @@ proof fn removal_is_unseen(before: Memory, after: Memory) {
 
   claim if before.is_settled() { after.is_settled() }
   claim if before.has_true_copies() { after.has_true_copies() }
-  claim after.keeps_files_in_use(before)
-  claim every host_page: Int, offset: Offset {
-    after.byte_at(host_page, offset) == before.byte_at(host_page, offset)
-  }
+  claim after.keeps_files_in_use(before) and after.keeps_every_byte(before)
 
   prove every host_page: Int, offset: Offset {
     after.byte_at(host_page, offset) == before.byte_at(host_page, offset)

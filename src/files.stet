@@ -26,7 +26,8 @@ pub fn Memory.close_file(edit self, file: FileId) fails Refusal {
     other == file or @file_ids.is_open(other) == (old @file_ids).is_open(other)
   }
 
-  claim @table.has_groups_of(old @table) and @keeps_used_bytes_outside(old self, 0, 0)
+  claim @table.has_groups_of(old @table) and @keeps_every_byte(old self)
+  claim @keeps_files_in_use(old self)
   claim if (old self).has_true_copies() { @has_true_copies() }
 
   @check_open(file)
@@ -38,7 +39,9 @@ pub fn Memory.close_file(edit self, file: FileId) fails Refusal {
 
 // Every call that can take away a closed file's last page ends with this.
 inline fn Memory.remove_unused_files(edit self) {
-  claim @has_only_removed_unused(old self) and @keeps_used_bytes_outside(old self, 0, 0)
+  claim @has_only_removed_unused(old self) and @keeps_files_in_use(old self)
+  claim @keeps_every_byte(old self)
+  claim every page: Int { @page_at(page) == (old self).page_at(page) }
   claim if (old self).is_settled() { @is_settled() }
   claim if (old self).has_true_copies() { @has_true_copies() }
 
@@ -164,11 +167,28 @@ fn Memory.move_end_of_file(edit self, id: MappingId, changed: Pages, end_page: I
   pages = mapping.pages_showing(changed)
   end_of_bytes = end_page - mapping.shift
   for page in pages.first..pages.end {
+    invariant @table.has_mappings_of(old @table)
+    invariant every other: Int {
+      if (old self).is_ready_at(other, 0) { @is_ready_at(other, 0) }
+    }
+
+    invariant every other: Int {
+      touches(pages, other) or @table.group(other) == (old @table).group(other)
+    }
+
     if @table.get(page)?.mapping != id { continue }
     part = only_place(place_of(page))
-    @table.change(page / parts_per_host_page, (edit group, _) => {
+    host_page = page / parts_per_host_page
+    spec was = @table.group(host_page)
+    @table.change(host_page, (edit group, _) => {
       if page < end_of_bytes { group.bring_before_end(part) } else { group.put_past_end(part) }
     })
+
+    prove every place: Place {
+      now = @table.group(host_page).small_page(place)
+      as_mapped(now) == as_mapped(was.small_page(place))
+        and (now == was.small_page(place) or not is_detached(now))
+    }
   }
 
   pages

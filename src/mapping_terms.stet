@@ -35,16 +35,58 @@ spec fn Memory.is_new_page(
   }
 }
 
-// A part is mapped, and this protection wouldn't let it store to a sealed file.
-spec fn Memory.can_protect(self, host_page: Int, place: Place, protection: Protection) -> Bool {
-  opaque
-
-  @table.group(host_page).small_page(place) is some(page)
-    and not (protection.can_store and page.is_shared and @host.has_sealed(page.mapped_from.file))
+// A run of pages is as a new mapping would have it. The files' sizes and seals are those of
+// `before`.
+spec fn Memory.has_mapped(
+  self,
+  before: Memory,
+  pages: Pages,
+  protection: Protection,
+  source: PageSource,
+) -> Bool {
+  every page: Int {
+    if is_in(pages, page) {
+      before.is_new_page(@page_at(page), protection, source, page - pages.first)
+    }
+  }
 }
 
-spec fn Memory.can_protect_all(self, start: Int, end: Int, protection: Protection) -> Bool {
-  every host_page: Int, place: Place {
-    if start <= (host_page * 4 + place) * 4096 < end { @can_protect(host_page, place, protection) }
+spec fn Memory.has_unmapped(self, pages: Pages) -> Bool {
+  every page: Int {
+    if is_in(pages, page) { @page_at(page) is none }
   }
+}
+
+// A page is mapped, and this protection wouldn't let it store to a sealed file.
+spec fn Memory.can_protect(self, page: Int, protection: Protection) -> Bool {
+  opaque
+
+  @page_at(page) is some(mapped)
+    and not (protection.can_store
+      and mapped.is_shared
+      and @host.has_sealed(mapped.mapped_from.file))
+}
+
+spec fn Memory.can_protect_all(self, first: Int, end: Int, protection: Protection) -> Bool {
+  every page: Int {
+    if first <= page < end { @can_protect(page, protection) }
+  }
+}
+
+// What `can_protect` comes to in a group's bits.
+proof fn can_protect_by_bits(
+  memory: Memory,
+  host_page: Size,
+  place: Place,
+  protection: Protection,
+) {
+  spec group = memory.table.group(host_page)
+
+  claim memory.can_protect(host_page * 4 + place, protection)
+    == (has_place(group.mapped(), place)
+      and not (protection.can_store
+        and has_place(group.mapped_as_shared(), place)
+        and memory.host.has_sealed(group.parts[place].file)))
+
+  prove memory.page_at(host_page * 4 + place) == group.small_page(place)
 }

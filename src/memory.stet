@@ -37,8 +37,8 @@ import ./sizes {
   place_of, places_before, places_without, small_page_size, within_host_page, within_page,
 }
 import ./small_page {
-  Block, FilePage, Parts, SmallPage, as_detached, as_own, without_mapping, fault_cause, is_kept,
-  is_moved, needs_own_copy, permits, with_protection,
+  Block, FilePage, Parts, SmallPage, as_detached, as_mapped, as_own, without_mapping, fault_cause,
+  is_kept, is_moved, needs_own_copy, permits, with_protection,
 }
 import ./source { PageSource, Source, by_page, source_of }
 
@@ -95,24 +95,22 @@ pub fn Memory.map(
   claim (fails :closed_file) == (old self).names_closed_file(source)
   claim (fails :bad_offset)
     == not ((old self).names_closed_file(source) or is_offset(source.offset()))
-  claim if fails {
-    identical(self, old self)
-  } else {
-    @table.keeps_neighbors(old @table, result, size)
+  claim if fails { identical(self, old self) }
+  claim if succeeds {
+    result % 4096 == 0
+      and @has_mapped(old self, pages_of(result, size), protection, by_page(source))
+      and @keeps_pages_outside(old self, pages_of(result, size))
+  }
+
+  claim if (old self).is_settled() and succeeds and source is :zeros {
+    @are_blank(pages_of(result, size))
+  }
+
+  claim if (old self).is_settled() {
+    @keeps_files_in_use(old self) and @keeps_open_files(old self)
   }
 
   claim if (old self).is_settled() and (old self).has_true_copies() { @has_true_copies() }
-  claim if (old self).is_settled() { @keeps_open_files(old self) }
-  claim if (old self).is_settled() and succeeds {
-    @keeps_used_bytes_outside(old self, result, size)
-      and (source is not :zeros or @has_zeros(result, result + size))
-  }
-
-  claim every page: Int {
-    if succeeds and result <= page * 4096 < result + size {
-      (old self).is_new_page(@table.get(page), protection, by_page(source), page - result / 4096)
-    }
-  }
 
   if source.file() is some(file) { @check_open(file) }
   check_offset(source.offset())
@@ -146,19 +144,20 @@ pub fn Memory.map_at(
         and protection.can_store
         and (old @host).has_sealed(shared.inode)))
   claim if fails { identical(self, old self) }
-  claim if succeeds { @table.keeps_neighbors(old @table, address, size) }
-  claim if (old self).is_settled() and (old self).has_true_copies() { @has_true_copies() }
-  claim if (old self).is_settled() { @keeps_used_bytes_outside(old self, address, size) }
-  claim if (old self).is_settled() { @keeps_open_files(old self) }
-  claim every page: Int {
-    if succeeds and address <= page * 4096 < address + size {
-      (old self).is_new_page(@table.get(page), protection, by_page(source), page - address / 4096)
-    }
+  claim if succeeds {
+    @has_mapped(old self, pages_of(address, size), protection, by_page(source))
+      and @keeps_pages_outside(old self, pages_of(address, size))
   }
 
   claim if (old self).is_settled() and succeeds and source is :zeros {
-    @has_zeros(address, address + size)
+    @are_blank(pages_of(address, size))
   }
+
+  claim if (old self).is_settled() {
+    @keeps_files_in_use(old self) and @keeps_open_files(old self)
+  }
+
+  claim if (old self).is_settled() and (old self).has_true_copies() { @has_true_copies() }
 
   if source.file() is some(file) { @check_open(file) }
   check_offset(source.offset())
@@ -178,23 +177,11 @@ inline fn Memory.map_pages(
   protection: Protection,
   source: PageSource,
 ) {
-  spec address = pages.first * 4096
-  spec size = (pages.end - pages.first) * 4096
-
   proved require 0 <= pages.first < pages.end
   claim @host.keeps_seals(old @host)
-  claim @table.keeps_neighbors(old @table, address, size)
-  claim if (old self).is_settled() and (old self).has_true_copies() { @has_true_copies() }
+  claim @has_mapped(old self, pages, protection, source) and @keeps_pages_outside(old self, pages)
   claim if (old self).is_settled() {
-    @is_settled()
-      and @keeps_bytes_outside(old self, address, size)
-      and (source is not :zeros or @has_zeros(address, address + size))
-  }
-
-  claim every page: Int {
-    if pages.first <= page < pages.end {
-      (old self).is_new_page(@table.get(page), protection, source, page - pages.first)
-    }
+    @stays_sound(old self) and (source is not :zeros or @are_blank(pages))
   }
 
   require pages.count() <= (1 << 56) - source.page().index
@@ -205,25 +192,21 @@ inline fn Memory.map_pages(
   shift = source.page().index - pages.first
   end_of_bytes = if source is :zeros { pages.end } else { @end_page_of(file) - shift }
   for host_page in pages.first_host_page()..pages.end_host_page() {
-    invariant @table.keeps_neighbors(old @table, address, size)
-    invariant if (old self).is_settled() {
-      @is_settled() and @keeps_bytes_outside(old self, address, size)
-    }
-
-    invariant every other: Int, place: Place {
-      page = other * 4 + place
-      if other < host_page and pages.first <= page < pages.end {
-        (old self).is_new_page(
-          @table.group(other).small_page(place),
-          protection,
-          source,
-          page - pages.first,
-        )
+    invariant @keeps_pages_outside(old self, pages)
+    invariant if (old self).is_settled() { @stays_sound(old self) }
+    invariant every page: Int {
+      if is_in(pages, page) and (page >> 2) < host_page {
+        (old self).is_new_page(@page_at(page), protection, source, page - pages.first)
       }
     }
 
-    invariant if (old self).is_settled() and source is :zeros {
-      @has_zeros(address, min(address + size, host_page * 16384))
+    invariant every page: Int {
+      if (old self).is_settled()
+          and source is :zeros
+          and is_in(pages, page)
+          and (page >> 2) < host_page {
+        @is_blank(page)
+      }
     }
 
     first_index = host_page * parts_per_host_page + shift
@@ -254,6 +237,17 @@ inline fn Memory.map_pages(
       )
     }
 
+    prove every page: Int {
+      if is_in(pages, page) and (page >> 2) == host_page {
+        (old self).is_new_page(
+          new.small_page(place_of(page)),
+          protection,
+          source,
+          page - pages.first,
+        )
+      }
+    }
+
     @change_group(host_page, pages.places_in(host_page), :map(new))
   }
 }
@@ -265,108 +259,84 @@ fn Memory.end_page_of(self, file: Inode) -> Int { @host.file_size(file).ceil_div
 pub fn Memory.unmap(edit self, address: Int, size: Int) fails Refusal {
   claim succeeds == (old self).has_range(address, size)
   claim if fails { identical(self, old self) }
-
-  // The range's pages are gone, and every other keeps its mapping, its protection and its bytes.
-  claim if succeeds { @table.keeps_neighbors(old @table, address, size) }
-  claim if (old self).is_settled() and (old self).has_true_copies() { @has_true_copies() }
-  claim if (old self).is_settled() { @keeps_used_bytes_outside(old self, address, size) }
-  claim if (old self).is_settled() { @keeps_open_files(old self) }
-  claim every page: Int {
-    if succeeds and address <= page * 4096 < address + size { @table.get(page) is none }
+  claim if succeeds {
+    @has_unmapped(pages_of(address, size))
+      and @keeps_pages_outside(old self, pages_of(address, size))
   }
+
+  claim if (old self).is_settled() {
+    @keeps_files_in_use(old self) and @keeps_open_files(old self)
+  }
+
+  claim if (old self).is_settled() and (old self).has_true_copies() { @has_true_copies() }
 
   @unmap_pages(@pages_in(address, size))
   @remove_unused_files()
 }
 
 fn Memory.unmap_pages(edit self, pages: Pages) {
-  spec address = pages.first * 4096
-  spec size = (pages.end - pages.first) * 4096
-
   proved require is_addressable(pages) and pages.first < pages.end
-  claim @table.keeps_neighbors(old @table, address, size)
-  claim if (old self).is_settled() {
-    @stays_sound(old self) and @keeps_bytes_outside(old self, address, size)
-  }
-
-  claim every page: Int {
-    if is_in(pages, page) {
-      @page_at(page) is none
-    } else if (old self).is_settled() {
-      @keeps_page(old self, page)
-    }
-  }
+  claim @has_unmapped(pages) and @keeps_pages_outside(old self, pages)
+  claim if (old self).is_settled() { @stays_sound(old self) }
 
   @gaps.release(pages)
   var host_page = pages.first_host_page()
   while host_page < pages.end_host_page() {
     invariant host_page >= pages.first_host_page()
-    invariant @table.keeps_neighbors(old @table, address, size)
-    invariant if (old self).is_settled() and (old self).has_true_copies() { @has_true_copies() }
-    invariant if (old self).is_settled() {
-      @is_settled() and @keeps_bytes_outside(old self, address, size)
-    }
-
-    invariant every other: Int, place: Place {
-      if other < host_page and pages.first <= other * 4 + place < pages.end {
-        @table.group(other).small_page(place) is none
-      }
+    invariant @keeps_pages_outside(old self, pages)
+    invariant if (old self).is_settled() { @stays_sound(old self) }
+    invariant every page: Int {
+      if is_in(pages, page) and (page >> 2) < host_page { @page_at(page) is none }
     }
 
     places = pages.places_in(host_page) & @table.group(host_page).mapped()
     if places != 0 { @change_group(host_page, places, :unmap) }
     host_page = @table.chunks.next_after(host_page)
   }
-
-  proof if (old self).is_settled() { keeps_pages_outside(old self, self, pages) }
 }
 
 // Changes the protection of every small page that a range touches. As on Linux, it fails at the
 // first page that can't be changed, and the pages before that one keep their new protection.
 pub fn Memory.protect(edit self, address: Int, size: Int, protection: Protection) fails Refusal {
   spec is_valid = (old self).has_range(address, size)
+  spec first = address / 4096
+  spec end = first + size.ceil_div(4096)
 
   claim if size == 0 {
     succeeds == (address % 4096 == 0)
   } else {
-    succeeds == (is_valid and (old self).can_protect_all(address, address + size, protection))
+    succeeds == (is_valid and (old self).can_protect_all(first, end, protection))
   }
 
-  claim if not is_valid { identical(self, old self) }
-  claim @table.keeps_neighbors(old @table, address, size)
-  claim if (old self).is_settled() and (old self).has_true_copies() { @has_true_copies() }
-  claim if (old self).is_settled() { @keeps_bytes_outside(old self, address, 0) }
-  claim if (old self).is_settled() { @keeps_open_files(old self) }
+  claim if is_valid {
+    @keeps_pages_outside(old self, pages_of(address, size))
+  } else {
+    identical(self, old self)
+  }
+
   claim every page: Int {
-    was = (old @table).get(page)
-    if is_valid and address <= page * 4096 < address + size {
-      is_reached = (old self).can_protect_all(address, page * 4096 + 1, protection)
-      is_kept(if is_reached { with_protection(was, protection) } else { was }, @table.get(page))
+    was = (old self).page_at(page)
+    if is_valid and first <= page < end {
+      is_reached = (old self).can_protect_all(first, page + 1, protection)
+      is_kept(if is_reached { with_protection(was, protection) } else { was }, @page_at(page))
     }
+  }
+
+  claim if (old self).is_settled() {
+    @stays_sound(old self) and @keeps_every_byte(old self) and @keeps_open_files(old self)
   }
 
   if size == 0 and address % small_page_size == 0 { return }
   pages = @pages_in(address, size)
   for host_page in pages.first_host_page()..pages.end_host_page() {
-    invariant if (old self).is_settled() {
-      @is_settled() and @keeps_bytes_outside(old self, address, 0)
-    }
-
-    invariant every other: Int {
-      other < host_page or @table.group(other).has_pages_of((old @table).group(other))
-    }
-
-    invariant (old self).can_protect_all(
-      address,
-      min(host_page * 16384, address + size),
-      protection,
-    )
-    invariant every other: Int, place: Place {
-      was = (old @table).group(other).small_page(place)
-      now = @table.group(other).small_page(place)
-      if not pages.first_host_page() <= other < host_page {
+    invariant if (old self).is_settled() { @stays_sound(old self) and @keeps_every_byte(old self) }
+    invariant @host.keeps_seals(old @host)
+    invariant (old self).can_protect_all(first, min(host_page * 4, end), protection)
+    invariant every page: Int {
+      (was, now) = ((old self).page_at(page), @page_at(page))
+      if not pages.first_host_page() <= (page >> 2) < host_page {
         now == was
-      } else if pages.first <= other * 4 + place < pages.end {
+      } else if is_in(pages, page) {
         is_kept(with_protection(was, protection), now)
       } else {
         is_kept(was, now)
@@ -375,23 +345,29 @@ pub fn Memory.protect(edit self, address: Int, size: Int, protection: Protection
 
     (places, refusal) = @protectable(host_page, pages.places_in(host_page), protection)
     prove every place in 0..4 {
-      @can_protect(host_page, place, protection)
-        == (old self).can_protect(host_page, place, protection)
+      @can_protect(host_page * 4 + place, protection)
+        == (old self).can_protect(host_page * 4 + place, protection)
     }
 
     prove every place in 0..4 {
-      start = (host_page * 4 + place) * 4096
+      page = host_page * 4 + place
       has_place(places, place)
-        == (address <= start < address + size
-          and (old self).can_protect_all(address, start + 1, protection))
+        == (is_in(pages, page) and (old self).can_protect_all(first, page + 1, protection))
+    }
+
+    prove every page: Int {
+      if (page >> 2) == host_page {
+        has_place(places, place_of(page))
+          == (is_in(pages, page) and (old self).can_protect_all(first, page + 1, protection))
+      }
     }
 
     if places != 0 { @change_group(host_page, places, :protect(protection)) }
 
     // A refusal here means that no later page is reached.
-    prove every end: Int {
-      if refusal is not none and end >= (host_page + 1) * 16384 {
-        not (old self).can_protect_all(address, end, protection)
+    prove every later: Int {
+      if refusal is not none and later >= (host_page + 1) * 4 {
+        not (old self).can_protect_all(first, later, protection)
       }
     }
 
@@ -402,7 +378,7 @@ pub fn Memory.protect(edit self, address: Int, size: Int, protection: Protection
 // Those of some places that come before the first that can't take a protection, and why it can't.
 inline fn Memory.protectable(
   self,
-  host_page: Int,
+  host_page: Size,
   places: Places,
   protection: Protection,
 ) -> (Places, Refusal?) {
@@ -410,13 +386,13 @@ inline fn Memory.protectable(
     has_place(result.0, place)
       == (has_place(places, place) and every earlier in 0..4 {
         if earlier <= place and has_place(places, earlier) {
-          @can_protect(host_page, earlier, protection)
+          @can_protect(host_page * 4 + earlier, protection)
         }
       })
   }
 
   claim (result.1 is none) == every place in 0..4 {
-    if has_place(places, place) { @can_protect(host_page, place, protection) }
+    if has_place(places, place) { @can_protect(host_page * 4 + place, protection) }
   }
 
   group = @table.group(host_page)
@@ -440,7 +416,9 @@ inline fn Memory.protectable(
 
   prove every place in 0..4 {
     has_place(refused, place)
-      == (has_place(places, place) and not @can_protect(host_page, place, protection))
+      == (has_place(places, place) and not @can_protect(host_page * 4 + place, protection))
+  } by {
+    can_protect_by_bits(self, host_page, place, protection)
   }
 
   if refused == 0 { return (places, none) }
@@ -456,6 +434,8 @@ fn Memory.check_seal(self, source: PageSource, protection: Protection) {
 }
 
 fn Memory.pages_in(self, address: Int, size: Int) -> Pages {
+  claim if succeeds { result == pages_of(address, size) }
+
   if address % small_page_size != 0 { fail Refusal.misaligned }
   if size <= 0 { fail Refusal.bad_size }
   if not 0 <= address <= @size - size { fail Refusal.out_of_range }

@@ -135,57 +135,7 @@ inline fn Memory.replace_pages(edit self, pages: Pages, change: Change) {
       }
     }
 
-    @replace_parts(host_page, pages.places_in(host_page), change)
-  }
-}
-
-// This is `change_group`, with its claims put in terms of small pages.
-inline fn Memory.replace_parts(edit self, host_page: Size, places: Places, change: Change) {
-  proved require change is :receive(_) | :unmap
-  claim if (old self).is_settled() { @stays_sound(old self) }
-  claim every page: Int {
-    if (page >> 2) != host_page {
-      @page_at(page) == (old self).page_at(page)
-    } else if has_place(places, place_of(page)) {
-      @page_at(page) == change.applied_to(none, place_of(page))
-    } else if (old @host).has_had_store(host_page) {
-      @page_at(page) == as_detached((old self).page_at(page))
-    } else {
-      @page_at(page) == (old self).page_at(page)
-    }
-  }
-
-  claim every page: Int {
-    if (old self).is_settled() {
-      if (page >> 2) == host_page and has_place(places, place_of(page)) {
-        @has_first_bytes(page)
-      } else {
-        @has_bytes_of(old self, page, page)
-      }
-    }
-  }
-
-  @change_group(host_page, places, change)
-  prove every page: Int, at: PageOffset {
-    if (old self).is_settled()
-        and not ((page >> 2) == host_page and has_place(places, place_of(page))) {
-      @page_byte(page, at) == (old self).page_byte(page, at)
-    }
-  }
-
-  prove every offset: Offset {
-    if (old self).is_settled() and has_place(places, place_at(offset)) {
-      @byte_at(host_page, offset)
-        == first_byte(@host, @table.group(host_page).small_page(place_at(offset)), offset)
-    }
-  }
-
-  prove every page: Int, at: PageOffset {
-    if (old self).is_settled() and (page >> 2) == host_page and has_place(places, place_of(page)) {
-      @page_byte(page, at) == first_byte(@host, @page_at(page), at)
-    }
-  } by {
-    starts_alike(self, page, at)
+    @change_group(host_page, pages.places_in(host_page), change)
   }
 }
 

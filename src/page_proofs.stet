@@ -2,17 +2,6 @@
 
 part of memory
 
-// What the other calls claim of their neighbors, in these terms.
-proof fn keeps_pages_outside(before: Memory, after: Memory, pages: Pages) {
-  spec address = pages.first * 4096
-  spec size = (pages.end - pages.first) * 4096
-
-  require after.table.keeps_neighbors(before.table, address, size)
-  require after.keeps_bytes_outside(before, address, size)
-
-  claim every page: Int { is_in(pages, page) or after.keeps_page(before, page) }
-}
-
 // A page that isn't the program's own, and may not hold a store, has its file's bytes.
 proof fn shows_its_file(memory: Memory, page: Int) {
   claim if not memory.is_own(page)
@@ -45,4 +34,50 @@ proof fn starts_alike(memory: Memory, page: Int, at: PageOffset) {
   claim memory.page_byte(page, at) == memory.byte_at(page >> 2, offset)
   claim first_byte(memory.host, memory.page_at(page), at)
     == first_byte(memory.host, memory.table.group(page >> 2).small_page(place_at(offset)), offset)
+}
+
+// Puts what settling a host page does to its bytes in terms of small pages.
+proof fn replaces_bytes(before: Memory, after: Memory, host_page: Int, replaced: Places) {
+  require every other: Int, offset: Offset {
+    if other != host_page or not has_place(replaced, place_at(offset)) {
+      after.byte_at(other, offset) == before.byte_at(other, offset)
+    } else if after.table.group(other).small_page(place_at(offset))?.contents is some(:own) {
+      after.byte_at(other, offset) == 0
+    }
+  }
+
+  require every offset: Offset {
+    if has_place(replaced, place_at(offset))
+        and after.table.group(host_page).small_page(place_at(offset))?.contents
+          is some(:sealed(page)) {
+      after.byte_at(host_page, offset) == after.host.file_byte(page.file, page.index, offset)
+    }
+  }
+
+  claim every page: Int {
+    if is_among(host_page, replaced, page) {
+      after.has_first_bytes(page)
+    } else {
+      after.has_bytes_of(before, page, page)
+    }
+  }
+
+  prove every page: Int, at: PageOffset {
+    is_among(host_page, replaced, page) or after.page_byte(page, at) == before.page_byte(page, at)
+  }
+
+  prove every offset: Offset {
+    part = after.table.group(host_page).small_page(place_at(offset))
+    if has_place(replaced, place_at(offset)) {
+      after.byte_at(host_page, offset) == first_byte(after.host, part, offset)
+    }
+  }
+
+  prove every page: Int, at: PageOffset {
+    if is_among(host_page, replaced, page) {
+      after.page_byte(page, at) == first_byte(after.host, after.page_at(page), at)
+    }
+  } by {
+    starts_alike(after, page, at)
+  }
 }

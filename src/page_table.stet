@@ -10,7 +10,7 @@ import ./mappings { MappingId }
 import ./page_counts { PageCounts }
 import ./protection { Access }
 import ./sizes { Place, all_places, parts_per_host_page, place_of }
-import ./small_page { Parts, SmallPage, as_mapped, as_own, fault_cause, is_kept, needs_own_copy }
+import ./small_page { Parts, SmallPage, as_mapped, as_own, fault_cause, needs_own_copy }
 
 pub type PageTable { pub readonly chunks: Chunks, counts: PageCounts = PageCounts.new() }
   claim are_true_counts(@counts, @chunks)
@@ -110,19 +110,9 @@ pub spec fn PageTable.has_groups_of(self, other: PageTable) -> Bool {
   every host_page: Int { @group(host_page) == other.group(host_page) }
 }
 
+// The same, whatever Aliases has a plan for.
 pub spec fn PageTable.has_pages_of(self, other: PageTable) -> Bool {
   every host_page: Int { @group(host_page).has_pages_of(other.group(host_page)) }
-}
-
-// Each page outside a range is as it was, except that a sealed one may have become the program's
-// own if it shares a host page with the range.
-pub spec fn PageTable.keeps_neighbors(self, before: PageTable, address: Int, size: Int) -> Bool {
-  every host_page: Int, place: Place {
-    (was, now) = (before.group(host_page).small_page(place), @group(host_page).small_page(place))
-    now == was
-      or address <= (host_page * 4 + place) * 4096 < address + size
-      or (address - 16384 < host_page * 16384 < address + size and is_kept(was, now))
-  }
 }
 
 pub spec fn PageTable.has_mappings_of(self, other: PageTable) -> Bool {

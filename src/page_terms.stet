@@ -1,4 +1,6 @@
-// The terms that say what a small page has, and that it's unchanged.
+// The terms that say what a small page has, and that it's unchanged. They go by the numbers of
+// small pages, since that's what the program sees, and a move changes a page's place in its host
+// page.
 
 part of memory
 
@@ -11,6 +13,12 @@ spec fn touches(pages: Pages, host_page: Int) -> Bool {
   pages.first / 4 <= host_page < pages.end.ceil_div(4)
 }
 
+// A page is at one of these places in this host page.
+spec fn is_among(host_page: Int, places: Places, page: Int) -> Bool {
+  (page >> 2) == host_page and has_place(places, place_of(page))
+}
+
+// The pages that a range touches, if its address is a multiple of 4 KiB.
 spec fn pages_of(address: Int, size: Int) -> Pages {
   Pages { first: address / 4096, end: address / 4096 + size.ceil_div(4096) }
 }
@@ -18,12 +26,15 @@ spec fn pages_of(address: Int, size: Int) -> Pages {
 // The pages are in the largest address space that there can be.
 spec fn is_addressable(pages: Pages) -> Bool { 0 <= pages.first <= pages.end <= 1 << 44 }
 
+// This is the table's `get`, but opaque, so that a proof which only carries pages about doesn't
+// unpack their bits. The proofs of accesses need those bits, so they use `get` itself.
 spec fn Memory.page_at(self, page: Int) -> SmallPage? {
   opaque
 
   @table.group(page >> 2).small_page(place_of(page))
 }
 
+// A byte of the program's memory, or none if its page has no bytes.
 spec fn Memory.page_byte(self, page: Int, at: PageOffset) -> u8? {
   opaque
 
@@ -36,10 +47,9 @@ spec fn Memory.is_blank(self, page: Int) -> Bool {
   @is_own(page) and every at: PageOffset { @page_byte(page, at) == 0 }
 }
 
-// The small pages that start in a range are all zeros.
-spec fn Memory.has_zeros(self, start: Int, end: Int) -> Bool {
-  every host_page: Int, offset: Offset {
-    if start <= (host_page * 4 + place_at(offset)) * 4096 < end { @byte_at(host_page, offset) == 0 }
+spec fn Memory.are_blank(self, pages: Pages) -> Bool {
+  every page: Int {
+    if is_in(pages, page) { @is_blank(page) }
   }
 }
 
@@ -67,19 +77,19 @@ spec fn Memory.keeps_page(self, before: Memory, page: Int) -> Bool {
   is_kept(before.page_at(page), @page_at(page)) and @has_bytes_of(before, page, page)
 }
 
-// Every small page that a range doesn't touch has the bytes that it had, and so does every file.
-spec fn Memory.keeps_bytes_outside(self, before: Memory, address: Int, size: Int) -> Bool {
-  @host.keeps_file_bytes(before.host) and @shows_same_bytes_outside(before, address, size)
-}
-
-// The same, except that a closed file may have gone with its last page.
-spec fn Memory.keeps_used_bytes_outside(self, before: Memory, address: Int, size: Int) -> Bool {
-  @keeps_files_in_use(before) and @shows_same_bytes_outside(before, address, size)
-}
-
-spec fn Memory.shows_same_bytes_outside(self, before: Memory, address: Int, size: Int) -> Bool {
-  every host_page: Int, offset: Offset {
-    address <= (host_page * 4 + place_at(offset)) * 4096 < address + size
-      or @byte_at(host_page, offset) == before.byte_at(host_page, offset)
+// Each page outside a run is kept, and one in a host page that the run doesn't touch has exactly
+// the entry that it had. The bytes only count if the address space was settled, as it is between
+// calls.
+spec fn Memory.keeps_pages_outside(self, before: Memory, pages: Pages) -> Bool {
+  has_entries = every page: Int {
+    (was, now) = (before.page_at(page), @page_at(page))
+    is_in(pages, page) or now == was or (touches(pages, page >> 2) and is_kept(was, now))
   }
+
+  has_bytes = every page: Int { is_in(pages, page) or @has_bytes_of(before, page, page) }
+  has_entries and (has_bytes or not before.is_settled())
+}
+
+spec fn Memory.keeps_every_byte(self, before: Memory) -> Bool {
+  every page: Int { @has_bytes_of(before, page, page) }
 }

@@ -59,6 +59,7 @@ fn Memory.remap_pages(edit self, from: Pages, to: Pages) {
   }
 
   spec placed = self
+  prove if (old self).is_settled() { @stays_sound(old self) }
   if kept.count() < to.count() { @grow(Pages { first: to.first + kept.count(), end: to.end }) }
   proof if (old self).is_settled() { completes_remap(old self, placed, self, from, to) }
 }
@@ -134,7 +135,6 @@ fn Memory.grow(edit self, added: Pages) {
   @mappings.extend(last.mapping, added)
   @map_pages(added, last.mapping, last.protection, source)
   prove (old self).page_at(added.first - 1) == last
-  prove every page: Int { @page_at(page) == @table.get(page) }
   prove every page: Int {
     if is_in(added, page) {
       @is_new_page(@page_at(page), last.protection, source, page - added.first)
@@ -142,8 +142,12 @@ fn Memory.grow(edit self, added: Pages) {
   }
 
   prove every page: Int {
-    if (old self).is_settled() and source is :zeros and is_in(added, page) { @is_blank(page) }
+    if is_in(added, page) {
+      @is_new_page(@page_at(page), last.protection, source_of(last), page - added.first + 1)
+    }
   }
 
-  proof if (old self).is_settled() { keeps_pages_outside(old self, self, added) }
+  prove every page: Int {
+    if (old self).is_settled() and source is :zeros and is_in(added, page) { @is_blank(page) }
+  }
 }

@@ -1,5 +1,9 @@
 // What's true of an address space between calls: the host, the aliases and the routes all agree
 // with the page table. A new one is settled, and every public method is proved to keep it so.
+//
+// These terms go by host page and place, since the host serves all four parts at once.
+// `change_group` is where the two shapes meet: it tells its callers what happened in the terms of
+// page_terms.stet.
 
 part of memory
 
@@ -64,7 +68,7 @@ spec fn Memory.known_page(self, host_page: Int, place: Place) -> SmallPage? {
   if @host.has_had_store(host_page) { as_detached(page) } else { page }
 }
 
-// A byte of the program's memory, or none if its small page has no bytes.
+// What `page_byte` is made of.
 spec fn Memory.byte_at(self, host_page: Int, offset: Offset) -> u8? {
   shown_byte(@host, host_page, @table.parts_of(host_page), offset)
 }

@@ -4,38 +4,29 @@ part of memory
 
 // Changes some of a host page's parts, and settles it.
 inline fn Memory.change_group(edit self, host_page: Size, places: Places, change: Change) {
-  claim @host.keeps_seals(old @host)
-  claim if (old self).is_settled() { @is_settled() }
-  claim if (old self).is_settled() and (old self).has_true_copies() { @has_true_copies() }
-  claim every other: Int {
-    other == host_page or @table.group(other).has_pages_of((old @table).group(other))
-  }
-
-  claim every place: Place {
-    was = (old self).known_page(host_page, place)
-    @table.group(host_page).small_page(place)
-      == if has_place(places, place) { change.applied_to(was, place) } else { was }
-  }
-
-  // Only the replaced parts' bytes change, so no store to any other is lost.
-  claim @host.keeps_file_bytes(old @host)
-  claim if (old self).is_settled() {
-    every other: Int, offset: Offset {
-      if other != host_page or not has_place(change.replaced(places), place_at(offset)) {
-        @byte_at(other, offset) == (old self).byte_at(other, offset)
-      } else if @table.group(other).small_page(place_at(offset))?.contents is some(:own) {
-        @byte_at(other, offset) == 0
+  claim @host.keeps_seals(old @host) and @host.keeps_file_bytes(old @host)
+  claim if (old self).is_settled() { @stays_sound(old self) }
+  claim every page: Int {
+    was = (old self).page_at(page)
+    learns_of_store = (page >> 2) == host_page and (old @host).has_had_store(host_page)
+    known = if learns_of_store { as_detached(was) } else { was }
+    @page_at(page)
+      == if is_among(host_page, places, page) {
+        change.applied_to(known, place_of(page))
+      } else {
+        known
       }
-    }
   }
 
-  // A sealed part that's put in starts with its file's bytes, whatever stores its host page has
-  // had.
-  claim every offset: Offset {
-    if (old self).is_settled()
-        and has_place(change.replaced(places), place_at(offset))
-        and @table.group(host_page).small_page(place_at(offset))?.contents is some(:sealed(page)) {
-      @byte_at(host_page, offset) == (old @host).file_byte(page.file, page.index, offset)
+  // Only the replaced parts' bytes change, so no store to any other is lost. Those parts start
+  // afresh, whatever stores their host page has had.
+  claim every page: Int {
+    if (old self).is_settled() {
+      if is_among(host_page, change.replaced(places), page) {
+        @has_first_bytes(page)
+      } else {
+        @has_bytes_of(old self, page, page)
+      }
     }
   }
 
@@ -69,17 +60,46 @@ inline fn Memory.change_group(edit self, host_page: Size, places: Places, change
 
   prove if not has_aliases and (old self).is_settled_at(host_page) { @is_settled_at(host_page) }
   if has_aliases { @settle_with_aliases(host_page, replaced) }
+  prove if (old self).is_settled() { @is_settled() }
+  prove if (old self).is_settled() and (old self).has_true_copies() { @has_true_copies() }
+  prove every other: Int {
+    other == host_page or @table.group(other).has_pages_of((old @table).group(other))
+  }
+
+  prove every place: Place {
+    was = (old self).known_page(host_page, place)
+    @table.group(host_page).small_page(place)
+      == if has_place(places, place) { change.applied_to(was, place) } else { was }
+  }
+
+  prove every other: Int, offset: Offset {
+    if (old self).is_settled() {
+      if other != host_page or not has_place(replaced, place_at(offset)) {
+        @byte_at(other, offset) == (old self).byte_at(other, offset)
+      } else if @table.group(other).small_page(place_at(offset))?.contents is some(:own) {
+        @byte_at(other, offset) == 0
+      }
+    }
+  }
+
+  prove every offset: Offset {
+    if (old self).is_settled()
+        and has_place(replaced, place_at(offset))
+        and @table.group(host_page).small_page(place_at(offset))?.contents is some(:sealed(page)) {
+      @byte_at(host_page, offset) == @host.file_byte(page.file, page.index, offset)
+    }
+  }
+
+  proof if (old self).is_settled() { replaces_bytes(old self, self, host_page, replaced) }
   if change is :unmap { @release_if_unused(host_page) }
 }
 
 // Giving up a host page's bookkeeping changes nothing that can be seen.
 inline fn Memory.release_if_unused(edit self, host_page: Size) {
-  claim every other: Int, place: Place {
-    @table.group(other).small_page(place) == (old @table).group(other).small_page(place)
-  }
-
+  claim every page: Int { @page_at(page) == (old self).page_at(page) }
+  claim @keeps_every_byte(old self) and @table.has_mappings_of(old @table)
   claim every other: Int { @is_no_worse_at(old self, other) }
-  claim if (old self).is_settled() { @is_settled() }
+  claim if (old self).is_settled() { @stays_sound(old self) }
 
   @table.release_if_unused(host_page)
   prove every other: Int { @table.parts_of(other) == (old @table).parts_of(other) }
@@ -303,7 +323,9 @@ fn Memory.settle_pages(edit self, pages: Pages) {
     spec before = self
     @table.change(host_page, (edit group, _) => keep_stores(edit @host, host_page, edit group))
     proof leaves_other_pages(before, self, host_page)
+    prove @table.has_mappings_of(before.table)
     @settle_with_aliases(host_page, fresh: 0)
+    prove @table.has_mappings_of(before.table)
     @release_if_unused(host_page)
   }
 }
