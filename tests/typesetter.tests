@@ -3,10 +3,9 @@
 
 import random
 import smallpages {
-  FileId, FileMode, Memory, Protection, Source, no_access, read_execute, read_only, read_write,
+  FileId, Memory, Protection, Source, no_access, read_execute, read_only, read_write,
 }
-import ./helpers { bytes_at, failure_of }
-import ./machine { Machine }
+import ./pair { Pair }
 
 const code = 0x10000
 const globals = 0x19000
@@ -18,13 +17,13 @@ const fonts = 0x40000
 // The size of each region but the stack and the fonts.
 const size = 0x8000
 
-type Run { memory: Memory, machine: Machine = Machine {}, rng: random.Rng }
+type Run { pair: Pair, rng: random.Rng }
 
 test "the typesetter sees the bytes and faults of a small-page machine" (seed: u64) {
   set_time_limit(120s)
-  var run = Run { memory: Memory.new(0x80000), rng: random.new(seed) }
-  executable = run.add_file(2 * size, :sealed)
-  galley = run.add_file(size, :writable)
+  var run = Run { pair: Pair { memory: Memory.new(0x80000) }, rng: random.new(seed) }
+  executable = run.pair.add_file(run.rng.bytes(2 * size), :sealed)
+  galley = run.pair.add_file(run.rng.bytes(size), :writable)
   run.map_at(code, size, read_execute, :private(executable, 0))
   run.map_at(globals, 0x4000, read_write, :private(executable, size))
   run.map_at(stack, 0x3000, read_write, :zeros)
@@ -40,80 +39,36 @@ test "the typesetter sees the bytes and faults of a small-page machine" (seed: u
 
   for round in 0..40 { run.map_round(executable, fonts + round % 4 * 4096) }
 
-  var written = List.filled(size, u8(0))
-  expect run.memory.read_file(galley, 0, edit written) == size
-  expect written == run.machine.files[galley].bytes
-  run.compare_pages(0, run.memory.size)
+  run.pair.compare_file(galley, 0, size)
+  run.pair.compare_pages(0, run.pair.memory.size)
 }
 
 fn Run.map_round(edit self, font_file: FileId, font: Int) {
-  count = 1 + @rng.below(12)
-  scratch = @memory.map(count * 4096, read_write)
-  expect @machine.map(scratch / 4096, count, read_write, :zeros, "") is none
-  for page in 0..count { @store_word(scratch + page * 4096 + @rng.below(4096)) }
-  @memory.protect(scratch, 4096, no_access)
-  expect @machine.protect(scratch / 4096, 1, no_access) is none
+  length = (1 + @rng.below(12)) * 4096
+  scratch = @pair.map(length, read_write, :zeros) else panic("there's room for the scratch")
+  for at in 0..length by 4096 { @store_word(scratch + at + @rng.below(4096)) }
+  expect @pair.protect(scratch, 4096, no_access) is none
   @access(scratch + 4090 + @rng.below(12))
-  @compare_pages(scratch, count * 4096)
-  @memory.unmap(scratch, count * 4096)
-  @machine.unmap(scratch / 4096, count)
+  @pair.compare_pages(scratch, length)
+  @pair.unmap(scratch, length)
 
-  @map_at(font, count * 4096, read_only, :private(font_file, 0))
-  @compare_pages(fonts, 16 * 4096)
+  @map_at(font, length, read_only, :private(font_file, 0))
+  @pair.compare_pages(fonts, 16 * 4096)
 }
 
 fn Run.access(edit self, address: Int) {
   match @rng.below(5) {
-    0 => @load_word(address)
-    1 => @fetch(address)
-    2 => {
-      bytes = @rng.bytes(40)
-      expect failure_of(() => @memory.write(address, bytes)) == @machine.write(address, bytes)
-    }
+    0 => @pair.compare_words(address)
+    1 => @pair.compare_read(address, 4, :fetch)
+    2 => @pair.write(address, @rng.bytes(40))
     else => @store_word(address)
   }
 }
 
-fn Run.load_word(self, address: Int) {
-  fault = failure_of(() => {
-    word = @memory.load32(address)
-    expect word == @machine.read(address, 4).load_le32(0)
-  })
-
-  expect fault == @machine.fault(address, 4, :load)
-}
-
-fn Run.fetch(self, address: Int) {
-  var instruction = [u8(0); 4]
-  fault = failure_of(() => @memory.fetch(address, edit instruction))
-  expect fault == @machine.fault(address, 4, :fetch)
-  if fault is none { expect instruction[..] == @machine.read(address, 4) }
-}
-
-fn Run.store_word(edit self, address: Int) {
-  word = u32.wrap(@rng.next())
-  expect failure_of(() => @memory.store32(address, word))
-    == @machine.write(address, word.le_bytes())
-}
-
-fn Run.compare_pages(self, start: Int, length: Int) {
-  for address in start..start + length by 4096 {
-    if @machine.fault(address, 1, :load) is none {
-      expect bytes_at(@memory, address, 4096) == @machine.page_bytes(address / 4096)
-    }
-  }
-}
+fn Run.store_word(edit self, address: Int) { @pair.store(address, 4, @rng.next()) }
 
 fn Run.map_at(edit self, address: Int, length: Int, protection: Protection, source: Source) {
-  @memory.map_at(address, length, protection, source)
-  expect @machine.map(address / 4096, length / 4096, protection, source, "") is none
-}
-
-fn Run.add_file(edit self, length: Size, mode: FileMode) -> FileId {
-  contents = @rng.bytes(length)
-  file = @memory.add_file(contents, mode)
-  @machine.add_file(file, contents, mode is :sealed)
-  file
+  expect @pair.map_at(address, length, protection, source) is none
 }
 
 // Many are near the edge of a small page.
