@@ -1,4 +1,6 @@
+import random
 import ./protection { read_write }
+import ./random_calls { Action, Call, Mix }
 
 test "a host page's memory is given back with its last part" {
   var memory = Memory.new(0x4000)
@@ -64,48 +66,47 @@ test "a uniform page takes loads and fetches at once, and stores after its first
   }
 }
 
-type Step = map_private | map_shared | protect | unmap | resize | read | write_file | remap
-data FileCall { step: Step, first: Int where 0 <= it < 16, count: Int where 1 <= it <= 16 }
-
 test "a file that goes straight through takes a frame for each written block, and no other" (
-  calls: List<FileCall>,
+  seed: u64,
 ) {
-  var memory = Memory.new(0x60000), written = Set<Int>(), buffer = [u8(0); 8]
+  var memory = Memory.new(0x60000), written = Set<Int>()
   file = memory.add_file([], :writable)
   memory.resize_file(file, each(0, 0x20000))
-  for call in calls {
-    (offset, size) = (call.first * 0x1000, call.count * 0x1000)
-    match call.step {
-      :map_private => memory.map_at(offset, size, read_write, :private(file, offset))
-      :map_shared => memory.map_at(0x20000 + offset, size, read_write, :shared(file, offset))
-      :protect => memory.protect(2 * offset, size, protection.read_execute) catch :not_mapped {}
-      :unmap => memory.unmap(2 * offset, size)
+  actions = Action.all.filter(action => action is not :map_zeros | :store)
+  mix = Mix { actions, page_count: 16, max_size: 16, shared_protection: read_write }
+  for drawn in mix.draw(seed) {
+    call = lined_up(drawn)
+    match call.action {
+      :protect => call.make(edit memory, [file]) catch :not_mapped {}
+      :read => call.make(edit memory, [file]) catch Fault(_) {}
       :remap => {
         // The pages go away and come back, so they still line up with their neighbors.
-        address = call.count % 2 * 0x20000 + offset
-        away = memory.remap(address, size, size + 0x1000, :at(0x40000 + offset)) catch :not_mapped {
-          continue
-        }
-
+        (size, away) = (call.size, Placement.at(0x40000 + call.offset))
+        moved = memory.remap(call.address, size, size + 0x1000, away) catch :not_mapped { continue }
         expect memory.host.frames_in_use() == written.size
-        _ = memory.remap(away, size + 0x1000, size, :at(address))
+        _ = memory.remap(moved, size + 0x1000, size, :at(call.address))
       }
-      :resize => {
-        memory.resize_file(file, offset + size - 1)
-        written.retain(block => block * 0x4000 < offset + size - 1)
-      }
-      :read => {
-        memory.read(2 * offset, edit buffer) catch _ {}
-        memory.fetch(2 * offset, edit buffer) catch _ {}
-      }
-      :write_file => {
-        memory.write_file(file, offset, [1])
-        written.add(offset / 0x4000)
-      }
+      else => call.make(edit memory, [file])
     }
 
+    if call.action is :write_file { written.add(call.address / 0x4000) }
+    if call.action is :resize_file { written.retain(block => block * 0x4000 < call.address) }
     expect memory.host.frames_in_use() == written.size
   }
+}
+
+// Moves a call so that the file's private pages line up from 0, and its shared ones from 0x20000.
+fn lined_up(call: Call) -> Call {
+  offset = call.address
+  address = match call.action {
+    :map_shared => 0x20000 + offset
+    :remap => call.size / 0x1000 % 2 * 0x20000 + offset
+    :protect | :unmap | :read => 2 * offset
+    :resize_file => offset + call.size - 1
+    else => offset
+  }
+
+  Call { ..call, address, offset }
 }
 
 test "spare copies don't pile up" {
@@ -119,24 +120,28 @@ test "spare copies don't pile up" {
   expect memory.host.frames_in_use() == 8
 }
 
-type PageNumber = Int where 0 <= it < 8
-data Call { from: PageNumber, to: PageNumber, is_unmap: Bool }
+// The mappings that have a page in an address space of eight.
+fn Memory.mappings_in_table(self) -> Set<MappingId> {
+  Set.of([0, 1, 2, 3, 4, 5, 6, 7].filter_map(page => @table.get(page)?.mapping))
+}
 
 // A resize only finds the mappings on this list.
-test "a file's mappings are listed for just as long as they have a page" (calls: List<Call>) {
+test "a file's mappings are listed for just as long as they have a page" (seed: u64) {
   var memory = Memory.new(0x8000)
   file = memory.add_file([], :writable)
-  for call in calls {
-    (address, size) = (min(call.from, call.to) * 0x1000, (call.from - call.to).abs() * 0x1000 + 1)
-    if call.is_unmap {
-      memory.unmap(address, size)
-    } else {
-      memory.map_at(address, size, read_write, :shared(file, 0))
-    }
+  mix = Mix {
+    actions: [:map_shared, :unmap],
+    offset_count: 1,
+    max_size: 8,
+    shared_protection: read_write,
+  }
 
-    in_table = [0, 1, 2, 3, 4, 5, 6, 7].filter_map(page => memory.table.get(page)?.mapping)
+  for call in mix.draw(seed) {
+    // The range stays in the address space, and ends one byte into its last page.
+    fitting = Call { ..call, size: min(call.size, memory.size - call.address) - 0xfff }
+    fitting.make(edit memory, [file])
     expect Set.of(memory.mappings.overlapping(file.inode, Pages { first: 0, end: 8 }))
-      == Set.of(in_table)
+      == memory.mappings_in_table()
   }
 }
 
@@ -200,78 +205,55 @@ test "a move by a multiple of 16 KiB hands over a whole host page's frame" {
   expect memory.host.locate(0x14000).frame == frame
 }
 
-data Remap {
-  from: PageNumber,
-  to: PageNumber,
-  count: Int where 1 <= it <= 3,
-  new_count: Int where 1 <= it <= 4,
-}
-
-test "a remapped mapping is listed for just as long as it has a page" (remaps: List<Remap>) {
+test "a remapped mapping is listed for just as long as it has a page" (seed: u64) {
   var memory = Memory.new(0x8000)
   file = memory.add_file([], :writable)
   memory.map_at(0, 0x8000, read_write, :shared(file, 0))
-  for Remap { from, to, count, new_count } in remaps {
-    placement: Placement = if from == to { :anywhere } else { :at(to * 0x1000) }
-    _ = memory.remap(from * 0x1000, count * 0x1000, new_count * 0x1000, placement) catch _ {}
-    in_table = Set.of([0, 1, 2, 3, 4, 5, 6, 7].filter_map(page => memory.table.get(page)?.mapping))
+  for call in (Mix { actions: [:remap] }).draw(seed) {
+    call.make(edit memory, [file]) catch _ {}
     listed = memory.mappings.overlapping(file.inode, Pages { first: 0, end: 1 << 44 })
-    expect Set.of(listed) == in_table and listed.size == in_table.size
+    expect Set.of(listed) == memory.mappings_in_table()
+    expect listed.size == memory.mappings_in_table().size
   }
 }
 
-type Action = map_zeros | map_private | map_shared | unmap | move | store | resize
-data Use { action: Action, file: Int where 0 <= it < 3, pages: Remap }
+const use_of_files = Mix {
+  actions: [:map_zeros, :map_private, :map_shared, :unmap, :remap, :store, :resize_file],
+  file_count: 3,
+}
 
-// Many of these calls are refused or fault.
-fn Memory.try_use(edit self, files: [FileId], use: Use) {
-  (file, from, to) = (files[use.file], use.pages.from * 0x1000, use.pages.to * 0x1000)
-  (size, new_size) = (use.pages.count * 0x1000, use.pages.new_count * 0x1000)
-  {
-    match use.action {
-      :map_zeros => @map_at(to, new_size, read_write)
-      :map_private => @map_at(to, new_size, read_write, :private(file, from))
-      :map_shared => @map_at(to, new_size, protection.read_only, :shared(file, from))
-      :unmap => @unmap(from, new_size)
-      :move => _ = @remap(from, size, new_size, if from == to { :anywhere } else { :at(to) })
-      :store => @store8(to, 1)
-      :resize => @resize_file(file, to)
-    }
-  } catch _ {}
+fn Memory.add_three_files(edit self) -> List<FileId> {
+  [FileMode.sealed, :writable, :writable].map(mode => @add_file([1; 0x5000], mode))
 }
 
 fn Memory.shows(self, file: FileId) -> Bool {
-  [0, 1, 2, 3, 4, 5, 6, 7]
-    .filter_map(page => @table.get(page)?.mapping)
-    .any(id => @mappings.get(id).file == file.inode)
+  @mappings_in_table().any(id => @mappings.get(id).file == file.inode)
 }
 
-test "the table knows which files have a page" (calls: List<Use>) {
+test "the table knows which files have a page" (seed: u64) {
   var memory = Memory.new(0x8000)
-  files = [FileMode.sealed, :writable, :writable].map(mode => memory.add_file([1; 0x5000], mode))
-  for call in calls {
-    memory.try_use(files, call)
+  files = memory.add_three_files()
+  for call in use_of_files.draw(seed) {
+    call.make(edit memory, files) catch _ {}
     for file in files {
       expect memory.table.has_page_from(file.inode) == memory.shows(file)
     }
   }
 }
 
-// `try_use` only stores ones, so a page of zeros that has had a store shows it.
+// A random call only stores ones, so a page of zeros that has had a store shows it.
 fn Memory.is_unused_or_unmapped(self, page: Int) -> Bool {
   mapped = @table.get(page) else return true
   @mappings.get(mapped.mapping).file is none and @host.bytes(page * 0x1000, 1) == [0]
 }
 
-test "a host page with only unused zeros takes no memory, whatever was there before" (
-  calls: List<Use>,
-) {
+test "a host page with only unused zeros takes no memory, whatever was there before" (seed: u64) {
   var memory = Memory.new(0x8000)
-  files = [FileMode.sealed, :writable, :writable].map(mode => memory.add_file([1; 0x5000], mode))
+  files = memory.add_three_files()
   memory.map_at(0, 0x8000, read_write)
   if each(true, false) { memory.write(0, [1; 0x8000]) }
-  for call in calls {
-    memory.try_use(files, call)
+  for call in use_of_files.draw(seed) {
+    call.make(edit memory, files) catch _ {}
     for host_page in 0..2 {
       if [0, 1, 2, 3].all(place => memory.is_unused_or_unmapped(host_page * 4 + place)) {
         expect not (memory.host.is_clean(host_page) or memory.host.is_dirty(host_page))
@@ -303,12 +285,15 @@ test "a closed file's frames are given back with its last page, however that goe
   expect memory.host.frames_in_use() == 0
 }
 
-test "a file is removed once, as soon as it's closed and has no page" (calls: List<(Use, Bool)>) {
-  var memory = Memory.new(0x8000), closed = Set<FileId>()
-  files = [FileMode.sealed, :writable, :writable].map(mode => memory.add_file([1; 0x5000], mode))
-  for (call, closes) in calls {
-    memory.try_use(files, call)
-    if closes and not closed.has(files[call.file]) {
+test "a file is removed once, as soon as it's closed and has no page" (seed: u64) {
+  var memory = Memory.new(0x8000), closed = Set<FileId>(), rng = random.new(seed)
+  files = memory.add_three_files()
+
+  // Some runs map a good deal before closing a file, and end with some still open.
+  chance_of_closing = each(0.5, 0.02)
+  for call in use_of_files.draw(rng.next()) {
+    call.make(edit memory, files) catch _ {}
+    if rng.chance(chance_of_closing) and not closed.has(files[call.file]) {
       memory.close_file(files[call.file])
       closed.add(files[call.file])
     }
@@ -325,28 +310,30 @@ test "a file is removed once, as soon as it's closed and has no page" (calls: Li
   expect memory.host.file_count() == 0 and memory.host.frames_in_use() == 0
 }
 
-// Here a call's pages stand for stretches of 8 MiB. The table keeps its groups a MiB at a time.
-test "the table keeps little for ranges that have been unmapped, however that happened" (
-  calls: List<(Use, PageNumber)>,
-) {
-  stretch = 8 << 20
-  var memory = Memory.new(12 * stretch)
-  file = memory.add_file([], :writable)
-  for (Use { action, pages, .. }, extra) in calls {
-    (from, to) = (pages.from * stretch + extra * 0x1000, pages.to * stretch)
-    (size, new_size) = (pages.count * stretch, pages.new_count * stretch - extra * 0x1000)
-    {
-      match action {
-        :map_zeros => memory.map_at(to, new_size, read_write)
-        :map_private => memory.map_at(to, new_size, read_write, :private(file, 0))
-        :map_shared => memory.map_at(to, new_size, read_write, :shared(file, 0))
-        :unmap => memory.unmap(from, new_size)
-        :move => _ = memory.remap(from, size, new_size, :at(to + extra * 0x1000))
-        :store => memory.store8(to, 1)
-        :resize => memory.resize_file(file, pages.from * stretch)
-      }
-    } catch _ {}
+const stretch = 8 << 20
 
+// Has a call's pages stand for stretches, and takes one end of its range `extra` bytes off an edge.
+fn stretched(call: Call, extra: Int) -> Call {
+  scale = stretch / 0x1000
+  is_remap = call.action is :remap
+  Call {
+    ..call,
+    address: call.address * scale + if is_remap or call.action is :unmap { extra } else { 0 },
+    size: call.size * scale - if is_remap { 0 } else { extra },
+    new_size: call.new_size * scale - extra,
+    placement: if call.placement is :at(to) { :at(to * scale + extra) } else { call.placement },
+  }
+}
+
+// The table keeps its groups a MiB at a time.
+test "the table keeps little for ranges that have been unmapped, however that happened" (
+  seed: u64,
+) {
+  var memory = Memory.new(12 * stretch), rng = random.new(seed)
+  file = memory.add_file([], :writable)
+  mix = Mix { actions: use_of_files.actions, offset_count: 1, shared_protection: read_write }
+  for call in mix.draw(rng.next()) {
+    stretched(call, rng.below(8) * 0x1000).make(edit memory, [file]) catch _ {}
     var kept = Set<Int>(), in_use = Set<Int>()
     memory.table.chunks.for_each((host_page, group) => {
       if host_page % 64 == 0 { kept.add(host_page / 64) }
