@@ -256,7 +256,7 @@ says what holds between calls.
 - That memory is used again, and that a call on a few pages doesn't slow down among many other
   mappings, blocks or files (test/crowds.stet, test/appending.stet).
 - That a host page of unused zeros takes no memory (test/given_back.stet), and that unmapped addresses
-  cost little memory and no time (test/large_space.stet, test/empty_space.stet).
+  cost little memory and no time (test/jobs_at_new_addresses.stet, test/skipping_unmapped.stet).
 
 Indexes and arithmetic that the compiler couldn't prove are checked at run time.
 

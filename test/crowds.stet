@@ -3,9 +3,11 @@
 // thousand times smaller.
 
 import smallpages { FileId, Memory, Source, host_page_size, read_only, read_write, small_page_size }
+import ./support/checks { add_holes, best_time }
 
 const few = 32
 const many = 1000 * few
+const calls_per_run = 1000
 
 // Trees and cache misses cost a few times more. Going through the crowd costs far more.
 const max_slowdown = 20
@@ -48,7 +50,8 @@ fn main() -> u8 {
   for crowd in Crowd.all {
     var small = Space.new(crowd, few), large = Space.new(crowd, many)
     for call in Call.all {
-      (usual, crowded) = (small.best_time(call), large.best_time(call))
+      usual = best_time(calls_per_run, () => small.make(call))
+      crowded = best_time(calls_per_run, () => large.make(call))
       if crowded > usual * max_slowdown {
         Log.line("{call} takes {crowded} and not {usual}, among {crowd}")
         status = 1
@@ -62,8 +65,7 @@ fn main() -> u8 {
 fn Space.new(crowd: Crowd, count: Int) -> Space {
   var memory = Memory.new()
   size = (count + 32) * small_page_size
-  file = memory.add_file([], :writable)
-  memory.resize_file(file, size)
+  file = add_holes(edit memory, size)
   for page in 0..count {
     at = page * small_page_size
     match crowd {
@@ -82,18 +84,6 @@ fn Space.new(crowd: Crowd, count: Int) -> Space {
   }
 
   Space { memory, file }
-}
-
-// The best of several short runs isn't disturbed by whatever else the machine is doing.
-fn Space.best_time(edit self, call: Call) -> Duration {
-  var best = 1h
-  for _ in 0..10 {
-    start = Clock.monotonic()
-    for _ in 0..1000 { @make(call) }
-    best = min(best, Clock.monotonic() - start)
-  }
-
-  best
 }
 
 fn Space.make(edit self, call: Call) {

@@ -2,6 +2,7 @@
 // had thousands.
 
 import smallpages { Memory, host_page_size, read_write }
+import ./support/checks { Wrong }
 
 const load_count = 100_000_000
 const spacing = 64
@@ -9,8 +10,6 @@ const spacing = 64
 // The two pages take turns, and a busy machine gets more runs in which to show its best.
 const min_runs = 5
 const max_runs = 25
-
-data Wrong { what: Text }
 
 fn main() {
   var memory = Memory.new()

@@ -2,14 +2,12 @@
 // memory in use.
 
 import smallpages { Memory, host_page_size, no_access, read_only, read_write, small_page_size }
-import unix
+import ./support/checks { Wrong, add_holes, check_peak }
 
 const start = 0x4000
 const size = 1 << 30
 
 type Way = mapping_zeros | unmapping
-
-data Wrong { what: Text }
 
 fn main() {
   run_jobs()
@@ -53,16 +51,9 @@ fn give_back_stores(way: Way) {
 
 fn give_back_holes() {
   var memory = Memory.new()
-  file = memory.add_file([], :writable)
-  memory.resize_file(file, size)
+  file = add_holes(edit memory, size)
   memory.map_at(start, size, read_write, :shared(file, 0))
   for address in start..start + size by small_page_size {
     memory.map_at(address, small_page_size, read_write)
   }
-}
-
-fn check_peak(title: Str, limit: Int) {
-  :ok(_, _, peak) = Process.resource_usage() else fail Wrong { what: "the peak isn't known" }
-  if peak >= limit { fail Wrong { what: "{title}: {peak} bytes" } }
-  Console.print("{title}: {peak} bytes")
 }

@@ -2,12 +2,11 @@
 // off again. That takes a second or two, but minutes if each resize goes through the whole file.
 
 import smallpages { Memory, read_write, small_page_size }
+import ./support/checks { Wrong }
 
 const file_size = 256 << 20
 const line_size = 128
 const time_limit = 30s
-
-data Wrong { what: Text }
 
 fn main() {
   deadline = Clock.monotonic() + time_limit

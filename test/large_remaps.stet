@@ -1,32 +1,26 @@
 // Remaps large buffers, which should take little memory and little time.
 
 import smallpages { Memory, Source, read_write, small_page_size }
-import unix
+import ./support/checks { Wrong, add_holes, check_peak, check_time }
 
 const mebibyte = 1 << 20
 const gibibyte = 1 << 30
 const max_peak = 100_000_000
 const max_time = 2s
-
-// A busy machine gets more runs in which to show its best.
 const max_runs = 3
 
 type Backing = zeros | empty_file
 
-data Wrong { what: Text }
-
 fn main() {
   move_sparse_buffer()
   move_holes()
-  :ok(_, _, peak) = Process.resource_usage() else fail Wrong { what: "the peak isn't known" }
-  if peak >= max_peak { fail Wrong { what: "the moves take {peak} bytes" } }
-  Console.print("the moves take {peak} bytes")
+  check_peak("the moves", max_peak)
 
   for backing in Backing.all {
-    check_time("growing {backing}", () => grow_by_pages(backing))
+    check_time("growing {backing}", max_time, max_runs, () => grow_by_pages(backing))
   }
 
-  check_time("moving back and forth", move_back_and_forth)
+  check_time("moving back and forth", max_time, max_runs, move_back_and_forth)
 }
 
 fn move_sparse_buffer() {
@@ -81,24 +75,9 @@ fn move_back_and_forth() {
 }
 
 fn add_source(edit memory: Memory, backing: Backing) -> Source {
-  if backing is :zeros { return :zeros }
-  file = memory.add_file([], :writable)
-  memory.resize_file(file, gibibyte)
-  :shared(file, 0)
+  if backing is :zeros { :zeros } else { :shared(add_holes(edit memory, gibibyte), 0) }
 }
 
 fn check_last_byte(memory: Memory, end: Int) {
   if memory.load8(end - 1) != 0 { fail Wrong { what: "the byte before {end} isn't zero" } }
-}
-
-fn check_time<E>(title: Str, work: fn() fails E) fails E | Wrong {
-  var best = 1h
-  for _ in 0..max_runs {
-    start = Clock.monotonic()
-    work()
-    best = min(best, Clock.monotonic() - start)
-    if best < max_time { return Console.print("{title} takes {best}") }
-  }
-
-  fail Wrong { what: "{title} takes {best}" }
 }

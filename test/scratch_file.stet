@@ -1,7 +1,7 @@
 // Maps an empty file of 2 GiB and uses little of it, which should take little memory.
 
 import smallpages { FileId, Loss, Memory, Source, host_page_size, read_write, small_page_size }
-import unix
+import ./support/checks { Wrong, check_peak }
 
 const start = 0x4000
 const file_size = 2 << 30
@@ -11,16 +11,11 @@ const max_peak = 100_000_000
 type Sharing = shared | private
 type Order = grown_first | mapped_first
 
-data Wrong { what: Text }
-
 fn main() {
   for sharing in Sharing.all {
     for order in Order.all {
       use_scratch_file(sharing, order)
-      :ok(_, _, peak) = Process.resource_usage() else fail Wrong { what: "the peak isn't known" }
-      if peak >= max_peak {
-        fail Wrong { what: "{sharing} and {order}, it takes {peak} bytes" }
-      }
+      check_peak("{sharing} and {order}", max_peak)
     }
   }
 }

@@ -2,10 +2,9 @@
 
 import random
 import smallpages { Memory, read_write, small_page_size }
+import ./support/checks { Wrong }
 
 const file_size = 64 << 20
-
-data Wrong { what: Text }
 
 fn main() {
   var memory = Memory.new()

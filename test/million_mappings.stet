@@ -1,8 +1,7 @@
 // Fills a 32-bit address space with a million mappings, and then unmaps every other one.
 
 import smallpages { Memory, read_write, small_page_size }
-
-data Wrong { what: Text }
+import ./support/checks { Wrong }
 
 fn main() {
   var memory = Memory.new()
