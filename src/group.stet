@@ -6,16 +6,14 @@ part group_proofs
 import ./host { Inode, Sharing, no_file }
 import ./mappings { MappingId, Successors }
 import ./plan {
-  Plan, are_permitted, backing_for, copy_in, direct_sharing, goes_straight_through, is_detached,
-  is_unobstructed, lines_up, plan_for, suits,
+  Plan, are_permitted, backing_for, copy_in, direct_sharing, is_detached, is_unobstructed, lines_up,
+  plan_for, suits,
 }
 import ./protection {
   Access, PartRights, Protection, Rights, all_rights, all_rights_at, common_rights, for_every_part,
   part_has_right, protection_with, right_to, with_implied_loads,
 }
-import ./sizes {
-  Place, Places, all_places, count_of, first_place, has_place, parts_per_host_page, place_of,
-}
+import ./sizes { Place, Places, all_places, first_place, has_place, parts_per_host_page, place_of }
 import ./small_page {
   Block, Contents, FilePage, Parts, SmallPage, as_detached, as_mapped, as_own, needs_own_copy,
   permits, with_protection, without_mapping,
@@ -53,7 +51,8 @@ pub inline fn flags_for(protection: Protection, source: PageSource, is_sealed: B
   contents | u32(for_every_part(protection.rights()))
 }
 
-// The call that mapped a part, and the file's page that it chose, if any.
+// The call that mapped a part, and the file's page that it chose, if any. One that was never mapped
+// has no file, like zeros, so that a small mapping of zeros passes `is_one_file`.
 pub data Part { mapping: MappingId = MappingId(0), file: Inode = no_file, index: Size = 0 }
 
 pub inline fn Part.original(self) -> FilePage { FilePage { file: @file, index: @index } }

@@ -18,7 +18,7 @@ import ./group {
   Change, Group, NewParts, detached_parts, fast_rights_are_planned, flags_for,
   new_parts_match_source, places_describe_parts, recounts_places,
 }
-import ./host { Entry, FileMode, Holding, Host, Inode, Sharing, no_file }
+import ./host { Entry, FileMode, Holding, Host, Inode, Sharing }
 import ./mappings { Mapping, MappingId, Mappings, Successors }
 import ./page_counts { PageCounts }
 import ./page_table { PageTable }

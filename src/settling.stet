@@ -60,6 +60,9 @@ inline fn Memory.change_group(edit self, host_page: Size, places: Places, change
 
   prove if not has_aliases and (old self).is_settled_at(host_page) { @is_settled_at(host_page) }
   if has_aliases { @settle_with_aliases(host_page, replaced) }
+
+  // Settling goes by host page and place. The rest of the steps gather what it has done, and put
+  // that in terms of small pages.
   prove if (old self).is_settled() { @is_settled() }
   prove if (old self).is_settled() and (old self).has_true_copies() { @has_true_copies() }
   prove every other: Int {
@@ -326,6 +329,8 @@ fn Memory.settle_pages(edit self, pages: Pages) {
     prove @table.has_mappings_of(before.table)
     @settle_with_aliases(host_page, fresh: 0)
     prove @table.has_mappings_of(before.table)
+    prove every other: Int { @is_no_worse_at(before, other) }
+    prove every other: Int { @is_no_worse_at(old self, other) }
     @release_if_unused(host_page)
   }
 }

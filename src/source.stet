@@ -26,8 +26,8 @@ pub fn Source.offset(self) -> Int {
 // and a mapping that grows can take it past the largest offset.
 pub type PageSource = zeros | private(FilePage) | shared(FilePage)
 
-// The offset can't be negative.
 pub inline fn by_page(source: Source) -> PageSource {
+  proved require source.offset() >= 0
   claim (result is :zeros) == (source is :zeros)
   claim (result is :shared(_)) == (source is :shared(_, _))
   claim if source.file() is some(file) {
