@@ -167,13 +167,8 @@ fn Memory.move_end_of_file(edit self, id: MappingId, changed: Pages, end_page: I
   pages = mapping.pages_showing(changed)
   end_of_bytes = end_page - mapping.shift
   for page in pages.first..pages.end {
-    invariant @table.has_mappings_of(old @table)
     invariant every other: Int {
       if (old self).is_ready_at(other, 0) { @is_ready_at(other, 0) }
-    }
-
-    invariant every other: Int {
-      touches(pages, other) or @table.group(other) == (old @table).group(other)
     }
 
     if @table.get(page)?.mapping != id { continue }

@@ -87,6 +87,4 @@ proof fn can_protect_by_bits(
       and not (protection.can_store
         and has_place(group.mapped_as_shared(), place)
         and memory.host.has_sealed(group.parts[place].file)))
-
-  prove memory.page_at(host_page * 4 + place) == group.small_page(place)
 }

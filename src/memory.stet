@@ -283,7 +283,6 @@ fn Memory.unmap_pages(edit self, pages: Pages) {
   var host_page = pages.first_host_page()
   while host_page < pages.end_host_page() {
     invariant host_page >= pages.first_host_page()
-    invariant @keeps_pages_outside(old self, pages)
     invariant if (old self).is_settled() { @stays_sound(old self) }
     invariant every page: Int {
       if is_in(pages, page) and (page >> 2) < host_page { @page_at(page) is none }
@@ -330,7 +329,6 @@ pub fn Memory.protect(edit self, address: Int, size: Int, protection: Protection
   pages = @pages_in(address, size)
   for host_page in pages.first_host_page()..pages.end_host_page() {
     invariant if (old self).is_settled() { @stays_sound(old self) and @keeps_every_byte(old self) }
-    invariant @host.keeps_seals(old @host)
     invariant (old self).can_protect_all(first, min(host_page * 4, end), protection)
     invariant every page: Int {
       (was, now) = ((old self).page_at(page), @page_at(page))
@@ -347,12 +345,6 @@ pub fn Memory.protect(edit self, address: Int, size: Int, protection: Protection
     prove every place in 0..4 {
       @can_protect(host_page * 4 + place, protection)
         == (old self).can_protect(host_page * 4 + place, protection)
-    }
-
-    prove every place in 0..4 {
-      page = host_page * 4 + place
-      has_place(places, place)
-        == (is_in(pages, page) and (old self).can_protect_all(first, page + 1, protection))
     }
 
     prove every page: Int {

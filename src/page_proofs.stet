@@ -66,13 +66,6 @@ proof fn replaces_bytes(before: Memory, after: Memory, host_page: Int, replaced:
     is_among(host_page, replaced, page) or after.page_byte(page, at) == before.page_byte(page, at)
   }
 
-  prove every offset: Offset {
-    part = after.table.group(host_page).small_page(place_at(offset))
-    if has_place(replaced, place_at(offset)) {
-      after.byte_at(host_page, offset) == first_byte(after.host, part, offset)
-    }
-  }
-
   prove every page: Int, at: PageOffset {
     if is_among(host_page, replaced, page) {
       after.page_byte(page, at) == first_byte(after.host, after.page_at(page), at)

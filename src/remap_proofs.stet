@@ -187,7 +187,6 @@ proof fn stays_remapped(start: Memory, before: Memory, after: Memory, from: Page
 
   removal_is_unseen(before, after)
   prove every page: Int { after.page_at(page) == before.page_at(page) }
-  prove every page: Int, at: PageOffset { after.page_byte(page, at) == before.page_byte(page, at) }
   spec last = start.page_at(from.end - 1)
   prove every page: Int {
     count = page - to.first + from.first - from.end + 1
