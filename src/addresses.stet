@@ -1,6 +1,5 @@
 // Chooses where a range goes when the program leaves that open.
 
-import arrays
 import ./gaps { Gaps, Need }
 import ./sizes { Pages, Place, pages_until, parts_per_host_page, place_of }
 import ./source { PageSource }
@@ -41,7 +40,12 @@ inline fn Fit.need(self, count: Int, place: Place) -> Need {
   match self {
     :own_host_pages => :host_pages((place + count).ceil_div(parts_per_host_page))
     :roomy => :small_pages([count + parts_per_host_page - 1; 4])
-    :lined_up => :small_pages(arrays.map([0, 1, 2, 3], start => count + pages_until(place, start)))
+    :lined_up => :small_pages([
+      count + pages_until(place, 0),
+      count + pages_until(place, 1),
+      count + pages_until(place, 2),
+      count + pages_until(place, 3),
+    ])
     :tight => :small_pages([count; 4])
   }
 }

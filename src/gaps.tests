@@ -1,4 +1,3 @@
-import arrays
 import random
 import ./addresses { choose_first_page }
 import ./host { Inode }
@@ -66,8 +65,9 @@ test "the list chooses what the trees do, before and after it's outgrown" (seed:
 
     (count, place, is_file) = (1 + rng.below(40), rng.below(4), rng.chance(0.5))
     expect gaps.find(count, place, is_file) == plain.find(count, place, is_file)
-    lined_up = Need.small_pages(arrays.map([0, 1, 2, 3], at => count + pages_until(place, at)))
-    expect gaps.best_fit(lined_up) == plain.best_fit(lined_up)
+    var counts = [count; 4]
+    for start, edit needed in counts { needed += pages_until(place, start) }
+    expect gaps.best_fit(:small_pages(counts)) == plain.best_fit(:small_pages(counts))
   }
 }
 
