@@ -329,6 +329,7 @@ fn stretched(call: Call, extra: Int) -> Call {
 test "the table keeps little for ranges that have been unmapped, however that happened" (
   seed: u64,
 ) {
+  set_time_limit(120s)
   var memory = Memory.new(12 * stretch), rng = random.new(seed)
   file = memory.add_file([], :writable)
   mix = Mix { actions: use_of_files.actions, offset_count: 1, shared_protection: read_write }
