@@ -52,8 +52,8 @@ pub inline fn Chunks.change(edit self, host_page: Size, change: fn(edit Group)) 
   (number, index) = (host_page / chunk_size, host_page % chunk_size)
   if @by_number[number] is none { @add_chunk(number) }
   edit chunk = @by_number[number] else panic("a group that changes has a chunk")
-  change(edit chunk.value.at[index])
   chunk.value.in_use |= u64(1) << index
+  change(edit chunk.value.at[index])
 }
 
 // Empties a group if nothing needs it. A chunk whose groups are all released can be used again.

@@ -289,8 +289,12 @@ fn Memory.unmap_pages(edit self, pages: Pages) {
     }
 
     places = pages.places_in(host_page) & @table.group(host_page).mapped()
-    if places != 0 { @change_group(host_page, places, :unmap) }
-    host_page = @table.chunks.next_after(host_page)
+    if places == 0 {
+      host_page = @table.chunks.next_after(host_page)
+    } else {
+      @change_group(host_page, places, :unmap)
+      host_page += 1
+    }
   }
 }
 
